@@ -1,0 +1,81 @@
+// What the user has said about her week.
+import ./entry { Choice }
+import ./span { Span }
+
+// `seen` is what the entries claimed when she answered. A claim that turns up later is news to her,
+// so it raises the question again.
+pub data Answer { span: Span, choice: Choice, seen: List<Choice> = [] }
+
+pub type Answers { pub readonly list: List<Answer> = [] }
+  // No minute has two answers.
+  claim are_apart(@list)
+
+spec fn are_apart(list: [Answer]) -> Bool {
+  every i in 0..list.size {
+    every j in 0..i { not list[i].span.overlaps(list[j].span) }
+  }
+}
+
+// Whether one of these answers gives the minute to this choice.
+pub spec fn gives(list: [Answer], minute: Int, choice: Choice) -> Bool {
+  any answer in list { answer.span.has(minute) and answer.choice == choice }
+}
+
+pub fn Answers.new() -> Answers { Answers {} }
+
+// Records an answer, in place of whatever was said about its minutes before.
+pub fn Answers.record(edit self, answer: Answer) {
+  claim every minute: Int, choice: Choice {
+    gives(@list, minute, choice)
+      == if answer.span.has(minute) {
+        choice == answer.choice
+      } else {
+        gives(old @list, minute, choice)
+      }
+  }
+
+  @list = outside(@list, answer.span) + [answer]
+}
+
+// Takes back whatever was said about these minutes.
+pub fn Answers.withdraw(edit self, span: Span) {
+  claim every minute: Int, choice: Choice {
+    gives(@list, minute, choice) == (not span.has(minute) and gives(old @list, minute, choice))
+  }
+
+  @list = outside(@list, span)
+}
+
+// Returns the parts of the answers that lie before or after `span`.
+fn outside(list: [Answer], span: Span) -> List<Answer> {
+  proved require are_apart(list)
+
+  claim are_apart(result)
+  claim every kept in result { not kept.span.overlaps(span) }
+  claim every minute: Int, choice: Choice {
+    gives(result, minute, choice) == (not span.has(minute) and gives(list, minute, choice))
+  }
+
+  var parts = List<Answer>()
+  for at, answer in list {
+    invariant are_apart(parts)
+    invariant every part in parts { not part.span.overlaps(span) }
+    invariant every part in parts {
+      every later in at..list.size { not part.span.overlaps(list[later].span) }
+    }
+
+    invariant every minute: Int, choice: Choice {
+      gives(parts, minute, choice) == (not span.has(minute) and gives(list[..at], minute, choice))
+    }
+
+    if Span.between(answer.span.start, min(answer.span.end, span.start)) is some(before) {
+      parts.push(Answer { ..answer, span: before })
+    }
+
+    if Span.between(max(answer.span.start, span.end), answer.span.end) is some(after) {
+      parts.push(Answer { ..answer, span: after })
+    }
+  }
+
+  parts
+}
