@@ -1,0 +1,204 @@
+// Lays the entries and the answers over the working hours, and cuts the week into stretches.
+import ./answers { Answer, Answers, gives }
+import ./entry { Choice, Entry }
+import ./span { Minute, Span }
+
+// What's known about a week before she has answered anything. `midnights` has the start of each of
+// its days, Monday first.
+pub data Week {
+  span: Span,
+  midnights: List<Minute>,
+  hours: List<Span>,
+  entries: List<Entry>,
+  now: Minute,
+}
+
+pub table Question | label: Str {
+  gap              | "Unclaimed"
+  overlap          | "Claimed twice"
+  no_project       | "No project"
+  uncertain        | "Unconfirmed"
+  after_hours      | "After hours"
+  changed          | "New claim"
+}
+
+pub type Status =
+  | answered(Choice)  // by her
+  | claimed(Choice)   // by entries that leave no doubt
+  | open(Question)
+  | to_come
+  | off  // outside her hours, with nothing on it
+
+pub fn Status.choice(self) -> Choice? {
+  match self {
+    :answered(choice) | :claimed(choice) => choice
+    :open(_) | :to_come | :off => none
+  }
+}
+
+pub data Stretch { span: Span, status: Status }
+
+pub fn Week.entries_at(self, minute: Minute) -> List<Entry> {
+  @entries.filter(entry => entry.span.has(minute))
+}
+
+pub fn Week.status_at(self, answers: Answers, minute: Minute) -> Status {
+  // Nothing is charged unless she said so, or the entries leave no doubt.
+  claim if result is :answered(choice) { gives(answers.list, minute, choice) }
+  claim if result is :claimed(choice) { leaves_no_doubt(self, minute, choice) }
+
+  // She's asked about each working minute that has passed, and each that has an entry, unless it's
+  // settled.
+  claim (result is :to_come | :off)
+    == (result.choice() is none and not needs_settling(self, minute))
+
+  // Her answer stands unless an entry makes a claim that she didn't see.
+  claim every answer in answers.list {
+    if answer.span.has(minute) {
+      if every entry in @entries { not entry.span.has(minute) or not is_news(entry, answer) } {
+        result == :answered(answer.choice)
+      } else {
+        result.choice() is none
+      }
+    }
+  }
+
+  present = @entries_at(minute)
+  is_working = @hours.any(hours => hours.has(minute))
+  answer = answers.list.first_where(given => given.span.has(minute))
+  if answer is some(given) and not present.any(entry => is_news(entry, given)) {
+    return :answered(given.choice)
+  }
+
+  if present.is_empty() and not is_working { return :off }
+  if minute >= @now { return :to_come }
+  if answer is not none { return :open(:changed) }
+  judge(present, is_working)
+}
+
+fn is_news(entry: Entry, answer: Answer) -> Bool {
+  entry.choice is some(choice) and choice != answer.choice and not answer.seen.has(choice)
+}
+
+// Decides a minute that has passed by the entries on it.
+fn judge(present: [Entry], is_working: Bool) -> Status {
+  first = present.first() else return :open(:gap)
+  if present.any(entry => entry.choice != first.choice) { return :open(:overlap) }
+  choice = first.choice else return :open(if present.size > 1 { :overlap } else { :no_project })
+  if not present.any(entry => entry.kind.is_certain) { return :open(:uncertain) }
+  if not is_working and choice is :project(_) { return :open(:after_hours) }
+  :claimed(choice)
+}
+
+spec fn leaves_no_doubt(week: Week, minute: Int, choice: Choice) -> Bool {
+  minute < week.now
+    and (choice is :on_break or any hours in week.hours { hours.has(minute) })
+    and (any entry in week.entries {
+      entry.span.has(minute) and entry.kind is :appointment | :timer
+    })
+    and every entry in week.entries { not entry.span.has(minute) or entry.choice == some(choice) }
+}
+
+spec fn needs_settling(week: Week, minute: Int) -> Bool {
+  minute < week.now
+    and ((any hours in week.hours { hours.has(minute) })
+      or any entry in week.entries { entry.span.has(minute) })
+}
+
+// Cuts the week wherever a day, an entry, an answer or her hours begin or end.
+pub fn Week.cut(self, answers: Answers) -> List<Stretch> {
+  // Each minute of the week is in exactly one stretch, which has that minute's status.
+  claim tiles(result, @span.start, @span.end)
+  claim every i in 0..result.size {
+    every j in 0..i { result[j].span.end <= result[i].span.start }
+  }
+
+  claim result.sum(stretch => stretch.span.length()) == @span.length()
+  claim every stretch in result {
+    every minute in stretch.span.start..stretch.span.end {
+      stretch.status == @status_at(answers, minute)
+    }
+  }
+
+  var stretches = List<Stretch>(), start: Minute = @span.start
+  while start < @span.end {
+    invariant @span.start <= start <= @span.end and tiles(stretches, @span.start, start)
+    invariant every stretch in stretches { stretch.span.end <= start }
+    invariant every i in 0..stretches.size {
+      every j in 0..i { stretches[j].span.end <= stretches[i].span.start }
+    }
+
+    invariant stretches.sum(stretch => stretch.span.length()) == start - @span.start
+    invariant every stretch in stretches {
+      every minute in stretch.span.start..stretch.span.end {
+        stretch.status == @status_at(answers, minute)
+      }
+    }
+
+    end = @next_edge(answers, start)
+    stretches.push(Stretch { span: Span { start, end }, status: @status_at(answers, start) })
+    start = end
+  }
+
+  stretches
+}
+
+spec fn tiles(stretches: [Stretch], start: Int, end: Int) -> Bool {
+  if stretches.size == 0 { return start == end }
+  stretches[0].span.start == start
+    and stretches[stretches.size - 1].span.end == end
+    and every i in 1..stretches.size { stretches[i - 1].span.end == stretches[i].span.start }
+}
+
+// Returns the first minute after `start` at which anything begins or ends.
+fn Week.next_edge(self, answers: Answers, start: Minute) -> Minute {
+  require start < @span.end
+
+  claim start < result <= @span.end
+  claim every minute in start..result { @status_at(answers, minute) == @status_at(answers, start) }
+
+  var edge = sooner(@span.end, @now, start)
+  for midnight in @midnights { edge = sooner(edge, midnight, start) }
+  edge = first_edge(@hours, start, edge)
+  edge = first_edge(@entries.map(entry => entry.span), start, edge)
+  edge = first_edge(answers.list.map(answer => answer.span), start, edge)
+  prove every minute in start..edge {
+    @status_at(answers, minute) == @status_at(answers, start)
+  } by {
+    same_status(self, answers, minute, start)
+  }
+
+  edge
+}
+
+proof fn same_status(week: Week, answers: Answers, a: Minute, b: Minute) {
+  require (a < week.now) == (b < week.now)
+  require every hours in week.hours { hours.has(a) == hours.has(b) }
+  require every entry in week.entries { entry.span.has(a) == entry.span.has(b) }
+  require every answer in answers.list { answer.span.has(a) == answer.span.has(b) }
+
+  claim week.status_at(answers, a) == week.status_at(answers, b)
+
+  filter_same(week.entries, entry => entry.span.has(a), entry => entry.span.has(b))
+}
+
+// Returns the first start or end of a span that's after `start`, or `limit` if none is before that.
+fn first_edge(spans: [Span], start: Minute, limit: Minute) -> Minute {
+  require start < limit
+
+  claim start < result <= limit
+  claim every span in spans {
+    not start < span.start < result and not start < span.end < result
+  }
+
+  var edge = limit
+  for span in spans {
+    edge = sooner(sooner(edge, span.start, start), span.end, start)
+  }
+
+  edge
+}
+
+fn sooner(edge: Minute, other: Minute, after: Minute) -> Minute {
+  if after < other < edge { other } else { edge }
+}
