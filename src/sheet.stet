@@ -1,0 +1,85 @@
+// Adds up the stretches of a week, and rounds the totals.
+import ./rounding { Direction, Unit }
+import ./timeline { Stretch }
+
+pub data Billing { unit: Unit, direction: Direction }
+
+// Both totals are in minutes.
+pub data Line { project: Text, worked: Size, billed: Int = 0 }
+
+// It's a draft while there are open questions, whose minutes aren't counted.
+pub type Sheet { pub readonly lines: List<Line>, pub readonly open_questions: Size }
+
+pub fn Sheet.of(stretches: [Stretch], billing: Billing) -> Sheet {
+  claim result.open_questions == stretches.count(stretch => stretch.status is :open(_))
+
+  // Each project has one line, with just the minutes that are charged to it.
+  claim has_each_project_once(result.lines)
+  claim every line in result.lines { line.worked == minutes_for(stretches, line.project) }
+  claim result.lines.sum(line => line.worked) == charged_minutes(stretches)
+
+  claim result.lines.sum(line => line.billed)
+    == rounding.round_total(result.lines.sum(line => line.worked), billing.unit, billing.direction)
+  claim every line in result.lines {
+    line.billed % billing.unit == 0 and -billing.unit < line.billed - line.worked < billing.unit
+  }
+
+  // Unless she asks for the nearest unit, the week never bills time that she didn't work.
+  claim if billing.direction is :down {
+    result.lines.sum(line => line.billed) <= charged_minutes(stretches)
+  }
+
+  totals = totals_by_project(stretches)
+  shares = rounding.share_out(totals.map(line => line.worked), billing.unit, billing.direction)
+  var lines = List<Line>()
+  for at, line in totals { lines.push(Line { ..line, billed: shares[at] }) }
+  Sheet { lines, open_questions: stretches.count(stretch => stretch.status is :open(_)) }
+}
+
+// The projects are in the order in which they first appear.
+fn totals_by_project(stretches: [Stretch]) -> List<Line> {
+  claim has_each_project_once(result)
+  claim every line in result { line.worked == minutes_for(stretches, line.project) }
+  claim result.sum(line => line.worked) == charged_minutes(stretches)
+
+  var lines = List<Line>()
+  for at, stretch in stretches {
+    invariant has_each_project_once(lines)
+    invariant every line in lines { line.worked == minutes_for(stretches[..at], line.project) }
+    invariant every name: Text {
+      (any line in lines { line.project == name }) or minutes_for(stretches[..at], name) == 0
+    }
+
+    invariant lines.sum(line => line.worked) == charged_minutes(stretches[..at])
+
+    some(:project(project)) = stretch.status.choice() else continue
+    if lines.find_where(line => line.project == project) is some(found) {
+      lines[found].worked += stretch.span.length()
+    } else {
+      lines.push(Line { project, worked: stretch.span.length() })
+    }
+  }
+
+  lines
+}
+
+spec fn has_each_project_once(lines: [Line]) -> Bool {
+  every i in 0..lines.size {
+    every j in 0..i { lines[i].project != lines[j].project }
+  }
+}
+
+spec fn minutes_for(stretches: [Stretch], project: Text) -> Int {
+  stretches.sum(stretch => match stretch.status {
+    :answered(:project(name)) | :claimed(:project(name)) if name == project =>
+      stretch.span.end - stretch.span.start
+    else => 0
+  })
+}
+
+spec fn charged_minutes(stretches: [Stretch]) -> Int {
+  stretches.sum(stretch => match stretch.status {
+    :answered(:project(_)) | :claimed(:project(_)) => stretch.span.end - stretch.span.start
+    else => 0
+  })
+}
