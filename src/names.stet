@@ -1,0 +1,41 @@
+// Gives each project one spelling, so that "acme" and "Acme" share a line of the sheet.
+import unicode
+import ./entry { Choice }
+import ./preferences { Preferences }
+
+pub type Names { by_key: Map<Text, Choice> }
+
+pub fn Names.new(settings: Preferences) -> Names {
+  var by_key = Map<Text, Choice>()
+  for project in settings.projects {
+    _ = by_key.get_or_insert(unicode.name_key(project.name), :project(project.name))
+  }
+
+  for word in settings.breaks + ["break"] {
+    _ = by_key.get_or_insert(unicode.name_key(word), :on_break)
+  }
+
+  Names { by_key }
+}
+
+// Returns what a name stands for, or none if it's blank. A name that's new becomes a project.
+pub fn Names.intern(edit self, name: Str) -> Choice? {
+  key = unicode.name_key(name)
+  if key.is_empty() { return none }
+  @by_key.get_or_insert(key, :project(unicode.trim(name)))
+}
+
+pub fn Names.projects(self) -> List<Choice> {
+  @by_key.values().filter(choice => choice is :project(_))
+}
+
+test "the first spelling of a name is kept" {
+  var names =
+    Names.new(Preferences { projects: [preferences.Project { name: "Acme" }], breaks: ["lunch"] })
+  expect names.intern(" ACME ") == :project("Acme")
+  expect names.intern("Globex ") == :project("Globex")
+    and names.intern("globex") == :project("Globex")
+  expect names.intern(each("Lunch", "Break")) == :on_break
+  expect names.intern(" ") is none
+  expect names.projects() == [:project("Acme"), :project("Globex")]
+}
