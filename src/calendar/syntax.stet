@@ -1,0 +1,128 @@
+// The syntax of iCalendar (RFC 5545): components, properties, times and durations.
+import time { Date, TimeOfDay }
+import zone { LocalTime }
+
+// The names of properties and of their parameters are in capitals.
+pub data Property { name: Text, parameters: Map<Text, Text>, value: Text }
+
+// `parent` is the position of the component that this one is inside.
+pub data Component { name: Text, parent: Size?, properties: List<Property> = [] }
+
+pub table Damage | message: LogLine {
+  not_a_calendar | "it isn't an iCalendar file"
+  bad_line       | "it has a line that isn't iCalendar"
+  unbalanced     | "it's cut short, or a BEGIN and an END don't match"
+}
+
+Damage is Shown {
+  fn text(self) -> LogLine { @message }
+}
+
+pub fn Component.find(self, name: Str) -> read Property? {
+  @properties.first_where(property => property.name == name)
+}
+
+pub fn Component.all(self, name: Str) -> List<Property> {
+  @properties.filter(property => property.name == name)
+}
+
+// Returns a property's text without its escapes, on one line. It's empty if there's none.
+pub fn Component.text(self, name: Str) -> Text {
+  property = @find(name) else return ""
+  var text = "", is_escaped = false
+  for c in property.value.chars {
+    if c == '\\' and not is_escaped {
+      is_escaped = true
+    } else {
+      text.push_char(if is_escaped and c is 'n' | 'N' { ' ' } else { c })
+      is_escaped = false
+    }
+  }
+
+  text
+}
+
+// Returns all of a file's components, in the order in which they begin.
+pub fn parse(bytes: [u8]) -> List<Component> {
+  text = unfold(bytes)
+  if not text.trim().first_bytes(15).equals_no_case_ascii("BEGIN:VCALENDAR") {
+    fail Damage.not_a_calendar
+  }
+
+  var components = List<Component>(), current: Size? = none
+  for line in text.lines() {
+    if line.is_blank() { continue }
+    property = parse_line(line) else fail Damage.bad_line
+    if property.name == "BEGIN" {
+      components.push(Component { name: property.value.upper_ascii(), parent: current })
+      current = components.size - 1
+      continue
+    }
+
+    edit component = components[current else fail Damage.unbalanced]
+    if property.name != "END" {
+      component.properties.push(property)
+    } else if property.value.upper_ascii() == component.name {
+      current = component.parent
+    } else {
+      fail Damage.unbalanced
+    }
+  }
+
+  if current is not none { fail Damage.unbalanced }
+  components
+}
+
+// Lines are joined before they're decoded, since some programs fold in the middle of a character.
+fn unfold(bytes: [u8]) -> Text {
+  joined = bytes.replace("\r\n", "\n").replace("\n ", "").replace("\n\t", "")
+  joined.utf8_lossy().trim_prefix("\u{feff}")
+}
+
+// Reads NAME;KEY=VALUE;KEY="VALUE":VALUE.
+fn parse_line(line: Str) -> Property? {
+  var fields = List<Str>(), start = 0, is_quoted = false
+  for at, byte in line.bytes {
+    if byte == '"' { is_quoted = not is_quoted }
+    if is_quoted or byte is not ';' | ':' { continue }
+    fields.push(line[start..at])
+    start = at + 1
+    if byte == ':' {
+      parameters = Map.of(fields[1..], field => parse_parameter(field))
+      return Property { name: fields[0].upper_ascii(), parameters, value: line[start..].trim() }
+    }
+  }
+
+  none
+}
+
+fn parse_parameter(field: Str) -> (Text, Text) {
+  (key, value) = field.cut('=')
+  (key.upper_ascii(), (value else "").trim_chars("\""))
+}
+
+pub type Stamp = day(Date) | local(LocalTime) | utc(Moment)
+
+// Reads 20261207, 20261207T093000 or 20261207T093000Z.
+pub fn parse_stamp(text: Str) -> Stamp? {
+  if text.size == 8 {
+    return :day((try zone.parse("%Y%m%d", text)).local_time().date)
+  }
+
+  wall = (try zone.parse("%Y%m%dT%H%M%S", text.trim_suffix("Z"))).local_time()
+  if text.ends_with("Z") { :utc(wall.date.at(wall.time)) } else { :local(wall) }
+}
+
+// Reads a duration that isn't negative, such as PT1H30M or P1W. A day is taken as 24 hours.
+pub fn parse_duration(text: Str) -> Duration? {
+  var rest = try text.trim_prefix("+").strip_prefix("P"), total = 0s
+  for (letter, unit) in [("W", 168h), ("D", 24h), ("H", 1h), ("M", 1m), ("S", 1s)] {
+    if letter == "H" and not rest.is_empty() { rest = try rest.strip_prefix("T") }
+    if rest.cut_text(letter) is (digits, some(after)) {
+      total += unit * try digits.parse_digits(10)
+      rest = after
+    }
+  }
+
+  if rest.is_empty() { total } else { none }
+}
