@@ -57,6 +57,7 @@ pub data Preferences {
   round_week: Direction = :down,
   projects: List<Project> = [],
   breaks: List<Phrase> = [],  // keywords of appointments that aren't work
+  email: Text? = none,        // tells which invitations she accepted
 }
 
 Preferences is Json

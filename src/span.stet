@@ -1,7 +1,7 @@
 // Time is counted in whole minutes that really passed, so a change of the clocks adds none.
 
-// Minutes since 1970 began in UTC. The range covers the years 0 to 9999, with room to spare.
-pub type Minute = Int where -9_000_000_000 <= it <= 9_000_000_000
+// Minutes since 1970 began in UTC. The range covers every Moment.
+pub type Minute = Int where -10_000_000_000 <= it <= 10_000_000_000
 
 // The minutes from `start` up to, but not including, `end`.
 pub data Span { start: Minute, end: Minute } where start < end

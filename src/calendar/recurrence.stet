@@ -1,5 +1,6 @@
 // Works out the days on which an iCalendar RRULE repeats.
 import time { Date }
+import zone { LocalTime }
 import ./syntax { Stamp }
 
 type Frequency = daily | weekly | monthly | yearly
@@ -15,7 +16,7 @@ pub type Rule {
   frequency: Frequency,
   interval: Positive = 1,
   count: Positive? = none,
-  pub readonly until: Stamp? = none,
+  until: Stamp? = none,
   weekdays: List<Weekday> = [],
   month_days: List<Ordinal> = [],
   months: List<time.Month> = [],
@@ -59,8 +60,18 @@ fn parse_weekday(text: Str) -> Weekday? {
   Weekday { number, ordinal: try Ordinal.of(try prefix.to_int()) }
 }
 
-// Returns the dates from `from` through `to` of a series that begins on `first`. The caller applies
-// `until`, which needs a time zone.
+// Whether a repeat, at this time on the clock and this instant, comes after the rule's UNTIL.
+pub fn Rule.has_ended(self, wall: LocalTime, moment: Moment) -> Bool {
+  until = @until else return false
+  match until {
+    :day(last) => wall.date > last
+    :local(last) => (wall.date, wall.time) > (last.date, last.time)
+    :utc(last) => moment > last
+  }
+}
+
+// Returns the dates from `from` through `to` of a series that begins on `first`. The caller asks
+// `has_ended` of each, since that needs a time zone.
 pub fn Rule.dates(self, first: Date, from: Date, to: Date) -> List<Date> {
   // A series has to be followed from its beginning only if it's counted.
   start = if @count is none and first < from { from } else { first }

@@ -1,0 +1,114 @@
+import tasks
+import tzdata
+
+fn berlin() -> Zone { tzdata.load("Europe/Berlin") else panic("that's a zone") }
+
+// Reads a calendar in Berlin, for the fortnight from Monday 19 October 2026. The clocks go back on
+// the 25th there, and on 1 November in New York.
+fn read_bytes(bytes: [u8]) -> Calendar {
+  settings = preferences.parse(
+    `{"projects": [{"name": "Acme"}, {"name": "Globex"}], "email": "ann@example.com"}`
+  )
+  start = local_time.minute_at(berlin(), Date { year: 2026, month: 10, day: 19 }, 0)
+  parse(bytes, settings, berlin(), Span { start, end: start + 14 * 1440 + 60 })
+}
+
+// Each event's lines are separated by spaces.
+fn file_of(events: [Str]) -> Text {
+  body = events.map(event => "BEGIN:VEVENT\n{event.replace(" ", "\n")}\nEND:VEVENT\n").join("")
+  "BEGIN:VCALENDAR\n{body}END:VCALENDAR\n"
+}
+
+fn times_in(calendar: Calendar) -> List<Text> {
+  calendar.entries.map(found => {
+    "{berlin().format("%d %H:%M", local_time.moment_of(found.span.start))} +{found.span.length()}"
+  })
+}
+
+fn times(events: [Str]) -> List<Text> { times_in(read_bytes(file_of(events))) }
+
+const an_hour = "DTSTART:20261019T090000 DURATION:PT1H"
+
+test "a time is in UTC, in a named zone or in her own" {
+  expect times([
+    "DTSTART:20261019T090000Z DTEND:20261019T093000Z",
+    "DTSTART;TZID=America/New_York:20261019T090000 DTEND:20261019T160000",
+    an_hour,
+  ]) == ["19 11:00 +30", "19 15:00 +60", "19 09:00 +60"]
+}
+
+test "all-day events, reminders and other weeks claim nothing" {
+  expect read_bytes(file_of([
+    "DTSTART;VALUE=DATE:20261019 DTEND;VALUE=DATE:20261020",
+    "DTSTART:20261019T090000",
+    "DTSTART:20261018T230000 DTEND:20261019T000000",
+  ])) == Calendar {}
+}
+
+test "a series follows the clocks of its own zone" {
+  expect times(["DTSTART;TZID=America/New_York:20200106T090000 DURATION:PT1H RRULE:FREQ=WEEKLY"])
+    == ["19 15:00 +60", "26 14:00 +60"]
+}
+
+test "a repeat that began before the window reaches into it" {
+  expect times(["DTSTART:20260915T090000 DURATION:P5D RRULE:FREQ=MONTHLY"]) == ["15 09:00 +7200"]
+}
+
+test "UNTIL includes its own time" {
+  until = each("20261020", "20261020T090000", "20261020T070000Z", "20261021T065959Z")
+  expect times(["{an_hour} RRULE:FREQ=DAILY;UNTIL={until}"]) == ["19 09:00 +60", "20 09:00 +60"]
+}
+
+test "an occurrence can be dropped, added, moved or canceled" {
+  expect times([
+    "UID:a {an_hour} RRULE:FREQ=DAILY;COUNT=5 EXDATE:20261019T070000Z,20261023 RDATE:20261030T120000",
+    "UID:a RECURRENCE-ID:20261020T090000 DTSTART:20261020T090000 DURATION:PT2H",
+    "UID:a RECURRENCE-ID:20261021T090000 DTSTART:20261021T090000 DURATION:PT1H STATUS:CANCELLED",
+    "UID:b DTSTART:20261021T090000 DURATION:PT5M",
+  ]) == ["22 09:00 +60", "30 12:00 +60", "20 09:00 +120", "21 09:00 +5"]
+}
+
+fn kinds(extra: Str) -> List<Kind> {
+  read_bytes(file_of(["{an_hour} {extra}"])).entries.map(found => found.kind)
+}
+
+test "what she declined is left out, and what she may not have attended is tentative" {
+  expect kinds("ATTENDEE;PARTSTAT=DECLINED:MAILTO:Ann@example.com").is_empty()
+  expect kinds("ATTENDEE;PARTSTAT=DECLINED:mailto:bob@example.com") == [:appointment]
+  expect kinds("ATTENDEE;PARTSTAT=ACCEPTED:mailto:ann@example.com") == [:appointment]
+  expect kinds(each("STATUS:TENTATIVE", "TRANSP:TRANSPARENT", "ATTENDEE:mailto:ann@example.com"))
+    == [:tentative]
+}
+
+test "the title and the categories name the projects" {
+  calendar = read_bytes(file_of(["{an_hour} SUMMARY:acme CATEGORIES:Work,Globex", an_hour]))
+  expect calendar.entries.map(found => found.choice) == [:project("Acme"), :project("Globex"), none]
+}
+
+test "an event that can't be read is reported, and the others are kept" {
+  calendar = read_bytes(file_of([
+    "SUMMARY:a DTSTART:20261019T090000 DTEND:20261019T080000",
+    "SUMMARY:b DTSTART;TZID=Mars:20261019T090000",
+    "SUMMARY:c {an_hour} RRULE:FREQ=HOURLY",
+    an_hour,
+  ]))
+  expect calendar.entries.size == 1
+  expect calendar.skipped.map(event => (event.title, event.problem))
+    == [("a", :bad_time), ("b", :unknown_zone), ("c", :unsupported_repeat)]
+}
+
+test "the most distant times are read" {
+  expect times(["DTSTART:00000101T000000Z DTEND:99991231T235959Z"]).size == 1
+  expect times(["DTSTART:20261019T090000 DURATION:P99999999999999W RRULE:FREQ=YEARLY"]).size == 1
+  expect times(["DTSTART:99991231T230000 DURATION:P1D RRULE:FREQ=DAILY"]).is_empty()
+}
+
+test "a damaged file doesn't crash or hang" (position: u16, new_byte: u8?) {
+  var bytes = copy file_of([
+    "UID:a SUMMARY:é {an_hour} RRULE:FREQ=MONTHLY;COUNT=9;BYDAY=-1MO;BYSETPOS=1 EXDATE:20261023",
+    "UID:a RECURRENCE-ID;TZID=\"Asia/Tokyo\":20261020T090000 DTSTART:20261020T090000Z",
+  ]).bytes
+  at = Int(position) % bytes.size
+  if new_byte is some(byte) { bytes[at] = byte } else { bytes.truncate(at) }
+  _ = read_bytes(bytes) catch syntax.Damage(_) { return }
+}
