@@ -27,7 +27,8 @@ type When = day(Date) | timed(LocalTime, Frozen<Zone>)
 pub fn parse(bytes: [u8], settings: Preferences, place: Zone, window: Span) -> Calendar {
   components = syntax.parse(bytes)
   events = components.filter(component => component.name == "VEVENT")
-  var zones = Zones.new(place), calendar = Calendar {}
+  horizon = time.date(local_time.moment_of(window.end) + 24h * 366)
+  var zones = Zones.new(place, components, horizon), calendar = Calendar {}
 
   // An occurrence that was moved or canceled is an event of its own, with its series' UID.
   var replaced = Map<Text, List<Property>>()

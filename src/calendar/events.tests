@@ -50,6 +50,32 @@ test "a series follows the clocks of its own zone" {
     == ["19 15:00 +60", "26 14:00 +60"]
 }
 
+test "a zone with Outlook's name is read from the file" {
+  eastern = """
+    BEGIN:VTIMEZONE
+    TZID:Eastern Standard Time
+    BEGIN:STANDARD
+    DTSTART:16010101T020000
+    TZOFFSETFROM:-0400
+    TZOFFSETTO:-0500
+    RRULE:FREQ=YEARLY;INTERVAL=1;BYDAY=1SU;BYMONTH=11
+    END:STANDARD
+    BEGIN:DAYLIGHT
+    DTSTART:16010101T020000
+    TZOFFSETFROM:-0500
+    TZOFFSETTO:-0400
+    RRULE:FREQ=YEARLY;INTERVAL=1;BYDAY=2SU;BYMONTH=3
+    END:DAYLIGHT
+    END:VTIMEZONE
+    """
+  file = file_of(["DTSTART;TZID=ZONE:20200104T090000 DURATION:PT1H RRULE:FREQ=WEEKLY;BYDAY=SA,SU"])
+    .replace("ZONE", "Eastern Standard Time")
+    .replace("END:VCALENDAR", "{eastern}\nEND:VCALENDAR")
+  expect times_in(read_bytes(file))
+    == ["24 15:00 +60", "25 14:00 +60", "31 14:00 +60", "01 15:00 +60"]
+  expect read_bytes(file.replace("TO:-0400", "TO:east")).skipped[0].problem == :unknown_zone
+}
+
 test "a repeat that began before the window reaches into it" {
   expect times(["DTSTART:20260915T090000 DURATION:P5D RRULE:FREQ=MONTHLY"]) == ["15 09:00 +7200"]
 }
