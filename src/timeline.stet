@@ -38,6 +38,11 @@ pub fn Status.choice(self) -> Choice? {
 
 pub data Stretch { span: Span, status: Status }
 
+// Monday is day 0.
+pub fn Week.day_of(self, minute: Minute) -> Size {
+  @midnights[1..].count(midnight => midnight <= minute)
+}
+
 pub fn Week.entries_at(self, minute: Minute) -> List<Entry> {
   @entries.filter(entry => entry.span.has(minute))
 }
