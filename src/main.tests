@@ -1,37 +1,116 @@
-// These tests run the real main on a fake terminal. Time is simulated, so waiting takes no time.
-import sockets { FakeSignals }
-import system { FakeEnv, FakeLog, FakeStdin, FakeStdout }
-import unix { FakeTerminal }
-
-with Env = FakeEnv.new(),
-  Log = FakeLog.new(),
-  Signals = FakeSignals.new(),
-  Stdin = FakeStdin { input: [], stays_open: true },
-  Stdout, Console = FakeStdout.new(),
-  Terminal = FakeTerminal.new()
-
-test "q quits, and the terminal is put back" {
-  // If the q were lost, the program would rightly keep running.
-  run_as_written()
-  Stdin.after(2s, "q")
-  expect main() == 0 and Terminal.mode is :normal
-  expect Stdout.out.contains("Where")  // Spaces are drawn by moving the cursor.
+// These tests run the real main on a simulated machine, whose clocks show UTC.
+import extra/tui
+import server/scenarios {
+  CommandResult, HostProcess, becomes_true, run_command, start_command, write_file,
 }
 
-test "Ctrl-C isn't a success" {
-  run_as_written()
-  Stdin.after(1s, "\x03")
-  expect main() == 130
+const this_week = "work --week 2020-12-09"
+
+const settings =
+  `{"hours": {"mon": ["09:00-12:00"]}, "projects": [{"name": "Acme"}, {"name": "Globex"}]}`
+
+const timers = "project,start,end\nacme,2020-12-07 09:00,2020-12-07 10:40\n"
+const calendar = """
+  BEGIN:VCALENDAR
+  BEGIN:VEVENT
+  SUMMARY:Globex review
+  DTSTART:20201207T100000
+  DTEND:20201207T110000
+  END:VEVENT
+  END:VCALENDAR
+  """
+
+// Monday has an overlap from 10:00 to 10:40, and a gap from 11:00 to 12:00.
+fn with_folder(scene: fn()) {
+  scenarios.run(
+    main,
+    autostart: false,
+    files: [
+      ("work/settings.json", settings),
+      ("work/timers.csv", timers),
+      ("work/office.ics", calendar),
+    ],
+    scene,
+  )
 }
 
-test "the terminal is put back after SIGTERM" {
-  run_as_written()  // If the signal were lost, the program would rightly keep running.
-  Signals.after(1s, :term)
-  _ = main()
-  expect Terminal.mode is :normal and Signals.exit_signal == :term
+fn screen(process: HostProcess) -> Text {
+  var pane = tui.Pane.new(80, 24, 0)
+  _ = pane.push(process.terminal_output().bytes)
+  pane.frame(0).text()
 }
 
-test "it says so if there's no terminal" {
-  Terminal.attached = false
-  expect main() == 1 and Log.lines.any(line => line.contains("can't use the terminal"))
+// Types the keys, and waits for the screen to show the text.
+fn press(process: HostProcess, keys: Str, expected: Str) {
+  process.type_text(keys)
+  _ = becomes_true(5s, () => screen(process).contains(expected))
+  expect screen(process).contains(expected)
+}
+
+fn open(expected: Str, arguments: Str = this_week) -> HostProcess {
+  process = start_command(arguments, has_terminal: true)
+  press(process, "", expected)
+  process
+}
+
+fn quit(process: HostProcess) {
+  process.type_text("q")
+  expect process.wait_for_exit(5s) == 0
+}
+
+test "the folder's week is cut into stretches" with scenarios {
+  with_folder(() => {
+    process = open("2 questions (1:40)")
+    expect screen(process).contains(
+      each(
+        "Week of 7 December 2020",
+        "Mon 09:00-10:00   Acme",
+        "Mon 10:00-10:40 ? Claimed twice",
+        "Mon 10:40-11:00   Globex",
+        "Mon 11:00-12:00 ? Unclaimed",
+      )
+    )
+    quit(process)
+  })
+}
+
+test "an appointment that's in two calendars is one appointment" with scenarios {
+  with_folder(() => {
+    for name in ["office.ics", "PHONE.ICS"] {
+      write_file("work/{name}", calendar.replace("Globex", "Big"))
+    }
+
+    quit(open("Mon 10:40-11:00 ? No project"))
+  })
+}
+
+test "Ctrl-C isn't a success" with scenarios {
+  with_folder(() => {
+    process = open("2 questions")
+    process.type_text("\x03")
+    expect process.wait_for_exit(5s) == 130
+  })
+}
+
+fn refusal(arguments: Str = this_week) -> Text {
+  result = run_command(arguments)
+  expect result.exit_code == 1 and result.stdout.is_empty()
+  result.stderr
+}
+
+test "what can't be read stops the program, and is named" with scenarios {
+  with_folder(() => {
+    expect refusal().starts_with("daywent: can't use the terminal")
+    expect refusal("nowhere") == "daywent: \"nowhere\": no such file or folder\n"
+    expect refusal("work --week 9999-12-31")
+      == "daywent: the week has to be in the years 1 to 9998\n"
+
+    write_file("work/timers.csv", "{timers}Acme,soon,\n")
+    expect refusal() == "daywent: timers.csv: line 3: a time has to look like 2026-12-07 09:30\n"
+    write_file("work/office.ics", calendar.trim_suffix("END:VCALENDAR"))
+    expect refusal()
+      == "daywent: can't read office.ics: it's cut short, or a BEGIN and an END don't match\n"
+    write_file("work/settings.json", `{"unit": 6}`)
+    expect refusal().starts_with("daywent: settings.json: ")
+  })
 }

@@ -1,0 +1,18 @@
+// All that's known about a week when the program starts.
+import time { Date }
+import zone { Zone }
+import ./calendar/events { Skipped }
+import ./names { Names }
+import ./sheet { Billing }
+import ./suggestions { History }
+import ./timeline { Week }
+
+pub data Inputs {
+  monday: Date,
+  place: Zone,
+  week: Week,
+  billing: Billing,
+  names: Names,
+  history: History = History.new(),
+  skipped: List<Skipped> = [],
+}
