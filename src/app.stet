@@ -1,18 +1,32 @@
 // The state of the interface, and what the user can do to it. It knows nothing about the screen.
-import ./answers { Answers }
+import ./answers { Answer, Answers }
+import ./entry { Choice }
 import ./inputs { Inputs }
+import ./names { Names }
+import ./span { Minute, Span }
+import ./suggestions { Suggestion }
 import ./timeline { Stretch }
+import ./wording
+
+// What undo goes back to: the answers before a change, and where that change was made.
+data Earlier { answers: Answers, minute: Minute }
 
 pub type App {
   pub readonly inputs: Frozen<Inputs>,
+  pub readonly answers: Answers,
   pub readonly stretches: List<Stretch> = [],  // all but those that are off
   pub readonly selected: Size = 0,
+  pub notice: Text = "",
+  names: Names,
+  past: List<Frozen<Earlier>> = [],
 }
 
 // Starts at the first question.
 pub fn App.new(take inputs: Inputs) -> App {
-  stretches = inputs.week.cut(Answers.new()).filter(stretch => stretch.status is not :off)
-  App { inputs: Frozen.of(inputs), selected: stretches.find_where(is_open) else 0, stretches }
+  var app = App { answers: Answers.new(), names: inputs.names, inputs: Frozen.of(inputs) }
+  app.cut_again(app.inputs.week.span.start)
+  app.selected = app.stretches.find_where(is_open) else 0
+  app
 }
 
 fn is_open(stretch: Stretch) -> Bool { stretch.status is :open(_) }
@@ -21,6 +35,18 @@ fn is_open(stretch: Stretch) -> Bool { stretch.status is :open(_) }
 pub fn App.current(self) -> Stretch? { @stretches.get(@selected) }
 
 pub fn App.questions(self) -> List<Stretch> { @stretches.filter(is_open) }
+
+pub fn App.suggestions(self) -> List<Suggestion> {
+  if @stretches.is_empty() { return [] }
+  suggestions.suggest(
+    @inputs.week,
+    @stretches,
+    @selected,
+    @inputs.history,
+    @names.projects(),
+    @inputs.place,
+  )
+}
 
 pub fn App.select(edit self, at: Size) { @selected = at }
 
@@ -34,4 +60,58 @@ pub fn App.next_question(edit self) {
 pub fn App.previous_question(edit self) {
   earlier = @stretches[..@selected].find_last_where(is_open)
   @selected = earlier else @stretches.find_last_where(is_open) else @selected
+}
+
+// Answers for the selected stretch. If that settles a question, it goes on to the next.
+pub fn App.choose(edit self, choice: Choice) {
+  stretch = @current() else return
+  @record(stretch.span, choice)
+  if is_open(stretch) { @next_question() }
+}
+
+fn App.record(edit self, span: Span, choice: Choice) {
+  claims = @inputs.week.entries_at(span.start).filter_map(found => found.choice)
+  @remember(span.start)
+  @answers.record(Answer { span, choice, seen: Set.of(claims).keys() })
+  @cut_again(span.start)
+  @notice = "{@describe(span)} is now {choice.label()}."
+}
+
+// Takes back her answer for the selected stretch.
+pub fn App.clear(edit self) {
+  stretch = @current() else return
+  if not @answers.list.any(answer => answer.span.overlaps(stretch.span)) {
+    @notice = "You haven't answered for this stretch."
+    return
+  }
+
+  @remember(stretch.span.start)
+  @answers.withdraw(stretch.span)
+  @cut_again(stretch.span.start)
+  @notice = "Your answer for {@describe(stretch.span)} is cleared."
+}
+
+pub fn App.undo(edit self) {
+  earlier = @past.pop() else {
+    @notice = "There's nothing to undo."
+    return
+  }
+
+  @answers = earlier.answers
+  @cut_again(earlier.minute)
+  @notice = "Undone."
+}
+
+fn App.remember(edit self, minute: Minute) {
+  @past.push(Frozen.of(Earlier { answers: @answers, minute }))
+}
+
+// Selects the stretch that has this minute, or else the one before it.
+fn App.cut_again(edit self, minute: Minute) {
+  @stretches = @inputs.week.cut(@answers).filter(stretch => stretch.status is not :off)
+  @selected = @stretches.find_last_where(stretch => stretch.span.start <= minute) else 0
+}
+
+pub fn App.describe(self, span: Span) -> Text {
+  "{wording.day_name(@inputs.place, span)} {wording.times(@inputs.place, span)}"
 }

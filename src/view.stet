@@ -1,28 +1,36 @@
 // What the screen shows, and what each key does.
 import zone
 import extra/term_ui as ui
-import extra/tui { Style }
+import extra/tui { Run, Style }
 import ./app { App }
+import ./entry { Choice, Entry }
 import ./local_time { duration_text }
 import ./timeline { Stretch }
-import ./wording { day_name, status_text, times }
+import ./wording
 
+// These fit on a screen of 24 rows.
+const entry_rows = 3
+const suggestion_keys: [Char; 5] = ['1', '2', '3', '4', '5']
+
+const bold = Style { bold: true }
 const asking = Style { color: :yellow, bold: true }
 const muted = Style { dim: true }
 
 pub fn show(edit app: App) {
+  // A notice lasts until the next key.
+  ui.intercept_keys(_ => {
+    app.notice.clear()
+    false
+  })
+
   heading(app)
-  stretch_list(edit app)
-  if ui.is_pressed(:right) { app.next_question() }
-  if ui.is_pressed(:left) { app.previous_question() }
-  if ui.is_pressed(:char('q'), help: "quit") { ui.quit() }
-  ui.key_help()
+  review(edit app)
 }
 
 fn heading(app: App) {
   questions = app.questions()
   ui.row(gap: 2, () => {
-    ui.label("Where the Day Went", style: Style { bold: true })
+    ui.label("Where the Day Went", style: bold)
     ui.label(zone.format("Week of %-d %B %Y", app.inputs.monday.start_of_day()))
     ui.spacer()
     if questions.is_empty() {
@@ -32,6 +40,30 @@ fn heading(app: App) {
     minutes = duration_text(questions.sum(question => question.span.length()))
     ui.label("{questions.size.with_noun("question", "questions")} ({minutes})", style: asking)
   })
+}
+
+fn review(edit app: App) {
+  ui.row(() => {
+    stretch_list(edit app)
+    if app.current() is some(stretch) { details(edit app, stretch) }
+  })
+
+  if ui.is_pressed(:right) { app.next_question() }
+  if ui.is_pressed(:left) { app.previous_question() }
+  if ui.is_pressed(:char('x')) { app.clear() }
+  if ui.is_pressed(:char('u')) { app.undo() }
+  if ui.is_pressed(:char('q')) { ui.quit() }
+  ui.label(app.notice)
+  key_line([("←→", "question"), ("b", "break"), ("x", "clear"), ("u", "undo"), ("q", "quit")])
+}
+
+fn key_line(keys: [(Str, Str)]) {
+  var runs = List<Run>()
+  for (key, action) in keys {
+    runs += [Run { text: key, style: bold }, Run { text: " {action}  ", style: muted }]
+  }
+
+  ui.styled_text(runs, wraps: false)
 }
 
 fn stretch_list(edit app: App) {
@@ -49,9 +81,58 @@ fn stretch_row(app: App, stretch: Stretch) {
     :answered(_) | :claimed(_) => Style {}
   }
 
-  place = app.inputs.place
-  ui.label(
-    "{day_name(place, stretch.span)} {times(place, stretch.span)} {status_text(stretch.status)}",
-    style: style,
-  )
+  ui.label("{app.describe(stretch.span)} {wording.status_text(stretch.status)}", style: style)
+}
+
+fn details(edit app: App, stretch: Stretch) {
+  title = "{app.describe(stretch.span)} ({duration_text(stretch.span.length())})"
+  ui.panel(title, width: :fill, padding: (1, 0), () => {
+    ui.label(
+      wording.status_heading(stretch.status),
+      style: if stretch.status is :open(_) { asking } else { bold },
+    )
+    entry_list(app, app.inputs.week.entries_at(stretch.span.start))
+    ui.label("")
+    if offer_choices(app) is some(choice) { app.choose(choice) }
+  })
+}
+
+fn entry_list(app: App, entries: [Entry]) {
+  shown = entries.first_items(if entries.size > entry_rows { entry_rows - 1 } else { entry_rows })
+  for found in shown {
+    ui.styled_text(
+      [
+        Run {
+          text: "{found.kind.label} {wording.times(app.inputs.place, found.span)} ",
+          style: muted,
+        },
+        Run { text: wording.entry_text(found) },
+      ],
+      wraps: false,
+    )
+  }
+
+  if shown.size < entries.size {
+    ui.label("and {entries.size - shown.size} more", style: muted)
+  }
+}
+
+// Lists the suggestions, and returns what she picks.
+fn offer_choices(app: App) -> Choice? {
+  var picked: Choice? = none
+  suggestions = app.suggestions()
+  for at, suggestion in suggestions.first_items(suggestion_keys.size) {
+    ui.styled_text(
+      [
+        Run { text: "{at + 1} ", style: bold },
+        Run { text: suggestion.choice.label() },
+        Run { text: "  {wording.reason_text(suggestion.reason)}", style: muted },
+      ],
+      wraps: false,
+    )
+    if ui.is_pressed(:char(suggestion_keys[at])) { picked = suggestion.choice }
+  }
+
+  if ui.is_pressed(:char('b')) { picked = :on_break }
+  picked
 }

@@ -1,8 +1,10 @@
 // How times and stretches are put into words.
 import zone { Zone }
+import ./entry { Entry }
 import ./local_time { clock_text, clock_time, moment_of }
 import ./span { Span }
-import ./timeline { Status }
+import ./suggestions { Reason }
+import ./timeline { Question, Status }
 
 pub fn day_name(place: Zone, span: Span) -> Text { place.format("%a", moment_of(span.start)) }
 
@@ -17,6 +19,17 @@ pub fn times(place: Zone, span: Span) -> Text {
   "{clock_text(clock_time(place, span.start))}-{clock_text(if last == 0 { 1440 } else { last })}"
 }
 
+// An appointment's title has its project in it already, but a timer's note doesn't.
+pub fn entry_text(found: Entry) -> Text {
+  choice = found.choice else return found.title
+  if found.title.is_blank() { return choice.label() }
+  if found.kind is :timer | :running_timer {
+    "{choice.label()}: {found.title}"
+  } else {
+    found.title
+  }
+}
+
 pub fn status_text(status: Status) -> Text {
   match status {
     :answered(choice) => "✓ {choice.label()}"
@@ -24,5 +37,37 @@ pub fn status_text(status: Status) -> Text {
     :open(question) => "? {question.label}"
     :to_come => "  Still to come"
     :off => "  Off"
+  }
+}
+
+pub fn status_heading(status: Status) -> Text {
+  match status {
+    :answered(choice) => "You said {choice.label()}"
+    :claimed(choice) => choice.label()
+    :open(question) => question_text(question)
+    :to_come => "Not counted yet, unless you assign it"
+    :off => "Outside your hours"
+  }
+}
+
+table question_text(question: Question) -> Str {
+  :gap         => "Nothing claims this. Where did it go?"
+  :overlap     => "Claimed twice. Which was it?"
+  :no_project  => "Which project was this for?"
+  :uncertain   => "This may not have happened. Did it?"
+  :after_hours => "Outside your hours. Were you working?"
+  :changed     => "There's a new claim since you answered."
+}
+
+pub fn reason_text(reason: Reason) -> Text {
+  match reason {
+    :claims_it(:appointment | :tentative) => "in your calendar"
+    :claims_it(:timer | :running_timer) => "on your timer"
+    :same_title => "as for this title before"
+    :habit(weeks) => "as in {weeks.with_noun("earlier week", "earlier weeks")}"
+    :both_sides => "before and after this"
+    :before => "before this"
+    :after => "after this"
+    :known => ""
   }
 }

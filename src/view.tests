@@ -1,0 +1,102 @@
+// A Session runs the view with no terminal.
+import time { Date }
+import ./inputs { Inputs }
+import ./names { Names }
+import ./preferences
+import ./timers
+
+const up = "\x1b[A"
+const down = "\x1b[B"
+const right = "\x1b[C"
+const left = "\x1b[D"
+
+const settings = `{"hours": {"mon": ["09:00-12:00"], "tue": ["09:00-12:00"]}}`
+
+// Monday has an overlap and a gap, and Tuesday a forgotten timer. It's now 11:00 on Tuesday.
+const timer_file = """
+  project,start,end,note
+  Acme,2026-12-07 09:00,2026-12-07 10:40,
+  Globex,2026-12-07 10:00,2026-12-07 11:00,Audit
+  Acme,2026-12-08 09:00,,
+  """
+
+fn app_with(settings_json: Str = settings, timers_csv: Str = timer_file) -> App {
+  (place, monday) = (zone.Zone.new_utc(), Date { year: 2026, month: 12, day: 7 })
+  now = local_time.minute_at(place, monday, 0) + (24 + 11) * 60
+  chosen = preferences.parse(settings_json)
+  var known = Names.new(chosen)
+  week = chosen.week(place, monday, timers.parse(timers_csv, place, now, edit known), now)
+  App.new(Inputs { monday, place, week, billing: chosen.billing(), names: known })
+}
+
+fn render(edit session: ui.Session, edit app: App) -> tui.Frame {
+  session.render((edit provider) => with ui.View = edit provider { show(edit app) })
+}
+
+fn after_keys(keys: Str, take app: App = app_with()) -> (App, Text) {
+  var session = ui.Session.new((80, 24))
+  session.send_keys(keys, uses_alt: false)
+  screen = render(edit session, edit app).text()
+  (app, screen)
+}
+
+fn screen_after(keys: Str) -> Text { after_keys(keys).1 }
+
+fn answers_after(keys: Str) -> List<Text> {
+  (app, _) = after_keys(keys)
+  app.answers.list.map(answer => "{app.describe(answer.span)} {answer.choice.label()}")
+}
+
+test "it opens at the first question, with its entries and suggestions" {
+  expect screen_after("").contains(
+    each(
+      "3 questions (3:40)",
+      "Mon 10:00-10:40 (0:40)",
+      "Claimed twice. Which was it?",
+      "Timer 09:00-10:40 Acme",
+      "Timer 10:00-11:00 Globex: Audit",
+      "1 Globex  on your timer",
+      "2 Acme  on your timer",
+      "Tue 11:00-12:00   Still to come",
+    )
+  )
+}
+
+test "one key answers each question, and goes on to the next" {
+  expect answers_after("2b1")
+    == ["Mon 10:00-10:40 Acme", "Mon 11:00-12:00 Break", "Tue 09:00-11:00 Acme"]
+  expect screen_after("2b1").contains("No questions left")
+  expect screen_after("2").contains("Mon 10:00-10:40 is now Acme.")
+  expect not screen_after("2{down}").contains("is now")
+}
+
+test "looking around, or a number that isn't offered, answers nothing" {
+  expect answers_after("{right}{right}{up}{down}{left}\r 3x9").is_empty()
+}
+
+test "Left and Right go round the questions" {
+  expect answers_after("{left}b") == ["Tue 09:00-11:00 Break"]
+  expect answers_after("{right}{right}{right}b") == ["Mon 10:00-10:40 Break"]
+}
+
+test "she can overrule a timer, or assign time that's still to come" {
+  expect answers_after("{up}b") == ["Mon 09:00-10:00 Break"]
+  expect answers_after("{left}{down}1") == ["Tue 11:00-12:00 Acme"]
+}
+
+test "x clears an answer, and u undoes each change in turn" {
+  expect answers_after("1{up}{up}x").is_empty()
+  expect answers_after("1{up}{up}xu") == ["Mon 10:00-10:40 Globex"]
+  expect answers_after("1buu2") == ["Mon 10:00-10:40 Acme"]
+  expect screen_after("u").contains("There's nothing to undo.")
+}
+
+test "a week with nothing in it takes any key" {
+  (app, screen) = after_keys("1bxu{left}{right}{down}", app_with(`{"hours": {}}`, ""))
+  expect app.answers.list.is_empty() and screen.contains("No questions left")
+}
+
+test "a screen of any size can be drawn" (columns: u8, rows: u8) {
+  var app = app_with(), session = ui.Session.new((Int(columns), Int(rows)))
+  _ = render(edit session, edit app)
+}
