@@ -23,6 +23,20 @@ pub spec fn gives(list: [Answer], minute: Int, choice: Choice) -> Bool {
 
 pub fn Answers.new() -> Answers { Answers {} }
 
+// Returns none if two of the answers are for the same minute.
+pub fn Answers.of(list: [Answer]) -> Answers? {
+  var kept = List<Answer>()
+  for answer in list.sorted_by(given => given.span.start) {
+    invariant are_apart(kept)
+    invariant every earlier in kept { earlier.span.end <= kept[kept.size - 1].span.end }
+
+    if kept.last() is some(last) and answer.span.start < last.span.end { return none }
+    kept.push(answer)
+  }
+
+  Answers { list: kept }
+}
+
 // Records an answer, in place of whatever was said about its minutes before.
 pub fn Answers.record(edit self, answer: Answer) {
   claim every minute: Int, choice: Choice {

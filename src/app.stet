@@ -17,13 +17,14 @@ pub type App {
   pub readonly stretches: List<Stretch> = [],  // all but those that are off
   pub readonly selected: Size = 0,
   pub notice: Text = "",
+  pub save_failure: Text? = none,
   names: Names,
   past: List<Frozen<Earlier>> = [],
 }
 
 // Starts at the first question.
 pub fn App.new(take inputs: Inputs) -> App {
-  var app = App { answers: Answers.new(), names: inputs.names, inputs: Frozen.of(inputs) }
+  var app = App { answers: inputs.answers, names: inputs.names, inputs: Frozen.of(inputs) }
   app.cut_again(app.inputs.week.span.start)
   app.selected = app.stretches.find_where(is_open) else 0
   app

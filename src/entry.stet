@@ -1,8 +1,11 @@
 // What the calendar and the timers say about the week.
+import json { Json }
 import ./span { Span }
 
 // Where a minute went.
 pub type Choice = project(Text) | on_break
+
+pub Choice is Json { on_break as "break" }
 
 pub fn Choice.label(self) -> Str {
   match self {

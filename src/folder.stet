@@ -1,7 +1,9 @@
 // The user's folder, which has her settings.json, her timers.csv and any number of .ics files.
+// The program saves what she says in answers/, in a file for each week.
 import io
 import time { Date }
 import zone { Zone }
+import ./answer_file
 import ./answers { Answers }
 import ./calendar/events { Calendar }
 import ./entry { Entry }
@@ -16,7 +18,17 @@ import ./timers
 // How many earlier weeks the suggestions draw on.
 const history_weeks = 8
 
-pub data Unreadable { message: LogLine }
+pub data Unusable { message: LogLine }
+
+// Keeps other runs out until the result is dropped, since they would save over each other's
+// answers.
+pub fn lock(folder: Path) -> io.Lock {
+  _ = io.list_names(folder)  // A misspelled folder is reported, and not created.
+  io.make_folders("{folder}/answers")
+  io.lock("{folder}/answers/", 0s) catch io.Error { reason: :busy, .. } {
+    fail Unusable { message: "that folder is already open in another terminal" }
+  }
+}
 
 // Reads the week that begins on `monday`.
 pub fn load(folder: Path, monday: Date, place: Zone, now: Minute) -> Inputs {
@@ -32,19 +44,32 @@ pub fn load(folder: Path, monday: Date, place: Zone, now: Minute) -> Inputs {
 
   var history = History.new()
   for back in reverse 1..history_weeks + 1 {
-    earlier = settings.week(place, weeks_before(monday, back), entries, now)
-    history.add(earlier, earlier.cut(Answers.new()), place)
+    its_monday = weeks_before(monday, back)
+    earlier = settings.week(place, its_monday, entries, now)
+    history.add(earlier, earlier.cut(read_answers(folder, its_monday, edit known)), place)
   }
 
+  answers = read_answers(folder, monday, edit known)
   Inputs {
     monday,
     place,
     week: settings.week(place, monday, entries, now),
     billing: settings.billing(),
     names: known,
+    answers,
     history,
     skipped: calendar.skipped,
   }
+}
+
+pub fn save_answers(folder: Path, monday: Date, answers: Answers) {
+  io.save("{folder}/answers/{week_name(monday)}.json", answer_file.encode(answers))
+}
+
+// The week's ISO name, such as 2026-W50.
+fn week_name(monday: Date) -> Text {
+  (year, week) = monday.iso_week()
+  "{year.zero_pad(4)}-W{week.zero_pad(2)}"
 }
 
 fn weeks_before(monday: Date, weeks: Int) -> Date {
@@ -57,14 +82,22 @@ fn read_if_there(path: Path) -> List<u8>? {
 
 fn read_settings(folder: Path) -> Preferences {
   bytes = read_if_there("{folder}/settings.json") else return Preferences {}
-  preferences.parse(bytes) catch e { fail Unreadable { message: "settings.json: {e}" } }
+  preferences.parse(bytes) catch e { fail Unusable { message: "settings.json: {e}" } }
+}
+
+fn read_answers(folder: Path, monday: Date, edit known: Names) -> Answers {
+  name = "{week_name(monday)}.json"
+  bytes = read_if_there("{folder}/answers/{name}") else return Answers.new()
+  answer_file.decode(bytes, edit known) catch e {
+    fail Unusable { message: "can't read answers/{name}: {e}" }
+  }
 }
 
 fn read_timers(folder: Path, place: Zone, now: Minute, edit known: Names) -> List<Entry> {
   bytes = read_if_there("{folder}/timers.csv") else return []
-  text = bytes.utf8() else fail Unreadable { message: "timers.csv: it isn't UTF-8" }
+  text = bytes.utf8() else fail Unusable { message: "timers.csv: it isn't UTF-8" }
   timers.parse(text, place, now, edit known) catch e {
-    fail Unreadable { message: "timers.csv: {e}" }
+    fail Unusable { message: "timers.csv: {e}" }
   }
 }
 
@@ -74,7 +107,7 @@ fn read_calendars(folder: Path, settings: Preferences, place: Zone, window: Span
     if name.starts_with(".") or not name.lower_ascii().ends_with(".ics") { continue }
     bytes = io.read("{folder}/{name}")
     calendar = events.parse(bytes, settings, place, window) catch e {
-      fail Unreadable { message: "can't read {name}: {e}" }
+      fail Unusable { message: "can't read {name}: {e}" }
     }
 
     all.entries += calendar.entries

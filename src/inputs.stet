@@ -1,6 +1,7 @@
 // All that's known about a week when the program starts.
 import time { Date }
 import zone { Zone }
+import ./answers { Answers }
 import ./calendar/events { Skipped }
 import ./names { Names }
 import ./sheet { Billing }
@@ -13,6 +14,7 @@ pub data Inputs {
   week: Week,
   billing: Billing,
   names: Names,
+  answers: Answers = Answers.new(),
   history: History = History.new(),
   skipped: List<Skipped> = [],
 }

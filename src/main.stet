@@ -9,6 +9,8 @@ import terminal
 import time { Date }
 import zone
 import extra/term_ui as ui
+import ./answer_file
+import ./answers { Answers }
 import ./app { App }
 import ./folder
 import ./local_time
@@ -25,7 +27,14 @@ Options is cli.Cli { folder as "FOLDER", week as "--week DATE" }
 // How long the program has to finish after a signal such as SIGTERM.
 const time_to_stop = 5s
 
+const retry_interval = 2s
+
 data Failure { message: LogLine }
+
+// `saved` is what the week's file holds, if that's known.
+type State { app: App, saved: Answers? }
+
+fn State.is_saved(self) -> Bool { @saved is some(saved) and saved.list == @app.answers.list }
 
 fn run(options: Options) -> ui.Ending {
   place = zone.local(system.time_zone())
@@ -37,15 +46,27 @@ fn run(options: Options) -> ui.Ending {
     fail Failure { message: "the week has to be in the years 1 to 9998" }
   }
 
-  var app =
-    App.new(folder.load(options.folder.path(), day.monday(), place, local_time.minute_of(now)))
-  run_on_screen(edit app) catch e { fail Failure { message: "can't use the terminal: {e}" } }
+  path = options.folder.path()
+  _lock = folder.lock(path)
+  inputs = folder.load(path, day.monday(), place, local_time.minute_of(now))
+  var state = State { saved: inputs.answers, app: App.new(inputs) }
+  ending = run_on_screen(path, edit state) catch e {
+    fail Failure { message: "can't use the terminal: {e}" }
+  }
+
+  save_changes(path, edit state) catch e {
+    Console.print(answer_file.encode(state.app.answers))
+    fail Failure { message: "can't save your answers, so they're printed above: {e}" }
+  }
+
+  ending
 }
 
-fn run_on_screen(edit app: App) -> ui.Ending {
+fn run_on_screen(path: Path, edit state: State) -> ui.Ending {
   (ending, received) = terminal.full_screen(time_to_stop, screen => with ScreenIo = screen.io() {
-    ui.run(edit app, (edit draft, edit provider) => with ui.View = edit provider {
-      view.show(edit draft)
+    ui.run(edit state, (edit draft, edit provider) => with ui.View = edit provider {
+      view.show(edit draft.app)
+      autosave(path, edit draft)
     })
   })
 
@@ -54,12 +75,30 @@ fn run_on_screen(edit app: App) -> ui.Ending {
   ending
 }
 
+// Saves a change before it's drawn. If that fails, she can go on answering while it's tried again.
+fn autosave(path: Path, edit state: State) {
+  if state.is_saved() { return }
+  if state.app.save_failure is none or ui.every("retry", retry_interval) {
+    save_changes(path, edit state) catch e { state.app.save_failure = "Not saved: {e}" }
+  }
+}
+
+fn save_changes(path: Path, edit state: State) {
+  if state.is_saved() { return }
+
+  // A save that fails may still have replaced the file.
+  state.saved = none
+  folder.save_answers(path, state.app.inputs.monday, state.app.answers)
+  state.saved = state.app.answers
+  state.app.save_failure = none
+}
+
 fn main() -> u8 {
   options = cli.read<Options>("daywent") catch e { return cli.report(e) }
   ending = run(options) catch e {
     message: LogLine = match e {
       Failure(failure) => failure.message
-      folder.Unreadable(unreadable) => unreadable.message
+      folder.Unusable(unusable) => unusable.message
       io.Error(reason) => "{reason}"
       zone.UnknownZone(unknown) => system.unquoted_line("{unknown}")
     }

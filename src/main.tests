@@ -1,7 +1,8 @@
 // These tests run the real main on a simulated machine, whose clocks show UTC.
 import extra/tui
 import server/scenarios {
-  CommandResult, HostProcess, becomes_true, run_command, start_command, write_file,
+  CommandResult, HostProcess, becomes_true, read_file, run_command, set_disk_fault, start_command,
+  write_file,
 }
 
 const this_week = "work --week 2020-12-09"
@@ -112,5 +113,93 @@ test "what can't be read stops the program, and is named" with scenarios {
       == "daywent: can't read office.ics: it's cut short, or a BEGIN and an END don't match\n"
     write_file("work/settings.json", `{"unit": 6}`)
     expect refusal().starts_with("daywent: settings.json: ")
+  })
+}
+
+const answers_path = "work/answers/2020-W50.json"
+
+test "an answer that's on the screen survives a kill or a power cut" with scenarios {
+  with_folder(() => {
+    process = open("2 questions")
+    press(process, "2", "1 question ")
+    if each(true, false) { process.signal(:kill) } else { scenarios.power_loss() }
+    _ = process.wait_for_exit(5s)
+    quit(open("Mon 10:00-10:40 ✓ Acme"))
+  })
+}
+
+test "an undo is saved too" with scenarios {
+  with_folder(() => {
+    process = open("2 questions")
+    press(process, "2", "1 question ")
+    press(process, "u", "2 questions")
+    quit(process)
+    quit(open("2 questions"))
+  })
+}
+
+test "a timer that's added after an answer raises the question again" with scenarios {
+  with_folder(() => {
+    process = open("2 questions")
+    press(process, "2b", "No questions left")
+    quit(process)
+    write_file("work/timers.csv", "{timers}Initech,2020-12-07 11:30,2020-12-07 12:00\n")
+    again = open("Mon 11:30-12:00 ? New claim")
+    press(again, "b", "No questions left")
+    quit(again)
+    quit(open("No questions left"))
+  })
+}
+
+test "last week's answers are this week's suggestions" with scenarios {
+  with_folder(() => {
+    process = open("2 questions")
+    press(process, "bb", "No questions left")
+    quit(process)
+    write_file("work/timers.csv", "{timers}Acme,2020-12-14 09:00,2020-12-14 11:00\n")
+    quit(open("2 Break  as in 1 earlier week", "work --week 2020-12-14"))
+  })
+}
+
+test "a second run can't save over the first one's answers" with scenarios {
+  with_folder(() => {
+    first = open("2 questions")
+    second = open("already open in another terminal")
+    second.type_text("b")
+    press(first, "2", "1 question ")
+    expect second.wait_for_exit(5s) == 1
+    quit(first)
+    quit(open("Mon 10:00-10:40 ✓ Acme"))
+  })
+}
+
+test "a save that fails is shown, and tried again" with scenarios {
+  with_folder(() => {
+    process = open("2 questions")
+    set_disk_fault(:full)
+    press(process, "2", "Not saved")
+    set_disk_fault(:ok)
+    press(process, "", "is now Acme")
+    expect read_file(answers_path) is some(saved) and saved.contains("Acme")
+    quit(process)
+  })
+}
+
+test "answers that can't be saved by the end are printed" with scenarios {
+  with_folder(() => {
+    process = open("2 questions")
+    set_disk_fault(:full)
+    process.type_text("2q")
+    expect process.wait_for_exit(5s) == 1
+    expect process.terminal_output().contains(`"to": "2020-12-07T10:40:00Z"`)
+    set_disk_fault(:ok)
+  })
+}
+
+test "a damaged file of answers is left alone" with scenarios {
+  with_folder(() => {
+    write_file(answers_path, "shopping list")
+    expect refusal().starts_with("daywent: can't read answers/2020-W50.json: ")
+    expect read_file(answers_path) == "shopping list"
   })
 }

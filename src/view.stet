@@ -53,8 +53,16 @@ fn review(edit app: App) {
   if ui.is_pressed(:char('x')) { app.clear() }
   if ui.is_pressed(:char('u')) { app.undo() }
   if ui.is_pressed(:char('q')) { ui.quit() }
-  ui.label(app.notice)
+  notice_line(app)
   key_line([("←→", "question"), ("b", "break"), ("x", "clear"), ("u", "undo"), ("q", "quit")])
+}
+
+fn notice_line(app: App) {
+  if app.save_failure is some(failure) {
+    return ui.label(failure, style: Style { color: :red, bold: true })
+  }
+
+  ui.label(app.notice)
 }
 
 fn key_line(keys: [(Str, Str)]) {

@@ -1,0 +1,33 @@
+import ./preferences
+
+fn read_back(text: Str, settings: Str = `{}`) -> List<Answer> {
+  var known = Names.new(preferences.parse(settings))
+  decode(text, edit known).list
+}
+
+const noon =
+  `{"from": "1970-01-01T12:00:00Z", "to": "1970-01-01T13:00:00Z", "choice": {"project": "acme"}}`
+
+test "answers read back as they were" (steps: List<(u8, u8, Bool)>) {
+  var given = Answers.new()
+  for (start, length, is_break) in steps {
+    span = Span { start: Int(start), end: Int(start) + Int(length) + 1 }
+    choice: Choice = if is_break { :on_break } else { :project("Müller \"A\"") }
+    given.record(Answer { span, choice, seen: [:project("Acme"), :on_break] })
+  }
+
+  expect read_back(encode(given)) == given.list.sorted_by(answer => answer.span.start)
+}
+
+test "a project takes the spelling in her settings" {
+  expect read_back("\{\"answers\": [{noon}]}", `{"projects": [{"name": "ACME"}]}`)
+    == [Answer { span: Span { start: 720, end: 780 }, choice: :project("ACME") }]
+}
+
+test "a file that contradicts itself is refused" {
+  expect read_back(
+    "\{\"answers\": [{noon}, {noon.replace("T12:00", "T12:59")}]}"
+  ) fails Contradiction.overlap
+  expect read_back("\{\"answers\": [{noon.replace("T13", "T11")}]}") fails Contradiction.backward
+  expect read_back("\{\"answers\": [{noon.replace("acme", "")}]}") fails Contradiction.blank_project
+}
