@@ -8,6 +8,9 @@ import ./suggestions { Suggestion }
 import ./timeline { Stretch }
 import ./wording
 
+// A division starts on a quarter of an hour, and moves by one, wherever the stretch allows.
+const quarter = 15
+
 // What undo goes back to: the answers before a change, and where that change was made.
 data Earlier { answers: Answers, minute: Minute }
 
@@ -16,6 +19,7 @@ pub type App {
   pub readonly answers: Answers,
   pub readonly stretches: List<Stretch> = [],  // all but those that are off
   pub readonly selected: Size = 0,
+  pub readonly first_part: Span? = none,  // of the selected stretch, while she's dividing it
   pub notice: Text = "",
   pub save_failure: Text? = none,
   names: Names,
@@ -49,7 +53,9 @@ pub fn App.suggestions(self) -> List<Suggestion> {
   )
 }
 
-pub fn App.select(edit self, at: Size) { @selected = at }
+pub fn App.select(edit self, at: Size) {
+  if @first_part is none { @selected = at }
+}
 
 // Goes on to the next question, or round to the first.
 pub fn App.next_question(edit self) {
@@ -63,12 +69,50 @@ pub fn App.previous_question(edit self) {
   @selected = earlier else @stretches.find_last_where(is_open) else @selected
 }
 
-// Answers for the selected stretch. If that settles a question, it goes on to the next.
+// Answers for the selected stretch, and goes on to the next question if that settles one. If she's
+// dividing it, this answers for the first part, and goes on to the rest.
 pub fn App.choose(edit self, choice: Choice) {
   stretch = @current() else return
-  @record(stretch.span, choice)
-  if is_open(stretch) { @next_question() }
+  if @first_part.take() is some(part) {
+    @record(part, choice)
+    @selected += 1
+  } else {
+    @record(stretch.span, choice)
+    if is_open(stretch) { @next_question() }
+  }
 }
+
+pub fn App.start_dividing(edit self) {
+  span = (@current() else return).span
+  if span.length() == 1 {
+    @notice = "A single minute can't be divided."
+    return
+  }
+
+  middle = span.start + span.length() / 2
+  rounded = (middle + quarter / 2).floor_div(quarter) * quarter
+  @divide_at(if span.start < rounded < span.end { rounded } else { middle })
+}
+
+pub type Nudge = minute_earlier | minute_later | quarter_earlier | quarter_later
+
+pub fn App.move_division(edit self, nudge: Nudge) {
+  end = (@first_part else return).end
+  @divide_at(match nudge {
+    :minute_earlier => end - 1
+    :minute_later => end + 1
+    :quarter_earlier => (end - 1).floor_div(quarter) * quarter
+    :quarter_later => (end + 1).round_up(quarter)
+  })
+}
+
+// Each part keeps at least a minute.
+fn App.divide_at(edit self, minute: Int) {
+  span = @stretches[@selected].span
+  @first_part = Span { start: span.start, end: minute.clamp(span.start + 1, span.end - 1) }
+}
+
+pub fn App.stop_dividing(edit self) { @first_part = none }
 
 fn App.record(edit self, span: Span, choice: Choice) {
   claims = @inputs.week.entries_at(span.start).filter_map(found => found.choice)

@@ -5,6 +5,7 @@ import extra/tui { Run, Style }
 import ./app { App }
 import ./entry { Choice, Entry }
 import ./local_time { duration_text }
+import ./span { Span }
 import ./timeline { Stretch }
 import ./wording
 
@@ -25,6 +26,7 @@ pub fn show(edit app: App) {
 
   heading(app)
   review(edit app)
+  if app.first_part is some(part) { division_dialog(edit app, part) }
 }
 
 fn heading(app: App) {
@@ -50,11 +52,19 @@ fn review(edit app: App) {
 
   if ui.is_pressed(:right) { app.next_question() }
   if ui.is_pressed(:left) { app.previous_question() }
+  if ui.is_pressed(:char('d')) { app.start_dividing() }
   if ui.is_pressed(:char('x')) { app.clear() }
   if ui.is_pressed(:char('u')) { app.undo() }
   if ui.is_pressed(:char('q')) { ui.quit() }
   notice_line(app)
-  key_line([("←→", "question"), ("b", "break"), ("x", "clear"), ("u", "undo"), ("q", "quit")])
+  key_line([
+    ("←→", "question"),
+    ("b", "break"),
+    ("d", "divide"),
+    ("x", "clear"),
+    ("u", "undo"),
+    ("q", "quit"),
+  ])
 }
 
 fn notice_line(app: App) {
@@ -143,4 +153,32 @@ fn offer_choices(app: App) -> Choice? {
 
   if ui.is_pressed(:char('b')) { picked = :on_break }
   picked
+}
+
+fn division_dialog(edit app: App, part: Span) {
+  whole = (app.current() else panic("only a stretch can be divided")).span
+  rest = Span { start: part.end, end: whole.end }
+  ui.dialog("divide", "Divide {app.describe(whole)}", width: :fixed(56), () => {
+    ui.row(() => {
+      ui.label(part_text(app, part), style: asking)
+      ui.spacer()
+      ui.label(part_text(app, rest), style: muted)
+    })
+
+    ui.progress_bar(part.length(), whole.length(), style: Style { color: :yellow })
+    ui.label("")
+    ui.label("Where did the first part go?")
+    if offer_choices(app) is some(choice) { app.choose(choice) }
+    ui.label("")
+    key_line([("←→", "15 min"), ("↑↓", "1 min"), ("b", "break"), ("esc", "cancel")])
+    if ui.is_pressed(:left) { app.move_division(:quarter_earlier) }
+    if ui.is_pressed(:right) { app.move_division(:quarter_later) }
+    if ui.is_pressed(:up) { app.move_division(:minute_earlier) }
+    if ui.is_pressed(:down) { app.move_division(:minute_later) }
+    if ui.is_pressed(:escape) { app.stop_dividing() }
+  })
+}
+
+fn part_text(app: App, part: Span) -> Text {
+  "{wording.times(app.inputs.place, part)} ({duration_text(part.length())})"
 }

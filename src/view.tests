@@ -9,6 +9,7 @@ const up = "\x1b[A"
 const down = "\x1b[B"
 const right = "\x1b[C"
 const left = "\x1b[D"
+const escape = "\x1b"
 
 const settings = `{"hours": {"mon": ["09:00-12:00"], "tue": ["09:00-12:00"]}}`
 
@@ -91,8 +92,21 @@ test "x clears an answer, and u undoes each change in turn" {
   expect screen_after("u").contains("There's nothing to undo.")
 }
 
+test "d divides a stretch, and the rest is the next question" {
+  expect screen_after("{right}d").contains(each("11:00-11:30 (0:30)", "11:30-12:00 (0:30)"))
+  expect answers_after("{right}d{left}{down}{down}bd{right}12")
+    == ["Mon 11:00-11:17 Break", "Mon 11:17-11:59 Globex", "Mon 11:59-12:00 Acme"]
+  expect answers_after("d{up}1") == ["Mon 10:00-10:14 Globex"]
+}
+
+test "a division stays inside its stretch, and can be canceled" {
+  expect answers_after("d{left}{left}{left}{up}b") == ["Mon 10:00-10:01 Break"]
+  expect screen_after("d{right}{right}{right}bd").contains("A single minute can't be divided.")
+  expect answers_after("d{escape}b") == ["Mon 10:00-10:40 Break"]
+}
+
 test "a week with nothing in it takes any key" {
-  (app, screen) = after_keys("1bxu{left}{right}{down}", app_with(`{"hours": {}}`, ""))
+  (app, screen) = after_keys("1bdxu{left}{right}{down}", app_with(`{"hours": {}}`, ""))
   expect app.answers.list.is_empty() and screen.contains("No questions left")
 }
 
