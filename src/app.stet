@@ -11,8 +11,11 @@ import ./wording
 // A division starts on a quarter of an hour, and moves by one, wherever the stretch allows.
 const quarter = 15
 
-// What undo goes back to: the answers before a change, and where that change was made.
-data Earlier { answers: Answers, minute: Minute }
+// What undo goes back to: how things stood before a change, and where that change was made.
+data Earlier { answers: Answers, names: Names, minute: Minute }
+
+// While she types a project's name. `selected` is a position among the matches.
+pub data Search { typed: Text = "", selected: Size = 0 }
 
 pub type App {
   pub readonly inputs: Frozen<Inputs>,
@@ -22,7 +25,8 @@ pub type App {
   pub readonly first_part: Span? = none,  // of the selected stretch, while she's dividing it
   pub notice: Text = "",
   pub save_failure: Text? = none,
-  names: Names,
+  pub readonly names: Names,
+  pub search: Search? = none,
   past: List<Frozen<Earlier>> = [],
 }
 
@@ -72,6 +76,7 @@ pub fn App.previous_question(edit self) {
 // Answers for the selected stretch, and goes on to the next question if that settles one. If she's
 // dividing it, this answers for the first part, and goes on to the rest.
 pub fn App.choose(edit self, choice: Choice) {
+  @search = none
   stretch = @current() else return
   if @first_part.take() is some(part) {
     @record(part, choice)
@@ -117,6 +122,7 @@ pub fn App.stop_dividing(edit self) { @first_part = none }
 fn App.record(edit self, span: Span, choice: Choice) {
   claims = @inputs.week.entries_at(span.start).filter_map(found => found.choice)
   @remember(span.start)
+  _ = @names.intern(choice.label())
   @answers.record(Answer { span, choice, seen: Set.of(claims).keys() })
   @cut_again(span.start)
   @notice = "{@describe(span)} is now {choice.label()}."
@@ -143,12 +149,13 @@ pub fn App.undo(edit self) {
   }
 
   @answers = earlier.answers
+  @names = earlier.names
   @cut_again(earlier.minute)
   @notice = "Undone."
 }
 
 fn App.remember(edit self, minute: Minute) {
-  @past.push(Frozen.of(Earlier { answers: @answers, minute }))
+  @past.push(Frozen.of(Earlier { answers: @answers, names: @names, minute }))
 }
 
 // Selects the stretch that has this minute, or else the one before it.

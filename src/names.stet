@@ -25,6 +25,17 @@ pub fn Names.intern(edit self, name: Str) -> Choice? {
   @by_key.get_or_insert(key, :project(unicode.trim(name)))
 }
 
+// Returns what she may mean by the text so far: an exact match, then the projects that contain the
+// text, and then a new project if there's no exact match.
+pub fn Names.matching(self, typed: Str) -> List<Choice> {
+  key = unicode.name_key(typed)
+  partial = @projects().filter(project => unicode.name_key(project.label()).contains(key))
+  if @by_key.get(key) is some(exact) { return [exact] + partial.filter(other => other != exact) }
+  if key.is_empty() { partial } else { partial + [Choice.project(unicode.trim(typed))] }
+}
+
+pub fn Names.knows(self, choice: Choice) -> Bool { @by_key.has(unicode.name_key(choice.label())) }
+
 pub fn Names.projects(self) -> List<Choice> {
   @by_key.values().filter(choice => choice is :project(_))
 }
@@ -38,4 +49,13 @@ test "the first spelling of a name is kept" {
   expect names.intern(each("Lunch", "Break")) == :on_break
   expect names.intern(" ") is none
   expect names.projects() == [:project("Acme"), :project("Globex")]
+}
+
+test "typing narrows the projects down, and can name a new one" {
+  var names = Names.new(Preferences {})
+  for name in ["Acme Labs", "Globex", "Acme"] { _ = names.intern(name) }
+  expect names.matching("").size == 3
+  expect names.matching("ACME") == [:project("Acme"), :project("Acme Labs")]
+  expect names.matching("Lab ") == [:project("Acme Labs"), :project("Lab")]
+  expect names.knows(:project("Acme")) and not names.knows(:project("Lab"))
 }

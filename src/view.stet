@@ -2,7 +2,7 @@
 import zone
 import extra/term_ui as ui
 import extra/tui { Run, Style }
-import ./app { App }
+import ./app { App, Search }
 import ./entry { Choice, Entry }
 import ./local_time { duration_text }
 import ./span { Span }
@@ -27,6 +27,7 @@ pub fn show(edit app: App) {
   heading(app)
   review(edit app)
   if app.first_part is some(part) { division_dialog(edit app, part) }
+  if app.search is some(search) { search_dialog(edit app, search) }
 }
 
 fn heading(app: App) {
@@ -59,6 +60,7 @@ fn review(edit app: App) {
   notice_line(app)
   key_line([
     ("←→", "question"),
+    ("p", "project"),
     ("b", "break"),
     ("d", "divide"),
     ("x", "clear"),
@@ -111,7 +113,7 @@ fn details(edit app: App, stretch: Stretch) {
     )
     entry_list(app, app.inputs.week.entries_at(stretch.span.start))
     ui.label("")
-    if offer_choices(app) is some(choice) { app.choose(choice) }
+    offer_choices(edit app)
   })
 }
 
@@ -135,9 +137,7 @@ fn entry_list(app: App, entries: [Entry]) {
   }
 }
 
-// Lists the suggestions, and returns what she picks.
-fn offer_choices(app: App) -> Choice? {
-  var picked: Choice? = none
+fn offer_choices(edit app: App) {
   suggestions = app.suggestions()
   for at, suggestion in suggestions.first_items(suggestion_keys.size) {
     ui.styled_text(
@@ -148,17 +148,17 @@ fn offer_choices(app: App) -> Choice? {
       ],
       wraps: false,
     )
-    if ui.is_pressed(:char(suggestion_keys[at])) { picked = suggestion.choice }
+    if ui.is_pressed(:char(suggestion_keys[at])) { app.choose(suggestion.choice) }
   }
 
-  if ui.is_pressed(:char('b')) { picked = :on_break }
-  picked
+  if ui.is_pressed(:char('b')) { app.choose(:on_break) }
+  if ui.is_pressed(:char('p')) { app.search = Search {} }
 }
 
 fn division_dialog(edit app: App, part: Span) {
   whole = (app.current() else panic("only a stretch can be divided")).span
   rest = Span { start: part.end, end: whole.end }
-  ui.dialog("divide", "Divide {app.describe(whole)}", width: :fixed(56), () => {
+  ui.dialog("divide", "Divide {app.describe(whole)}", width: :fixed(60), () => {
     ui.row(() => {
       ui.label(part_text(app, part), style: asking)
       ui.spacer()
@@ -168,9 +168,15 @@ fn division_dialog(edit app: App, part: Span) {
     ui.progress_bar(part.length(), whole.length(), style: Style { color: :yellow })
     ui.label("")
     ui.label("Where did the first part go?")
-    if offer_choices(app) is some(choice) { app.choose(choice) }
+    offer_choices(edit app)
     ui.label("")
-    key_line([("←→", "15 min"), ("↑↓", "1 min"), ("b", "break"), ("esc", "cancel")])
+    key_line([
+      ("←→", "15 min"),
+      ("↑↓", "1 min"),
+      ("p", "project"),
+      ("b", "break"),
+      ("esc", "cancel"),
+    ])
     if ui.is_pressed(:left) { app.move_division(:quarter_earlier) }
     if ui.is_pressed(:right) { app.move_division(:quarter_later) }
     if ui.is_pressed(:up) { app.move_division(:minute_earlier) }
@@ -181,4 +187,35 @@ fn division_dialog(edit app: App, part: Span) {
 
 fn part_text(app: App, part: Span) -> Text {
   "{wording.times(app.inputs.place, part)} ({duration_text(part.length())})"
+}
+
+fn search_dialog(edit app: App, take search: Search) {
+  ui.dialog("search", "Which project?", () => {
+    before = search.typed
+    is_entered =
+      ui.text_input("name", edit search.typed, placeholder: "Type any part of a name, or a new one")
+    if search.typed != before { search.selected = 0 }
+    matches = app.names.matching(search.typed)
+    search.selected = ui.list(
+      "matches",
+      matches.size,
+      search.selected,
+      takes_focus: false,
+      height: :fixed(6),
+      at => {
+        ui.label(
+          if app.names.knows(matches[at]) {
+            matches[at].label()
+          } else {
+            "New project: {matches[at].label()}"
+          }
+        )
+      },
+    )
+    key_line([("↑↓", "select"), ("enter", "assign"), ("esc", "cancel")])
+
+    app.search = search
+    if is_entered and matches.get(search.selected) is some(choice) { app.choose(choice) }
+    if ui.is_pressed(:escape) { app.search = none }
+  })
 }

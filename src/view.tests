@@ -105,6 +105,21 @@ test "a division stays inside its stretch, and can be canceled" {
   expect answers_after("d{escape}b") == ["Mon 10:00-10:40 Break"]
 }
 
+test "p finds a project by part of its name, or makes a new one" {
+  expect answers_after("pcm\rpquib 1 \r") == ["Mon 10:00-10:40 Acme", "Mon 11:00-12:00 quib 1"]
+  expect answers_after("pGlo{down}\r") == ["Mon 10:00-10:40 Glo"]
+  expect answers_after("p{down}e\r") == ["Mon 10:00-10:40 Acme"]
+  expect answers_after("dpInitech\r") == ["Mon 10:00-10:15 Initech"]
+  expect answers_after("pAcme{escape}").is_empty()
+  expect screen_after("pInitech").contains("New project: Initech")
+}
+
+test "a new project is suggested from then on, unless it's undone" {
+  expect screen_after("pInitech\r").contains("2 Acme")
+    and screen_after("pInitech\r").contains("3 Initech")
+  expect not screen_after("pInitech\ru").contains("Initech")
+}
+
 test "a week with nothing in it takes any key" {
   (app, screen) = after_keys("1bdxu{left}{right}{down}", app_with(`{"hours": {}}`, ""))
   expect app.answers.list.is_empty() and screen.contains("No questions left")
