@@ -118,6 +118,14 @@ pub fn Week.cut(self, answers: Answers) -> List<Stretch> {
     every j in 0..i { result[j].span.end <= result[i].span.start }
   }
 
+  claim every minute in @span.start..@span.end {
+    any stretch in result { stretch.span.has(minute) }
+  }
+
+  claim every stretch in result {
+    @span.start <= stretch.span.start and stretch.span.end <= @span.end
+  }
+
   claim result.sum(stretch => stretch.span.length()) == @span.length()
   claim every stretch in result {
     every minute in stretch.span.start..stretch.span.end {
@@ -128,7 +136,14 @@ pub fn Week.cut(self, answers: Answers) -> List<Stretch> {
   var stretches = List<Stretch>(), start: Minute = @span.start
   while start < @span.end {
     invariant @span.start <= start <= @span.end and tiles(stretches, @span.start, start)
-    invariant every stretch in stretches { stretch.span.end <= start }
+    invariant every stretch in stretches {
+      @span.start <= stretch.span.start and stretch.span.end <= start
+    }
+
+    invariant every minute in @span.start..start {
+      any stretch in stretches { stretch.span.has(minute) }
+    }
+
     invariant every i in 0..stretches.size {
       every j in 0..i { stretches[j].span.end <= stretches[i].span.start }
     }

@@ -1,0 +1,33 @@
+import time { Date }
+import zone { Zone }
+import ./answers { Answer }
+import ./entry { Choice, Entry }
+import ./preferences
+import ./span { Span }
+
+test "the sheet is finished once the last minute is answered" {
+  // Monday 5 January 1970 began at minute 5760.
+  settings = preferences.parse(`{"hours": {"mon": ["00:00-01:00"], "sun": ["23:00-24:00"]}}`)
+  timer = Entry {
+    span: Span { start: 5760, end: 5819 },
+    kind: :timer,
+    title: "",
+    choice: :project("b, Inc."),
+  }
+
+  week = settings.week(Zone.new_utc(), Date { year: 1970, month: 1, day: 5 }, [timer], 99_999)
+  var given = Answers.new()
+  given.record(Answer { span: Span { start: 15_780, end: 15_815 }, choice: :project("=A1") })
+  given.record(Answer { span: Span { start: 15_815, end: 15_840 }, choice: :project("b, Inc.") })
+  expect finished_csv(week, given, settings.billing()) is none
+
+  given.record(Answer { span: Span { start: 5819, end: 5820 }, choice: :on_break })
+  text = finished_csv(week, given, settings.billing()) else panic("it isn't finished")
+  expect text.starts_with("\u{feff}")
+  expect csv.rows(text, ',').map(cells => cells.join("|")) == [
+    "Project|Mon|Tue|Wed|Thu|Fri|Sat|Sun|Worked|Billed|Units",
+    "'=A1|0:00|0:00|0:00|0:00|0:00|0:00|0:35|0:35|0:30|2",
+    "b, Inc.|0:59|0:00|0:00|0:00|0:00|0:00|0:25|1:24|1:15|5",
+    "Total|0:59|0:00|0:00|0:00|0:00|0:00|1:00|1:59|1:45|7",
+  ]
+}
