@@ -3,6 +3,7 @@ import ./answers { Answer, Answers }
 import ./entry { Choice }
 import ./inputs { Inputs }
 import ./names { Names }
+import ./report
 import ./span { Minute, Span }
 import ./suggestions { Suggestion }
 import ./timeline { Stretch }
@@ -17,12 +18,20 @@ data Earlier { answers: Answers, names: Names, minute: Minute }
 // While she types a project's name. `selected` is a position among the matches.
 pub data Search { typed: Text = "", selected: Size = 0 }
 
+pub type Page = review | sheet
+
+// Whether the week's file in sheets/ says what the screen does.
+pub type SheetFile = missing | current | out_of_date
+
 pub type App {
   pub readonly inputs: Frozen<Inputs>,
   pub readonly answers: Answers,
   pub readonly stretches: List<Stretch> = [],  // all but those that are off
   pub readonly selected: Size = 0,
   pub readonly first_part: Span? = none,  // of the selected stretch, while she's dividing it
+  pub readonly sheet_file: SheetFile = :missing,
+  written_sheet: List<u8>?,
+  pub page: Page = :review,
   pub notice: Text = "",
   pub save_failure: Text? = none,
   pub readonly names: Names,
@@ -32,7 +41,13 @@ pub type App {
 
 // Starts at the first question.
 pub fn App.new(take inputs: Inputs) -> App {
-  var app = App { answers: inputs.answers, names: inputs.names, inputs: Frozen.of(inputs) }
+  var app = App {
+    answers: inputs.answers,
+    names: inputs.names,
+    written_sheet: inputs.written_sheet,
+    inputs: Frozen.of(inputs),
+  }
+
   app.cut_again(app.inputs.week.span.start)
   app.selected = app.stretches.find_where(is_open) else 0
   app
@@ -162,6 +177,26 @@ fn App.remember(edit self, minute: Minute) {
 fn App.cut_again(edit self, minute: Minute) {
   @stretches = @inputs.week.cut(@answers).filter(stretch => stretch.status is not :off)
   @selected = @stretches.find_last_where(stretch => stretch.span.start <= minute) else 0
+  @compare_sheet()
+}
+
+// Returns the text for the sheet's file, or none while a question is open.
+pub fn App.finished_sheet(self) -> Text? {
+  report.finished_csv(@inputs.week, @answers, @inputs.billing)
+}
+
+pub fn App.note_written(edit self, csv: Str) {
+  @written_sheet = copy csv.bytes
+  @compare_sheet()
+}
+
+fn App.compare_sheet(edit self) {
+  written = @written_sheet else return
+  @sheet_file = if @finished_sheet() is some(csv) and csv.bytes == written {
+    :current
+  } else {
+    :out_of_date
+  }
 }
 
 pub fn App.describe(self, span: Span) -> Text {

@@ -1,5 +1,6 @@
 // The user's folder, which has her settings.json, her timers.csv and any number of .ics files.
-// The program saves what she says in answers/, in a file for each week.
+// The program saves what she says in answers/ and her finished sheets in sheets/, with a file in
+// each for each week.
 import io
 import time { Date }
 import zone { Zone }
@@ -57,6 +58,7 @@ pub fn load(folder: Path, monday: Date, place: Zone, now: Minute) -> Inputs {
     billing: settings.billing(),
     names: known,
     answers,
+    written_sheet: read_if_there("{folder}/sheets/{sheet_name(monday)}"),
     history,
     skipped: calendar.skipped,
   }
@@ -65,6 +67,13 @@ pub fn load(folder: Path, monday: Date, place: Zone, now: Minute) -> Inputs {
 pub fn save_answers(folder: Path, monday: Date, answers: Answers) {
   io.save("{folder}/answers/{week_name(monday)}.json", answer_file.encode(answers))
 }
+
+pub fn save_sheet(folder: Path, monday: Date, csv: Str) {
+  io.make_folders("{folder}/sheets")
+  io.save("{folder}/sheets/{sheet_name(monday)}", csv)
+}
+
+pub fn sheet_name(monday: Date) -> Text { "{week_name(monday)}.csv" }
 
 // The week's ISO name, such as 2026-W50.
 fn week_name(monday: Date) -> Text {

@@ -15,6 +15,7 @@ pub data Inputs {
   billing: Billing,
   names: Names,
   answers: Answers = Answers.new(),
+  written_sheet: List<u8>? = none,  // what the week's file in sheets/ holds
   history: History = History.new(),
   skipped: List<Skipped> = [],
 }

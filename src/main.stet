@@ -65,7 +65,7 @@ fn run(options: Options) -> ui.Ending {
 fn run_on_screen(path: Path, edit state: State) -> ui.Ending {
   (ending, received) = terminal.full_screen(time_to_stop, screen => with ScreenIo = screen.io() {
     ui.run(edit state, (edit draft, edit provider) => with ui.View = edit provider {
-      view.show(edit draft.app)
+      view.show(edit draft.app, (edit app) => write_sheet(path, edit app))
       autosave(path, edit draft)
     })
   })
@@ -73,6 +73,21 @@ fn run_on_screen(path: Path, edit state: State) -> ui.Ending {
   // This takes effect when main returns.
   if received is some(signal) { Signals.exit_with_signal(signal) }
   ending
+}
+
+fn write_sheet(path: Path, edit app: App) {
+  csv = app.finished_sheet() else {
+    app.notice = "Answer the open questions first."
+    return
+  }
+
+  folder.save_sheet(path, app.inputs.monday, csv) catch e {
+    app.notice = "Not written: {e}"
+    return
+  }
+
+  app.note_written(csv)
+  app.notice = "Wrote sheets/{folder.sheet_name(app.inputs.monday)}."
 }
 
 // Saves a change before it's drawn. If that fails, she can go on answering while it's tried again.

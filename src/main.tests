@@ -203,3 +203,46 @@ test "a damaged file of answers is left alone" with scenarios {
     expect read_file(answers_path) == "shopping list"
   })
 }
+
+const sheet_path = "work/sheets/2020-W50.csv"
+
+test "the sheet is written only when every question is answered" with scenarios {
+  with_folder(() => {
+    process = open("2 questions")
+    press(process, "2sw", "Answer the open questions first.")
+    expect read_file(sheet_path) is none
+    press(process, "sbsw", "Wrote sheets/2020-W50.csv.")
+    expect (read_file(sheet_path) else "").replace("\"", "").lines()[1..] == [
+      "Acme,1:40,0:00,0:00,0:00,0:00,0:00,0:00,1:40,1:45,7",
+      "Globex,0:20,0:00,0:00,0:00,0:00,0:00,0:00,0:20,0:15,1",
+      "Total,2:00,0:00,0:00,0:00,0:00,0:00,0:00,2:00,2:00,8",
+    ]
+    quit(process)
+  })
+}
+
+test "she's told when the written sheet no longer matches" with scenarios {
+  with_folder(() => {
+    process = open("2 questions")
+    press(process, "2bsw", "Sheet written")
+    press(process, "s1", "out of date")
+    press(process, "u", "Sheet written")
+    quit(process)
+    quit(open("Sheet written"))
+    write_file("work/timers.csv", timers.replace("09:00", "09:30"))
+    quit(open("out of date"))
+  })
+}
+
+test "a sheet that can't be written isn't reported as written" with scenarios {
+  with_folder(() => {
+    process = open("2 questions")
+    press(process, "2b", "No questions left")
+    set_disk_fault(:full)
+    press(process, "sw", "Not written")
+    expect not screen(process).contains("Sheet written")
+    set_disk_fault(:ok)
+    press(process, "w", "Sheet written")
+    quit(process)
+  })
+}

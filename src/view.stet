@@ -5,7 +5,9 @@ import extra/tui { Run, Style }
 import ./app { App, Search }
 import ./entry { Choice, Entry }
 import ./local_time { duration_text }
+import ./sheet_view
 import ./span { Span }
+import ./styles { asking, bad, bold, good, muted }
 import ./timeline { Stretch }
 import ./wording
 
@@ -13,11 +15,8 @@ import ./wording
 const entry_rows = 3
 const suggestion_keys: [Char; 5] = ['1', '2', '3', '4', '5']
 
-const bold = Style { bold: true }
-const asking = Style { color: :yellow, bold: true }
-const muted = Style { dim: true }
-
-pub fn show(edit app: App) {
+// `write_sheet` is called when she asks for the sheet's file.
+pub fn show(edit app: App, write_sheet: fn(edit App)) {
   // A notice lasts until the next key.
   ui.intercept_keys(_ => {
     app.notice.clear()
@@ -25,7 +24,12 @@ pub fn show(edit app: App) {
   })
 
   heading(app)
-  review(edit app)
+  match app.page {
+    :review => review(edit app)
+    :sheet => sheet_page(edit app, write_sheet)
+  }
+
+  if ui.is_pressed(:char('q')) { ui.quit() }
   if app.first_part is some(part) { division_dialog(edit app, part) }
   if app.search is some(search) { search_dialog(edit app, search) }
 }
@@ -37,7 +41,10 @@ fn heading(app: App) {
     ui.label(zone.format("Week of %-d %B %Y", app.inputs.monday.start_of_day()))
     ui.spacer()
     if questions.is_empty() {
-      return ui.label("No questions left", style: Style { color: :green })
+      return ui.label(
+        if app.sheet_file is :current { "Sheet written" } else { "No questions left" },
+        style: good,
+      )
     }
 
     minutes = duration_text(questions.sum(question => question.span.length()))
@@ -56,7 +63,7 @@ fn review(edit app: App) {
   if ui.is_pressed(:char('d')) { app.start_dividing() }
   if ui.is_pressed(:char('x')) { app.clear() }
   if ui.is_pressed(:char('u')) { app.undo() }
-  if ui.is_pressed(:char('q')) { ui.quit() }
+  if ui.is_pressed(:char('s')) { app.page = :sheet }
   notice_line(app)
   key_line([
     ("←→", "question"),
@@ -65,16 +72,26 @@ fn review(edit app: App) {
     ("d", "divide"),
     ("x", "clear"),
     ("u", "undo"),
+    ("s", "sheet"),
     ("q", "quit"),
   ])
 }
 
-fn notice_line(app: App) {
-  if app.save_failure is some(failure) {
-    return ui.label(failure, style: Style { color: :red, bold: true })
-  }
+fn sheet_page(edit app: App, write_sheet: fn(edit App)) {
+  sheet_view.show(app)
+  if ui.is_pressed(:char('w')) { write_sheet(edit app) }
+  if ui.is_pressed(:char('s')) or ui.is_pressed(:escape) { app.page = :review }
+  notice_line(app)
+  key_line([("w", "write the file"), ("s", "back"), ("q", "quit")])
+}
 
-  ui.label(app.notice)
+fn notice_line(app: App) {
+  if app.save_failure is some(failure) { return ui.label(failure, style: bad) }
+
+  ui.row(gap: 1, () => {
+    ui.label(app.notice, width: :fill)
+    if app.sheet_file is :out_of_date { ui.label("The written sheet is out of date", style: bad) }
+  })
 }
 
 fn key_line(keys: [(Str, Str)]) {

@@ -31,7 +31,9 @@ fn app_with(settings_json: Str = settings, timers_csv: Str = timer_file) -> App 
 }
 
 fn render(edit session: ui.Session, edit app: App) -> tui.Frame {
-  session.render((edit provider) => with ui.View = edit provider { show(edit app) })
+  session.render((edit provider) => with ui.View = edit provider {
+    show(edit app, (edit _app) => {})
+  })
 }
 
 fn after_keys(keys: Str, take app: App = app_with()) -> (App, Text) {
@@ -120,8 +122,25 @@ test "a new project is suggested from then on, unless it's undone" {
   expect not screen_after("pInitech\ru").contains("Initech")
 }
 
+fn words_on(screen: Str) -> Text { screen.words().list().join(" ") }
+
+test "s shows the totals, and says what they leave out" {
+  expect words_on(screen_after("s")).contains(
+    each(
+      "Draft sheet",
+      "Acme 1:00 · · · · 1:00 1:00 ·",
+      "Globex 0:20 · · · · 0:20 0:15 -0:05",
+      "Open questions: 3:40, which isn't counted.",
+      "Still to come: 1:00, which isn't counted.",
+    )
+  )
+  expect words_on(screen_after("2b1s"))
+    .contains(each("Acme 1:40 2:00 · · · 3:40 3:45 +0:05", "Total 2:00 2:00 · · · 4:00 4:00 ·"))
+  expect answers_after("s1bsb") == ["Mon 10:00-10:40 Break"]
+}
+
 test "a week with nothing in it takes any key" {
-  (app, screen) = after_keys("1bdxu{left}{right}{down}", app_with(`{"hours": {}}`, ""))
+  (app, screen) = after_keys("1bdxuss{left}{right}{down}", app_with(`{"hours": {}}`, ""))
   expect app.answers.list.is_empty() and screen.contains("No questions left")
 }
 

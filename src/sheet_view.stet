@@ -1,0 +1,67 @@
+// The table of totals.
+import extra/term_ui as ui
+import extra/tui { Style }
+import ./app { App }
+import ./local_time { duration_text }
+import ./report { Row }
+import ./sheet { Sheet }
+import ./styles { asking, bold, muted }
+
+pub fn show(app: App) {
+  billing = app.inputs.billing
+  sheet = Sheet.of(app.stretches, billing)
+  rows = report.rows(app.inputs.week, app.stretches, sheet)
+  total = rows[rows.size - 1]
+
+  // A weekend takes up room only if she worked on it.
+  days = [0, 1, 2, 3, 4, 5, 6].filter(day => day < 5 or total.by_day[day] > 0)
+  ui.panel(if sheet.open_questions > 0 { "Draft sheet" } else { "Sheet" }, padding: (1, 0), () => {
+    line("Project", days.map(day => report.day_names[day]), ["Worked", "Billed", "Change"], muted)
+    ui.scroll_list("projects", rows.size, at => {
+      figures(rows[at], days, if at == rows.size - 1 { bold } else { Style {} })
+    })
+
+    direction = if billing.direction is :down { "down to a whole" } else { "to the nearest" }
+    ui.label("The week is rounded {direction} unit of {billing.unit} min.", style: muted)
+    left_out("Open questions", app.questions().sum(stretch => stretch.span.length()))
+    left_out("Still to come", app.stretches.sum(stretch => if stretch.status is :to_come {
+      stretch.span.length()
+    } else {
+      0
+    }))
+  })
+}
+
+fn left_out(what: Str, minutes: Size) {
+  if minutes > 0 {
+    ui.label("{what}: {duration_text(minutes)}, which isn't counted.", style: asking)
+  }
+}
+
+fn figures(row: Row, days: [Int], style: Style) {
+  change = row.billed - row.worked
+  sign = if change < 0 { "-" } else { "+" }
+  line(
+    row.title,
+    days.map(day => if row.by_day[day] == 0 { "·" } else { duration_text(row.by_day[day]) }),
+    [
+      duration_text(row.worked),
+      duration_text(row.billed),
+      if change == 0 { "·" } else { "{sign}{duration_text(change.abs())}" },
+    ],
+    style,
+  )
+}
+
+fn line(title: Str, days: [Text], totals: [Text], style: Style) {
+  ui.row(() => {
+    ui.label(title, style: style, width: :fixed(if days.size > 5 { 11 } else { 23 }))
+    for cell in days {
+      ui.label(cell, style: style, align: :right, width: :fixed(6))
+    }
+
+    for cell in totals {
+      ui.label(cell, style: style, align: :right, width: :fixed(7))
+    }
+  })
+}
