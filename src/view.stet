@@ -3,6 +3,7 @@ import zone
 import extra/term_ui as ui
 import extra/tui { Run, Style }
 import ./app { App, Search }
+import ./chart
 import ./entry { Choice, Entry }
 import ./local_time { duration_text }
 import ./sheet_view
@@ -53,6 +54,7 @@ fn heading(app: App) {
 }
 
 fn review(edit app: App) {
+  chart.show(app)
   ui.row(() => {
     stretch_list(edit app)
     if app.current() is some(stretch) { details(edit app, stretch) }

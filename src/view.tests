@@ -139,6 +139,14 @@ test "s shows the totals, and says what they leave out" {
   expect answers_after("s1bsb") == ["Mon 10:00-10:40 Break"]
 }
 
+test "the chart shows each day, with the questions and the selection" {
+  expect screen_after("{right}").lines()[1..4] == [
+    "     9                       10                       11",
+    " Mon Acme                    !!!!!!!!!!!!!!!!!Globex  █████████████████████████",
+    " Tue ?????????????????????????????????????????????????░░░░░░░░░░░░░░░░░░░░░░░░░",
+  ]
+}
+
 test "a week with nothing in it takes any key" {
   (app, screen) = after_keys("1bdxuss{left}{right}{down}", app_with(`{"hours": {}}`, ""))
   expect app.answers.list.is_empty() and screen.contains("No questions left")
