@@ -44,7 +44,11 @@ fn on_clock(app: App, span: Span) -> (Int, Int) {
 
 fn scale_for(app: App, cells: Size) -> Scale {
   var earliest = 1440, latest = 0
-  for stretch in app.stretches {
+  for at, stretch in app.stretches {
+    // An evening that she has called a break would only squeeze the working day.
+    is_free_time = stretch.status.choice() is some(:on_break)
+      and not app.inputs.week.is_working(stretch.span.start)
+    if is_free_time and at != app.selected { continue }
     (start, end) = on_clock(app, stretch.span)
     earliest = min(earliest, min(start, end - 1))
     latest = max(latest, max(start + 1, end))
@@ -53,7 +57,9 @@ fn scale_for(app: App, cells: Size) -> Scale {
   Scale { first_hour: earliest / 60, hours: latest.ceil_div(60) - earliest / 60, cells }
 }
 
-fn Scale.cell(self, clock: Int) -> Int { (clock - @first_hour * 60) * @cells / (@hours * 60) }
+fn Scale.cell(self, clock: Int) -> Int {
+  ((clock - @first_hour * 60) * @cells).floor_div(@hours * 60)
+}
 
 fn draw_hours(edit frame: Frame, scale: Scale) {
   step = (scale.hours * 4).ceil_div(scale.cells)  // Each number needs four cells.
@@ -74,7 +80,9 @@ fn marks_of(app: App, day: Int, scale: Scale) -> List<Mark> {
     if app.inputs.week.day_of(span.start) != day { continue }
     (start, end) = on_clock(app, span)
     first = scale.cell(start)
-    for cell in first..max(scale.cell(end), first + 1) { marks[cell] = mark }
+    for cell in max(first, 0)..min(max(scale.cell(end), first + 1), scale.cells) {
+      marks[cell] = mark
+    }
   }
 
   marks

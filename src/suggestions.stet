@@ -8,6 +8,7 @@ import ./timeline { Stretch, Week }
 
 pub type Reason =
   | claims_it(entry.Kind)
+  | after_hours
   | same_title
   | habit(weeks: Size)
   | both_sides
@@ -70,7 +71,8 @@ pub fn suggest(
   span = stretches[at].span
   present = week.entries_at(span.start)
   habits = history.habits(slot_of(week, span, place))
-  all = claims(present)
+  all = forgotten_timer(present, week.is_working(span.start))
+    + claims(present)
     + same_titles(present, week, stretches, history)
     + habits.filter(habit => habit.reason != :habit(1))
     + neighbors(week, stretches, at)
@@ -83,6 +85,12 @@ pub fn suggest(
   }
 
   distinct
+}
+
+// A timer that runs on into the evening was more likely forgotten than worked through.
+fn forgotten_timer(present: [Entry], is_working: Bool) -> List<Suggestion> {
+  if is_working or present.any(found => found.kind is not :running_timer) { return [] }
+  [Suggestion { choice: :on_break, reason: :after_hours }]
 }
 
 // A short meeting inside a long timer is likelier to be right than the timer is.

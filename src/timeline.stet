@@ -17,7 +17,8 @@ pub table Question | label: Str {
   gap              | "Unclaimed"
   overlap          | "Claimed twice"
   no_project       | "No project"
-  uncertain        | "Unconfirmed"
+  timer_left_on    | "Timer left on"
+  tentative        | "Tentative"
   after_hours      | "After hours"
   changed          | "New claim"
 }
@@ -42,6 +43,8 @@ pub data Stretch { span: Span, status: Status }
 pub fn Week.day_of(self, minute: Minute) -> Size {
   @midnights[1..].count(midnight => midnight <= minute)
 }
+
+pub fn Week.is_working(self, minute: Minute) -> Bool { @hours.any(hours => hours.has(minute)) }
 
 pub fn Week.entries_at(self, minute: Minute) -> List<Entry> {
   @entries.filter(entry => entry.span.has(minute))
@@ -69,7 +72,7 @@ pub fn Week.status_at(self, answers: Answers, minute: Minute) -> Status {
   }
 
   present = @entries_at(minute)
-  is_working = @hours.any(hours => hours.has(minute))
+  is_working = @is_working(minute)
   answer = answers.list.first_where(given => given.span.has(minute))
   if answer is some(given) and not present.any(entry => is_news(entry, given)) {
     return :answered(given.choice)
@@ -90,7 +93,11 @@ fn judge(present: [Entry], is_working: Bool) -> Status {
   first = present.first() else return :open(:gap)
   if present.any(entry => entry.choice != first.choice) { return :open(:overlap) }
   choice = first.choice else return :open(if present.size > 1 { :overlap } else { :no_project })
-  if not present.any(entry => entry.kind.is_certain) { return :open(:uncertain) }
+  if not present.any(entry => entry.kind.is_certain) {
+    is_timer = present.any(entry => entry.kind is :running_timer)
+    return :open(if is_timer { :timer_left_on } else { :tentative })
+  }
+
   if not is_working and choice is :project(_) { return :open(:after_hours) }
   :claimed(choice)
 }

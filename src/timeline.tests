@@ -45,8 +45,10 @@ test "an entry with no project is asked about, alone or beside another" {
 }
 
 test "a running timer or a tentative appointment isn't charged by itself" {
-  expect outline(week_with([entry_at(10, 50, acme, each(:running_timer, :tentative))]))
-    == [(10, 50, :open(:uncertain))]
+  expect outline(week_with([
+    entry_at(10, 30, acme, :running_timer),
+    entry_at(30, 50, acme, :tentative),
+  ])) == [(10, 30, :open(:timer_left_on)), (30, 50, :open(:tentative))]
 }
 
 test "a timer that ran through the night is asked about, but a break isn't" {

@@ -147,6 +147,14 @@ test "the chart shows each day, with the questions and the selection" {
   ]
 }
 
+test "the evening of a forgotten timer is offered as a break, and then leaves the chart" {
+  forgetful = app_with(settings, "project,start,end\nAcme,2026-12-07 09:00,")
+  expect after_keys("", forgetful).1
+    .contains(each("A timer was left on", "1 Acme  on your timer", " 23"))
+  expect after_keys("1", forgetful).1.contains(each("1 Break  outside your hours", "2 Acme"))
+  expect after_keys("11", forgetful).1.lines()[1].words().list() == ["9", "10", "11"]
+}
+
 test "a week with nothing in it takes any key" {
   (app, screen) = after_keys("1bdxuss{left}{right}{down}", app_with(`{"hours": {}}`, ""))
   expect app.answers.list.is_empty() and screen.contains("No questions left")

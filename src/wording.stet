@@ -51,18 +51,20 @@ pub fn status_heading(status: Status) -> Text {
 }
 
 table question_text(question: Question) -> Str {
-  :gap         => "Nothing claims this. Where did it go?"
-  :overlap     => "Claimed twice. Which was it?"
-  :no_project  => "Which project was this for?"
-  :uncertain   => "This may not have happened. Did it?"
-  :after_hours => "Outside your hours. Were you working?"
-  :changed     => "There's a new claim since you answered."
+  :gap           => "Nothing claims this. Where did it go?"
+  :overlap       => "Claimed twice. Which was it?"
+  :no_project    => "Which project was this for?"
+  :timer_left_on => "A timer was left on. Were you working?"
+  :tentative     => "This was tentative. Did it happen?"
+  :after_hours   => "Outside your hours. Were you working?"
+  :changed       => "There's a new claim since you answered."
 }
 
 pub fn reason_text(reason: Reason) -> Text {
   match reason {
     :claims_it(:appointment | :tentative) => "in your calendar"
     :claims_it(:timer | :running_timer) => "on your timer"
+    :after_hours => "outside your hours"
     :same_title => "as for this title before"
     :habit(weeks) => "as in {weeks.with_noun("earlier week", "earlier weeks")}"
     :both_sides => "before and after this"
