@@ -18,7 +18,7 @@ data Earlier { answers: Answers, names: Names, minute: Minute }
 // While she types a project's name. `selected` is a position among the matches.
 pub data Search { typed: Text = "", selected: Size = 0 }
 
-pub type Page = review | sheet
+pub type Page = review | sheet | skipped_events
 
 // Whether the week's file in sheets/ says what the screen does.
 pub type SheetFile = missing | current | out_of_date

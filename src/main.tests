@@ -246,3 +246,13 @@ test "a sheet that can't be written isn't reported as written" with scenarios {
     quit(process)
   })
 }
+
+test "an appointment that can't be read is pointed out" with scenarios {
+  with_folder(() => {
+    write_file("work/office.ics", calendar.replace("END:VEVENT", "RRULE:FREQ=HOURLY\nEND:VEVENT"))
+    process = open("1 appointment couldn't be read")
+    press(process, "!", "Globex review: it repeats in a way that isn't supported")
+    press(process, "\x1b", "Mon 10:40-12:00 ? Unclaimed")
+    quit(process)
+  })
+}

@@ -25,11 +25,18 @@ pub fn show(edit app: App, write_sheet: fn(edit App)) {
   })
 
   heading(app)
+  if not app.inputs.skipped.is_empty() {
+    count = app.inputs.skipped.size.with_noun("appointment", "appointments")
+    ui.label("{count} couldn't be read. Press ! for the list.", style: bad)
+  }
+
   match app.page {
     :review => review(edit app)
     :sheet => sheet_page(edit app, write_sheet)
+    :skipped_events => skipped_page(edit app)
   }
 
+  if not app.inputs.skipped.is_empty() and ui.is_pressed(:char('!')) { app.page = :skipped_events }
   if ui.is_pressed(:char('q')) { ui.quit() }
   if app.first_part is some(part) { division_dialog(edit app, part) }
   if app.search is some(search) { search_dialog(edit app, search) }
@@ -85,6 +92,16 @@ fn sheet_page(edit app: App, write_sheet: fn(edit App)) {
   if ui.is_pressed(:char('s')) or ui.is_pressed(:escape) { app.page = :review }
   notice_line(app)
   key_line([("w", "write the file"), ("s", "back"), ("q", "quit")])
+}
+
+fn skipped_page(edit app: App) {
+  skipped = app.inputs.skipped
+  ui.panel("Left out", padding: (1, 0), () => ui.scroll_list("skipped", skipped.size, at => {
+    ui.text("{skipped[at].title}: {skipped[at].problem.message}")
+  }))
+
+  if ui.is_pressed(:escape) { app.page = :review }
+  key_line([("esc", "back"), ("q", "quit")])
 }
 
 fn notice_line(app: App) {
