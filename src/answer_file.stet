@@ -48,5 +48,5 @@ pub fn decode(bytes: [u8], edit known: Names) -> Answers {
 
 fn respelled(choice: Choice, edit known: Names) -> Choice {
   :project(name) = choice else return choice
-  known.intern(name) else fail Contradiction.blank_project
+  known.intern_project(name) else fail Contradiction.blank_project
 }

@@ -24,6 +24,10 @@ test "a project takes the spelling in her settings" {
     == [Answer { span: Span { start: 720, end: 780 }, choice: :project("ACME") }]
 }
 
+test "a new word for a break doesn't take away time that she gave to a project" {
+  expect read_back("\{\"answers\": [{noon}]}", `{"breaks": ["Acme"]}`)[0].choice == :project("acme")
+}
+
 test "a file that contradicts itself is refused" {
   expect read_back(
     "\{\"answers\": [{noon}, {noon.replace("T12:00", "T12:59")}]}"

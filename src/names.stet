@@ -25,6 +25,16 @@ pub fn Names.intern(edit self, name: Str) -> Choice? {
   @by_key.get_or_insert(key, :project(unicode.trim(name)))
 }
 
+// Like `intern`, for a name that she has already charged time to. It stays a project even if her
+// settings have since made it a word for a break.
+pub fn Names.intern_project(edit self, name: Str) -> Choice? {
+  if (try @intern(name)) is :on_break {
+    @by_key[unicode.name_key(name)] = :project(unicode.trim(name))
+  }
+
+  @intern(name)
+}
+
 // Returns what she may mean by the text so far: an exact match, then the projects that contain the
 // text, and then a new project if there's no exact match.
 pub fn Names.matching(self, typed: Str) -> List<Choice> {
