@@ -1,5 +1,6 @@
 // A Session runs the view with no terminal.
 import time { Date }
+import tzdata
 import ./inputs { Inputs }
 import ./names { Names }
 import ./preferences
@@ -163,4 +164,33 @@ test "a week with nothing in it takes any key" {
 test "a screen of any size can be drawn" (columns: u8, rows: u8) {
   var app = app_with(), session = ui.Session.new((Int(columns), Int(rows)))
   _ = render(edit session, edit app)
+}
+
+test "no keys or clicks crash it, and only a key that answers adds an answer" (choices: List<u8>) {
+  var app = app_with(), session = ui.Session.new((80, 24))
+  _ = render(edit session, edit app)
+  for choice in choices.first_items(40) {
+    events = session.active_events()
+    event = events[choice % events.size]
+    before = app.answers.list
+    session.send_event(event)
+    _ = render(edit session, edit app)
+    expect app.current() is not none
+    if event is not :key(:char('1'..='5' | 'b' | 'x' | 'u') | :enter, _) {
+      expect app.answers.list == before
+    }
+  }
+}
+
+test "the chart is drawn in the hour that the clocks repeat" (columns: u8) {
+  berlin = tzdata.load("Europe/Berlin") else panic("that's a zone")
+  monday = Date { year: 2026, month: 10, day: 19 }
+  chosen = preferences.parse(`{"hours": {}}`)
+  var known = Names.new(chosen)
+  entries =
+    timers.parse("project,start,end\nA,2026-10-25 02:50,2026-10-25 02:10", berlin, 0, edit known)
+  week = chosen.week(berlin, monday, entries, entries[0].span.end)
+  var app = App.new(Inputs { monday, place: berlin, week, billing: chosen.billing(), names: known })
+  var session = ui.Session.new((Int(columns), 24))
+  expect columns < 10 or render(edit session, edit app).text().contains("█")
 }
