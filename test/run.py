@@ -1,0 +1,94 @@
+#!/usr/bin/env python3
+"""Types into the built program, $PROGRAM, on a pseudo-terminal, and checks the sheets it writes."""
+import csv
+import fcntl
+import os
+import pty
+import shutil
+import struct
+import subprocess
+import termios
+import time
+from datetime import datetime, timedelta
+from pathlib import Path
+
+MONDAY = datetime(2026, 12, 7)
+
+
+def sheet_after(folder, keys):
+    """Types the keys, writes the sheet and returns each row's worked and billed time."""
+    keyboard, terminal = pty.openpty()
+    fcntl.ioctl(terminal, termios.TIOCSWINSZ, struct.pack("4H", 24, 80, 0, 0))
+    began = time.monotonic()
+    program = subprocess.Popen(
+        [os.environ["PROGRAM"], folder, "--week", f"{MONDAY:%F}"],
+        stdin=terminal,
+        stdout=terminal,
+        env={**os.environ, "TZ": "CET-1CEST,M3.5.0,M10.5.0/3"},
+    )
+    os.close(terminal)
+
+    screen = b""
+    while b"Stretches" not in screen:
+        screen += os.read(keyboard, 4096)
+    opened = time.monotonic()
+
+    os.write(keyboard, keys + b"swq")
+    try:
+        while os.read(keyboard, 4096):
+            pass
+    except OSError:
+        pass  # On Linux, this is how a read says that the program has closed the terminal.
+
+    assert program.wait() == 0
+    print(f"{folder}: {opened - began:.2f} s to open, {time.monotonic() - opened:.2f} s for the keys")
+    with open(f"{folder}/sheets/2026-W50.csv", encoding="utf-8-sig") as file:
+        return {row["Project"]: (row["Worked"], row["Billed"]) for row in csv.DictReader(file)}
+
+
+def check_example():
+    shutil.copytree(Path(__file__).resolve().parent.parent / "example", "example")
+    sheet = sheet_after("example", b"1" + b"d11" + b"1" * 6)
+
+    # The remainders are 12, 0, 13 and 13 minutes, and the week has two units to share out.
+    assert sheet == {
+        "Acme": ("14:42", "14:30"),
+        "Admin": ("2:00", "2:00"),
+        "Globex": ("11:43", "11:45"),
+        "Initech": ("6:13", "6:15"),
+        "Total": ("34:38", "34:30"),
+    }, sheet
+
+
+def check_ten_busy_years():
+    """Ten years of entries, and then a week with a new timer in every minute but the last five."""
+    os.mkdir("busy")
+    days = ", ".join(f'"{day}": ["00:00-24:00"]' for day in "mon tue wed thu fri sat sun".split())
+    Path("busy/settings.json").write_text(f'{{"hours": {{{days}}}}}')
+
+    earlier = [MONDAY - timedelta(hours=3 * n) for n in range(1, 30_000)]
+    timers = [(start, 90) for start in earlier]
+    timers += [(MONDAY + timedelta(minutes=n), 1) for n in range(7 * 24 * 60 - 5)]
+    with open("busy/timers.csv", "w") as file:
+        file.write("project,start,end\n")
+        for n, (start, minutes) in enumerate(timers):
+            file.write(f"P{n % 500},{start:%F %R},{start + timedelta(minutes=minutes):%F %R}\n")
+
+    with open("busy/calendar.ics", "w") as file:
+        file.write("BEGIN:VCALENDAR\n")
+        for n, start in enumerate(earlier):
+            repeat = "RRULE:FREQ=WEEKLY;UNTIL=20261201T000000Z\n" if n % 50 == 0 else ""
+            file.write(
+                f"BEGIN:VEVENT\nUID:{n}\nSUMMARY:Meeting {n}\nDURATION:PT1H\n{repeat}"
+                f"DTSTART;TZID=Europe/Berlin:{start:%Y%m%dT%H%M%S}\nEND:VEVENT\n"
+            )
+        file.write("END:VCALENDAR\n")
+
+    sheet = sheet_after("busy", b"1")
+    assert len(sheet) == 501 and sheet.pop("Total") == ("168:00", "168:00")
+    billed = [total for _, total in sheet.values()]
+    assert (billed.count("0:15"), billed.count("0:30")) == (328, 172)
+
+
+check_example()
+check_ten_busy_years()
