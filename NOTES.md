@@ -12,3 +12,40 @@
 4. No project moves by a whole billing unit or more through rounding.
 5. A sheet isn't written while a question is open.
 6. An answer that I gave isn't lost, and changes only the minutes that I gave it for.
+
+## Other rules
+**Time**
+- A week runs from Monday to Sunday. Minutes are those that really passed, whatever the clocks did.
+- Seconds are dropped from starts and ends alike.
+- "Now" is when the program started, and the folder is read only then.
+- Work outside her hours is always a question, even on a stopped timer.
+
+**Timers**
+- A running timer reaches to the next timer's start, to midnight or to now, whichever is first. It's a question unless a firm entry agrees with it.
+- A timer's project needn't be in the settings. Names that differ only in case are one project, and one named "break" is a break.
+- A line that can't be read stops the program, as do bad settings, a damaged calendar file and a damaged file of answers.
+
+**Calendars**
+- Keywords match whole words, in any case. An appointment that mentions two projects, or a project and a break, is claimed twice. So is one that mentions none and lies under another entry.
+- All-day, canceled and declined events are ignored. One that's tentative, marked free or not yet accepted is a question unless a firm entry agrees with it.
+- The same appointment in two files counts once.
+- Daily, weekly, monthly and yearly repeats are followed, with their exceptions. An event with another kind (such as BYHOUR, BYWEEKNO or THISANDFUTURE), an unknown zone or bad times is left out, and listed on the screen.
+
+**Answers**
+- An answer overrules the entries that she saw, and stands if they're removed. If another project or a break claims its minutes later, she's asked again.
+- Undo goes back as far as the start of the run.
+- A folder can be open in only one run at a time. Links that lead out of it aren't followed.
+- If a save fails, it's shown and tried again. Answers that are still unsaved at the end are printed.
+
+**Suggestions,** in order
+- A break, for a running timer outside her hours.
+- What the stretch's entries claim: firm ones first, and then shorter ones.
+- What she last answered for the same title.
+- What filled that time on that weekday in at least two of the last eight weeks.
+- The nearest project before it and after it that day.
+- What filled that time in one of those weeks, and then her other projects.
+
+**The sheet**
+- Spare units go to the largest remainders, and in a tie to the project that came first in the week. A small project can be billed nothing.
+- Only weekly totals are rounded. The days' columns show time worked.
+- Writing a sheet replaces that week's file. If the file no longer matches the week, the screen says so.

@@ -1,2 +1,70 @@
 # Where the Day Went
-A timesheet helper for the terminal. SPEC.md says what it's to do.
+Turns a week of calendar appointments and timers into a timesheet, in the terminal. It lays them over your working hours, and asks about each stretch that's unclaimed or claimed twice, with suggestions from its neighbors and from earlier weeks. Then it rounds the projects to billing units, so that the week still adds up.
+
+    Where the Day Went  Week of 7 December 2026                  8 questions (16:53)
+         9   10   11   12   13   14   15   16   17   18   19   20   21   22   23
+     Mon Acme     ████Acme···Acme         ??Glob
+     Tue Globex           ···??????????????????????????????????????????????????????
+     Wed A???????Initech  ···Acme
+     Thu Acme             ···Globex             ???
+     Fri Globex   ?????     ??????????
+    ╭ Stretches ───────────────────────╮╭ Mon 11:00-11:45 (0:45) ──────────────────╮
+    │Mon 09:00-09:20   Acme           ┃││ Claimed twice. Which was it?             │
+    │Mon 09:20-11:00   Acme           ┃││ Calendar 11:00-11:45 TPS report review   │
+    │Mon 11:00-11:45 ? Claimed twice  ┃││ Timer 09:20-12:30 Acme: Stock model      │
+    │Mon 11:45-12:30   Acme           ┃││                                          │
+    │Mon 12:30-13:15   Break          ┃││ 1 Initech  in your calendar              │
+    │Mon 13:15-15:52   Acme           ┃││ 2 Acme  on your timer                    │
+
+## Running it
+    stet build
+    cp -r example tmp/example
+    tmp/main tmp/example --week 2026-12-07
+
+Without `--week`, it opens the current week. It wants a terminal of at least 80 by 24.
+
+| Key | What it does |
+|-|-|
+| 1 to 5 | Assigns the stretch to that suggestion |
+| p | Assigns it to any project, or a new one, by name |
+| b | Calls it a break |
+| d | Divides it. The arrows move the division, and the keys above assign the first part |
+| x, u | Clear your answer, and undo |
+| ← → | Go to the previous or the next question |
+| ↑ ↓ | Go through all the stretches, any of which you can reassign |
+| s | Shows the sheet, where w writes it once every question is answered |
+| q | Quits. Each answer was saved as you gave it |
+
+## Your folder
+Each of the first three is optional, and is only read. example/ has one of each.
+
+| File | What it has |
+|-|-|
+| `*.ics` | Exports from your calendars |
+| `timers.csv` | The columns `project`, `start` and `end`, and perhaps `note`. A time looks like `2026-12-07 09:30`, and may have seconds and an offset. A timer with no end is still running |
+| `settings.json` | The settings below |
+| `answers/2026-W50.json` | Your answers for a week |
+| `sheets/2026-W50.csv` | The finished sheet: each project's time by day, its total, and what to bill |
+
+| Setting | What it says | Default |
+|-|-|-|
+| `hours` | Your shifts, as in `{"mon": ["09:00-12:00", "13:00-17:00"]}`. A day that's left out is free | 9 to 5, Monday to Friday |
+| `billing_unit_minutes` | The billing unit | 15 |
+| `round_week` | Whether the weekly total goes `"down"` or to the `"nearest"` unit | `"down"` |
+| `projects` | Each one's `name` and `keywords`. An appointment belongs to a project if its title or categories mention one of those | none |
+| `breaks` | Keywords for appointments and timers that aren't work | none |
+| `email` | Your address, to tell which invitations you declined | none |
+
+Times are in your computer's time zone. When you travel, set `TZ` to keep your own. NOTES.md has the finer rules.
+
+## What's proved
+These hold for any entries, hours and answers, once they've been read:
+- **No minute is charged to two projects.** Each minute of the week is in exactly one stretch, and each project's total is just the stretches that are charged to it.
+- **No gap is filled without your approval.** A minute is charged only if you answered for it, or if it has passed, is within your hours, has a stopped timer or a firm appointment for that project, and has no entry that says anything else. Every other working minute that has passed is a question, unless it's a break.
+- **Rounded project totals add up exactly to the rounded weekly total.** When that's rounded down, it's never more than you worked.
+- **No project moves by a whole billing unit or more,** and none is rounded up while one with a larger remainder is rounded down.
+- **There's a finished sheet exactly when no question is open.**
+- **Recording or clearing an answer changes no other minute's answer.**
+
+## What's only tested
+Reading calendars, timers and settings, time zones, the suggestions, the screen, and which minutes a key answers for are only tested. So are putting the totals into the table and its file, and saving, which is tried with a kill, a power cut, a full disk and a second run. Generated weeks and answers are compared with a model that goes minute by minute. test/run.py types into the built program, with the example and with ten years of entries.
