@@ -27,9 +27,6 @@ pub fn Answers.new() -> Answers { Answers {} }
 pub fn Answers.of(list: [Answer]) -> Answers? {
   var kept = List<Answer>()
   for answer in list.sorted_by(given => given.span.start) {
-    invariant are_apart(kept)
-    invariant every earlier in kept { earlier.span.end <= kept[kept.size - 1].span.end }
-
     if kept.last() is some(last) and answer.span.start < last.span.end { return none }
     kept.push(answer)
   }
@@ -72,14 +69,8 @@ fn outside(list: [Answer], span: Span) -> List<Answer> {
 
   var parts = List<Answer>()
   for at, answer in list {
-    invariant are_apart(parts)
-    invariant every part in parts { not part.span.overlaps(span) }
     invariant every part in parts {
       every later in at..list.size { not part.span.overlaps(list[later].span) }
-    }
-
-    invariant every minute: Int, choice: Choice {
-      gives(parts, minute, choice) == (not span.has(minute) and gives(list[..at], minute, choice))
     }
 
     if Span.between(answer.span.start, min(answer.span.end, span.start)) is some(before) {

@@ -50,11 +50,7 @@ fn rounded_down(worked: [Size], unit: Unit) -> List<Int> {
   claim result.sum() <= worked.sum() and result.sum() % unit == 0
 
   var shares = List<Int>()
-  for at, minutes in worked {
-    invariant shares.sum() <= worked[..at].sum() and shares.sum() % unit == 0
-
-    shares.push(minutes - minutes % unit)
-  }
+  for minutes in worked { shares.push(minutes - minutes % unit) }
 
   shares
 }

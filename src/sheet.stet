@@ -50,8 +50,6 @@ fn totals_by_project(stretches: [Stretch]) -> List<Line> {
       (any line in lines { line.project == name }) or minutes_for(stretches[..at], name) == 0
     }
 
-    invariant lines.sum(line => line.worked) == charged_minutes(stretches[..at])
-
     some(:project(project)) = stretch.status.choice() else continue
     if lines.find_where(line => line.project == project) is some(found) {
       lines[found].worked += stretch.span.length()

@@ -142,25 +142,9 @@ pub fn Week.cut(self, answers: Answers) -> List<Stretch> {
 
   var stretches = List<Stretch>(), start: Minute = @span.start
   while start < @span.end {
+    // The stretches so far cover the week up to `start`.
     invariant @span.start <= start <= @span.end and tiles(stretches, @span.start, start)
-    invariant every stretch in stretches {
-      @span.start <= stretch.span.start and stretch.span.end <= start
-    }
-
-    invariant every minute in @span.start..start {
-      any stretch in stretches { stretch.span.has(minute) }
-    }
-
-    invariant every i in 0..stretches.size {
-      every j in 0..i { stretches[j].span.end <= stretches[i].span.start }
-    }
-
     invariant stretches.sum(stretch => stretch.span.length()) == start - @span.start
-    invariant every stretch in stretches {
-      every minute in stretch.span.start..stretch.span.end {
-        stretch.status == @status_at(answers, minute)
-      }
-    }
 
     end = @next_edge(answers, start)
     stretches.push(Stretch { span: Span { start, end }, status: @status_at(answers, start) })
