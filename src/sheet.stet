@@ -24,6 +24,15 @@ pub fn Sheet.of(stretches: [Stretch], billing: Billing) -> Sheet {
     line.billed % billing.unit == 0 and -billing.unit < line.billed - line.worked < billing.unit
   }
 
+  // A project isn't rounded up while one with a larger remainder is rounded down.
+  claim every up in result.lines {
+    every down in result.lines {
+      if up.billed > up.worked and down.billed < down.worked {
+        up.worked - (up.billed - billing.unit) >= down.worked - down.billed
+      }
+    }
+  }
+
   // Unless she asks for the nearest unit, the week never bills time that she didn't work.
   claim if billing.direction is :down {
     result.lines.sum(line => line.billed) <= charged_minutes(stretches)
