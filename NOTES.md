@@ -1,10 +1,5 @@
 # Notes
 
-## Open questions about the spec
-- **Which way is the week rounded?** The spec says "without inventing time", so the weekly total is rounded down, and 39:59 bills as 39:45. The setting `"round_week": "nearest"` gives the usual rounding.
-- **Is a stretch "claimed twice" if both entries name the same project?** Here it isn't. A timer for Acme that runs through an Acme meeting is counted once, with no question.
-- **What about the rest of Friday?** Time that's still to come isn't charged, and doesn't hold up the sheet. She can assign it herself.
-
 ## Rules that must always hold
 1. No minute is charged to two projects.
 2. No gap is filled without my approval, and no overlap or forgotten timer is settled without it.
@@ -18,7 +13,9 @@
 - A week runs from Monday to Sunday. Minutes are those that really passed, whatever the clocks did.
 - Seconds are dropped from starts and ends alike.
 - "Now" is when the program started, and the folder is read only then.
+- Time that's still to come is charged only if she assigns it, and doesn't hold up the sheet.
 - Work outside her hours is always a question, even on a stopped timer.
+- Two entries for one project count once, with no question, as when a timer for Acme runs through an Acme meeting.
 
 **Timers**
 - A running timer reaches to the next timer's start, to midnight or to now, whichever is first. It's a question unless a firm entry agrees with it.
@@ -46,6 +43,7 @@
 - What filled that time in one of those weeks, and then her other projects.
 
 **The sheet**
+- The week is rounded down by default, so 39:59 bills as 39:45.
 - Spare units go to the largest remainders, and in a tie to the project that came first in the week. A small project can be billed nothing.
 - Only weekly totals are rounded. The days' columns show time worked.
 - Writing a sheet replaces that week's file. If the file no longer matches the week, the screen says so.
