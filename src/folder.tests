@@ -1,0 +1,54 @@
+// Loads folders of calendars, for the week of Monday 7 December 2026 with the default hours.
+import system { FakeDisk }
+import ./timeline { Status }
+import ./wording
+
+with Fs, Disk, FileInfo, FileControl = FakeDisk.new()
+
+const this_monday = Date { year: 2026, month: 12, day: 7 }
+
+// Each event's lines are separated by spaces. Of two lines with one name, the first is read.
+fn file_of(events: [Text]) -> Text {
+  body = events.map(event => "BEGIN:VEVENT\n{event.replace(" ", "\n")}\nEND:VEVENT\n").join("")
+  "BEGIN:VCALENDAR\n{body}END:VCALENDAR\n"
+}
+
+// An hour's call, on this day of December.
+fn call(day: Int, hour: Int, extra: Str = "") -> Text {
+  "{extra} UID:call SUMMARY:Acme-call DTSTART:{december(day, hour)} DURATION:PT1H"
+}
+
+fn december(day: Int, hour: Int) -> Text { "202612{day.zero_pad(2)}T{hour.zero_pad(2)}0000" }
+
+// The files are named in this order, and replace any earlier calendars. The week is over.
+fn load_files(files: [Text], monday: Date = this_monday) -> Inputs {
+  Fs.files.retain((name, _) => not name.ends_with(".ics"))
+  Fs.write_file(
+    "work/settings.json",
+    `{"projects": [{"name": "Acme"}, {"name": "Globex"}], "email": "ann@example.com"}`,
+  )
+  for at, file in files { Fs.write_file("work/{at}.ics", file) }
+  load("work", monday, Zone.new_utc(), minute_at(Zone.new_utc(), weeks_before(monday, -1), 0))
+}
+
+// Lists the stretches that aren't unclaimed, as in "Mon 10:00-11:00 Acme".
+fn claimed_in(inputs: Inputs) -> List<Text> {
+  inputs.week.cut(inputs.answers)
+    .filter(stretch => stretch.status is not :open(:gap) | :off)
+    .map(stretch => {
+      day = wording.day_name(inputs.place, stretch.span)
+      times = wording.times(inputs.place, stretch.span)
+      "{day} {times} {wording.status_text(stretch.status).trim()}"
+    })
+}
+
+test "what Outlook shows as tentative or free is a question" {
+  shown_as = "STATUS:CONFIRMED TRANSP:OPAQUE X-MICROSOFT-CDO-BUSYSTATUS"
+  file = file_of([
+    call(7, 10, "UID:a {shown_as}:TENTATIVE"),
+    call(8, 10, "UID:b {shown_as}:FREE"),
+    call(9, 10, "UID:c {shown_as}:BUSY"),
+  ])
+  expect claimed_in(load_files([file]))
+    == ["Mon 10:00-11:00 ? Tentative", "Tue 10:00-11:00 ? Tentative", "Wed 10:00-11:00 Acme"]
+}
