@@ -52,3 +52,51 @@ test "what Outlook shows as tentative or free is a question" {
   expect claimed_in(load_files([file]))
     == ["Mon 10:00-11:00 ? Tentative", "Tue 10:00-11:00 ? Tentative", "Wed 10:00-11:00 Acme"]
 }
+
+// What one line of an event says about whether the meeting took place.
+type Signal = took_place | in_doubt | called_off
+
+const statuses: List<(Text, Signal)> = [
+  ("", :took_place),
+  ("STATUS:CONFIRMED", :took_place),
+  ("STATUS:TENTATIVE", :in_doubt),
+  ("STATUS:CANCELLED", :called_off),
+]
+
+const transparencies: List<(Text, Signal)> = [
+  ("", :took_place),
+  ("TRANSP:OPAQUE", :took_place),
+  ("TRANSP:TRANSPARENT", :in_doubt),
+]
+
+const replies: List<(Text, Signal)> = [
+  ("", :took_place),
+  ("ATTENDEE;PARTSTAT=ACCEPTED:mailto:ann@example.com", :took_place),
+  ("ATTENDEE;PARTSTAT=TENTATIVE:mailto:ann@example.com", :in_doubt),
+  ("ATTENDEE;PARTSTAT=DECLINED:mailto:ann@example.com", :called_off),
+]
+
+const outlook_statuses: List<(Text, Signal)> = [
+  ("", :took_place),
+  ("X-MICROSOFT-CDO-BUSYSTATUS:BUSY", :took_place),
+  ("X-MICROSOFT-CDO-BUSYSTATUS:OOF", :took_place),
+  ("X-MICROSOFT-CDO-BUSYSTATUS:WORKINGELSEWHERE", :took_place),
+  ("X-MICROSOFT-CDO-BUSYSTATUS:TENTATIVE", :in_doubt),
+  ("X-MICROSOFT-CDO-BUSYSTATUS:FREE", :in_doubt),
+]
+
+test "a meeting is charged only if none of its lines puts it in doubt, in any case" {
+  lines = [each(statuses), each(transparencies), each(replies), each(outlook_statuses)]
+  text = lines.map(line => line.0).join(" ")
+  expected: List<Text> = if lines.any(line => line.1 is :called_off) {
+    []
+  } else if lines.any(line => line.1 is :in_doubt) {
+    ["Mon 10:00-11:00 ? Tentative"]
+  } else {
+    ["Mon 10:00-11:00 Acme"]
+  }
+
+  for spelling in [text, text.lower_ascii()] {
+    expect claimed_in(load_files([file_of([call(7, 10, spelling)])])) == expected
+  }
+}
