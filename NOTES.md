@@ -7,6 +7,7 @@
 4. No project moves by a whole billing unit or more through rounding.
 5. A sheet isn't written while a question is open.
 6. An answer that I gave isn't lost, and changes only the minutes that I gave it for.
+7. A meeting that my calendar shows as tentative or free is never charged on its own word.
 
 ## Other rules
 **Time**
@@ -24,7 +25,7 @@
 
 **Calendars**
 - Keywords match whole words, in any case. An appointment that mentions two projects, or a project and a break, is claimed twice. So is one that mentions none and lies under another entry.
-- All-day, canceled and declined events are ignored. One that's tentative, marked free or not yet accepted is a question unless a firm entry agrees with it.
+- All-day, canceled and declined events are ignored. One that's tentative, marked free or not yet accepted is a question unless a firm entry agrees with it. That includes one whose "Show as" in Outlook (X-MICROSOFT-CDO-BUSYSTATUS) is TENTATIVE or FREE, in any case.
 - The same appointment in two files counts once.
 - Daily, weekly, monthly and yearly repeats are followed, with their exceptions. An event with another kind (such as BYHOUR, BYWEEKNO or THISANDFUTURE), an unknown zone or bad times is left out, and listed on the screen.
 

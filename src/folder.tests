@@ -1,6 +1,5 @@
 // Loads folders of calendars, for the week of Monday 7 December 2026 with the default hours.
 import system { FakeDisk }
-import ./timeline { Status }
 import ./wording
 
 with Fs, Disk, FileInfo, FileControl = FakeDisk.new()

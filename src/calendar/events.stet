@@ -60,8 +60,12 @@ fn kind_of(event: Component, settings: Preferences) -> Kind? {
   status = event.text("STATUS").upper_ascii()
   reply = her_reply(event, settings) else "ACCEPTED"
   if status == "CANCELLED" or reply == "DECLINED" { return none }
-  is_free = event.text("TRANSP").upper_ascii() == "TRANSPARENT"
-  if status == "TENTATIVE" or reply != "ACCEPTED" or is_free { :tentative } else { :appointment }
+
+  // This is Outlook's "Show as", which the standard properties may not reflect.
+  shown_as = event.text("X-MICROSOFT-CDO-BUSYSTATUS").upper_ascii()
+  is_tentative = status == "TENTATIVE" or shown_as == "TENTATIVE" or reply != "ACCEPTED"
+  is_free = event.text("TRANSP").upper_ascii() == "TRANSPARENT" or shown_as == "FREE"
+  if is_tentative or is_free { :tentative } else { :appointment }
 }
 
 fn her_reply(event: Component, settings: Preferences) -> Text? {
