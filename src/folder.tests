@@ -1,6 +1,7 @@
 // Loads folders of calendars, for the week of Monday 7 December 2026 with the default hours.
 import system { FakeDisk }
 import ./wording
+import ./app { App }
 
 with Fs, Disk, FileInfo, FileControl = FakeDisk.new()
 
@@ -98,4 +99,72 @@ test "a meeting is charged only if none of its lines puts it in doubt, in any ca
   for spelling in [text, text.lower_ascii()] {
     expect claimed_in(load_files([file_of([call(7, 10, spelling)])])) == expected
   }
+}
+
+const last_friday = "DTSTAMP:20261204T160000Z"
+const this_friday = "DTSTAMP:20261211T160000Z"
+
+fn old_file(events: [Text]) -> Text { file_of(events.map(event => "{event} {last_friday}")) }
+
+fn new_file(events: [Text]) -> Text { file_of(events.map(event => "{event} {this_friday}")) }
+
+// Daily at 10:00, three times from Monday.
+fn series(extra: Str = "") -> Text { call(7, 10, "{extra} RRULE:FREQ=DAILY;COUNT=3") }
+
+// The series' occurrence on this day, at another hour.
+fn moved(day: Int, hour: Int, extra: Str = "") -> Text {
+  call(day, hour, "{extra} RECURRENCE-ID:{december(day, 10)}")
+}
+
+const not_tuesday = "EXDATE:20261208T100000"
+const canceled = "STATUS:CANCELLED"
+const monday_and_wednesday: List<Text> = ["Mon 10:00-11:00 Acme", "Wed 10:00-11:00 Acme"]
+
+// The outcome has to be the same with the files' names swapped.
+fn claimed(files: [Text]) -> List<Text> {
+  found = claimed_in(load_files(files))
+  expect claimed_in(load_files(files.reversed())) == found
+  found
+}
+
+test "a call that was moved is billed once" {
+  files = [old_file([call(7, 10)]), new_file([call(7, 14, "SEQUENCE:1")])]
+  expect claimed(files) == ["Mon 14:00-15:00 Acme"]
+
+  var app = App.new(load_files(files))
+  while not app.questions().is_empty() { app.choose(:on_break) }
+  expect (app.finished_sheet() else "").replace("\"", "").lines()[1..] == [
+    "Acme,1:00,0:00,0:00,0:00,0:00,0:00,0:00,1:00,1:00,4",
+    "Total,1:00,0:00,0:00,0:00,0:00,0:00,0:00,1:00,1:00,4",
+  ]
+}
+
+test "a call that the newer export cancels isn't charged" {
+  expect claimed([old_file([call(8, 10)]), new_file([call(8, 10, canceled)])]).is_empty()
+}
+
+test "a series follows its newest copy" {
+  expect claimed([old_file([series()]), new_file([series(not_tuesday), moved(9, 15)])])
+    == ["Mon 10:00-11:00 Acme", "Wed 15:00-16:00 Acme"]
+}
+
+test "a moved occurrence is dropped when a newer series excludes its date" {
+  expect claimed([old_file([series(), moved(8, 15)]), new_file([series(not_tuesday)])])
+    == monday_and_wednesday
+}
+
+test "a canceled occurrence replaces that of a series in another file" {
+  expect claimed([old_file([series()]), new_file([moved(8, 10, canceled)])]) == monday_and_wednesday
+}
+
+test "an occurrence that tied copies disagree about is tentative" {
+  expect claimed([old_file([series()]), old_file([series(not_tuesday)])])
+    == ["Mon 10:00-11:00 Acme", "Tue 10:00-11:00 ? Tentative", "Wed 10:00-11:00 Acme"]
+}
+
+test "a higher SEQUENCE outranks a later DTSTAMP" {
+  expect claimed([
+    old_file([call(7, 10, "SEQUENCE:2")]),
+    new_file([call(7, 14, "SEQUENCE:1"), call(8, 10, "UID:other")]),
+  ]) == ["Mon 10:00-11:00 Acme", "Tue 10:00-11:00 Acme"]
 }
