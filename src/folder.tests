@@ -1,5 +1,8 @@
 // Loads folders of calendars, for the week of Monday 7 December 2026 with the default hours.
+import random
 import system { FakeDisk }
+import ./entry { Choice, Kind }
+import ./timeline { Stretch }
 import ./wording
 import ./app { App }
 
@@ -167,4 +170,233 @@ test "a higher SEQUENCE outranks a later DTSTAMP" {
     old_file([call(7, 10, "SEQUENCE:2")]),
     new_file([call(7, 14, "SEQUENCE:1"), call(8, 10, "UID:other")]),
   ]) == ["Mon 10:00-11:00 Acme", "Tue 10:00-11:00 Acme"]
+}
+
+// Drawn events have few UIDs, versions and times, so that they're often copies of each other.
+table Uid | line: Str {
+  shared  | "UID:call"
+  other   | "UID:other"
+  missing | "UID:"
+}
+
+table Sequence | line: Str       | number: Int {
+  missing      | ""              | 0
+  unreadable   | "SEQUENCE:soon" | 0
+  two          | "SEQUENCE:2"    | 2
+  ten          | "SEQUENCE:10"   | 10
+}
+
+table Stamped | line: Str                  | rank: Int {
+  missing     | ""                         | 0
+  unreadable  | "DTSTAMP:today"            | 0
+  earlier     | "DTSTAMP:20261204T160000Z" | 1
+  later       | "DTSTAMP:20261211T160000Z" | 2
+}
+
+table Standing | line: Str {
+  firm         | ""
+  tentative    | "X-MICROSOFT-CDO-BUSYSTATUS:TENTATIVE"
+  canceled     | "STATUS:CANCELLED"
+  unreadable   | "DTEND:never"
+}
+
+table Topic | title: Str | choice: Choice? {
+  acme      | "Acme"     | :project("Acme")
+  globex    | "Globex"   | :project("Globex")
+  chat      | "Chat"     | none
+  catch_up  | "Catch-up" | none
+}
+
+// An event is on Monday or Tuesday, or next Monday. A series is on both days.
+table Day  | number: Int {
+  monday   | 7
+  tuesday  | 8
+  too_late | 14
+}
+
+type Shape = single(Day) | daily(excluded: Day?) | occurrence(of: Day, on: Day)
+
+data Drawn {
+  uid: Uid,
+  sequence: Sequence,
+  stamped: Stamped,
+  shape: Shape,
+  hour: Int,
+  standing: Standing,
+  topic: Topic,
+}
+
+fn pick<T: Copy>(edit rng: random.Rng, choices: [T]) -> T { choices[rng.below(choices.size)] }
+
+fn draw_event(edit rng: random.Rng) -> Drawn {
+  day = pick(edit rng, Day.all)
+  replaced = pick(edit rng, [Day.monday, :tuesday])
+  Drawn {
+    uid: pick(edit rng, Uid.all[..] + [Uid.shared, :shared, :shared, :shared]),
+    sequence: pick(edit rng, Sequence.all),
+    stamped: pick(edit rng, Stamped.all),
+    shape: pick(edit rng, [
+      Shape.single(day),
+      :daily(none),
+      :daily(day),
+      :occurrence(replaced, day),
+      :occurrence(replaced, replaced),
+    ]),
+    hour: pick(edit rng, [10, 10, 14]),
+    standing: pick(edit rng, Standing.all[..] + [Standing.firm, :firm, :firm]),
+    topic: pick(edit rng, Topic.all[..] + [Topic.acme, :acme, :acme]),
+  }
+}
+
+// Each folder has three files, of up to three events.
+fn draw_folders(edit rng: random.Rng) -> List<List<List<Drawn>>> {
+  List.filled_by(20, _ => {
+    List.filled_by(3, _ => List.filled_by(rng.below(4), _ => draw_event(edit rng)))
+  })
+}
+
+fn Drawn.text(self) -> Text {
+  lines =
+    [@uid.line, @sequence.line, @stamped.line, @standing.line, "SUMMARY:{@topic.title}"].join(" ")
+  match @shape {
+    :single(day) => call(day.number, @hour, lines)
+    :daily(excluded) => {
+      exdate = excluded.map(day => "EXDATE:{december(day.number, @hour)}") else ""
+      call(7, @hour, "{lines} RRULE:FREQ=DAILY;COUNT=2 {exdate}")
+    }
+    :occurrence(of, on) => call(on.number, @hour, "{lines} RECURRENCE-ID:{december(of.number, 10)}")
+  }
+}
+
+fn load_drawn(files: [List<Drawn>]) -> Inputs {
+  load_files(files.map(file => file_of(file.map(event => event.text()))))
+}
+
+fn Drawn.version(self) -> (Int, Int) { (@sequence.number, @stamped.rank) }
+
+fn Drawn.replaces(self) -> Day? {
+  if @shape is :occurrence(of, _) { of } else { none }
+}
+
+// All that she's shown about each stretch.
+fn outcome(files: [List<Drawn>]) -> List<(Stretch, List<Entry>)> {
+  inputs = load_drawn(files)
+  inputs.week.cut(inputs.answers)
+    .map(stretch => (stretch, inputs.week.entries_at(stretch.span.start)))
+}
+
+test "renaming the files, or duplicating one, changes nothing" (seed: u64) {
+  var rng = random.new(seed)
+  for files in draw_folders(edit rng) {
+    var renamed = files + [pick(edit rng, files)]
+    rng.shuffle(edit renamed)
+    expect outcome(renamed) == outcome(files)
+  }
+}
+
+test "a file of older copies changes nothing, whatever they say" (seed: u64) {
+  var rng = random.new(seed)
+  for files in draw_folders(edit rng) {
+    older = List.filled_by(8, _ => draw_event(edit rng)).filter(event => {
+      event.uid is not :missing and files.any(file => file.any(newer => {
+        newer.uid == event.uid
+          and newer.replaces() == event.replaces()
+          and newer.version() > event.version()
+      }))
+    })
+
+    expect outcome(files + [older]) == outcome(files)
+    expect load_drawn(files + [older]).skipped == load_drawn(files).skipped
+  }
+}
+
+// The rest is a model of the rules in NOTES.md, which asks about one event and one hour at a time.
+data Filed { file: Int, event: Drawn }
+
+// The events with this one's UID that replace this occurrence, or none.
+fn relatives(all: [Filed], one: Filed, occurrence: Day?) -> List<Filed> {
+  all.filter(other => {
+    other.event.uid == one.event.uid
+      and other.event.replaces() == occurrence
+      and (one.event.uid is not :missing or other.file == one.file)
+  })
+}
+
+fn is_ignored(all: [Filed], one: Filed) -> Bool {
+  copies = relatives(all, one, one.event.replaces())
+  copies.any(newer => {
+    newer.file != one.file
+      and newer.event.version() > one.event.version()
+      and not copies.any(
+        own => own.file == one.file and own.event.version() > newer.event.version()
+      )
+  })
+}
+
+// Whether the event has this hour, going by its own lines.
+fn Drawn.has(self, day: Day, hour: Int) -> Bool {
+  if @standing is :canceled | :unreadable or hour != @hour { return false }
+  match @shape {
+    :single(on) | :occurrence(_, on) => day == on
+    :daily(excluded) => day is not :too_late and excluded != some(day)
+  }
+}
+
+// Says of each of the series' newest copies whether it drops this moved or canceled occurrence.
+fn verdicts(all: [Filed], one: Filed) -> List<Bool> {
+  day = one.event.replaces() else return []
+  copies = relatives(all, one, none)
+  copies
+    .filter(newest => copies.all(other => other.event.version() <= newest.event.version()))
+    .map(newest => {
+      not newest.event.has(day, 10)
+        and relatives(all, one, day).all(other => other.file != newest.file)
+        and newest.event.stamped.rank > one.event.stamped.rank
+    })
+}
+
+fn counts(all: [Filed], one: Filed) -> Bool {
+  not is_ignored(all, one) and (verdicts(all, one).is_empty() or verdicts(all, one).has(false))
+}
+
+fn modeled_kind(all: [Filed], one: Filed, day: Day, hour: Int) -> Kind? {
+  if not counts(all, one) or not one.event.has(day, hour) { return none }
+  is_replaced = hour == 10 and relatives(all, one, day).any(other => counts(all, other))
+  if one.event.replaces() is none and is_replaced { return none }
+  if one.event.standing is :tentative or verdicts(all, one).has(true) { return :tentative }
+
+  tied = relatives(all, one, one.event.replaces()).filter(other => counts(all, other))
+  if tied.all(other => other.file == one.file) { return :appointment }
+  alike = tied.filter(
+    other => other.event.has(day, hour) and other.event.topic.choice == one.event.topic.choice
+  )
+  is_agreed = tied.all(other => alike.any(same => same.file == other.file))
+  if is_agreed and alike.all(same => same.event.standing is :firm) {
+    :appointment
+  } else {
+    :tentative
+  }
+}
+
+test "each hour is claimed as in the model" (seed: u64) {
+  var rng = random.new(seed)
+  for files in draw_folders(edit rng) {
+    var all = List<Filed>()
+    for file, events in Set.of(files).keys() { all += events.map(event => Filed { file, event }) }
+
+    var expected = Set<(Minute, Kind, Choice?)>()
+    for one in all {
+      for (day, hour) in [(Day.monday, 10), (:monday, 14), (:tuesday, 10), (:tuesday, 14)] {
+        kind = modeled_kind(all, one, day, hour) else continue
+        start = minute_at(Zone.new_utc(), Date { ..this_monday, day: day.number }, hour * 60)
+        expected.add((start, kind, one.event.topic.choice))
+      }
+    }
+
+    inputs = load_drawn(files)
+    expect Set.of(inputs.week.entries.map(found => (found.span.start, found.kind, found.choice)))
+      == expected
+    expect inputs.skipped.size
+      == all.count(one => one.event.standing is :unreadable and counts(all, one))
+  }
 }
