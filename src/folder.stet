@@ -6,7 +6,8 @@ import time { Date }
 import zone { Zone }
 import ./answer_file
 import ./answers { Answers }
-import ./calendar/events { Calendar }
+import ./calendar/copies { Calendar }
+import ./calendar/events { Event }
 import ./entry { Entry }
 import ./inputs { Inputs }
 import ./local_time { minute_at }
@@ -111,18 +112,16 @@ fn read_timers(folder: Path, place: Zone, now: Minute, edit known: Names) -> Lis
 }
 
 fn read_calendars(folder: Path, settings: Preferences, place: Zone, window: Span) -> Calendar {
-  var all = Calendar {}
+  var files = List<List<Event>>()
   for name in io.list_names(folder) {
     if name.starts_with(".") or not name.lower_ascii().ends_with(".ics") { continue }
     bytes = io.read("{folder}/{name}")
-    calendar = events.parse(bytes, settings, place, window) catch e {
+    file = events.parse(bytes, settings, place, window) catch e {
       fail Unusable { message: "can't read {name}: {e}" }
     }
 
-    all.entries += calendar.entries
-    all.skipped += calendar.skipped
+    files.push(file)
   }
 
-  // An appointment that's in two calendars is still one appointment.
-  Calendar { ..all, entries: Set.of(all.entries).keys() }
+  copies.combine(files, settings, window)
 }

@@ -2,7 +2,7 @@
 import time { Date }
 import zone { Zone }
 import ./answers { Answers }
-import ./calendar/events { Skipped }
+import ./calendar/copies { Skipped }
 import ./names { Names }
 import ./sheet { Billing }
 import ./suggestions { History }

@@ -1,5 +1,7 @@
 import tasks
+import time { Date }
 import tzdata
+import ./copies { Calendar }
 
 fn berlin() -> Zone { tzdata.load("Europe/Berlin") else panic("that's a zone") }
 
@@ -10,7 +12,8 @@ fn read_bytes(bytes: [u8]) -> Calendar {
     `{"projects": [{"name": "Acme"}, {"name": "Globex"}], "email": "ann@example.com"}`
   )
   start = local_time.minute_at(berlin(), Date { year: 2026, month: 10, day: 19 }, 0)
-  parse(bytes, settings, berlin(), Span { start, end: start + 14 * 1440 + 60 })
+  window = Span { start, end: start + 14 * 1440 + 60 }
+  copies.combine([parse(bytes, settings, berlin(), window)], settings, window)
 }
 
 // Each event's lines are separated by spaces.
