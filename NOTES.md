@@ -8,6 +8,8 @@
 5. A sheet isn't written while a question is open.
 6. An answer that I gave isn't lost, and changes only the minutes that I gave it for.
 7. A meeting that my calendar shows as tentative or free is never charged on its own word.
+8. Keeping an older copy of an appointment beside a newer one never changes my questions or my sheet.
+9. Renaming my calendar files, or keeping an exact duplicate of one, never changes my questions or my sheet.
 
 ## Other rules
 **Time**
@@ -26,8 +28,15 @@
 **Calendars**
 - Keywords match whole words, in any case. An appointment that mentions two projects, or a project and a break, is claimed twice. So is one that mentions none and lies under another entry.
 - All-day, canceled and declined events are ignored. One that's tentative, marked free or not yet accepted is a question unless a firm entry agrees with it. That includes one whose "Show as" in Outlook (X-MICROSOFT-CDO-BUSYSTATUS) is TENTATIVE or FREE, in any case.
-- The same appointment in two files counts once.
+- Appointments with the same times, title and projects count once, whatever their UIDs, unless just one is tentative.
 - Daily, weekly, monthly and yearly repeats are followed, with their exceptions. An event with another kind (such as BYHOUR, BYWEEKNO or THISANDFUTURE), an unknown zone or bad times is left out, and listed on the screen.
+
+**Copies of an appointment,** in this week and in those that suggestions draw on
+- Events in different files with the same UID, and the same occurrence (RECURRENCE-ID) or none, are copies. A copy is ignored if another file has a newer one, even one that's canceled, declined or in another week.
+- The higher SEQUENCE is newer, and then the later DTSTAMP. A SEQUENCE that's missing or unreadable is 0, and such a DTSTAMP is the oldest. One without a Z is still in UTC. The files' names, order and dates play no part.
+- Events with no UID aren't copies, and nor are events within one file. If the file with the newest copy has older ones too, they all count, unless a different file has one as new.
+- If the newest copy can't be read, it's listed, and no older copy is charged in its place. An ignored copy isn't listed.
+- A moved or canceled occurrence replaces that occurrence of its series, whichever file has the series.
 
 **Answers**
 - An answer overrules the entries that she saw, and stands if they're removed. If another project or a break claims its minutes later, she's asked again.

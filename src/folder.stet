@@ -7,7 +7,7 @@ import zone { Zone }
 import ./answer_file
 import ./answers { Answers }
 import ./calendar/copies { Calendar }
-import ./calendar/events { Event }
+import ./calendar/events { Export }
 import ./entry { Entry }
 import ./inputs { Inputs }
 import ./local_time { minute_at }
@@ -112,16 +112,16 @@ fn read_timers(folder: Path, place: Zone, now: Minute, edit known: Names) -> Lis
 }
 
 fn read_calendars(folder: Path, settings: Preferences, place: Zone, window: Span) -> Calendar {
-  var files = List<List<Event>>()
+  var exports = List<Export>()
   for name in io.list_names(folder) {
     if name.starts_with(".") or not name.lower_ascii().ends_with(".ics") { continue }
     bytes = io.read("{folder}/{name}")
-    file = events.parse(bytes, settings, place, window) catch e {
+    export = events.parse(bytes, settings, place, window) catch e {
       fail Unusable { message: "can't read {name}: {e}" }
     }
 
-    files.push(file)
+    exports.push(export)
   }
 
-  copies.combine(files, settings, window)
+  copies.combine(exports, settings, window)
 }

@@ -2,6 +2,7 @@
 import random
 import system { FakeDisk }
 import ./entry { Choice, Kind }
+import ./suggestions { Reason }
 import ./timeline { Stretch }
 import ./wording
 import ./app { App }
@@ -170,6 +171,68 @@ test "a higher SEQUENCE outranks a later DTSTAMP" {
     old_file([call(7, 10, "SEQUENCE:2")]),
     new_file([call(7, 14, "SEQUENCE:1"), call(8, 10, "UID:other")]),
   ]) == ["Mon 10:00-11:00 Acme", "Tue 10:00-11:00 Acme"]
+}
+
+test "a newer copy counts even if it's declined, in another week or unreadable" {
+  old = old_file([call(7, 10)])
+  declined = "ATTENDEE;PARTSTAT=DECLINED:mailto:ann@example.com"
+  expect claimed([old, new_file([each(call(7, 10, declined), call(21, 10))])]).is_empty()
+
+  files = [old, new_file([call(7, 10, "RRULE:FREQ=HOURLY")])]
+  expect claimed(files).is_empty()
+  expect load_files(files).skipped.map(event => event.problem) == [:unsupported_repeat]
+}
+
+test "a DTSTAMP that isn't marked as UTC is read as UTC" {
+  stamped = file_of([call(7, 14, each("DTSTAMP:20261205", "DTSTAMP:20261204T160001"))])
+  expect claimed([old_file([call(7, 10)]), stamped]) == ["Mon 14:00-15:00 Acme"]
+}
+
+test "an occurrence is the same one however its RECURRENCE-ID is written" {
+  id = each(":20261208T100000Z", ";TZID=Asia/Tokyo:20261208T190000", ";VALUE=DATE:20261208")
+  expect claimed([old_file([series(), moved(8, 15)]), new_file([call(8, 12, "RECURRENCE-ID{id}")])])
+    == ["Mon 10:00-11:00 Acme", "Tue 12:00-13:00 Acme", "Wed 10:00-11:00 Acme"]
+}
+
+test "a series is left out if another file changes it in a way that can't be followed" {
+  id = each(";RANGE=THISANDFUTURE:20261208T100000", ";TZID=Mars:20261208T100000")
+  files = [old_file([series()]), new_file([call(8, 12, "RECURRENCE-ID{id}")])]
+  expect claimed(files) == ["Tue 12:00-13:00 Acme"] and load_files(files).skipped.size == 1
+}
+
+test "events within one file all count, as do those with no UID and those that just vanished" {
+  both: List<Text> = ["Mon 10:00-11:00 Acme", "Mon 14:00-15:00 Acme"]
+  twice = new_file([call(7, 10), call(7, 14, "SEQUENCE:2")])
+  expect claimed([twice, each(file_of([]), twice, old_file([call(8, 10, "SEQUENCE:1")]))]) == both
+  expect claimed([old_file([call(7, 10, "UID:")]), new_file([call(7, 14, "UID:")])]) == both
+  expect claimed([old_file([call(7, 10, "UID:gone")]), new_file([call(7, 14)])]) == both
+}
+
+// Returns the reason for each suggestion at this hour of next Monday.
+fn reasons_next_week(files: [Text], hour: Int) -> List<Reason> {
+  inputs = load_files(files, weeks_before(this_monday, -1))
+  start = minute_at(inputs.place, inputs.monday, hour * 60)
+  stretch = Stretch { span: Span { start, end: start + 60 }, status: :open(:gap) }
+  suggestions.suggest(inputs.week, [stretch], 0, inputs.history, [], inputs.place)
+    .map(suggestion => suggestion.reason)
+}
+
+test "suggestions draw only on the meetings that took place" {
+  free = call(7, 12, "UID:free X-MICROSOFT-CDO-BUSYSTATUS:FREE")
+  files = [old_file([call(7, 10)]), new_file([call(7, 14), free])]
+  expect reasons_next_week(files, each(10, 12)).is_empty()
+  expect reasons_next_week(files, 14) == [:habit(1)]
+}
+
+test "her answer stands when a newer export moves the call" {
+  old = old_file([call(7, 10)])
+  var app = App.new(load_files([old]))
+  app.select(1)
+  app.choose(:project("Globex"))
+  io.make_folders("work/answers")
+  save_answers("work", this_monday, app.answers)
+  expect claimed([old, new_file([call(7, 14)])])
+    == ["Mon 10:00-11:00 ✓ Globex", "Mon 14:00-15:00 Acme"]
 }
 
 // Drawn events have few UIDs, versions and times, so that they're often copies of each other.

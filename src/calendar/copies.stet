@@ -1,8 +1,11 @@
-// Turns the events of her calendar files into entries.
-import ../entry { Entry }
+// Turns her calendar files into entries. An old export may lie beside a new one, so several files
+// can have a copy of one event.
+import time { Date }
+import ../entry { Choice, Entry, Kind }
+import ../local_time { resolve }
 import ../preferences { Preferences }
 import ../span { Span }
-import ./events { Event, Replaced }
+import ./events { Event, Export, Replaced }
 import ./schedule { Problem }
 
 // One odd event in years of appointments mustn't stop the sheet, so it's left out and reported.
@@ -10,32 +13,113 @@ pub data Skipped { title: Text, problem: Problem }
 
 pub data Calendar { entries: List<Entry> = [], skipped: List<Skipped> = [] }
 
+// An event, with its file's number and its position among the events of all the files.
+data Filed { file: Size, position: Size, event: read Event }
+
+// One occurrence of an event.
+data Meeting { position: Size, span: Span, kind: Kind, title: Text, choices: List<Choice?> }
+
+// What has been found so far. An event that's skipped comes with its position.
+type Findings { meetings: List<Meeting> = [], skipped: List<(Size, Skipped)> = [] }
+
 // Returns the entries that reach into `window`.
-pub fn combine(files: [List<Event>], settings: Preferences, window: Span) -> Calendar {
-  var calendar = Calendar {}
-  for file in files {
-    var replaced = Map<Text, List<Replaced>>()
-    for event in file {
-      if event.replaces is some(one) { replaced.get_or_insert(event.uid, []).push(one) }
-    }
+pub fn combine(take exports: List<Export>, settings: Preferences, window: Span) -> Calendar {
+  // From here on, neither a file's name nor a duplicate of it can make any difference.
+  exports.sort_by(export => export.digest)
+  exports.dedup_by(export => export.digest)
 
-    for event in file {
-      kind = event.kind else continue
-      gone = if event.replaces is none { replaced.get(event.uid) else [] } else { [] }
-      spans = event.spans(window, gone) catch problem {
-        calendar.skipped.push(Skipped { title: event.title, problem })
-        continue
-      }
+  var findings = Findings {}
+  for _, family in families(exports) { findings.add_family(family, settings, window) }
 
-      if spans.is_empty() { continue }
-      for choice in event.choices(settings) {
-        for span in spans {
-          calendar.entries.push(Entry { span, kind, title: event.title, choice })
-        }
-      }
+  var entries = Set<Entry>()
+  for meeting in findings.meetings.sorted_by(one => one.position) {
+    for choice in meeting.choices {
+      entries.add(Entry { span: meeting.span, kind: meeting.kind, title: meeting.title, choice })
     }
   }
 
-  // An appointment that's in two calendars is still one appointment.
-  Calendar { ..calendar, entries: Set.of(calendar.entries).keys() }
+  Calendar {
+    entries: entries.keys(),
+    skipped: findings.skipped.sorted_by(one => one.0).map(one => one.1),
+  }
+}
+
+// Groups the events by UID. Those that have none are only related within their own file.
+fn families(exports: [Export]) -> Map<(Text, Size?), List<Filed>> {
+  var by_uid = Map<(Text, Size?), List<Filed>>(), position = 0
+  for file, export in exports {
+    for event in export.events {
+      scope: Size? = if event.uid.is_empty() { file } else { none }
+      by_uid.get_or_insert((event.uid, scope), []).push(Filed { file, position, event })
+      position += 1
+    }
+  }
+
+  by_uid
+}
+
+// A family has the copies of a series or a single event, and of its moved or canceled occurrences.
+fn Findings.add_family(edit self, family: [Filed], settings: Preferences, window: Span) {
+  series = newest(family.filter(one => one.event.replaces is none))
+  var by_occurrence = Map<List<Occurrence>, List<Filed>>()
+  for one in family {
+    id = one.event.replaces else continue
+    by_occurrence.get_or_insert(occurrences_of(id, series), []).push(one)
+  }
+
+  var replaced = List<Replaced>()
+  for _, copies in by_occurrence {
+    kept = newest(copies)
+    replaced += kept.filter_map(one => one.event.replaces)
+    @add_copies(kept, [], settings, window)
+  }
+
+  @add_copies(series, replaced, settings, window)
+}
+
+// Two files may write one occurrence's RECURRENCE-ID in different zones, or as just a date.
+type Occurrence = at(Moment) | on(Date) | unreadable(Text)
+
+fn occurrences_of(id: Replaced, series: [Filed]) -> List<Occurrence> {
+  if id.times.is_empty() { return [:unreadable(id.text)] }
+  id.times.map(when => match when {
+    :timed(wall, place) => :at(resolve(place, wall))
+    :day(date) => {
+      for one in series {
+        if one.event.timing is :timed(times) { return :at(times.start_at(when)) }
+      }
+
+      :on(date)
+    }
+  })
+}
+
+// Returns the copies that aren't ignored. They're all in one file, unless the newest tie.
+fn newest(copies: [Filed]) -> List<Filed> {
+  best = copies.max_by(one => one.event.version) else return []
+  latest = copies.filter(one => one.event.version == best.event.version)
+  if latest.any(one => one.file != best.file) { return latest }
+
+  // Events within one file aren't copies of each other.
+  copies.filter(one => one.file == best.file)
+}
+
+fn Findings.add_copies(
+  edit self,
+  copies: [Filed],
+  replaced: [Replaced],
+  settings: Preferences,
+  window: Span,
+) {
+  for Filed { position, event, .. } in copies {
+    kind = event.kind else continue
+    spans = event.spans(window, replaced) catch problem {
+      @skipped.push((position, Skipped { title: event.title, problem }))
+      continue
+    }
+
+    if spans.is_empty() { continue }
+    choices = event.choices(settings)
+    @meetings += spans.map(span => Meeting { position, span, kind, title: event.title, choices })
+  }
 }

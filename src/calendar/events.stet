@@ -1,4 +1,5 @@
 // Reads the events of an iCalendar file.
+import sha256
 import time
 import zone { Zone }
 import ../entry { Choice, Kind }
@@ -9,10 +10,14 @@ import ./schedule { Problem, Schedule, When }
 import ./syntax { Component }
 import ./zones { Zones }
 
+// The digest of a file's bytes stands for the file, whatever it's called.
+pub data Export { digest: [u8; 32], events: List<Event> }
+
 // An occurrence that was moved or canceled is an event of its own, with its series' UID.
 pub data Event {
   uid: Text,  // empty if it has none
   replaces: Replaced?,
+  version: Version,
   kind: Kind?,
   title: Text,
   categories: Text,
@@ -20,12 +25,17 @@ pub data Event {
 }
 
 // A RECURRENCE-ID. If it has a problem, its series can't be followed.
-pub data Replaced { times: List<When>, problem: Problem? }
+pub data Replaced { text: Text, times: List<When>, problem: Problem? }
+
+// The higher SEQUENCE is newer, and then the later DTSTAMP.
+pub data Version { sequence: Int, stamp: Moment }
+
+pub Version is Ordered
 
 pub type Timing = timed(Schedule) | all_day | unreadable(Problem)
 
 // The zones that the file defines are worked out for `window`, and the year after it.
-pub fn parse(bytes: [u8], settings: Preferences, place: Zone, window: Span) -> List<Event> {
+pub fn parse(bytes: [u8], settings: Preferences, place: Zone, window: Span) -> Export {
   components = syntax.parse(bytes)
   horizon = time.date(local_time.moment_of(window.end) + 24h * 366)
   var zones = Zones.new(place, components, horizon), events = List<Event>()
@@ -34,6 +44,7 @@ pub fn parse(bytes: [u8], settings: Preferences, place: Zone, window: Span) -> L
     events.push(Event {
       uid: event.text("UID"),
       replaces: replaced_by(event, edit zones),
+      version: version_of(event),
       kind: kind_of(event, settings),
       title: event.text("SUMMARY"),
       categories: event.all("CATEGORIES").map(property => property.value).join(" "),
@@ -41,18 +52,33 @@ pub fn parse(bytes: [u8], settings: Preferences, place: Zone, window: Span) -> L
     })
   }
 
-  events
+  Export { digest: sha256.sha256(bytes), events }
 }
 
 fn replaced_by(event: Component, edit zones: Zones) -> Replaced? {
   ids = event.all("RECURRENCE-ID")
-  if ids.is_empty() { return none }
+  text = (try ids.first()).value
   times = schedule.all_times(ids, edit zones) catch problem {
-    return Replaced { times: [], problem }
+    return Replaced { text, times: [], problem }
   }
 
   is_open_ended = ids.any(id => id.parameters.has("RANGE"))
-  Replaced { times, problem: if is_open_ended { :unsupported_repeat } else { none } }
+  Replaced { text, times, problem: if is_open_ended { :unsupported_repeat } else { none } }
+}
+
+// This is before the year 0, and so older than any DTSTAMP that can be read.
+const undated = Moment.from_seconds(-100_000_000_000)
+
+fn version_of(event: Component) -> Version {
+  // A DTSTAMP is in UTC, even if it doesn't say so.
+  stamp = match syntax.parse_stamp(event.text("DTSTAMP")) {
+    some(:utc(moment)) => moment
+    some(:local(wall)) => wall.date.at(wall.time)
+    some(:day(date)) => date.start_of_day()
+    none => undated
+  }
+
+  Version { sequence: event.text("SEQUENCE").to_int() else 0, stamp }
 }
 
 fn timing_of(event: Component, edit zones: Zones) -> Timing {

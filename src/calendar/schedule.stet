@@ -69,7 +69,7 @@ fn Schedule.starts(self, from: Moment, to: Moment) -> Set<Moment> {
 }
 
 // A date by itself stands for the series' usual time on that day.
-fn Schedule.start_at(self, when: When) -> Moment {
+pub fn Schedule.start_at(self, when: When) -> Moment {
   match when {
     :day(date) => resolve(@place, LocalTime { date, time: @wall.time })
     :timed(wall, place) => resolve(place, wall)
