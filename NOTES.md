@@ -1,5 +1,8 @@
 # Notes
 
+## Open questions about the spec
+- **Does a newer series "exclude" a date only by an EXDATE?** Here it also does if it has ended by then, moved to another time, become all-day, or is canceled, declined or unreadable. Otherwise an occurrence that was moved in an old export would still be charged, against rule 8.
+
 ## Rules that must always hold
 1. No minute is charged to two projects.
 2. No gap is filled without my approval, and no overlap or forgotten timer is settled without it.
@@ -37,6 +40,7 @@
 - Events with no UID aren't copies, and nor are events within one file. If the file with the newest copy has older ones too, they all count, unless a different file has one as new.
 - If the newest copy can't be read, it's listed, and no older copy is charged in its place. An ignored copy isn't listed.
 - A moved or canceled occurrence replaces that occurrence of its series, whichever file has the series.
+- It's dropped itself if the series' newest copy is in another file, which excludes that date, lacks that occurrence, and has a later DTSTAMP than the occurrence. If the newest copies tie and only some would drop it, it's tentative.
 
 **Answers**
 - An answer overrules the entries that she saw, and stands if they're removed. If another project or a break claims its minutes later, she's asked again.

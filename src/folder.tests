@@ -235,6 +235,41 @@ test "her answer stands when a newer export moves the call" {
     == ["Mon 10:00-11:00 ✓ Globex", "Mon 14:00-15:00 Acme"]
 }
 
+test "a moved occurrence is dropped when a newer series no longer has it for another reason" {
+  old = old_file([series(), moved(8, 15)])
+  newer = each(
+    series(canceled),
+    call(7, 10, "RRULE:FREQ=DAILY;UNTIL=20261207"),
+    call(7, 11, "RRULE:FREQ=DAILY;COUNT=3"),
+    series("DTEND:never"),
+  )
+  expect claimed([old, new_file([newer])]) == claimed([new_file([newer])])
+}
+
+test "a moved occurrence stands unless a later file both excludes it and lacks it" {
+  expect claimed(
+    each(
+      [old_file([series(), moved(8, 15)]), new_file([series()])],
+      [old_file([moved(8, 15)]), old_file([series(not_tuesday)])],
+      [old_file([moved(8, 15, "SEQUENCE:1")]), new_file([series(not_tuesday), moved(8, 12)])],
+    )
+  ) == ["Mon 10:00-11:00 Acme", "Tue 15:00-16:00 Acme", "Wed 10:00-11:00 Acme"]
+}
+
+test "an occurrence that was moved here from far away follows its series too" {
+  day = each("20200106", "00000101", "99991231")
+  old = old_file([call(8, 15, "RECURRENCE-ID:{day}T100000")])
+  once = "UID:call DTSTART:{day}T100000 DURATION:PT1H RRULE:FREQ=WEEKLY;COUNT=2"
+  expect claimed([old, new_file([once])]) == ["Tue 15:00-16:00 Acme"]
+  expect claimed([old, new_file(["{once} EXDATE:{day}"])]).is_empty()
+}
+
+test "an old export in a zone that's unknown isn't listed, and doesn't hide the new one" {
+  old = old_file([series(), moved(8, 15)]).replace(":20261208T1", ";TZID=Mars:20261208T1")
+  files = [old, new_file([series(not_tuesday)])]
+  expect claimed(files) == monday_and_wednesday and load_files(files).skipped.is_empty()
+}
+
 // Drawn events have few UIDs, versions and times, so that they're often copies of each other.
 table Uid | line: Str {
   shared  | "UID:call"

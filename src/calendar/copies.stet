@@ -13,8 +13,9 @@ pub data Skipped { title: Text, problem: Problem }
 
 pub data Calendar { entries: List<Entry> = [], skipped: List<Skipped> = [] }
 
-// An event, with its file's number and its position among the events of all the files.
-data Filed { file: Size, position: Size, event: read Event }
+// An event, with its file's number and its position among the events of all the files. It's
+// disputed if its series' newest copies disagree about whether it's dropped.
+data Filed { file: Size, position: Size, event: read Event, is_disputed: Bool = false }
 
 // One occurrence of an event.
 data Meeting { position: Size, span: Span, kind: Kind, title: Text, choices: List<Choice?> }
@@ -69,7 +70,7 @@ fn Findings.add_family(edit self, family: [Filed], settings: Preferences, window
 
   var replaced = List<Replaced>()
   for _, copies in by_occurrence {
-    kept = newest(copies)
+    kept = not_dropped(copies, series)
     replaced += kept.filter_map(one => one.event.replaces)
     @add_copies(kept, [], settings, window)
   }
@@ -96,12 +97,33 @@ fn occurrences_of(id: Replaced, series: [Filed]) -> List<Occurrence> {
 
 // Returns the copies that aren't ignored. They're all in one file, unless the newest tie.
 fn newest(copies: [Filed]) -> List<Filed> {
-  best = copies.max_by(one => one.event.version) else return []
-  latest = copies.filter(one => one.event.version == best.event.version)
+  latest = of_last_version(copies)
+  best = latest.first() else return []
   if latest.any(one => one.file != best.file) { return latest }
 
   // Events within one file aren't copies of each other.
   copies.filter(one => one.file == best.file)
+}
+
+fn of_last_version(copies: [Filed]) -> List<Filed> {
+  best = copies.max_by(one => one.event.version) else return []
+  copies.filter(one => one.event.version == best.event.version)
+}
+
+// Returns the newest copies of a moved or canceled occurrence, unless its series has dropped it.
+fn not_dropped(copies: [Filed], series: [Filed]) -> List<Filed> {
+  latest = of_last_version(series)
+  silent = latest.filter(other => copies.all(one => one.file != other.file))
+  newest(copies).filter_map(one => {
+    drops = silent.count(other => has_dropped(other.event, one.event))
+    if drops > 0 and drops == latest.size { none } else { Filed { ..one, is_disputed: drops > 0 } }
+  })
+}
+
+fn has_dropped(series: Event, occurrence: Event) -> Bool {
+  series.version.stamp > occurrence.version.stamp
+    and occurrence.replaces is some(id)
+    and not series.has(id)
 }
 
 fn Findings.add_copies(
@@ -111,8 +133,9 @@ fn Findings.add_copies(
   settings: Preferences,
   window: Span,
 ) {
-  for Filed { position, event, .. } in copies {
-    kind = event.kind else continue
+  for Filed { position, event, is_disputed, .. } in copies {
+    stated = event.kind else continue
+    kind: Kind = if is_disputed { :tentative } else { stated }
     spans = event.spans(window, replaced) catch problem {
       @skipped.push((position, Skipped { title: event.title, problem }))
       continue
