@@ -38,6 +38,7 @@
 - Events in different files with the same UID, and the same occurrence (RECURRENCE-ID) or none, are copies. A copy is ignored if another file has a newer one, even one that's canceled, declined or in another week.
 - The higher SEQUENCE is newer, and then the later DTSTAMP. A SEQUENCE that's missing or unreadable is 0, and such a DTSTAMP is the oldest. One without a Z is still in UTC. The files' names, order and dates play no part.
 - Events with no UID aren't copies, and nor are events within one file. If the file with the newest copy has older ones too, they all count, unless a different file has one as new.
+- Where the newest copies tie, an occurrence that they all have, at the same times and for the same projects, counts once. Any other is tentative, and so is one that's tentative in any of them.
 - If the newest copy can't be read, it's listed, and no older copy is charged in its place. An ignored copy isn't listed.
 - A moved or canceled occurrence replaces that occurrence of its series, whichever file has the series.
 - It's dropped itself if the series' newest copy is in another file, which excludes that date, lacks that occurrence, and has a later DTSTAMP than the occurrence. If the newest copies tie and only some would drop it, it's tentative.

@@ -270,6 +270,26 @@ test "an old export in a zone that's unknown isn't listed, and doesn't hide the 
   expect claimed(files) == monday_and_wednesday and load_files(files).skipped.is_empty()
 }
 
+test "tied copies count once whatever their titles, and are firm only if all are" {
+  expect claimed([old_file([call(7, 10, "SUMMARY:Chat")]), old_file([call(7, 10, "SUMMARY:Talk")])])
+    == ["Mon 10:00-11:00 ? No project"]
+
+  firm = old_file([call(7, 10)])
+  expect claimed([firm, old_file([call(7, 10, "SUMMARY:Acme-review")])]) == ["Mon 10:00-11:00 Acme"]
+  doubt = each("X-MICROSOFT-CDO-BUSYSTATUS:FREE", canceled, "DTEND:never")
+  expect claimed([firm, old_file([call(7, 10, doubt)])]) == ["Mon 10:00-11:00 ? Tentative"]
+}
+
+test "tied copies have to agree on the end, and on every project" {
+  firm = old_file([call(7, 10)])
+  expect claimed([firm, old_file([call(7, 10, "DTEND:20261207T103000")])])
+    == ["Mon 10:00-10:30 ? Tentative", "Mon 10:30-11:00 ? Tentative"]
+
+  inputs = load_files([firm, old_file([call(7, 10, "CATEGORIES:Globex")])])
+  expect claimed_in(inputs) == ["Mon 10:00-11:00 ? Claimed twice"]
+  expect inputs.week.entries.all(found => found.kind is :tentative)
+}
+
 // Drawn events have few UIDs, versions and times, so that they're often copies of each other.
 table Uid | line: Str {
   shared  | "UID:call"

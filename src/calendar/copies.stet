@@ -18,7 +18,14 @@ pub data Calendar { entries: List<Entry> = [], skipped: List<Skipped> = [] }
 data Filed { file: Size, position: Size, event: read Event, is_disputed: Bool = false }
 
 // One occurrence of an event.
-data Meeting { position: Size, span: Span, kind: Kind, title: Text, choices: List<Choice?> }
+data Meeting {
+  file: Size,
+  position: Size,
+  span: Span,
+  kind: Kind,
+  title: Text,
+  choices: List<Choice?>,
+}
 
 // What has been found so far. An event that's skipped comes with its position.
 type Findings { meetings: List<Meeting> = [], skipped: List<(Size, Skipped)> = [] }
@@ -133,7 +140,8 @@ fn Findings.add_copies(
   settings: Preferences,
   window: Span,
 ) {
-  for Filed { position, event, is_disputed, .. } in copies {
+  var meetings = List<Meeting>()
+  for Filed { file, position, event, is_disputed } in copies {
     stated = event.kind else continue
     kind: Kind = if is_disputed { :tentative } else { stated }
     spans = event.spans(window, replaced) catch problem {
@@ -143,6 +151,28 @@ fn Findings.add_copies(
 
     if spans.is_empty() { continue }
     choices = event.choices(settings)
-    @meetings += spans.map(span => Meeting { position, span, kind, title: event.title, choices })
+    meetings += spans.map(span => Meeting {
+      file,
+      position,
+      span,
+      kind,
+      title: event.title,
+      choices,
+    })
   }
+
+  files = Set.of(copies.map(one => one.file)).keys()
+  @meetings += if files.size > 1 { reconcile(meetings, files) } else { meetings }
+}
+
+// Merges the meetings of copies that tie, which are in these files.
+fn reconcile(meetings: [Meeting], files: [Size]) -> List<Meeting> {
+  meetings
+    .group_by(one => (one.span, one.choices))
+    .map((_, alike) => Meeting { ..alike[0], kind: agreed_kind(alike, files) })
+}
+
+fn agreed_kind(alike: [Meeting], files: [Size]) -> Kind {
+  is_in_all = files.all(file => alike.any(one => one.file == file))
+  if is_in_all and alike.all(one => one.kind is :appointment) { :appointment } else { :tentative }
 }
