@@ -104,6 +104,26 @@ fn occurrences_of(id: Replaced, series: [Filed]) -> List<Occurrence> {
 
 // Returns the copies that aren't ignored. They're all in one file, unless the newest tie.
 fn newest(copies: [Filed]) -> List<Filed> {
+  // Nothing is kept from a file if another is ahead of it, and no newest copy is lost.
+  claim every kept in result {
+    every other in copies {
+      any own in copies {
+        own.file == kept.file and own.event.version >= other.event.version
+      }
+    }
+  }
+
+  claim every one in copies {
+    if every other in copies { other.event.version <= one.event.version } {
+      any kept in result { identical(kept, one) }
+    }
+  }
+
+  // An older copy never counts beside a newer one from another file.
+  claim every a in result {
+    every b in result { a.file == b.file or a.event.version == b.event.version }
+  }
+
   latest = of_last_version(copies)
   best = latest.first() else return []
   if latest.any(one => one.file != best.file) { return latest }
@@ -167,9 +187,33 @@ fn Findings.add_copies(
 
 // Merges the meetings of copies that tie, which are in these files.
 fn reconcile(meetings: [Meeting], files: [Size]) -> List<Meeting> {
+  // A meeting is firm exactly when each of the files has it, and none has it in doubt.
+  claim every merged in result {
+    (merged.kind is :appointment) == is_undoubted(merged, meetings, files)
+  }
+
+  claim every merged in result { merged.kind is :appointment | :tentative }
+
+  // Each meeting is there just once.
+  claim every one in meetings {
+    any merged in result { is_alike(one, merged) }
+  }
+
+  claim every i in 0..result.size {
+    every j in 0..i { not is_alike(result[i], result[j]) }
+  }
+
   meetings
     .group_by(one => (one.span, one.choices))
     .map((_, alike) => Meeting { ..alike[0], kind: agreed_kind(alike, files) })
+}
+
+spec fn is_alike(a: Meeting, b: Meeting) -> Bool { a.span == b.span and a.choices == b.choices }
+
+spec fn is_undoubted(merged: Meeting, meetings: [Meeting], files: [Size]) -> Bool {
+  (every file in files {
+    any one in meetings { one.file == file and is_alike(one, merged) }
+  }) and every one in meetings { not is_alike(one, merged) or one.kind is :appointment }
 }
 
 fn agreed_kind(alike: [Meeting], files: [Size]) -> Kind {
