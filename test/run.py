@@ -90,5 +90,31 @@ def check_ten_busy_years():
     assert (billed.count("0:15"), billed.count("0:30")) == (328, 172)
 
 
+def check_twelve_exports():
+    """Each export of ten years has every call at a new time. The last two tie, but for a title."""
+    os.mkdir("exports")
+    Path("exports/settings.json").write_text(
+        '{"hours": {"mon": ["09:00-17:00"]}, "projects": [{"name": "Acme"}]}'
+    )
+
+    for number in range(12):
+        version = min(number, 10)
+        with open(f"exports/{number}.ics", "w") as file:
+            file.write("BEGIN:VCALENDAR\n")
+            for n in range(30_000):
+                start = MONDAY + timedelta(hours=15 - 3 * n, minutes=5 * version)
+                file.write(
+                    f"BEGIN:VEVENT\nUID:{n}\nSUMMARY:Acme call {number}\nDURATION:PT1H\n"
+                    f"DTSTAMP:202611{version + 1:02}T160000Z\n"
+                    f"DTSTART;TZID=Europe/Berlin:{start:%Y%m%dT%H%M%S}\nEND:VEVENT\n"
+                )
+            file.write("END:VCALENDAR\n")
+
+    # Three calls are within her hours. The four gaps, and the three earlier calls, are breaks.
+    sheet = sheet_after("exports", b"b" * 7)
+    assert sheet == {"Acme": ("3:00", "3:00"), "Total": ("3:00", "3:00")}, sheet
+
+
 check_example()
 check_ten_busy_years()
+check_twelve_exports()
