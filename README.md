@@ -55,6 +55,8 @@ Each of the first three is optional, and is only read. example/ has one of each.
 | `breaks` | Keywords for appointments and timers that aren't work | none |
 | `email` | Your address, to tell which invitations you declined | none |
 
+You can leave an old export beside a new one, since only the newest copy of each appointment counts. But an appointment that has just vanished from the newer export can't be told from one in a different calendar, so it still counts. In that case, delete the old export.
+
 Times are in your computer's time zone. When you travel, set `TZ` to keep your own. NOTES.md has the finer rules.
 
 ## What's proved
@@ -66,5 +68,9 @@ These hold for any entries, hours and answers, once they've been read:
 - **There's a finished sheet exactly when no question is open.**
 - **Recording or clearing an answer changes no other minute's answer.**
 
+These hold for the copies of one appointment, once they've been matched up:
+- **The newest copy is always picked, and never one from a file that has only older ones.**
+- **Where the newest copies tie, each occurrence counts once,** and is firm exactly when it's firm in all of them.
+
 ## What's only tested
-Reading calendars, timers and settings, time zones, the suggestions, the screen, and which minutes a key answers for are only tested. So are putting the totals into the table and its file, and saving, which is tried with a kill, a power cut, a full disk and a second run. Generated weeks and answers are compared with a model that goes minute by minute. test/run.py types into the built program, with the example and with ten years of entries.
+Reading calendars, timers and settings, time zones, the suggestions, the screen, and which minutes a key answers for are only tested. So are matching copies up, applying and dropping moved occurrences, telling which meetings are tentative, putting the totals into the table and its file, and saving, which is tried with a kill, a power cut, a full disk and a second run. Generated weeks and answers are compared with a model that goes minute by minute. Generated folders of overlapping exports are compared with a model too, and have to come out the same with their files renamed or duplicated, or with older copies added. test/run.py types into the built program, with the example, with ten years of entries, and with twelve exports of ten years each.
