@@ -1,11 +1,11 @@
 // Loads folders of calendars, for the week of Monday 7 December 2026 with the default hours.
 import random
 import system { FakeDisk }
+import ./app { App }
 import ./entry { Choice, Kind }
 import ./suggestions { Reason }
 import ./timeline { Stretch }
 import ./wording
-import ./app { App }
 
 with Fs, Disk, FileInfo, FileControl = FakeDisk.new()
 
@@ -288,6 +288,11 @@ test "tied copies have to agree on the end, and on every project" {
   inputs = load_files([firm, old_file([call(7, 10, "CATEGORIES:Globex")])])
   expect claimed_in(inputs) == ["Mon 10:00-11:00 ? Claimed twice"]
   expect inputs.week.entries.all(found => found.kind is :tentative)
+}
+
+test "a moved occurrence is tentative if only one of two tied series drops it" {
+  expect claimed([old_file([moved(8, 15)]), new_file([series()]), new_file([series(not_tuesday)])])
+    == ["Mon 10:00-11:00 Acme", "Tue 15:00-16:00 ? Tentative", "Wed 10:00-11:00 Acme"]
 }
 
 // Drawn events have few UIDs, versions and times, so that they're often copies of each other.
