@@ -68,9 +68,9 @@ These hold for any entries, hours and answers, once they've been read:
 - **There's a finished sheet exactly when no question is open.**
 - **Recording or clearing an answer changes no other minute's answer.**
 
-These hold for the copies of one appointment, once they've been matched up:
+These hold for picking among the copies of one appointment, and for merging those that tie:
 - **The newest copy is always picked, and never one from a file that has only older ones.**
 - **Where the newest copies tie, each occurrence counts once,** and is firm exactly when it's firm in all of them.
 
 ## What's only tested
-Reading calendars, timers and settings, time zones, the suggestions, the screen, and which minutes a key answers for are only tested. So are matching copies up, applying and dropping moved occurrences, telling which meetings are tentative, putting the totals into the table and its file, and saving, which is tried with a kill, a power cut, a full disk and a second run. Generated weeks and answers are compared with a model that goes minute by minute. Generated folders of overlapping exports are compared with a model too, and have to come out the same with their files renamed or duplicated, or with older copies added. test/run.py types into the built program, with the example, with ten years of entries, and with twelve exports of ten years each.
+Reading calendars, timers and settings, time zones, the suggestions, the screen, and which minutes a key answers for are only tested. So are finding an appointment's copies, their versions and their occurrences, applying and dropping moved occurrences, and telling which meetings are tentative. So are putting the totals into the table and its file, and saving, which is tried with a kill, a power cut, a full disk and a second run. Generated weeks and answers are compared with a model that goes minute by minute. Generated folders of overlapping exports are compared with a model too, and have to come out the same with their files renamed or duplicated, or with older copies added. test/run.py types into the built program, with the example, with ten years of entries, and with twelve exports of ten years each.
