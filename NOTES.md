@@ -44,7 +44,7 @@
 - It's dropped itself if the series' newest copy is in another file, which excludes that date, lacks that occurrence, and has a later DTSTAMP than the occurrence. If the newest copies tie and only some would drop it, it's tentative.
 
 **Answers**
-- An answer overrules the entries that she saw, and stands if they're removed. If another project or a break claims its minutes later, she's asked again.
+- An answer overrules the entries that she saw, and stands if they're removed. If another project or a break claims its minutes later, she's asked again. Until those minutes have passed, they're neither asked about nor charged.
 - Undo goes back as far as the start of the run.
 - A folder can be open in only one run at a time. Links that lead out of it aren't followed.
 - If a save fails, it's shown and tried again. Answers that are still unsaved at the end are printed.

@@ -55,18 +55,26 @@ pub fn Week.status_at(self, answers: Answers, minute: Minute) -> Status {
   claim if result is :answered(choice) { gives(answers.list, minute, choice) }
   claim if result is :claimed(choice) { leaves_no_doubt(self, minute, choice) }
 
+  // Nor is she asked about a minute that leaves no doubt. It's charged, unless she has answered.
+  claim every choice: Choice {
+    if leaves_no_doubt(self, minute, choice) {
+      result == :claimed(choice) or any answer in answers.list { answer.span.has(minute) }
+    }
+  }
+
   // She's asked about each working minute that has passed, and each that has an entry, unless it's
   // settled.
   claim (result is :to_come | :off)
     == (result.choice() is none and not needs_settling(self, minute))
 
-  // Her answer stands unless an entry makes a claim that she didn't see.
+  // Her answer stands unless an entry makes a claim that she didn't see. Then she's asked again,
+  // once the minute has passed.
   claim every answer in answers.list {
     if answer.span.has(minute) {
-      if every entry in @entries { not entry.span.has(minute) or not is_news(entry, answer) } {
+      if knew_every_claim(self, minute, answer) {
         result == :answered(answer.choice)
       } else {
-        result.choice() is none
+        result == if minute < @now { :open(:changed) } else { :to_come }
       }
     }
   }
@@ -109,6 +117,14 @@ spec fn leaves_no_doubt(week: Week, minute: Int, choice: Choice) -> Bool {
       entry.span.has(minute) and entry.kind is :appointment | :timer
     })
     and every entry in week.entries { not entry.span.has(minute) or entry.choice == some(choice) }
+}
+
+spec fn knew_every_claim(week: Week, minute: Int, answer: Answer) -> Bool {
+  every entry in week.entries {
+    if entry.span.has(minute) and entry.choice is some(claimed) {
+      claimed == answer.choice or any seen in answer.seen { seen == claimed }
+    }
+  }
 }
 
 spec fn needs_settling(week: Week, minute: Int) -> Bool {
