@@ -21,10 +21,21 @@ pub spec fn gives(list: [Answer], minute: Int, choice: Choice) -> Bool {
   any answer in list { answer.span.has(minute) and answer.choice == choice }
 }
 
+// The same, for an answer that she gave with just these claims before her.
+pub spec fn says(list: [Answer], minute: Int, choice: Choice, seen: [Choice]) -> Bool {
+  any answer in list {
+    answer.span.has(minute) and answer.choice == choice and answer.seen == seen
+  }
+}
+
 pub fn Answers.new() -> Answers { Answers {} }
 
 // Returns none if two of the answers are for the same minute.
 pub fn Answers.of(list: [Answer]) -> Answers? {
+  // Each answer is kept as it is, and none is made up.
+  claim if are_apart(list) { result is not none }
+  claim if result is some(answers) { is_permutation(answers.list, list) }
+
   var kept = List<Answer>()
   for answer in list.sorted_by(given => given.span.start) {
     if kept.last() is some(last) and answer.span.start < last.span.end { return none }
@@ -36,12 +47,12 @@ pub fn Answers.of(list: [Answer]) -> Answers? {
 
 // Records an answer, in place of whatever was said about its minutes before.
 pub fn Answers.record(edit self, answer: Answer) {
-  claim every minute: Int, choice: Choice {
-    gives(@list, minute, choice)
+  claim every minute: Int, choice: Choice, seen: List<Choice> {
+    says(@list, minute, choice, seen)
       == if answer.span.has(minute) {
-        choice == answer.choice
+        choice == answer.choice and seen == answer.seen
       } else {
-        gives(old @list, minute, choice)
+        says(old @list, minute, choice, seen)
       }
   }
 
@@ -50,8 +61,9 @@ pub fn Answers.record(edit self, answer: Answer) {
 
 // Takes back whatever was said about these minutes.
 pub fn Answers.withdraw(edit self, span: Span) {
-  claim every minute: Int, choice: Choice {
-    gives(@list, minute, choice) == (not span.has(minute) and gives(old @list, minute, choice))
+  claim every minute: Int, choice: Choice, seen: List<Choice> {
+    says(@list, minute, choice, seen)
+      == (not span.has(minute) and says(old @list, minute, choice, seen))
   }
 
   @list = outside(@list, span)
@@ -63,8 +75,9 @@ fn outside(list: [Answer], span: Span) -> List<Answer> {
 
   claim are_apart(result)
   claim every kept in result { not kept.span.overlaps(span) }
-  claim every minute: Int, choice: Choice {
-    gives(result, minute, choice) == (not span.has(minute) and gives(list, minute, choice))
+  claim every minute: Int, choice: Choice, seen: List<Choice> {
+    says(result, minute, choice, seen)
+      == (not span.has(minute) and says(list, minute, choice, seen))
   }
 
   var parts = List<Answer>()

@@ -17,3 +17,16 @@ test "withdrawing takes back just those minutes" {
   answers.withdraw(Span { start: 20, end: 50 })
   expect answers.list == [answer(0, 20, "Acme"), answer(50, 60, "Acme")]
 }
+
+test "both sides of a hole keep what she had seen" {
+  first = Answer { ..answer(0, 60, "Acme"), seen: [:on_break] }
+  var answers = Answers.of([first]) else panic("one answer overlaps nothing")
+  answers.withdraw(Span { start: 20, end: 30 })
+  expect answers.list.map(part => part.seen) == [first.seen, first.seen]
+}
+
+test "answers may come in any order and touch, but not overlap" {
+  late = answer(30, 60, "Acme")
+  expect Answers.of([late, answer(0, 30, "Globex")])?.list == [answer(0, 30, "Globex"), late]
+  expect Answers.of([late, answer(0, each(31, 60, 90), "Globex")]) is none
+}
