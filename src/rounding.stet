@@ -26,7 +26,8 @@ pub fn share_out(worked: [Size], unit: Unit, direction: Direction) -> List<Int> 
   claim every billed in result { billed >= 0 and billed % unit == 0 }
   claim every i in 0..worked.size { -unit < result[i] - worked[i] < unit }
 
-  // A project isn't rounded up while one with a larger remainder is rounded down.
+  // A project isn't rounded up while one with a larger remainder is rounded down, or an earlier one
+  // with the same remainder.
   claim is_fair(worked, result, unit)
 
   total = round_total(worked.sum(), unit, direction)
@@ -59,7 +60,8 @@ spec fn is_fair(worked: [Size], billed: [Int], unit: Int) -> Bool {
   every up in 0..worked.size {
     every down in 0..worked.size {
       if billed[up] > worked[up] and billed[down] < worked[down] {
-        worked[up] - (billed[up] - unit) >= worked[down] - billed[down]
+        lead = (worked[up] - (billed[up] - unit)) - (worked[down] - billed[down])
+        lead > 0 or (lead == 0 and up < down)
       }
     }
   }
@@ -70,6 +72,7 @@ fn furthest_short(worked: [Size], billed: [Int]) -> Size {
 
   claim result < worked.size
   claim every i in 0..worked.size { worked[i] - billed[i] <= worked[result] - billed[result] }
+  claim every i in 0..result { worked[i] - billed[i] < worked[result] - billed[result] }
 
   var found = 0
   for i in 1..worked.size {

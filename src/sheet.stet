@@ -24,11 +24,13 @@ pub fn Sheet.of(stretches: [Stretch], billing: Billing) -> Sheet {
     line.billed % billing.unit == 0 and -billing.unit < line.billed - line.worked < billing.unit
   }
 
-  // A project isn't rounded up while one with a larger remainder is rounded down.
+  // A project isn't rounded up while one with a larger remainder is rounded down. In a tie, the one
+  // that came first in the week goes up.
   claim every up in result.lines {
     every down in result.lines {
       if up.billed > up.worked and down.billed < down.worked {
-        up.worked - (up.billed - billing.unit) >= down.worked - down.billed
+        lead = (up.worked - (up.billed - billing.unit)) - (down.worked - down.billed)
+        lead > 0 or (lead == 0 and comes_before(stretches, up.project, down.project))
       }
     }
   }
@@ -45,11 +47,17 @@ pub fn Sheet.of(stretches: [Stretch], billing: Billing) -> Sheet {
   Sheet { lines, open_questions: stretches.count(stretch => stretch.status is :open(_)) }
 }
 
-// The projects are in the order in which they first appear.
 fn totals_by_project(stretches: [Stretch]) -> List<Line> {
   claim has_each_project_once(result)
   claim every line in result { line.worked == minutes_for(stretches, line.project) }
   claim result.sum(line => line.worked) == charged_minutes(stretches)
+
+  // The projects are in the order in which they first appear.
+  claim every i in 0..result.size {
+    every j in 0..i {
+      comes_before(stretches, result[j].project, result[i].project)
+    }
+  }
 
   var lines = List<Line>()
   for at, stretch in stretches {
@@ -57,6 +65,18 @@ fn totals_by_project(stretches: [Stretch]) -> List<Line> {
     invariant every line in lines { line.worked == minutes_for(stretches[..at], line.project) }
     invariant every name: Text {
       (any line in lines { line.project == name }) or minutes_for(stretches[..at], name) == 0
+    }
+
+    invariant every line in lines {
+      any i in 0..at { is_for(stretches[i], line.project) }
+    }
+
+    invariant every i in 0..at {
+      every name: Text {
+        if is_for(stretches[i], name) {
+          any line in lines { line.project == name }
+        }
+      }
     }
 
     some(:project(project)) = stretch.status.choice() else continue
@@ -73,6 +93,17 @@ fn totals_by_project(stretches: [Stretch]) -> List<Line> {
 spec fn has_each_project_once(lines: [Line]) -> Bool {
   every i in 0..lines.size {
     every j in 0..i { lines[i].project != lines[j].project }
+  }
+}
+
+spec fn is_for(stretch: Stretch, project: Text) -> Bool {
+  stretch.status is :answered(:project(name)) | :claimed(:project(name)) and name == project
+}
+
+// Whether `first` has a stretch before any of `second`'s.
+spec fn comes_before(stretches: [Stretch], first: Text, second: Text) -> Bool {
+  any i in 0..stretches.size {
+    is_for(stretches[i], first) and every j in 0..i { not is_for(stretches[j], second) }
   }
 }
 

@@ -37,3 +37,9 @@ test "only the minutes of projects are counted" {
 test "a week off has no lines" {
   expect Sheet.of(in_a_row([(60, :off)]), quarters).lines.is_empty()
 }
+
+test "in a tie, the project that came first in the week goes up" {
+  zeta = Status.claimed(:project("Zeta"))
+  sheet = Sheet.of(in_a_row([(1, zeta), (25, :claimed(:project("Acme"))), (9, zeta)]), quarters)
+  expect sheet.lines.map(line => (line.project, line.billed)) == [("Zeta", 15), ("Acme", 15)]
+}
