@@ -41,6 +41,11 @@ pub data Stretch { span: Span, status: Status }
 
 // Monday is day 0.
 pub fn Week.day_of(self, minute: Minute) -> Size {
+  // A day has the minutes from its midnight up to the next.
+  claim if @midnights.is_sorted() {
+    every day in 1..@midnights.size { (@midnights[day] <= minute) == (day <= result) }
+  }
+
   @midnights[1..].count(midnight => midnight <= minute)
 }
 
@@ -156,6 +161,11 @@ pub fn Week.cut(self, answers: Answers) -> List<Stretch> {
     }
   }
 
+  // No stretch runs past midnight.
+  claim every stretch in result {
+    every midnight in @midnights { not stretch.span.start < midnight < stretch.span.end }
+  }
+
   var stretches = List<Stretch>(), start: Minute = @span.start
   while start < @span.end {
     // The stretches so far cover the week up to `start`.
@@ -183,6 +193,7 @@ fn Week.next_edge(self, answers: Answers, start: Minute) -> Minute {
 
   claim start < result <= @span.end
   claim every minute in start..result { @status_at(answers, minute) == @status_at(answers, start) }
+  claim every midnight in @midnights { not start < midnight < result }
 
   var edge = sooner(@span.end, @now, start)
   for midnight in @midnights { edge = sooner(edge, midnight, start) }
