@@ -3,8 +3,8 @@ import csv
 import unicode
 import ./answers { Answers }
 import ./local_time { duration_text }
-import ./sheet { Billing, Sheet }
-import ./timeline { Stretch, Week }
+import ./sheet { Billing, Line, Sheet }
+import ./timeline { Status, Stretch, Week }
 
 pub const day_names: List<Text> = ["Mon", "Tue", "Wed", "Thu", "Fri", "Sat", "Sun"]
 
@@ -13,8 +13,32 @@ pub data Row { title: Text, by_day: [Size; 7], worked: Size, billed: Size }
 
 // Returns a row for each project, by name, and then one for the total.
 pub fn rows(week: Week, stretches: [Stretch], sheet: Sheet) -> List<Row> {
+  // The rows are the sheet's lines, with none added, lost or changed.
+  claim result.size == sheet.lines.size + 1
+  claim is_permutation(result[..sheet.lines.size].map(line_of), sheet.lines)
+  claim every row in result[..sheet.lines.size] {
+    every day in 0..7 { row.by_day[day] == time_on(week, stretches, day, row.title) }
+  }
+
+  claim result.last() is some(total)
+    and total.title == "Total"
+    and total.worked == sheet.lines.sum(line => line.worked)
+    and total.billed == sheet.lines.sum(line => line.billed)
+    and every day in 0..7 { total.by_day[day] == time_on(week, stretches, day, none) }
+
   var by_project = Map<Text, [Size; 7]>(), all_projects: [Size; 7] = [0; 7]
-  for stretch in stretches {
+  for at, stretch in stretches {
+    invariant every day in 0..7 {
+      all_projects[day] == time_on(week, stretches[..at], day, none)
+    }
+
+    invariant every name: Text {
+      every day in 0..7 {
+        time_on(week, stretches[..at], day, name)
+          == if by_project.get(name) is some(days) { days[day] } else { 0 }
+      }
+    }
+
     some(:project(project)) = stretch.status.choice() else continue
     day = week.day_of(stretch.span.start)
     by_project.get_or_insert(project, [0; 7])[day] += stretch.span.length()
@@ -36,6 +60,26 @@ pub fn rows(week: Week, stretches: [Stretch], sheet: Sheet) -> List<Row> {
   }
 
   projects + [total]
+}
+
+spec fn line_of(row: Row) -> Line {
+  Line { project: row.title, worked: row.worked, billed: row.billed }
+}
+
+// Whether time with this status is charged to the project, or with none, to any project.
+spec fn is_charged(status: Status, project: Text?) -> Bool {
+  status is :answered(:project(name)) | :claimed(:project(name))
+    and (project is none or project == some(name))
+}
+
+spec fn time_on(week: Week, stretches: [Stretch], day: Int, project: Text?) -> Int {
+  stretches.sum(
+    stretch => if is_charged(stretch.status, project) and week.day_of(stretch.span.start) == day {
+      stretch.span.end - stretch.span.start
+    } else {
+      0
+    }
+  )
 }
 
 // Returns the text of the finished sheet, or none while a question is open.
