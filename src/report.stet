@@ -3,8 +3,10 @@ import csv
 import unicode
 import ./answers { Answers }
 import ./local_time { duration_text }
-import ./sheet { Billing, Line, Sheet }
-import ./timeline { Status, Stretch, Week }
+import ./rounding
+import ./sheet { Billing, Line, Sheet, charged_minutes, has_each_project_once, minutes_for }
+import ./span { Minute }
+import ./timeline { Status, Stretch, Week, tiles }
 
 pub const day_names: List<Text> = ["Mon", "Tue", "Wed", "Thu", "Fri", "Sat", "Sun"]
 
@@ -13,10 +15,8 @@ pub data Row { title: Text, by_day: [Size; 7], worked: Size, billed: Size }
 
 // Returns a row for each project, by name, and then one for the total.
 pub fn rows(week: Week, stretches: [Stretch], sheet: Sheet) -> List<Row> {
-  // The rows are the sheet's lines, with none added, lost or changed.
-  claim result.size == sheet.lines.size + 1
-  claim is_permutation(result[..sheet.lines.size].map(line_of), sheet.lines)
-  claim every row in result[..sheet.lines.size] {
+  claim result.size > 0 and shows_lines(result[..result.size - 1], sheet.lines)
+  claim every row in result[..result.size - 1] {
     every day in 0..7 { row.by_day[day] == time_on(week, stretches, day, row.title) }
   }
 
@@ -25,6 +25,25 @@ pub fn rows(week: Week, stretches: [Stretch], sheet: Sheet) -> List<Row> {
     and total.worked == sheet.lines.sum(line => line.worked)
     and total.billed == sheet.lines.sum(line => line.billed)
     and every day in 0..7 { total.by_day[day] == time_on(week, stretches, day, none) }
+
+  (by_project, all_projects) = totals_by_day(week, stretches)
+  total = Row {
+    title: "Total",
+    by_day: all_projects,
+    worked: sheet.lines.sum(line => line.worked),
+    billed: sheet.lines.sum(line => line.billed),
+  }
+
+  project_rows(sheet.lines, by_project) + [total]
+}
+
+// Returns the minutes on each day, for each project and for all of them.
+fn totals_by_day(week: Week, stretches: [Stretch]) -> (Map<Text, [Size; 7]>, [Size; 7]) {
+  claim every name, days in result.0 {
+    every day in 0..7 { days[day] == time_on(week, stretches, day, name) }
+  }
+
+  claim every day in 0..7 { result.1[day] == time_on(week, stretches, day, none) }
 
   var by_project = Map<Text, [Size; 7]>(), all_projects: [Size; 7] = [0; 7]
   for at, stretch in stretches {
@@ -45,25 +64,43 @@ pub fn rows(week: Week, stretches: [Stretch], sheet: Sheet) -> List<Row> {
     all_projects[day] += stretch.span.length()
   }
 
-  projects = sheet.lines.sorted_by(line => unicode.name_key(line.project)).map(line => Row {
+  (by_project, all_projects)
+}
+
+fn project_rows(lines: [Line], by_project: Map<Text, [Size; 7]>) -> List<Row> {
+  claim shows_lines(result, lines)
+  claim every row in result { by_project.get(row.title) == row.by_day }
+
+  by_name = lines.sorted_by(line => unicode.name_key(line.project))
+  projects = by_name.map(line => Row {
     title: line.project,
     by_day: by_project[line.project],
     worked: line.worked,
     billed: line.billed,
   })
 
-  total = Row {
-    title: "Total",
-    by_day: all_projects,
-    worked: sheet.lines.sum(line => line.worked),
-    billed: sheet.lines.sum(line => line.billed),
-  }
+  prove projects.map(line_of) == by_name
+  prove projects.sum(row => row.billed) == by_name.sum(line => line.billed)
+  projects
+}
 
-  projects + [total]
+// The rows are the sheet's lines, with none added, lost or changed.
+spec fn shows_lines(table: [Row], lines: [Line]) -> Bool {
+  is_permutation(table.map(line_of), lines)
+    and (every row in table { lines.has(line_of(row)) })
+    and (not has_each_project_once(lines) or has_each_title_once(table))
+    and table.sum(row => row.worked) == lines.sum(line => line.worked)
+    and table.sum(row => row.billed) == lines.sum(line => line.billed)
 }
 
 spec fn line_of(row: Row) -> Line {
   Line { project: row.title, worked: row.worked, billed: row.billed }
+}
+
+spec fn has_each_title_once(table: [Row]) -> Bool {
+  every i in 0..table.size {
+    every j in 0..i { table[i].title != table[j].title }
+  }
 }
 
 // Whether time with this status is charged to the project, or with none, to any project.
@@ -72,9 +109,9 @@ spec fn is_charged(status: Status, project: Text?) -> Bool {
     and (project is none or project == some(name))
 }
 
-spec fn time_on(week: Week, stretches: [Stretch], day: Int, project: Text?) -> Int {
+spec fn time_on(week: Week, stretches: [Stretch], day: Int?, project: Text?) -> Int {
   stretches.sum(
-    stretch => if is_charged(stretch.status, project) and week.day_of(stretch.span.start) == day {
+    stretch => if is_charged(stretch.status, project) and is_on(week, stretch.span.start, day) {
       stretch.span.end - stretch.span.start
     } else {
       0
@@ -82,10 +119,18 @@ spec fn time_on(week: Week, stretches: [Stretch], day: Int, project: Text?) -> I
   )
 }
 
-// Returns the text of the finished sheet, or none while a question is open.
-pub fn finished_csv(week: Week, answers: Answers, billing: Billing) -> Text? {
+// Returns the rows of the finished sheet, or none while a question is open.
+fn finished_rows(week: Week, answers: Answers, billing: Billing) -> List<Row>? {
   claim (result is not none) == every minute in week.span.start..week.span.end {
     week.status_at(answers, minute) is not :open(_)
+  }
+
+  claim if result is some(table) { counts_each_minute(table, week, answers) }
+  claim if result is some(table) { is_billed_fairly(table, billing) }
+
+  // Which projects go up is as `Sheet.of` says.
+  claim if result is some(table) {
+    is_permutation(table[..table.size - 1].map(line_of), Sheet.of(week.cut(answers), billing).lines)
   }
 
   stretches = week.cut(answers)
@@ -96,9 +141,98 @@ pub fn finished_csv(week: Week, answers: Answers, billing: Billing) -> Text? {
 
   if sheet.open_questions > 0 { return none }
 
+  prove every day: Int?, project: Text? {
+    time_on(week, stretches, day, project) == minutes_on(week, answers, day, project)
+  } by {
+    stretches_have_the_minutes(week, answers, stretches, day, project)
+  }
+
+  prove every project: Text {
+    minutes_for(stretches, project) == time_on(week, stretches, none, project)
+  }
+
+  prove charged_minutes(stretches) == time_on(week, stretches, none, none)
+
+  rows(week, stretches, sheet)
+}
+
+pub spec fn has_no_question(week: Week, answers: Answers) -> Bool {
+  every minute in week.span.start..week.span.end { week.status_at(answers, minute) is not :open(_) }
+}
+
+// Each project that has a minute has one row, and the last row is for all of them.
+spec fn counts_each_minute(table: [Row], week: Week, answers: Answers) -> Bool {
+  total = table.last() else return false
+  projects = table[..table.size - 1]
+  has_minutes_of(total, week, answers, none)
+    and (every row in projects { has_minutes_of(row, week, answers, row.title) })
+    and has_each_title_once(projects)
+    and projects.sum(row => row.worked) == total.worked
+}
+
+spec fn has_minutes_of(row: Row, week: Week, answers: Answers, project: Text?) -> Bool {
+  row.worked == minutes_on(week, answers, none, project)
+    and every day in 0..7 { row.by_day[day] == minutes_on(week, answers, day, project) }
+}
+
+// How many minutes are charged to the project on that day. None stands for any project or any day.
+spec fn minutes_on(week: Week, answers: Answers, day: Int?, project: Text?) -> Int {
+  range_list(week.span.start, week.span.end).count(
+    minute => is_charged(week.status_at(answers, minute), project) and is_on(week, minute, day)
+  )
+}
+
+spec fn is_on(week: Week, minute: Minute, day: Int?) -> Bool {
+  day is none or day == some(week.day_of(minute))
+}
+
+spec fn is_billed_fairly(table: [Row], billing: Billing) -> Bool {
+  total = table.last() else return false
+  total.billed == rounding.round_total(total.worked, billing.unit, billing.direction)
+    and table[..table.size - 1].sum(row => row.billed) == total.billed
+    and every row in table {
+      row.billed % billing.unit == 0 and -billing.unit < row.billed - row.worked < billing.unit
+    }
+}
+
+proof fn stretches_have_the_minutes(
+  week: Week,
+  answers: Answers,
+  stretches: [Stretch],
+  day: Int?,
+  project: Text?,
+) {
+  require tiles(stretches, week.span.start, week.span.end)
+  require every stretch in stretches {
+    every minute in stretch.span.start..stretch.span.end {
+      stretch.status == week.status_at(answers, minute)
+        and week.day_of(minute) == week.day_of(stretch.span.start)
+    }
+  }
+
+  claim time_on(week, stretches, day, project) == minutes_on(week, answers, day, project)
+
+  timeline.sum_by_minute(
+    stretches,
+    week.span.start,
+    week.span.end,
+    stretch => if is_charged(stretch.status, project) and is_on(week, stretch.span.start, day) {
+      stretch.span.end - stretch.span.start
+    } else {
+      0
+    },
+    minute => is_charged(week.status_at(answers, minute), project) and is_on(week, minute, day),
+  )
+}
+
+// Returns the text of the finished sheet, or none while a question is open.
+pub fn finished_csv(week: Week, answers: Answers, billing: Billing) -> Text? {
+  claim (result is not none) == has_no_question(week, answers)
+
+  table = try finished_rows(week, answers, billing)
   var writer = csv.Writer.for_people(',')
   writer.write_row(["Project"] + day_names + ["Worked", "Billed", "Units"])
-  for row in rows(week, stretches, sheet) {
+  for row in table {
     writer.write_cell(row.title)
     for minutes in row.by_day[..] + [row.worked, row.billed] {
       writer.write_cell(duration_text(minutes))

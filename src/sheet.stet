@@ -90,7 +90,7 @@ fn totals_by_project(stretches: [Stretch]) -> List<Line> {
   lines
 }
 
-spec fn has_each_project_once(lines: [Line]) -> Bool {
+pub spec fn has_each_project_once(lines: [Line]) -> Bool {
   every i in 0..lines.size {
     every j in 0..i { lines[i].project != lines[j].project }
   }
@@ -107,7 +107,7 @@ spec fn comes_before(stretches: [Stretch], first: Text, second: Text) -> Bool {
   }
 }
 
-spec fn minutes_for(stretches: [Stretch], project: Text) -> Int {
+pub spec fn minutes_for(stretches: [Stretch], project: Text) -> Int {
   stretches.sum(stretch => match stretch.status {
     :answered(:project(name)) | :claimed(:project(name)) if name == project =>
       stretch.span.end - stretch.span.start
@@ -115,7 +115,7 @@ spec fn minutes_for(stretches: [Stretch], project: Text) -> Int {
   })
 }
 
-spec fn charged_minutes(stretches: [Stretch]) -> Int {
+pub spec fn charged_minutes(stretches: [Stretch]) -> Int {
   stretches.sum(stretch => match stretch.status {
     :answered(:project(_)) | :claimed(:project(_)) => stretch.span.end - stretch.span.start
     else => 0

@@ -180,11 +180,35 @@ pub fn Week.cut(self, answers: Answers) -> List<Stretch> {
   stretches
 }
 
-spec fn tiles(stretches: [Stretch], start: Int, end: Int) -> Bool {
+pub spec fn tiles(stretches: [Stretch], start: Int, end: Int) -> Bool {
   if stretches.size == 0 { return start == end }
   stretches[0].span.start == start
     and stretches[stretches.size - 1].span.end == end
     and every i in 1..stretches.size { stretches[i - 1].span.end == stretches[i].span.start }
+}
+
+// Adding up stretches comes to the same as counting their minutes one by one.
+pub proof fn sum_by_minute(
+  stretches: [Stretch],
+  start: Int,
+  end: Int,
+  time: fn(Stretch) -> Int,
+  counts: fn(Int) -> Bool,
+) {
+  require tiles(stretches, start, end)
+  require every stretch in stretches {
+    every minute in stretch.span.start..stretch.span.end {
+      time(stretch) == if counts(minute) { stretch.span.end - stretch.span.start } else { 0 }
+    }
+  }
+
+  claim start <= end and stretches.sum(time) == range_list(start, end).count(counts)
+
+  last = stretches.last() else return
+  sum_by_minute(stretches[..stretches.size - 1], start, last.span.start, time, counts)
+  range_list_join(start, last.span.start, end)
+  prove time(last) == if counts(last.span.start) { end - last.span.start } else { 0 }
+  prove range_list(last.span.start, end).count(counts) == time(last)
 }
 
 // Returns the first minute after `start` at which anything begins or ends.
