@@ -42,7 +42,22 @@ pub fn parse_clock(text: Str) -> ClockTime? {
 pub fn clock_text(clock: ClockTime) -> Text { duration_text(clock).pad_start(5, '0') }
 
 // Writes a number of minutes as in 7:05.
-pub fn duration_text(minutes: Size) -> Text { "{minutes / 60}:{(minutes % 60).zero_pad(2)}" }
+pub fn duration_text(minutes: Size) -> Text {
+  claim spells_duration(result, minutes)
+
+  "{minutes / 60}:{(minutes % 60).zero_pad(2)}"
+}
+
+// Whether the text is some hours, a colon and two digits, which come to this many minutes.
+pub spec fn spells_duration(text: [u8], minutes: Int) -> Bool {
+  colon = text.size - 3
+  colon > 0
+    and text[colon] == ':'
+    and text[colon + 1] is '0'..='5'
+    and text[colon + 2] is '0'..='9'
+    and parsed_int(text[..colon]) is some(hours)
+    and hours * 60 + (Int(text[colon + 1]) - '0') * 10 + (Int(text[colon + 2]) - '0') == minutes
+}
 
 test "clock times are read and written" {
   expect parse_clock("9:05") == 545 and parse_clock("24:00") == 1440

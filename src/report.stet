@@ -2,13 +2,14 @@
 import csv
 import unicode
 import ./answers { Answers }
-import ./local_time { duration_text }
-import ./rounding
+import ./local_time { duration_text, spells_duration }
+import ./rounding { Unit }
 import ./sheet { Billing, Line, Sheet, charged_minutes, has_each_project_once, minutes_for }
 import ./span { Minute }
 import ./timeline { Status, Stretch, Week, tiles }
 
 pub const day_names: List<Text> = ["Mon", "Tue", "Wed", "Thu", "Fri", "Sat", "Sun"]
+const headings: List<Text> = ["Project"] + day_names + ["Worked", "Billed", "Units"]
 
 // All are minutes. Only the week's total is rounded, and not each day's.
 pub data Row { title: Text, by_day: [Size; 7], worked: Size, billed: Size }
@@ -228,17 +229,46 @@ proof fn stretches_have_the_minutes(
 // Returns the text of the finished sheet, or none while a question is open.
 pub fn finished_csv(week: Week, answers: Answers, billing: Billing) -> Text? {
   claim (result is not none) == has_no_question(week, answers)
+  claim if result is some(text) {
+    finished_rows(week, answers, billing) is some(table)
+      and text == csv_text(cells(table, billing.unit))
+  }
 
-  table = try finished_rows(week, answers, billing)
+  csv_text(cells(try finished_rows(week, answers, billing), billing.unit))
+}
+
+// Returns the headings, and then the cells of each row.
+fn cells(table: [Row], unit: Unit) -> List<List<Text>> {
+  claim result.size == 1 + table.size and result[0] == headings
+  claim every i, row in table { reads_as(result[1 + i], row, unit) }
+
+  var lines: List<List<Text>> = [headings]
+  for row in table { lines.push(row_cells(row, unit)) }
+
+  lines
+}
+
+fn row_cells(row: Row, unit: Unit) -> List<Text> {
+  claim reads_as(result, row, unit)
+
+  days = row.by_day.map(duration_text)
+  [row.title] + days + [duration_text(row.worked), duration_text(row.billed), "{row.billed / unit}"]
+}
+
+// Whether someone who reads these cells under the headings gets the row's figures.
+spec fn reads_as(line: [Text], row: Row, unit: Unit) -> Bool {
+  line.size == 11
+    and line[0] == row.title
+    and (every day in 0..7 { spells_duration(line[1 + day], row.by_day[day]) })
+    and spells_duration(line[8], row.worked)
+    and spells_duration(line[9], row.billed)
+    and line[10] == signed_decimal(row.billed / unit)
+}
+
+fn csv_text(lines: [List<Text>]) -> Text {
   var writer = csv.Writer.for_people(',')
-  writer.write_row(["Project"] + day_names + ["Worked", "Billed", "Units"])
-  for row in table {
-    writer.write_cell(row.title)
-    for minutes in row.by_day[..] + [row.worked, row.billed] {
-      writer.write_cell(duration_text(minutes))
-    }
-
-    writer.write_cell("{row.billed / billing.unit}")
+  for line in lines {
+    for cell in line { writer.write_cell(cell) }
     writer.end_row()
   }
 

@@ -31,3 +31,17 @@ test "the sheet is finished once the last minute is answered" {
     "Total|0:59|0:00|0:00|0:00|0:00|0:00|1:00|1:59|1:45|7",
   ]
 }
+
+test "no project's name can shift the figures, or add a row" (title: Text) {
+  row = Row { title, by_day: [1, 2, 3, 4, 5, 6, 600], worked: 621, billed: 615 }
+  lines = csv.rows(csv_text(cells([row, row], 15)), ',')
+  expect lines.size == 3
+  for line in lines[1..] {
+    expect line[1..].join("|") == "0:01|0:02|0:03|0:04|0:05|0:06|10:00|10:21|10:15|41"
+  }
+}
+
+test "a name with quotes, commas or accents reads back as it was" {
+  title = each(`Müller "A", Inc.`, "a;b", "two\nlines", "東京")
+  expect csv.rows(csv_text([[title, "1:00"]]), ',') == [[title, "1:00"]]
+}
