@@ -2,6 +2,7 @@
 // at a time.
 import time { Date }
 import zone { Zone }
+import ./answer_file
 import ./entry { Entry, Kind }
 import ./preferences { Preferences }
 import ./rounding { Direction }
@@ -22,16 +23,47 @@ table Target | choice: Choice {
 
 data Drawn { start: At, length: Length, kind: Kind, target: Target? }
 
-type Step = choose(Target) | divide(Nudge, Target) | select(u8) | next | clear | undo
+// What can happen between two runs of the program.
+type Meanwhile = add(Drawn) | remove(u8) | wait(Length)
+
+type Step =
+  | choose(Target)
+  | divide(Nudge, Target)
+  | select(u8)
+  | next
+  | clear
+  | undo
+  | reopen(Meanwhile)
 
 type Verdict = settled(Choice) | question | nothing
 
-// She works from minute 10 to minute 50. `said` is her answer for this minute.
-fn model(entries: [Drawn], now: Int, minute: Int, said: Choice?) -> Verdict {
-  if said is some(choice) { return :settled(choice) }
-  here = entries.filter(drawn => drawn.start <= minute < drawn.start + drawn.length)
+// Her answer for one minute, and the entries that were on it when she gave it.
+data Said { target: Target, saw: List<Drawn> }
+
+// `past` has what she had said about each minute, at the start of the run and after each change.
+data Model {
+  entries: List<Drawn>,
+  now: Int,
+  past: List<List<Said?>> = [List.filled(week_length, none)],
+}
+
+fn Model.said(self) -> List<Said?> { @past[@past.size - 1] }
+
+fn Model.entries_at(self, minute: Int) -> List<Drawn> {
+  @entries.filter(drawn => drawn.start <= minute < drawn.start + drawn.length)
+}
+
+// She works from minute 10 to minute 50.
+fn Model.verdict(self, minute: Int) -> Verdict {
+  here = @entries_at(minute)
+  if @past[@past.size - 1][minute] is some(said) {
+    known = [none, some(said.target)] + said.saw.map(drawn => drawn.target)
+    if here.all(drawn => known.has(drawn.target)) { return :settled(said.target.choice) }
+    return if minute < @now { :question } else { :nothing }
+  }
+
   is_working = 10 <= minute < 50
-  if minute >= now or (here.is_empty() and not is_working) { return :nothing }
+  if minute >= @now or (here.is_empty() and not is_working) { return :nothing }
   for target in Target.all {
     if here.all(drawn => drawn.target == some(target))
         and here.any(drawn => drawn.kind is :timer | :appointment)
@@ -43,52 +75,51 @@ fn model(entries: [Drawn], now: Int, minute: Int, said: Choice?) -> Verdict {
   :question
 }
 
-fn app_for(entries: [Drawn], now: At, billing: Billing) -> App {
+fn Model.verdicts(self) -> List<Verdict> { List.filled_by(week_length, minute => @verdict(minute)) }
+
+fn Model.say(edit self, span: Span, target: Target?) {
+  var said = @said()
+  for minute in span.start..span.end {
+    said[minute] = target.map(given => Said { target: given, saw: @entries_at(minute) })
+  }
+
+  @past.push(said)
+}
+
+// The answers go through the text of their file, as they do between two runs.
+fn app_for(model: Model, billing: Billing, given: Answers = Answers.new()) -> App {
   var known = Names.new(Preferences {})
   for target in Target.all { _ = known.intern(target.choice.label()) }
   week = Week {
     span: Span { start: 0, end: week_length },
     midnights: [0, 30],
     hours: [Span { start: 10, end: 50 }],
-    entries: entries.map(drawn => Entry {
+    entries: model.entries.map(drawn => Entry {
       span: Span { start: drawn.start, end: drawn.start + drawn.length },
       kind: drawn.kind,
       title: "",
       choice: drawn.target?.choice,
     }),
-    now,
+    now: model.now,
   }
 
+  saved = answer_file.decode(answer_file.encode(given), edit known)
   App.new(Inputs {
     monday: Date { year: 1969, month: 12, day: 29 },
     place: Zone.new_utc(),
     week,
     billing,
     names: known,
+    answers: saved,
   })
 }
 
-// `past` has what she had said about each minute, after each change.
-fn say(edit past: List<List<Choice?>>, span: Span, choice: Choice?) {
-  before = past[past.size - 1]
-  past.push(List.filled_by(week_length, minute => if span.has(minute) {
-    choice
-  } else {
-    before[minute]
-  }))
-}
-
-fn apply(step: Step, edit app: App, edit past: List<List<Choice?>>) {
-  if step is :undo {
-    app.undo()
-    if past.size > 1 { _ = past.pop() }
-  }
-
+fn apply(step: Step, edit app: App, edit model: Model) {
   selected = (app.current() else panic("she has working hours")).span
   match step {
     :choose(target) => {
       app.choose(target.choice)
-      say(edit past, selected, target.choice)
+      model.say(selected, target)
     }
     :divide(nudge, target) => {
       app.start_dividing()
@@ -96,16 +127,31 @@ fn apply(step: Step, edit app: App, edit past: List<List<Choice?>>) {
       part = app.first_part else return
       expect part.start == selected.start and part.end < selected.end
       app.choose(target.choice)
-      say(edit past, part, target.choice)
+      model.say(part, target)
       expect app.current()?.span == Span { start: part.end, end: selected.end }
     }
     :clear => {
       app.clear()
-      if past[past.size - 1][selected.start] is not none { say(edit past, selected, none) }
+      if model.said()[selected.start] is not none { model.say(selected, none) }
     }
     :select(at) => app.select(Int(at) % app.stretches.size)
     :next => app.next_question()
-    :undo => {}
+    :undo => {
+      app.undo()
+      if model.past.size > 1 { _ = model.past.pop() }
+    }
+    :reopen(change) => {
+      match change {
+        :add(drawn) => model.entries.push(drawn)
+        :remove(at) => if not model.entries.is_empty() {
+          _ = model.entries.remove(Int(at) % model.entries.size)
+        }
+        :wait(minutes) => model.now += minutes
+      }
+
+      model.past = [model.said()]
+      app = app_for(model, app.inputs.billing, app.answers)
+    }
   }
 }
 
@@ -129,12 +175,11 @@ test "each minute and each total is as in the model" (
   unit: Length,
   direction: Direction,
 ) {
-  var app = app_for(entries, now, Billing { unit, direction })
-  var past: List<List<Choice?>> = [List.filled(week_length, none)]
-  for step in steps { apply(step, edit app, edit past) }
+  var model = Model { entries, now }
+  var app = app_for(model, Billing { unit, direction })
+  for step in steps { apply(step, edit app, edit model) }
 
-  said = past[past.size - 1]
-  verdicts = List.filled_by(week_length, minute => model(entries, now, minute, said[minute]))
+  verdicts = model.verdicts()
   expect List.filled_by(week_length, minute => verdict_shown(app, minute)) == verdicts
   expect (app.finished_sheet() is none) == verdicts.has(:question)
 
@@ -158,11 +203,24 @@ test "answering each question in turn finishes the sheet" (
   now: At,
   target: Target,
 ) {
-  var app = app_for(entries, now, Billing { unit: 15, direction: :down })
+  var app = app_for(Model { entries, now }, Billing { unit: 15, direction: :down })
   for _ in 0..app.questions().size {
     expect app.finished_sheet() is none
     app.choose(target.choice)
   }
 
   expect app.finished_sheet() is not none
+}
+
+test "after any answers, a later entry raises just the questions that the model does" (
+  entries: List<Drawn>,
+  target: Target,
+  later: Drawn,
+) {
+  var model = Model { entries, now: week_length }
+  var app = app_for(model, Billing { unit: 15, direction: :down })
+  while not app.questions().is_empty() { apply(:choose(target), edit app, edit model) }
+
+  apply(:reopen(:add(later)), edit app, edit model)
+  expect List.filled_by(week_length, minute => verdict_shown(app, minute)) == model.verdicts()
 }
