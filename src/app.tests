@@ -1,5 +1,6 @@
 // Compares the app with a model that's written from the rules, and goes through a week one minute
 // at a time.
+import csv
 import time { Date }
 import zone { Zone }
 import ./answer_file
@@ -223,4 +224,80 @@ test "after any answers, a later entry raises just the questions that the model 
 
   apply(:reopen(:add(later)), edit app, edit model)
   expect List.filled_by(week_length, minute => verdict_shown(app, minute)) == model.verdicts()
+}
+
+// The line of the file for the minutes that pass `is_counted`.
+fn line_for(
+  title: Str,
+  verdicts: [Verdict],
+  billed: Int,
+  unit: Int,
+  is_counted: fn(Verdict) -> Bool,
+) -> List<Text> {
+  days = [verdicts[..30].count(is_counted), verdicts[30..].count(is_counted), 0, 0, 0, 0, 0]
+  times = (days[..] + [days.sum(), billed]).map(
+    minutes => "{minutes / 60}:{minutes % 60 / 10}{minutes % 10}"
+  )
+  [copy title] + times + ["{billed / unit}"]
+}
+
+// Hands out the week's units one at a time, each to the project that's owed the most.
+fn model_file(verdicts: [Verdict], billing: Billing) -> List<List<Text>> {
+  charged = verdicts.filter_map(verdict => if verdict is :settled(:project(name)) {
+    some(copy name)
+  } else {
+    none
+  })
+
+  units =
+    (charged.size + if billing.direction is :nearest { billing.unit / 2 } else { 0 }) / billing.unit
+  var billed = Map.of(charged, name => (name, 0))
+  for _ in 0..units {
+    neediest = billed.keys().min_by(
+      name => (billed[name] - charged.count(other => other == name), charged.find(name) else 0)
+    ) else panic("a unit is billed for no work")
+    billed[neediest] += billing.unit
+  }
+
+  billed.keys()
+      .sorted()
+      .map(
+        name => line_for(
+          name,
+          verdicts,
+          billed[name],
+          billing.unit,
+          verdict => verdict == :settled(:project(name)),
+        )
+      )
+    + [
+      line_for(
+        "Total",
+        verdicts,
+        units * billing.unit,
+        billing.unit,
+        verdict => verdict is :settled(:project(_)),
+      ),
+    ]
+}
+
+test "the finished file reads back as the model's sheet" (
+  entries: List<Drawn>,
+  steps: List<Step>,
+  now: At,
+  unit: Length,
+  direction: Direction,
+) {
+  billing = Billing { unit, direction }
+  var model = Model { entries, now }
+  var app = app_for(model, billing)
+  for step in steps { apply(step, edit app, edit model) }
+
+  for turn in 0..app.questions().size {
+    app.next_question()
+    apply(:choose(Target.all[turn % Target.all.size]), edit app, edit model)
+  }
+
+  text = app.finished_sheet() else panic("she has answered every question")
+  expect csv.rows(text, ',')[1..] == model_file(model.verdicts(), billing)
 }
