@@ -6,7 +6,7 @@ import ./names { Names }
 import ./report
 import ./span { Minute, Span }
 import ./suggestions { Suggestion }
-import ./timeline { Stretch }
+import ./timeline { Stretch, Week }
 import ./wording
 
 // A division starts on a quarter of an hour, and moves by one, wherever the stretch allows.
@@ -26,7 +26,7 @@ pub type SheetFile = missing | current | out_of_date
 pub type App {
   pub readonly inputs: Frozen<Inputs>,
   pub readonly answers: Answers,
-  pub readonly stretches: List<Stretch> = [],  // all but those that are off
+  pub readonly stretches: List<Stretch>,
   pub readonly selected: Size = 0,
   pub readonly first_part: Span? = none,  // of the selected stretch, while she's dividing it
   pub readonly sheet_file: SheetFile = :missing,
@@ -38,19 +38,33 @@ pub type App {
   pub search: Search? = none,
   past: List<Frozen<Earlier>> = [],
 }
+  // The screen is never behind her answers.
+  claim @stretches == shown_stretches(@inputs.week, @answers)
+
+  // What she's dividing is the stretch that's selected.
+  claim if @first_part is some(part) {
+    @stretches.get(@selected) is some(whole)
+      and part.start == whole.span.start
+      and part.end < whole.span.end
+  }
 
 // Starts at the first question.
 pub fn App.new(take inputs: Inputs) -> App {
   var app = App {
     answers: inputs.answers,
+    stretches: shown_stretches(inputs.week, inputs.answers),
     names: inputs.names,
     written_sheet: inputs.written_sheet,
     inputs: Frozen.of(inputs),
   }
 
-  app.cut_again(app.inputs.week.span.start)
+  app.compare_sheet()
   app.selected = app.stretches.find_where(is_open) else 0
   app
+}
+
+fn shown_stretches(week: Week, given: Answers) -> List<Stretch> {
+  week.cut(given).filter(stretch => stretch.status is not :off)
 }
 
 fn is_open(stretch: Stretch) -> Bool { stretch.status is :open(_) }
@@ -80,12 +94,12 @@ pub fn App.select(edit self, at: Size) {
 pub fn App.next_question(edit self) {
   if @stretches.is_empty() { return }
   later = @stretches[@selected + 1..].find_where(is_open).map(at => @selected + 1 + at)
-  @selected = later else @stretches.find_where(is_open) else @selected
+  @select(later else @stretches.find_where(is_open) else @selected)
 }
 
 pub fn App.previous_question(edit self) {
   earlier = @stretches[..@selected].find_last_where(is_open)
-  @selected = earlier else @stretches.find_last_where(is_open) else @selected
+  @select(earlier else @stretches.find_last_where(is_open) else @selected)
 }
 
 // Answers for the selected stretch, and goes on to the next question if that settles one. If she's
@@ -138,8 +152,9 @@ fn App.record(edit self, span: Span, choice: Choice) {
   claims = @inputs.week.entries_at(span.start).filter_map(found => found.choice)
   @remember(span.start)
   _ = @names.intern(choice.label())
-  @answers.record(Answer { span, choice, seen: Set.of(claims).keys() })
-  @cut_again(span.start)
+  var given = @answers
+  given.record(Answer { span, choice, seen: Set.of(claims).keys() })
+  @set_answers(given, span.start)
   @notice = "{@describe(span)} is now {choice.label()}."
 }
 
@@ -152,8 +167,9 @@ pub fn App.clear(edit self) {
   }
 
   @remember(stretch.span.start)
-  @answers.withdraw(stretch.span)
-  @cut_again(stretch.span.start)
+  var given = @answers
+  given.withdraw(stretch.span)
+  @set_answers(given, stretch.span.start)
   @notice = "Your answer for {@describe(stretch.span)} is cleared."
 }
 
@@ -163,9 +179,8 @@ pub fn App.undo(edit self) {
     return
   }
 
-  @answers = earlier.answers
   @names = earlier.names
-  @cut_again(earlier.minute)
+  @set_answers(earlier.answers, earlier.minute)
   @notice = "Undone."
 }
 
@@ -173,9 +188,11 @@ fn App.remember(edit self, minute: Minute) {
   @past.push(Frozen.of(Earlier { answers: @answers, names: @names, minute }))
 }
 
-// Selects the stretch that has this minute, or else the one before it.
-fn App.cut_again(edit self, minute: Minute) {
-  @stretches = @inputs.week.cut(@answers).filter(stretch => stretch.status is not :off)
+// Cuts the week again, and selects the stretch that has this minute, or else the one before it.
+fn App.set_answers(edit self, take given: Answers, minute: Minute) {
+  @answers = given
+  @stretches = shown_stretches(@inputs.week, @answers)
+  @first_part = none
   @selected = @stretches.find_last_where(stretch => stretch.span.start <= minute) else 0
   @compare_sheet()
 }

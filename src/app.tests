@@ -301,3 +301,15 @@ test "the finished file reads back as the model's sheet" (
   text = app.finished_sheet() else panic("she has answered every question")
   expect csv.rows(text, ',')[1..] == model_file(model.verdicts(), billing)
 }
+
+test "a division stays on its stretch, or else ends" {
+  var app = app_for(Model { entries: [], now: week_length }, Billing { unit: 15, direction: :down })
+  app.start_dividing()
+  if each(true, false) { app.next_question() } else { app.previous_question() }
+  expect app.current()?.span == Span { start: 10, end: 30 }
+
+  app.choose(:on_break)
+  app.start_dividing()
+  app.undo()
+  expect app.first_part is none and app.answers.list.is_empty()
+}
