@@ -28,6 +28,13 @@ pub spec fn says(list: [Answer], minute: Int, choice: Choice, seen: [Choice]) ->
   }
 }
 
+// Whether each minute outside `span` has the same answer in both, or none in either.
+pub spec fn differ_only_in(span: Span, a: Answers, b: Answers) -> Bool {
+  every minute: Int, choice: Choice, seen: List<Choice> {
+    span.has(minute) or says(a.list, minute, choice, seen) == says(b.list, minute, choice, seen)
+  }
+}
+
 pub fn Answers.new() -> Answers { Answers {} }
 
 // Returns none if two of the answers are for the same minute.
@@ -47,6 +54,8 @@ pub fn Answers.of(list: [Answer]) -> Answers? {
 
 // Records an answer, in place of whatever was said about its minutes before.
 pub fn Answers.record(edit self, answer: Answer) {
+  claim @list.has(answer)
+    and every other in @list { other == answer or not other.span.overlaps(answer.span) }
   claim every minute: Int, choice: Choice, seen: List<Choice> {
     says(@list, minute, choice, seen)
       == if answer.span.has(minute) {

@@ -1,12 +1,12 @@
 // The state of the interface, and what the user can do to it. It knows nothing about the screen.
-import ./answers { Answer, Answers }
+import ./answers { Answer, Answers, differ_only_in }
 import ./entry { Choice }
 import ./inputs { Inputs }
 import ./names { Names }
 import ./report
 import ./span { Minute, Span }
 import ./suggestions { Suggestion }
-import ./timeline { Stretch, Week }
+import ./timeline { Stretch, Week, has_same_entries, knew_every_claim }
 import ./wording
 
 // A division starts on a quarter of an hour, and moves by one, wherever the stretch allows.
@@ -40,12 +40,22 @@ pub type App {
 }
   // The screen is never behind her answers.
   claim @stretches == shown_stretches(@inputs.week, @answers)
+  claim every stretch in @stretches {
+    has_same_entries(@inputs.week, stretch.span.start, stretch.span.end)
+  }
 
   // What she's dividing is the stretch that's selected.
   claim if @first_part is some(part) {
     @stretches.get(@selected) is some(whole)
       and part.start == whole.span.start
       and part.end < whole.span.end
+  }
+
+  claim every method { identical(@inputs, old @inputs) }
+
+  // Only answering, clearing and undoing change her answers, or what undo goes back to.
+  claim every method except [choose, record, clear, undo, remember, set_answers] {
+    @answers.list == old @answers.list and identical(@past, old @past)
   }
 
 // Starts at the first question.
@@ -105,6 +115,15 @@ pub fn App.previous_question(edit self) {
 // Answers for the selected stretch, and goes on to the next question if that settles one. If she's
 // dividing it, this answers for the first part, and goes on to the rest.
 pub fn App.choose(edit self, choice: Choice) {
+  claim if (old self).current() is some(stretch) {
+    span = old @first_part else stretch.span
+    differ_only_in(span, old @answers, @answers)
+      and is_answered(@inputs.week, @answers, span, choice)
+      and can_undo_to(@past, old @past, old @answers)
+  } else {
+    @answers.list == old @answers.list
+  }
+
   @search = none
   stretch = @current() else return
   if @first_part.take() is some(part) {
@@ -149,17 +168,66 @@ fn App.divide_at(edit self, minute: Int) {
 pub fn App.stop_dividing(edit self) { @first_part = none }
 
 fn App.record(edit self, span: Span, choice: Choice) {
-  claims = @inputs.week.entries_at(span.start).filter_map(found => found.choice)
+  proved require has_same_entries(@inputs.week, span.start, span.end)
+
+  claim identical(@inputs, old @inputs) and @first_part is none
+  claim is_answered(@inputs.week, @answers, span, choice)
+  claim differ_only_in(span, old @answers, @answers)
+  claim can_undo_to(@past, old @past, old @answers)
+
   @remember(span.start)
   _ = @names.intern(choice.label())
-  var given = @answers
-  given.record(Answer { span, choice, seen: Set.of(claims).keys() })
-  @set_answers(given, span.start)
+  @set_answers(with_answer(@inputs.week, @answers, span, choice), span.start)
   @notice = "{@describe(span)} is now {choice.label()}."
+}
+
+fn with_answer(week: Week, take given: Answers, span: Span, choice: Choice) -> Answers {
+  proved require has_same_entries(week, span.start, span.end)
+
+  claim is_answered(week, result, span, choice) and differ_only_in(span, old given, result)
+
+  // She counts as having seen only what's there now, so that any later claim is news.
+  claim every answer in result.list {
+    if answer.span.overlaps(span) {
+      every seen in answer.seen {
+        any found in week.entries { found.span.overlaps(span) and found.choice == some(seen) }
+      }
+    }
+  }
+
+  answer = Answer { span, choice, seen: claims_at(week, span.start) }
+  given.record(answer)
+  prove every minute in span.start..span.end { knew_every_claim(week, minute, answer) }
+  given
+}
+
+fn claims_at(week: Week, minute: Minute) -> List<Choice> {
+  claim every found in week.entries {
+    if found.span.has(minute) and found.choice is some(choice) { result.has(choice) }
+  }
+
+  claim every choice in result {
+    any found in week.entries { found.span.has(minute) and found.choice == some(choice) }
+  }
+
+  Set.of(week.entries_at(minute).filter_map(found => found.choice)).keys()
+}
+
+spec fn is_answered(week: Week, given: Answers, span: Span, choice: Choice) -> Bool {
+  every minute in span.start..span.end { week.status_at(given, minute) == :answered(choice) }
 }
 
 // Takes back her answer for the selected stretch.
 pub fn App.clear(edit self) {
+  claim if (old self).current() is some(stretch) {
+    differ_only_in(stretch.span, old @answers, @answers)
+      and every answer in @answers.list { not answer.span.overlaps(stretch.span) }
+  } else {
+    @answers.list == old @answers.list
+  }
+
+  claim @answers.list == old @answers.list or can_undo_to(@past, old @past, old @answers)
+
   stretch = @current() else return
   if not @answers.list.any(answer => answer.span.overlaps(stretch.span)) {
     @notice = "You haven't answered for this stretch."
@@ -174,6 +242,12 @@ pub fn App.clear(edit self) {
 }
 
 pub fn App.undo(edit self) {
+  claim if (old @past).is_empty() {
+    @answers.list == old @answers.list
+  } else {
+    can_undo_to(old @past, @past, @answers)
+  }
+
   earlier = @past.pop() else {
     @notice = "There's nothing to undo."
     return
@@ -182,6 +256,13 @@ pub fn App.undo(edit self) {
   @names = earlier.names
   @set_answers(earlier.answers, earlier.minute)
   @notice = "Undone."
+}
+
+// Whether `past` has one more step than `before`, which goes back to these answers.
+spec fn can_undo_to(past: [Frozen<Earlier>], before: [Frozen<Earlier>], given: Answers) -> Bool {
+  past.last() is some(step)
+    and step.answers.list == given.list
+    and identical(past[..past.size - 1], before)
 }
 
 fn App.remember(edit self, minute: Minute) {

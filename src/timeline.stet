@@ -1,5 +1,5 @@
 // Lays the entries and the answers over the working hours, and cuts the week into stretches.
-import ./answers { Answer, Answers, gives }
+import ./answers { Answer, Answers, differ_only_in, gives, says }
 import ./entry { Choice, Entry }
 import ./span { Minute, Span }
 
@@ -124,7 +124,7 @@ spec fn leaves_no_doubt(week: Week, minute: Int, choice: Choice) -> Bool {
     and every entry in week.entries { not entry.span.has(minute) or entry.choice == some(choice) }
 }
 
-spec fn knew_every_claim(week: Week, minute: Int, answer: Answer) -> Bool {
+pub spec fn knew_every_claim(week: Week, minute: Int, answer: Answer) -> Bool {
   every entry in week.entries {
     if entry.span.has(minute) and entry.choice is some(claimed) {
       claimed == answer.choice or any seen in answer.seen { seen == claimed }
@@ -136,6 +136,21 @@ spec fn needs_settling(week: Week, minute: Int) -> Bool {
   minute < week.now
     and ((any hours in week.hours { hours.has(minute) })
       or any entry in week.entries { entry.span.has(minute) })
+}
+
+// An answer settles or reopens no minute but its own.
+pub proof fn others_stand(week: Week, span: Span, before: Answers, after: Answers, minute: Minute) {
+  require differ_only_in(span, before, after) and not span.has(minute)
+
+  claim week.status_at(after, minute) == week.status_at(before, minute)
+
+  prove every answer in before.list {
+    if answer.span.has(minute) { says(after.list, minute, answer.choice, answer.seen) }
+  }
+
+  prove every answer in after.list {
+    if answer.span.has(minute) { says(before.list, minute, answer.choice, answer.seen) }
+  }
 }
 
 // Cuts the week wherever a day, an entry, an answer or her hours begin or end.
@@ -161,10 +176,12 @@ pub fn Week.cut(self, answers: Answers) -> List<Stretch> {
     }
   }
 
-  // No stretch runs past midnight.
+  // No stretch runs past midnight, and all of its minutes have the same entries.
   claim every stretch in result {
     every midnight in @midnights { not stretch.span.start < midnight < stretch.span.end }
   }
+
+  claim every stretch in result { has_same_entries(self, stretch.span.start, stretch.span.end) }
 
   var stretches = List<Stretch>(), start: Minute = @span.start
   while start < @span.end {
@@ -178,6 +195,13 @@ pub fn Week.cut(self, answers: Answers) -> List<Stretch> {
   }
 
   stretches
+}
+
+// Whether no entry begins or ends between these two minutes.
+pub spec fn has_same_entries(week: Week, start: Int, end: Int) -> Bool {
+  every entry in week.entries {
+    not start < entry.span.start < end and not start < entry.span.end < end
+  }
 }
 
 pub spec fn tiles(stretches: [Stretch], start: Int, end: Int) -> Bool {
@@ -218,6 +242,7 @@ fn Week.next_edge(self, answers: Answers, start: Minute) -> Minute {
   claim start < result <= @span.end
   claim every minute in start..result { @status_at(answers, minute) == @status_at(answers, start) }
   claim every midnight in @midnights { not start < midnight < result }
+  claim has_same_entries(self, start, result)
 
   var edge = sooner(@span.end, @now, start)
   for midnight in @midnights { edge = sooner(edge, midnight, start) }
