@@ -11,7 +11,7 @@ pub data Week {
   hours: List<Span>,
   entries: List<Entry>,
   now: Minute,
-}
+} where midnights.size > 0
 
 pub table Question | label: Str {
   gap              | "Unclaimed"
