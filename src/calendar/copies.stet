@@ -160,8 +160,17 @@ fn Findings.add_copies(
   settings: Preferences,
   window: Span,
 ) {
+  claim every meeting in @meetings {
+    (old @meetings).has(meeting)
+      or any one in copies { is_of(meeting, one.event, settings, window) }
+  }
+
   var meetings = List<Meeting>()
   for Filed { file, position, event, is_disputed } in copies {
+    invariant every meeting in meetings {
+      any one in copies { is_of(meeting, one.event, settings, window) }
+    }
+
     stated = event.kind else continue
     kind: Kind = if is_disputed { :tentative } else { stated }
     spans = event.spans(window, replaced) catch problem {
@@ -185,6 +194,22 @@ fn Findings.add_copies(
   @meetings += if files.size > 1 { reconcile(meetings, files) } else { meetings }
 }
 
+// Whether the meeting has the event's title and projects, at one of its times, and is no firmer.
+spec fn is_of(meeting: Meeting, event: Event, settings: Preferences, window: Span) -> Bool {
+  event.kind is some(stated)
+    and (meeting.kind == stated or meeting.kind is :tentative)
+    and meeting.title == event.title
+    and event.choices(settings) returns _
+    and event.choices(settings) == meeting.choices
+    and takes_place(event, window, meeting.span)
+}
+
+spec fn takes_place(event: Event, window: Span, span: Span) -> Bool {
+  any replaced: List<Replaced> {
+    event.spans(window, replaced) returns spans and spans.has(span)
+  }
+}
+
 // Merges the meetings of copies that tie, which are in these files.
 fn reconcile(meetings: [Meeting], files: [Size]) -> List<Meeting> {
   // A meeting is firm exactly when each of the files has it, and none has it in doubt.
@@ -194,7 +219,11 @@ fn reconcile(meetings: [Meeting], files: [Size]) -> List<Meeting> {
 
   claim every merged in result { merged.kind is :appointment | :tentative }
 
-  // Each meeting is there just once.
+  // None is made up, and each is there just once.
+  claim every merged in result {
+    any one in meetings { is_alike(one, merged) and one.title == merged.title }
+  }
+
   claim every one in meetings {
     any merged in result { is_alike(one, merged) }
   }
