@@ -68,21 +68,92 @@ fn families(exports: [Export]) -> Map<(Text, Size?), List<Filed>> {
 
 // A family has the copies of a series or a single event, and of its moved or canceled occurrences.
 fn Findings.add_family(edit self, family: [Filed], settings: Preferences, window: Span) {
-  series = newest(family.filter(one => one.event.replaces is none))
-  var by_occurrence = Map<List<Occurrence>, List<Filed>>()
-  for one in family {
-    id = one.event.replaces else continue
-    by_occurrence.get_or_insert(occurrences_of(id, series), []).push(one)
+  claim every meeting in @meetings {
+    (old @meetings).has(meeting) or any one in family {
+      is_of(meeting, one.event, settings, window) and is_current(one, family)
+    }
   }
 
+  series = newest(family.filter(one => one.event.replaces is none))
+  prove every one in series { is_among(one, family) and is_current(one, family) }
+
   var replaced = List<Replaced>()
-  for _, copies in by_occurrence {
+  for _, copies in by_occurrence(family, series) {
+    invariant every meeting in @meetings {
+      (old @meetings).has(meeting) or any one in family {
+        is_of(meeting, one.event, settings, window) and is_current(one, family)
+      }
+    }
+
     kept = not_dropped(copies, series)
+    prove every one in kept { is_among(one, family) and is_current(one, family) } by {
+      newest_is_current(one, copies, family)
+    }
+
     replaced += kept.filter_map(one => one.event.replaces)
     @add_copies(kept, [], settings, window)
   }
 
   @add_copies(series, replaced, settings, window)
+}
+
+// Whether this one's file is as far on as every copy of it in the family.
+spec fn is_current(one: Filed, family: [Filed]) -> Bool {
+  every other in family {
+    if identical(other.event.replaces, one.event.replaces) {
+      any own in family { own.file == one.file and keeps_up(own.event, other.event) }
+    }
+  }
+}
+
+spec fn keeps_up(own: Event, other: Event) -> Bool {
+  (own.replaces is none) == (other.replaces is none) and own.version >= other.version
+}
+
+spec fn is_among(one: Filed, list: [Filed]) -> Bool {
+  any other in list { other.file == one.file and identical(other.event, one.event) }
+}
+
+// Groups a family's moved and canceled occurrences by the one that they replace.
+fn by_occurrence(family: [Filed], series: [Filed]) -> Map<List<Occurrence>, List<Filed>> {
+  claim every _, copies in result { are_copies(copies, family) }
+
+  var groups = Map<List<Occurrence>, List<Filed>>()
+  for at, one in family {
+    invariant every key, copies in groups {
+      every member in copies {
+        is_among(member, family)
+          and member.event.replaces is some(id)
+          and occurrences_of(id, series) == key
+      }
+    }
+
+    invariant every i in 0..at {
+      if family[i].event.replaces is some(id) {
+        groups.get(occurrences_of(id, series)) is some(copies) and is_among(family[i], copies)
+      }
+    }
+
+    id = one.event.replaces else continue
+    groups.get_or_insert(occurrences_of(id, series), []).push(one)
+  }
+
+  groups
+}
+
+// Whether these are occurrences of the family, and none of their copies is left out.
+spec fn are_copies(copies: [Filed], family: [Filed]) -> Bool {
+  every one in copies {
+    is_among(one, family) and one.event.replaces is not none and every other in family {
+      not identical(other.event.replaces, one.event.replaces) or is_among(other, copies)
+    }
+  }
+}
+
+proof fn newest_is_current(one: Filed, copies: [Filed], family: [Filed]) {
+  require are_copies(copies, family) and is_among(one, copies) and is_not_behind(one.file, copies)
+
+  claim is_among(one, family) and is_current(one, family)
 }
 
 // Two files may write one occurrence's RECURRENCE-ID in different zones, or as just a date.
@@ -105,14 +176,7 @@ fn occurrences_of(id: Replaced, series: [Filed]) -> List<Occurrence> {
 // Returns the copies that aren't ignored. They're all in one file, unless the newest tie.
 fn newest(copies: [Filed]) -> List<Filed> {
   // Nothing is kept from a file if another is ahead of it, and no newest copy is lost.
-  claim every kept in result {
-    every other in copies {
-      any own in copies {
-        own.file == kept.file and own.event.version >= other.event.version
-      }
-    }
-  }
-
+  claim every kept in result { is_among(kept, copies) and is_not_behind(kept.file, copies) }
   claim every one in copies {
     if every other in copies { other.event.version <= one.event.version } {
       any kept in result { identical(kept, one) }
@@ -132,6 +196,14 @@ fn newest(copies: [Filed]) -> List<Filed> {
   copies.filter(one => one.file == best.file)
 }
 
+spec fn is_not_behind(file: Size, copies: [Filed]) -> Bool {
+  every other in copies {
+    any own in copies {
+      own.file == file and own.event.version >= other.event.version
+    }
+  }
+}
+
 fn of_last_version(copies: [Filed]) -> List<Filed> {
   best = copies.max_by(one => one.event.version) else return []
   copies.filter(one => one.event.version == best.event.version)
@@ -139,6 +211,8 @@ fn of_last_version(copies: [Filed]) -> List<Filed> {
 
 // Returns the newest copies of a moved or canceled occurrence, unless its series has dropped it.
 fn not_dropped(copies: [Filed], series: [Filed]) -> List<Filed> {
+  claim every kept in result { is_among(kept, copies) and is_not_behind(kept.file, copies) }
+
   latest = of_last_version(series)
   silent = latest.filter(other => copies.all(one => one.file != other.file))
   newest(copies).filter_map(one => {
@@ -196,6 +270,8 @@ fn Findings.add_copies(
 
 // Whether the meeting has the event's title and projects, at one of its times, and is no firmer.
 spec fn is_of(meeting: Meeting, event: Event, settings: Preferences, window: Span) -> Bool {
+  opaque
+
   event.kind is some(stated)
     and (meeting.kind == stated or meeting.kind is :tentative)
     and meeting.title == event.title
