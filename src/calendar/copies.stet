@@ -32,31 +32,137 @@ type Findings { meetings: List<Meeting> = [], skipped: List<(Size, Skipped)> = [
 
 // Returns the entries that reach into `window`.
 pub fn combine(take exports: List<Export>, settings: Preferences, window: Span) -> Calendar {
+  // Each entry comes from an event that isn't canceled, declined or ignored, and it's firm only if
+  // that event is.
+  claim if have_true_digests(old exports) {
+    every entry in result.entries {
+      any export in old exports {
+        any event in export.events {
+          is_entry_of(entry, event, settings, window) and not is_ignored(event, export, old exports)
+        }
+      }
+    }
+  }
+
   // From here on, neither a file's name nor a duplicate of it can make any difference.
+  files = distinct(exports)
+  findings = findings_in(files, settings, window)
+  Calendar {
+    entries: entries_of(findings.meetings),
+    skipped: findings.skipped.sorted_by(one => one.0).map(one => one.1),
+  }
+}
+
+spec fn have_true_digests(exports: [Export]) -> Bool {
+  every a in exports {
+    every b in exports { a.digest != b.digest or identical(a, b) }
+  }
+}
+
+spec fn is_entry_of(entry: Entry, event: Event, settings: Preferences, window: Span) -> Bool {
+  shows(event, window, entry.span, entry.kind, entry.title)
+    and event.choices(settings) returns _
+    and event.choices(settings).has(entry.choice)
+}
+
+// Whether some file has a copy of the event that's newer than any in the event's own file.
+spec fn is_ignored(event: Event, home: Export, exports: [Export]) -> Bool {
+  not event.uid.is_empty() and any export in exports {
+    any other in export.events {
+      other.uid == event.uid
+        and identical(other.replaces, event.replaces)
+        and not any own in home.events { own.uid == event.uid and keeps_up(own, other) }
+    }
+  }
+}
+
+fn distinct(take exports: List<Export>) -> List<Export> {
+  claim every kept in result {
+    any given in old exports { identical(kept, given) }
+  }
+
+  claim every given in old exports {
+    any kept in result { kept.digest == given.digest }
+  }
+
   exports.sort_by(export => export.digest)
   exports.dedup_by(export => export.digest)
+  exports
+}
+
+fn findings_in(exports: [Export], settings: Preferences, window: Span) -> Findings {
+  claim every meeting in result.meetings { has_source(meeting, exports, settings, window) }
 
   var findings = Findings {}
-  for _, family in families(exports) { findings.add_family(family, settings, window) }
+  for _, family in families(exports) {
+    invariant every meeting in findings.meetings { has_source(meeting, exports, settings, window) }
+
+    findings.add_family(family, settings, window)
+    prove every one in family {
+      one.file < exports.size
+        and (not is_current(one, family) or not is_ignored(one.event, exports[one.file], exports))
+    } by {
+      current_is_not_ignored(one, family, exports)
+    }
+  }
+
+  findings
+}
+
+spec fn has_source(
+  meeting: Meeting,
+  exports: [Export],
+  settings: Preferences,
+  window: Span,
+) -> Bool {
+  any export in exports {
+    any event in export.events {
+      is_of(meeting, event, settings, window) and not is_ignored(event, export, exports)
+    }
+  }
+}
+
+proof fn current_is_not_ignored(one: Filed, family: [Filed], exports: [Export]) {
+  require is_family(family, exports) and is_among(one, family)
+
+  claim one.file < exports.size
+    and (not is_current(one, family) or not is_ignored(one.event, exports[one.file], exports))
+}
+
+fn entries_of(meetings: [Meeting]) -> List<Entry> {
+  claim every entry in result {
+    any meeting in meetings {
+      entry.span == meeting.span
+        and entry.kind == meeting.kind
+        and entry.title == meeting.title
+        and meeting.choices.has(entry.choice)
+    }
+  }
 
   var entries = Set<Entry>()
-  for meeting in findings.meetings.sorted_by(one => one.position) {
+  for meeting in meetings.sorted_by(one => one.position) {
     for choice in meeting.choices {
       entries.add(Entry { span: meeting.span, kind: meeting.kind, title: meeting.title, choice })
     }
   }
 
-  Calendar {
-    entries: entries.keys(),
-    skipped: findings.skipped.sorted_by(one => one.0).map(one => one.1),
-  }
+  entries.keys()
 }
 
 // Groups the events by UID. Those that have none are only related within their own file.
 fn families(exports: [Export]) -> Map<(Text, Size?), List<Filed>> {
+  claim every _, family in result { is_family(family, exports) }
+
   var by_uid = Map<(Text, Size?), List<Filed>>(), position = 0
   for file, export in exports {
-    for event in export.events {
+    invariant are_filed(by_uid, exports)
+    invariant every done in 0..file { has_all(by_uid, done, exports[done].events) }
+
+    for at, event in export.events {
+      invariant are_filed(by_uid, exports)
+      invariant every done in 0..file { has_all(by_uid, done, exports[done].events) }
+      invariant has_all(by_uid, file, export.events[..at])
+
       scope: Size? = if event.uid.is_empty() { file } else { none }
       by_uid.get_or_insert((event.uid, scope), []).push(Filed { file, position, event })
       position += 1
@@ -64,6 +170,42 @@ fn families(exports: [Export]) -> Map<(Text, Size?), List<Filed>> {
   }
 
   by_uid
+}
+
+spec fn are_filed(by_uid: Map<(Text, Size?), List<Filed>>, exports: [Export]) -> Bool {
+  every key, family in by_uid {
+    every one in family {
+      is_in_its_file(one, exports)
+        and one.event.uid == key.0
+        and (key.0.is_empty() or key.1 is none)
+    }
+  }
+}
+
+spec fn has_all(by_uid: Map<(Text, Size?), List<Filed>>, file: Int, events: [Event]) -> Bool {
+  every event in events {
+    event.uid.is_empty()
+      or (by_uid.get((event.uid, none)) is some(family) and holds(family, file, event))
+  }
+}
+
+spec fn holds(family: [Filed], file: Int, event: Event) -> Bool {
+  any one in family { one.file == file and identical(one.event, event) }
+}
+
+spec fn is_in_its_file(one: Filed, exports: [Export]) -> Bool {
+  one.file < exports.size and any event in exports[one.file].events { identical(event, one.event) }
+}
+
+// Whether these events have one UID, and no other event has it.
+spec fn is_family(family: [Filed], exports: [Export]) -> Bool {
+  every one in family {
+    is_in_its_file(one, exports)
+      and (every other in family { other.event.uid == one.event.uid })
+      and (one.event.uid.is_empty() or every file, export in exports {
+        every event in export.events { event.uid != one.event.uid or holds(family, file, event) }
+      })
+  }
 }
 
 // A family has the copies of a series or a single event, and of its moved or canceled occurrences.
@@ -268,16 +410,20 @@ fn Findings.add_copies(
   @meetings += if files.size > 1 { reconcile(meetings, files) } else { meetings }
 }
 
-// Whether the meeting has the event's title and projects, at one of its times, and is no firmer.
 spec fn is_of(meeting: Meeting, event: Event, settings: Preferences, window: Span) -> Bool {
+  shows(event, window, meeting.span, meeting.kind, meeting.title)
+    and event.choices(settings) returns _
+    and event.choices(settings) == meeting.choices
+}
+
+// Whether the event takes place at this time, with this title, and is at least as firm.
+spec fn shows(event: Event, window: Span, span: Span, kind: Kind, title: Text) -> Bool {
   opaque
 
   event.kind is some(stated)
-    and (meeting.kind == stated or meeting.kind is :tentative)
-    and meeting.title == event.title
-    and event.choices(settings) returns _
-    and event.choices(settings) == meeting.choices
-    and takes_place(event, window, meeting.span)
+    and (kind == stated or kind is :tentative)
+    and title == event.title
+    and takes_place(event, window, span)
 }
 
 spec fn takes_place(event: Event, window: Span, span: Span) -> Bool {
