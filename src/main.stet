@@ -14,7 +14,13 @@ import ./answers { Answers }
 import ./app { App }
 import ./folder
 import ./local_time
+import ./report
 import ./view
+
+// Apart from its lock, her folder changes only through `write_sheet` and `save_changes`.
+claim never uses files except [files.read, folder.lock, folder.save_answers, folder.save_sheet]
+claim never uses folder.save_sheet except [write_sheet]
+claim never uses folder.save_answers except [save_changes]
 
 // Turns a week of appointments and timers into a timesheet.
 data Options {
@@ -76,6 +82,15 @@ fn run_on_screen(path: Path, edit state: State) -> ui.Ending {
 }
 
 fn write_sheet(path: Path, edit app: App) {
+  // What's written is this week's finished sheet, and never while a question is open.
+  claim before folder.save_sheet(_, monday, text) {
+    inputs = old app.inputs
+    monday == inputs.monday
+      and report.has_no_question(inputs.week, old app.answers)
+      and report.finished_csv(inputs.week, old app.answers, inputs.billing) is some(finished)
+      and finished == text
+  }
+
   csv = app.finished_sheet() else {
     app.notice = "Answer the open questions first."
     return
@@ -99,6 +114,14 @@ fn autosave(path: Path, edit state: State) {
 }
 
 fn save_changes(path: Path, edit state: State) {
+  // What's saved is all of this week's answers, and they count as saved only once that succeeds.
+  claim before folder.save_answers(_, monday, given) {
+    monday == old state.app.inputs.monday and given.list == old state.app.answers.list
+  }
+
+  claim state.app.answers.list == old state.app.answers.list and state.is_saved() == succeeds
+  claim if succeeds and not (old state).is_saved() { folder.save_answers returned _ }
+
   if state.is_saved() { return }
 
   // A save that fails may still have replaced the file.
