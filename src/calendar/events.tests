@@ -79,6 +79,30 @@ test "a zone with Outlook's name is read from the file" {
   expect read_bytes(file.replace("TO:-0400", "TO:east")).skipped[0].problem == :unknown_zone
 }
 
+test "a zone east of Greenwich may list its changes, and its rules may have ended" {
+  eastward = """
+    BEGIN:VTIMEZONE
+    TZID:Own
+    BEGIN:STANDARD
+    DTSTART:20200101T000000
+    TZOFFSETFROM:+0630
+    TZOFFSETTO:+0530
+    RDATE:20250101T000000,20261022T000000
+    END:STANDARD
+    BEGIN:DAYLIGHT
+    DTSTART:20201024T000000
+    TZOFFSETFROM:+0530
+    TZOFFSETTO:+063000
+    RRULE:FREQ=YEARLY;UNTIL=20260101T000000Z
+    END:DAYLIGHT
+    END:VTIMEZONE
+    """
+  file = file_of([
+    "DTSTART;TZID=Own:20261020T120000 DURATION:PT1H RRULE:FREQ=DAILY;INTERVAL=2;COUNT=3",
+  ]).replace("END:VCALENDAR", "{eastward}\nEND:VCALENDAR")
+  expect times_in(read_bytes(file)) == ["20 07:30 +60", "22 08:30 +60", "24 08:30 +60"]
+}
+
 test "a repeat that began before the window reaches into it" {
   expect times(["DTSTART:20260915T090000 DURATION:P5D RRULE:FREQ=MONTHLY"]) == ["15 09:00 +7200"]
 }
@@ -124,6 +148,16 @@ test "an event that can't be read is reported, and the others are kept" {
   expect calendar.entries.size == 1
   expect calendar.skipped.map(event => (event.title, event.problem))
     == [("a", :bad_time), ("b", :unknown_zone), ("c", :unsupported_repeat)]
+}
+
+test "an event isn't charged at a guess of its length or its exceptions" {
+  (rest, problem) = each(
+    ("DURATION:1H", Problem.bad_time),
+    ("DTEND;VALUE=DATE:20261020", Problem.bad_time),
+    ("DURATION:PT1H RRULE:FREQ=DAILY EXRULE:FREQ=WEEKLY", Problem.unsupported_repeat),
+  )
+  calendar = read_bytes(file_of(["DTSTART:20261019T090000 {rest}"]))
+  expect calendar.entries.is_empty() and calendar.skipped.map(event => event.problem) == [problem]
 }
 
 test "the most distant times are read" {

@@ -43,6 +43,11 @@ test "a yearly series counts weekdays in the year, or in the months that it name
     == "2026-03-29"
 }
 
+test "a leap year's last weekday may be its 366th day" {
+  expect series("FREQ=YEARLY;BYDAY=-1TU", "2023-12-26", "2025-12-31")
+    == "2023-12-26 2024-12-31 2025-12-30"
+}
+
 test "a rule that isn't understood in full is refused" {
   expect Rule.parse(
     each(
