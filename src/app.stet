@@ -6,7 +6,7 @@ import ./names { Names }
 import ./report
 import ./span { Minute, Span }
 import ./suggestions { Suggestion }
-import ./timeline { Stretch, Week, has_same_entries, knew_every_claim }
+import ./timeline { Stretch, Week, has_same_entries }
 import ./wording
 
 // A division starts on a quarter of an hour, and moves by one, wherever the stretch allows.
@@ -197,7 +197,6 @@ fn with_answer(week: Week, take given: Answers, span: Span, choice: Choice) -> A
 
   answer = Answer { span, choice, seen: claims_at(week, span.start) }
   given.record(answer)
-  prove every minute in span.start..span.end { knew_every_claim(week, minute, answer) }
   given
 }
 

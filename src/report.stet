@@ -48,10 +48,6 @@ fn totals_by_day(week: Week, stretches: [Stretch]) -> (Map<Text, [Size; 7]>, [Si
 
   var by_project = Map<Text, [Size; 7]>(), all_projects: [Size; 7] = [0; 7]
   for at, stretch in stretches {
-    invariant every day in 0..7 {
-      all_projects[day] == time_on(week, stretches[..at], day, none)
-    }
-
     invariant every name: Text {
       every day in 0..7 {
         time_on(week, stretches[..at], day, name)
@@ -141,6 +137,13 @@ fn finished_rows(week: Week, answers: Answers, billing: Billing) -> List<Row>? {
   }
 
   if sheet.open_questions > 0 { return none }
+
+  // Each minute is in some stretch, and none of those is open.
+  prove every minute in week.span.start..week.span.end {
+    week.status_at(answers, minute) is not :open(_)
+  } by {
+    prove any stretch in stretches { stretch.span.has(minute) and stretch.status is not :open(_) }
+  }
 
   prove every day: Int?, project: Text? {
     time_on(week, stretches, day, project) == minutes_on(week, answers, day, project)

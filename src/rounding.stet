@@ -34,6 +34,8 @@ pub fn share_out(worked: [Size], unit: Unit, direction: Direction) -> List<Int> 
   var billed = rounded_down(worked, unit)
   while billed.sum() < total {
     invariant billed.size == worked.size and billed.sum() <= total and billed.sum() % unit == 0
+
+    // Each share is whole, and within a unit of what was worked.
     invariant every share in billed { share >= 0 and share % unit == 0 }
     invariant every i in 0..worked.size { -unit < billed[i] - worked[i] < unit }
     invariant is_fair(worked, billed, unit)

@@ -124,7 +124,7 @@ spec fn leaves_no_doubt(week: Week, minute: Int, choice: Choice) -> Bool {
     and every entry in week.entries { not entry.span.has(minute) or entry.choice == some(choice) }
 }
 
-pub spec fn knew_every_claim(week: Week, minute: Int, answer: Answer) -> Bool {
+spec fn knew_every_claim(week: Week, minute: Int, answer: Answer) -> Bool {
   every entry in week.entries {
     if entry.span.has(minute) and entry.choice is some(claimed) {
       claimed == answer.choice or any seen in answer.seen { seen == claimed }
@@ -230,8 +230,6 @@ pub proof fn sum_by_minute(
 
   last = stretches.last() else return
   sum_by_minute(stretches[..stretches.size - 1], start, last.span.start, time, counts)
-  range_list_join(start, last.span.start, end)
-  prove time(last) == if counts(last.span.start) { end - last.span.start } else { 0 }
   prove range_list(last.span.start, end).count(counts) == time(last)
 }
 

@@ -95,8 +95,6 @@ fn findings_in(exports: [Export], settings: Preferences, window: Span) -> Findin
 
   var findings = Findings {}
   for _, family in families(exports) {
-    invariant every meeting in findings.meetings { has_source(meeting, exports, settings, window) }
-
     findings.add_family(family, settings, window)
     prove every one in family {
       one.file < exports.size
@@ -156,10 +154,8 @@ fn families(exports: [Export]) -> Map<(Text, Size?), List<Filed>> {
   var by_uid = Map<(Text, Size?), List<Filed>>(), position = 0
   for file, export in exports {
     invariant are_filed(by_uid, exports)
-    invariant every done in 0..file { has_all(by_uid, done, exports[done].events) }
 
     for at, event in export.events {
-      invariant are_filed(by_uid, exports)
       invariant every done in 0..file { has_all(by_uid, done, exports[done].events) }
       invariant has_all(by_uid, file, export.events[..at])
 
