@@ -8,6 +8,8 @@ import ../span { Span }
 import ./events { Event, Export, Replaced }
 import ./schedule { Problem }
 
+part proofs/copies
+
 // One odd event in years of appointments mustn't stop the sheet, so it's left out and reported.
 pub data Skipped { title: Text, problem: Problem }
 
@@ -53,6 +55,7 @@ pub fn combine(take exports: List<Export>, settings: Preferences, window: Span) 
   }
 }
 
+// Whether files with the same digest have the same events.
 spec fn have_true_digests(exports: [Export]) -> Bool {
   every a in exports {
     every b in exports { a.digest != b.digest or identical(a, b) }
@@ -65,6 +68,22 @@ spec fn is_entry_of(entry: Entry, event: Event, settings: Preferences, window: S
     and event.choices(settings).has(entry.choice)
 }
 
+// Whether the event takes place at this time, with this title, and is at least as firm.
+spec fn shows(event: Event, window: Span, span: Span, kind: Kind, title: Text) -> Bool {
+  opaque
+
+  event.kind is some(stated)
+    and (kind == stated or kind is :tentative)
+    and title == event.title
+    and takes_place(event, window, span)
+}
+
+spec fn takes_place(event: Event, window: Span, span: Span) -> Bool {
+  any replaced: List<Replaced> {
+    event.spans(window, replaced) returns spans and spans.has(span)
+  }
+}
+
 // Whether some file has a copy of the event that's newer than any in the event's own file.
 spec fn is_ignored(event: Event, home: Export, exports: [Export]) -> Bool {
   not event.uid.is_empty() and any export in exports {
@@ -74,6 +93,10 @@ spec fn is_ignored(event: Event, home: Export, exports: [Export]) -> Bool {
         and not any own in home.events { own.uid == event.uid and keeps_up(own, other) }
     }
   }
+}
+
+spec fn keeps_up(own: Event, other: Event) -> Bool {
+  (own.replaces is none) == (other.replaces is none) and own.version >= other.version
 }
 
 fn distinct(take exports: List<Export>) -> List<Export> {
@@ -105,26 +128,6 @@ fn findings_in(exports: [Export], settings: Preferences, window: Span) -> Findin
   }
 
   findings
-}
-
-spec fn has_source(
-  meeting: Meeting,
-  exports: [Export],
-  settings: Preferences,
-  window: Span,
-) -> Bool {
-  any export in exports {
-    any event in export.events {
-      is_of(meeting, event, settings, window) and not is_ignored(event, export, exports)
-    }
-  }
-}
-
-proof fn current_is_not_ignored(one: Filed, family: [Filed], exports: [Export]) {
-  require is_family(family, exports) and is_among(one, family)
-
-  claim one.file < exports.size
-    and (not is_current(one, family) or not is_ignored(one.event, exports[one.file], exports))
 }
 
 fn entries_of(meetings: [Meeting]) -> List<Entry> {
@@ -168,42 +171,6 @@ fn families(exports: [Export]) -> Map<(Text, Size?), List<Filed>> {
   by_uid
 }
 
-spec fn are_filed(by_uid: Map<(Text, Size?), List<Filed>>, exports: [Export]) -> Bool {
-  every key, family in by_uid {
-    every one in family {
-      is_in_its_file(one, exports)
-        and one.event.uid == key.0
-        and (key.0.is_empty() or key.1 is none)
-    }
-  }
-}
-
-spec fn has_all(by_uid: Map<(Text, Size?), List<Filed>>, file: Int, events: [Event]) -> Bool {
-  every event in events {
-    event.uid.is_empty()
-      or (by_uid.get((event.uid, none)) is some(family) and holds(family, file, event))
-  }
-}
-
-spec fn holds(family: [Filed], file: Int, event: Event) -> Bool {
-  any one in family { one.file == file and identical(one.event, event) }
-}
-
-spec fn is_in_its_file(one: Filed, exports: [Export]) -> Bool {
-  one.file < exports.size and any event in exports[one.file].events { identical(event, one.event) }
-}
-
-// Whether these events have one UID, and no other event has it.
-spec fn is_family(family: [Filed], exports: [Export]) -> Bool {
-  every one in family {
-    is_in_its_file(one, exports)
-      and (every other in family { other.event.uid == one.event.uid })
-      and (one.event.uid.is_empty() or every file, export in exports {
-        every event in export.events { event.uid != one.event.uid or holds(family, file, event) }
-      })
-  }
-}
-
 // A family has the copies of a series or a single event, and of its moved or canceled occurrences.
 fn Findings.add_family(edit self, family: [Filed], settings: Preferences, window: Span) {
   claim every meeting in @meetings {
@@ -235,23 +202,6 @@ fn Findings.add_family(edit self, family: [Filed], settings: Preferences, window
   @add_copies(series, replaced, settings, window)
 }
 
-// Whether this one's file is as far on as every copy of it in the family.
-spec fn is_current(one: Filed, family: [Filed]) -> Bool {
-  every other in family {
-    if identical(other.event.replaces, one.event.replaces) {
-      any own in family { own.file == one.file and keeps_up(own.event, other.event) }
-    }
-  }
-}
-
-spec fn keeps_up(own: Event, other: Event) -> Bool {
-  (own.replaces is none) == (other.replaces is none) and own.version >= other.version
-}
-
-spec fn is_among(one: Filed, list: [Filed]) -> Bool {
-  any other in list { other.file == one.file and identical(other.event, one.event) }
-}
-
 // Groups a family's moved and canceled occurrences by the one that they replace.
 fn by_occurrence(family: [Filed], series: [Filed]) -> Map<List<Occurrence>, List<Filed>> {
   claim every _, copies in result { are_copies(copies, family) }
@@ -277,21 +227,6 @@ fn by_occurrence(family: [Filed], series: [Filed]) -> Map<List<Occurrence>, List
   }
 
   groups
-}
-
-// Whether these are occurrences of the family, and none of their copies is left out.
-spec fn are_copies(copies: [Filed], family: [Filed]) -> Bool {
-  every one in copies {
-    is_among(one, family) and one.event.replaces is not none and every other in family {
-      not identical(other.event.replaces, one.event.replaces) or is_among(other, copies)
-    }
-  }
-}
-
-proof fn newest_is_current(one: Filed, copies: [Filed], family: [Filed]) {
-  require are_copies(copies, family) and is_among(one, copies) and is_not_behind(one.file, copies)
-
-  claim is_among(one, family) and is_current(one, family)
 }
 
 // Two files may write one occurrence's RECURRENCE-ID in different zones, or as just a date.
@@ -404,28 +339,6 @@ fn Findings.add_copies(
 
   files = Set.of(copies.map(one => one.file)).keys()
   @meetings += if files.size > 1 { reconcile(meetings, files) } else { meetings }
-}
-
-spec fn is_of(meeting: Meeting, event: Event, settings: Preferences, window: Span) -> Bool {
-  shows(event, window, meeting.span, meeting.kind, meeting.title)
-    and event.choices(settings) returns _
-    and event.choices(settings) == meeting.choices
-}
-
-// Whether the event takes place at this time, with this title, and is at least as firm.
-spec fn shows(event: Event, window: Span, span: Span, kind: Kind, title: Text) -> Bool {
-  opaque
-
-  event.kind is some(stated)
-    and (kind == stated or kind is :tentative)
-    and title == event.title
-    and takes_place(event, window, span)
-}
-
-spec fn takes_place(event: Event, window: Span, span: Span) -> Bool {
-  any replaced: List<Replaced> {
-    event.spans(window, replaced) returns spans and spans.has(span)
-  }
 }
 
 // Merges the meetings of copies that tie, which are in these files.
