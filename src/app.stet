@@ -60,6 +60,8 @@ pub type App {
 
 // Starts at the first question.
 pub fn App.new(take inputs: Inputs) -> App {
+  claim result.answers.list == old inputs.answers.list and result.inputs.week == old inputs.week
+
   var app = App {
     answers: inputs.answers,
     stretches: shown_stretches(inputs.week, inputs.answers),
