@@ -60,17 +60,35 @@ You can leave an old export beside a new one, since only the newest copy of each
 Times are in your computer's time zone. When you travel, set `TZ` to keep your own. NOTES.md has the finer rules.
 
 ## What's proved
-These hold for any entries, hours and answers, once they've been read:
+The proofs are about calls that finish. None says that the program can't crash.
+
+**The week,** for any entries, hours and answers, once they've been read:
 - **No minute is charged to two projects.** Each minute of the week is in exactly one stretch, and each project's total is just the stretches that are charged to it.
 - **No gap is filled without your approval.** A minute is charged only if you answered for it, or if it has passed, is within your hours, has a stopped timer or a firm appointment for that project, and has no entry that says anything else. Every other working minute that has passed is a question, unless it's a break.
-- **Rounded project totals add up exactly to the rounded weekly total.** When that's rounded down, it's never more than you worked.
-- **No project moves by a whole billing unit or more,** and none is rounded up while one with a larger remainder is rounded down.
-- **There's a finished sheet exactly when no question is open.**
-- **Recording or clearing an answer changes no other minute's answer.**
+- **A minute that leaves no doubt in that way is always charged,** unless you answered for it.
+- **Your answer stands** until an entry makes a claim that you didn't see. Then the minute is a question again, once it has passed.
 
-These hold for picking among the copies of one appointment, and for merging those that tie:
-- **The newest copy is always picked, and never one from a file that has only older ones.**
-- **Where the newest copies tie, each occurrence counts once,** and is firm exactly when it's firm in all of them.
+**Rounding:**
+- **Rounded project totals add up exactly to the rounded weekly total.** When that's rounded down, it's never more than you worked.
+- **No project moves by a whole billing unit or more,** and none is rounded up while one with a larger remainder is rounded down. In a tie, the one that came first in the week goes up.
+
+**The sheet's file:**
+- **There's a finished sheet exactly when no question is open,** and no other sheet is ever written.
+- **Its cells say what was charged.** Each project has one row. Each day's column and the time worked are the count of that project's minutes, and the time billed and the units are as rounded above. The last row has the totals. The proof stops at the cells: quoting them as CSV is only tested, as is sorting the rows by name.
+
+**Your answers:**
+- **Assigning a stretch settles just that stretch,** or just its first part if you're dividing it. Clearing takes back your answer for just that stretch. Every other minute keeps its answer, with the claims that you had seen.
+- **Undo brings back the answers from before the last change,** and nothing else that you do changes them. The proof starts at these actions: which key calls which, and drawing the selected stretch, are only tested.
+- **Each answer that's read from the week's file is kept, and a save is given all of them.** They count as saved only once it succeeds. Turning them into JSON and back is only tested.
+
+**Your calendars,** once their events have been read, and given that different files have different SHA-256 digests:
+- **Each entry has the title, a project and a time of some event that isn't canceled or declined, and is firm only if that event is.**
+- **That event isn't an old copy:** no file has a copy that's newer than all of those in its own. For a moved occurrence the proof says less. It covers copies whose RECURRENCE-ID is written the same way, and any moved occurrence of that series in the event's own file may be the one that's as new.
+- **Among the copies of one appointment, the newest is always picked.** Where the newest tie, each occurrence counts once, and is firm exactly when it's firm in all of them. That what's picked then reaches your week is only tested.
 
 ## What's only tested
-Reading calendars, timers and settings, time zones, the suggestions, the screen, and which minutes a key answers for are only tested. So are finding an appointment's copies, their versions and their occurrences, applying and dropping moved occurrences, and telling which meetings are tentative. So are putting the totals into the table and its file, and saving, which is tried with a kill, a power cut, a full disk and a second run. Generated weeks and answers are compared with a model that goes minute by minute. Generated folders of overlapping exports are compared with a model too, and have to come out the same with their files renamed or duplicated, or with older copies added. test/run.py types into the built program, with the example, with ten years of entries, and with twelve exports of ten years each.
+Reading calendars, timers and settings, time zones, where a week and its days begin, the suggestions and the screen are only tested. So are an event's version, projects and occurrences, telling which meetings are tentative, canceled or declined, and applying and dropping moved occurrences. So are the files' names, and saving itself, which is tried with a kill, a power cut, a full disk and a second run.
+
+Generated weeks and answers are compared with a model that goes minute by minute. They're closed and opened again with entries added or removed, and their finished files are read back. Generated folders of overlapping exports are compared with a model too, and have to come out the same with their files renamed or duplicated, or with older copies added. That those change nothing at all (rules 8 and 9 in NOTES.md) is only tested. test/run.py types into the built program, with the example, with ten years of entries, and with twelve exports of ten years each.
+
+One rule is checked at run time: a file with two answers for the same minute is refused.
