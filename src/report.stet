@@ -210,11 +210,27 @@ proof fn stretches_have_the_minutes(
   require every stretch in stretches {
     every minute in stretch.span.start..stretch.span.end {
       stretch.status == week.status_at(answers, minute)
-        and week.day_of(minute) == week.day_of(stretch.span.start)
     }
   }
 
+  require every stretch in stretches {
+    every midnight in week.midnights { not stretch.span.start < midnight < stretch.span.end }
+  }
+
   claim time_on(week, stretches, day, project) == minutes_on(week, answers, day, project)
+
+  // A stretch has no midnight in it, so its minutes are all on one day.
+  prove every stretch in stretches {
+    every minute in stretch.span.start..stretch.span.end {
+      week.day_of(minute) == week.day_of(stretch.span.start)
+    }
+  } by {
+    count_same(
+      week.midnights[1..],
+      midnight => midnight <= minute,
+      midnight => midnight <= stretch.span.start,
+    )
+  }
 
   timeline.sum_by_minute(
     stretches,
