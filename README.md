@@ -79,7 +79,7 @@ The proofs are about calls that finish. None says that the program can't crash.
 **Your answers:**
 - **Assigning a stretch settles just that stretch,** or just its first part if you're dividing it. Clearing takes back your answer for just that stretch. Every other minute keeps its answer, with the claims that you had seen.
 - **Undo brings back the answers from before the last change,** and nothing else that you do changes them. The proof starts at these actions: which key calls which, and drawing the selected stretch, are only tested.
-- **Each answer that's read from the week's file is kept, and a save is given all of them.** They count as saved only once it succeeds. Turning them into JSON and back is only tested.
+- **Gathering saved answers loses none, and a save is given all of them.** They count as saved only once it succeeds. Turning them into JSON, and loading that again, are only tested.
 
 **Your calendars,** once their events have been read, and given that different files have different SHA-256 digests:
 - **Each entry has the title, a project and a time of some event that isn't canceled or declined, and is firm only if that event is.**
