@@ -105,6 +105,11 @@ test "a meeting is charged only if none of its lines puts it in doubt, in any ca
   }
 }
 
+test "an all-day event that Outlook writes from midnight to midnight isn't charged" {
+  day = "DTSTART:20261207T000000 DTEND:20261208T000000 X-MICROSOFT-CDO-ALLDAYEVENT:TRUE"
+  expect claimed_in(load_files([file_of(["SUMMARY:Acme-invoice-due {day}"])])).is_empty()
+}
+
 const last_friday = "DTSTAMP:20261204T160000Z"
 const this_friday = "DTSTAMP:20261211T160000Z"
 
