@@ -110,6 +110,24 @@ test "an all-day event that Outlook writes from midnight to midnight isn't charg
   expect claimed_in(load_files([file_of(["SUMMARY:Acme-invoice-due {day}"])])).is_empty()
 }
 
+const ways_to_write_monday: List<Text> = [
+  "DTSTART;VALUE=DATE:20261207 DTEND;VALUE=DATE:20261208",
+  "DTSTART:20261207T000000 DURATION:P1D",
+  "DTSTART:20261206T230000Z DTEND:20261207T230000Z",
+  "DTSTART;TZID=Asia/Tokyo:20261207T000000 DTEND;TZID=Asia/Tokyo:20261208T000000",
+  "DTSTART;TZID=Mars:20261207T000000 DURATION:P1D",
+]
+
+test "an event is ignored exactly when one of its lines says that it's all-day" {
+  times = each(ways_to_write_monday)
+  marks = [each("", "TRUE", "true", "FALSE"), each("", "TRUE", "FALSE")]
+  lines = "X-MICROSOFT-CDO-ALLDAYEVENT:{marks[0]} X-MICROSOFT-MSNCALENDAR-ALLDAYEVENT:{marks[1]}"
+  inputs = load_files([file_of(["SUMMARY:Acme {times} {lines} {each("", "RRULE:FREQ=DAILY")}"])])
+
+  is_all_day = times.contains("VALUE=DATE") or marks.any(mark => mark.upper_ascii() == "TRUE")
+  expect (inputs.week.entries.is_empty() and inputs.skipped.is_empty()) == is_all_day
+}
+
 const last_friday = "DTSTAMP:20261204T160000Z"
 const this_friday = "DTSTAMP:20261211T160000Z"
 
