@@ -25,8 +25,14 @@ pub type Schedule {
   excluded: List<When>,
 }
 
+// Outlook may give an all-day event times, from midnight to midnight, and one of these properties.
+const all_day_marks: List<Text> = [
+  "X-MICROSOFT-CDO-ALLDAYEVENT", "X-MICROSOFT-MSNCALENDAR-ALLDAYEVENT",
+]
+
 // Returns none for an all-day event, which claims no minute in particular.
 pub fn Schedule.parse(event: Component, edit zones: Zones) -> Schedule? {
+  if all_day_marks.any(mark => event.text(mark).upper_ascii() == "TRUE") { return none }
   :timed(wall, place) = single_time(event, "DTSTART", edit zones) else return none
   if event.find("EXRULE") is not none { fail Problem.unsupported_repeat }
   Schedule {
