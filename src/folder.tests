@@ -128,6 +128,11 @@ test "an event is ignored exactly when one of its lines says that it's all-day" 
   expect (inputs.week.entries.is_empty() and inputs.skipped.is_empty()) == is_all_day
 }
 
+test "a call that she declined in iCloud isn't charged" {
+  guest = "ATTENDEE;CN=Ann;EMAIL=ann@example.com;PARTSTAT=DECLINED:/aMTIz/principal/"
+  expect claimed_in(load_files([file_of([call(7, 10, guest)])])).is_empty()
+}
+
 const last_friday = "DTSTAMP:20261204T160000Z"
 const this_friday = "DTSTAMP:20261211T160000Z"
 
