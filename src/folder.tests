@@ -133,6 +133,29 @@ test "a call that she declined in iCloud isn't charged" {
   expect claimed_in(load_files([file_of([call(7, 10, guest)])])).is_empty()
 }
 
+// A guest's line, in each of the ways that it can give the address.
+fn guest_lines(address: Str, reply: Str) -> List<Text> {
+  [
+    "ATTENDEE{reply}:mailto:{address}",
+    "ATTENDEE;EMAIL={address}{reply}:/aMTIz/principal/",
+    "ATTENDEE{reply};EMAIL=\"{address.upper_ascii()}\":urn:uuid:1",
+    "ATTENDEE;EMAIL={address}{reply}:mailto:alias@example.com",
+  ]
+}
+
+test "her reply counts however her address is given, and nobody else's does" {
+  (reply, expected): (Text, List<Text>) = each(
+    (";PARTSTAT=ACCEPTED", ["Mon 10:00-11:00 Acme"]),
+    (";PARTSTAT=TENTATIVE", ["Mon 10:00-11:00 ? Tentative"]),
+    ("", ["Mon 10:00-11:00 ? Tentative"]),
+    (";PARTSTAT=DECLINED", []),
+  )
+  hers = each(guest_lines("ann@example.com", reply))
+  others = guest_lines("joann@example.com", each(";PARTSTAT=ACCEPTED", ";PARTSTAT=DECLINED"))
+  guests = (others + [hers] + others).join(" ")
+  expect claimed_in(load_files([file_of([call(7, 10, guests)])])) == expected
+}
+
 const last_friday = "DTSTAMP:20261204T160000Z"
 const this_friday = "DTSTAMP:20261211T160000Z"
 
