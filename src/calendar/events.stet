@@ -7,7 +7,7 @@ import ../local_time
 import ../preferences { Preferences }
 import ../span { Span }
 import ./schedule { Problem, Schedule, When }
-import ./syntax { Component }
+import ./syntax { Component, Property }
 import ./zones { Zones }
 
 // The digest of a file's bytes stands for the file, whatever it's called.
@@ -100,10 +100,16 @@ fn kind_of(event: Component, settings: Preferences) -> Kind? {
 }
 
 fn her_reply(event: Component, settings: Preferences) -> Text? {
-  address = "mailto:{try settings.email}"
+  address = try settings.email
   attendees = event.all("ATTENDEE")
-  attendee = try attendees.first_where(guest => guest.value.equals_no_case_ascii(address))
+  attendee = try attendees.first_where(guest => has_address(guest, address))
   (attendee.parameters.get("PARTSTAT") else "NEEDS-ACTION").upper_ascii()
+}
+
+// Apple's calendars name a guest by an account, and give the address beside it.
+fn has_address(guest: Property, address: Str) -> Bool {
+  guest.value.equals_no_case_ascii("mailto:{address}")
+    or (guest.parameters.get("EMAIL") is some(given) and given.equals_no_case_ascii(address))
 }
 
 // An appointment that mentions two projects makes two entries, and so it's claimed twice.
