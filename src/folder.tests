@@ -198,6 +198,16 @@ test "a call that the newer export cancels isn't charged" {
   expect claimed([old_file([call(8, 10)]), new_file([call(8, 10, canceled)])]).is_empty()
 }
 
+// The file as a message with this METHOD, such as an invitation that she saved from her mail.
+fn sent_as(method: Str, file: Str) -> Text {
+  file.replace("BEGIN:VCALENDAR\n", "BEGIN:VCALENDAR\nMETHOD:{method}\n")
+}
+
+test "a call that she was taken off isn't charged" {
+  notice = sent_as("CANCEL", new_file([call(8, 10, "SEQUENCE:1")]))
+  expect claimed([old_file([call(8, 10)]), notice]).is_empty()
+}
+
 test "a series follows its newest copy" {
   expect claimed([old_file([series()]), new_file([series(not_tuesday), moved(9, 15)])])
     == ["Mon 10:00-11:00 Acme", "Wed 15:00-16:00 Acme"]
