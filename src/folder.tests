@@ -494,6 +494,21 @@ test "a file of older copies changes nothing, whatever they say" (seed: u64) {
   }
 }
 
+test "a cancellation calls off each of its own events, and no others" (seed: u64) {
+  var rng = random.new(seed)
+  for files in draw_folders(edit rng) {
+    [first, second, third] =
+      files.map(file => file.map(event => event.text())) else panic("a folder has three files")
+    published = sent_as(pick(edit rng, ["PUBLISH", "REQUEST"]), file_of(second))
+    notice = sent_as(pick(edit rng, ["CANCEL", "cancel"]), file_of(third))
+    called_off = file_of(third.map(event => "{canceled} {event}"))
+
+    // The notice may share its file with another calendar.
+    expect claimed_in(load_files([file_of(first), published + notice]))
+      == claimed_in(load_files([file_of(first), file_of(second) + called_off]))
+  }
+}
+
 // The rest is a model of the rules in NOTES.md, which asks about one event and one hour at a time.
 data Filed { file: Int, event: Drawn }
 
