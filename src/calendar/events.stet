@@ -41,11 +41,12 @@ pub fn parse(bytes: [u8], settings: Preferences, place: Zone, window: Span) -> E
   var zones = Zones.new(place, components, horizon), events = List<Event>()
   for event in components {
     if event.name != "VEVENT" { continue }
+    method = event.parent.map(calendar => components[calendar].text("METHOD")) else ""
     events.push(Event {
       uid: event.text("UID"),
       replaces: replaced_by(event, edit zones),
       version: version_of(event),
-      kind: kind_of(event, settings),
+      kind: kind_of(event, method, settings),
       title: event.text("SUMMARY"),
       categories: event.all("CATEGORIES").map(property => property.value).join(" "),
       timing: timing_of(event, edit zones),
@@ -86,11 +87,13 @@ fn timing_of(event: Component, edit zones: Zones) -> Timing {
   :timed(parsed else return :all_day)
 }
 
-// Returns none for an appointment that was canceled, or that she declined.
-fn kind_of(event: Component, settings: Preferences) -> Kind? {
+// Returns none for an appointment that was canceled, or that she declined. `method` is that of its
+// calendar, which is all that says so in a notice that takes her off a meeting.
+fn kind_of(event: Component, method: Str, settings: Preferences) -> Kind? {
   status = event.text("STATUS").upper_ascii()
   reply = her_reply(event, settings) else "ACCEPTED"
-  if status == "CANCELLED" or reply == "DECLINED" { return none }
+  is_canceled = status == "CANCELLED" or method.upper_ascii() == "CANCEL"
+  if is_canceled or reply == "DECLINED" { return none }
 
   // This is Outlook's "Show as", which the standard properties may not reflect.
   shown_as = event.text("X-MICROSOFT-CDO-BUSYSTATUS").upper_ascii()
