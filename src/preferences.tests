@@ -49,3 +49,8 @@ test "a title mentions a project by whole words, in any case" {
   expect settings.mentioned_in("Web-shop launch") == [:project("Müller")]
   expect settings.mentioned_in("Lunch with MÜLLER") == [:project("Müller"), :on_break]
 }
+
+test "a plain word doesn't mention a project whose name has signs" {
+  settings = parse(`{"projects": [{"name": "C++"}, {"name": "Acme", "keywords": ["#12"]}]}`)
+  expect settings.mentioned_in(each("Interview in room C", "Haircut at 12")).is_empty()
+}
