@@ -54,3 +54,25 @@ test "a plain word doesn't mention a project whose name has signs" {
   settings = parse(`{"projects": [{"name": "C++"}, {"name": "Acme", "keywords": ["#12"]}]}`)
   expect settings.mentioned_in(each("Interview in room C", "Haircut at 12")).is_empty()
 }
+
+// No name here is part of another, though some have the same letters and digits.
+const signed_names: List<Text> = [
+  "C++", "C#", "A+", "#12", "$12", "@home", "Canal+", "R&D", "Acme Inc.",
+]
+
+const other_words: List<Text> = ["C", "a", "12", "home", "canal", "D", "Inc", "review"]
+
+test "a title mentions just the names that are written in it" (picks: List<(u8, u8)>) {
+  projects = signed_names.map(name => Project { name })
+  (words, joints) = (signed_names + other_words, [" ", ", ", " - ", "/", ": ", " (", "'s "])
+  written = picks.map(pick => words[pick.0 % words.size])
+  title = picks.map(pick => words[pick.0 % words.size] + joints[pick.1 % joints.size]).join("")
+  expect Preferences { projects }.mentioned_in(title)
+    == signed_names.filter(name => written.has(name)).map(name => Choice.project(name))
+}
+
+test "signs around a name, and its own punctuation, don't hide it" {
+  settings = parse(`{"projects": [{"name": "Acme™ Inc."}, {"name": "C++"}]}`)
+  expect settings.mentioned_in(each("#acme+inc/c++", "📞Acme Inc|C++!", "C++ @Acme, Inc"))
+    == [:project("Acme™ Inc."), :project("C++")]
+}
