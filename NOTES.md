@@ -29,7 +29,7 @@
 - A line that can't be read stops the program, as do bad settings, a damaged calendar file and a damaged file of answers.
 
 **Calendars**
-- Keywords match whole words, in any case. An appointment that mentions two projects, or a project and a break, is claimed twice. So is one that mentions none and lies under another entry.
+- Keywords match whole words, in any case. Their punctuation doesn't matter, except for +, #, @ and $, so "C++" isn't found in "room C". An appointment that mentions two projects, or a project and a break, is claimed twice. So is one that mentions none and lies under another entry.
 - All-day, canceled and declined events are ignored. One that's tentative, marked free or not yet accepted is a question unless a firm entry agrees with it. That includes one whose "Show as" in Outlook (X-MICROSOFT-CDO-BUSYSTATUS) is TENTATIVE or FREE, in any case.
 - Her reply is that of the first guest who has her `email`, as a mailto: address or in the parameter EMAIL. If no guest has, the event counts as accepted.
 - Each event in a notice of cancellation (METHOD:CANCEL) is canceled, whatever its STATUS.

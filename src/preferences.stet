@@ -71,27 +71,34 @@ pub fn Preferences.billing(self) -> Billing {
 
 // Returns each project that the text mentions, and a break if it mentions one.
 pub fn Preferences.mentioned_in(self, text: Str) -> List<Choice> {
-  words = spaced_words(text)
   var found = List<Choice>()
   for project in @projects {
-    if mentions(words, project.name) or project.keywords.any(keyword => mentions(words, keyword)) {
+    if mentions(text, project.name) or project.keywords.any(keyword => mentions(text, keyword)) {
       found.push(:project(project.name))
     }
   }
 
-  if @breaks.any(keyword => mentions(words, keyword)) { found.push(:on_break) }
+  if @breaks.any(keyword => mentions(text, keyword)) { found.push(:on_break) }
   found
 }
 
-fn mentions(words: Str, phrase: Str) -> Bool {
-  wanted = spaced_words(phrase)
-  not wanted.is_blank() and words.contains(wanted)
+// These tell "C++" from "C#" and from "C", and "#12" from "12".
+const signs: List<Char> = ['+', '#', '@', '$']
+
+// A sign is part of a word only if the phrase has it, so "#acme" still mentions Acme.
+fn mentions(text: Str, phrase: Str) -> Bool {
+  kept = signs.filter(sign => phrase.char_list().has(sign))
+  wanted = spaced_words(phrase, kept)
+  not wanted.is_blank() and spaced_words(text, kept).contains(wanted)
 }
 
 // Puts one space around each word, so that " art " isn't found in " party ".
-fn spaced_words(text: Str) -> Text {
+fn spaced_words(text: Str, kept: [Char]) -> Text {
   key = unicode.name_key(text)
-  words = unicode.split_where(key, c => c.is_space() or unicode.is_punctuation_or_symbol(c))
+  words = unicode.split_where(key, c => {
+    c.is_space() or (unicode.is_punctuation_or_symbol(c) and not kept.has(c))
+  })
+
   " {words.filter(word => not word.is_empty()).join(" ")} "
 }
 
