@@ -85,6 +85,14 @@ test "an appointment that's in two calendars is one appointment" with scenarios 
   })
 }
 
+test "a project that's listed twice, in different cases, is one project" with scenarios {
+  with_folder(() => {
+    twice = `{"name": "Acme"}, {"name": "ACME", "keywords": ["review"]}`
+    write_file("work/settings.json", `{"projects": [` + twice + "]}")
+    quit(open("Mon 10:40-11:00   Acme"))
+  })
+}
+
 test "Ctrl-C isn't a success" with scenarios {
   with_folder(() => {
     process = open("2 questions")
