@@ -33,6 +33,7 @@
 - All-day, canceled and declined events are ignored. One that's tentative, marked free or not yet accepted is a question unless a firm entry agrees with it. That includes one whose "Show as" in Outlook (X-MICROSOFT-CDO-BUSYSTATUS) is TENTATIVE or FREE, in any case.
 - Her reply is that of the first guest who has her `email`, as a mailto: address or in the parameter EMAIL. If no guest has, the event counts as accepted.
 - Each event in a notice of cancellation (METHOD:CANCEL) is canceled, whatever its STATUS.
+- A project that's listed twice in the settings, in any case, has its first spelling and all of its keywords.
 - An event is all-day if it has dates for times, or if Outlook marks it so. One that just runs from midnight to midnight isn't.
 - Appointments with the same times, title and projects count once, whatever their UIDs, unless just one is tentative.
 - Daily, weekly, monthly and yearly repeats are followed, with their exceptions. An event with another kind (such as BYHOUR, BYWEEKNO or THISANDFUTURE), an unknown zone or bad times is left out, and listed on the screen.

@@ -74,12 +74,19 @@ pub fn Preferences.mentioned_in(self, text: Str) -> List<Choice> {
   var found = List<Choice>()
   for project in @projects {
     if mentions(text, project.name) or project.keywords.any(keyword => mentions(text, keyword)) {
-      found.push(:project(project.name))
+      found.push_unique(:project(@first_spelling(project.name)))
     }
   }
 
   if @breaks.any(keyword => mentions(text, keyword)) { found.push(:on_break) }
   found
+}
+
+// A project may be listed more than once, as "Acme" and as "ACME".
+fn Preferences.first_spelling(self, name: Str) -> Text {
+  key = unicode.name_key(name)
+  first = @projects.first_where(project => unicode.name_key(project.name) == key)
+  (first else panic("the name is that of a project")).name
 }
 
 // These tell "C++" from "C#" and from "C", and "#12" from "12".
