@@ -156,6 +156,25 @@ test "her reply counts however her address is given, and nobody else's does" {
   expect claimed_in(load_files([file_of([call(7, 10, guests)])])) == expected
 }
 
+// Loads an hour's timer on Monday. Her words for breaks are "lunch" and "dentist".
+fn load_timer(project: Str) -> Inputs {
+  Fs.write_file(
+    "work/settings.json",
+    `{"projects": [{"name": "Lunch Box Ltd"}], "breaks": ["lunch", "dentist"]}`,
+  )
+  Fs.write_file("work/timers.csv", "project,start,end\n{project},2026-12-07 12:00,2026-12-07 13:00")
+  load(
+    "work",
+    this_monday,
+    Zone.new_utc(),
+    minute_at(Zone.new_utc(), weeks_before(this_monday, -1), 0),
+  )
+}
+
+test "a timer named \"Lunch break\" isn't billed without a question" {
+  expect claimed_in(load_timer("Lunch break")) == ["Mon 12:00-13:00 ? Claimed twice"]
+}
+
 const last_friday = "DTSTAMP:20261204T160000Z"
 const this_friday = "DTSTAMP:20261211T160000Z"
 
