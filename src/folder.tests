@@ -175,6 +175,23 @@ test "a timer named \"Lunch break\" isn't billed without a question" {
   expect claimed_in(load_timer("Lunch break")) == ["Mon 12:00-13:00 ? Claimed twice"]
 }
 
+test "a timer with a word for a break is charged unasked only if it's a project of hers" {
+  words: List<Text> = ["", "Lunch", "DENTIST", "Lunchtime", "Box Ltd", "(team)"]
+  written = [each(words), each(words)].filter(word => not word.is_empty())
+  name = written.join(" ")
+  status = if written.is_empty() {
+    "? No project"
+  } else if name == "Lunch Box Ltd" or not (written.has("Lunch") or written.has("DENTIST")) {
+    name
+  } else if written.size == 1 {
+    "Break"
+  } else {
+    "? Claimed twice"
+  }
+
+  expect claimed_in(load_timer(name)) == ["Mon 12:00-13:00 {status}"]
+}
+
 const last_friday = "DTSTAMP:20261204T160000Z"
 const this_friday = "DTSTAMP:20261211T160000Z"
 
