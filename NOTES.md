@@ -26,6 +26,7 @@
 **Timers**
 - A running timer reaches to the next timer's start, to midnight or to now, whichever is first. It's a question unless a firm entry agrees with it.
 - A timer's project needn't be in the settings. Names that differ only in case are one project, and one named "break" is a break.
+- A timer whose whole name is a keyword for a break is a break. One whose name only mentions one, as "Lunch break" does, is claimed twice, unless it's a project in the settings.
 - A line that can't be read stops the program, as do bad settings, a damaged calendar file and a damaged file of answers.
 
 **Calendars**

@@ -42,7 +42,7 @@ pub fn load(folder: Path, monday: Date, place: Zone, now: Minute) -> Inputs {
   }
 
   calendar = read_calendars(folder, settings, place, window)
-  entries = calendar.entries + read_timers(folder, place, now, edit known)
+  entries = calendar.entries + read_timers(folder, settings, place, now, edit known)
 
   var history = History.new()
   for back in reverse 1..history_weeks + 1 {
@@ -103,10 +103,16 @@ fn read_answers(folder: Path, monday: Date, edit known: Names) -> Answers {
   }
 }
 
-fn read_timers(folder: Path, place: Zone, now: Minute, edit known: Names) -> List<Entry> {
+fn read_timers(
+  folder: Path,
+  settings: Preferences,
+  place: Zone,
+  now: Minute,
+  edit known: Names,
+) -> List<Entry> {
   bytes = read_if_there("{folder}/timers.csv") else return []
   text = bytes.utf8() else fail Unusable { message: "timers.csv: it isn't UTF-8" }
-  timers.parse(text, place, now, edit known) catch e {
+  timers.parse(text, settings, place, now, edit known) catch e {
     fail Unusable { message: "timers.csv: {e}" }
   }
 }

@@ -74,19 +74,23 @@ pub fn Preferences.mentioned_in(self, text: Str) -> List<Choice> {
   var found = List<Choice>()
   for project in @projects {
     if mentions(text, project.name) or project.keywords.any(keyword => mentions(text, keyword)) {
-      found.push_unique(:project(@first_spelling(project.name)))
+      first = @project_named(project.name) else panic("it's one of the projects")
+      found.push_unique(:project(first.name))
     }
   }
 
-  if @breaks.any(keyword => mentions(text, keyword)) { found.push(:on_break) }
+  if @mentions_break(text) { found.push(:on_break) }
   found
 }
 
-// A project may be listed more than once, as "Acme" and as "ACME".
-fn Preferences.first_spelling(self, name: Str) -> Text {
+pub fn Preferences.mentions_break(self, text: Str) -> Bool {
+  @breaks.any(keyword => mentions(text, keyword))
+}
+
+// A project may be listed more than once, as "Acme" and as "ACME". This returns the first.
+pub fn Preferences.project_named(self, name: Str) -> read Project? {
   key = unicode.name_key(name)
-  first = @projects.first_where(project => unicode.name_key(project.name) == key)
-  (first else panic("the name is that of a project")).name
+  @projects.first_where(project => unicode.name_key(project.name) == key)
 }
 
 // These tell "C++" from "C#" and from "C", and "#12" from "12".

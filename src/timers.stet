@@ -1,9 +1,10 @@
 // Reads timers.csv, which has the columns project, start and end, and may have a note.
 import csv
 import zone { Zone }
-import ./entry { Entry }
+import ./entry { Choice, Entry }
 import ./local_time { minute_of }
 import ./names { Names }
+import ./preferences { Preferences }
 import ./span { Minute, Span }
 
 pub data BadTimer { line: Size, problem: Problem }
@@ -21,19 +22,35 @@ BadTimer is Shown {
 // `end` is none if the timer is still running.
 data Timer { project: Text, note: Text, start: Minute, end: Minute? }
 
-pub fn parse(text: Str, place: Zone, now: Minute, edit names: Names) -> List<Entry> {
+pub fn parse(
+  text: Str,
+  settings: Preferences,
+  place: Zone,
+  now: Minute,
+  edit names: Names,
+) -> List<Entry> {
   timers = read_rows(text, place)
   starts = timers.map(timer => timer.start).sorted()
   var entries = List<Entry>()
   for timer in timers {
     end = timer.end else latest_end(timer.start, starts, place, now)
-    choice = names.intern(timer.project)
+    choices = choices_for(timer.project, settings, edit names)
     span = Span.between(timer.start, end) else continue  // It ran for less than a minute.
     kind = if timer.end is none { entry.Kind.running_timer } else { entry.Kind.timer }
-    entries.push(Entry { span, kind, title: timer.note, choice })
+    entries += choices.map(choice => Entry { span, kind, title: timer.note, choice })
   }
 
   entries
+}
+
+// A name such as "Lunch break" or "Dentist Smith" may be a break or a client, so it claims both,
+// unless it's a project in her settings.
+fn choices_for(name: Str, settings: Preferences, edit names: Names) -> List<Choice?> {
+  choice = names.intern(name)
+  is_in_doubt = choice is some(:project(_))
+    and settings.mentions_break(name)
+    and settings.project_named(name) is none
+  if is_in_doubt { [choice, Choice.on_break] } else { [choice] }
 }
 
 // A timer that's still running was forgotten by the time that she started another, or by midnight.

@@ -27,7 +27,7 @@ fn app_with(settings_json: Str = settings, timers_csv: Str = timer_file) -> App 
   now = local_time.minute_at(place, monday, 0) + (24 + 11) * 60
   chosen = preferences.parse(settings_json)
   var known = Names.new(chosen)
-  week = chosen.week(place, monday, timers.parse(timers_csv, place, now, edit known), now)
+  week = chosen.week(place, monday, timers.parse(timers_csv, chosen, place, now, edit known), now)
   App.new(Inputs { monday, place, week, billing: chosen.billing(), names: known })
 }
 
@@ -187,8 +187,13 @@ test "the chart is drawn in the hour that the clocks repeat" (columns: u8) {
   monday = Date { year: 2026, month: 10, day: 19 }
   chosen = preferences.parse(`{"hours": {}}`)
   var known = Names.new(chosen)
-  entries =
-    timers.parse("project,start,end\nA,2026-10-25 02:50,2026-10-25 02:10", berlin, 0, edit known)
+  entries = timers.parse(
+    "project,start,end\nA,2026-10-25 02:50,2026-10-25 02:10",
+    chosen,
+    berlin,
+    0,
+    edit known,
+  )
   week = chosen.week(berlin, monday, entries, entries[0].span.end)
   var app = App.new(Inputs { monday, place: berlin, week, billing: chosen.billing(), names: known })
   var session = ui.Session.new((Int(columns), 24))
