@@ -79,6 +79,39 @@ test "a zone with Outlook's name is read from the file" {
   expect read_bytes(file.replace("TO:-0400", "TO:east")).skipped[0].problem == :unknown_zone
 }
 
+// Defines a zone that's five hours behind UTC in winter, and four in summer, until 1 November.
+fn eastern_zone(name: Str) -> Text {
+  """
+    BEGIN:VTIMEZONE
+    TZID:{name}
+    BEGIN:STANDARD
+    DTSTART:20071104T020000
+    TZOFFSETFROM:-0400
+    TZOFFSETTO:-0500
+    RRULE:FREQ=YEARLY;BYDAY=1SU;BYMONTH=11
+    END:STANDARD
+    BEGIN:DAYLIGHT
+    DTSTART:20070311T020000
+    TZOFFSETFROM:-0500
+    TZOFFSETTO:-0400
+    RRULE:FREQ=YEARLY;BYDAY=2SU;BYMONTH=3
+    END:DAYLIGHT
+    END:VTIMEZONE
+    """
+}
+
+// An hour at 09:00 in this zone, on Monday 19 October and on Sunday 1 November.
+fn file_in(name: Str, definition: Str) -> Text {
+  file_of(["DTSTART;TZID={name}:20261019T090000 DURATION:PT1H RRULE:FREQ=DAILY;INTERVAL=13"])
+    .replace("END:VCALENDAR", "{definition}\nEND:VCALENDAR")
+}
+
+const eastern_times: List<Text> = ["19 15:00 +60", "01 15:00 +60"]
+
+test "a zone named EST has summer time if its file says so" {
+  expect times_in(read_bytes(file_in("EST", eastern_zone("EST")))) == eastern_times
+}
+
 test "a zone east of Greenwich may list its changes, and its rules may have ended" {
   eastward = """
     BEGIN:VTIMEZONE
