@@ -112,6 +112,19 @@ test "a zone named EST has summer time if its file says so" {
   expect times_in(read_bytes(file_in("EST", eastern_zone("EST")))) == eastern_times
 }
 
+test "a zone's short name means what its file says, whatever it means elsewhere" {
+  name = each("EST", "MST", "HST", "GMT", "CET", "WET", "Cuba", "Eastern")
+  expect times_in(read_bytes(file_in(name, eastern_zone(name)))) == eastern_times
+}
+
+test "the tz database has the zones that name a place, and those that a file doesn't define" {
+  as_in_berlin: List<Text> = ["19 09:00 +60", "01 09:00 +60"]
+  unreadable = eastern_zone("CET").replace("TO:-0400", "TO:east")
+  expect times_in(read_bytes(file_in("CET", each("", unreadable)))) == as_in_berlin
+  expect times_in(read_bytes(file_in("Europe/Berlin", eastern_zone("Europe/Berlin"))))
+    == as_in_berlin
+}
+
 test "a zone east of Greenwich may list its changes, and its rules may have ended" {
   eastward = """
     BEGIN:VTIMEZONE
