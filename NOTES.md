@@ -37,6 +37,7 @@
 - A project that's listed twice in the settings, in any case, has its first spelling and all of its keywords.
 - An event is all-day if it has dates for times, or if Outlook marks it so. One that just runs from midnight to midnight isn't.
 - Appointments with the same times, title and projects count once, whatever their UIDs, unless just one is tentative.
+- A zone that names a place, such as Europe/Berlin, is taken from the tz database if it's there. Any other, such as EST, is as its file defines it, or failing that as the database does.
 - Daily, weekly, monthly and yearly repeats are followed, with their exceptions. An event with another kind (such as BYHOUR, BYWEEKNO or THISANDFUTURE), an unknown zone or bad times is left out, and listed on the screen.
 
 **Copies of an appointment,** in this week and in those that suggestions draw on

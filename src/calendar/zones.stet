@@ -25,11 +25,18 @@ pub fn Zones.new(home: Zone, components: [Component], horizon: Date) -> Zones {
   Zones { home: Frozen.of(home), defined, horizon }
 }
 
-// The file's own definition is for names that the tz database lacks, such as Outlook's.
+// The tz database is trusted about a place, such as Europe/Berlin. But a name such as EST means
+// different things to different programs, so there the file's own definition comes first.
 pub fn Zones.find(edit self, name: Text?) -> Frozen<Zone>? {
   wanted = name else return @home
   if not @found.has(wanted) {
-    place = tzdata.load(wanted) else try zone_from(try @defined.get(wanted), @horizon)
+    parts = @defined.get(wanted) else []
+    place = if wanted.contains("/") {
+      tzdata.load(wanted) else try zone_from(parts, @horizon)
+    } else {
+      zone_from(parts, @horizon) else try tzdata.load(wanted)
+    }
+
     @found[wanted] = Frozen.of(place)
   }
 
