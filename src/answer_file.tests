@@ -28,6 +28,19 @@ test "a new word for a break doesn't take away time that she gave to a project" 
   expect read_back("\{\"answers\": [{noon}]}", `{"breaks": ["Acme"]}`)[0].choice == :project("acme")
 }
 
+test "a word for a break stays one, though she once saw it as a project" {
+  var known = Names.new(preferences.parse(`{"breaks": ["lunch"]}`))
+  var given = Answers.new()
+  given.record(Answer {
+    span: Span { start: 0, end: 60 },
+    choice: :on_break,
+    seen: [:project("Lunch")],
+  })
+
+  _ = decode(encode(given), edit known)
+  expect known.matching("lunch") == [:on_break]
+}
+
 test "a file that contradicts itself is refused" {
   expect read_back(
     "\{\"answers\": [{noon}, {noon.replace("T12:00", "T12:59")}]}"
