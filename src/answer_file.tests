@@ -41,6 +41,29 @@ test "a word for a break stays one, though she once saw it as a project" {
   expect known.matching("lunch") == [:on_break]
 }
 
+test "loading makes a project of a word for a break only if she charged time to it" (
+  steps: List<(u8, u8)>,
+) {
+  words = ["Lunch", "Dentist", "Gym"]
+  choices = words.map(word => Choice.project(word)) + [Choice.on_break, :project("Acme")]
+  var given = Answers.new()
+  for at, (said, saw) in steps {
+    span = Span { start: at, end: at + 1 }
+    given.record(Answer {
+      span,
+      choice: choices[said % choices.size],
+      seen: [choices[saw % choices.size]],
+    })
+  }
+
+  var known = Names.new(preferences.parse(`{"breaks": ["lunch", "dentist", "gym"]}`))
+  expect decode(encode(given), edit known).list == given.list
+  for word in words {
+    is_charged = given.list.any(answer => answer.choice == :project(word))
+    expect known.intern(word) == if is_charged { Choice.project(word) } else { :on_break }
+  }
+}
+
 test "a file that contradicts itself is refused" {
   expect read_back(
     "\{\"answers\": [{noon}, {noon.replace("T12:00", "T12:59")}]}"
