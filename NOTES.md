@@ -51,6 +51,7 @@
 
 **Answers**
 - An answer overrules the entries that she saw, and stands if they're removed. If another project or a break claims its minutes later, she's asked again. Until those minutes have passed, they're neither asked about nor charged.
+- A project that she assigned time to, in this week or the last eight, stays a project even if its name becomes a keyword for a break.
 - Undo goes back as far as the start of the run.
 - A folder can be open in only one run at a time. Links that lead out of it aren't followed.
 - If a save fails, it's shown and tried again. Answers that are still unsaved at the end are printed.

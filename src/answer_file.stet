@@ -40,7 +40,8 @@ pub fn decode(bytes: [u8], edit known: Names) -> Answers {
     span = Span.between(minute_of(saved.from.moment()), minute_of(saved.to.moment()))
       else fail Contradiction.backward
     choice = respelled(saved.choice, edit known)
-    list.push(Answer { span, choice, seen: saved.seen.map(other => respelled(other, edit known)) })
+    seen = saved.seen.map(other => respelled_claim(other, edit known))
+    list.push(Answer { span, choice, seen })
   }
 
   Answers.of(list) else fail Contradiction.overlap
@@ -49,4 +50,13 @@ pub fn decode(bytes: [u8], edit known: Names) -> Answers {
 fn respelled(choice: Choice, edit known: Names) -> Choice {
   :project(name) = choice else return choice
   known.intern_project(name) else fail Contradiction.blank_project
+}
+
+// A claim that she only saw doesn't make a project of what is now a word for a break.
+fn respelled_claim(choice: Choice, edit known: Names) -> Choice {
+  if known.intern(choice.label()) is some(:on_break) {
+    choice
+  } else {
+    respelled(choice, edit known)
+  }
 }
