@@ -115,6 +115,40 @@ def check_twelve_exports():
     assert sheet == {"Acme": ("3:00", "3:00"), "Total": ("3:00", "3:00")}, sheet
 
 
+def seconds_for_invitations(folder, zone):
+    """Each of 3,000 calls is in a file of its own, which defines its zone as Outlook does."""
+    os.mkdir(folder)
+    Path(folder, "settings.json").write_text(
+        '{"hours": {"mon": ["09:00-17:00"]}, "projects": [{"name": "Acme"}]}'
+    )
+
+    rules = "".join(
+        f"BEGIN:{part}\nDTSTART:16010101T0{hour}0000\nTZOFFSETFROM:+0{hour - 1}00\n"
+        f"TZOFFSETTO:+0{4 - hour}00\nRRULE:FREQ=YEARLY;BYDAY=-1SU;BYMONTH={month}\nEND:{part}\n"
+        for part, hour, month in [("STANDARD", 3, 10), ("DAYLIGHT", 2, 3)]
+    )
+    for n in range(3_000):
+        start = MONDAY + timedelta(days=-n, hours=9)
+        Path(folder, f"{n}.ics").write_text(
+            f"BEGIN:VCALENDAR\nBEGIN:VTIMEZONE\nTZID:{zone}\n{rules}END:VTIMEZONE\n"
+            f"BEGIN:VEVENT\nUID:{n}\nSUMMARY:Acme call\nDURATION:PT1H\n"
+            f"DTSTART;TZID={zone}:{start:%Y%m%dT%H%M%S}\nEND:VEVENT\nEND:VCALENDAR\n"
+        )
+
+    began = time.monotonic()
+    sheet = sheet_after(folder, b"b")
+    assert sheet == {"Acme": ("1:00", "1:00"), "Total": ("1:00", "1:00")}, sheet
+    return time.monotonic() - began
+
+
+def check_many_files():
+    """A zone that the files define takes about as long as one that's in the tz database."""
+    known = seconds_for_invitations("known", "Europe/Berlin")
+    defined = seconds_for_invitations("defined", "W. Europe Standard Time")
+    assert defined < 5 * known + 3, (defined, known)
+
+
 check_example()
 check_ten_busy_years()
 check_twelve_exports()
+check_many_files()
