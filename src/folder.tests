@@ -192,6 +192,26 @@ test "a timer with a word for a break is charged unasked only if it's a project 
   expect claimed_in(load_timer(name)) == ["Mon 12:00-13:00 {status}"]
 }
 
+test "each file's zone is its own, whatever other files mean by that name" {
+  offsets = [each(0..4), each(0..4), each(0..4)]
+  var files = List<Text>(), expected = List<Text>()
+  for at, offset in offsets {
+    own = "BEGIN:VTIMEZONE TZID:Own BEGIN:STANDARD DTSTART:19700101T000000 TZOFFSETFROM:+0000 "
+      + "TZOFFSETTO:+0{offset}00 END:STANDARD END:VTIMEZONE "
+    file = file_of([call(7 + at, 14, "UID:{at}").replace("DTSTART", "DTSTART;TZID=Own")])
+
+    // With no offset, the file doesn't define the zone, and its call is left out.
+    if offset == 0 {
+      files.push(file)
+    } else {
+      files.push(file.replace("END:VCALENDAR", "{own.replace(" ", "\n")}END:VCALENDAR"))
+      expected.push("{["Mon", "Tue", "Wed"][at]} {14 - offset}:00-{15 - offset}:00 Acme")
+    }
+  }
+
+  expect claimed_in(load_files(files)) == expected
+}
+
 const last_friday = "DTSTAMP:20261204T160000Z"
 const this_friday = "DTSTAMP:20261211T160000Z"
 
