@@ -8,6 +8,7 @@ import ./answer_file
 import ./answers { Answers }
 import ./calendar/copies { Calendar }
 import ./calendar/events { Export }
+import ./calendar/zones { Zones }
 import ./entry { Entry }
 import ./inputs { Inputs }
 import ./local_time { minute_at }
@@ -118,11 +119,11 @@ fn read_timers(
 }
 
 fn read_calendars(folder: Path, settings: Preferences, place: Zone, window: Span) -> Calendar {
-  var exports = List<Export>()
+  var exports = List<Export>(), zones = Zones.new(place, window)
   for name in io.list_names(folder) {
     if name.starts_with(".") or not name.lower_ascii().ends_with(".ics") { continue }
     bytes = io.read("{folder}/{name}")
-    export = events.parse(bytes, settings, place, window) catch e {
+    export = events.parse(bytes, settings, edit zones) catch e {
       fail Unusable { message: "can't read {name}: {e}" }
     }
 

@@ -1,9 +1,6 @@
 // Reads the events of an iCalendar file.
 import sha256
-import time
-import zone { Zone }
 import ../entry { Choice, Kind }
-import ../local_time
 import ../preferences { Preferences }
 import ../span { Span }
 import ./schedule { Problem, Schedule, When }
@@ -34,11 +31,10 @@ pub Version is Ordered
 
 pub type Timing = timed(Schedule) | all_day | unreadable(Problem)
 
-// The zones that the file defines are worked out for `window`, and the year after it.
-pub fn parse(bytes: [u8], settings: Preferences, place: Zone, window: Span) -> Export {
+pub fn parse(bytes: [u8], settings: Preferences, edit zones: Zones) -> Export {
   components = syntax.parse(bytes)
-  horizon = time.date(local_time.moment_of(window.end) + 24h * 366)
-  var zones = Zones.new(place, components, horizon), events = List<Event>()
+  zones.begin_file(components)
+  var events = List<Event>()
   for event in components {
     if event.name != "VEVENT" { continue }
     method = event.parent.map(calendar => components[calendar].text("METHOD")) else ""

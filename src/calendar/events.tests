@@ -1,6 +1,8 @@
 import tasks
 import time { Date }
 import tzdata
+import zone { Zone }
+import ../local_time
 import ./copies { Calendar }
 
 fn berlin() -> Zone { tzdata.load("Europe/Berlin") else panic("that's a zone") }
@@ -13,7 +15,8 @@ fn read_bytes(bytes: [u8]) -> Calendar {
   )
   start = local_time.minute_at(berlin(), Date { year: 2026, month: 10, day: 19 }, 0)
   window = Span { start, end: start + 14 * 1440 + 60 }
-  copies.combine([parse(bytes, settings, berlin(), window)], settings, window)
+  var known = Zones.new(berlin(), window)
+  copies.combine([parse(bytes, settings, edit known)], settings, window)
 }
 
 // Each event's lines are separated by spaces.

@@ -2,73 +2,95 @@
 import time { Date }
 import tzdata
 import zone { LocalTime, Offset, Zone }
+import ../local_time
+import ../span { Span }
 import ./recurrence { Rule }
 import ./syntax { Component }
 
-// `defined` has the STANDARD and DAYLIGHT parts of each VTIMEZONE, by its TZID.
+// A STANDARD or DAYLIGHT part of a VTIMEZONE, as it's written.
+data Observance { first: Text, before: Text, after: Text, rules: List<Text>, dates: List<Text> }
+
+// `defined` and `found` are for the file that's being read, by TZID. A definition can go back
+// centuries, and thousands of files may repeat it, so `worked_out` is kept for them all.
 pub type Zones {
   home: Frozen<Zone>,
-  defined: Map<Text, List<Component>>,
   horizon: Date,
-  found: Map<Text, Frozen<Zone>> = Map(),
+  defined: Map<Text, List<Observance>> = Map(),
+  found: Map<Text, Frozen<Zone>?> = Map(),
+  worked_out: Map<(Text, List<Observance>), Frozen<Zone>?> = Map(),
 }
 
-// `home` is the user's own zone, which applies to a time that names none. The zones that the file
-// defines are worked out as far as `horizon`.
-pub fn Zones.new(home: Zone, components: [Component], horizon: Date) -> Zones {
-  var defined = Map<Text, List<Component>>()
+// `home` is the user's own zone, which applies to a time that names none. The zones that files
+// define are worked out for `window`, and the year after it.
+pub fn Zones.new(home: Zone, window: Span) -> Zones {
+  Zones { home: Frozen.of(home), horizon: time.date(local_time.moment_of(window.end) + 24h * 366) }
+}
+
+// From here on, a name means what it does in the file that has these components.
+pub fn Zones.begin_file(edit self, components: [Component]) {
+  @defined.clear()
+  @found.clear()
   for part in components {
     parent = components[part.parent else continue]
-    if parent.name == "VTIMEZONE" { defined.get_or_insert(parent.text("TZID"), []).push(part) }
+    if parent.name != "VTIMEZONE" { continue }
+    @defined.get_or_insert(parent.text("TZID"), []).push_unique(Observance {
+      first: part.text("DTSTART"),
+      before: part.text("TZOFFSETFROM"),
+      after: part.text("TZOFFSETTO"),
+      rules: part.all("RRULE").map(property => property.value),
+      dates: part.all("RDATE").map(property => property.value),
+    })
   }
-
-  Zones { home: Frozen.of(home), defined, horizon }
 }
 
-// The tz database is trusted about a place, such as Europe/Berlin. But a name such as EST means
-// different things to different programs, so there the file's own definition comes first.
 pub fn Zones.find(edit self, name: Text?) -> Frozen<Zone>? {
   wanted = name else return @home
   if not @found.has(wanted) {
     parts = @defined.get(wanted) else []
-    place = if wanted.contains("/") {
-      tzdata.load(wanted) else try zone_from(parts, @horizon)
-    } else {
-      zone_from(parts, @horizon) else try tzdata.load(wanted)
-    }
-
-    @found[wanted] = Frozen.of(place)
+    @found[wanted] = @worked_out.get_or_insert_by((wanted, copy parts), () => {
+      zone_named(wanted, parts, @horizon).map(place => Frozen.of(place))
+    })
   }
 
   @found[wanted]
 }
 
-fn zone_from(parts: [Component], horizon: Date) -> Zone? {
+// The tz database is trusted about a place, such as Europe/Berlin. But a name such as EST means
+// different things to different programs, so there the file's own definition comes first.
+fn zone_named(name: Str, parts: [Observance], horizon: Date) -> Zone? {
+  if name.contains("/") {
+    tzdata.load(name) else zone_from(parts, horizon)
+  } else {
+    zone_from(parts, horizon) else tzdata.load(name)
+  }
+}
+
+fn zone_from(parts: [Observance], horizon: Date) -> Zone? {
   var changes = List<(Moment, Offset)>()
   for part in parts {
-    before = try parse_offset(part.text("TZOFFSETFROM"))
-    after = try parse_offset(part.text("TZOFFSETTO"))
+    before = try parse_offset(part.before)
+    after = try parse_offset(part.after)
     for wall in try onsets(part, before, horizon) { changes.push((instant(wall, before), after)) }
   }
 
-  earliest = try parts.min_by(part => part.text("DTSTART"))
-  Zone.from_changes(try parse_offset(earliest.text("TZOFFSETFROM")), changes)
+  earliest = try parts.min_by(part => part.first[..])
+  Zone.from_changes(try parse_offset(earliest.before), changes)
 }
 
 // Returns the times at which this part comes into force, on the clock as it was before.
-fn onsets(part: Component, before: Offset, horizon: Date) -> List<LocalTime>? {
-  some(:local(first)) = syntax.parse_stamp(part.text("DTSTART")) else return none
+fn onsets(part: Observance, before: Offset, horizon: Date) -> List<LocalTime>? {
+  some(:local(first)) = syntax.parse_stamp(part.first) else return none
   var walls: List<LocalTime> = [first]
-  for property in part.all("RRULE") {
-    rule = try Rule.parse(property.value)
+  for text in part.rules {
+    rule = try Rule.parse(text)
     for date in rule.dates(first.date, first.date, horizon) {
       wall = LocalTime { date, time: first.time }
       if not rule.has_ended(wall, instant(wall, before)) { walls.push(wall) }
     }
   }
 
-  for property in part.all("RDATE") {
-    for text in property.value.split(',') {
+  for list in part.dates {
+    for text in list.split(',') {
       some(:local(wall)) = syntax.parse_stamp(text) else return none
       walls.push(wall)
     }
