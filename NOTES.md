@@ -2,6 +2,9 @@
 
 ## Open questions about the spec
 - **Does a newer series "exclude" a date only by an EXDATE?** Here it also does if it has ended by then, moved to another time, become all-day, or is canceled, declined or unreadable. Otherwise an occurrence that was moved in an old export would still be charged, against rule 8.
+- **Is a timer that was stopped days later a forgotten one (rule 2)?** Here it isn't, so the working hours that it covers are charged. It could be a question from its first midnight on.
+- **Should a moved occurrence stand when a newer export has its series without the move?** Here it does, and is charged, though that's against rule 8. The newer file may hold only the series, so the move could be tentative instead.
+- **What of an EXDATE or a RECURRENCE-ID that matches no occurrence?** Here it takes nothing away, and one with no zone is in her own. It could instead make the series' occurrence on that day tentative.
 
 ## Rules that must always hold
 1. No minute is charged to two projects.
