@@ -52,7 +52,7 @@ Each of the first three is optional, and is only read. example/ has one of each.
 | `billing_unit_minutes` | The billing unit | 15 |
 | `round_week` | Whether the weekly total goes `"down"` or to the `"nearest"` unit | `"down"` |
 | `projects` | Each one's `name` and `keywords`. An appointment belongs to a project if its title or categories mention one of those | none |
-| `breaks` | Keywords for appointments and timers that aren't work | none |
+| `breaks` | Keywords for appointments and timers that aren't work. You're asked about a timer whose name has other words too | none |
 | `email` | Your address, to tell which invitations you declined | none |
 
 You can leave an old export beside a new one, since only the newest copy of each appointment counts. But an appointment that has just vanished from the newer export can't be told from one in a different calendar, so it still counts. In that case, delete the old export.
@@ -64,9 +64,9 @@ The proofs are about calls that finish. None says that the program can't crash.
 
 **The week,** for any entries, hours and answers, once they've been read:
 - **No minute is charged to two projects.** Each minute of the week is in exactly one stretch, and each project's total is just the stretches that are charged to it.
-- **No gap is filled without your approval.** A minute is charged only if you answered for it, or if it has passed, is within your hours, has a stopped timer or a firm appointment for that project, and has no entry that says anything else. Every other working minute that has passed is a question, unless it's a break.
+- **No gap is filled without your approval.** A minute is charged only if you answered for it, or if it has passed, is within your hours, has a stopped timer or a firm appointment for that project, and has no entry that says anything else. Every other working minute that has passed is a question, unless it's a break. A stopped timer is believed however long it ran.
 - **A minute that leaves no doubt in that way is always charged,** unless you answered for it.
-- **Your answer stands** until an entry makes a claim that you didn't see. Then the minute is a question again, once it has passed.
+- **Your answer stands,** even if its meeting is later moved or canceled, until another project or a break claims the minute, and didn't when you answered. Then the minute isn't charged, and is a question again once it has passed.
 
 **Rounding:**
 - **Rounded project totals add up exactly to the rounded weekly total.** When that's rounded down, it's never more than you worked.
@@ -83,12 +83,12 @@ The proofs are about calls that finish. None says that the program can't crash.
 
 **Your calendars,** once their events have been read, and given that different files have different SHA-256 digests:
 - **Each entry has the title, a project and a time of some event that isn't canceled or declined, and is firm only if that event is.**
-- **That event isn't an old copy:** no file has a copy that's newer than all of those in its own. For a moved occurrence the proof says less. It covers copies whose RECURRENCE-ID is written the same way, and any moved occurrence of that series in the event's own file may be the one that's as new.
+- **That event isn't an old copy:** no file has a copy that's newer than all of those in its own. For a moved occurrence the proof says less, and one that only an old export has can still be charged. The proof covers copies whose RECURRENCE-ID is written the same way, and any moved occurrence of that series in the event's own file may be the one that's as new.
 - **Among the copies of one appointment, the newest is always picked.** Where the newest tie, each occurrence counts once, and is firm exactly when it's firm in all of them. That what's picked then reaches your week is only tested.
 
 ## What's only tested
-Reading calendars, timers and settings, time zones, where a week and its days begin, the suggestions and the screen are only tested. So are an event's version, projects and occurrences, telling which meetings are tentative, canceled or declined, and applying and dropping moved occurrences. So are the files' names, and saving itself, which is tried with a kill, a power cut, a full disk and a second run.
+Reading calendars, timers and settings, time zones, where a week and its days begin, the suggestions and the screen are only tested. So is telling which names are the same project. So are an event's version, projects and occurrences, telling which meetings are all-day, tentative, canceled or declined, and applying and dropping moved occurrences. So are the files' names, and saving itself, which is tried with a kill, a power cut, a full disk and a second run.
 
-Generated weeks and answers are compared with a model that goes minute by minute. They're closed and opened again with entries added or removed, and their finished files are read back. Generated folders of overlapping exports are compared with a model too, and have to come out the same with their files renamed or duplicated, or with older copies added. That those change nothing at all (rules 8 and 9 in NOTES.md) is only tested. test/run.py types into the built program, with the example, with ten years of entries, and with twelve exports of ten years each.
+Generated weeks and answers are compared with a model that goes minute by minute. They're closed and opened again with entries added or removed, and their finished files are read back. Generated folders of overlapping exports are compared with a model too, and have to come out the same with their files renamed or duplicated, or with older copies added. That those change nothing at all (rules 8 and 9 in NOTES.md) is only tested. test/run.py types into the built program, with the example, with ten years of entries, with twelve exports of ten years each, and with 3,000 files of one meeting each.
 
 One rule is checked at run time: a file with two answers for the same minute is refused.
