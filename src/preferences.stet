@@ -71,9 +71,10 @@ pub fn Preferences.billing(self) -> Billing {
 
 // Returns each project that the text mentions, and a break if it mentions one.
 pub fn Preferences.mentioned_in(self, text: Str) -> List<Choice> {
+  title = Title.new(text)
   var found = List<Choice>()
   for project in @projects {
-    if mentions(text, project.name) or project.keywords.any(keyword => mentions(text, keyword)) {
+    if title.mentions(project.name) or project.keywords.any(keyword => title.mentions(keyword)) {
       first = @project_named(project.name) else panic("it's one of the projects")
       found.push_unique(:project(first.name))
     }
@@ -84,7 +85,8 @@ pub fn Preferences.mentioned_in(self, text: Str) -> List<Choice> {
 }
 
 pub fn Preferences.mentions_break(self, text: Str) -> Bool {
-  @breaks.any(keyword => mentions(text, keyword))
+  title = Title.new(text)
+  @breaks.any(keyword => title.mentions(keyword))
 }
 
 // A project may be listed more than once, as "Acme" and as "ACME". This returns the first.
@@ -96,11 +98,17 @@ pub fn Preferences.project_named(self, name: Str) -> read Project? {
 // These tell "C++" from "C#" and from "C", and "#12" from "12".
 const signs: List<Char> = ['+', '#', '@', '$']
 
+// A text that's searched for many phrases. `words` is for those that have no sign.
+type Title { text: Str, words: Text }
+
+fn Title.new(text: Str) -> Title { Title { text, words: spaced_words(text, []) } }
+
 // A sign is part of a word only if the phrase has it, so "#acme" still mentions Acme.
-fn mentions(text: Str, phrase: Str) -> Bool {
-  kept = signs.filter(sign => phrase.char_list().has(sign))
+fn Title.mentions(self, phrase: Str) -> Bool {
+  kept = signs.filter(sign => phrase.chars.any(c => c == sign))
   wanted = spaced_words(phrase, kept)
-  not wanted.is_blank() and spaced_words(text, kept).contains(wanted)
+  if wanted.is_blank() { return false }
+  if kept.is_empty() { @words.contains(wanted) } else { spaced_words(@text, kept).contains(wanted) }
 }
 
 // Puts one space around each word, so that " art " isn't found in " party ".
