@@ -66,7 +66,7 @@ The proofs are about calls that finish. None says that the program can't crash.
 - **No minute is charged to two projects.** Each minute of the week is in exactly one stretch, and each project's total is just the stretches that are charged to it.
 - **No gap is filled without your approval.** A minute is charged only if you answered for it, or if it has passed, is within your hours, has a stopped timer or a firm appointment for that project, and has no entry that says anything else. Every other working minute that has passed is a question, unless it's a break. A stopped timer is believed however long it ran.
 - **A minute that leaves no doubt in that way is always charged,** unless you answered for it.
-- **Your answer stands,** even if its meeting is later moved or canceled, until another project or a break claims the minute, and didn't when you answered. Then the minute isn't charged, and is a question again once it has passed.
+- **Your answer stands,** even if its meeting is later moved or canceled, until another project or a break lays a new claim to the minute. Then it isn't charged, and is a question again once it has passed.
 
 **Rounding:**
 - **Rounded project totals add up exactly to the rounded weekly total.** When that's rounded down, it's never more than you worked.
