@@ -1,6 +1,7 @@
 // Loads folders of calendars, for the week of Monday 7 December 2026 with the default hours.
 import random
 import system { FakeDisk }
+import tzdata
 import ./app { App }
 import ./entry { Choice, Kind }
 import ./suggestions { Reason }
@@ -25,15 +26,18 @@ fn call(day: Int, hour: Int, extra: Str = "") -> Text {
 fn december(day: Int, hour: Int) -> Text { "202612{day.zero_pad(2)}T{hour.zero_pad(2)}0000" }
 
 // The files are named in this order, and replace any earlier calendars. The week is over.
-fn load_files(files: [Text], monday: Date = this_monday) -> Inputs {
+fn load_files(files: [Text], monday: Date = this_monday, zone_name: Str = "UTC") -> Inputs {
   Fs.files.retain((name, _) => not name.ends_with(".ics"))
   Fs.write_file(
     "work/settings.json",
     `{"projects": [{"name": "Acme"}, {"name": "Globex"}], "email": "ann@example.com"}`,
   )
   for at, file in files { Fs.write_file("work/{at}.ics", file) }
-  load("work", monday, Zone.new_utc(), minute_at(Zone.new_utc(), weeks_before(monday, -1), 0))
+  place = tzdata.load(zone_name) else panic("that's a zone")
+  load("work", monday, place, minute_at(place, weeks_before(monday, -1), 0))
 }
+
+const berlin = "Europe/Berlin"
 
 // Lists the stretches that aren't unclaimed, as in "Mon 10:00-11:00 Acme".
 fn claimed_in(inputs: Inputs) -> List<Text> {
@@ -190,6 +194,49 @@ test "a timer with a word for a break is charged unasked only if it's a project 
   }
 
   expect claimed_in(load_timer(name)) == ["Mon 12:00-13:00 {status}"]
+}
+
+fn write_timers(lines: [Str]) {
+  Fs.write_file("work/timers.csv", "project,start,end\n{lines.join("\n")}")
+}
+
+// Returns the first suggestion for each question about a timer that was left on.
+fn first_suggestions(inputs: Inputs) -> List<Text> {
+  var app = App.new(inputs), firsts = List<Text>()
+  for at, stretch in copy app.stretches {
+    if stretch.status is not :open(:timer_left_on) { continue }
+    app.select(at)
+    firsts.push(app.suggestions()[0].choice.label())
+  }
+
+  firsts
+}
+
+test "a timer that was stopped days later is asked about, in both weeks" {
+  write_timers(["Acme,2026-12-04 15:00,2026-12-08 09:05"])
+  inputs = load_files([file_of([call(7, 10)])], zone_name: berlin)
+  expect claimed_in(inputs) == [
+    "Mon 00:00-09:00 ? Timer left on",
+    "Mon 09:00-10:00 ? Timer left on",
+    "Mon 10:00-11:00 Acme",
+    "Mon 11:00-17:00 ? Timer left on",
+    "Mon 17:00-24:00 ? Timer left on",
+    "Tue 00:00-09:00 ? Timer left on",
+    "Tue 09:00-09:05 ? Timer left on",
+  ]
+  expect first_suggestions(inputs) == ["Break", "Acme", "Acme", "Break", "Break", "Acme"]
+  expect claimed_in(load_files([], weeks_before(this_monday, 1), berlin))[0]
+    == "Fri 15:00-17:00 ? Timer left on"
+}
+
+test "a timer is believed for 12 hours, and not a minute more" {
+  write_timers(["Acme,2026-12-07 09:00,2026-12-07 21:00", "Acme,2026-12-08 09:00,2026-12-08 21:01"])
+  expect claimed_in(load_files([], zone_name: berlin)) == [
+    "Mon 09:00-17:00 Acme",
+    "Mon 17:00-21:00 ? After hours",
+    "Tue 09:00-17:00 ? Timer left on",
+    "Tue 17:00-21:01 ? Timer left on",
+  ]
 }
 
 test "each file's zone is its own, whatever other files mean by that name" {
