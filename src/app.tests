@@ -22,7 +22,16 @@ table Target | choice: Choice {
   rest       | :on_break
 }
 
-data Drawn { start: At, length: Length, kind: Kind, target: Target? }
+data Drawn { start: At, length: Length, kind: Kind, target: Target?, dice: u8 }
+
+// One entry in four began long before the week, and lasts for a little under or over 12 hours.
+fn Drawn.span(self) -> Span {
+  Span { start: @start - if @dice % 4 == 1 { 705 } else { 0 }, end: @start + @length }
+}
+
+fn Drawn.is_firm(self) -> Bool {
+  @kind is :appointment or (@kind is :timer and @span().length() <= 12 * 60)
+}
 
 // What can happen between two runs of the program.
 type Meanwhile = add(Drawn) | remove(u8) | wait(Length)
@@ -51,7 +60,7 @@ data Model {
 fn Model.said(self) -> List<Said?> { @past[@past.size - 1] }
 
 fn Model.entries_at(self, minute: Int) -> List<Drawn> {
-  @entries.filter(drawn => drawn.start <= minute < drawn.start + drawn.length)
+  @entries.filter(drawn => drawn.span().has(minute))
 }
 
 // She works from minute 10 to minute 50.
@@ -67,7 +76,7 @@ fn Model.verdict(self, minute: Int) -> Verdict {
   if minute >= @now or (here.is_empty() and not is_working) { return :nothing }
   for target in Target.all {
     if here.all(drawn => drawn.target == some(target))
-        and here.any(drawn => drawn.kind is :timer | :appointment)
+        and here.any(drawn => drawn.is_firm())
         and (is_working or target is :rest) {
       return :settled(target.choice)
     }
@@ -96,7 +105,7 @@ fn app_for(model: Model, billing: Billing, given: Answers = Answers.new()) -> Ap
     midnights: [0, 30],
     hours: [Span { start: 10, end: 50 }],
     entries: model.entries.map(drawn => Entry {
-      span: Span { start: drawn.start, end: drawn.start + drawn.length },
+      span: drawn.span(),
       kind: drawn.kind,
       title: "",
       choice: drawn.target?.choice,

@@ -239,6 +239,43 @@ test "a timer is believed for 12 hours, and not a minute more" {
   ]
 }
 
+// Each stretch of the week, with its suggestions in order.
+fn stretches_and_offers(take inputs: Inputs) -> List<(Stretch, List<Choice>)> {
+  var app = App.new(inputs), shown = List<(Stretch, List<Choice>)>()
+  for at, stretch in copy app.stretches {
+    app.select(at)
+    shown.push((stretch, app.suggestions().map(suggestion => suggestion.choice)))
+  }
+
+  shown
+}
+
+test "a timer is treated as a running one exactly when more than 12 hours really passed" {
+  // The first two run through a change of the clocks, and the last begins in the week before.
+  (month, day) = each((3, 28), (10, 24), (12, 7), (12, 6))
+  minutes = each(720, 721, 3000)
+  place = tzdata.load(berlin) else panic("that's a zone")
+  start = minute_at(place, Date { year: 2026, month, day }, 22 * 60)
+  [from, to] = [start, start + minutes].map(minute => {
+    place.format("%Y-%m-%d %H:%M", local_time.moment_of(minute))
+  }) else panic("there are two")
+
+  write_timers(["{each("Acme", "break", "")},{from},{to}"])
+
+  monday = place.to_local(local_time.moment_of(start + 720)).date.monday()
+  maybe = call(7, 23, "STATUS:TENTATIVE SUMMARY:Globex")
+  inputs = load_files([file_of([maybe, call(8, 9)])], monday, berlin)
+  running = inputs.week.entries.map(found => if found.kind is :timer {
+    Entry { ..found, kind: :running_timer }
+  } else {
+    found
+  })
+
+  as_running = Inputs { ..inputs, week: timeline.Week { ..inputs.week, entries: running } }
+  is_alike = stretches_and_offers(inputs) == stretches_and_offers(as_running)
+  expect is_alike == (minutes > 720)
+}
+
 test "each file's zone is its own, whatever other files mean by that name" {
   offsets = [each(0..4), each(0..4), each(0..4)]
   var files = List<Text>(), expected = List<Text>()

@@ -60,7 +60,16 @@ pub fn Week.status_at(self, answers: Answers, minute: Minute) -> Status {
   claim if result is :answered(choice) { gives(answers.list, minute, choice) }
   claim if result is :claimed(choice) { leaves_no_doubt(self, minute, choice) }
 
-  // Nor is she asked about a minute that leaves no doubt. It's charged, unless she has answered.
+  // No minute is charged on the word of forgotten timers alone.
+  claim if result is :claimed(_) {
+    any entry in @entries {
+      entry.span.has(minute)
+        and entry.kind is not :running_timer
+        and not (entry.kind is :timer and entry.span.length() > 12 * 60)
+    }
+  }
+
+  // She isn't asked about a minute that leaves no doubt. It's charged, unless she has answered.
   claim every choice: Choice {
     if leaves_no_doubt(self, minute, choice) {
       result == :claimed(choice) or any answer in answers.list { answer.span.has(minute) }
@@ -118,10 +127,13 @@ fn judge(present: [Entry], is_working: Bool) -> Status {
 spec fn leaves_no_doubt(week: Week, minute: Int, choice: Choice) -> Bool {
   minute < week.now
     and (choice is :on_break or any hours in week.hours { hours.has(minute) })
-    and (any entry in week.entries {
-      entry.span.has(minute) and entry.kind is :appointment | :timer
-    })
+    and (any entry in week.entries { entry.span.has(minute) and is_believed(entry) })
     and every entry in week.entries { not entry.span.has(minute) or entry.choice == some(choice) }
+}
+
+// A firm appointment, or a timer that was stopped within 12 hours.
+spec fn is_believed(entry: Entry) -> Bool {
+  entry.kind is :appointment or (entry.kind is :timer and entry.span.end - entry.span.start <= 720)
 }
 
 spec fn knew_every_claim(week: Week, minute: Int, answer: Answer) -> Bool {
