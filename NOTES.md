@@ -2,7 +2,6 @@
 
 ## Open questions about the spec
 - **Does a newer series "exclude" a date only by an EXDATE?** Here it also does if it has ended by then, moved to another time, become all-day, or is canceled, declined or unreadable. Otherwise an occurrence that was moved in an old export would still be charged, against rule 8.
-- **Is a timer that was stopped days later a forgotten one (rule 2)?** Here it isn't, so the working hours that it covers are charged. It could be a question from its first midnight on.
 - **Should a moved occurrence stand when a newer export has its series without the move?** Here it does, and is charged, though that's against rule 8. The newer file may hold only the series, so the move could be tentative instead.
 - **What of an EXDATE or a RECURRENCE-ID that matches no occurrence?** Here it takes nothing away, and one with no zone is in her own. It could instead make the series' occurrence on that day tentative.
 
@@ -16,6 +15,7 @@
 7. A meeting that my calendar shows as tentative or free is never charged on its own word.
 8. Keeping an older copy of an appointment beside a newer one never changes my questions or my sheet.
 9. Renaming my calendar files, or keeping an exact duplicate of one, never changes my questions or my sheet.
+10. No minute is charged on the word of a forgotten timer alone.
 
 ## Other rules
 **Time**
@@ -28,6 +28,7 @@
 
 **Timers**
 - A running timer reaches to the next timer's start, to midnight or to now, whichever is first. It's a question unless a firm entry agrees with it.
+- A stopped timer that ran for more than 12 hours is forgotten, whatever its name, and even if most of that was in another week. It keeps its start and end, and is still listed as "Timer". In questions and suggestions, its minutes are treated as a running timer's.
 - A timer's project needn't be in the settings. Names that differ only in case are one project, and one named "break" is a break.
 - A timer whose whole name is a keyword for a break is a break. One whose name only mentions one, as "Lunch break" does, is claimed twice, unless it's a project in the settings.
 - A line that can't be read stops the program, as do bad settings, a damaged calendar file and a damaged file of answers.
@@ -60,7 +61,7 @@
 - If a save fails, it's shown and tried again. Answers that are still unsaved at the end are printed.
 
 **Suggestions,** in order
-- A break, for a running timer outside her hours.
+- A break, for a running or forgotten timer outside her hours.
 - What the stretch's entries claim: firm ones first, and then shorter ones.
 - What she last answered for the same title.
 - What filled that time on that weekday in at least two of the last eight weeks.

@@ -55,6 +55,8 @@ Each of the first three is optional, and is only read. example/ has one of each.
 | `breaks` | Keywords for appointments and timers that aren't work. You're asked about a timer whose name has other words too | none |
 | `email` | Your address, to tell which invitations you declined | none |
 
+A timer that ran for more than 12 hours is taken as forgotten. You're asked about its time, as you are for one that's still running.
+
 You can leave an old export beside a new one, since only the newest copy of each appointment counts. But an appointment that has just vanished from the newer export can't be told from one in a different calendar, so it still counts. In that case, delete the old export.
 
 Times are in your computer's time zone. When you travel, set `TZ` to keep your own. NOTES.md has the finer rules.
@@ -64,7 +66,8 @@ The proofs are about calls that finish. None says that the program can't crash.
 
 **The week,** for any entries, hours and answers, once they've been read:
 - **No minute is charged to two projects.** Each minute of the week is in exactly one stretch, and each project's total is just the stretches that are charged to it.
-- **No gap is filled without your approval.** A minute is charged only if you answered for it, or if it has passed, is within your hours, has a stopped timer or a firm appointment for that project, and has no entry that says anything else. Every other working minute that has passed is a question, unless it's a break. A stopped timer is believed however long it ran.
+- **No gap is filled without your approval.** A minute is charged only if you answered for it, or if it has passed, is within your hours, has a stopped timer or a firm appointment for that project, and has no entry that says anything else. Every other working minute that has passed is a question, unless it's a break.
+- **No minute is charged on the word of a forgotten timer alone.** A stopped timer counts above only if it ran for 12 hours at most.
 - **A minute that leaves no doubt in that way is always charged,** unless you answered for it.
 - **Your answer stands,** even if its meeting is later moved or canceled, until another project or a break lays a new claim to the minute. Then it isn't charged, and is a question again once it has passed.
 

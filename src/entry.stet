@@ -14,13 +14,22 @@ pub fn Choice.label(self) -> Str {
   }
 }
 
-// An entry that isn't certain may not have happened, so it's never charged without a question.
-pub table Kind  | label: Str  | is_certain: Bool {
-  appointment   | "Calendar"  | true
-  tentative     | "Tentative" | false
-  timer         | "Timer"     | true
-  running_timer | "Running"   | false
+pub table Kind  | label: Str {
+  appointment   | "Calendar"
+  tentative     | "Tentative"
+  timer         | "Timer"
+  running_timer | "Running"
 }
 
-// `choice` is none if the entry names no project.
+// `span` is its whole length, even outside the week. `choice` is none if it names no project.
 pub data Entry { span: Span, kind: Kind, title: Text, choice: Choice? }
+
+const max_timer_minutes = 12 * 60
+
+// Whether it's a timer that's still running, or that ran for too long before it was stopped.
+pub fn Entry.is_left_on(self) -> Bool {
+  @kind is :running_timer or (@kind is :timer and @span.length() > max_timer_minutes)
+}
+
+// An entry that isn't certain may not have happened, so it's never charged without a question.
+pub fn Entry.is_certain(self) -> Bool { @kind is :appointment | :timer and not @is_left_on() }

@@ -89,14 +89,14 @@ pub fn suggest(
 
 // A timer that runs on into the evening was more likely forgotten than worked through.
 fn forgotten_timer(present: [Entry], is_working: Bool) -> List<Suggestion> {
-  if is_working or present.any(found => found.kind is not :running_timer) { return [] }
+  if is_working or present.any(found => not found.is_left_on()) { return [] }
   [Suggestion { choice: :on_break, reason: :after_hours }]
 }
 
 // A short meeting inside a long timer is likelier to be right than the timer is.
 fn claims(present: [Entry]) -> List<Suggestion> {
   present
-    .sorted_by(found => (not found.kind.is_certain, found.span.length()))
+    .sorted_by(found => (not found.is_certain(), found.span.length()))
     .filter_map(found => found.choice.map(choice => Suggestion {
       choice,
       reason: :claims_it(found.kind),

@@ -115,8 +115,8 @@ fn judge(present: [Entry], is_working: Bool) -> Status {
   first = present.first() else return :open(:gap)
   if present.any(entry => entry.choice != first.choice) { return :open(:overlap) }
   choice = first.choice else return :open(if present.size > 1 { :overlap } else { :no_project })
-  if not present.any(entry => entry.kind.is_certain) {
-    is_timer = present.any(entry => entry.kind is :running_timer)
+  if not present.any(entry => entry.is_certain()) {
+    is_timer = present.any(entry => entry.is_left_on())
     return :open(if is_timer { :timer_left_on } else { :tentative })
   }
 
