@@ -316,9 +316,9 @@ const canceled = "STATUS:CANCELLED"
 const monday_and_wednesday: List<Text> = ["Mon 10:00-11:00 Acme", "Wed 10:00-11:00 Acme"]
 
 // The outcome has to be the same with the files' names swapped.
-fn claimed(files: [Text]) -> List<Text> {
-  found = claimed_in(load_files(files))
-  expect claimed_in(load_files(files.reversed())) == found
+fn claimed(files: [Text], zone_name: Str = "UTC") -> List<Text> {
+  found = claimed_in(load_files(files, this_monday, zone_name))
+  expect claimed_in(load_files(files.reversed(), this_monday, zone_name)) == found
   found
 }
 
@@ -356,6 +356,14 @@ test "a series follows its newest copy" {
 test "a moved occurrence is dropped when a newer series excludes its date" {
   expect claimed([old_file([series(), moved(8, 15)]), new_file([series(not_tuesday)])])
     == monday_and_wednesday
+}
+
+test "a move or a cancellation that the newer export has undone is dropped" {
+  old = old_file([series(), each(moved(8, 15), moved(8, 10, canceled))])
+  expect claimed([old, new_file([series()])], berlin)
+    == ["Mon 10:00-11:00 Acme", "Tue 10:00-11:00 Acme", "Wed 10:00-11:00 Acme"]
+  expect claimed([old, new_file([series("TRANSP:TRANSPARENT")])], berlin)
+    == ["Mon 10:00-11:00 ? Tentative", "Tue 10:00-11:00 ? Tentative", "Wed 10:00-11:00 ? Tentative"]
 }
 
 test "a canceled occurrence replaces that of a series in another file" {
