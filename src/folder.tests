@@ -455,10 +455,10 @@ test "a moved occurrence is dropped when a newer series no longer has it for ano
   expect claimed([old, new_file([newer])]) == claimed([new_file([newer])])
 }
 
-test "a moved occurrence stands unless a later file both excludes it and lacks it" {
+test "a moved occurrence stands unless its series is in a later file that lacks it" {
   expect claimed(
     each(
-      [old_file([series(), moved(8, 15)]), new_file([series()])],
+      [old_file([moved(8, 15)]), old_file([series()])],
       [old_file([moved(8, 15)]), old_file([series(not_tuesday)])],
       [old_file([moved(8, 15, "SEQUENCE:1")]), new_file([series(not_tuesday), moved(8, 12)])],
     )
@@ -469,8 +469,8 @@ test "an occurrence that was moved here from far away follows its series too" {
   day = each("20200106", "00000101", "99991231")
   old = old_file([call(8, 15, "RECURRENCE-ID:{day}T100000")])
   once = "UID:call DTSTART:{day}T100000 DURATION:PT1H RRULE:FREQ=WEEKLY;COUNT=2"
-  expect claimed([old, new_file([once])]) == ["Tue 15:00-16:00 Acme"]
-  expect claimed([old, new_file(["{once} EXDATE:{day}"])]).is_empty()
+  expect claimed([old, old_file([once])]) == ["Tue 15:00-16:00 Acme"]
+  expect claimed([old, new_file([each(once, "{once} EXDATE:{day}")])]).is_empty()
 }
 
 test "an old export in a zone that's unknown isn't listed, and doesn't hide the new one" {
@@ -500,8 +500,14 @@ test "tied copies have to agree on the end, and on every project" {
 }
 
 test "a moved occurrence is tentative if only one of two tied series drops it" {
-  expect claimed([old_file([moved(8, 15)]), new_file([series()]), new_file([series(not_tuesday)])])
+  keeping = new_file([series(), moved(8, 15, last_friday)])
+  expect claimed([keeping, new_file([series(each("", not_tuesday))])])
     == ["Mon 10:00-11:00 Acme", "Tue 15:00-16:00 ? Tentative", "Wed 10:00-11:00 Acme"]
+}
+
+test "tied series speak for the day if both drop its moved occurrence" {
+  expect claimed([old_file([moved(8, 15)]), new_file([series()]), new_file([series(not_tuesday)])])
+    == ["Mon 10:00-11:00 Acme", "Tue 10:00-11:00 ? Tentative", "Wed 10:00-11:00 Acme"]
 }
 
 // Drawn events have few UIDs, versions and times, so that they're often copies of each other.
@@ -642,6 +648,20 @@ test "a file of older copies changes nothing, whatever they say" (seed: u64) {
   }
 }
 
+test "an old export of a series changes nothing, whatever exceptions it had" (seed: u64) {
+  var rng = random.new(seed)
+  for drawn in draw_folders(edit rng) {
+    whole = Drawn { ..draw_event(edit rng), uid: :shared, shape: :daily(none) }
+    files = (drawn + [[whole]]).map(file => file.map(event => Drawn { ..event, stamped: :later }))
+    older = List.filled_by(4, _ => {
+      Drawn { ..draw_event(edit rng), uid: :shared, sequence: :missing, stamped: :earlier }
+    })
+
+    expect outcome(files + [older]) == outcome(files)
+    expect load_drawn(files + [older]).skipped == load_drawn(files).skipped
+  }
+}
+
 test "a cancellation calls off each of its own events, and no others" (seed: u64) {
   var rng = random.new(seed)
   for files in draw_folders(edit rng) {
@@ -696,8 +716,7 @@ fn verdicts(all: [Filed], one: Filed) -> List<Bool> {
   copies
     .filter(newest => copies.all(other => other.event.version() <= newest.event.version()))
     .map(newest => {
-      not newest.event.has(day, 10)
-        and relatives(all, one, day).all(other => other.file != newest.file)
+      relatives(all, one, day).all(other => other.file != newest.file)
         and newest.event.stamped.rank > one.event.stamped.rank
     })
 }
