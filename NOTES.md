@@ -1,8 +1,6 @@
 # Notes
 
 ## Open questions about the spec
-- **Does a newer series "exclude" a date only by an EXDATE?** Here it also does if it has ended by then, moved to another time, become all-day, or is canceled, declined or unreadable. Otherwise an occurrence that was moved in an old export would still be charged, against rule 8.
-- **Should a moved occurrence stand when a newer export has its series without the move?** Here it does, and is charged, though that's against rule 8. The newer file may hold only the series, so the move could be tentative instead.
 - **What of an EXDATE or a RECURRENCE-ID that matches no occurrence?** Here it takes nothing away, and one with no zone is in her own. It could instead make the series' occurrence on that day tentative.
 
 ## Rules that must always hold
@@ -51,7 +49,7 @@
 - Where the newest copies tie, an occurrence that they all have, at the same times and for the same projects, counts once. Any other is tentative, and so is one that's tentative in any of them.
 - If the newest copy can't be read, it's listed, and no older copy is charged in its place. An ignored copy isn't listed.
 - A moved or canceled occurrence replaces that occurrence of its series, whichever file has the series.
-- It's dropped itself if the series' newest copy is in another file, which excludes that date, lacks that occurrence, and has a later DTSTAMP than the occurrence. If the newest copies tie and only some would drop it, it's tentative.
+- It's dropped itself if the series' newest copy is in another file, which lacks that occurrence and has a later DTSTAMP than the occurrence, whether or not it excludes that date. The series then speaks for that day. If the newest copies tie and only some would drop it, it's tentative, and still replaces the series' occurrence.
 
 **Answers**
 - An answer overrules the entries that she saw, and stands if they're removed. If another project or a break claims its minutes later, she's asked again. Until those minutes have passed, they're neither asked about nor charged.

@@ -283,21 +283,16 @@ fn of_last_version(copies: [Filed]) -> List<Filed> {
 }
 
 // Returns the newest copies of a moved or canceled occurrence, unless its series has dropped it.
+// A later series is taken to come with all of its exceptions.
 fn not_dropped(copies: [Filed], series: [Filed]) -> List<Filed> {
   claim every kept in result { is_among(kept, copies) and is_not_behind(kept.file, copies) }
 
   latest = of_last_version(series)
   silent = latest.filter(other => copies.all(one => one.file != other.file))
   newest(copies).filter_map(one => {
-    drops = silent.count(other => has_dropped(other.event, one.event))
+    drops = silent.count(other => other.event.version.stamp > one.event.version.stamp)
     if drops > 0 and drops == latest.size { none } else { Filed { ..one, is_disputed: drops > 0 } }
   })
-}
-
-fn has_dropped(series: Event, occurrence: Event) -> Bool {
-  series.version.stamp > occurrence.version.stamp
-    and occurrence.replaces is some(id)
-    and not series.has(id)
 }
 
 fn Findings.add_copies(

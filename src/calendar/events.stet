@@ -117,14 +117,6 @@ pub fn Event.choices(self, settings: Preferences) -> List<Choice?> {
   if mentioned.is_empty() { [none] } else { mentioned.map(choice => some(choice)) }
 }
 
-// Whether this series is known to have the occurrence that another event replaces.
-pub fn Event.has(self, id: Replaced) -> Bool {
-  match @timing {
-    :timed(times) => @kind is not none and id.times.any(when => times.has(when))
-    :all_day | :unreadable(_) => false
-  }
-}
-
 // Returns the occurrences that reach into `window`, apart from those that were replaced.
 pub fn Event.spans(self, window: Span, replaced: [Replaced]) -> List<Span> {
   match @timing {

@@ -58,11 +58,6 @@ pub fn Schedule.spans(self, window: Span, replaced: [When]) -> List<Span> {
     .filter(span => span.overlaps(window))
 }
 
-pub fn Schedule.has(self, when: When) -> Bool {
-  start = @start_at(when)
-  @starts(start, start).has(start)
-}
-
 // Returns every start from `from` through `to`, and perhaps others.
 fn Schedule.starts(self, from: Moment, to: Moment) -> Set<Moment> {
   var starts = Set.of([resolve(@place, @wall)])
