@@ -370,6 +370,16 @@ test "a canceled occurrence replaces that of a series in another file" {
   expect claimed([old_file([series()]), new_file([moved(8, 10, canceled)])]) == monday_and_wednesday
 }
 
+test "an exception that matches no occurrence puts that day's in doubt" {
+  file = new_file([series("EXDATE:20261208T090000"), call(9, 15, "RECURRENCE-ID:20261209T000000")])
+  expect claimed([file], berlin) == [
+    "Mon 10:00-11:00 Acme",
+    "Tue 10:00-11:00 ? Tentative",
+    "Wed 10:00-11:00 ? Tentative",
+    "Wed 15:00-16:00 Acme",
+  ]
+}
+
 test "an occurrence that tied copies disagree about is tentative" {
   expect claimed([old_file([series()]), old_file([series(not_tuesday)])])
     == ["Mon 10:00-11:00 Acme", "Tue 10:00-11:00 ? Tentative", "Wed 10:00-11:00 Acme"]
