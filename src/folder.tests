@@ -380,6 +380,71 @@ test "an exception that matches no occurrence puts that day's in doubt" {
   ]
 }
 
+test "an exception in an old copy, or one that's dropped, puts nothing in doubt" {
+  old = old_file([series("EXDATE:20261208T090000"), call(9, 15, "RECURRENCE-ID:20261209T000000")])
+  expect claimed([old, new_file([series()])])
+    == ["Mon 10:00-11:00 Acme", "Tue 10:00-11:00 Acme", "Wed 10:00-11:00 Acme"]
+}
+
+test "an exception that matches puts no other occurrence of its day in doubt" {
+  twice = series("RDATE:20261208T140000 {each("", not_tuesday, "EXDATE:20261208")}")
+  expect claimed([new_file([twice, moved(8, 10, canceled)])])
+    == ["Mon 10:00-11:00 Acme", "Tue 14:00-15:00 Acme", "Wed 10:00-11:00 Acme"]
+}
+
+test "an exception that misses puts all of its day in doubt, but for what was moved there" {
+  twice = series("RDATE:20261208T140000,20261210T140000 EXDATE:20261208T090000,20261210")
+  from_monday = call(8, 16, "RECURRENCE-ID:20261207T100000 EXDATE:20261208T090000")
+  expect claimed([new_file([twice, from_monday])]) == [
+    "Tue 10:00-11:00 ? Tentative",
+    "Tue 14:00-15:00 ? Tentative",
+    "Tue 16:00-17:00 Acme",
+    "Wed 10:00-11:00 Acme",
+    "Thu 14:00-15:00 ? Tentative",
+  ]
+}
+
+// The hours by which these zones are ahead of UTC in December. With no zone, a time is in Berlin.
+const zone_offsets: List<(Text, Int)> = [
+  ("", 1),
+  (";TZID=UTC", 0),
+  (";TZID=Asia/Tokyo", 9),
+  (";TZID=America/Los_Angeles", -8),
+]
+
+test "an exception takes its occurrence away, or else doubts the date that's written" (seed: u64) {
+  var rng = random.new(seed)
+  for _ in 0..20 {
+    (own_zone, own_offset) = pick(edit rng, zone_offsets)
+    (its_zone, its_offset) = pick(edit rng, zone_offsets)
+    own_hour = pick(edit rng, [0, 7, 23])
+    (its_day, its_hour) = (8 + rng.below(4), pick(edit rng, [0, 6, 7, 15, 16, 23]))
+    daily = call(8, own_hour, "RRULE:FREQ=DAILY;COUNT=3").replace("DTSTART", "DTSTART{own_zone}")
+    written = "{its_zone}:{december(its_day, its_hour)}"
+    elsewhere = call(21, 10, "RECURRENCE-ID{written} {pick(edit rng, ["", canceled])}")
+    files: List<Text> = if rng.below(2) == 0 {
+      [new_file(["{daily} EXDATE{written}"])]
+    } else {
+      [old_file([daily]), new_file([elsewhere])]
+    }
+
+    hit = [8, 9, 10].first_where(day => {
+      day * 24 + own_hour - own_offset == its_day * 24 + its_hour - its_offset
+    })
+
+    expected = [8, 9, 10]
+      .filter(day => hit != some(day))
+      .map(
+        day => (
+          minute_at(Zone.new_utc(), Date { ..this_monday, day }, own_hour * 60) - own_offset * 60,
+          if hit is none and day == its_day { Kind.tentative } else { Kind.appointment },
+        )
+      )
+    entries = load_files(files, this_monday, berlin).week.entries
+    expect entries.map(found => (Int(found.span.start), found.kind)) == expected
+  }
+}
+
 test "an occurrence that tied copies disagree about is tentative" {
   expect claimed([old_file([series()]), old_file([series(not_tuesday)])])
     == ["Mon 10:00-11:00 Acme", "Tue 10:00-11:00 ? Tentative", "Wed 10:00-11:00 Acme"]
@@ -562,7 +627,8 @@ table Day  | number: Int {
   too_late | 14
 }
 
-type Shape = single(Day) | daily(excluded: Day?) | occurrence(of: Day, on: Day)
+// A `near_miss` is a series whose EXDATE is an hour early.
+type Shape = single(Day) | daily(excluded: Day?) | near_miss(Day) | occurrence(of: Day, on: Day)
 
 data Drawn {
   uid: Uid,
@@ -587,6 +653,7 @@ fn draw_event(edit rng: random.Rng) -> Drawn {
       Shape.single(day),
       :daily(none),
       :daily(day),
+      :near_miss(day),
       :occurrence(replaced, day),
       :occurrence(replaced, replaced),
     ]),
@@ -612,6 +679,8 @@ fn Drawn.text(self) -> Text {
       exdate = excluded.map(day => "EXDATE:{december(day.number, @hour)}") else ""
       call(7, @hour, "{lines} RRULE:FREQ=DAILY;COUNT=2 {exdate}")
     }
+    :near_miss(day) =>
+      call(7, @hour, "{lines} RRULE:FREQ=DAILY;COUNT=2 EXDATE:{december(day.number, @hour - 1)}")
     :occurrence(of, on) => call(on.number, @hour, "{lines} RECURRENCE-ID:{december(of.number, 10)}")
   }
 }
@@ -716,6 +785,7 @@ fn Drawn.has(self, day: Day, hour: Int) -> Bool {
   match @shape {
     :single(on) | :occurrence(_, on) => day == on
     :daily(excluded) => day is not :too_late and excluded != some(day)
+    :near_miss(_) => day is not :too_late
   }
 }
 
@@ -735,11 +805,27 @@ fn counts(all: [Filed], one: Filed) -> Bool {
   not is_ignored(all, one) and (verdicts(all, one).is_empty() or verdicts(all, one).has(false))
 }
 
+// Whether an exception for this day matches no occurrence. Every RECURRENCE-ID is for 10:00.
+fn is_missed(all: [Filed], one: Filed, day: Day) -> Bool {
+  if one.event.replaces() is not none { return false }
+  is_matched = relatives(all, one, none).any(other => {
+    shape = if other.event.shape is :daily(_) { Shape.daily(none) } else { other.event.shape }
+    counts(all, other) and Drawn { ..other.event, shape }.has(day, 10)
+  })
+
+  one.event.shape == :near_miss(day)
+    or (not is_matched and relatives(all, one, day).any(other => counts(all, other)))
+}
+
+fn is_firm(all: [Filed], one: Filed, day: Day) -> Bool {
+  one.event.standing is :firm and not verdicts(all, one).has(true) and not is_missed(all, one, day)
+}
+
 fn modeled_kind(all: [Filed], one: Filed, day: Day, hour: Int) -> Kind? {
   if not counts(all, one) or not one.event.has(day, hour) { return none }
   is_replaced = hour == 10 and relatives(all, one, day).any(other => counts(all, other))
   if one.event.replaces() is none and is_replaced { return none }
-  if one.event.standing is :tentative or verdicts(all, one).has(true) { return :tentative }
+  if not is_firm(all, one, day) { return :tentative }
 
   tied = relatives(all, one, one.event.replaces()).filter(other => counts(all, other))
   if tied.all(other => other.file == one.file) { return :appointment }
@@ -747,11 +833,7 @@ fn modeled_kind(all: [Filed], one: Filed, day: Day, hour: Int) -> Kind? {
     other => other.event.has(day, hour) and other.event.topic.choice == one.event.topic.choice
   )
   is_agreed = tied.all(other => alike.any(same => same.file == other.file))
-  if is_agreed and alike.all(same => same.event.standing is :firm) {
-    :appointment
-  } else {
-    :tentative
-  }
+  if is_agreed and alike.all(same => is_firm(all, same, day)) { :appointment } else { :tentative }
 }
 
 test "each hour is claimed as in the model" (seed: u64) {
