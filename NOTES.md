@@ -1,7 +1,7 @@
 # Notes
 
 ## Open questions about the spec
-- **What of an EXDATE or a RECURRENCE-ID that matches no occurrence?** Here it takes nothing away, and one with no zone is in her own. It could instead make the series' occurrence on that day tentative.
+- **Does an exception that misses put a moved occurrence in doubt, if it was moved to that date?** Here it doesn't. Only the occurrences at the series' own times become tentative.
 
 ## Rules that must always hold
 1. No minute is charged to two projects.
@@ -41,6 +41,8 @@
 - Appointments with the same times, title and projects count once, whatever their UIDs, unless just one is tentative.
 - A zone that names a place, such as Europe/Berlin, is taken from the tz database if it's there. Any other, such as EST, is as its file defines it, or failing that as the database does.
 - Daily, weekly, monthly and yearly repeats are followed, with their exceptions. An event with another kind (such as BYHOUR, BYWEEKNO or THISANDFUTURE), an unknown zone or bad times is left out, and listed on the screen.
+- An EXDATE or a RECURRENCE-ID that matches no occurrence makes tentative any occurrence of its series that starts on the date written in it, by the series' own clock. The moved occurrence itself still counts. An exception in an old copy, or one that's dropped, does nothing.
+- An exception with no zone is in her own, and one that's just a date is for the series' usual time. It still matches an occurrence that another exception has taken away.
 
 **Copies of an appointment,** in this week and in those that suggestions draw on
 - Events in different files with the same UID, and the same occurrence (RECURRENCE-ID) or none, are copies. A copy is ignored if another file has a newer one, even one that's canceled, declined or in another week.

@@ -314,7 +314,6 @@ fn Findings.add_copies(
     }
 
     stated = event.kind else continue
-    kind: Kind = if is_disputed { :tentative } else { stated }
     spans = event.spans(window, replaced) catch problem {
       @skipped.push((position, Skipped { title: event.title, problem }))
       continue
@@ -326,7 +325,11 @@ fn Findings.add_copies(
       file,
       position,
       span,
-      kind,
+      kind: if is_disputed or has_stray_exception(event, span, replaced, copies) {
+        :tentative
+      } else {
+        stated
+      },
       title: event.title,
       choices,
     })
@@ -334,6 +337,17 @@ fn Findings.add_copies(
 
   files = Set.of(copies.map(one => one.file)).keys()
   @meetings += if files.size > 1 { reconcile(meetings, files) } else { meetings }
+}
+
+// Whether an EXDATE or a RECURRENCE-ID is written with the date of this occurrence of a series, but
+// matches no occurrence. It may have been meant for this one.
+fn has_stray_exception(event: Event, span: Span, replaced: [Replaced], series: [Filed]) -> Bool {
+  if event.replaces is not none { return false }
+  :timed(times) = event.timing else return false
+  date = times.date_of(span)
+  times.has_stray_exdate(date) or replaced.any(id => {
+    id.times.any(when => when.date() == date and not series.any(one => one.event.has(when)))
+  })
 }
 
 // Merges the meetings of copies that tie, which are in these files.

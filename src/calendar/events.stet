@@ -117,6 +117,11 @@ pub fn Event.choices(self, settings: Preferences) -> List<Choice?> {
   if mentioned.is_empty() { [none] } else { mentioned.map(choice => some(choice)) }
 }
 
+// Whether this series is known to have the occurrence that an exception is for.
+pub fn Event.has(self, when: When) -> Bool {
+  @kind is not none and @timing is :timed(times) and times.has(when)
+}
+
 // Returns the occurrences that reach into `window`, apart from those that were replaced.
 pub fn Event.spans(self, window: Span, replaced: [Replaced]) -> List<Span> {
   match @timing {

@@ -16,6 +16,14 @@ pub table Problem    | message: Str {
 // A time as the file gives it. An all-day event's has no time of day.
 pub type When = day(Date) | timed(LocalTime, Frozen<Zone>)
 
+// The date as it's written, whatever the zone.
+pub fn When.date(self) -> Date {
+  match self {
+    :day(date) => date
+    :timed(wall, _) => wall.date
+  }
+}
+
 pub type Schedule {
   wall: LocalTime,
   place: Frozen<Zone>,
@@ -51,6 +59,7 @@ pub fn Schedule.parse(event: Component, edit zones: Zones) -> Schedule? {
 pub fn Schedule.spans(self, window: Span, replaced: [When]) -> List<Span> {
   var starts =
     @starts(local_time.moment_of(window.start) - @length, local_time.moment_of(window.end))
+  for gone in @excluded { _ = starts.swap_remove(@start_at(gone)) }
   for gone in replaced { _ = starts.swap_remove(@start_at(gone)) }
   starts.keys()
     .sorted()
@@ -58,7 +67,23 @@ pub fn Schedule.spans(self, window: Span, replaced: [When]) -> List<Span> {
     .filter(span => span.overlaps(window))
 }
 
-// Returns every start from `from` through `to`, and perhaps others.
+// Whether an occurrence starts at this time, even one that's excluded.
+pub fn Schedule.has(self, when: When) -> Bool {
+  start = @start_at(when)
+  @starts(start, start).has(start)
+}
+
+// Whether an EXDATE that's written with this date matches no occurrence.
+pub fn Schedule.has_stray_exdate(self, date: Date) -> Bool {
+  @excluded.any(when => when.date() == date and not @has(when))
+}
+
+// The date on which an occurrence starts, by the series' own clock.
+pub fn Schedule.date_of(self, span: Span) -> Date {
+  @place.to_local(local_time.moment_of(span.start)).date
+}
+
+// Returns every start from `from` through `to`, and perhaps others, before any is excluded.
 fn Schedule.starts(self, from: Moment, to: Moment) -> Set<Moment> {
   var starts = Set.of([resolve(@place, @wall)])
   for rule in @rules {
@@ -70,7 +95,6 @@ fn Schedule.starts(self, from: Moment, to: Moment) -> Set<Moment> {
   }
 
   for extra in @added { starts.add(@start_at(extra)) }
-  for gone in @excluded { _ = starts.swap_remove(@start_at(gone)) }
   starts
 }
 
