@@ -334,6 +334,11 @@ test "a call that was moved is billed once" {
   ]
 }
 
+test "a call that was moved is charged once if both exports are in one file" {
+  (old, newer) = (old_file([call(7, 10)]), new_file([call(7, 14)]))
+  expect claimed([each(old + newer, newer + old)], berlin) == ["Mon 14:00-15:00 Acme"]
+}
+
 test "a call that the newer export cancels isn't charged" {
   expect claimed([old_file([call(8, 10)]), new_file([call(8, 10, canceled)])]).is_empty()
 }
