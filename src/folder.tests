@@ -280,15 +280,13 @@ test "each file's zone is its own, whatever other files mean by that name" {
   offsets = [each(0..4), each(0..4), each(0..4)]
   var files = List<Text>(), expected = List<Text>()
   for at, offset in offsets {
-    own = "BEGIN:VTIMEZONE TZID:Own BEGIN:STANDARD DTSTART:19700101T000000 TZOFFSETFROM:+0000 "
-      + "TZOFFSETTO:+0{offset}00 END:STANDARD END:VTIMEZONE "
-    file = file_of([call(7 + at, 14, "UID:{at}").replace("DTSTART", "DTSTART;TZID=Own")])
+    file = file_of([in_own_zone(call(7 + at, 14, "UID:{at}"))])
 
     // With no offset, the file doesn't define the zone, and its call is left out.
     if offset == 0 {
       files.push(file)
     } else {
-      files.push(file.replace("END:VCALENDAR", "{own.replace(" ", "\n")}END:VCALENDAR"))
+      files.push(with_own_zone(offset, file))
       expected.push("{["Mon", "Tue", "Wed"][at]} {14 - offset}:00-{15 - offset}:00 Acme")
     }
   }
@@ -337,6 +335,40 @@ test "a call that was moved is billed once" {
 test "a call that was moved is charged once if both exports are in one file" {
   (old, newer) = (old_file([call(7, 10)]), new_file([call(7, 14)]))
   expect claimed([each(old + newer, newer + old)], berlin) == ["Mon 14:00-15:00 Acme"]
+}
+
+// The calendar with a zone named Own, which is this many hours ahead of UTC.
+fn with_own_zone(hours: Int, calendar: Str) -> Text {
+  own = "BEGIN:VTIMEZONE TZID:Own BEGIN:STANDARD DTSTART:19700101T000000 TZOFFSETFROM:+0000 "
+    + "TZOFFSETTO:+0{hours}00 END:STANDARD END:VTIMEZONE "
+  calendar.replace("END:VCALENDAR", "{own.replace(" ", "\n")}END:VCALENDAR")
+}
+
+fn in_own_zone(event: Str) -> Text { event.replace("DTSTART", "DTSTART;TZID=Own") }
+
+test "an old export's zone doesn't move the calls of a newer one in the same file" {
+  old = with_own_zone(1, old_file([in_own_zone(call(7, 12))]))
+  newer = with_own_zone(2, new_file([in_own_zone(call(7, 16))]))
+  expect claimed([each(old + newer, newer + old)]) == ["Mon 14:00-15:00 Acme"]
+}
+
+test "a calendar that doesn't define its zone takes it from its own file" {
+  bare = new_file([in_own_zone(call(7, 14))])
+  (first, second) = (with_own_zone(1, file_of([])) + bare, bare + with_own_zone(2, file_of([])))
+  expect claimed([first]) == ["Mon 13:00-14:00 Acme"]
+  expect claimed([second]) == ["Mon 12:00-13:00 Acme"]
+  expect claimed([first, second]) == ["Mon 12:00-13:00 ? Tentative", "Mon 13:00-14:00 ? Tentative"]
+}
+
+test "an event outside any calendar goes with the one before it" {
+  loose = new_file([call(7, 14)]).replace("BEGIN:VCALENDAR\n", "").replace("END:VCALENDAR\n", "")
+  expect claimed([old_file([call(7, 10)]) + loose])
+    == ["Mon 10:00-11:00 Acme", "Mon 14:00-15:00 Acme"]
+}
+
+test "a calendar that's pasted inside another counts by itself" {
+  outer = old_file([call(7, 10)]).replace("BEGIN:VEVENT", "{new_file([call(7, 14)])}BEGIN:VEVENT")
+  expect claimed([outer]) == ["Mon 14:00-15:00 Acme"]
 }
 
 test "a call that the newer export cancels isn't charged" {
@@ -489,7 +521,7 @@ test "a series is left out if another file changes it in a way that can't be fol
   expect claimed(files) == ["Tue 12:00-13:00 Acme"] and load_files(files).skipped.size == 1
 }
 
-test "events within one file all count, as do those with no UID and those that just vanished" {
+test "events within one calendar all count, as do those with no UID and those that just vanished" {
   both: List<Text> = ["Mon 10:00-11:00 Acme", "Mon 14:00-15:00 Acme"]
   twice = new_file([call(7, 10), call(7, 14, "SEQUENCE:2")])
   expect claimed([twice, each(file_of([]), twice, old_file([call(8, 10, "SEQUENCE:1")]))]) == both
@@ -690,9 +722,9 @@ fn Drawn.text(self) -> Text {
   }
 }
 
-fn load_drawn(files: [List<Drawn>]) -> Inputs {
-  load_files(files.map(file => file_of(file.map(event => event.text()))))
-}
+fn drawn_file(events: [Drawn]) -> Text { file_of(events.map(event => event.text())) }
+
+fn load_drawn(files: [List<Drawn>]) -> Inputs { load_files(files.map(file => drawn_file(file))) }
 
 fn Drawn.version(self) -> (Int, Int) { (@sequence.number, @stamped.rank) }
 
@@ -713,6 +745,21 @@ test "renaming the files, or duplicating one, changes nothing" (seed: u64) {
     var renamed = files + [pick(edit rng, files)]
     rng.shuffle(edit renamed)
     expect outcome(renamed) == outcome(files)
+  }
+}
+
+test "joining calendars into files changes nothing, even if one is there twice" (seed: u64) {
+  var rng = random.new(seed)
+  for files in draw_folders(edit rng) {
+    var calendars = files + [pick(edit rng, files)], joined: List<Text> = [""]
+    rng.shuffle(edit calendars)
+    for at, calendar in calendars {
+      if at > 0 and rng.below(3) == 0 { joined.push("") }
+      joined[joined.size - 1] += drawn_file(calendar)
+    }
+
+    (together, apart) = (load_files(joined), load_drawn(files))
+    expect together.week.entries == apart.week.entries and together.skipped == apart.skipped
   }
 }
 
