@@ -39,12 +39,13 @@
 - A project that's listed twice in the settings, in any case, has its first spelling and all of its keywords.
 - An event is all-day if it has dates for times, or if Outlook marks it so. One that just runs from midnight to midnight isn't.
 - Appointments with the same times, title and projects count once, whatever their UIDs, unless just one is tentative.
-- A zone that names a place, such as Europe/Berlin, is taken from the tz database if it's there. Any other, such as EST, is as its file defines it, or failing that as the database does.
+- A zone that names a place, such as Europe/Berlin, is taken from the tz database if it's there. Any other, such as EST, is as its file defines it, or failing that as the database does. In a file with several calendars, its own calendar's definition comes first.
 - Daily, weekly, monthly and yearly repeats are followed, with their exceptions. An event with another kind (such as BYHOUR, BYWEEKNO or THISANDFUTURE), an unknown zone or bad times is left out, and listed on the screen.
 - An EXDATE or a RECURRENCE-ID that matches no occurrence makes tentative any occurrence of its series that starts on the date written in it, by the series' own clock. The moved occurrence itself still counts. An exception in an old copy, or one that's dropped, does nothing.
 - An exception with no zone is in her own, and one that's just a date is for the series' usual time. It still matches an occurrence that another exception has taken away.
 
 **Copies of an appointment,** in this week and in those that suggestions draw on
+- Each calendar in a file, from BEGIN:VCALENDAR to its end, counts as a file of its own in these rules. An event outside any goes with the calendar before it. Calendars that differ only in line endings, folding or blank lines are duplicates.
 - Events in different files with the same UID, and the same occurrence (RECURRENCE-ID) or none, are copies. A copy is ignored if another file has a newer one, even one that's canceled, declined or in another week.
 - The higher SEQUENCE is newer, and then the later DTSTAMP. A SEQUENCE that's missing or unreadable is 0, and such a DTSTAMP is the oldest. One without a Z is still in UTC. The files' names, order and dates play no part.
 - Events with no UID aren't copies, and nor are events within one file. If the file with the newest copy has older ones too, they all count, unless a different file has one as new.

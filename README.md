@@ -57,7 +57,7 @@ Each of the first three is optional, and is only read. example/ has one of each.
 
 A timer that ran for more than 12 hours is taken as forgotten. You're asked about its time, as you are for one that's still running.
 
-You can leave an old export beside a new one, since only the newest copy of each appointment counts. A newer series is taken to come with all of its exceptions, so an occurrence that only an older export moves or cancels goes back to the series' time. But an appointment that has just vanished from the newer export can't be told from one in a different calendar, so it still counts. In that case, delete the old export.
+You can leave an old export beside a new one, or join them into one file, since only the newest copy of each appointment counts. A newer series is taken to come with all of its exceptions, so an occurrence that only an older export moves or cancels goes back to the series' time. But an appointment that has just vanished from the newer export can't be told from one in a different calendar, so it still counts. In that case, delete the old export.
 
 Times are in your computer's time zone. When you travel, set `TZ` to keep your own. NOTES.md has the finer rules.
 
@@ -84,7 +84,7 @@ The proofs are about calls that finish. None says that the program can't crash.
 - **Undo brings back the answers from before the last change,** and nothing else that you do changes them. The proof starts at these actions: which key calls which, and drawing the selected stretch, are only tested.
 - **Gathering saved answers loses none, and a save is given all of them.** They count as saved only once it succeeds. Turning them into JSON, and loading that again, are only tested.
 
-**Your calendars,** once their events have been read, and given that different files have different SHA-256 digests:
+**Your calendars,** once their events have been read, and given that calendars with different events have different SHA-256 digests. Each calendar in a file counts here as a file of its own:
 - **Each entry has the title, a project and a time of some event that isn't canceled or declined, and is firm only if that event is.**
 - **That event isn't an old copy:** no file has a copy that's newer than all of those in its own. For a moved occurrence the proof says less, and dropping one that only an old export has is only tested. The proof covers copies whose RECURRENCE-ID is written the same way, and any moved occurrence of that series in the event's own file may be the one that's as new.
 - **Among the copies of one appointment, the newest is always picked.** Where the newest tie, each occurrence counts once, and is firm exactly when it's firm in all of them. That what's picked then reaches your week is only tested.
@@ -92,6 +92,6 @@ The proofs are about calls that finish. None says that the program can't crash.
 ## What's only tested
 Reading calendars, timers and settings, time zones, where a week and its days begin, the suggestions and the screen are only tested. So is telling which names are the same project. So are an event's version, projects and occurrences, telling which meetings are all-day, tentative, canceled or declined, applying and dropping moved occurrences, and the doubt that an exception raises if it matches no occurrence. So are the files' names, and saving itself, which is tried with a kill, a power cut, a full disk and a second run.
 
-Generated weeks and answers are compared with a model that goes minute by minute. They're closed and opened again with entries added or removed, and their finished files are read back. Generated folders of overlapping exports are compared with a model too, and have to come out the same with their files renamed or duplicated, or with older copies or an old export of a series added. That those change nothing at all (rules 8 and 9 in NOTES.md) is only tested. test/run.py types into the built program, with the example, with ten years of entries, with twelve exports of ten years each, and with 3,000 files of one meeting each.
+Generated weeks and answers are compared with a model that goes minute by minute. They're closed and opened again with entries added or removed, and their finished files are read back. Generated folders of overlapping exports are compared with a model too, and have to come out the same with their files renamed, duplicated or joined, or with older copies or an old export of a series added. That those change nothing at all (rules 8 and 9 in NOTES.md) is only tested. test/run.py types into the built program, with the example, with ten years of entries, with twelve exports of ten years each, and with 3,000 files of one meeting each.
 
 One rule is checked at run time: a file with two answers for the same minute is refused.

@@ -123,11 +123,9 @@ fn read_calendars(folder: Path, settings: Preferences, place: Zone, window: Span
   for name in io.list_names(folder) {
     if name.starts_with(".") or not name.lower_ascii().ends_with(".ics") { continue }
     bytes = io.read("{folder}/{name}")
-    export = events.parse(bytes, settings, edit zones) catch e {
+    exports += events.parse(bytes, settings, edit zones) catch e {
       fail Unusable { message: "can't read {name}: {e}" }
     }
-
-    exports.push(export)
   }
 
   copies.combine(exports, settings, window)

@@ -1,5 +1,5 @@
 // Turns her calendar files into entries. An old export may lie beside a new one, so several files
-// can have a copy of one event.
+// can have a copy of one event. Here, each calendar in a file counts as a file of its own.
 import time { Date }
 import ../entry { Choice, Entry, Kind }
 import ../local_time { resolve }

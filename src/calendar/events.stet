@@ -7,7 +7,8 @@ import ./schedule { Problem, Schedule, When }
 import ./syntax { Component, Property }
 import ./zones { Zones }
 
-// The digest of a file's bytes stands for the file, whatever it's called.
+// One calendar. Its digest covers all that its events were read from, and so stands for it,
+// whichever file it's in.
 pub data Export { digest: [u8; 32], events: List<Event> }
 
 // An occurrence that was moved or canceled is an event of its own, with its series' UID.
@@ -31,13 +32,19 @@ pub Version is Ordered
 
 pub type Timing = timed(Schedule) | all_day | unreadable(Problem)
 
-pub fn parse(bytes: [u8], settings: Preferences, edit zones: Zones) -> Export {
-  components = syntax.parse(bytes)
-  zones.begin_file(components)
+pub fn parse(bytes: [u8], settings: Preferences, edit zones: Zones) -> List<Export> {
+  calendars = syntax.parse(bytes)
+  zones.begin_file(calendars)
+  calendars.map(calendar => export_of(calendar, settings, edit zones))
+}
+
+fn export_of(calendar: syntax.Calendar, settings: Preferences, edit zones: Zones) -> Export {
+  components = calendar.components
+  zones.begin_calendar(calendar)
   var events = List<Event>()
   for event in components {
     if event.name != "VEVENT" { continue }
-    method = event.parent.map(calendar => components[calendar].text("METHOD")) else ""
+    method = event.parent.map(parent => components[parent].text("METHOD")) else ""
     events.push(Event {
       uid: event.text("UID"),
       replaces: replaced_by(event, edit zones),
@@ -49,7 +56,7 @@ pub fn parse(bytes: [u8], settings: Preferences, edit zones: Zones) -> Export {
     })
   }
 
-  Export { digest: sha256.sha256(bytes), events }
+  Export { digest: sha256.sha256(calendar.lines + zones.definitions_used()), events }
 }
 
 fn replaced_by(event: Component, edit zones: Zones) -> Replaced? {

@@ -8,6 +8,10 @@ pub data Property { name: Text, parameters: Map<Text, Text>, value: Text }
 // `parent` is the position of the component that this one is inside.
 pub data Component { name: Text, parent: Size?, properties: List<Property> = [] }
 
+// One VCALENDAR, with its components in the order in which they begin. `lines` is its text,
+// unfolded and with no blank lines.
+pub data Calendar { components: List<Component> = [], lines: Text = "" }
+
 pub table Damage | message: LogLine {
   not_a_calendar | "it isn't an iCalendar file"
   bad_line       | "it has a line that isn't iCalendar"
@@ -42,35 +46,50 @@ pub fn Component.text(self, name: Str) -> Text {
   text
 }
 
-// Returns all of a file's components, in the order in which they begin.
-pub fn parse(bytes: [u8]) -> List<Component> {
+// The position of a calendar in its file, and of a component in that calendar.
+data Place { calendar: Size, component: Size }
+
+// Returns a file's calendars. A component that's outside them all goes with the one before it.
+pub fn parse(bytes: [u8]) -> List<Calendar> {
   text = unfold(bytes)
   if not text.trim().first_bytes(15).equals_no_case_ascii("BEGIN:VCALENDAR") {
     fail Damage.not_a_calendar
   }
 
-  var components = List<Component>(), current: Size? = none
+  var calendars = List<Calendar>(), open = List<Place>()
   for line in text.lines() {
     if line.is_blank() { continue }
     property = parse_line(line) else fail Damage.bad_line
     if property.name == "BEGIN" {
-      components.push(Component { name: property.value.upper_ascii(), parent: current })
-      current = components.size - 1
-      continue
+      open.push(begin(property.value.upper_ascii(), open.last(), edit calendars))
     }
 
-    edit component = components[current else fail Damage.unbalanced]
-    if property.name != "END" {
+    place = open.last() else fail Damage.unbalanced
+    edit calendar = calendars[place.calendar]
+    calendar.lines.add(line)
+    calendar.lines.push('\n')
+    edit component = calendar.components[place.component]
+    if property.name == "END" {
+      if property.value.upper_ascii() != component.name { fail Damage.unbalanced }
+      _ = open.pop()
+    } else if property.name != "BEGIN" {
       component.properties.push(property)
-    } else if property.value.upper_ascii() == component.name {
-      current = component.parent
-    } else {
-      fail Damage.unbalanced
     }
   }
 
-  if current is not none { fail Damage.unbalanced }
-  components
+  if not open.is_empty() { fail Damage.unbalanced }
+  calendars
+}
+
+// Adds a component that begins inside `outer`, and returns its place.
+fn begin(name: Str, outer: Place?, edit calendars: List<Calendar>) -> Place {
+  is_calendar = name == "VCALENDAR" or calendars.is_empty()
+  if is_calendar { calendars.push(Calendar {}) }
+  parent = if is_calendar { none } else { outer }
+  calendar = parent?.calendar else calendars.size - 1
+  edit components = calendars[calendar].components
+  components.push(Component { name, parent: parent?.component })
+  Place { calendar, component: components.size - 1 }
 }
 
 // Lines are joined before they're decoded, since some programs fold in the middle of a character.

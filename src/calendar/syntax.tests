@@ -1,5 +1,5 @@
 test "folded lines, quoted parameters and escapes are read" {
-  components = parse(concat([
+  [calendar] = parse(concat([
     "\u{feff}BEGIN:VCALENDAR\r\nbegin:vevent\r\nSUMMARY:Caf",
     [0xc3],
     "\r\n ",
@@ -7,7 +7,8 @@ test "folded lines, quoted parameters and escapes are read" {
     "\\, then\\nwork\r\n",
     "DTSTART;tzid=\"(UTC+01:00) Bern; Rome\":20261207T090000\r\n",
     "BEGIN:VALARM\nSUMMARY:Ring\nEND:VALARM\nEND:VEVENT\r\nEND:VCALENDAR\r\n",
-  ]))
+  ])) else panic("there's one calendar")
+  components = calendar.components
   expect components.map(part => (part.name, part.parent))
     == [("VCALENDAR", none), ("VEVENT", 0), ("VALARM", 1)]
   expect components[1].text("SUMMARY") == "Café, then work"

@@ -5,17 +5,22 @@ import zone { LocalTime, Offset, Zone }
 import ../local_time
 import ../span { Span }
 import ./recurrence { Rule }
-import ./syntax { Component }
+import ./syntax { Calendar }
 
 // A STANDARD or DAYLIGHT part of a VTIMEZONE, as it's written.
 data Observance { first: Text, before: Text, after: Text, rules: List<Text>, dates: List<Text> }
 
-// `defined` and `found` are for the file that's being read, by TZID. A definition can go back
-// centuries, and thousands of files may repeat it, so `worked_out` is kept for them all.
+// The parts of each VTIMEZONE, by TZID.
+type Definitions = Map<Text, List<Observance>>
+
+// `in_file` is for the file that's being read, and `in_calendar` and `found` are for one of its
+// calendars. A definition can go back centuries, and thousands of files may repeat it, so
+// `worked_out` is kept for them all.
 pub type Zones {
   home: Frozen<Zone>,
   horizon: Date,
-  defined: Map<Text, List<Observance>> = Map(),
+  in_file: Definitions = Map(),
+  in_calendar: Definitions = Map(),
   found: Map<Text, Frozen<Zone>?> = Map(),
   worked_out: Map<(Text, List<Observance>), Frozen<Zone>?> = Map(),
 }
@@ -26,14 +31,23 @@ pub fn Zones.new(home: Zone, window: Span) -> Zones {
   Zones { home: Frozen.of(home), horizon: time.date(local_time.moment_of(window.end) + 24h * 366) }
 }
 
-// From here on, a name means what it does in the file that has these components.
-pub fn Zones.begin_file(edit self, components: [Component]) {
-  @defined.clear()
+pub fn Zones.begin_file(edit self, calendars: [Calendar]) {
+  @in_file.clear()
+  for calendar in calendars { add_definitions(calendar, edit @in_file) }
+}
+
+// From here on, a name means what it does in this calendar, or else in the rest of its file.
+pub fn Zones.begin_calendar(edit self, calendar: Calendar) {
+  @in_calendar.clear()
   @found.clear()
-  for part in components {
-    parent = components[part.parent else continue]
+  add_definitions(calendar, edit @in_calendar)
+}
+
+fn add_definitions(calendar: Calendar, edit defined: Definitions) {
+  for part in calendar.components {
+    parent = calendar.components[part.parent else continue]
     if parent.name != "VTIMEZONE" { continue }
-    @defined.get_or_insert(parent.text("TZID"), []).push_unique(Observance {
+    defined.get_or_insert(parent.text("TZID"), []).push_unique(Observance {
       first: part.text("DTSTART"),
       before: part.text("TZOFFSETFROM"),
       after: part.text("TZOFFSETTO"),
@@ -43,10 +57,17 @@ pub fn Zones.begin_file(edit self, components: [Component]) {
   }
 }
 
+fn Zones.definition(self, name: Str) -> List<Observance> {
+  @in_calendar.get(name) else @in_file.get(name) else []
+}
+
+// Spells out the definitions that have been looked up for this calendar.
+pub fn Zones.definitions_used(self) -> Text { "{@found.map((name, _) => @definition(name))}" }
+
 pub fn Zones.find(edit self, name: Text?) -> Frozen<Zone>? {
   wanted = name else return @home
   if not @found.has(wanted) {
-    parts = @defined.get(wanted) else []
+    parts = @definition(wanted)
     @found[wanted] = @worked_out.get_or_insert_by((wanted, copy parts), () => {
       zone_named(wanted, parts, @horizon).map(place => Frozen.of(place))
     })
