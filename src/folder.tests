@@ -407,6 +407,11 @@ test "a canceled occurrence replaces that of a series in another file" {
   expect claimed([old_file([series()]), new_file([moved(8, 10, canceled)])]) == monday_and_wednesday
 }
 
+test "a moved occurrence of a canceled series is a question" {
+  expect claimed([new_file([series(canceled), moved(8, 15)])], berlin)
+    == ["Tue 15:00-16:00 ? Tentative"]
+}
+
 test "an exception that matches no occurrence puts that day's in doubt" {
   file = new_file([series("EXDATE:20261208T090000"), call(9, 15, "RECURRENCE-ID:20261209T000000")])
   expect claimed([file], berlin) == [
