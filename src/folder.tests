@@ -412,6 +412,29 @@ test "a moved occurrence of a canceled series is a question" {
     == ["Tue 15:00-16:00 ? Tentative"]
 }
 
+test "a moved occurrence is in doubt exactly when a newest copy of its series is canceled" {
+  declined = "ATTENDEE;PARTSTAT=DECLINED:mailto:ann@example.com"
+  (method, lines) = each(
+    ("PUBLISH", ""),
+    ("PUBLISH", "STATUS:TENTATIVE"),
+    ("PUBLISH", declined),
+    ("PUBLISH", canceled),
+    ("PUBLISH", "{canceled} {declined}"),
+    ("PUBLISH", "{canceled} DTEND:never"),
+    ("CANCEL", ""),
+  )
+  version = each(0, 1, 2)  // The other copy of the series is older, ties or is newer.
+  files = [
+    sent_as(method, old_file([series("SEQUENCE:1 {lines}")])),
+    old_file([series("SEQUENCE:{version}")]),
+    new_file([moved(8, 15)]),
+  ]
+
+  is_canceled = version < 2 and (method == "CANCEL" or lines.contains(canceled))
+  expect claimed(files).filter(line => line.starts_with("Tue"))
+    == [if is_canceled { "Tue 15:00-16:00 ? Tentative" } else { "Tue 15:00-16:00 Acme" }]
+}
+
 test "an exception that matches no occurrence puts that day's in doubt" {
   file = new_file([series("EXDATE:20261208T090000"), call(9, 15, "RECURRENCE-ID:20261209T000000")])
   expect claimed([file], berlin) == [
@@ -652,6 +675,7 @@ table Standing | line: Str {
   firm         | ""
   tentative    | "X-MICROSOFT-CDO-BUSYSTATUS:TENTATIVE"
   canceled     | "STATUS:CANCELLED"
+  declined     | "ATTENDEE;PARTSTAT=DECLINED:mailto:ann@example.com"
   unreadable   | "DTEND:never"
 }
 
@@ -700,7 +724,7 @@ fn draw_event(edit rng: random.Rng) -> Drawn {
       :occurrence(replaced, replaced),
     ]),
     hour: pick(edit rng, [10, 10, 14]),
-    standing: pick(edit rng, Standing.all[..] + [Standing.firm, :firm, :firm]),
+    standing: pick(edit rng, Standing.all[..] + [Standing.firm, :firm, :firm, :firm]),
     topic: pick(edit rng, Topic.all[..] + [Topic.acme, :acme, :acme]),
   }
 }
@@ -838,7 +862,7 @@ fn is_ignored(all: [Filed], one: Filed) -> Bool {
 
 // Whether the event has this hour, going by its own lines.
 fn Drawn.has(self, day: Day, hour: Int) -> Bool {
-  if @standing is :canceled | :unreadable or hour != @hour { return false }
+  if @standing is :canceled | :declined | :unreadable or hour != @hour { return false }
   match @shape {
     :single(on) | :occurrence(_, on) => day == on
     :daily(excluded) => day is not :too_late and excluded != some(day)
@@ -846,16 +870,19 @@ fn Drawn.has(self, day: Day, hour: Int) -> Bool {
   }
 }
 
-// Says of each of the series' newest copies whether it drops this moved or canceled occurrence.
-fn verdicts(all: [Filed], one: Filed) -> List<Bool> {
-  day = one.event.replaces() else return []
+// The newest copies of a moved or canceled occurrence's series.
+fn newest_series(all: [Filed], one: Filed) -> List<Filed> {
+  if one.event.replaces() is none { return [] }
   copies = relatives(all, one, none)
-  copies
-    .filter(newest => copies.all(other => other.event.version() <= newest.event.version()))
-    .map(newest => {
-      relatives(all, one, day).all(other => other.file != newest.file)
-        and newest.event.stamped.rank > one.event.stamped.rank
-    })
+  copies.filter(newest => copies.all(other => other.event.version() <= newest.event.version()))
+}
+
+// Says of each of those whether it drops the occurrence.
+fn verdicts(all: [Filed], one: Filed) -> List<Bool> {
+  newest_series(all, one).map(newest => {
+    relatives(all, one, one.event.replaces()).all(other => other.file != newest.file)
+      and newest.event.stamped.rank > one.event.stamped.rank
+  })
 }
 
 fn counts(all: [Filed], one: Filed) -> Bool {
@@ -875,7 +902,10 @@ fn is_missed(all: [Filed], one: Filed, day: Day) -> Bool {
 }
 
 fn is_firm(all: [Filed], one: Filed, day: Day) -> Bool {
-  one.event.standing is :firm and not verdicts(all, one).has(true) and not is_missed(all, one, day)
+  one.event.standing is :firm
+    and not verdicts(all, one).has(true)
+    and not is_missed(all, one, day)
+    and newest_series(all, one).all(newest => newest.event.standing is not :canceled)
 }
 
 fn modeled_kind(all: [Filed], one: Filed, day: Day, hour: Int) -> Kind? {
