@@ -53,6 +53,7 @@
 - If the newest copy can't be read, it's listed, and no older copy is charged in its place. An ignored copy isn't listed.
 - A moved or canceled occurrence replaces that occurrence of its series, whichever file has the series.
 - It's dropped itself if the series' newest copy is in another file, which lacks that occurrence and has a later DTSTAMP than the occurrence, whether or not it excludes that date. The series then speaks for that day. If the newest copies tie and only some would drop it, it's tentative, and still replaces the series' occurrence.
+- If any newest copy of a series is canceled, a moved occurrence that would otherwise count is tentative. Declining a series doesn't do this.
 
 **Answers**
 - An answer overrules the entries that she saw, and stands if they're removed. If another project or a break claims its minutes later, she's asked again. Until those minutes have passed, they're neither asked about nor charged.

@@ -15,9 +15,9 @@ pub data Skipped { title: Text, problem: Problem }
 
 pub data Calendar { entries: List<Entry> = [], skipped: List<Skipped> = [] }
 
-// An event, with its file's number and its position among the events of all the files. It's
-// disputed if its series' newest copies disagree about whether it's dropped.
-data Filed { file: Size, position: Size, event: read Event, is_disputed: Bool = false }
+// An event, with its file's number and its position among the events of all the files. A moved
+// occurrence is in doubt if one of its series' newest copies is canceled, or only some drop it.
+data Filed { file: Size, position: Size, event: read Event, is_in_doubt: Bool = false }
 
 // One occurrence of an event.
 data Meeting {
@@ -288,10 +288,15 @@ fn not_dropped(copies: [Filed], series: [Filed]) -> List<Filed> {
   claim every kept in result { is_among(kept, copies) and is_not_behind(kept.file, copies) }
 
   latest = of_last_version(series)
+  is_canceled = latest.any(other => other.event.is_canceled)
   silent = latest.filter(other => copies.all(one => one.file != other.file))
   newest(copies).filter_map(one => {
     drops = silent.count(other => other.event.version.stamp > one.event.version.stamp)
-    if drops > 0 and drops == latest.size { none } else { Filed { ..one, is_disputed: drops > 0 } }
+    if drops > 0 and drops == latest.size {
+      none
+    } else {
+      Filed { ..one, is_in_doubt: drops > 0 or is_canceled }
+    }
   })
 }
 
@@ -308,7 +313,7 @@ fn Findings.add_copies(
   }
 
   var meetings = List<Meeting>()
-  for Filed { file, position, event, is_disputed } in copies {
+  for Filed { file, position, event, is_in_doubt } in copies {
     invariant every meeting in meetings {
       any one in copies { is_of(meeting, one.event, settings, window) }
     }
@@ -325,7 +330,7 @@ fn Findings.add_copies(
       file,
       position,
       span,
-      kind: if is_disputed or has_stray_exception(event, span, replaced, copies) {
+      kind: if is_in_doubt or has_stray_exception(event, span, replaced, copies) {
         :tentative
       } else {
         stated

@@ -16,7 +16,8 @@ pub data Event {
   uid: Text,  // empty if it has none
   replaces: Replaced?,
   version: Version,
-  kind: Kind?,
+  is_canceled: Bool,
+  kind: Kind?,  // none if it's canceled or declined
   title: Text,
   categories: Text,
   timing: Timing,
@@ -45,11 +46,13 @@ fn export_of(calendar: syntax.Calendar, settings: Preferences, edit zones: Zones
   for event in components {
     if event.name != "VEVENT" { continue }
     method = event.parent.map(parent => components[parent].text("METHOD")) else ""
+    is_canceled = is_called_off(event, method)
     events.push(Event {
       uid: event.text("UID"),
       replaces: replaced_by(event, edit zones),
       version: version_of(event),
-      kind: kind_of(event, method, settings),
+      is_canceled,
+      kind: if is_canceled { none } else { kind_of(event, settings) },
       title: event.text("SUMMARY"),
       categories: event.all("CATEGORIES").map(property => property.value).join(" "),
       timing: timing_of(event, edit zones),
@@ -90,13 +93,17 @@ fn timing_of(event: Component, edit zones: Zones) -> Timing {
   :timed(parsed else return :all_day)
 }
 
-// Returns none for an appointment that was canceled, or that she declined. `method` is that of its
-// calendar, which is all that says so in a notice that takes her off a meeting.
-fn kind_of(event: Component, method: Str, settings: Preferences) -> Kind? {
+// `method` is that of the event's calendar, which is all that says so in a notice that takes her
+// off a meeting.
+fn is_called_off(event: Component, method: Str) -> Bool {
+  event.text("STATUS").upper_ascii() == "CANCELLED" or method.upper_ascii() == "CANCEL"
+}
+
+// Returns none for an appointment that she declined.
+fn kind_of(event: Component, settings: Preferences) -> Kind? {
   status = event.text("STATUS").upper_ascii()
   reply = her_reply(event, settings) else "ACCEPTED"
-  is_canceled = status == "CANCELLED" or method.upper_ascii() == "CANCEL"
-  if is_canceled or reply == "DECLINED" { return none }
+  if reply == "DECLINED" { return none }
 
   // This is Outlook's "Show as", which the standard properties may not reflect.
   shown_as = event.text("X-MICROSOFT-CDO-BUSYSTATUS").upper_ascii()
