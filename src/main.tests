@@ -264,3 +264,56 @@ test "an appointment that can't be read is pointed out" with scenarios {
     quit(process)
   })
 }
+
+const friday_week = "work --week 2026-12-07"
+
+// She's in Berlin, with the default hours. It's this long after 15:00 on Friday 11 December 2026.
+fn on_friday(after: Duration, scene: fn()) {
+  scenarios.run(
+    main,
+    autostart: false,
+    settings: ["TZ=CET-1CEST,M3.5.0,M10.5.0/3"],
+    files: [("work/settings.json", `{"projects": [{"name": "Acme"}, {"name": "Globex"}]}`)],
+    () => {
+      friday = Date { year: 2026, month: 12, day: 11 }.start_of_day() + 14h
+      scenarios.move_clock(friday + after - Moment.from_ms(scenarios.checkpoint().at))
+      scene()
+    },
+  )
+}
+
+fn written_rows() -> List<Text> {
+  (read_file("work/sheets/2026-W50.csv") else "").replace("\"", "")
+    .lines()[1..]
+    .map(row => copy row)
+}
+
+test "a new claim on time that she assigned ahead holds up the sheet" with scenarios {
+  on_friday(0s, () => {
+    first = open("5 questions", friday_week)
+    press(first, "bbbbb\x1b[BpAcme\r", "Fri 15:00-17:00 ✓ Acme")
+    quit(first)
+
+    write_file(
+      "work/new.ics",
+      calendar.replace("20201207T10", "20261211T16").replace("20201207T11", "20261211T17"),
+    )
+    scenarios.move_clock(10m)
+    second = open("1 question (1:00)", friday_week)
+    expect screen(second).contains(
+      each("Fri 15:00-15:10 ✓ Acme", "Fri 15:10-16:00 ✓ Acme", "Fri 16:00-17:00 ? New claim")
+    )
+    press(second, "sw", "Answer the open questions first.")
+    expect read_file("work/sheets/2026-W50.csv") is none
+
+    press(second, "sx", "Fri 16:00-17:00   Still to come")
+    expect screen(second).contains("No questions left")
+    press(second, "u1sw", "Wrote sheets/2026-W50.csv.")
+    expect written_rows() == [
+      "Acme,0:00,0:00,0:00,0:00,1:00,0:00,0:00,1:00,1:00,4",
+      "Globex,0:00,0:00,0:00,0:00,1:00,0:00,0:00,1:00,1:00,4",
+      "Total,0:00,0:00,0:00,0:00,2:00,0:00,0:00,2:00,2:00,8",
+    ]
+    quit(second)
+  })
+}
