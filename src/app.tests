@@ -69,7 +69,7 @@ fn Model.verdict(self, minute: Int) -> Verdict {
   if @past[@past.size - 1][minute] is some(said) {
     known = [none, some(said.target)] + said.saw.map(drawn => drawn.target)
     if here.all(drawn => known.has(drawn.target)) { return :settled(said.target.choice) }
-    return if minute < @now { :question } else { :nothing }
+    return :question
   }
 
   is_working = 10 <= minute < 50
@@ -226,13 +226,18 @@ test "after any answers, a later entry raises just the questions that the model 
   entries: List<Drawn>,
   target: Target,
   later: Drawn,
+  now: At,
 ) {
-  var model = Model { entries, now: week_length }
+  var model = Model { entries, now }
   var app = app_for(model, Billing { unit: 15, direction: :down })
-  while not app.questions().is_empty() { apply(:choose(target), edit app, edit model) }
+  while app.stretches.find_where(stretch => stretch.status is :open(_) | :to_come) is some(at) {
+    app.select(at)
+    apply(:choose(target), edit app, edit model)
+  }
 
   apply(:reopen(:add(later)), edit app, edit model)
   expect List.filled_by(week_length, minute => verdict_shown(app, minute)) == model.verdicts()
+  expect (app.finished_sheet() is none) == model.verdicts().has(:question)
 }
 
 // The line of the file for the minutes that pass `is_counted`.

@@ -15,6 +15,7 @@ import ./app { App }
 import ./folder
 import ./local_time
 import ./report
+import ./timeline
 import ./view
 
 // Apart from its lock, her folder changes only through `write_sheet` and `save_changes`.
@@ -89,6 +90,11 @@ fn write_sheet(path: Path, edit app: App) {
       and report.has_no_question(inputs.week, old app.answers)
       and report.finished_csv(inputs.week, old app.answers, inputs.billing) is some(finished)
       and finished == text
+  }
+
+  // Nor while a new claim contradicts an answer of hers, even for time that's still to come.
+  claim before folder.save_sheet(_, _, _) {
+    timeline.contradicts_no_answer((old app.inputs).week, old app.answers)
   }
 
   csv = app.finished_sheet() else {

@@ -76,19 +76,21 @@ pub fn Week.status_at(self, answers: Answers, minute: Minute) -> Status {
     }
   }
 
-  // She's asked about each working minute that has passed, and each that has an entry, unless it's
-  // settled.
+  // Of the minutes that she hasn't answered for, she's asked about just those that have passed, are
+  // within her hours or have an entry, and aren't settled.
   claim (result is :to_come | :off)
-    == (result.choice() is none and not needs_settling(self, minute))
+    == (result.choice() is none
+      and not needs_settling(self, minute)
+      and not any answer in answers.list { answer.span.has(minute) })
 
   // Her answer stands unless an entry makes a claim that she didn't see. Then she's asked again,
-  // once the minute has passed.
+  // even if the minute is still to come.
   claim every answer in answers.list {
     if answer.span.has(minute) {
       if knew_every_claim(self, minute, answer) {
         result == :answered(answer.choice)
       } else {
-        result == if minute < @now { :open(:changed) } else { :to_come }
+        result == :open(:changed)
       }
     }
   }
@@ -140,6 +142,15 @@ spec fn knew_every_claim(week: Week, minute: Int, answer: Answer) -> Bool {
   every entry in week.entries {
     if entry.span.has(minute) and entry.choice is some(claimed) {
       claimed == answer.choice or any seen in answer.seen { seen == claimed }
+    }
+  }
+}
+
+// Whether no answer for any minute of the week has a claim against it that she didn't see.
+pub spec fn contradicts_no_answer(week: Week, answers: Answers) -> Bool {
+  every minute in week.span.start..week.span.end {
+    every answer in answers.list {
+      not answer.span.has(minute) or knew_every_claim(week, minute, answer)
     }
   }
 }

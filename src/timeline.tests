@@ -73,13 +73,13 @@ test "an answer stands until a claim turns up that she didn't see" {
     == [(10, 20, :answered(:on_break)), (20, 30, :open(:changed)), (30, 50, :answered(:on_break))]
 }
 
-test "an answer for time to come isn't charged against a claim that she didn't see" {
+test "a claim that she didn't see is a question at once, even for time to come" {
   var given = Answers.new()
   given.record(Answer { span: Span { start: 10, end: 50 }, choice: acme })
   expect outline(week_with([entry_at(20, 40, globex)], now: 30), given) == [
     (10, 20, :answered(acme)),
     (20, 30, :open(:changed)),
-    (30, 40, :to_come),
+    (30, 40, :open(:changed)),
     (40, 50, :answered(acme)),
   ]
 }
