@@ -14,13 +14,14 @@
 8. Keeping an older copy of an appointment beside a newer one never changes my questions or my sheet.
 9. Renaming my calendar files, or keeping an exact duplicate of one, never changes my questions or my sheet.
 10. No minute is charged on the word of a forgotten timer alone.
+11. No sheet is written while a new claim contradicts an answer of mine, even for time still to come.
 
 ## Other rules
 **Time**
 - A week runs from Monday to Sunday. Minutes are those that really passed, whatever the clocks did.
 - Seconds are dropped from starts and ends alike.
 - "Now" is when the program started, and the folder is read only then.
-- Time that's still to come is charged only if she assigns it, and doesn't hold up the sheet.
+- Time that's still to come is charged only if she assigns it, and asks nothing unless a new claim contradicts that answer.
 - Work outside her hours is always a question, even on a stopped timer.
 - Two entries for one project count once, with no question, as when a timer for Acme runs through an Acme meeting.
 
@@ -56,7 +57,7 @@
 - If any newest copy of a series is canceled, a moved occurrence that would otherwise count is tentative. Declining a series doesn't do this.
 
 **Answers**
-- An answer overrules the entries that she saw, and stands if they're removed. If another project or a break claims its minutes later, she's asked again. Until those minutes have passed, they're neither asked about nor charged.
+- An answer overrules the entries that she saw, and stands if they're removed. If another project or a break claims its minutes later, she's asked again at once, even if they're still to come. Clearing that answer makes them "Still to come" again.
 - A project that she assigned time to, in this week or the last eight, stays a project even if its name becomes a keyword for a break.
 - Undo goes back as far as the start of the run.
 - A folder can be open in only one run at a time. Links that lead out of it aren't followed.

@@ -69,7 +69,7 @@ The proofs are about calls that finish. None says that the program can't crash.
 - **No gap is filled without your approval.** A minute is charged only if you answered for it, or if it has passed, is within your hours, has a stopped timer or a firm appointment for that project, and has no entry that says anything else. Every other working minute that has passed is a question, unless it's a break.
 - **No minute is charged on the word of a forgotten timer alone.** A stopped timer counts above only if it ran for 12 hours at most.
 - **A minute that leaves no doubt in that way is always charged,** unless you answered for it.
-- **Your answer stands,** even if its meeting is later moved or canceled, until another project or a break lays a new claim to the minute. Then it isn't charged, and is a question again once it has passed.
+- **Your answer stands,** even if its meeting is later moved or canceled, until another project or a break lays a new claim to the minute. Then it isn't charged, and is a question again at once, even if it's still to come.
 
 **Rounding:**
 - **Rounded project totals add up exactly to the rounded weekly total.** When that's rounded down, it's never more than you worked.
@@ -77,6 +77,7 @@ The proofs are about calls that finish. None says that the program can't crash.
 
 **The sheet's file:**
 - **There's a finished sheet exactly when no question is open,** and no other sheet is ever written.
+- **No sheet is written while a new claim contradicts an answer of yours,** even for time that's still to come.
 - **Its cells say what was charged.** Each project has one row. Each day's column and the time worked are the count of that project's minutes, and the time billed and the units are as rounded above. The last row has the totals. The proof stops at the cells: quoting them as CSV is only tested, as is sorting the rows by name.
 
 **Your answers:**

@@ -97,14 +97,13 @@ pub fn Week.status_at(self, answers: Answers, minute: Minute) -> Status {
 
   present = @entries_at(minute)
   is_working = @is_working(minute)
-  answer = answers.list.first_where(given => given.span.has(minute))
-  if answer is some(given) and not present.any(entry => is_news(entry, given)) {
-    return :answered(given.choice)
+  if answers.list.first_where(given => given.span.has(minute)) is some(answer) {
+    is_changed = present.any(entry => is_news(entry, answer))
+    return if is_changed { :open(:changed) } else { :answered(answer.choice) }
   }
 
   if present.is_empty() and not is_working { return :off }
   if minute >= @now { return :to_come }
-  if answer is not none { return :open(:changed) }
   judge(present, is_working)
 }
 
