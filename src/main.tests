@@ -317,3 +317,21 @@ test "a new claim on time that she assigned ahead holds up the sheet" with scena
     quit(second)
   })
 }
+
+test "a project named Total is told from the week's total" with scenarios {
+  on_friday(72h, () => {
+    write_file("work/timers.csv", "project,start,end\nTotal,2026-12-07 09:00,2026-12-07 17:00\n")
+    process = open("Mon 09:00-17:00   Total ", friday_week)
+    press(process, "bbbbsw", "Wrote sheets/2026-W50.csv.")
+    expect written_rows() == [
+      "Total (project),8:00,0:00,0:00,0:00,0:00,0:00,0:00,8:00,8:00,32",
+      "Total,8:00,0:00,0:00,0:00,0:00,0:00,0:00,8:00,8:00,32",
+    ]
+    expect screen(process)
+      .words()
+      .list()
+      .join(" ")
+      .contains("Total (project) 8:00 · · · · 8:00 8:00 · │ │ Total 8:00 · · · · 8:00 8:00 ·")
+    quit(process)
+  })
+}
