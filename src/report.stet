@@ -21,6 +21,9 @@ pub fn rows(week: Week, stretches: [Stretch], sheet: Sheet) -> List<Row> {
     every day in 0..7 { row.by_day[day] == time_on(week, stretches, day, row.title) }
   }
 
+  // No project can be taken for the whole week.
+  claim every row in result[..result.size - 1] { row.title != "Total" }
+
   claim result.last() is some(total)
     and total.title == "Total"
     and total.worked == sheet.lines.sum(line => line.worked)

@@ -1,4 +1,5 @@
 // A Session runs the view with no terminal.
+import csv
 import time { Date }
 import tzdata
 import ./inputs { Inputs }
@@ -138,6 +139,43 @@ test "s shows the totals, and says what they leave out" {
   expect words_on(screen_after("2b1s"))
     .contains(each("Acme 1:40 2:00 · · · 3:40 3:45 +0:05", "Total 2:00 2:00 · · · 4:00 4:00 ·"))
   expect answers_after("s1bsb") == ["Mon 10:00-10:40 Break"]
+}
+
+test "only the week's row is titled Total, on the screen and in the file" {
+  (name, title) = each(
+    ("Total", "Total (project)"),
+    ("TOTAL", "TOTAL (project)"),
+    ("total", "total (project)"),
+    ("Totals", "Totals"),
+    ("Total 2", "Total 2"),
+  )
+
+  // A weekend leaves less room for titles, and so does a scroll bar.
+  days = each(5, 6, 7)
+  others = List.filled_by(each(0, 30), number => "Z{number.zero_pad(2)}")
+  hours = ["mon", "tue", "wed", "thu", "fri", "sat", "sun"][..days].map(
+    day => "\"{day}\": [\"09:00-12:00\"]"
+  )
+  var timer_lines = "project,start,end\nTotal 1,2026-12-07 09:00,2026-12-07 09:15\n"
+  for at, other in others {
+    timer_lines.add("{other},2026-12-07 10:{at.zero_pad(2)},2026-12-07 10:{(at + 1).zero_pad(2)}\n")
+  }
+
+  var app = app_with("\{\"hours\": \{{hours.join(", ")}}}", timer_lines)
+  while app.stretches.find_where(stretch => stretch.status is :open(_) | :to_come) is some(at) {
+    app.select(at)
+    app.choose(:project(name))
+  }
+
+  // The rows are sorted by their names, and not by their titles.
+  first: List<Text> = if title == name { ["Total 1", title] } else { [title, "Total 1"] }
+  lines = csv.rows(app.finished_sheet() else panic("it's finished"), ',')[1..]
+  expect lines.map(cells => cells[0]) == first + others + ["Total"]
+
+  cells = lines.first_where(found => found[0] == title) else panic("it's one of them")
+  expect words_on(after_keys("s", app).1)
+    .contains((cells[..1 + days] + cells[8..10]).join(" ") + " · ")
+  expect after_keys("", app).1.contains("✓ {name}  ")
 }
 
 test "the chart shows each day, with the questions and the selection" {
