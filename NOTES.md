@@ -2,6 +2,7 @@
 
 ## Open questions about the spec
 - **Does an exception that misses put a moved occurrence in doubt, if it was moved to that date?** Here it doesn't. Only the occurrences at the series' own times become tentative.
+- **What if one project is named Total, and another "Total (project)"?** Here they have a row each, with the same title.
 
 ## Rules that must always hold
 1. No minute is charged to two projects.
@@ -75,4 +76,5 @@
 - The week is rounded down by default, so 39:59 bills as 39:45.
 - Spare units go to the largest remainders, and in a tie to the project that came first in the week. A small project can be billed nothing.
 - Only weekly totals are rounded. The days' columns show time worked.
+- On the sheet's screen and in its file, a project named Total, in any case, has " (project)" after it. The rows are still sorted by the names alone.
 - Writing a sheet replaces that week's file. If the file no longer matches the week, the screen says so.

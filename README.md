@@ -78,7 +78,7 @@ The proofs are about calls that finish. None says that the program can't crash.
 **The sheet's file:**
 - **There's a finished sheet exactly when no question is open,** and no other sheet is ever written.
 - **No sheet is written while a new claim contradicts an answer of yours,** even for time that's still to come.
-- **Its cells say what was charged.** Each project has one row. Each day's column and the time worked are the count of that project's minutes, and the time billed and the units are as rounded above. The last row has the totals. The proof stops at the cells: quoting them as CSV is only tested, as is sorting the rows by name.
+- **Its cells say what was charged.** Each project has one row. Each day's column and the time worked are the count of that project's minutes, and the time billed and the units are as rounded above. The last row has the totals, and no other is titled "Total". The proof stops at the cells: quoting them as CSV is only tested, as are sorting the rows by name and just which names get " (project)" after them.
 
 **Your answers:**
 - **Assigning a stretch settles just that stretch,** or just its first part if you're dividing it. Clearing takes back your answer for just that stretch. Every other minute keeps its answer, with the claims that you had seen.

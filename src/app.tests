@@ -196,7 +196,7 @@ test "each minute and each total is as in the model" (
   rows = report.rows(app.inputs.week, app.stretches, Sheet.of(app.stretches, app.inputs.billing))
   projects = rows[..rows.size - 1]
   for row in projects {
-    charged = Verdict.settled(:project(row.title))
+    charged = Verdict.settled(:project(row.project else panic("only the last row is the week's")))
     expect row.by_day[..2]
       == [verdicts[..30], verdicts[30..]].map(day => day.count(verdict => verdict == charged))
     expect row.worked == row.by_day.sum() and (row.billed - row.worked).abs() < unit

@@ -11,28 +11,41 @@ import ./timeline { Status, Stretch, Week, tiles }
 pub const day_names: List<Text> = ["Mon", "Tue", "Wed", "Thu", "Fri", "Sat", "Sun"]
 const headings: List<Text> = ["Project"] + day_names + ["Worked", "Billed", "Units"]
 
-// All are minutes. Only the week's total is rounded, and not each day's.
-pub data Row { title: Text, by_day: [Size; 7], worked: Size, billed: Size }
+// `project` is none for the whole week. The figures are minutes. Only the week's total is rounded,
+// and not each day's.
+pub data Row { project: Text?, by_day: [Size; 7], worked: Size, billed: Size }
+
+pub fn Row.title(self) -> Text {
+  // No project can be taken for the whole week, and each is still called by its name.
+  claim (result == "Total") == (@project is none)
+  claim if @project is some(name) { result == name or result == name + " (project)" }
+
+  name = @project else return "Total"
+  if @is_named_total() { name + " (project)" } else { name }
+}
+
+pub fn Row.is_named_total(self) -> Bool {
+  @project is some(name) and unicode.name_key(name) == unicode.name_key("Total")
+}
 
 // Returns a row for each project, by name, and then one for the total.
 pub fn rows(week: Week, stretches: [Stretch], sheet: Sheet) -> List<Row> {
   claim result.size > 0 and shows_lines(result[..result.size - 1], sheet.lines)
   claim every row in result[..result.size - 1] {
-    every day in 0..7 { row.by_day[day] == time_on(week, stretches, day, row.title) }
+    every day in 0..7 {
+      row.by_day[day] == time_on(week, stretches, day, row.project)
+    }
   }
 
-  // No project can be taken for the whole week.
-  claim every row in result[..result.size - 1] { row.title != "Total" }
-
   claim result.last() is some(total)
-    and total.title == "Total"
+    and total.project is none
     and total.worked == sheet.lines.sum(line => line.worked)
     and total.billed == sheet.lines.sum(line => line.billed)
     and every day in 0..7 { total.by_day[day] == time_on(week, stretches, day, none) }
 
   (by_project, all_projects) = totals_by_day(week, stretches)
   total = Row {
-    title: "Total",
+    project: none,
     by_day: all_projects,
     worked: sheet.lines.sum(line => line.worked),
     billed: sheet.lines.sum(line => line.billed),
@@ -69,11 +82,13 @@ fn totals_by_day(week: Week, stretches: [Stretch]) -> (Map<Text, [Size; 7]>, [Si
 
 fn project_rows(lines: [Line], by_project: Map<Text, [Size; 7]>) -> List<Row> {
   claim shows_lines(result, lines)
-  claim every row in result { by_project.get(row.title) == row.by_day }
+  claim every row in result {
+    row.project is some(name) and by_project.get(name) == row.by_day
+  }
 
   by_name = lines.sorted_by(line => unicode.name_key(line.project))
   projects = by_name.map(line => Row {
-    title: line.project,
+    project: line.project,
     by_day: by_project[line.project],
     worked: line.worked,
     billed: line.billed,
@@ -87,19 +102,19 @@ fn project_rows(lines: [Line], by_project: Map<Text, [Size; 7]>) -> List<Row> {
 // The rows are the sheet's lines, with none added, lost or changed.
 spec fn shows_lines(table: [Row], lines: [Line]) -> Bool {
   is_permutation(table.map(line_of), lines)
-    and (every row in table { lines.has(line_of(row)) })
-    and (not has_each_project_once(lines) or has_each_title_once(table))
+    and (every row in table { row.project is not none and lines.has(line_of(row)) })
+    and (not has_each_project_once(lines) or has_one_row_each(table))
     and table.sum(row => row.worked) == lines.sum(line => line.worked)
     and table.sum(row => row.billed) == lines.sum(line => line.billed)
 }
 
 spec fn line_of(row: Row) -> Line {
-  Line { project: row.title, worked: row.worked, billed: row.billed }
+  Line { project: row.project else "", worked: row.worked, billed: row.billed }
 }
 
-spec fn has_each_title_once(table: [Row]) -> Bool {
+spec fn has_one_row_each(table: [Row]) -> Bool {
   every i in 0..table.size {
-    every j in 0..i { table[i].title != table[j].title }
+    every j in 0..i { table[i].project != table[j].project }
   }
 }
 
@@ -171,9 +186,12 @@ pub spec fn has_no_question(week: Week, answers: Answers) -> Bool {
 spec fn counts_each_minute(table: [Row], week: Week, answers: Answers) -> Bool {
   total = table.last() else return false
   projects = table[..table.size - 1]
-  has_minutes_of(total, week, answers, none)
-    and (every row in projects { has_minutes_of(row, week, answers, row.title) })
-    and has_each_title_once(projects)
+  total.project is none
+    and has_minutes_of(total, week, answers, none)
+    and (every row in projects {
+      row.project is not none and has_minutes_of(row, week, answers, row.project)
+    })
+    and has_one_row_each(projects)
     and projects.sum(row => row.worked) == total.worked
 }
 
@@ -274,13 +292,15 @@ fn row_cells(row: Row, unit: Unit) -> List<Text> {
   claim reads_as(result, row, unit)
 
   days = row.by_day.map(duration_text)
-  [row.title] + days + [duration_text(row.worked), duration_text(row.billed), "{row.billed / unit}"]
+  [row.title()]
+    + days
+    + [duration_text(row.worked), duration_text(row.billed), "{row.billed / unit}"]
 }
 
 // Whether someone who reads these cells under the headings gets the row's figures.
 spec fn reads_as(line: [Text], row: Row, unit: Unit) -> Bool {
   line.size == 11
-    and line[0] == row.title
+    and line[0] == row.title()
     and (every day in 0..7 { spells_duration(line[1 + day], row.by_day[day]) })
     and spells_duration(line[8], row.worked)
     and spells_duration(line[9], row.billed)

@@ -32,8 +32,8 @@ test "the sheet is finished once the last minute is answered" {
   ]
 }
 
-test "no project's name can shift the figures, or add a row" (title: Text) {
-  row = Row { title, by_day: [1, 2, 3, 4, 5, 6, 600], worked: 621, billed: 615 }
+test "no project's name can shift the figures, or add a row" (name: Text) {
+  row = Row { project: name, by_day: [1, 2, 3, 4, 5, 6, 600], worked: 621, billed: 615 }
   lines = csv.rows(csv_text(cells([row, row], 15)), ',')
   expect lines.size == 3
   for line in lines[1..] {

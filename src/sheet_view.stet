@@ -15,10 +15,13 @@ pub fn show(app: App) {
 
   // A weekend takes up room only if she worked on it.
   days = [0, 1, 2, 3, 4, 5, 6].filter(day => day < 5 or total.by_day[day] > 0)
-  ui.panel(if sheet.open_questions > 0 { "Draft sheet" } else { "Sheet" }, padding: (1, 0), () => {
-    line("Project", days.map(day => report.day_names[day]), ["Worked", "Billed", "Change"], muted)
+  layout = layout_for(rows, days.size)
+  heading = if sheet.open_questions > 0 { "Draft sheet" } else { "Sheet" }
+  ui.panel(heading, padding: (layout.padding, 0), () => {
+    names = days.map(day => report.day_names[day])
+    line("Project", names, ["Worked", "Billed", "Change"], layout, muted)
     ui.scroll_list("projects", rows.size, at => {
-      figures(rows[at], days, if at == rows.size - 1 { bold } else { Style {} })
+      figures(rows[at], days, layout, if at == rows.size - 1 { bold } else { Style {} })
     })
 
     direction = if billing.direction is :down { "down to a whole" } else { "to the nearest" }
@@ -32,32 +35,48 @@ pub fn show(app: App) {
   })
 }
 
+// These are columns of the screen, which may have just 80, with a scroll bar in one of them.
+data Layout { padding: Size = 1, title: Size, monday: Size = 6 }
+
+// A long name may be cut short, but "Total (project)" has to be shown whole.
+fn layout_for(rows: [Row], days: Size) -> Layout {
+  if days == 5 { return Layout { title: 23 } }
+  if not rows.any(row => row.is_named_total()) { return Layout { title: 11 } }
+  if days == 6 { Layout { title: 15 } } else { Layout { padding: 0, title: 15, monday: 5 } }
+}
+
 fn left_out(what: Str, minutes: Size) {
   if minutes > 0 {
     ui.label("{what}: {duration_text(minutes)}, which isn't counted.", style: asking)
   }
 }
 
-fn figures(row: Row, days: [Int], style: Style) {
+fn figures(row: Row, days: [Int], layout: Layout, style: Style) {
   change = row.billed - row.worked
   sign = if change < 0 { "-" } else { "+" }
   line(
-    row.title,
+    row.title(),
     days.map(day => if row.by_day[day] == 0 { "·" } else { duration_text(row.by_day[day]) }),
     [
       duration_text(row.worked),
       duration_text(row.billed),
       if change == 0 { "·" } else { "{sign}{duration_text(change.abs())}" },
     ],
+    layout,
     style,
   )
 }
 
-fn line(title: Str, days: [Text], totals: [Text], style: Style) {
+fn line(title: Str, days: [Text], totals: [Text], layout: Layout, style: Style) {
   ui.row(() => {
-    ui.label(title, style: style, width: :fixed(if days.size > 5 { 11 } else { 23 }))
-    for cell in days {
-      ui.label(cell, style: style, align: :right, width: :fixed(6))
+    ui.label(title, style: style, width: :fixed(layout.title))
+    for at, cell in days {
+      ui.label(
+        cell,
+        style: style,
+        align: :right,
+        width: :fixed(if at == 0 { layout.monday } else { 6 }),
+      )
     }
 
     for cell in totals {

@@ -174,7 +174,7 @@ test "only the week's row is titled Total, on the screen and in the file" {
 
   cells = lines.first_where(found => found[0] == title) else panic("it's one of them")
   expect words_on(after_keys("s", app).1)
-    .contains((cells[..1 + days] + cells[8..10]).join(" ") + " · ")
+    .contains((cells[..1 + days] + cells[8..10]).join(" ") + " ·")
   expect after_keys("", app).1.contains("✓ {name}  ")
 }
 
