@@ -93,6 +93,6 @@ The proofs are about calls that finish. None says that the program can't crash.
 ## What's only tested
 Reading calendars, timers and settings, time zones, where a week and its days begin, the suggestions and the screen are only tested. So is telling which names are the same project. So are an event's version, projects and occurrences, telling which meetings are all-day, tentative, canceled or declined, applying and dropping moved occurrences, and the doubt that's raised by a canceled series or by an exception that matches no occurrence. So are the files' names, and saving itself, which is tried with a kill, a power cut, a full disk and a second run.
 
-Generated weeks and answers are compared with a model that goes minute by minute. They're closed and opened again with entries added or removed, and their finished files are read back. Generated folders of overlapping exports are compared with a model too, and have to come out the same with their files renamed, duplicated or joined, or with older copies or an old export of a series added. That those change nothing at all (rules 8 and 9 in NOTES.md) is only tested. test/run.py types into the built program, with the example, with ten years of entries, with twelve exports of ten years each, and with 3,000 files of one meeting each.
+Generated weeks and answers are compared with a model that goes minute by minute. They're closed and opened again with entries added or removed, and their finished files are read back. Generated folders of overlapping exports are compared with a model too, and have to come out the same with their files renamed, duplicated or joined, or with older copies or an old export of a series added. That those change nothing at all (rules 8 and 9 in NOTES.md) is only tested. test/run.py types into the built program, with the example, with ten years of entries, with twelve exports of ten years each, with twelve joined exports that have an exception on each day, and with 3,000 files of one meeting each.
 
 One rule is checked at run time: a file with two answers for the same minute is refused.

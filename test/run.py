@@ -115,6 +115,35 @@ def check_twelve_exports():
     assert sheet == {"Acme": ("3:00", "3:00"), "Total": ("3:00", "3:00")}, sheet
 
 
+def check_joined_exports():
+    """Twelve exports in one file have a daily call of ten years, with an exception on each day."""
+    os.mkdir("joined")
+    Path("joined/settings.json").write_text(
+        '{"hours": {"mon": ["09:00-17:00"]}, "projects": [{"name": "Acme"}]}'
+    )
+
+    days = [MONDAY - timedelta(days=n) for n in range(3_650)]
+    with open("joined/all.ics", "w") as file:
+        for number in range(12):
+            event = (
+                "BEGIN:VEVENT\nUID:call\nSUMMARY:Acme call\nDURATION:PT1H\n"
+                f"DTSTAMP:202611{number + 1:02}T160000Z\n"
+            )
+            file.write(f"BEGIN:VCALENDAR\n{event}DTSTART:{days[-1]:%Y%m%d}T100000\n")
+            file.write(f"RRULE:FREQ=DAILY;COUNT={len(days)}\nEND:VEVENT\n")
+            for day in days:
+                # Each export has its own RECURRENCE-IDs. Only the first one's match an occurrence.
+                file.write(
+                    f"{event}RECURRENCE-ID:{day:%Y%m%d}T10{number:02}00\n"
+                    f"DTSTART:{day:%Y%m%d}T12{5 * number:02}00\nEND:VEVENT\n"
+                )
+            file.write("END:VCALENDAR\n")
+
+    # The last export's moved call is charged. The three gaps, and the call at 10:00, are breaks.
+    sheet = sheet_after("joined", b"b" * 4)
+    assert sheet == {"Acme": ("1:00", "1:00"), "Total": ("1:00", "1:00")}, sheet
+
+
 def seconds_for_invitations(folder, zone):
     """Each of 3,000 calls is in a file of its own, which defines its zone as Outlook does."""
     os.mkdir(folder)
@@ -151,4 +180,5 @@ def check_many_files():
 check_example()
 check_ten_busy_years()
 check_twelve_exports()
+check_joined_exports()
 check_many_files()
