@@ -19,7 +19,7 @@ All are fixed. The first six charged time with no question.
 | 3,000 files of one meeting each, in Outlook's zones | It opens at once | Took 18 seconds |
 
 ### For the owner to decide
-I saw each of these, and left it as it is. The first three are the open questions that this review added to NOTES.md.
+I saw each of these, and left it as it was. The owner has since decided that the fifth stays, and the other six are fixed. NOTES.md has the rules as they are now.
 
 1. **A timer that was forgotten, and stopped days later, is charged.** One from Friday 15:00 to Tuesday 09:05 bills all of Monday. Only the nights are questions.
 2. **An old export's moved occurrence outlives the move,** against rule 8. Last week's export has a call moved to 15:00, and this week's has just the series. 15:00 is charged, even if the series is now marked free.
