@@ -1,8 +1,8 @@
 # Notes
 
 ## Open questions about the spec
-- **Does an exception that misses put a moved occurrence in doubt, if it was moved to that date?** Here it doesn't. Only the occurrences at the series' own times become tentative.
-- **What if one project is named Total, and another "Total (project)"?** Here they have a row each, with the same title.
+- **Does r list a break that's still to come, such as next Thursday's lunch?** Here it doesn't, so that giving that day to a project ahead of time doesn't bill the lunch.
+- **For a, is a question alike if it has the same titles, and also an appointment with no title?** Here it isn't. It's only listed with others that have such an appointment too.
 
 ## Rules that must always hold
 1. No minute is charged to two projects.
@@ -16,6 +16,8 @@
 9. Renaming my calendar files, or keeping an exact duplicate of one, never changes my questions or my sheet.
 10. No minute is charged on the word of a forgotten timer alone.
 11. No sheet is written while a new claim contradicts an answer of mine, even for time still to come.
+12. An answer for a list changes exactly the minutes that were listed, and never an earlier answer of mine.
+13. Ending a timer gives the same questions and sheet as writing that end in my timers file.
 
 ## Other rules
 **Time**
@@ -31,7 +33,22 @@
 - A stopped timer that ran for more than 12 hours is forgotten, whatever its name, and even if most of that was in another week. It keeps its start and end, and is still listed as "Timer". In questions and suggestions, its minutes are treated as a running timer's.
 - A timer's project needn't be in the settings. Names that differ only in case are one project, and one named "break" is a break.
 - A timer whose whole name is a keyword for a break is a break. One whose name only mentions one, as "Lunch break" does, is claimed twice, unless it's a project in the settings.
-- A line that can't be read stops the program, as do bad settings, a damaged calendar file and a damaged file of answers.
+- A line that can't be read stops the program, as do bad settings, a damaged calendar file and a damaged file of answers or of timers' ends.
+
+**Ending a timer**
+- e takes the last started of the stretch's timers that are running, forgotten or ended by her, and then the first in the file.
+- The time is the first such time after the timer's start. One that the clocks skip is read as it would be in timers.csv, and 24:00 is midnight.
+- It's refused if it's more than 12 hours after the start, or later than the timer would reach without any end of hers. Once it's accepted, it stands even if the timer's reach later shrinks.
+- Her end belongs to each timer with that name, in any case, and that start. It applies in every week, also for suggestions, while the file has the timer as running or forgotten. While the file has an end within 12 hours, hers is kept but does nothing.
+- A timer that she ended is listed first among a stretch's entries, as "You ended".
+
+**Lists**
+- No list has a minute that she has answered for, even a "New claim". Each listed stretch becomes an answer of its own, with the claims that were on it.
+- a compares the titles of firm and tentative appointments alike. A title that's there twice counts once.
+- r takes a day's first three letters. A day alone means its shifts, and not the time between them. A range's times are read as those of her hours are.
+- For a and r, the suggestions are for the first listed stretch, as it was cut.
+- g goes by the stretches as they are before it fills any, whether entries or her answers settled them. A neighbor may be across midnight, but not in another week.
+- After e, a, r or g, the selection goes to the first question that starts after the stretch that she was on, or round to the first.
 
 **Calendars**
 - Keywords match whole words, in any case. Their punctuation doesn't matter, except for +, #, @ and $, so "C++" isn't found in "room C". An appointment that mentions two projects, or a project and a break, is claimed twice. So is one that mentions none and lies under another entry.
@@ -43,7 +60,7 @@
 - Appointments with the same times, title and projects count once, whatever their UIDs, unless just one is tentative.
 - A zone that names a place, such as Europe/Berlin, is taken from the tz database if it's there. Any other, such as EST, is as its file defines it, or failing that as the database does. In a file with several calendars, its own calendar's definition comes first.
 - Daily, weekly, monthly and yearly repeats are followed, with their exceptions. An event with another kind (such as BYHOUR, BYWEEKNO or THISANDFUTURE), an unknown zone or bad times is left out, and listed on the screen.
-- An EXDATE or a RECURRENCE-ID that matches no occurrence makes tentative any occurrence of its series that starts on the date written in it, by the series' own clock. The moved occurrence itself still counts. An exception in an old copy, or one that's dropped, does nothing.
+- An EXDATE or a RECURRENCE-ID that matches no occurrence makes tentative any occurrence of its series that starts on the date written in it, by the series' own clock. The moved occurrence itself still counts, and so does another that was moved to that date. An exception in an old copy, or one that's dropped, does nothing.
 - An exception with no zone is in her own, and one that's just a date is for the series' usual time. It still matches an occurrence that another exception has taken away.
 
 **Copies of an appointment,** in this week and in those that suggestions draw on
@@ -62,7 +79,7 @@
 - A project that she assigned time to, in this week or the last eight, stays a project even if its name becomes a keyword for a break.
 - Undo goes back as far as the start of the run.
 - A folder can be open in only one run at a time. Links that lead out of it aren't followed.
-- If a save fails, it's shown and tried again. Answers that are still unsaved at the end are printed.
+- If a save fails, it's shown and tried again. Answers and timers' ends that are still unsaved at the end are printed.
 
 **Suggestions,** in order
 - A break, for a running or forgotten timer outside her hours.
@@ -76,5 +93,5 @@
 - The week is rounded down by default, so 39:59 bills as 39:45.
 - Spare units go to the largest remainders, and in a tie to the project that came first in the week. A small project can be billed nothing.
 - Only weekly totals are rounded. The days' columns show time worked.
-- On the sheet's screen and in its file, a project named Total, in any case, has " (project)" after it. The rows are still sorted by the names alone.
+- On the sheet's screen and in its file, a project named Total, in any case, has " (project)" after it. The rows are still sorted by the names alone. A project that's really named "Total (project)" has a row of its own, with the same title.
 - Writing a sheet replaces that week's file. If the file no longer matches the week, the screen says so.
