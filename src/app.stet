@@ -5,7 +5,7 @@ import ./inputs { Inputs }
 import ./names { Names }
 import ./report
 import ./span { Minute, Span }
-import ./suggestions { Suggestion }
+import ./suggestions { History, Suggestion }
 import ./timeline { Stretch, Week, has_same_entries }
 import ./wording
 
@@ -25,6 +25,8 @@ pub type SheetFile = missing | current | out_of_date
 
 pub type App {
   pub readonly inputs: Frozen<Inputs>,
+  pub readonly week: Frozen<Week>,
+  history: Frozen<History>,
   pub readonly answers: Answers,
   pub readonly stretches: List<Stretch>,
   pub readonly selected: Size = 0,
@@ -39,9 +41,10 @@ pub type App {
   past: List<Frozen<Earlier>> = [],
 }
   // The screen is never behind her answers.
-  claim @stretches == shown_stretches(@inputs.week, @answers)
+  claim @week.value == @inputs.week()
+  claim @stretches == shown_stretches(@week, @answers)
   claim every stretch in @stretches {
-    has_same_entries(@inputs.week, stretch.span.start, stretch.span.end)
+    has_same_entries(@week, stretch.span.start, stretch.span.end)
   }
 
   // What she's dividing is the stretch that's selected.
@@ -60,11 +63,14 @@ pub type App {
 
 // Starts at the first question.
 pub fn App.new(take inputs: Inputs) -> App {
-  claim result.answers.list == old inputs.answers.list and result.inputs.week == old inputs.week
+  claim result.answers.list == old inputs.answers.list and result.week.value == (old inputs).week()
 
+  week = inputs.week()
   var app = App {
     answers: inputs.answers,
-    stretches: shown_stretches(inputs.week, inputs.answers),
+    stretches: shown_stretches(week, inputs.answers),
+    week: Frozen.of(week),
+    history: Frozen.of(inputs.history()),
     names: inputs.names,
     written_sheet: inputs.written_sheet,
     inputs: Frozen.of(inputs),
@@ -88,14 +94,7 @@ pub fn App.questions(self) -> List<Stretch> { @stretches.filter(is_open) }
 
 pub fn App.suggestions(self) -> List<Suggestion> {
   if @stretches.is_empty() { return [] }
-  suggestions.suggest(
-    @inputs.week,
-    @stretches,
-    @selected,
-    @inputs.history,
-    @names.projects(),
-    @inputs.place,
-  )
+  suggestions.suggest(@week, @stretches, @selected, @history, @names.projects(), @inputs.place)
 }
 
 pub fn App.select(edit self, at: Size) {
@@ -120,7 +119,7 @@ pub fn App.choose(edit self, choice: Choice) {
   claim if (old self).current() is some(stretch) {
     span = old @first_part else stretch.span
     differ_only_in(span, old @answers, @answers)
-      and is_answered(@inputs.week, @answers, span, choice)
+      and is_answered(@week, @answers, span, choice)
       and can_undo_to(@past, old @past, old @answers)
   } else {
     @answers.list == old @answers.list
@@ -170,16 +169,16 @@ fn App.divide_at(edit self, minute: Int) {
 pub fn App.stop_dividing(edit self) { @first_part = none }
 
 fn App.record(edit self, span: Span, choice: Choice) {
-  proved require has_same_entries(@inputs.week, span.start, span.end)
+  proved require has_same_entries(@week, span.start, span.end)
 
   claim identical(@inputs, old @inputs) and @first_part is none
-  claim is_answered(@inputs.week, @answers, span, choice)
+  claim is_answered(@week, @answers, span, choice)
   claim differ_only_in(span, old @answers, @answers)
   claim can_undo_to(@past, old @past, old @answers)
 
   @remember(span.start)
   _ = @names.intern(choice.label())
-  @set_answers(with_answer(@inputs.week, @answers, span, choice), span.start)
+  @set_answers(with_answer(@week, @answers, span, choice), span.start)
   @notice = "{@describe(span)} is now {choice.label()}."
 }
 
@@ -273,16 +272,14 @@ fn App.remember(edit self, minute: Minute) {
 // Cuts the week again, and selects the stretch that has this minute, or else the one before it.
 fn App.set_answers(edit self, take given: Answers, minute: Minute) {
   @answers = given
-  @stretches = shown_stretches(@inputs.week, @answers)
+  @stretches = shown_stretches(@week, @answers)
   @first_part = none
   @selected = @stretches.find_last_where(stretch => stretch.span.start <= minute) else 0
   @compare_sheet()
 }
 
 // Returns the text for the sheet's file, or none while a question is open.
-pub fn App.finished_sheet(self) -> Text? {
-  report.finished_csv(@inputs.week, @answers, @inputs.billing)
-}
+pub fn App.finished_sheet(self) -> Text? { report.finished_csv(@week, @answers, @inputs.billing) }
 
 pub fn App.note_written(edit self, csv: Str) {
   @written_sheet = copy csv.bytes

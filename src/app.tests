@@ -117,7 +117,7 @@ fn app_for(model: Model, billing: Billing, given: Answers = Answers.new()) -> Ap
   App.new(Inputs {
     monday: Date { year: 1969, month: 12, day: 29 },
     place: Zone.new_utc(),
-    week,
+    bare_week: week,
     billing,
     names: known,
     answers: saved,
@@ -193,7 +193,7 @@ test "each minute and each total is as in the model" (
   expect List.filled_by(week_length, minute => verdict_shown(app, minute)) == verdicts
   expect (app.finished_sheet() is none) == verdicts.has(:question)
 
-  rows = report.rows(app.inputs.week, app.stretches, Sheet.of(app.stretches, app.inputs.billing))
+  rows = report.rows(app.week, app.stretches, Sheet.of(app.stretches, app.inputs.billing))
   projects = rows[..rows.size - 1]
   for row in projects {
     charged = Verdict.settled(:project(row.project else panic("only the last row is the week's")))

@@ -20,7 +20,7 @@ type Mark = empty | settled(Choice) | question | overlap | to_come | selected
 data Scale { first_hour: Int, hours: Int, cells: Size }
 
 pub fn show(app: App) {
-  week = app.inputs.week
+  week = app.week
   days = [0, 1, 2, 3, 4, 5, 6].filter(
     day => app.stretches.any(stretch => week.day_of(stretch.span.start) == day)
   )
@@ -46,8 +46,8 @@ fn scale_for(app: App, cells: Size) -> Scale {
   var earliest = 1440, latest = 0
   for at, stretch in app.stretches {
     // An evening that she has called a break would only squeeze the working day.
-    is_free_time = stretch.status.choice() is some(:on_break)
-      and not app.inputs.week.is_working(stretch.span.start)
+    is_free_time =
+      stretch.status.choice() is some(:on_break) and not app.week.is_working(stretch.span.start)
     if is_free_time and at != app.selected { continue }
     (start, end) = on_clock(app, stretch.span)
     earliest = min(earliest, min(start, end - 1))
@@ -77,7 +77,7 @@ fn marks_of(app: App, day: Int, scale: Scale) -> List<Mark> {
 
   var marks = List.filled(scale.cells, Mark.empty)
   for (span, mark) in layers {
-    if app.inputs.week.day_of(span.start) != day { continue }
+    if app.week.day_of(span.start) != day { continue }
     (start, end) = on_clock(app, span)
     first = scale.cell(start)
     for cell in max(first, 0)..min(max(scale.cell(end), first + 1), scale.cells) {

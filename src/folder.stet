@@ -9,14 +9,12 @@ import ./answers { Answers }
 import ./calendar/copies { Calendar }
 import ./calendar/events { Export }
 import ./calendar/zones { Zones }
-import ./entry { Entry }
-import ./inputs { Inputs }
+import ./inputs { EarlierWeek, Inputs }
 import ./local_time { minute_at }
 import ./names { Names }
 import ./preferences { Preferences }
 import ./span { Minute, Span }
-import ./suggestions { History }
-import ./timers
+import ./timers { Timer }
 
 // How many earlier weeks the suggestions draw on.
 const history_weeks = 8
@@ -43,25 +41,28 @@ pub fn load(folder: Path, monday: Date, place: Zone, now: Minute) -> Inputs {
   }
 
   calendar = read_calendars(folder, settings, place, window)
-  entries = calendar.entries + read_timers(folder, settings, place, now, edit known)
+  all_timers = read_timers(folder, settings, place, now, edit known)
 
-  var history = History.new()
+  var earlier = List<EarlierWeek>()
   for back in reverse 1..history_weeks + 1 {
     its_monday = weeks_before(monday, back)
-    earlier = settings.week(place, its_monday, entries, now)
-    history.add(earlier, earlier.cut(read_answers(folder, its_monday, edit known)), place)
+    earlier.push(EarlierWeek {
+      bare_week: settings.week(place, its_monday, calendar.entries, now),
+      answers: read_answers(folder, its_monday, edit known),
+    })
   }
 
   answers = read_answers(folder, monday, edit known)
   Inputs {
     monday,
     place,
-    week: settings.week(place, monday, entries, now),
+    bare_week: settings.week(place, monday, calendar.entries, now),
+    timers: all_timers,
     billing: settings.billing(),
     names: known,
     answers,
     written_sheet: read_if_there("{folder}/sheets/{sheet_name(monday)}"),
-    history,
+    earlier,
     skipped: calendar.skipped,
   }
 }
@@ -110,7 +111,7 @@ fn read_timers(
   place: Zone,
   now: Minute,
   edit known: Names,
-) -> List<Entry> {
+) -> List<Timer> {
   bytes = read_if_there("{folder}/timers.csv") else return []
   text = bytes.utf8() else fail Unusable { message: "timers.csv: it isn't UTF-8" }
   timers.parse(text, settings, place, now, edit known) catch e {

@@ -3,7 +3,7 @@ import random
 import system { FakeDisk }
 import tzdata
 import ./app { App }
-import ./entry { Choice, Kind }
+import ./entry { Choice, Entry, Kind }
 import ./suggestions { Reason }
 import ./timeline { Stretch }
 import ./wording
@@ -41,7 +41,8 @@ const berlin = "Europe/Berlin"
 
 // Lists the stretches that aren't unclaimed, as in "Mon 10:00-11:00 Acme".
 fn claimed_in(inputs: Inputs) -> List<Text> {
-  inputs.week.cut(inputs.answers)
+  inputs.week()
+    .cut(inputs.answers)
     .filter(stretch => stretch.status is not :open(:gap) | :off)
     .map(stretch => {
       day = wording.day_name(inputs.place, stretch.span)
@@ -129,7 +130,7 @@ test "an event is ignored exactly when one of its lines says that it's all-day" 
   inputs = load_files([file_of(["SUMMARY:Acme {times} {lines} {each("", "RRULE:FREQ=DAILY")}"])])
 
   is_all_day = times.contains("VALUE=DATE") or marks.any(mark => mark.upper_ascii() == "TRUE")
-  expect (inputs.week.entries.is_empty() and inputs.skipped.is_empty()) == is_all_day
+  expect (inputs.week().entries.is_empty() and inputs.skipped.is_empty()) == is_all_day
 }
 
 test "a call that she declined in iCloud isn't charged" {
@@ -265,13 +266,18 @@ test "a timer is treated as a running one exactly when more than 12 hours really
   monday = place.to_local(local_time.moment_of(start + 720)).date.monday()
   maybe = call(7, 23, "STATUS:TENTATIVE SUMMARY:Globex")
   inputs = load_files([file_of([maybe, call(8, 9)])], monday, berlin)
-  running = inputs.week.entries.map(found => if found.kind is :timer {
+  running = inputs.week().entries.map(found => if found.kind is :timer {
     Entry { ..found, kind: :running_timer }
   } else {
     found
   })
 
-  as_running = Inputs { ..inputs, week: timeline.Week { ..inputs.week, entries: running } }
+  as_running = Inputs {
+    ..inputs,
+    bare_week: timeline.Week { ..inputs.bare_week, entries: running },
+    timers: [],
+  }
+
   is_alike = stretches_and_offers(inputs) == stretches_and_offers(as_running)
   expect is_alike == (minutes > 720)
 }
@@ -505,7 +511,7 @@ test "an exception takes its occurrence away, or else doubts the date that's wri
           if hit is none and day == its_day { Kind.tentative } else { Kind.appointment },
         )
       )
-    entries = load_files(files, this_monday, berlin).week.entries
+    entries = load_files(files, this_monday, berlin).week().entries
     expect entries.map(found => (Int(found.span.start), found.kind)) == expected
   }
 }
@@ -562,7 +568,7 @@ fn reasons_next_week(files: [Text], hour: Int) -> List<Reason> {
   inputs = load_files(files, weeks_before(this_monday, -1))
   start = minute_at(inputs.place, inputs.monday, hour * 60)
   stretch = Stretch { span: Span { start, end: start + 60 }, status: :open(:gap) }
-  suggestions.suggest(inputs.week, [stretch], 0, inputs.history, [], inputs.place)
+  suggestions.suggest(inputs.week(), [stretch], 0, inputs.history(), [], inputs.place)
     .map(suggestion => suggestion.reason)
 }
 
@@ -636,7 +642,7 @@ test "tied copies have to agree on the end, and on every project" {
 
   inputs = load_files([firm, old_file([call(7, 10, "CATEGORIES:Globex")])])
   expect claimed_in(inputs) == ["Mon 10:00-11:00 ? Claimed twice"]
-  expect inputs.week.entries.all(found => found.kind is :tentative)
+  expect inputs.week().entries.all(found => found.kind is :tentative)
 }
 
 test "a moved occurrence is tentative if only one of two tied series drops it" {
@@ -764,8 +770,8 @@ fn Drawn.replaces(self) -> Day? {
 // All that she's shown about each stretch.
 fn outcome(files: [List<Drawn>]) -> List<(Stretch, List<Entry>)> {
   inputs = load_drawn(files)
-  inputs.week.cut(inputs.answers)
-    .map(stretch => (stretch, inputs.week.entries_at(stretch.span.start)))
+  week = inputs.week()
+  week.cut(inputs.answers).map(stretch => (stretch, week.entries_at(stretch.span.start)))
 }
 
 test "renaming the files, or duplicating one, changes nothing" (seed: u64) {
@@ -788,7 +794,7 @@ test "joining calendars into files changes nothing, even if one is there twice" 
     }
 
     (together, apart) = (load_files(joined), load_drawn(files))
-    expect together.week.entries == apart.week.entries and together.skipped == apart.skipped
+    expect together.week().entries == apart.week().entries and together.skipped == apart.skipped
   }
 }
 
@@ -939,7 +945,7 @@ test "each hour is claimed as in the model" (seed: u64) {
     }
 
     inputs = load_drawn(files)
-    expect Set.of(inputs.week.entries.map(found => (found.span.start, found.kind, found.choice)))
+    expect Set.of(inputs.week().entries.map(found => (found.span.start, found.kind, found.choice)))
       == expected
     expect inputs.skipped.size
       == all.count(one => one.event.standing is :unreadable and counts(all, one))

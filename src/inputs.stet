@@ -7,15 +7,36 @@ import ./names { Names }
 import ./sheet { Billing }
 import ./suggestions { History }
 import ./timeline { Week }
+import ./timers { Timer }
+
+// One of the weeks that suggestions draw on.
+pub data EarlierWeek { bare_week: Week, answers: Answers }
 
 pub data Inputs {
   monday: Date,
   place: Zone,
-  week: Week,
+  bare_week: Week,  // has her hours and appointments, and not yet her timers
+  timers: List<Timer> = [],
   billing: Billing,
   names: Names,
   answers: Answers = Answers.new(),
   written_sheet: List<u8>? = none,  // what the week's file in sheets/ holds
-  history: History = History.new(),
+  earlier: List<EarlierWeek> = [],  // the oldest first
   skipped: List<Skipped> = [],
+}
+
+pub fn Inputs.week(self) -> Week { with_timers(@bare_week, @timers) }
+
+pub fn Inputs.history(self) -> History {
+  var history = History.new()
+  for earlier in @earlier {
+    week = with_timers(earlier.bare_week, @timers)
+    history.add(week, week.cut(earlier.answers), @place)
+  }
+
+  history
+}
+
+fn with_timers(bare_week: Week, all: [Timer]) -> Week {
+  Week { ..bare_week, entries: bare_week.entries + timers.entries_in(bare_week.span, all) }
 }

@@ -87,14 +87,14 @@ fn write_sheet(path: Path, edit app: App) {
   claim before folder.save_sheet(_, monday, text) {
     inputs = old app.inputs
     monday == inputs.monday
-      and report.has_no_question(inputs.week, old app.answers)
-      and report.finished_csv(inputs.week, old app.answers, inputs.billing) is some(finished)
+      and report.has_no_question(old app.week, old app.answers)
+      and report.finished_csv(old app.week, old app.answers, inputs.billing) is some(finished)
       and finished == text
   }
 
   // Nor while a new claim contradicts an answer of hers, even for time that's still to come.
   claim before folder.save_sheet(_, _, _) {
-    timeline.contradicts_no_answer((old app.inputs).week, old app.answers)
+    timeline.contradicts_no_answer(old app.week, old app.answers)
   }
 
   csv = app.finished_sheet() else {

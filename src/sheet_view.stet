@@ -10,7 +10,7 @@ import ./styles { asking, bold, muted }
 pub fn show(app: App) {
   billing = app.inputs.billing
   sheet = Sheet.of(app.stretches, billing)
-  rows = report.rows(app.inputs.week, app.stretches, sheet)
+  rows = report.rows(app.week, app.stretches, sheet)
   total = rows[rows.size - 1]
 
   // A weekend takes up room only if she worked on it.

@@ -19,8 +19,35 @@ BadTimer is Shown {
   fn text(self) -> LogLine { "line {@line}: {@problem.message}" }
 }
 
-// `end` is none if the timer is still running.
-data Timer { project: Text, note: Text, start: Minute, end: Minute? }
+// A line of the file. `end` is none if the timer is still running.
+data Row { project: Text, note: Text, start: Minute, end: Minute? }
+
+// `reach` is the end that the file gives it, or how far it reaches if it's still running.
+pub data Timer {
+  name: Text,
+  note: Text,
+  choices: List<Choice?>,
+  start: Minute,
+  reach: Minute,
+  is_running: Bool,
+}
+
+// Returns an entry for each choice, or none if it ran for less than a minute.
+pub fn Timer.entries(self) -> List<Entry> {
+  span = Span.between(@start, @reach) else return []
+  kind = if @is_running { entry.Kind.running_timer } else { entry.Kind.timer }
+  @choices.map(choice => Entry { span, kind, title: @note, choice })
+}
+
+// Returns the entries that reach into `window`, in the order of the file.
+pub fn entries_in(window: Span, timers: [Timer]) -> List<Entry> {
+  var entries = List<Entry>()
+  for timer in timers {
+    if timer.start < window.end and window.start < timer.reach { entries += timer.entries() }
+  }
+
+  entries
+}
 
 pub fn parse(
   text: Str,
@@ -28,19 +55,17 @@ pub fn parse(
   place: Zone,
   now: Minute,
   edit names: Names,
-) -> List<Entry> {
-  timers = read_rows(text, place)
-  starts = timers.map(timer => timer.start).sorted()
-  var entries = List<Entry>()
-  for timer in timers {
-    end = timer.end else latest_end(timer.start, starts, place, now)
-    choices = choices_for(timer.project, settings, edit names)
-    span = Span.between(timer.start, end) else continue  // It ran for less than a minute.
-    kind = if timer.end is none { entry.Kind.running_timer } else { entry.Kind.timer }
-    entries += choices.map(choice => Entry { span, kind, title: timer.note, choice })
-  }
-
-  entries
+) -> List<Timer> {
+  rows = read_rows(text, place)
+  starts = rows.map(row => row.start).sorted()
+  rows.map(row => Timer {
+    name: row.project,
+    note: row.note,
+    choices: choices_for(row.project, settings, edit names),
+    start: row.start,
+    reach: row.end else latest_end(row.start, starts, place, now),
+    is_running: row.end is none,
+  })
 }
 
 // A name such as "Lunch break" or "Dentist Smith" may be a break or a client, so it claims both,
@@ -67,9 +92,9 @@ fn latest_end(start: Minute, sorted_starts: [Minute], place: Zone, now: Minute) 
   end
 }
 
-fn read_rows(text: Str, place: Zone) -> List<Timer> {
+fn read_rows(text: Str, place: Zone) -> List<Row> {
   if text.is_blank() { return [] }
-  var reader = csv.named_reader(text, csv.guess_separator(text)), timers = List<Timer>()
+  var reader = csv.named_reader(text, csv.guess_separator(text)), rows = List<Row>()
   reader.rename_columns(name => name.trim().lower_ascii())
   if not ["project", "start", "end"].all(column => reader.names.has(column)) {
     fail BadTimer { line: 1, problem: :no_column }
@@ -86,7 +111,7 @@ fn read_rows(text: Str, place: Zone) -> List<Timer> {
       end = if first < start { second } else { first }
     }
 
-    timers.push(Timer {
+    rows.push(Row {
       project: cell(reader, "project"),
       note: reader.get("note") else "",
       start,
@@ -94,7 +119,7 @@ fn read_rows(text: Str, place: Zone) -> List<Timer> {
     })
   }
 
-  timers
+  rows
 }
 
 fn cell(reader: csv.Reader, column: Str) -> Text {

@@ -5,11 +5,13 @@ fn read_file(text: Str) -> List<Text> {
   berlin = tzdata.load("Europe/Berlin") else panic("that's a zone")
   (now, _) = readings("2026-12-11 15:00", berlin) else panic("that's a time")
   var known = Names.new(Preferences {})
-  parse(text, Preferences {}, berlin, now, edit known).map(timer => {
-    start = berlin.format("%a %H:%M", local_time.moment_of(timer.span.start))
-    project = if timer.choice is some(choice) { choice.label() } else { "?" }
-    "{timer.kind.label} {project} {start} +{timer.span.length()} {timer.title}".trim()
-  })
+  parse(text, Preferences {}, berlin, now, edit known)
+    .flat_map(timer => timer.entries())
+    .map(timer => {
+      start = berlin.format("%a %H:%M", local_time.moment_of(timer.span.start))
+      project = if timer.choice is some(choice) { choice.label() } else { "?" }
+      "{timer.kind.label} {project} {start} +{timer.span.length()} {timer.title}".trim()
+    })
 }
 
 fn read_lines(lines: [Str]) -> List<Text> { read_file("project,start,end\n{lines.join("\n")}") }

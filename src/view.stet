@@ -147,7 +147,7 @@ fn details(edit app: App, stretch: Stretch) {
       wording.status_heading(stretch.status),
       style: if stretch.status is :open(_) { asking } else { bold },
     )
-    entry_list(app, app.inputs.week.entries_at(stretch.span.start))
+    entry_list(app, app.week.entries_at(stretch.span.start))
     ui.label("")
     offer_choices(edit app)
   })

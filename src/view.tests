@@ -28,8 +28,14 @@ fn app_with(settings_json: Str = settings, timers_csv: Str = timer_file) -> App 
   now = local_time.minute_at(place, monday, 0) + (24 + 11) * 60
   chosen = preferences.parse(settings_json)
   var known = Names.new(chosen)
-  week = chosen.week(place, monday, timers.parse(timers_csv, chosen, place, now, edit known), now)
-  App.new(Inputs { monday, place, week, billing: chosen.billing(), names: known })
+  App.new(Inputs {
+    monday,
+    place,
+    bare_week: chosen.week(place, monday, [], now),
+    timers: timers.parse(timers_csv, chosen, place, now, edit known),
+    billing: chosen.billing(),
+    names: known,
+  })
 }
 
 fn render(edit session: ui.Session, edit app: App) -> tui.Frame {
@@ -231,9 +237,16 @@ test "the chart is drawn in the hour that the clocks repeat" (columns: u8) {
     berlin,
     0,
     edit known,
-  )
+  )[0].entries()
   week = chosen.week(berlin, monday, entries, entries[0].span.end)
-  var app = App.new(Inputs { monday, place: berlin, week, billing: chosen.billing(), names: known })
+  var app = App.new(Inputs {
+    monday,
+    place: berlin,
+    bare_week: week,
+    billing: chosen.billing(),
+    names: known,
+  })
+
   var session = ui.Session.new((Int(columns), 24))
   expect columns < 10 or render(edit session, edit app).text().contains("█")
 }
