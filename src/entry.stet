@@ -24,7 +24,7 @@ pub table Kind  | label: Str {
 // `span` is its whole length, even outside the week. `choice` is none if it names no project.
 pub data Entry { span: Span, kind: Kind, title: Text, choice: Choice? }
 
-const max_timer_minutes = 12 * 60
+pub const max_timer_minutes = 12 * 60
 
 // Whether it's a timer that's still running, or that ran for too long before it was stopped.
 pub fn Entry.is_left_on(self) -> Bool {

@@ -19,9 +19,13 @@ pub fn resolve(place: Zone, wall: LocalTime) -> Moment {
   }
 }
 
+// It's none only for the end of the year 9999.
+pub fn wall_time(date: Date, clock: ClockTime) -> LocalTime? {
+  LocalTime { date, time: TimeOfDay.from_ms_since_midnight(0) }.plus(1m * clock)
+}
+
 pub fn minute_at(place: Zone, date: Date, clock: ClockTime) -> Minute {
-  wall = LocalTime { date, time: TimeOfDay.from_ms_since_midnight(0) }.plus(1m * clock)
-    else panic("a week ends before the year 10000")
+  wall = wall_time(date, clock) else panic("a week ends before the year 10000")
   minute_of(resolve(place, wall))
 }
 

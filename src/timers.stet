@@ -1,7 +1,7 @@
 // Reads timers.csv, which has the columns project, start and end, and may have a note.
 import csv
 import zone { Zone }
-import ./entry { Choice, Entry }
+import ./entry { Choice, Entry, max_timer_minutes }
 import ./local_time { minute_of }
 import ./names { Names }
 import ./preferences { Preferences }
@@ -31,6 +31,9 @@ pub data Timer {
   reach: Minute,
   is_running: Bool,
 }
+
+// Whether it's still running, or forgotten.
+pub fn Timer.is_left_on(self) -> Bool { @is_running or @reach - @start > max_timer_minutes }
 
 // Returns an entry for each choice, or none if it ran for less than a minute.
 pub fn Timer.entries(self) -> List<Entry> {
