@@ -7,6 +7,7 @@ import ./report
 import ./span { Minute, Span }
 import ./suggestions { History, Suggestion }
 import ./timeline { Stretch, Week, has_same_entries }
+import ./timer_ends { Ends }
 import ./wording
 
 // A division starts on a quarter of an hour, and moves by one, wherever the stretch allows.
@@ -25,6 +26,7 @@ pub type SheetFile = missing | current | out_of_date
 
 pub type App {
   pub readonly inputs: Frozen<Inputs>,
+  pub readonly ends: Ends,
   pub readonly week: Frozen<Week>,
   history: Frozen<History>,
   pub readonly answers: Answers,
@@ -41,7 +43,7 @@ pub type App {
   past: List<Frozen<Earlier>> = [],
 }
   // The screen is never behind her answers.
-  claim @week.value == @inputs.week()
+  claim @week.value == @inputs.week(@ends)
   claim @stretches == shown_stretches(@week, @answers)
   claim every stretch in @stretches {
     has_same_entries(@week, stretch.span.start, stretch.span.end)
@@ -63,14 +65,16 @@ pub type App {
 
 // Starts at the first question.
 pub fn App.new(take inputs: Inputs) -> App {
-  claim result.answers.list == old inputs.answers.list and result.week.value == (old inputs).week()
+  claim result.answers.list == old inputs.answers.list and result.ends == old inputs.ends
+  claim result.week.value == (old inputs).week(old inputs.ends)
 
-  week = inputs.week()
+  week = inputs.week(inputs.ends)
   var app = App {
     answers: inputs.answers,
+    ends: inputs.ends,
     stretches: shown_stretches(week, inputs.answers),
     week: Frozen.of(week),
-    history: Frozen.of(inputs.history()),
+    history: Frozen.of(inputs.history(inputs.ends)),
     names: inputs.names,
     written_sheet: inputs.written_sheet,
     inputs: Frozen.of(inputs),

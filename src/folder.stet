@@ -1,6 +1,6 @@
 // The user's folder, which has her settings.json, her timers.csv and any number of .ics files.
 // The program saves what she says in answers/ and her finished sheets in sheets/, with a file in
-// each for each week.
+// each for each week. Her ends for timers count in every week, so they have one file in answers/.
 import io
 import time { Date }
 import zone { Zone }
@@ -9,15 +9,19 @@ import ./answers { Answers }
 import ./calendar/copies { Calendar }
 import ./calendar/events { Export }
 import ./calendar/zones { Zones }
+import ./ends_file
 import ./inputs { EarlierWeek, Inputs }
 import ./local_time { minute_at }
 import ./names { Names }
 import ./preferences { Preferences }
 import ./span { Minute, Span }
+import ./timer_ends { Ends }
 import ./timers { Timer }
 
 // How many earlier weeks the suggestions draw on.
 const history_weeks = 8
+
+const ends_name = "timer-ends.json"
 
 pub data Unusable { message: LogLine }
 
@@ -61,6 +65,7 @@ pub fn load(folder: Path, monday: Date, place: Zone, now: Minute) -> Inputs {
     billing: settings.billing(),
     names: known,
     answers,
+    ends: read_ends(folder),
     written_sheet: read_if_there("{folder}/sheets/{sheet_name(monday)}"),
     earlier,
     skipped: calendar.skipped,
@@ -102,6 +107,13 @@ fn read_answers(folder: Path, monday: Date, edit known: Names) -> Answers {
   bytes = read_if_there("{folder}/answers/{name}") else return Answers.new()
   answer_file.decode(bytes, edit known) catch e {
     fail Unusable { message: "can't read answers/{name}: {e}" }
+  }
+}
+
+fn read_ends(folder: Path) -> Ends {
+  bytes = read_if_there("{folder}/answers/{ends_name}") else return Ends {}
+  ends_file.decode(bytes) catch e {
+    fail Unusable { message: "can't read answers/{ends_name}: {e}" }
   }
 }
 

@@ -41,7 +41,7 @@ const berlin = "Europe/Berlin"
 
 // Lists the stretches that aren't unclaimed, as in "Mon 10:00-11:00 Acme".
 fn claimed_in(inputs: Inputs) -> List<Text> {
-  inputs.week()
+  inputs.week(inputs.ends)
     .cut(inputs.answers)
     .filter(stretch => stretch.status is not :open(:gap) | :off)
     .map(stretch => {
@@ -130,7 +130,7 @@ test "an event is ignored exactly when one of its lines says that it's all-day" 
   inputs = load_files([file_of(["SUMMARY:Acme {times} {lines} {each("", "RRULE:FREQ=DAILY")}"])])
 
   is_all_day = times.contains("VALUE=DATE") or marks.any(mark => mark.upper_ascii() == "TRUE")
-  expect (inputs.week().entries.is_empty() and inputs.skipped.is_empty()) == is_all_day
+  expect (inputs.week(inputs.ends).entries.is_empty() and inputs.skipped.is_empty()) == is_all_day
 }
 
 test "a call that she declined in iCloud isn't charged" {
@@ -266,7 +266,7 @@ test "a timer is treated as a running one exactly when more than 12 hours really
   monday = place.to_local(local_time.moment_of(start + 720)).date.monday()
   maybe = call(7, 23, "STATUS:TENTATIVE SUMMARY:Globex")
   inputs = load_files([file_of([maybe, call(8, 9)])], monday, berlin)
-  running = inputs.week().entries.map(found => if found.kind is :timer {
+  running = inputs.week(inputs.ends).entries.map(found => if found.kind is :timer {
     Entry { ..found, kind: :running_timer }
   } else {
     found
@@ -280,6 +280,24 @@ test "a timer is treated as a running one exactly when more than 12 hours really
 
   is_alike = stretches_and_offers(inputs) == stretches_and_offers(as_running)
   expect is_alike == (minutes > 720)
+}
+
+fn write_ends(ends: Ends) {
+  Fs.write_file("work/answers/{ends_name}", ends_file.encode(ends))
+}
+
+test "her end counts in the timer's week, in later weeks and in their suggestions" {
+  write_timers(["Acme,2026-12-04 15:00,2026-12-08 09:05"])
+  timer = load_files([]).timers[0]
+  var ends = Ends {}
+  ends.set(timer, timer.start + 120)
+  write_ends(ends)
+  expect claimed_in(load_files([], weeks_before(this_monday, 1))) == ["Fri 15:00-17:00 Acme"]
+  expect claimed_in(load_files([])).is_empty()
+
+  var app = App.new(load_files([]))
+  app.select(4)
+  expect app.suggestions()[0].reason == :habit(1)
 }
 
 test "each file's zone is its own, whatever other files mean by that name" {
@@ -511,7 +529,7 @@ test "an exception takes its occurrence away, or else doubts the date that's wri
           if hit is none and day == its_day { Kind.tentative } else { Kind.appointment },
         )
       )
-    entries = load_files(files, this_monday, berlin).week().entries
+    entries = load_files(files, this_monday, berlin).week(Ends {}).entries
     expect entries.map(found => (Int(found.span.start), found.kind)) == expected
   }
 }
@@ -568,8 +586,14 @@ fn reasons_next_week(files: [Text], hour: Int) -> List<Reason> {
   inputs = load_files(files, weeks_before(this_monday, -1))
   start = minute_at(inputs.place, inputs.monday, hour * 60)
   stretch = Stretch { span: Span { start, end: start + 60 }, status: :open(:gap) }
-  suggestions.suggest(inputs.week(), [stretch], 0, inputs.history(), [], inputs.place)
-    .map(suggestion => suggestion.reason)
+  suggestions.suggest(
+    inputs.week(inputs.ends),
+    [stretch],
+    0,
+    inputs.history(inputs.ends),
+    [],
+    inputs.place,
+  ).map(suggestion => suggestion.reason)
 }
 
 test "suggestions draw only on the meetings that took place" {
@@ -642,7 +666,7 @@ test "tied copies have to agree on the end, and on every project" {
 
   inputs = load_files([firm, old_file([call(7, 10, "CATEGORIES:Globex")])])
   expect claimed_in(inputs) == ["Mon 10:00-11:00 ? Claimed twice"]
-  expect inputs.week().entries.all(found => found.kind is :tentative)
+  expect inputs.week(inputs.ends).entries.all(found => found.kind is :tentative)
 }
 
 test "a moved occurrence is tentative if only one of two tied series drops it" {
@@ -770,7 +794,7 @@ fn Drawn.replaces(self) -> Day? {
 // All that she's shown about each stretch.
 fn outcome(files: [List<Drawn>]) -> List<(Stretch, List<Entry>)> {
   inputs = load_drawn(files)
-  week = inputs.week()
+  week = inputs.week(inputs.ends)
   week.cut(inputs.answers).map(stretch => (stretch, week.entries_at(stretch.span.start)))
 }
 
@@ -794,7 +818,8 @@ test "joining calendars into files changes nothing, even if one is there twice" 
     }
 
     (together, apart) = (load_files(joined), load_drawn(files))
-    expect together.week().entries == apart.week().entries and together.skipped == apart.skipped
+    expect together.week(Ends {}).entries == apart.week(Ends {}).entries
+      and together.skipped == apart.skipped
   }
 }
 
@@ -945,8 +970,9 @@ test "each hour is claimed as in the model" (seed: u64) {
     }
 
     inputs = load_drawn(files)
-    expect Set.of(inputs.week().entries.map(found => (found.span.start, found.kind, found.choice)))
-      == expected
+    expect Set.of(
+      inputs.week(inputs.ends).entries.map(found => (found.span.start, found.kind, found.choice))
+    ) == expected
     expect inputs.skipped.size
       == all.count(one => one.event.standing is :unreadable and counts(all, one))
   }

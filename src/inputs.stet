@@ -7,6 +7,7 @@ import ./names { Names }
 import ./sheet { Billing }
 import ./suggestions { History }
 import ./timeline { Week }
+import ./timer_ends { Ends }
 import ./timers { Timer }
 
 // One of the weeks that suggestions draw on.
@@ -20,17 +21,19 @@ pub data Inputs {
   billing: Billing,
   names: Names,
   answers: Answers = Answers.new(),
+  ends: Ends = Ends {},
   written_sheet: List<u8>? = none,  // what the week's file in sheets/ holds
   earlier: List<EarlierWeek> = [],  // the oldest first
   skipped: List<Skipped> = [],
 }
 
-pub fn Inputs.week(self) -> Week { with_timers(@bare_week, @timers) }
+pub fn Inputs.week(self, ends: Ends) -> Week { with_timers(@bare_week, ends.applied_to(@timers)) }
 
-pub fn Inputs.history(self) -> History {
+pub fn Inputs.history(self, ends: Ends) -> History {
+  ended = ends.applied_to(@timers)
   var history = History.new()
   for earlier in @earlier {
-    week = with_timers(earlier.bare_week, @timers)
+    week = with_timers(earlier.bare_week, ended)
     history.add(week, week.cut(earlier.answers), @place)
   }
 

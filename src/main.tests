@@ -212,6 +212,16 @@ test "a damaged file of answers is left alone" with scenarios {
   })
 }
 
+const ends_path = "work/answers/timer-ends.json"
+
+test "a damaged file of timers' ends is left alone" with scenarios {
+  with_folder(() => {
+    write_file(ends_path, "shopping list")
+    expect refusal().starts_with("daywent: can't read answers/timer-ends.json: ")
+    expect read_file(ends_path) == "shopping list"
+  })
+}
+
 const sheet_path = "work/sheets/2020-W50.csv"
 
 test "the sheet is written only when every question is answered" with scenarios {
