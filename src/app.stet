@@ -8,16 +8,20 @@ import ./span { Minute, Span }
 import ./suggestions { History, Suggestion }
 import ./timeline { Stretch, Week, has_same_entries }
 import ./timer_ends { Ends }
+import ./timers { Timer }
 import ./wording
 
 // A division starts on a quarter of an hour, and moves by one, wherever the stretch allows.
 const quarter = 15
 
 // What undo goes back to: how things stood before a change, and where that change was made.
-data Earlier { answers: Answers, names: Names, minute: Minute }
+data Earlier { answers: Answers, ends: Ends, names: Names, minute: Minute }
 
 // While she types a project's name. `selected` is a position among the matches.
 pub data Search { typed: Text = "", selected: Size = 0 }
+
+// While she types a time. `refusal` says what was wrong with the last that she entered.
+pub data Prompt { typed: Text = "", refusal: Text = "" }
 
 pub type Page = review | sheet | skipped_events
 
@@ -40,6 +44,7 @@ pub type App {
   pub save_failure: Text? = none,
   pub readonly names: Names,
   pub search: Search? = none,
+  pub end_prompt: Prompt? = none,
   past: List<Frozen<Earlier>> = [],
 }
   // The screen is never behind her answers.
@@ -58,10 +63,14 @@ pub type App {
 
   claim every method { identical(@inputs, old @inputs) }
 
-  // Only answering, clearing and undoing change her answers, or what undo goes back to.
-  claim every method except [choose, record, clear, undo, remember, set_answers] {
+  // Only answering, clearing, ending a timer and undoing change her answers, or what undo goes back
+  // to.
+  claim every method except [choose, record, clear, end_timer, undo, remember, set_answers] {
     @answers.list == old @answers.list and identical(@past, old @past)
   }
+
+  // Only ending a timer and undoing change her ends.
+  claim every method except [end_timer, undo, set_ends] { identical(@ends, old @ends) }
 
 // Starts at the first question.
 pub fn App.new(take inputs: Inputs) -> App {
@@ -107,8 +116,11 @@ pub fn App.select(edit self, at: Size) {
 
 // Goes on to the next question, or round to the first.
 pub fn App.next_question(edit self) {
-  if @stretches.is_empty() { return }
-  later = @stretches[@selected + 1..].find_where(is_open).map(at => @selected + 1 + at)
+  if @current() is some(stretch) { @select_question_after(stretch.span.start) }
+}
+
+fn App.select_question_after(edit self, minute: Minute) {
+  later = @stretches.find_where(stretch => is_open(stretch) and stretch.span.start > minute)
   @select(later else @stretches.find_where(is_open) else @selected)
 }
 
@@ -245,6 +257,38 @@ pub fn App.clear(edit self) {
   @notice = "Your answer for {@describe(stretch.span)} is cleared."
 }
 
+pub fn App.timer_to_end(self) -> Timer? {
+  @ends.timer_at(@inputs.timers, (try @current()).span.start)
+}
+
+pub fn App.ask_for_end(edit self) {
+  if @timer_to_end() is none {
+    @notice = "No timer here is running, forgotten or ended by you."
+  } else {
+    @end_prompt = Prompt {}
+  }
+}
+
+// Ends the selected stretch's timer at the time that she typed. With no time, takes her end back.
+pub fn App.end_timer(edit self, typed: Str) {
+  timer = @timer_to_end() else panic("she's only asked for the end of a timer")
+  minute = @stretches[@selected].span.start
+  end = if typed.is_blank() { none } else { some(timer_ends.read_end(typed, timer, @inputs.place)) }
+  if end is none and @ends.end_of(timer) is none { fail timer_ends.Refusal.not_ended }
+
+  @remember(minute)
+  var ends = @ends
+  ends.set(timer, end)
+  @set_ends(ends, minute)
+  @select_question_after(minute)
+  @end_prompt = none
+  @notice = if end is some(at) {
+    "You ended the timer at {wording.day_and_time(@inputs.place, at)}."
+  } else {
+    "Your end for the timer is taken back."
+  }
+}
+
 pub fn App.undo(edit self) {
   claim if (old @past).is_empty() {
     @answers.list == old @answers.list
@@ -258,6 +302,7 @@ pub fn App.undo(edit self) {
   }
 
   @names = earlier.names
+  if earlier.ends != @ends { @set_ends(earlier.ends, earlier.minute) }
   @set_answers(earlier.answers, earlier.minute)
   @notice = "Undone."
 }
@@ -270,15 +315,30 @@ spec fn can_undo_to(past: [Frozen<Earlier>], before: [Frozen<Earlier>], given: A
 }
 
 fn App.remember(edit self, minute: Minute) {
-  @past.push(Frozen.of(Earlier { answers: @answers, names: @names, minute }))
+  @past.push(Frozen.of(Earlier { answers: @answers, ends: @ends, names: @names, minute }))
 }
 
-// Cuts the week again, and selects the stretch that has this minute, or else the one before it.
+// Lays out this week and the earlier ones again, since a timer may run through several.
+fn App.set_ends(edit self, take ends: Ends, minute: Minute) {
+  week = @inputs.week(ends)
+  @history = Frozen.of(@inputs.history(ends))
+  @ends = ends
+  @stretches = shown_stretches(week, @answers)
+  @week = Frozen.of(week)
+  @first_part = none
+  @show_change_at(minute)
+}
+
 fn App.set_answers(edit self, take given: Answers, minute: Minute) {
   @answers = given
   @stretches = shown_stretches(@week, @answers)
   @first_part = none
-  @selected = @stretches.find_last_where(stretch => stretch.span.start <= minute) else 0
+  @show_change_at(minute)
+}
+
+// Selects the stretch that has this minute, or else the one before it.
+fn App.show_change_at(edit self, minute: Minute) {
+  @select(@stretches.find_last_where(stretch => stretch.span.start <= minute) else 0)
   @compare_sheet()
 }
 

@@ -76,6 +76,10 @@ pub fn save_answers(folder: Path, monday: Date, answers: Answers) {
   io.save("{folder}/answers/{week_name(monday)}.json", answer_file.encode(answers))
 }
 
+pub fn save_ends(folder: Path, ends: Ends) {
+  io.save("{folder}/answers/{ends_name}", ends_file.encode(ends))
+}
+
 pub fn save_sheet(folder: Path, monday: Date, csv: Str) {
   io.make_folders("{folder}/sheets")
   io.save("{folder}/sheets/{sheet_name(monday)}", csv)

@@ -12,16 +12,26 @@ import extra/term_ui as ui
 import ./answer_file
 import ./answers { Answers }
 import ./app { App }
+import ./ends_file
 import ./folder
 import ./local_time
 import ./report
 import ./timeline
+import ./timer_ends { Ends }
 import ./view
 
 // Apart from its lock, her folder changes only through `write_sheet` and `save_changes`.
-claim never uses files except [files.read, folder.lock, folder.save_answers, folder.save_sheet]
+claim never uses files except [
+  files.read,
+  folder.lock,
+  folder.save_answers,
+  folder.save_ends,
+  folder.save_sheet,
+]
+
 claim never uses folder.save_sheet except [write_sheet]
 claim never uses folder.save_answers except [save_changes]
+claim never uses folder.save_ends except [save_changes]
 
 // Turns a week of appointments and timers into a timesheet.
 data Options {
@@ -38,10 +48,17 @@ const retry_interval = 2s
 
 data Failure { message: LogLine }
 
-// `saved` is what the week's file holds, if that's known.
-type State { app: App, saved: Answers? }
+// `saved` is what the week's file holds, and `saved_ends` what the file of ends does, if that's
+// known.
+type State { app: App, saved: Answers?, saved_ends: Ends? }
 
-fn State.is_saved(self) -> Bool { @saved is some(saved) and saved.list == @app.answers.list }
+fn State.has_saved_answers(self) -> Bool {
+  @saved is some(saved) and saved.list == @app.answers.list
+}
+
+fn State.has_saved_ends(self) -> Bool { @saved_ends is some(saved) and saved == @app.ends }
+
+fn State.is_saved(self) -> Bool { @has_saved_answers() and @has_saved_ends() }
 
 fn run(options: Options) -> ui.Ending {
   place = zone.local(system.time_zone())
@@ -56,13 +73,14 @@ fn run(options: Options) -> ui.Ending {
   path = options.folder.path()
   _lock = folder.lock(path)
   inputs = folder.load(path, day.monday(), place, local_time.minute_of(now))
-  var state = State { saved: inputs.answers, app: App.new(inputs) }
+  var state = State { saved: inputs.answers, saved_ends: inputs.ends, app: App.new(inputs) }
   ending = run_on_screen(path, edit state) catch e {
     fail Failure { message: "can't use the terminal: {e}" }
   }
 
   save_changes(path, edit state) catch e {
-    Console.print(answer_file.encode(state.app.answers))
+    if not state.has_saved_answers() { Console.print(answer_file.encode(state.app.answers)) }
+    if not state.has_saved_ends() { Console.print(ends_file.encode(state.app.ends)) }
     fail Failure { message: "can't save your answers, so they're printed above: {e}" }
   }
 
@@ -119,6 +137,7 @@ fn autosave(path: Path, edit state: State) {
   }
 }
 
+// Each change is to her answers or to her ends, and never to both, so it's saved whole.
 fn save_changes(path: Path, edit state: State) {
   // What's saved is all of this week's answers, and they count as saved only once that succeeds.
   claim before folder.save_answers(_, monday, given) {
@@ -126,14 +145,26 @@ fn save_changes(path: Path, edit state: State) {
   }
 
   claim state.app.answers.list == old state.app.answers.list and state.is_saved() == succeeds
-  claim if succeeds and not (old state).is_saved() { folder.save_answers returned _ }
+  claim if succeeds and not (old state).has_saved_answers() { folder.save_answers returned _ }
 
-  if state.is_saved() { return }
+  // The same goes for her ends.
+  claim before folder.save_ends(_, ends) { identical(ends, old state.app.ends) }
+  claim identical(state.app.ends, old state.app.ends)
+  claim if succeeds and not (old state).has_saved_ends() { folder.save_ends returned _ }
 
   // A save that fails may still have replaced the file.
-  state.saved = none
-  folder.save_answers(path, state.app.inputs.monday, state.app.answers)
-  state.saved = state.app.answers
+  if not state.has_saved_answers() {
+    state.saved = none
+    folder.save_answers(path, state.app.inputs.monday, state.app.answers)
+    state.saved = state.app.answers
+  }
+
+  if not state.has_saved_ends() {
+    state.saved_ends = none
+    folder.save_ends(path, state.app.ends)
+    state.saved_ends = state.app.ends
+  }
+
   state.app.save_failure = none
 }
 

@@ -1,7 +1,7 @@
 // The ends that she has given to timers that were left on. Her file of timers is never written.
 import unicode
 import zone { LocalTime, Zone }
-import ./entry { max_timer_minutes }
+import ./entry { Entry, max_timer_minutes }
 import ./local_time { ClockTime, minute_of, moment_of }
 import ./span { Minute }
 import ./timers { Timer }
@@ -44,10 +44,20 @@ pub fn Ends.timer_at(self, all: [Timer], minute: Minute) -> Timer? {
     .max_by(timer => timer.start)
 }
 
+// Returns the entries on this minute whose ends are hers.
+pub fn Ends.entries_at(self, all: [Timer], minute: Minute) -> List<Entry> {
+  ended = all.filter(timer => {
+    0 <= minute - timer.start < max_timer_minutes and @end_of(timer) is some(end) and minute < end
+  })
+
+  @applied_to(ended).flat_map(timer => timer.entries())
+}
+
 pub table Refusal | message: Str {
   not_a_time      | "Type a time such as 16:30 or 9:05."
   too_long        | "That's more than 12 hours after its start."
   out_of_reach    | "That's later than this timer reaches."
+  not_ended       | "You haven't ended this timer, so type a time."
 }
 
 // Reads the time that she typed as an end for this timer.

@@ -2,12 +2,11 @@
 import zone
 import extra/term_ui as ui
 import extra/tui { Run, Style }
-import ./app { App, Search }
+import ./app { App, Prompt, Search }
 import ./chart
-import ./entry { Choice, Entry }
 import ./local_time { duration_text }
 import ./sheet_view
-import ./span { Span }
+import ./span { Minute, Span }
 import ./styles { asking, bad, bold, good, muted }
 import ./timeline { Stretch }
 import ./wording
@@ -39,6 +38,7 @@ pub fn show(edit app: App, write_sheet: fn(edit App)) {
   if not app.inputs.skipped.is_empty() and ui.is_pressed(:char('!')) { app.page = :skipped_events }
   if ui.is_pressed(:char('q')) { ui.quit() }
   if app.first_part is some(part) { division_dialog(edit app, part) }
+  if app.end_prompt is some(prompt) { end_dialog(edit app, prompt) }
   if app.search is some(search) { search_dialog(edit app, search) }
 }
 
@@ -70,6 +70,7 @@ fn review(edit app: App) {
   if ui.is_pressed(:right) { app.next_question() }
   if ui.is_pressed(:left) { app.previous_question() }
   if ui.is_pressed(:char('d')) { app.start_dividing() }
+  if ui.is_pressed(:char('e')) { app.ask_for_end() }
   if ui.is_pressed(:char('x')) { app.clear() }
   if ui.is_pressed(:char('u')) { app.undo() }
   if ui.is_pressed(:char('s')) { app.page = :sheet }
@@ -84,6 +85,7 @@ fn review(edit app: App) {
     ("s", "sheet"),
     ("q", "quit"),
   ])
+  key_line([("e", "end a timer")])
 }
 
 fn sheet_page(edit app: App, write_sheet: fn(edit App)) {
@@ -147,21 +149,21 @@ fn details(edit app: App, stretch: Stretch) {
       wording.status_heading(stretch.status),
       style: if stretch.status is :open(_) { asking } else { bold },
     )
-    entry_list(app, app.week.entries_at(stretch.span.start))
-    ui.label("")
+    entry_list(app, stretch.span.start)
     offer_choices(edit app)
   })
 }
 
-fn entry_list(app: App, entries: [Entry]) {
+// A timer that she ended comes first, so that it's shown however many entries there are.
+fn entry_list(app: App, minute: Minute) {
+  ended = app.ends.entries_at(app.inputs.timers, minute)
+  entries = app.week.entries_at(minute).sorted_by(found => not ended.has(found))
   shown = entries.first_items(if entries.size > entry_rows { entry_rows - 1 } else { entry_rows })
   for found in shown {
+    label = if ended.has(found) { "You ended" } else { found.kind.label }
     ui.styled_text(
       [
-        Run {
-          text: "{found.kind.label} {wording.times(app.inputs.place, found.span)} ",
-          style: muted,
-        },
+        Run { text: "{label} {wording.times(app.inputs.place, found.span)} ", style: muted },
         Run { text: wording.entry_text(found) },
       ],
       wraps: false,
@@ -171,6 +173,8 @@ fn entry_list(app: App, entries: [Entry]) {
   if shown.size < entries.size {
     ui.label("and {entries.size - shown.size} more", style: muted)
   }
+
+  if entries.size < entry_rows { ui.label("") }
 }
 
 fn offer_choices(edit app: App) {
@@ -223,6 +227,34 @@ fn division_dialog(edit app: App, part: Span) {
 
 fn part_text(app: App, part: Span) -> Text {
   "{wording.times(app.inputs.place, part)} ({duration_text(part.length())})"
+}
+
+fn end_dialog(edit app: App, take prompt: Prompt) {
+  timer = app.timer_to_end() else panic("she's only asked for the end of a timer")
+  ui.dialog("end", "When did this timer end?", width: :fixed(66), () => {
+    ui.label(if timer.name.is_empty() { "A timer with no name" } else { timer.name }, style: bold)
+    ui.label(
+      app.inputs.place.format("Started on %a %-d %B at %H:%M", local_time.moment_of(timer.start))
+    )
+    is_entered = ui.text_input("time", edit prompt.typed, placeholder: "Type a time such as 16:30")
+    ui.label(prompt.refusal, style: bad)
+    action = if app.ends.end_of(timer) is none {
+      "end it"
+    } else {
+      "end it, or with no time take your end back"
+    }
+
+    key_line([("enter", action), ("esc", "cancel")])
+
+    app.end_prompt = prompt
+    if is_entered {
+      app.end_timer(prompt.typed) catch e {
+        app.end_prompt = Prompt { ..prompt, refusal: e.message }
+      }
+    }
+
+    if ui.is_pressed(:escape) { app.end_prompt = none }
+  })
 }
 
 fn search_dialog(edit app: App, take search: Search) {

@@ -2,7 +2,8 @@
 import csv
 import time { Date }
 import tzdata
-import ./inputs { Inputs }
+import ./answers { Answers }
+import ./inputs { EarlierWeek, Inputs }
 import ./names { Names }
 import ./preferences
 import ./timers
@@ -28,9 +29,11 @@ fn app_with(settings_json: Str = settings, timers_csv: Str = timer_file) -> App 
   now = local_time.minute_at(place, monday, 0) + (24 + 11) * 60
   chosen = preferences.parse(settings_json)
   var known = Names.new(chosen)
+  last_week = chosen.week(place, Date { year: 2026, month: 11, day: 30 }, [], now)
   App.new(Inputs {
     monday,
     place,
+    earlier: [EarlierWeek { bare_week: last_week, answers: Answers.new() }],
     bare_week: chosen.week(place, monday, [], now),
     timers: timers.parse(timers_csv, chosen, place, now, edit known),
     billing: chosen.billing(),
@@ -128,6 +131,41 @@ test "a new project is suggested from then on, unless it's undone" {
   expect screen_after("pInitech\r").contains("2 Acme")
     and screen_after("pInitech\r").contains("3 Initech")
   expect not screen_after("pInitech\ru").contains("Initech")
+}
+
+test "e names the timer, and lets her correct a time that's refused" {
+  expect screen_after("{left}e").contains(each("│ Acme  ", "Started on Tue 8 December at 09:00"))
+  (typed, refusal) = each(
+    ("half ten", "Type a time such as 16:30 or 9:05."),
+    ("11:01", "That's later than this timer reaches."),
+    ("8:00", "That's more than 12 hours after its start."),
+    ("", "You haven't ended this timer, so type a time."),
+  )
+
+  expect screen_after("{left}e{typed}\r").contains(refusal)
+  expect screen_after("{left}e{typed}\r{escape}u").contains("There's nothing to undo.")
+  expect screen_after("{left}e{typed}\r{"\x7f".repeat(typed.size)}9:05\r")
+    .contains(each("Tue 09:00-09:05   Acme", "Tue 09:05-11:00 ? Unclaimed"))
+}
+
+test "e says why it doesn't apply to a gap, or to a timer that was stopped" {
+  expect screen_after(each("e", "{right}e")).contains("No timer here is running, forgotten")
+}
+
+test "an end is shown as hers, goes on to the next question, and is one step for undo" {
+  expect screen_after("{left}e10:00\r")
+    .contains(each("You ended the timer at Tue 10:00.", "Tue 10:00-11:00 (1:00)"))
+  expect screen_after("{left}e10:00\r{up}").contains("You ended 09:00-10:00 Acme")
+  expect screen_after("{left}e10:00\r{up}e10:30\r").contains("Tue 09:00-10:30   Acme")
+  expect screen_after("{left}e10:00\r{each("u", "{up}e\r", "{up}e10:30\ruu")}")
+    .contains("Tue 09:00-11:00 ? Timer left on")
+}
+
+test "ending last week's timer changes the suggestions at once, and skips no question" {
+  forgetful = app_with(settings, "project,start,end\nAcme,2026-12-01 09:00,2026-12-07 09:00")
+  expect after_keys("e12:00\r", forgetful).1.contains("Mon 09:00-12:00 (3:00)")
+  expect after_keys("e12:00\r{right}", forgetful).1.contains("1 Acme  as in 1 earlier week")
+  expect not after_keys("e12:00\ru{left}", forgetful).1.contains("earlier week")
 }
 
 fn words_on(screen: Str) -> Text { screen.words().list().join(" ") }

@@ -2,17 +2,21 @@
 import zone { Zone }
 import ./entry { Entry }
 import ./local_time { clock_text, clock_time, moment_of }
-import ./span { Span }
+import ./span { Minute, Span }
 import ./suggestions { Reason }
 import ./timeline { Question, Status }
 
 pub fn day_name(place: Zone, span: Span) -> Text { place.format("%a", moment_of(span.start)) }
 
+pub fn day_and_time(place: Zone, minute: Minute) -> Text {
+  place.format("%a %H:%M", moment_of(minute))
+}
+
 // Writes a span as in 09:00-10:30. If it ends on another day, both days are named.
 pub fn times(place: Zone, span: Span) -> Text {
   (start, end) = (moment_of(span.start), moment_of(span.end))
   if place.to_local(start).date != place.to_local(end - 1m).date {
-    return "{place.format("%a %H:%M", start)}-{place.format("%a %H:%M", end)}"
+    return "{day_and_time(place, span.start)}-{day_and_time(place, span.end)}"
   }
 
   last = clock_time(place, span.end)
