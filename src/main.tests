@@ -1,4 +1,5 @@
 // These tests run the real main on a simulated machine, whose clocks show UTC.
+import tasks
 import extra/tui
 import server/scenarios {
   CommandResult, HostProcess, becomes_true, read_file, run_command, set_disk_fault, start_command,
@@ -343,5 +344,165 @@ test "a project named Total is told from the week's total" with scenarios {
       .join(" ")
       .contains("Total (project) 8:00 · · · · 8:00 8:00 · │ │ Total 8:00 · · · · 8:00 8:00 ·")
     quit(process)
+  })
+}
+
+const ordinary_settings = """
+  \{"projects": [\{"name": "Acme"}, \{"name": "Globex"}, \{"name": "Initech"}], "breaks": ["lunch"]}
+  """
+
+const ordinary_timers = """
+  project,start,end
+  Acme,2026-12-07 09:02,2026-12-07 12:28
+  Acme,2026-12-07 13:18,2026-12-07 16:57
+  Acme,2026-12-09 09:05,2026-12-09 12:30
+  Globex,2026-12-08 09:03,2026-12-08 12:30
+  Globex,2026-12-08 13:15,2026-12-09 09:05
+  Initech,2026-12-11 09:00,2026-12-11 12:27
+  Initech,2026-12-11 13:20,
+  """
+
+// It's on this day of December 2026, and on as many days in a row.
+fn write_appointment(title: Str, day: Int, from: Str, to: Str, days: Int = 1) {
+  date = "202612{day.zero_pad(2)}"
+  write_file(
+    "work/{title}.ics",
+    "BEGIN:VCALENDAR\nBEGIN:VEVENT\nSUMMARY:{title}\nRRULE:FREQ=DAILY;COUNT={days}\n"
+      + "DTSTART:{date}T{from}00\nDTEND:{date}T{to}00\nEND:VEVENT\nEND:VCALENDAR\n",
+  )
+}
+
+const all_open = "30 questions (43:51)"
+
+// Opens a week that has passed, with the gym, small gaps and two timers that were left on.
+fn in_ordinary_week(scene: fn(HostProcess)) {
+  on_friday(72h, () => {
+    write_file("work/settings.json", ordinary_settings)
+    write_file("work/timers.csv", ordinary_timers)
+    write_appointment("Standup", 7, "0930", "0945", days: 5)
+    write_appointment("Lunch", 7, "1230", "1315", days: 5)
+    write_appointment("Gym", 7, "1800", "1900", days: 5)
+    write_appointment("Globex steering", 8, "1100", "1200")
+    write_appointment("Initech workshop", 9, "1400", "1600")
+    scene(open(all_open, friday_week))
+  })
+}
+
+// Returns just what's drawn in reply to the keys, which is quicker to search than the screen.
+fn drawn_after(process: HostProcess, keys: Str) -> Text {
+  before = process.terminal_output().size
+  process.type_text(keys)
+  _ = tasks.sleep(200ms)
+  process.terminal_output()[before..]
+}
+
+// Selects a stretch, which is given as it's listed, or by just its times.
+fn go_to(process: HostProcess, row: Str) {
+  title = "{row.first_bytes("Mon 09:00-17:00".size)} ("
+  var drawn = drawn_after(process, "\x1b[H")
+  for _ in 0..60 {
+    if drawn.contains(title) { break }
+    drawn = drawn_after(process, "\x1b[B")
+  }
+
+  shown = screen(process)
+  expect shown.contains("╭ {title}") and shown.contains("│{row}")
+}
+
+fn end_timer(process: HostProcess, stretch: Str, time: Str, expected: Str) {
+  go_to(process, stretch)
+  press(process, "e{time}\r", expected)
+}
+
+test "a forgotten timer is ended, and stays ended" with scenarios {
+  in_ordinary_week(process => {
+    end_timer(process, "Tue 19:00-24:00", "01:16", "more than 12 hours after its start")
+    expect screen(process).contains("│ Globex  ")
+      and screen(process).contains("Started on Tue 8 December at 13:15")
+    press(process, "\x15half four\r", "Type a time such as 16:30 or 9:05.")
+    expect screen(process).contains(all_open) and read_file(ends_path) is none
+    press(process, "\x1516:30\r", "27 questions (25:36)")
+    expect screen(process).contains("╭ Wed 09:00-09:05 (")
+    quit(process)
+
+    again = open("27 questions (25:36)", friday_week)
+    go_to(again, "Tue 16:30-17:00 ? Unclaimed")
+    go_to(again, "Wed 09:00-09:05 ? Unclaimed")
+    go_to(again, "Tue 18:00-19:00 ? No project")
+    go_to(again, "Tue 13:15-16:30   Globex")
+    expect screen(again).contains("You ended 13:15-16:30 Globex")
+    quit(again)
+    expect read_file("work/timers.csv") == ordinary_timers
+  })
+}
+
+test "an end may be after her hours, but not past a running timer's midnight" with scenarios {
+  in_ordinary_week(process => {
+    end_timer(process, "Tue 19:00-24:00", "17:30", "You ended the timer at Tue 17:30.")
+    go_to(process, "Tue 17:00-17:30 ? After hours")
+    end_timer(process, "Fri 13:20-17:00", "00:01", "later than this timer reaches")
+    press(process, "\x7f0\r", "You ended the timer at Sat 00:00.")
+    go_to(process, "Fri 19:00-24:00 ? After hours")
+    quit(process)
+  })
+}
+
+test "an end that's taken back is a new claim on what she answered since" with scenarios {
+  in_ordinary_week(process => {
+    end_timer(process, "Tue 19:00-24:00", "16:30", "27 questions")
+    go_to(process, "Tue 16:30-17:00")
+    press(process, "pAcme\r", "26 questions")
+    end_timer(process, "Tue 13:15-16:30", "", "31 questions (43:51)")
+    go_to(process, "Tue 16:30-17:00 ? New claim")
+    press(process, "u", "Tue 16:30-17:00 ✓ Acme")
+    quit(process)
+    quit(open("26 questions (25:06)", friday_week))
+  })
+}
+
+test "her end outlasts a forgotten one in the file, but not one within 12 hours" with scenarios {
+  on_friday(72h, () => {
+    (last_week, running) = ("work --week 2026-12-04", "project,start,end\nAcme,2026-12-04 15:00,")
+    write_file("work/timers.csv", running)
+    process = open("Timer left on", last_week)
+    end_timer(process, "Fri 15:00-17:00", "17:00", "Fri 15:00-17:00   Acme")
+    quit(process)
+
+    write_file("work/timers.csv", "{running}2026-12-08 09:05")
+    quit(open("Fri 15:00-17:00   Acme", last_week))
+    later = open("5 questions (40:00)", friday_week)
+    expect screen(later).count("09:00-17:00 ? Unclaimed") == 5
+    quit(later)
+
+    write_file("work/timers.csv", "{running}2026-12-04 16:00")
+    quit(open("Fri 16:00-17:00 ? Unclaimed", last_week))
+  })
+}
+
+test "an end that's on the screen survives a kill or a power cut" with scenarios {
+  in_ordinary_week(process => {
+    press(process, "\x1b[De17:00\r", "You ended the timer at Fri 17:00.")
+    if each(true, false) { process.signal(:kill) } else { scenarios.power_loss() }
+    _ = process.wait_for_exit(5s)
+    quit(open("27 questions (34:11)", friday_week))
+  })
+}
+
+test "an end that can't be saved is tried again, or else printed" with scenarios {
+  in_ordinary_week(process => {
+    set_disk_fault(:full)
+    press(process, "\x1b[De17:00\r", "Not saved")
+    if each(true, false) {
+      set_disk_fault(:ok)
+      press(process, "", "You ended the timer")
+      quit(process)
+      quit(open("27 questions (34:11)", friday_week))
+    } else {
+      process.type_text("q")
+      expect process.wait_for_exit(5s) == 1
+      expect process.terminal_output().contains(`"end": "2026-12-11T16:00:00Z"`)
+      set_disk_fault(:ok)
+      quit(open(all_open, friday_week))
+    }
   })
 }
