@@ -68,6 +68,9 @@ pub fn Answers.record(edit self, answer: Answer) {
   @list = outside(@list, answer.span) + [answer]
 }
 
+// Records answers for minutes that have none yet.
+pub fn Answers.add_all(edit self, more: [Answer]) { @list.extend(more) }
+
 // Takes back whatever was said about these minutes.
 pub fn Answers.withdraw(edit self, span: Span) {
   claim every minute: Int, choice: Choice, seen: List<Choice> {

@@ -1,5 +1,6 @@
 // The state of the interface, and what the user can do to it. It knows nothing about the screen.
 import ./answers { Answer, Answers, differ_only_in }
+import ./batch { Batch }
 import ./entry { Choice }
 import ./inputs { Inputs }
 import ./names { Names }
@@ -36,7 +37,8 @@ pub type App {
   pub readonly answers: Answers,
   pub readonly stretches: List<Stretch>,
   pub readonly selected: Size = 0,
-  pub readonly first_part: Span? = none,  // of the selected stretch, while she's dividing it
+  pub readonly first_part: Span? = none,      // of the selected stretch, while she's dividing it
+  pub readonly batch: Frozen<Batch>? = none,  // while she's looking at a list
   pub readonly sheet_file: SheetFile = :missing,
   written_sheet: List<u8>?,
   pub page: Page = :review,
@@ -65,7 +67,16 @@ pub type App {
 
   // Only answering, clearing, ending a timer and undoing change her answers, or what undo goes back
   // to.
-  claim every method except [choose, record, clear, end_timer, undo, remember, set_answers] {
+  claim every method except [
+    choose,
+    record,
+    record_batch,
+    clear,
+    end_timer,
+    undo,
+    remember,
+    set_answers,
+  ] {
     @answers.list == old @answers.list and identical(@past, old @past)
   }
 
@@ -106,8 +117,11 @@ pub fn App.current(self) -> Stretch? { @stretches.get(@selected) }
 pub fn App.questions(self) -> List<Stretch> { @stretches.filter(is_open) }
 
 pub fn App.suggestions(self) -> List<Suggestion> {
-  if @stretches.is_empty() { return [] }
-  suggestions.suggest(@week, @stretches, @selected, @history, @names.projects(), @inputs.place)
+  @suggestions_for((@current() else return []).span)
+}
+
+pub fn App.suggestions_for(self, span: Span) -> List<Suggestion> {
+  suggestions.suggest(@week, @stretches, span, @history, @names.projects(), @inputs.place)
 }
 
 pub fn App.select(edit self, at: Size) {
@@ -130,7 +144,8 @@ pub fn App.previous_question(edit self) {
 }
 
 // Answers for the selected stretch, and goes on to the next question if that settles one. If she's
-// dividing it, this answers for the first part, and goes on to the rest.
+// dividing it, this answers for the first part, and goes on to the rest. If she's looking at a
+// list, this answers for all of that instead.
 pub fn App.choose(edit self, choice: Choice) {
   claim if (old self).current() is some(stretch) {
     span = old @first_part else stretch.span
@@ -142,6 +157,10 @@ pub fn App.choose(edit self, choice: Choice) {
   }
 
   @search = none
+  if @batch is some(listed) {
+    return @record_batch(listed.stretches, List.filled(listed.stretches.size, choice))
+  }
+
   stretch = @current() else return
   if @first_part.take() is some(part) {
     @record(part, choice)
@@ -231,6 +250,33 @@ fn claims_at(week: Week, minute: Minute) -> List<Choice> {
 
 spec fn is_answered(week: Week, given: Answers, span: Span, choice: Choice) -> Bool {
   every minute in span.start..span.end { week.status_at(given, minute) == :answered(choice) }
+}
+
+pub fn App.list_alike(edit self) {
+  chosen = @current() else fail batch.Refusal.not_a_question
+  @batch = Frozen.of(batch.alike(@week, @stretches, chosen))
+}
+
+pub fn App.cancel_batch(edit self) { @batch = none }
+
+// Gives each stretch its choice, as one step for undo, and goes on to the next question.
+fn App.record_batch(edit self, listed: [Stretch], choices: [Choice]) {
+  minute = (@current() else listed[0]).span.start
+  @remember(minute)
+  for choice in choices { _ = @names.intern(choice.label()) }
+  @set_answers(with_answers(@week, @answers, listed, choices), minute)
+  @select_question_after(minute)
+  @notice = "Answered {wording.count_and_total(listed)}."
+}
+
+fn with_answers(week: Week, take given: Answers, listed: [Stretch], choices: [Choice]) -> Answers {
+  given.add_all(List.filled_by(listed.size, at => Answer {
+    span: listed[at].span,
+    choice: choices[at],
+    seen: claims_at(week, listed[at].span.start),
+  }))
+
+  given
 }
 
 // Takes back her answer for the selected stretch.
@@ -326,6 +372,7 @@ fn App.set_ends(edit self, take ends: Ends, minute: Minute) {
   @stretches = shown_stretches(week, @answers)
   @week = Frozen.of(week)
   @first_part = none
+  @batch = none
   @show_change_at(minute)
 }
 
@@ -333,6 +380,7 @@ fn App.set_answers(edit self, take given: Answers, minute: Minute) {
   @answers = given
   @stretches = shown_stretches(@week, @answers)
   @first_part = none
+  @batch = none
   @show_change_at(minute)
 }
 

@@ -589,7 +589,7 @@ fn reasons_next_week(files: [Text], hour: Int) -> List<Reason> {
   suggestions.suggest(
     inputs.week(inputs.ends),
     [stretch],
-    0,
+    stretch.span,
     inputs.history(inputs.ends),
     [],
     inputs.place,

@@ -506,3 +506,53 @@ test "an end that can't be saved is tried again, or else printed" with scenarios
     }
   })
 }
+
+// Returns the rows of the list that's shown, with single spaces.
+fn listed(process: HostProcess) -> List<Text> {
+  lines = screen(process).lines().map(line => line.char_list())
+  top = lines.find_where(line => line.get(10) == '╭') else panic("there's no list")
+  var rows = List<Text>()
+  for line in lines[top + 1..] {
+    row = line[11..68].map(c => "{c}").join("").words().list().join(" ")
+    if row.is_empty() { break }
+    rows.push(row)
+  }
+
+  rows
+}
+
+test "a answers for all five days at the gym, as one step" with scenarios {
+  in_ordinary_week(process => {
+    press(process, "a", "This question has no appointment with a title.")
+    go_to(process, "Mon 18:00-19:00")
+    press(process, "a", "5 stretches (5:00)")
+    expect listed(process) == [
+      "Mon 18:00-19:00 ? No project",
+      "Tue 18:00-19:00 ? Claimed twice",
+      "Wed 18:00-19:00 ? No project",
+      "Thu 18:00-19:00 ? No project",
+      "Fri 18:00-19:00 ? Claimed twice",
+    ]
+    expect screen(process).contains(all_open) and read_file("work/answers/2026-W50.json") is none
+
+    press(process, "b", "25 questions (38:51)")
+    expect screen(process).contains("╭ Tue 09:00-09:03 (")
+    press(process, "u", all_open)
+    quit(process)
+  })
+}
+
+test "a leaves out the standup that she has answered" with scenarios {
+  in_ordinary_week(process => {
+    go_to(process, "Tue 09:30-09:45")
+    press(process, "pGlobex\r", "29 questions")
+    go_to(process, "Mon 09:30-09:45")
+    press(process, "a", "4 stretches (1:00)")
+    expect listed(process).map(row => row.first_bytes(3)) == ["Mon", "Wed", "Thu", "Fri"]
+    press(process, "pAdmin\r", "25 questions")
+    go_to(process, "Tue 09:30-09:45 ✓ Globex")
+    go_to(process, "Thu 09:30-09:45 ✓ Admin")
+    press(process, "x", "26 questions")
+    quit(process)
+  })
+}

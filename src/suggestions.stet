@@ -58,24 +58,23 @@ fn unmatched_titles(entries: [Entry]) -> List<Text> {
     .map(found => unicode.name_key(found.title))
 }
 
-// Returns suggestions for the stretch at position `at`, the likeliest first. They end with the rest
-// of the `known` projects.
+// Returns suggestions for a stretch, or for a part of one, the likeliest first. They end with the
+// rest of the `known` projects.
 pub fn suggest(
   week: Week,
   stretches: [Stretch],
-  at: Size,
+  span: Span,
   history: History,
   known: [Choice],
   place: Zone,
 ) -> List<Suggestion> {
-  span = stretches[at].span
   present = week.entries_at(span.start)
   habits = history.habits(slot_of(week, span, place))
   all = forgotten_timer(present, week.is_working(span.start))
     + claims(present)
     + same_titles(present, week, stretches, history)
     + habits.filter(habit => habit.reason != :habit(1))
-    + neighbors(week, stretches, at)
+    + neighbors(week, stretches, span)
     + habits
     + known.map(choice => Suggestion { choice, reason: :known })
 
@@ -140,10 +139,12 @@ fn History.habits(self, slot: Span) -> List<Suggestion> {
 }
 
 // Suggests the nearest project on each side, on the same day.
-fn neighbors(week: Week, stretches: [Stretch], at: Size) -> List<Suggestion> {
-  day = week.day_of(stretches[at].span.start)
-  before = stretches[..at].last_where(other => is_project_on(day, week, other))?.status.choice()
-  after = stretches[at + 1..].first_where(other => is_project_on(day, week, other))?.status.choice()
+fn neighbors(week: Week, stretches: [Stretch], span: Span) -> List<Suggestion> {
+  day = week.day_of(span.start)
+  earlier = stretches[..stretches.partition_point(other => other.span.end <= span.start)]
+  later = stretches[stretches.partition_point(other => other.span.start < span.end)..]
+  before = earlier.last_where(other => is_project_on(day, week, other))?.status.choice()
+  after = later.first_where(other => is_project_on(day, week, other))?.status.choice()
   if before is some(choice) and before == after {
     return [Suggestion { choice, reason: :both_sides }]
   }

@@ -35,9 +35,10 @@ fn at_noon(entries: [Entry], given: [Answer] = [], known: [Choice] = []) -> List
 
   week = Preferences {}.week(berlin(), october(26), entries, now)
   stretches = week.cut(said)
-  at = stretches.find_where(stretch => stretch.span.has(hours(27, 12, 13).start))
+  noon = stretches.first_where(stretch => stretch.span.has(hours(27, 12, 13).start))
     else panic("it's in the week")
-  suggest(week, stretches, at, history, known, berlin()).map(found => (found.choice, found.reason))
+  suggest(week, stretches, noon.span, history, known, berlin())
+    .map(found => (found.choice, found.reason))
 }
 
 test "a gap is offered its neighbors, and then the other projects" {

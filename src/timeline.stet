@@ -37,6 +37,9 @@ pub fn Status.choice(self) -> Choice? {
   }
 }
 
+// Whether she has answered for it, even if there's a new claim since.
+pub fn Status.has_answer(self) -> Bool { self is :answered(_) | :open(:changed) }
+
 pub data Stretch { span: Span, status: Status }
 
 // Monday is day 0.

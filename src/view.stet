@@ -3,16 +3,19 @@ import zone
 import extra/term_ui as ui
 import extra/tui { Run, Style }
 import ./app { App, Prompt, Search }
+import ./batch { Batch }
 import ./chart
 import ./local_time { duration_text }
 import ./sheet_view
 import ./span { Minute, Span }
 import ./styles { asking, bad, bold, good, muted }
+import ./suggestions { Suggestion }
 import ./timeline { Stretch }
 import ./wording
 
 // These fit on a screen of 24 rows.
 const entry_rows = 3
+const batch_rows = 10
 const suggestion_keys: [Char; 5] = ['1', '2', '3', '4', '5']
 
 // `write_sheet` is called when she asks for the sheet's file.
@@ -39,6 +42,7 @@ pub fn show(edit app: App, write_sheet: fn(edit App)) {
   if ui.is_pressed(:char('q')) { ui.quit() }
   if app.first_part is some(part) { division_dialog(edit app, part) }
   if app.end_prompt is some(prompt) { end_dialog(edit app, prompt) }
+  if app.batch is some(listed) { batch_dialog(edit app, listed) }
   if app.search is some(search) { search_dialog(edit app, search) }
 }
 
@@ -71,6 +75,10 @@ fn review(edit app: App) {
   if ui.is_pressed(:left) { app.previous_question() }
   if ui.is_pressed(:char('d')) { app.start_dividing() }
   if ui.is_pressed(:char('e')) { app.ask_for_end() }
+  if ui.is_pressed(:char('a')) {
+    app.list_alike() catch e { app.notice = e.message }
+  }
+
   if ui.is_pressed(:char('x')) { app.clear() }
   if ui.is_pressed(:char('u')) { app.undo() }
   if ui.is_pressed(:char('s')) { app.page = :sheet }
@@ -85,7 +93,7 @@ fn review(edit app: App) {
     ("s", "sheet"),
     ("q", "quit"),
   ])
-  key_line([("e", "end a timer")])
+  key_line([("e", "end a timer"), ("a", "all alike")])
 }
 
 fn sheet_page(edit app: App, write_sheet: fn(edit App)) {
@@ -150,7 +158,7 @@ fn details(edit app: App, stretch: Stretch) {
       style: if stretch.status is :open(_) { asking } else { bold },
     )
     entry_list(app, stretch.span.start)
-    offer_choices(edit app)
+    offer_choices(edit app, app.suggestions())
   })
 }
 
@@ -177,8 +185,7 @@ fn entry_list(app: App, minute: Minute) {
   if entries.size < entry_rows { ui.label("") }
 }
 
-fn offer_choices(edit app: App) {
-  suggestions = app.suggestions()
+fn offer_choices(edit app: App, suggestions: [Suggestion]) {
   for at, suggestion in suggestions.first_items(suggestion_keys.size) {
     ui.styled_text(
       [
@@ -208,7 +215,7 @@ fn division_dialog(edit app: App, part: Span) {
     ui.progress_bar(part.length(), whole.length(), style: Style { color: :yellow })
     ui.label("")
     ui.label("Where did the first part go?")
-    offer_choices(edit app)
+    offer_choices(edit app, app.suggestions())
     ui.label("")
     key_line([
       ("←→", "15 min"),
@@ -254,6 +261,26 @@ fn end_dialog(edit app: App, take prompt: Prompt) {
     }
 
     if ui.is_pressed(:escape) { app.end_prompt = none }
+  })
+}
+
+fn batch_dialog(edit app: App, listed: Frozen<Batch>) {
+  stretches = listed.stretches
+  title = "{listed.kind.title}: {wording.count_and_total(stretches)}"
+  ui.dialog("batch", title, width: :fixed(60), () => {
+    ui.scroll_list(
+      "listed",
+      stretches.size,
+      height: :fixed(min(stretches.size, batch_rows)),
+      at => { stretch_row(app, stretches[at]) },
+    )
+
+    ui.label("")
+    ui.label("Where did all of this go?")
+    offer_choices(edit app, app.suggestions_for(stretches[0].span))
+    ui.label("")
+    key_line([("↑↓", "scroll"), ("p", "project"), ("b", "break"), ("esc", "cancel")])
+    if ui.is_pressed(:escape) { app.cancel_batch() }
   })
 }
 

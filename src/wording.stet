@@ -1,10 +1,10 @@
 // How times and stretches are put into words.
 import zone { Zone }
 import ./entry { Entry }
-import ./local_time { clock_text, clock_time, moment_of }
+import ./local_time { clock_text, clock_time, duration_text, moment_of }
 import ./span { Minute, Span }
 import ./suggestions { Reason }
-import ./timeline { Question, Status }
+import ./timeline { Question, Status, Stretch }
 
 pub fn day_name(place: Zone, span: Span) -> Text { place.format("%a", moment_of(span.start)) }
 
@@ -21,6 +21,11 @@ pub fn times(place: Zone, span: Span) -> Text {
 
   last = clock_time(place, span.end)
   "{clock_text(clock_time(place, span.start))}-{clock_text(if last == 0 { 1440 } else { last })}"
+}
+
+pub fn count_and_total(stretches: [Stretch]) -> Text {
+  total = duration_text(stretches.sum(stretch => stretch.span.length()))
+  "{stretches.size.with_noun("stretch", "stretches")} ({total})"
 }
 
 // An appointment's title has its project in it already, but a timer's note doesn't.
