@@ -1,6 +1,6 @@
 // The state of the interface, and what the user can do to it. It knows nothing about the screen.
 import ./answers { Answer, Answers, differ_only_in }
-import ./batch { Batch }
+import ./batch { Batch, Range }
 import ./entry { Choice }
 import ./inputs { Inputs }
 import ./names { Names }
@@ -21,7 +21,7 @@ data Earlier { answers: Answers, ends: Ends, names: Names, minute: Minute }
 // While she types a project's name. `selected` is a position among the matches.
 pub data Search { typed: Text = "", selected: Size = 0 }
 
-// While she types a time. `refusal` says what was wrong with the last that she entered.
+// While she types a time or a range. `refusal` says what was wrong with the last that she entered.
 pub data Prompt { typed: Text = "", refusal: Text = "" }
 
 pub type Page = review | sheet | skipped_events
@@ -47,6 +47,7 @@ pub type App {
   pub readonly names: Names,
   pub search: Search? = none,
   pub end_prompt: Prompt? = none,
+  pub range_prompt: Prompt? = none,
   past: List<Frozen<Earlier>> = [],
 }
   // The screen is never behind her answers.
@@ -255,6 +256,11 @@ spec fn is_answered(week: Week, given: Answers, span: Span, choice: Choice) -> B
 pub fn App.list_alike(edit self) {
   chosen = @current() else fail batch.Refusal.not_a_question
   @batch = Frozen.of(batch.alike(@week, @stretches, chosen))
+}
+
+pub fn App.list_range(edit self, range: Range) {
+  @batch = Frozen.of(batch.in_range(range, @week, @answers))
+  @range_prompt = none
 }
 
 pub fn App.cancel_batch(edit self) { @batch = none }

@@ -1,10 +1,17 @@
 // Picks the stretches that she can settle with one answer.
+import time { Date }
 import unicode
+import zone { Zone }
+import ./answers { Answers }
+import ./local_time { minute_at }
+import ./preferences { Shift }
+import ./report { day_names }
 import ./span { Span }
 import ./timeline { Stretch, Week }
 
 pub table Kind | title: Str {
   alike        | "All alike"
+  range        | "A range"
 }
 
 // The stretches are in order, and she hasn't answered for any of their minutes.
@@ -14,6 +21,11 @@ pub table Refusal | message: Str {
   not_a_question  | "This isn't a question, so there are none like it."
   no_title        | "This question has no appointment with a title."
   none_alike      | "You've already answered for all that are like this."
+  not_a_day       | "Type a day such as Thu, or a range such as Sat 10:00-12:00."
+  bad_times       | "The times have to be in order, in one day, as in 10:00-12:00."
+  skipped_times   | "The clocks skip that time."
+  no_hours        | "You have no hours on that day, so add times to it."
+  none_in_range   | "That's all breaks, or time that you've answered for."
 }
 
 // Lists the questions whose appointments have just the titles that the chosen one's have.
@@ -36,4 +48,43 @@ fn titles_on(week: Week, span: Span) -> Set<Text> {
   appointments =
     week.entries_at(span.start).filter(found => found.kind is :appointment | :tentative)
   Set.of(appointments.map(found => unicode.name_key(found.title)))
+}
+
+// With `is_hours_only`, it has just the minutes of `span` that are within her hours.
+pub data Range { span: Span, is_hours_only: Bool = false }
+
+// Reads a range such as "Sat 10:00-12:00" or "Thu", in the week that begins on `monday`.
+pub fn read_range(typed: Str, week: Week, monday: Date, place: Zone) -> Range {
+  (name, times) = typed.trim().cut(' ')
+  day = day_names.find_where(known => known.equals_no_case_ascii(name)) else fail Refusal.not_a_day
+  date = monday.plus_days(day) else panic("a week ends before the year 10000")
+  if times is some(text) {
+    shift = Shift.read(text) else fail Refusal.bad_times
+    span = Span.between(minute_at(place, date, shift.from), minute_at(place, date, shift.to))
+      else fail Refusal.skipped_times
+    return Range { span }
+  }
+
+  whole_day =
+    Span.between(minute_at(place, date, 0), minute_at(place, date, 1440)) else fail Refusal.no_hours
+  if not week.hours.any(hours => hours.overlaps(whole_day)) { fail Refusal.no_hours }
+  Range { span: whole_day, is_hours_only: true }
+}
+
+// Lists all the time in the range, apart from breaks and what she has answered for.
+pub fn in_range(range: Range, week: Week, given: Answers) -> Batch {
+  var listed = List<Stretch>()
+  for stretch in week.cut(given) {
+    span = Span.between(
+      max(stretch.span.start, range.span.start),
+      min(stretch.span.end, range.span.end),
+    ) else continue
+    is_in_range = not range.is_hours_only or week.is_working(span.start)
+    if is_in_range and not stretch.status.has_answer() and not week.is_break(span.start) {
+      listed.push(Stretch { span, status: stretch.status })
+    }
+  }
+
+  if listed.is_empty() { fail Refusal.none_in_range }
+  Batch { kind: :range, stretches: listed }
 }

@@ -1,5 +1,7 @@
-import ./answers { Answer, Answers }
+import tzdata
+import ./answers { Answer }
 import ./entry { Choice, Entry }
+import ./wording
 
 const acme = Choice.project("Acme")
 
@@ -60,4 +62,66 @@ test "a new claim finds the questions like it, and isn't listed itself" {
   given = answered(0, 5, :on_break)
   expect alike_at(each(0, 10), [first, entry_at(10, 15, "Call")], given) == [10]
   expect alike_at(0, [first], given) fails Refusal.none_alike
+}
+
+fn outline(listed: Batch) -> List<(Int, Int, timeline.Status)> {
+  listed.stretches.map(stretch => (stretch.span.start, stretch.span.end, stretch.status))
+}
+
+test "a range lists all but breaks and answers, and cuts what's partly inside" {
+  entries: List<Entry> = [
+    entry_at(0, 20, "", :timer, acme),
+    entry_at(20, 30, "Lunch", choice: :on_break),
+    entry_at(30, 35, "Lunch", :tentative, :on_break),
+    entry_at(40, 45, "Call", choice: acme),
+    entry_at(92, 95, "Lunch", choice: :on_break),
+  ]
+
+  week = Week {
+    ..week_with(entries),
+    hours: [Span { start: 0, end: 60 }, Span { start: 90, end: 100 }],
+  }
+
+  given = answered(40, 50, :on_break)
+  expect outline(in_range(Range { span: Span { start: 15, end: 97 } }, week, given)) == [
+    (15, 20, :claimed(acme)),
+    (30, 35, :open(:tentative)),
+    (35, 40, :open(:gap)),
+    (50, 60, :open(:gap)),
+    (60, 90, :off),
+    (90, 92, :to_come),
+    (95, 97, :to_come),
+  ]
+
+  span = each(Span { start: 20, end: 30 }, Span { start: 40, end: 50 })
+  expect in_range(Range { span }, week, given) fails Refusal.none_in_range
+}
+
+// Lists a range in an empty week in Berlin, on whose Sunday the clocks change.
+fn typed_range(typed: Str, monday: Date = Date { year: 2026, month: 10, day: 19 }) -> List<Text> {
+  berlin = tzdata.load("Europe/Berlin") else panic("that's a zone")
+  settings = preferences.parse(`{"hours": {"thu": ["13:00-17:00", "09:00-12:00", "11:00-12:30"]}}`)
+  week = settings.week(berlin, monday, [], 0)
+  in_range(read_range(typed, week, monday, berlin), week, Answers.new()).stretches.map(stretch => {
+    "{wording.day_and_time(berlin, stretch.span.start)} +{stretch.span.length()}"
+  })
+}
+
+test "a day is its shifts, and a range's times are read as those of her hours" {
+  expect typed_range(each("Thu", " tHU "))
+    == ["Thu 09:00 +120", "Thu 11:00 +60", "Thu 12:00 +30", "Thu 13:00 +240"]
+  expect typed_range(each("sat 9:05-24:00", "SAT  09:05 - 24:00")) == ["Sat 09:05 +895"]
+  expect typed_range("Sun 02:30-03:00") == ["Sun 02:30 +90"]
+
+  spring = Date { year: 2026, month: 3, day: 23 }
+  expect typed_range("Sun 00:00-24:00", spring) == ["Sun 00:00 +1380"]
+  expect typed_range("Sun 02:00-03:00", spring) fails Refusal.skipped_times
+}
+
+test "a range that isn't within one day is refused" {
+  expect typed_range(each("", "Th", "10:00-12:00", "Thu-Fri")) fails Refusal.not_a_day
+  expect typed_range(
+    "Thu {each("12:00-11:00", "12:00-12:00", "22:00-00:00", "22:00-24:01", "9-5", "Fri")}"
+  ) fails Refusal.bad_times
+  expect typed_range("Sat") fails Refusal.no_hours
 }

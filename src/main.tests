@@ -556,3 +556,50 @@ test "a leaves out the standup that she has answered" with scenarios {
     quit(process)
   })
 }
+
+test "r lists a day's hours, bills a Saturday, and says why it refuses a range" with scenarios {
+  in_ordinary_week(process => {
+    press(process, "rthu\r", "4 stretches (7:15)")
+    expect listed(process) == [
+      "Thu 09:00-09:30 ? Unclaimed",
+      "Thu 09:30-09:45 ? No project",
+      "Thu 09:45-12:30 ? Unclaimed",
+      "Thu 13:15-17:00 ? Unclaimed",
+    ]
+    _ = drawn_after(process, "\x1b")
+
+    press(process, "rSat\r", "You have no hours on that day")
+    press(process, "\x15Thu 12:00-11:00\r", "The times have to be in order")
+    press(process, "\x15Thu 12:30-13:00\r", "That's all breaks")
+    expect screen(process).contains(all_open) and read_file("work/answers/2026-W50.json") is none
+
+    press(process, "\x15Sat 10:00-12:00\rpAcme\rs", "Draft sheet")
+    expect screen(process)
+      .words()
+      .list()
+      .join(" ")
+      .contains("Fri Sat Worked Billed Change │ │ Acme 6:50 · 3:10 · · 2:00 12:00")
+    press(process, "s", "Stretches")
+    go_to(process, "Sat 10:00-12:00 ✓ Acme")
+    press(process, "xs", "Draft sheet")
+    expect not screen(process).contains("Sat")
+    quit(process)
+  })
+}
+
+test "a range overrules what she saw, and a later claim on it asks again" with scenarios {
+  in_ordinary_week(process => {
+    press(process, "rWed\r", "7 stretches (7:15)")
+    expect listed(process).has("Wed 09:45-12:30 Acme")
+      and listed(process).has("Wed 14:00-16:00 Initech")
+    press(process, "pGlobex\r", "Answered 7 stretches (7:15).")
+    go_to(process, "Wed 12:30-13:15   Break")
+    quit(process)
+
+    write_appointment("Initech call", 9, "1530", "1630")
+    again = open("questions", friday_week)
+    go_to(again, "Wed 15:30-16:00 ✓ Globex")
+    go_to(again, "Wed 16:00-16:30 ? New claim")
+    quit(again)
+  })
+}

@@ -17,7 +17,7 @@ Shift is Shown {
   fn text(self) -> Text { "{clock_text(@from)}-{clock_text(@to)}" }
 }
 
-Shift is FromText {
+pub Shift is FromText {
   misfit = "must be hours within one day, such as 09:00-17:00"
 
   fn read(text: Str) -> Shift? {

@@ -88,7 +88,7 @@ pub fn suggest(
 
 // A timer that runs on into the evening was more likely forgotten than worked through.
 fn forgotten_timer(present: [Entry], is_working: Bool) -> List<Suggestion> {
-  if is_working or present.any(found => not found.is_left_on()) { return [] }
+  if is_working or present.is_empty() or present.any(found => not found.is_left_on()) { return [] }
   [Suggestion { choice: :on_break, reason: :after_hours }]
 }
 

@@ -58,6 +58,11 @@ pub fn Week.entries_at(self, minute: Minute) -> List<Entry> {
   @entries.filter(entry => entry.span.has(minute))
 }
 
+// Whether the entries make this minute a break, or will once it has passed.
+pub fn Week.is_break(self, minute: Minute) -> Bool {
+  judge(@entries_at(minute), @is_working(minute)) == :claimed(:on_break)
+}
+
 pub fn Week.status_at(self, answers: Answers, minute: Minute) -> Status {
   // Nothing is charged unless she said so, or the entries leave no doubt.
   claim if result is :answered(choice) { gives(answers.list, minute, choice) }

@@ -42,6 +42,7 @@ pub fn show(edit app: App, write_sheet: fn(edit App)) {
   if ui.is_pressed(:char('q')) { ui.quit() }
   if app.first_part is some(part) { division_dialog(edit app, part) }
   if app.end_prompt is some(prompt) { end_dialog(edit app, prompt) }
+  if app.range_prompt is some(prompt) { range_dialog(edit app, prompt) }
   if app.batch is some(listed) { batch_dialog(edit app, listed) }
   if app.search is some(search) { search_dialog(edit app, search) }
 }
@@ -79,6 +80,7 @@ fn review(edit app: App) {
     app.list_alike() catch e { app.notice = e.message }
   }
 
+  if ui.is_pressed(:char('r')) { app.range_prompt = Prompt {} }
   if ui.is_pressed(:char('x')) { app.clear() }
   if ui.is_pressed(:char('u')) { app.undo() }
   if ui.is_pressed(:char('s')) { app.page = :sheet }
@@ -93,7 +95,7 @@ fn review(edit app: App) {
     ("s", "sheet"),
     ("q", "quit"),
   ])
-  key_line([("e", "end a timer"), ("a", "all alike")])
+  key_line([("e", "end a timer"), ("a", "all alike"), ("r", "a day or a range")])
 }
 
 fn sheet_page(edit app: App, write_sheet: fn(edit App)) {
@@ -261,6 +263,25 @@ fn end_dialog(edit app: App, take prompt: Prompt) {
     }
 
     if ui.is_pressed(:escape) { app.end_prompt = none }
+  })
+}
+
+fn range_dialog(edit app: App, take prompt: Prompt) {
+  ui.dialog("range", "Which day or range?", width: :fixed(66), () => {
+    is_entered = ui.text_input("range", edit prompt.typed, placeholder: "Thu, or Sat 10:00-12:00")
+    ui.label(prompt.refusal, style: bad)
+    key_line([("enter", "list it"), ("esc", "cancel")])
+
+    app.range_prompt = prompt
+    if is_entered {
+      app.list_range(
+        batch.read_range(prompt.typed, app.week, app.inputs.monday, app.inputs.place)
+      ) catch e {
+        app.range_prompt = Prompt { ..prompt, refusal: e.message }
+      }
+    }
+
+    if ui.is_pressed(:escape) { app.range_prompt = none }
   })
 }
 

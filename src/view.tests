@@ -168,6 +168,31 @@ test "ending last week's timer changes the suggestions at once, and skips no que
   expect not after_keys("e12:00\ru{left}", forgetful).1.contains("earlier week")
 }
 
+test "a range's suggestions are for its first stretch, and Esc goes back one dialog" {
+  expect answers_after("rmon 10:50-11:10\r1")
+    == ["Mon 10:50-11:00 Globex", "Mon 11:00-11:10 Globex"]
+  expect screen_after("rMon 08:00-09:30\r")
+    .contains(each("Mon 08:00-09:00   Outside your hours", "1 Acme  after this"))
+  expect answers_after("rTue\rp{escape}b") == ["Tue 09:00-11:00 Break", "Tue 11:00-12:00 Break"]
+  expect answers_after("{each("rTue", "rTue\r")}{escape}b") == ["Mon 10:00-10:40 Break"]
+}
+
+test "a range can be billed in a week with nothing in it" {
+  expect after_keys("rSun 23:00-24:00\rpAcme\r", app_with(`{"hours": {}}`, "")).1
+    .contains("Sun 23:00-24:00 ✓ Acme")
+}
+
+test "a long list scrolls" {
+  lines = List.filled_by(
+    40,
+    at => "A,2026-12-08 09:{at.zero_pad(2)},2026-12-08 09:{(at + 1).zero_pad(2)}",
+  )
+  busy = app_with(settings, "project,start,end\n{lines.join("\n")}")
+  expect after_keys("rTue\r", busy).1.contains(each("42 stretches (3:00)", "esc cancel"))
+  expect not after_keys("rTue\r", busy).1.contains("Still to come")
+  expect after_keys("rTue\r{down.repeat(32)}", busy).1.contains("Tue 11:00-12:00   Still to come")
+}
+
 fn words_on(screen: Str) -> Text { screen.words().list().join(" ") }
 
 test "s shows the totals, and says what they leave out" {

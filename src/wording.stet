@@ -45,7 +45,7 @@ pub fn status_text(status: Status) -> Text {
     :claimed(choice) => "  {choice.label()}"
     :open(question) => "? {question.label}"
     :to_come => "  Still to come"
-    :off => "  Off"
+    :off => "  Outside your hours"
   }
 }
 
