@@ -71,6 +71,7 @@ pub type App {
   claim every method except [
     choose,
     record,
+    fill_gaps,
     record_batch,
     clear,
     end_timer,
@@ -263,7 +264,19 @@ pub fn App.list_range(edit self, range: Range) {
   @range_prompt = none
 }
 
+pub fn App.list_gaps(edit self) { @batch = Frozen.of(batch.small_gaps(@week, @answers)) }
+
 pub fn App.cancel_batch(edit self) { @batch = none }
+
+pub fn App.project_for(self, gap: Span) -> Choice {
+  batch.project_beside(@week, @answers, gap) else panic("a gap is listed only if it has a project")
+}
+
+// Gives each of the listed gaps its project.
+pub fn App.fill_gaps(edit self) {
+  gaps = (@batch else panic("she's looking at the gaps")).stretches
+  @record_batch(gaps, gaps.map(gap => @project_for(gap.span)))
+}
 
 // Gives each stretch its choice, as one step for undo, and goes on to the next question.
 fn App.record_batch(edit self, listed: [Stretch], choices: [Choice]) {

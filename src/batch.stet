@@ -3,15 +3,19 @@ import time { Date }
 import unicode
 import zone { Zone }
 import ./answers { Answers }
+import ./entry { Choice }
 import ./local_time { minute_at }
 import ./preferences { Shift }
 import ./report { day_names }
 import ./span { Span }
 import ./timeline { Stretch, Week }
 
+const max_gap_minutes = 10
+
 pub table Kind | title: Str {
   alike        | "All alike"
   range        | "A range"
+  gaps         | "Small gaps"
 }
 
 // The stretches are in order, and she hasn't answered for any of their minutes.
@@ -26,6 +30,7 @@ pub table Refusal | message: Str {
   skipped_times   | "The clocks skip that time."
   no_hours        | "You have no hours on that day, so add times to it."
   none_in_range   | "That's all breaks, or time that you've answered for."
+  no_gaps         | "No gap of 10 minutes or less touches a project."
 }
 
 // Lists the questions whose appointments have just the titles that the chosen one's have.
@@ -87,4 +92,27 @@ pub fn in_range(range: Range, week: Week, given: Answers) -> Batch {
 
   if listed.is_empty() { fail Refusal.none_in_range }
   Batch { kind: :range, stretches: listed }
+}
+
+// Lists the small gaps that touch a project.
+pub fn small_gaps(week: Week, given: Answers) -> Batch {
+  listed = week.cut(given).filter(stretch => {
+    stretch.status is :open(:gap)
+      and stretch.span.length() <= max_gap_minutes
+      and project_beside(week, given, stretch.span) is not none
+  })
+
+  if listed.is_empty() { fail Refusal.no_gaps }
+  Batch { kind: :gaps, stretches: listed }
+}
+
+// Returns the project that ends where the gap starts, or else the one that starts where it ends.
+pub fn project_beside(week: Week, given: Answers, gap: Span) -> Choice? {
+  project_at(week, given, gap.start - 1) else project_at(week, given, gap.end)
+}
+
+fn project_at(week: Week, given: Answers, minute: Int) -> Choice? {
+  if not week.span.has(minute) { return none }
+  choice = try week.status_at(given, minute).choice()
+  if choice is :project(_) { choice } else { none }
 }

@@ -1,6 +1,6 @@
 import tzdata
 import ./answers { Answer }
-import ./entry { Choice, Entry }
+import ./entry { Entry }
 import ./wording
 
 const acme = Choice.project("Acme")
@@ -124,4 +124,32 @@ test "a range that isn't within one day is refused" {
     "Thu {each("12:00-11:00", "12:00-12:00", "22:00-00:00", "22:00-24:01", "9-5", "Fri")}"
   ) fails Refusal.bad_times
   expect typed_range("Sat") fails Refusal.no_hours
+}
+
+test "a small gap gets the project before it, or else the one after it" {
+  globex = Choice.project("Globex")
+  entries: List<Entry> = [
+    entry_at(2, 5, "", choice: acme),
+    entry_at(15, 20, "", choice: globex),
+    entry_at(31, 35, "", choice: :on_break),
+    entry_at(36, 40, "", :tentative, acme),
+    entry_at(41, 45, "Sync"),
+    entry_at(50, 60, "Sync"),
+    entry_at(60, 85, "", choice: acme),
+  ]
+
+  (week, given) = (week_with(entries), answered(41, 45, globex))
+  expect small_gaps(week, given).stretches
+      .map(gap => (gap.span.start, gap.span.end, project_beside(week, given, gap.span)))
+    == [(0, 2, acme), (5, 15, acme), (40, 41, globex), (45, 50, globex), (85, 90, acme)]
+  expect small_gaps(week_with([entry_at(5, 90, "Sync")]), Answers.new()) fails Refusal.no_gaps
+}
+
+test "a gap isn't given the project of a gap that's filled with it" {
+  week = Week {
+    ..week_with([entry_at(0, 40, "", choice: acme), entry_at(50, 90, "Sync")]),
+    midnights: [0, 45],
+  }
+
+  expect outline(small_gaps(week, Answers.new())) == [(40, 45, :open(:gap))]
 }

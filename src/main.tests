@@ -603,3 +603,48 @@ test "a range overrules what she saw, and a later claim on it asks again" with s
     quit(again)
   })
 }
+
+test "g lists six small gaps, which Enter fills and Esc doesn't" with scenarios {
+  in_ordinary_week(process => {
+    press(process, "g", "6 stretches (0:16)")
+    expect listed(process) == [
+      "Mon 09:00-09:02 ? Unclaimed → Acme",
+      "Mon 12:28-12:30 ? Unclaimed → Acme",
+      "Mon 13:15-13:18 ? Unclaimed → Acme",
+      "Mon 16:57-17:00 ? Unclaimed → Acme",
+      "Tue 09:00-09:03 ? Unclaimed → Globex",
+      "Fri 12:27-12:30 ? Unclaimed → Initech",
+    ]
+    _ = drawn_after(process, "\x1b")
+    expect screen(process).contains(all_open) and not screen(process).contains("Small gaps")
+
+    press(process, "g\r", "24 questions (43:35)")
+    go_to(process, "Fri 12:27-12:30 ✓ Initech")
+    press(process, "u", all_open)
+    quit(process)
+  })
+}
+
+test "the ordinary week is finished with the four keys and two more answers" with scenarios {
+  in_ordinary_week(process => {
+    end_timer(process, "Tue 19:00-24:00", "17:00", "You ended the timer at Tue 17:00.")
+    end_timer(process, "Fri 13:20-17:00", "17:00", "You ended the timer at Fri 17:00.")
+    press(process, "rThu\rb", "Answered 4 stretches (7:15).")
+    go_to(process, "Mon 18:00-19:00")
+    press(process, "ab", "Answered 5 stretches (5:00).")
+    go_to(process, "Mon 09:30-09:45")
+    press(process, "apAcme\r", "Answered 4 stretches (1:00).")
+    press(process, "g\r", "Answered 8 stretches (0:26).")
+    expect screen(process).contains("2 questions (1:45)")
+      and screen(process).contains("╭ Wed 13:15-14:00 (")
+    press(process, "pInitech\r", "╭ Wed 16:00-17:00 (")
+    press(process, "pInitech\rsw", "Wrote sheets/2026-W50.csv.")
+    expect written_rows() == [
+      "Acme,7:15,0:15,3:30,0:00,0:15,0:00,0:00,11:15,11:15,45",
+      "Globex,0:00,7:00,0:00,0:00,0:00,0:00,0:00,7:00,7:00,28",
+      "Initech,0:00,0:00,3:45,0:00,7:00,0:00,0:00,10:45,10:45,43",
+      "Total,7:15,7:15,7:15,0:00,7:15,0:00,0:00,29:00,29:00,116",
+    ]
+    quit(process)
+  })
+}

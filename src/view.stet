@@ -81,6 +81,10 @@ fn review(edit app: App) {
   }
 
   if ui.is_pressed(:char('r')) { app.range_prompt = Prompt {} }
+  if ui.is_pressed(:char('g')) {
+    app.list_gaps() catch e { app.notice = e.message }
+  }
+
   if ui.is_pressed(:char('x')) { app.clear() }
   if ui.is_pressed(:char('u')) { app.undo() }
   if ui.is_pressed(:char('s')) { app.page = :sheet }
@@ -95,7 +99,12 @@ fn review(edit app: App) {
     ("s", "sheet"),
     ("q", "quit"),
   ])
-  key_line([("e", "end a timer"), ("a", "all alike"), ("r", "a day or a range")])
+  key_line([
+    ("e", "end a timer"),
+    ("a", "all alike"),
+    ("r", "a day or a range"),
+    ("g", "small gaps"),
+  ])
 }
 
 fn sheet_page(edit app: App, write_sheet: fn(edit App)) {
@@ -289,18 +298,25 @@ fn batch_dialog(edit app: App, listed: Frozen<Batch>) {
   stretches = listed.stretches
   title = "{listed.kind.title}: {wording.count_and_total(stretches)}"
   ui.dialog("batch", title, width: :fixed(60), () => {
-    ui.scroll_list(
-      "listed",
-      stretches.size,
-      height: :fixed(min(stretches.size, batch_rows)),
-      at => { stretch_row(app, stretches[at]) },
-    )
+    rows = min(stretches.size, batch_rows)
+    ui.scroll_list("listed", stretches.size, height: :fixed(rows), at => ui.row(gap: 1, () => {
+      stretch_row(app, stretches[at])
+      if listed.kind is :gaps {
+        ui.label("→ {app.project_for(stretches[at].span).label()}", width: :fill)
+      }
+    }))
 
     ui.label("")
-    ui.label("Where did all of this go?")
-    offer_choices(edit app, app.suggestions_for(stretches[0].span))
-    ui.label("")
-    key_line([("↑↓", "scroll"), ("p", "project"), ("b", "break"), ("esc", "cancel")])
+    if listed.kind is :gaps {
+      key_line([("↑↓", "scroll"), ("enter", "give each its project"), ("esc", "cancel")])
+      if ui.is_pressed(:enter) { app.fill_gaps() }
+    } else {
+      ui.label("Where did all of this go?")
+      offer_choices(edit app, app.suggestions_for(stretches[0].span))
+      ui.label("")
+      key_line([("↑↓", "scroll"), ("p", "project"), ("b", "break"), ("esc", "cancel")])
+    }
+
     if ui.is_pressed(:escape) { app.cancel_batch() }
   })
 }

@@ -3,6 +3,8 @@ import csv
 import time { Date }
 import tzdata
 import ./answers { Answers }
+import ./calendar/copies { Skipped }
+import ./calendar/schedule { Problem }
 import ./inputs { EarlierWeek, Inputs }
 import ./names { Names }
 import ./preferences
@@ -180,6 +182,32 @@ test "a range's suggestions are for its first stretch, and Esc goes back one dia
 test "a range can be billed in a week with nothing in it" {
   expect after_keys("rSun 23:00-24:00\rpAcme\r", app_with(`{"hours": {}}`, "")).1
     .contains("Sun 23:00-24:00 ✓ Acme")
+}
+
+test "the gaps are filled only by Enter, and g says when there are none" {
+  expect screen_after("g").contains("No gap of 10 minutes or less touches a project.")
+  gappy = app_with(settings, "project,start,end\nAcme,2026-12-07 09:05,2026-12-07 12:00")
+  expect after_keys("g1bpx", gappy).0.answers.list.is_empty()
+  expect after_keys("g\r", gappy).1.contains("Mon 09:00-09:05 ✓ Acme")
+}
+
+test "the fullest screen names every key, and still has all five suggestions" {
+  days =
+    ["mon", "tue", "wed", "thu", "fri", "sat", "sun"].map(day => "\"{day}\": [\"09:00-12:00\"]")
+  lines =
+    List.filled_by(5, at => "P{at},2026-12-07 09:00,{if at < 3 { "2026-12-07 12:00" } else { "" }}")
+  full = app_with("\{\"hours\": \{{days.join(", ")}}}", "project,start,end\n{lines.join("\n")}")
+  skipped: List<Skipped> = [Skipped { title: "Call", problem: Problem.all[0] }]
+  app = App.new(Inputs { ..full.inputs.value, skipped })
+  expect after_keys("e12:00\r{up}", app).1.contains(
+    each(
+      "You ended 09:00-12:00 P",
+      "and 3 more",
+      "5 P4",
+      "←→ question  p project  b break  d divide  x clear  u undo  s sheet  q quit",
+      "e end a timer  a all alike  r a day or a range  g small gaps",
+    )
+  )
 }
 
 test "a long list scrolls" {
