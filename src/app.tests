@@ -22,7 +22,14 @@ table Target | choice: Choice {
   rest       | :on_break
 }
 
-data Drawn { start: At, length: Length, kind: Kind, target: Target?, dice: u8 }
+table Title | written: Str | meant: Int {
+  gym       | "Gym"        | 1
+  loud_gym  | "GYM"        | 1
+  sync      | "Sync"       | 2
+  untitled  | ""           | 0
+}
+
+data Drawn { start: At, length: Length, kind: Kind, target: Target?, title: Title, dice: u8 }
 
 // One entry in four began long before the week, and lasts for a little under or over 12 hours.
 fn Drawn.span(self) -> Span {
@@ -39,6 +46,9 @@ type Meanwhile = add(Drawn) | remove(u8) | wait(Length)
 type Step =
   | choose(Target)
   | divide(Nudge, Target)
+  | alike(Target)
+  | range(start: At, length: Length, is_hours_only: Bool, Target)
+  | fill_gaps
   | select(u8)
   | next
   | clear
@@ -88,12 +98,61 @@ fn Model.verdict(self, minute: Int) -> Verdict {
 fn Model.verdicts(self) -> List<Verdict> { List.filled_by(week_length, minute => @verdict(minute)) }
 
 fn Model.say(edit self, span: Span, target: Target?) {
+  @say_each(List.filled_by(span.length(), at => (span.start + at, target)))
+}
+
+fn Model.say_each(edit self, changes: [(Int, Target?)]) {
   var said = @said()
-  for minute in span.start..span.end {
+  for (minute, target) in changes {
     said[minute] = target.map(given => Said { target: given, saw: @entries_at(minute) })
   }
 
   @past.push(said)
+}
+
+fn Model.unanswered(self) -> List<Int> {
+  said = @said()
+  List.filled_by(week_length, minute => Int(minute)).filter(minute => said[minute] is none)
+}
+
+fn Model.titles_at(self, minute: Int) -> Set<Int> {
+  appointments = @entries_at(minute).filter(drawn => drawn.kind is :appointment | :tentative)
+  Set.of(appointments.map(drawn => drawn.title.meant))
+}
+
+fn Model.minutes_like(self, chosen: Int) -> List<Int> {
+  titles = @titles_at(chosen)
+  if @verdict(chosen) is not :question or titles.all(title => title == 0) { return [] }
+  @unanswered().filter(minute => @verdict(minute) is :question and @titles_at(minute) == titles)
+}
+
+// A break is left out even if it's still to come.
+fn Model.minutes_in(self, span: Span, is_hours_only: Bool) -> List<Int> {
+  afterward = Model { ..self, now: week_length }
+  @unanswered().filter(minute => {
+    span.has(minute)
+      and (10 <= minute < 50 or not is_hours_only)
+      and afterward.verdict(minute) != :settled(:on_break)
+  })
+}
+
+// Returns each minute of the small gaps, with its project. A gap ends at midnight, at minute 30.
+fn Model.small_gaps(self) -> List<(Int, Target?)> {
+  unclaimed = @unanswered().filter(minute => {
+    @verdict(minute) is :question and @entries_at(minute).is_empty()
+  })
+
+  unclaimed.filter_map(minute => {
+    var start = minute, end = minute + 1
+    while start != 30 and unclaimed.has(start - 1) { start -= 1 }
+    while end != 30 and unclaimed.has(end) { end += 1 }
+    if end - start > 10 { return none }
+    projects = [start - 1, end].filter_map(beside => {
+      [Target.a, :b, :c].first_where(target => @verdict(beside) == :settled(target.choice))
+    })
+
+    (minute, some(try projects.first()))
+  })
 }
 
 // The answers go through the text of their file, as they do between two runs.
@@ -107,7 +166,7 @@ fn app_for(model: Model, billing: Billing, given: Answers = Answers.new()) -> Ap
     entries: model.entries.map(drawn => Entry {
       span: drawn.span(),
       kind: drawn.kind,
-      title: "",
+      title: drawn.title.written,
       choice: drawn.target?.choice,
     }),
     now: model.now,
@@ -122,6 +181,22 @@ fn app_for(model: Model, billing: Billing, given: Answers = Answers.new()) -> Ap
     names: known,
     answers: saved,
   })
+}
+
+// Checks the list that she's shown against the model's minutes, and answers it.
+fn answer_list(edit app: App, edit model: Model, expected: [(Int, Target?)], target: Target?) {
+  listed = if app.batch is some(shown) { copy shown.stretches } else { [] }
+  expect listed.flat_map(one => List.filled_by(one.span.length(), at => one.span.start + at))
+    == expected.map(one => one.0)
+  if listed.is_empty() { return }
+
+  before = app.answers.list
+  if target is some(given) { app.choose(given.choice) } else { app.fill_gaps() }
+  model.say_each(expected)
+
+  // Her earlier answers stand, and each listed stretch can be cleared alone.
+  expect before.all(answer => app.answers.list.has(answer))
+  expect listed.all(one => app.stretches.any(stretch => stretch.span == one.span))
 }
 
 fn apply(step: Step, edit app: App, edit model: Model) {
@@ -139,6 +214,21 @@ fn apply(step: Step, edit app: App, edit model: Model) {
       app.choose(target.choice)
       model.say(part, target)
       expect app.current()?.span == Span { start: part.end, end: selected.end }
+    }
+    :alike(target) => {
+      app.list_alike() catch _ {}
+      minutes = model.minutes_like(selected.start)
+      answer_list(edit app, edit model, minutes.map(minute => (minute, some(target))), target)
+    }
+    :range(start, length, is_hours_only, target) => {
+      span = Span { start, end: start + length }
+      app.list_range(Range { span, is_hours_only }) catch _ {}
+      minutes = model.minutes_in(span, is_hours_only)
+      answer_list(edit app, edit model, minutes.map(minute => (minute, some(target))), target)
+    }
+    :fill_gaps => {
+      app.list_gaps() catch _ {}
+      answer_list(edit app, edit model, model.small_gaps(), none)
     }
     :clear => {
       app.clear()
@@ -238,6 +328,23 @@ test "after any answers, a later entry raises just the questions that the model 
   apply(:reopen(:add(later)), edit app, edit model)
   expect List.filled_by(week_length, minute => verdict_shown(app, minute)) == model.verdicts()
   expect (app.finished_sheet() is none) == model.verdicts().has(:question)
+}
+
+test "after any list is answered, a later entry raises just the questions that the model does" (
+  entries: List<Drawn>,
+  at: u8,
+  range: (At, Length, Bool),
+  target: Target,
+  later: Drawn,
+  now: At,
+) {
+  var model = Model { entries: entries.first_items(4), now: week_length - now }
+  var app = app_for(model, Billing { unit: 15, direction: :down })
+  listing = each(Step.alike(target), :range(range.0, range.1, range.2, target), :fill_gaps)
+  for step in [Step.select(at), listing, :reopen(:add(later))] {
+    apply(step, edit app, edit model)
+    expect List.filled_by(week_length, minute => verdict_shown(app, minute)) == model.verdicts()
+  }
 }
 
 // The line of the file for the minutes that pass `is_counted`.
