@@ -90,6 +90,43 @@ def check_ten_busy_years():
     assert (billed.count("0:15"), billed.count("0:30")) == (328, 172)
 
 
+def check_longest_lists():
+    """A timer starts in every minute of the week, under one meeting, after ten years of timers."""
+    os.mkdir("lists")
+    Path("lists/settings.json").write_text('{"hours": {}}')
+    Path("lists/calendar.ics").write_text(
+        "BEGIN:VCALENDAR\nBEGIN:VEVENT\nSUMMARY:Retreat\n"
+        f"DTSTART:{MONDAY:%Y%m%d}T000000\nDURATION:P7D\nEND:VEVENT\nEND:VCALENDAR\n"
+    )
+
+    # None of the timers was stopped.
+    starts = [MONDAY - timedelta(hours=3 * n) for n in range(1, 30_000)]
+    starts += [MONDAY + timedelta(minutes=n) for n in range(7 * 24 * 60)]
+    lines = [f"P{n % 500},{start:%F %R},\n" for n, start in enumerate(starts)]
+    Path("lists/timers.csv").write_text("project,start,end\n" + "".join(lines))
+
+    sheet = sheet_after("lists", b"e0:01\r" + b"rSun 00:00-24:00\rb" + b"apAcme\r")
+    assert sheet == {"Acme": ("144:00", "144:00"), "Total": ("144:00", "144:00")}, sheet
+    assert Path("lists/answers/timer-ends.json").exists()
+
+
+def check_most_gaps():
+    """Every other minute of the week is a gap."""
+    os.mkdir("gaps")
+    days = ", ".join(f'"{day}": ["00:00-24:00"]' for day in "mon tue wed thu fri sat sun".split())
+    Path("gaps/settings.json").write_text(f'{{"hours": {{{days}}}}}')
+
+    starts = [MONDAY + timedelta(minutes=n) for n in range(0, 7 * 24 * 60, 2)]
+    lines = [
+        f"P{n % 2},{start:%F %R},{start + timedelta(minutes=1):%F %R}\n"
+        for n, start in enumerate(starts)
+    ]
+    Path("gaps/timers.csv").write_text("project,start,end\n" + "".join(lines))
+
+    sheet = sheet_after("gaps", b"g\r")
+    assert sheet == {"P0": ("84:00",) * 2, "P1": ("84:00",) * 2, "Total": ("168:00",) * 2}, sheet
+
+
 def check_twelve_exports():
     """Each export of ten years has every call at a new time. The last two tie, but for a title."""
     os.mkdir("exports")
@@ -179,6 +216,8 @@ def check_many_files():
 
 check_example()
 check_ten_busy_years()
+check_longest_lists()
+check_most_gaps()
 check_twelve_exports()
 check_joined_exports()
 check_many_files()
