@@ -69,7 +69,16 @@ pub fn Answers.record(edit self, answer: Answer) {
 }
 
 // Records answers for minutes that have none yet.
-pub fn Answers.add_all(edit self, more: [Answer]) { @list.extend(more) }
+pub fn Answers.add_all(edit self, more: [Answer]) {
+  proved require are_apart(more)
+  proved require every added in more {
+    every answer in @list { not answer.span.overlaps(added.span) }
+  }
+
+  claim @list == old @list + more
+
+  @list.extend(more)
+}
 
 // Takes back whatever was said about these minutes.
 pub fn Answers.withdraw(edit self, span: Span) {

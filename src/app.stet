@@ -1,6 +1,6 @@
 // The state of the interface, and what the user can do to it. It knows nothing about the screen.
 import ./answers { Answer, Answers, differ_only_in }
-import ./batch { Batch, Range }
+import ./batch { Batch, Range, can_be_listed }
 import ./entry { Choice }
 import ./inputs { Inputs }
 import ./names { Names }
@@ -50,7 +50,7 @@ pub type App {
   pub range_prompt: Prompt? = none,
   past: List<Frozen<Earlier>> = [],
 }
-  // The screen is never behind her answers.
+  // The screen is never behind her answers or her ends.
   claim @week.value == @inputs.week(@ends)
   claim @stretches == shown_stretches(@week, @answers)
   claim every stretch in @stretches {
@@ -63,6 +63,9 @@ pub type App {
       and part.start == whole.span.start
       and part.end < whole.span.end
   }
+
+  // A list that she can answer has no minute that she has answered for.
+  claim if @batch is some(listed) { can_be_listed(listed.stretches, @week, @answers) }
 
   claim every method { identical(@inputs, old @inputs) }
 
@@ -149,11 +152,15 @@ pub fn App.previous_question(edit self) {
 // dividing it, this answers for the first part, and goes on to the rest. If she's looking at a
 // list, this answers for all of that instead.
 pub fn App.choose(edit self, choice: Choice) {
-  claim if (old self).current() is some(stretch) {
+  claim if old @batch is some(listed) {
+    adds_just(listed.stretches, @week, old @answers, @answers)
+      and (every stretch in listed.stretches { is_answered(@week, @answers, stretch.span, choice) })
+      and can_undo_to(@past, old @past, old @answers, old @ends)
+  } else if (old self).current() is some(stretch) {
     span = old @first_part else stretch.span
     differ_only_in(span, old @answers, @answers)
       and is_answered(@week, @answers, span, choice)
-      and can_undo_to(@past, old @past, old @answers)
+      and can_undo_to(@past, old @past, old @answers, old @ends)
   } else {
     @answers.list == old @answers.list
   }
@@ -211,7 +218,7 @@ fn App.record(edit self, span: Span, choice: Choice) {
   claim identical(@inputs, old @inputs) and @first_part is none
   claim is_answered(@week, @answers, span, choice)
   claim differ_only_in(span, old @answers, @answers)
-  claim can_undo_to(@past, old @past, old @answers)
+  claim can_undo_to(@past, old @past, old @answers, old @ends)
 
   @remember(span.start)
   _ = @names.intern(choice.label())
@@ -256,7 +263,7 @@ spec fn is_answered(week: Week, given: Answers, span: Span, choice: Choice) -> B
 
 pub fn App.list_alike(edit self) {
   chosen = @current() else fail batch.Refusal.not_a_question
-  @batch = Frozen.of(batch.alike(@week, @stretches, chosen))
+  @batch = Frozen.of(batch.alike(@week, @answers, chosen))
 }
 
 pub fn App.list_range(edit self, range: Range) {
@@ -274,12 +281,22 @@ pub fn App.project_for(self, gap: Span) -> Choice {
 
 // Gives each of the listed gaps its project.
 pub fn App.fill_gaps(edit self) {
+  claim old @batch is some(listed)
+    and adds_just(listed.stretches, @week, old @answers, @answers)
+    and can_undo_to(@past, old @past, old @answers, old @ends)
+
   gaps = (@batch else panic("she's looking at the gaps")).stretches
   @record_batch(gaps, gaps.map(gap => @project_for(gap.span)))
 }
 
 // Gives each stretch its choice, as one step for undo, and goes on to the next question.
 fn App.record_batch(edit self, listed: [Stretch], choices: [Choice]) {
+  proved require can_be_listed(listed, @week, @answers) and choices.size == listed.size
+
+  claim identical(@week, old @week) and adds_just(listed, @week, old @answers, @answers)
+  claim every at in 0..listed.size { is_answered(@week, @answers, listed[at].span, choices[at]) }
+  claim can_undo_to(@past, old @past, old @answers, old @ends)
+
   minute = (@current() else listed[0]).span.start
   @remember(minute)
   for choice in choices { _ = @names.intern(choice.label()) }
@@ -289,6 +306,11 @@ fn App.record_batch(edit self, listed: [Stretch], choices: [Choice]) {
 }
 
 fn with_answers(week: Week, take given: Answers, listed: [Stretch], choices: [Choice]) -> Answers {
+  proved require can_be_listed(listed, week, given) and choices.size == listed.size
+
+  claim adds_just(listed, week, old given, result)
+  claim every at in 0..listed.size { is_answered(week, result, listed[at].span, choices[at]) }
+
   given.add_all(List.filled_by(listed.size, at => Answer {
     span: listed[at].span,
     choice: choices[at],
@@ -296,6 +318,38 @@ fn with_answers(week: Week, take given: Answers, listed: [Stretch], choices: [Ch
   }))
 
   given
+}
+
+// Whether her earlier answers are as they were, and there's one more for each listed stretch, as if
+// she had answered it by itself.
+spec fn adds_just(listed: [Stretch], week: Week, before: Answers, after: Answers) -> Bool {
+  kept = before.list.size
+  after.list.size == kept + listed.size
+    and after.list[..kept] == before.list
+    and every at in 0..listed.size {
+      added = after.list[kept + at]
+      added.span == listed[at].span and every seen in added.seen {
+        any found in week.entries {
+          found.span.overlaps(added.span) and found.choice == some(seen)
+        }
+      }
+    }
+}
+
+// An answer for a list settles or reopens no minute that wasn't listed, and none that she had
+// answered for.
+pub proof fn the_rest_stands(
+  listed: [Stretch],
+  week: Week,
+  before: Answers,
+  after: Answers,
+  minute: Minute,
+) {
+  require adds_just(listed, week, before, after)
+  require (every stretch in listed { not stretch.span.has(minute) })
+    or any answer in before.list { answer.span.has(minute) }
+
+  claim week.status_at(after, minute) == week.status_at(before, minute)
 }
 
 // Takes back her answer for the selected stretch.
@@ -307,7 +361,7 @@ pub fn App.clear(edit self) {
     @answers.list == old @answers.list
   }
 
-  claim @answers.list == old @answers.list or can_undo_to(@past, old @past, old @answers)
+  claim @answers.list == old @answers.list or can_undo_to(@past, old @past, old @answers, old @ends)
 
   stretch = @current() else return
   if not @answers.list.any(answer => answer.span.overlaps(stretch.span)) {
@@ -336,6 +390,27 @@ pub fn App.ask_for_end(edit self) {
 
 // Ends the selected stretch's timer at the time that she typed. With no time, takes her end back.
 pub fn App.end_timer(edit self, typed: Str) {
+  claim @answers.list == old @answers.list
+  claim if fails {
+    identical(self, old self)
+  } else {
+    can_undo_to(@past, old @past, old @answers, old @ends)
+  }
+
+  // Just that timer's end changes, and it's to the time that she typed.
+  claim if succeeds and (old self).timer_to_end() is some(timer) {
+    id = timer_ends.TimerId.new(timer.name, timer.start)
+    (every other: timer_ends.TimerId {
+      other == id or @ends.by_timer.get(other) == (old @ends).by_timer.get(other)
+    })
+      and if typed.is_blank() {
+        not @ends.by_timer.has(id)
+      } else {
+        timer_ends.read_end(typed, timer, @inputs.place) returns end
+          and @ends.by_timer.get(id) == some(end)
+      }
+  }
+
   timer = @timer_to_end() else panic("she's only asked for the end of a timer")
   minute = @stretches[@selected].span.start
   end = if typed.is_blank() { none } else { some(timer_ends.read_end(typed, timer, @inputs.place)) }
@@ -356,9 +431,9 @@ pub fn App.end_timer(edit self, typed: Str) {
 
 pub fn App.undo(edit self) {
   claim if (old @past).is_empty() {
-    @answers.list == old @answers.list
+    @answers.list == old @answers.list and @ends == old @ends
   } else {
-    can_undo_to(old @past, @past, @answers)
+    can_undo_to(old @past, @past, @answers, @ends)
   }
 
   earlier = @past.pop() else {
@@ -372,10 +447,16 @@ pub fn App.undo(edit self) {
   @notice = "Undone."
 }
 
-// Whether `past` has one more step than `before`, which goes back to these answers.
-spec fn can_undo_to(past: [Frozen<Earlier>], before: [Frozen<Earlier>], given: Answers) -> Bool {
+// Whether `past` has one more step than `before`, which goes back to these answers and ends.
+spec fn can_undo_to(
+  past: [Frozen<Earlier>],
+  before: [Frozen<Earlier>],
+  given: Answers,
+  ends: Ends,
+) -> Bool {
   past.last() is some(step)
     and step.answers.list == given.list
+    and step.ends == ends
     and identical(past[..past.size - 1], before)
 }
 

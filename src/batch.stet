@@ -8,7 +8,7 @@ import ./local_time { minute_at }
 import ./preferences { Shift }
 import ./report { day_names }
 import ./span { Span }
-import ./timeline { Stretch, Week }
+import ./timeline { Stretch, Week, has_same_entries }
 
 const max_gap_minutes = 10
 
@@ -18,8 +18,37 @@ pub table Kind | title: Str {
   gaps         | "Small gaps"
 }
 
-// The stretches are in order, and she hasn't answered for any of their minutes.
 pub data Batch { kind: Kind, stretches: List<Stretch> } where stretches.size > 0
+
+// Whether the stretches are in order, each has one set of entries, and none has a minute that she
+// has answered for.
+pub spec fn can_be_listed(stretches: [Stretch], week: Week, given: Answers) -> Bool {
+  (every i in 0..stretches.size {
+    every j in 0..i { stretches[j].span.end <= stretches[i].span.start }
+  })
+    and every stretch in stretches {
+      has_same_entries(week, stretch.span.start, stretch.span.end)
+        and every answer in given.list { not answer.span.overlaps(stretch.span) }
+    }
+}
+
+// Returns the week's stretches that she hasn't answered for, which are all that a list draws on.
+fn unanswered(week: Week, given: Answers) -> List<Stretch> {
+  claim can_be_listed(result, week, given)
+
+  stretches = week.cut(given)
+  prove every stretch in stretches {
+    every answer in given.list {
+      // If they overlap, they share the later of their starts.
+      shared = max(answer.span.start, stretch.span.start)
+      if answer.span.overlaps(stretch.span) {
+        stretch.status == week.status_at(given, shared) and stretch.status.has_answer()
+      }
+    }
+  }
+
+  stretches.filter(stretch => not stretch.status.has_answer())
+}
 
 pub table Refusal | message: Str {
   not_a_question  | "This isn't a question, so there are none like it."
@@ -34,15 +63,15 @@ pub table Refusal | message: Str {
 }
 
 // Lists the questions whose appointments have just the titles that the chosen one's have.
-pub fn alike(week: Week, stretches: [Stretch], chosen: Stretch) -> Batch {
+pub fn alike(week: Week, given: Answers, chosen: Stretch) -> Batch {
+  claim if succeeds { can_be_listed(result.stretches, week, given) }
+
   if chosen.status is not :open(_) { fail Refusal.not_a_question }
   titles = titles_on(week, chosen.span)
   if titles.all(title => title.is_empty()) { fail Refusal.no_title }
 
-  listed = stretches.filter(stretch => {
-    stretch.status is :open(_)
-      and not stretch.status.has_answer()
-      and titles_on(week, stretch.span) == titles
+  listed = unanswered(week, given).filter(stretch => {
+    stretch.status is :open(_) and titles_on(week, stretch.span) == titles
   })
 
   if listed.is_empty() { fail Refusal.none_alike }
@@ -78,14 +107,16 @@ pub fn read_range(typed: Str, week: Week, monday: Date, place: Zone) -> Range {
 
 // Lists all the time in the range, apart from breaks and what she has answered for.
 pub fn in_range(range: Range, week: Week, given: Answers) -> Batch {
+  claim if succeeds { can_be_listed(result.stretches, week, given) }
+
   var listed = List<Stretch>()
-  for stretch in week.cut(given) {
+  for stretch in unanswered(week, given) {
     span = Span.between(
       max(stretch.span.start, range.span.start),
       min(stretch.span.end, range.span.end),
     ) else continue
     is_in_range = not range.is_hours_only or week.is_working(span.start)
-    if is_in_range and not stretch.status.has_answer() and not week.is_break(span.start) {
+    if is_in_range and not week.is_break(span.start) {
       listed.push(Stretch { span, status: stretch.status })
     }
   }
@@ -96,7 +127,9 @@ pub fn in_range(range: Range, week: Week, given: Answers) -> Batch {
 
 // Lists the small gaps that touch a project.
 pub fn small_gaps(week: Week, given: Answers) -> Batch {
-  listed = week.cut(given).filter(stretch => {
+  claim if succeeds { can_be_listed(result.stretches, week, given) }
+
+  listed = unanswered(week, given).filter(stretch => {
     stretch.status is :open(:gap)
       and stretch.span.length() <= max_gap_minutes
       and project_beside(week, given, stretch.span) is not none

@@ -28,9 +28,9 @@ fn answered(start: Int, end: Int, choice: Choice) -> Answers {
 // Returns the starts of the questions that are like the stretch with this minute.
 fn alike_at(minute: Int, entries: List<Entry>, given: Answers = Answers.new()) -> List<Int> {
   week = week_with(entries)
-  stretches = week.cut(given)
-  chosen = stretches.first_where(stretch => stretch.span.has(minute)) else panic("it's in the week")
-  alike(week, stretches, chosen).stretches.map(stretch => Int(stretch.span.start))
+  chosen =
+    week.cut(given).first_where(stretch => stretch.span.has(minute)) else panic("it's in the week")
+  alike(week, given, chosen).stretches.map(stretch => Int(stretch.span.start))
 }
 
 test "questions are alike if they have just the same titles, whatever timers run" {

@@ -7,7 +7,7 @@ import ./names { Names }
 import ./sheet { Billing }
 import ./suggestions { History }
 import ./timeline { Week }
-import ./timer_ends { Ends }
+import ./timer_ends { Ends, TimerId }
 import ./timers { Timer }
 
 // One of the weeks that suggestions draw on.
@@ -42,4 +42,25 @@ pub fn Inputs.history(self, ends: Ends) -> History {
 
 fn with_timers(bare_week: Week, all: [Timer]) -> Week {
   Week { ..bare_week, entries: bare_week.entries + timers.entries_in(bare_week.span, all) }
+}
+
+// With her ends, the week is just what it would be if they were written in her file. Its questions
+// and its sheet are worked out from nothing else but her answers.
+pub proof fn ending_is_writing(hers: Inputs, ends: Ends, written: Inputs) {
+  require written.bare_week == hers.bare_week and written.timers.size == hers.timers.size
+  require every at in 0..hers.timers.size {
+    is_written_in(hers.timers[at], ends, written.timers[at])
+  }
+
+  claim hers.week(ends) == written.week(Ends {})
+}
+
+// Her end is written in just if the file has that timer as running, or as longer than 12 hours.
+spec fn is_written_in(timer: Timer, ends: Ends, written: Timer) -> Bool {
+  is_open_to_her = timer.is_running or timer.reach - timer.start > 12 * 60
+  if is_open_to_her and ends.by_timer.get(TimerId.new(timer.name, timer.start)) is some(end) {
+    written == Timer { ..timer, reach: end, is_running: false }
+  } else {
+    written == timer
+  }
 }

@@ -91,6 +91,8 @@ pub fn Week.status_at(self, answers: Answers, minute: Minute) -> Status {
       and not needs_settling(self, minute)
       and not any answer in answers.list { answer.span.has(minute) })
 
+  claim result.has_answer() == any answer in answers.list { answer.span.has(minute) }
+
   // Her answer stands unless an entry makes a claim that she didn't see. Then she's asked again,
   // even if the minute is still to come.
   claim every answer in answers.list {

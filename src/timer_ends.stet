@@ -62,6 +62,10 @@ pub table Refusal | message: Str {
 
 // Reads the time that she typed as an end for this timer.
 pub fn read_end(typed: Str, timer: Timer, place: Zone) -> Minute {
+  claim if succeeds {
+    timer.start < result <= min(timer.start + 12 * 60, timer.reach)
+  }
+
   clock = local_time.parse_clock(typed) else fail Refusal.not_a_time
   end = first_after(timer.start, clock, place) else fail Refusal.too_long
   if end - timer.start > max_timer_minutes { fail Refusal.too_long }
