@@ -245,12 +245,6 @@ proof fn stretches_have_the_minutes(
     every minute in stretch.span.start..stretch.span.end {
       week.day_of(minute) == week.day_of(stretch.span.start)
     }
-  } by {
-    count_same(
-      week.midnights[1..],
-      midnight => midnight <= minute,
-      midnight => midnight <= stretch.span.start,
-    )
   }
 
   timeline.sum_by_minute(

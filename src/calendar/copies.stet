@@ -184,6 +184,7 @@ fn Findings.add_family(edit self, family: [Filed], settings: Preferences, window
 
   var replaced = List<Replaced>()
   for _, copies in by_occurrence(family, series) {
+    // Each meeting that has been added comes from a copy that's current.
     invariant every meeting in @meetings {
       (old @meetings).has(meeting) or any one in family {
         is_of(meeting, one.event, settings, window) and is_current(one, family)
