@@ -38,7 +38,7 @@
 **Ending a timer**
 - e takes the last started of the stretch's timers that are running, forgotten or ended by her, and then the first in the file.
 - The time is the first such time after the timer's start. One that the clocks skip is read as it would be in timers.csv, and 24:00 is midnight.
-- It's refused if it's more than 12 hours after the start, or later than the timer would reach without any end of hers. Once it's accepted, it stands even if the timer's reach later shrinks.
+- It's refused if it's more than 12 hours after the start, or later than the timer would reach without any end of hers. Once it's accepted, it stands even if the timer's reach later shrinks. A timer that starts before the year 0 in UTC can't be ended, since that start can't be saved.
 - Her end belongs to each timer with that name, in any case, and that start. It applies in every week, also for suggestions, while the file has the timer as running or forgotten. While the file has an end within 12 hours, hers is kept but does nothing.
 - A timer that she ended is listed first among a stretch's entries, as "You ended".
 

@@ -1,4 +1,5 @@
 // The ends that she has given to timers that were left on. Her file of timers is never written.
+import time { Date }
 import unicode
 import zone { LocalTime, Zone }
 import ./entry { Entry, max_timer_minutes }
@@ -53,10 +54,14 @@ pub fn Ends.entries_at(self, all: [Timer], minute: Minute) -> List<Entry> {
   @applied_to(ended).flat_map(timer => timer.entries())
 }
 
+// A start before this can't be written in the file of ends.
+const first_day = Date { year: 0, month: 1, day: 1 }
+
 pub table Refusal | message: Str {
   not_a_time      | "Type a time such as 16:30 or 9:05."
   too_long        | "That's more than 12 hours after its start."
   out_of_reach    | "That's later than this timer reaches."
+  too_old         | "It starts before the year 0, so mend it in timers.csv."
   not_ended       | "You haven't ended this timer, so type a time."
 }
 
@@ -66,6 +71,7 @@ pub fn read_end(typed: Str, timer: Timer, place: Zone) -> Minute {
     timer.start < result <= min(timer.start + 12 * 60, timer.reach)
   }
 
+  if timer.start < minute_of(first_day.start_of_day()) { fail Refusal.too_old }
   clock = local_time.parse_clock(typed) else fail Refusal.not_a_time
   end = first_after(timer.start, clock, place) else fail Refusal.too_long
   if end - timer.start > max_timer_minutes { fail Refusal.too_long }

@@ -52,6 +52,11 @@ test "the hours are those that really passed when the clocks changed" {
   expect length_after("02:30", ["A,2026-03-29 03:10,,"]) fails Refusal.too_long
 }
 
+test "an end that couldn't be saved is refused" {
+  expect length_after("0:30", ["A,0000-01-01 00:00,2026-12-08 10:00,"]) fails Refusal.too_old
+  expect length_after("0:30", ["A,0001-01-01 00:00,2026-12-08 10:00,"]) == 30
+}
+
 test "her end applies while the file has that timer as running or forgotten" {
   var ends = Ends {}
   ends.set(read_lines(["Acme,2026-12-04 15:00,,"])[0], minute("2026-12-04T17:00:00"))
