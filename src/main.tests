@@ -648,3 +648,31 @@ test "the ordinary week is finished with the four keys and two more answers" wit
     quit(process)
   })
 }
+
+test "an end and a list are each saved whole or not at all, wherever the disk fails"
+    with scenarios {
+  in_ordinary_week(process => {
+    set_disk_fault(:error_after(each(0..14)), optional: true, checks_next_run: false)
+    _ = drawn_after(process, "\x1b[De17:00\rrThu\rb")
+    scenarios.power_loss()
+    _ = process.wait_for_exit(5s)
+    set_disk_fault(:ok)
+
+    again = open("questions", friday_week)
+    whole = [all_open, "27 questions (34:11)", "26 questions (36:36)", "23 questions (26:56)"]
+    expect whole.any(count => screen(again).contains(count))
+    quit(again)
+  })
+}
+
+test "an end and a list that both wait for the disk are both saved" with scenarios {
+  in_ordinary_week(process => {
+    set_disk_fault(:full)
+    press(process, "\x1b[De17:00\rrThu\rb", "23 questions")
+    set_disk_fault(:ok)
+    press(process, "", "Answered 4 stretches")
+    process.signal(:kill)
+    _ = process.wait_for_exit(5s)
+    quit(open("23 questions (26:56)", friday_week))
+  })
+}
