@@ -29,11 +29,17 @@ Without `--week`, it opens the current week. It wants a terminal of at least 80 
 | p | Assigns it to any project, or a new one, by name |
 | b | Calls it a break |
 | d | Divides it. The arrows move the division, and the keys above assign the first part |
+| e | Ends a timer that's running or forgotten, at a time that you type, such as `16:30`. With no time, it takes your end back |
+| a | Lists the questions whose appointments have the same titles as this one's |
+| r | Lists a range that you type, such as `Sat 10:00-12:00`, or `Thu` for that day's hours, apart from its breaks |
+| g | Lists the gaps of 10 minutes or less, each with the project beside it. Enter fills them |
 | x, u | Clear your answer, and undo |
 | ← → | Go to the previous or the next question |
 | ↑ ↓ | Go through all the stretches, any of which you can reassign |
 | s | Shows the sheet, where w writes it once every question is answered |
 | q | Quits. Each answer was saved as you gave it |
+
+For a and r, answer the whole list by p, b, or 1 to 5. A list leaves out whatever you've already answered for, and ↑ ↓ scroll it. Esc cancels any of e, a, r and g, and each is one step for undo.
 
 ## Your folder
 Each of the first three is optional, and is only read. example/ has one of each.
@@ -44,6 +50,7 @@ Each of the first three is optional, and is only read. example/ has one of each.
 | `timers.csv` | The columns `project`, `start` and `end`, and perhaps `note`. A time looks like `2026-12-07 09:30`, and may have seconds and an offset. A timer with no end is still running |
 | `settings.json` | The settings below |
 | `answers/2026-W50.json` | Your answers for a week |
+| `answers/timer-ends.json` | The ends that you gave to timers, for all weeks |
 | `sheets/2026-W50.csv` | The finished sheet: each project's time by day, its total, and what to bill |
 
 | Setting | What it says | Default |
@@ -55,7 +62,7 @@ Each of the first three is optional, and is only read. example/ has one of each.
 | `breaks` | Keywords for appointments and timers that aren't work. You're asked about a timer whose name has other words too | none |
 | `email` | Your address, to tell which invitations you declined | none |
 
-A timer that ran for more than 12 hours is taken as forgotten. You're asked about its time, as you are for one that's still running.
+A timer that ran for more than 12 hours is taken as forgotten. You're asked about its time, as you are for one that's still running. If you end either with e, it counts as if you had stopped it then, and is shown as "You ended". timers.csv isn't changed, and if it later has an end within 12 hours of the start, that one wins.
 
 You can leave an old export beside a new one, or join them into one file, since only the newest copy of each appointment counts. A newer series is taken to come with all of its exceptions, so an occurrence that only an older export moves or cancels goes back to the series' time. But an appointment that has just vanished from the newer export can't be told from one in a different calendar, so it still counts. In that case, delete the old export.
 
@@ -67,7 +74,7 @@ The proofs are about calls that finish. None says that the program can't crash.
 **The week,** for any entries, hours and answers, once they've been read:
 - **No minute is charged to two projects.** Each minute of the week is in exactly one stretch, and each project's total is just the stretches that are charged to it.
 - **No gap is filled without your approval.** A minute is charged only if you answered for it, or if it has passed, is within your hours, has a stopped timer or a firm appointment for that project, and has no entry that says anything else. Every other working minute that has passed is a question, unless it's a break.
-- **No minute is charged on the word of a forgotten timer alone.** A stopped timer counts above only if it ran for 12 hours at most.
+- **No minute is charged on the word of a forgotten timer alone.** A stopped timer counts above only if it ran for 12 hours at most. One that you ended counts as stopped at your end.
 - **A minute that leaves no doubt in that way is always charged,** unless you answered for it.
 - **Your answer stands,** even if its meeting is later moved or canceled, until another project or a break lays a new claim to the minute. Then it isn't charged, and is a question again at once, even if it's still to come.
 
@@ -82,8 +89,10 @@ The proofs are about calls that finish. None says that the program can't crash.
 
 **Your answers:**
 - **Assigning a stretch settles just that stretch,** or just its first part if you're dividing it. Clearing takes back your answer for just that stretch. Every other minute keeps its answer, with the claims that you had seen.
-- **Undo brings back the answers from before the last change,** and nothing else that you do changes them. The proof starts at these actions: which key calls which, and drawing the selected stretch, are only tested.
-- **Gathering saved answers loses none, and a save is given all of them.** They count as saved only once it succeeds. Turning them into JSON, and loading that again, are only tested.
+- **An answer for a list changes exactly the minutes that were listed, and never an earlier answer of yours.** Each listed stretch gets an answer of its own, with just the claims that were on it, and no list has a minute that you've answered for. Which other stretches are listed, and which project each small gap gets, are only tested.
+- **Ending a timer gives the same week as writing that end in your timers file,** once the file has been read, and so the same questions and sheet. It changes no answer, and no end for another name or start. An end that's accepted is after the start, within 12 hours of it and within the timer's reach, and one that's refused changes nothing. Which timer e takes, what the time that you type means, that a good one is accepted, and the suggestions afterward are only tested.
+- **Undo brings back the answers and ends from before the last change,** and nothing else that you do changes them. The proof starts at these actions: which key calls which, and drawing the selected stretch, are only tested.
+- **Gathering saved answers loses none, and a save is given all of them,** or all of your ends. They count as saved only once it succeeds. Turning them into JSON, and loading that again, are only tested.
 
 **Your calendars,** once their events have been read, and given that calendars with different events have different SHA-256 digests. Each calendar in a file counts here as a file of its own:
 - **Each entry has the title, a project and a time of some event that isn't canceled or declined, and is firm only if that event is.**
@@ -93,6 +102,6 @@ The proofs are about calls that finish. None says that the program can't crash.
 ## What's only tested
 Reading calendars, timers and settings, time zones, where a week and its days begin, the suggestions and the screen are only tested. So is telling which names are the same project. So are an event's version, projects and occurrences, telling which meetings are all-day, tentative, canceled or declined, applying and dropping moved occurrences, and the doubt that's raised by a canceled series or by an exception that matches no occurrence. So are the files' names, and saving itself, which is tried with a kill, a power cut, a full disk and a second run.
 
-Generated weeks and answers are compared with a model that goes minute by minute. They're closed and opened again with entries added or removed, and their finished files are read back. Generated folders of overlapping exports are compared with a model too, and have to come out the same with their files renamed, duplicated or joined, or with older copies or an old export of a series added. That those change nothing at all (rules 8 and 9 in NOTES.md) is only tested. test/run.py types into the built program, with the example, with ten years of entries, with twelve exports of ten years each, with twelve joined exports that have an exception on each day, and with 3,000 files of one meeting each.
+Generated weeks, answers and lists are compared with a model that goes minute by minute. They're closed and opened again with entries added or removed, and their finished files are read back. Generated timers are ended, and compared with a folder whose timers.csv has those ends. Generated folders of overlapping exports are compared with a model too, and have to come out the same with their files renamed, duplicated or joined, or with older copies or an old export of a series added. That those change nothing at all (rules 8 and 9 in NOTES.md) is only tested. test/run.py types into the built program, with the example, with ten years of entries, with lists of thousands of stretches, with twelve exports of ten years each, with twelve joined exports that have an exception on each day, and with 3,000 files of one meeting each.
 
-One rule is checked at run time: a file with two answers for the same minute is refused.
+Some rules are checked at run time. A file with two answers for the same minute is refused, and so is one with two ends for a timer, or an end that isn't within the 12 hours after its start.
