@@ -1,13 +1,12 @@
 # Notes
 
 ## Open questions about the spec
-- **Does r list a break that's still to come, such as next Thursday's lunch?** Here it doesn't, so that giving that day to a project ahead of time doesn't bill the lunch.
-- **For a, is a question alike if it has the same titles, and also an appointment with no title?** Here it isn't. It's only listed with others that have such an appointment too.
+- **In decimal hours, may a project's Billed be a hundredth off its usual rounding, so that the column adds up?** Here it is, since rule 3 must always hold. Three projects that are each billed 0:10 read 0.17, 0.17 and 0.16, for a total of 0.50, where 0.17 each would invoice 0.51. It never happens if the billing unit is a multiple of 3 minutes, as 6 and 15 are.
 
 ## Rules that must always hold
 1. No minute is charged to two projects.
 2. No gap is filled without my approval, and no overlap or forgotten timer is settled without it.
-3. My rounded project totals add up exactly to the rounded weekly total.
+3. My rounded project totals add up exactly to the rounded weekly total, in decimal hours too.
 4. No project moves by a whole billing unit or more through rounding.
 5. A sheet isn't written while a question is open.
 6. An answer that I gave isn't lost, and changes only the minutes that I gave it for.
@@ -18,6 +17,8 @@
 11. No sheet is written while a new claim contradicts an answer of mine, even for time still to come.
 12. An answer for a list changes exactly the minutes that were listed, and never an earlier answer of mine.
 13. Ending a timer gives the same questions and sheet as writing that end in my timers file.
+14. No figure in decimal hours is a hundredth of an hour or more from the time that it stands for.
+15. `sheet_times` changes none of my questions or answers, and no project's units.
 
 ## Other rules
 **Time**
@@ -44,8 +45,8 @@
 
 **Lists**
 - No list has a minute that she has answered for, even a "New claim". Each listed stretch becomes an answer of its own, with the claims that were on it.
-- a compares the titles of firm and tentative appointments alike. A title that's there twice counts once.
-- r takes a day's first three letters. A day alone means its shifts, and not the time between them. A range's times are read as those of her hours are.
+- a compares the titles of firm and tentative appointments alike. A title that's there twice counts once. An untitled appointment makes a question unlike those without one.
+- r takes a day's first three letters. A day alone means its shifts, and not the time between them. A range's times are read as those of her hours are. It leaves out breaks, even those that are still to come.
 - For a and r, the suggestions are for the first listed stretch, as it was cut.
 - g goes by the stretches as they are before it fills any, whether entries or her answers settled them. A neighbor may be across midnight, but not in another week.
 - After e, a, r or g, the selection goes to the first question that starts after the stretch that she was on, or round to the first.
@@ -92,6 +93,8 @@
 **The sheet**
 - The week is rounded down by default, so 39:59 bills as 39:45.
 - Spare units go to the largest remainders, and in a tie to the project that came first in the week. A small project can be billed nothing.
-- Only weekly totals are rounded. The days' columns show time worked.
+- Only weekly totals are rounded to billing units. The days' columns show time worked.
+- In decimal hours, each figure is the hundredth that's nearest to its own minutes. So the days and Worked may not add up to the last digit, and Change may not be just Billed less Worked.
+- The one exception is the projects' Billed, where it wouldn't add up to the total's. Then the spare hundredths go to the largest remainders, and in a tie to the higher row.
 - On the sheet's screen and in its file, a project named Total, in any case, has " (project)" after it. The rows are still sorted by the names alone. A project that's really named "Total (project)" has a row of its own, with the same title.
-- Writing a sheet replaces that week's file. If the file no longer matches the week, the screen says so.
+- Writing a sheet replaces that week's file. If the file no longer matches the week, the screen says so, as it does if the file has its times in the other form.
