@@ -491,7 +491,9 @@ fn App.show_change_at(edit self, minute: Minute) {
 }
 
 // Returns the text for the sheet's file, or none while a question is open.
-pub fn App.finished_sheet(self) -> Text? { report.finished_csv(@week, @answers, @inputs.billing) }
+pub fn App.finished_sheet(self) -> Text? {
+  report.finished_csv(@week, @answers, @inputs.billing, @inputs.sheet_times)
+}
 
 pub fn App.note_written(edit self, csv: Str) {
   @written_sheet = copy csv.bytes

@@ -63,6 +63,7 @@ pub fn load(folder: Path, monday: Date, place: Zone, now: Minute) -> Inputs {
     bare_week: settings.week(place, monday, calendar.entries, now),
     timers: all_timers,
     billing: settings.billing(),
+    sheet_times: settings.sheet_times,
     names: known,
     answers,
     ends: read_ends(folder),

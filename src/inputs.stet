@@ -5,6 +5,7 @@ import ./answers { Answers }
 import ./calendar/copies { Skipped }
 import ./names { Names }
 import ./sheet { Billing }
+import ./sheet_times { SheetTimes }
 import ./suggestions { History }
 import ./timeline { Week }
 import ./timer_ends { Ends, TimerId }
@@ -19,6 +20,7 @@ pub data Inputs {
   bare_week: Week,  // has her hours and appointments, and not yet her timers
   timers: List<Timer> = [],
   billing: Billing,
+  sheet_times: SheetTimes = :clock,
   names: Names,
   answers: Answers = Answers.new(),
   ends: Ends = Ends {},

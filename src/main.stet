@@ -106,7 +106,8 @@ fn write_sheet(path: Path, edit app: App) {
     inputs = old app.inputs
     monday == inputs.monday
       and report.has_no_question(old app.week, old app.answers)
-      and report.finished_csv(old app.week, old app.answers, inputs.billing) is some(finished)
+      and report.finished_csv(old app.week, old app.answers, inputs.billing, inputs.sheet_times)
+        is some(finished)
       and finished == text
   }
 

@@ -676,3 +676,91 @@ test "an end and a list that both wait for the disk are both saved" with scenari
     quit(open("23 questions (26:56)", friday_week))
   })
 }
+
+const short_timers = """
+  project,start,end
+  Acme,2026-12-07 09:00,2026-12-07 10:30
+  Globex,2026-12-07 10:30,2026-12-07 12:00
+  Acme,2026-12-08 09:00,2026-12-08 11:15
+  Initech,2026-12-08 11:15,2026-12-08 12:00
+  """
+
+const in_decimal = `"sheet_times": "decimal"`
+
+// Her hours are two mornings. Each of the other settings is a name and its value.
+fn write_short_settings(others: [Text]) {
+  hours: Text = `"hours": {"mon": ["09:00-12:00"], "tue": ["09:00-12:00"]}`
+  write_file("work/settings.json", "\{{([hours] + others).join(", ")}}")
+}
+
+// The week has passed, and timers fill her hours.
+fn in_short_week(others: [Text], scene: fn()) {
+  on_friday(72h, () => {
+    write_short_settings(others)
+    write_file("work/timers.csv", short_timers)
+    scene()
+  })
+}
+
+fn open_and_write(expected: Str = "No questions left") {
+  process = open(expected, friday_week)
+  press(process, "sw", "Sheet written")
+  expect not screen(process).contains("out of date")
+  quit(process)
+}
+
+const decimal_rows: List<Text> = [
+  "Acme,1.50,2.25,0.00,0.00,0.00,0.00,0.00,3.75,3.75,15",
+  "Globex,1.50,0.00,0.00,0.00,0.00,0.00,0.00,1.50,1.50,6",
+  "Initech,0.00,0.75,0.00,0.00,0.00,0.00,0.00,0.75,0.75,3",
+  "Total,3.00,3.00,0.00,0.00,0.00,0.00,0.00,6.00,6.00,24",
+]
+
+test "the file is written in decimal hours, under its usual headings" with scenarios {
+  in_short_week([in_decimal], () => {
+    open_and_write()
+    expect written_rows() == decimal_rows
+    expect (read_file("work/sheets/2026-W50.csv") else "").replace("\"", "").lines()[0]
+      == "Project,Mon,Tue,Wed,Thu,Fri,Sat,Sun,Worked,Billed,Units"
+    quit(open("Sheet written", friday_week))
+  })
+}
+
+test "a unit of 6 minutes is billed in tenths of an hour" with scenarios {
+  in_short_week([in_decimal, `"billing_unit_minutes": 6`], () => {
+    open_and_write()
+    expect written_rows() == [
+      "Acme,1.50,2.25,0.00,0.00,0.00,0.00,0.00,3.75,3.80,38",
+      "Globex,1.50,0.00,0.00,0.00,0.00,0.00,0.00,1.50,1.50,15",
+      "Initech,0.00,0.75,0.00,0.00,0.00,0.00,0.00,0.75,0.70,7",
+      "Total,3.00,3.00,0.00,0.00,0.00,0.00,0.00,6.00,6.00,60",
+    ]
+  })
+}
+
+test "a sheet in the other form is out of date until it's written again" with scenarios {
+  on_the_clock: List<Text> = if each(true, false) { [`"sheet_times": "clock"`] } else { [] }
+  in_short_week(on_the_clock, () => {
+    open_and_write()
+    expect written_rows() == [
+      "Acme,1:30,2:15,0:00,0:00,0:00,0:00,0:00,3:45,3:45,15",
+      "Globex,1:30,0:00,0:00,0:00,0:00,0:00,0:00,1:30,1:30,6",
+      "Initech,0:00,0:45,0:00,0:00,0:00,0:00,0:00,0:45,0:45,3",
+      "Total,3:00,3:00,0:00,0:00,0:00,0:00,0:00,6:00,6:00,24",
+    ]
+
+    write_short_settings([in_decimal])
+    open_and_write("The written sheet is out of date")
+    expect written_rows() == decimal_rows
+
+    write_short_settings(on_the_clock)
+    quit(open("The written sheet is out of date", friday_week))
+  })
+}
+
+test "an unknown form for the sheet's times stops the program" with scenarios {
+  in_short_week([`"sheet_times": "hours"`], () => {
+    message = refusal(friday_week)
+    expect message.starts_with("daywent: settings.json: ") and message.contains("sheet_times")
+  })
+}

@@ -7,6 +7,7 @@ import ./entry { Choice, Entry }
 import ./local_time { ClockTime, clock_text, minute_at, parse_clock }
 import ./rounding { Direction, Unit }
 import ./sheet { Billing }
+import ./sheet_times { SheetTimes }
 import ./span { Minute, Span }
 import ./timeline { Week }
 
@@ -55,6 +56,7 @@ pub data Preferences {
   },
   billing_unit_minutes: Unit = 15,
   round_week: Direction = :down,
+  sheet_times: SheetTimes = :clock,
   projects: List<Project> = [],
   breaks: List<Phrase> = [],  // keywords of appointments that aren't work
   email: Text? = none,        // tells which invitations she accepted

@@ -2,9 +2,9 @@
 import csv
 import unicode
 import ./answers { Answers }
-import ./local_time { duration_text, spells_duration }
 import ./rounding { Unit }
 import ./sheet { Billing, Line, Sheet, charged_minutes, has_each_project_once, minutes_for }
+import ./sheet_times { SheetTimes }
 import ./span { Minute }
 import ./timeline { Status, Stretch, Week, tiles }
 
@@ -261,43 +261,64 @@ proof fn stretches_have_the_minutes(
 }
 
 // Returns the text of the finished sheet, or none while a question is open.
-pub fn finished_csv(week: Week, answers: Answers, billing: Billing) -> Text? {
+pub fn finished_csv(week: Week, answers: Answers, billing: Billing, times: SheetTimes) -> Text? {
   claim (result is not none) == has_no_question(week, answers)
   claim if result is some(text) {
     finished_rows(week, answers, billing) is some(table)
-      and text == csv_text(cells(table, billing.unit))
+      and text == csv_text(cells(table, billing.unit, times))
   }
 
-  csv_text(cells(try finished_rows(week, answers, billing), billing.unit))
+  csv_text(cells(try finished_rows(week, answers, billing), billing.unit, times))
 }
 
 // Returns the headings, and then the cells of each row.
-fn cells(table: [Row], unit: Unit) -> List<List<Text>> {
-  claim result.size == 1 + table.size and result[0] == headings
-  claim every i, row in table { reads_as(result[1 + i], row, unit) }
+fn cells(table: [Row], unit: Unit, times: SheetTimes) -> List<List<Text>> {
+  proved require ends_with_total(table)
 
+  claim result.size == 1 + table.size and result[0] == headings
+  claim every i, row in table { reads_as(result[1 + i], row, unit, times) }
+  claim every i, billed in billed_column(table, times) { result[1 + i][9] == billed }
+
+  billed = billed_column(table, times)
   var lines: List<List<Text>> = [headings]
-  for row in table { lines.push(row_cells(row, unit)) }
+  for at, row in table { lines.push(row_cells(row, billed[at], unit, times)) }
 
   lines
 }
 
-fn row_cells(row: Row, unit: Unit) -> List<Text> {
-  claim reads_as(result, row, unit)
+// Returns what each row is billed. She invoices these figures, so they add up as they're written.
+pub fn billed_column(table: [Row], times: SheetTimes) -> List<Text> {
+  proved require ends_with_total(table)
 
-  days = row.by_day.map(duration_text)
-  [row.title()]
-    + days
-    + [duration_text(row.worked), duration_text(row.billed), "{row.billed / unit}"]
+  claim result.size == table.size
+  claim every i, row in table { times.is_close(result[i], row.billed) }
+  claim times.is_nearest(result[table.size - 1], table[table.size - 1].billed)
+  claim times.adds_up(result[..table.size - 1], result[table.size - 1])
+
+  last = table.size - 1
+  times.share_texts(table[..last].map(row => row.billed)) + [times.time_text(table[last].billed)]
+}
+
+spec fn ends_with_total(table: [Row]) -> Bool {
+  table.last() is some(total) and table[..table.size - 1].sum(row => row.billed) == total.billed
+}
+
+fn row_cells(row: Row, billed: Text, unit: Unit, times: SheetTimes) -> List<Text> {
+  proved require times.is_close(billed, row.billed)
+
+  claim reads_as(result, row, unit, times) and result[9] == billed
+
+  days = row.by_day.map(minutes => times.time_text(minutes))
+  [row.title()] + days + [times.time_text(row.worked), billed, "{row.billed / unit}"]
 }
 
 // Whether someone who reads these cells under the headings gets the row's figures.
-spec fn reads_as(line: [Text], row: Row, unit: Unit) -> Bool {
+spec fn reads_as(line: [Text], row: Row, unit: Unit, times: SheetTimes) -> Bool {
   line.size == 11
     and line[0] == row.title()
-    and (every day in 0..7 { spells_duration(line[1 + day], row.by_day[day]) })
-    and spells_duration(line[8], row.worked)
-    and spells_duration(line[9], row.billed)
+    and (every day in 0..7 { times.is_nearest(line[1 + day], row.by_day[day]) })
+    and times.is_nearest(line[8], row.worked)
+    and times.is_close(line[9], row.billed)
     and line[10] == signed_decimal(row.billed / unit)
 }
 

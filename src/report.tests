@@ -19,10 +19,10 @@ test "the sheet is finished once the last minute is answered" {
   var given = Answers.new()
   given.record(Answer { span: Span { start: 15_780, end: 15_815 }, choice: :project("=A1") })
   given.record(Answer { span: Span { start: 15_815, end: 15_840 }, choice: :project("b, Inc.") })
-  expect finished_csv(week, given, settings.billing()) is none
+  expect finished_csv(week, given, settings.billing(), each(SheetTimes.all)) is none
 
   given.record(Answer { span: Span { start: 5819, end: 5820 }, choice: :on_break })
-  text = finished_csv(week, given, settings.billing()) else panic("it isn't finished")
+  text = finished_csv(week, given, settings.billing(), :clock) else panic("it isn't finished")
   expect text.starts_with("\u{feff}")
   expect csv.rows(text, ',').map(cells => cells.join("|")) == [
     "Project|Mon|Tue|Wed|Thu|Fri|Sat|Sun|Worked|Billed|Units",
@@ -34,11 +34,14 @@ test "the sheet is finished once the last minute is answered" {
 
 test "no project's name can shift the figures, or add a row" (name: Text) {
   row = Row { project: name, by_day: [1, 2, 3, 4, 5, 6, 600], worked: 621, billed: 615 }
-  lines = csv.rows(csv_text(cells([row, row], 15)), ',')
+  (times, figures) = each(
+    (SheetTimes.clock, "0:01|0:02|0:03|0:04|0:05|0:06|10:00|10:21|10:15|41"),
+    (SheetTimes.decimal, "0.02|0.03|0.05|0.07|0.08|0.10|10.00|10.35|10.25|41"),
+  )
+
+  lines = csv.rows(csv_text(cells([row, row], 15, times)), ',')
   expect lines.size == 3
-  for line in lines[1..] {
-    expect line[1..].join("|") == "0:01|0:02|0:03|0:04|0:05|0:06|10:00|10:21|10:15|41"
-  }
+  for line in lines[1..] { expect line[1..].join("|") == figures }
 }
 
 test "a name with quotes, commas or accents reads back as it was" {
