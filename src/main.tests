@@ -764,3 +764,75 @@ test "an unknown form for the sheet's times stops the program" with scenarios {
     expect message.starts_with("daywent: settings.json: ") and message.contains("sheet_times")
   })
 }
+
+// Returns the lines inside the sheet's border, with single spaces.
+fn sheet_lines(process: HostProcess) -> List<Text> {
+  screen(process).lines().map(line => line.replace("│", " ").words().list().join(" "))
+}
+
+test "the screen has decimal hours, and a change keeps its sign or its dot" with scenarios {
+  in_short_week([in_decimal], () => {
+    write_file("work/timers.csv", short_timers.replace("10:30", "10:20"))
+    process = open("No questions left", friday_week)
+    press(process, "s", "Sheet in decimal hours")
+    expect sheet_lines(process)[2..7] == [
+      "Project Mon Tue Wed Thu Fri Worked Billed Change",
+      "Acme 1.33 2.25 · · · 3.58 3.50 -0.08",
+      "Globex 1.67 · · · · 1.67 1.75 +0.08",
+      "Initech · 0.75 · · · 0.75 0.75 ·",
+      "Total 3.00 3.00 · · · 6.00 6.00 ·",
+    ]
+    quit(process)
+  })
+}
+
+test "a draft in decimal hours has its questions in hours and minutes" with scenarios {
+  in_short_week([in_decimal], () => {
+    write_file("work/timers.csv", short_timers.lines()[..4].join("\n"))
+    process = open("1 question (0:45)", friday_week)
+    expect screen(process).contains("Tue 11:15-12:00 ? Unclaimed")
+    press(process, "sw", "Answer the open questions first.")
+    expect screen(process).contains("Draft sheet in decimal hours")
+      and screen(process).contains("Open questions: 0:45")
+      and sheet_lines(process).has("Total 3.00 2.25 · · · 5.25 5.25 ·")
+    expect read_file("work/sheets/2026-W50.csv") is none
+    quit(process)
+  })
+}
+
+test "a week of 168 hours fits the screen, with space between its figures" with scenarios {
+  in_short_week([in_decimal], () => {
+    process = open("No questions left", friday_week)
+    for day in report.day_names { _ = drawn_after(process, "r{day} 00:00-24:00\rpAcme\r") }
+    press(process, "s", "Sheet in decimal hours")
+    expect sheet_lines(process)[2..5] == [
+      "Project Mon Tue Wed Thu Fri Sat Sun Worked Billed Change",
+      "Acme 24.00 24.00 24.00 24.00 24.00 24.00 24.00 168.00 168.00 ·",
+      "Total 24.00 24.00 24.00 24.00 24.00 24.00 24.00 168.00 168.00 ·",
+    ]
+    quit(process)
+  })
+}
+
+test "what's billed in units of 10 minutes adds up, on the screen and in the file" with scenarios {
+  in_short_week([in_decimal, `"billing_unit_minutes": 10`], () => {
+    write_file("work/timers.csv", short_timers.replace("10:30", "10:20").replace("11:15", "11:20"))
+    process = open("No questions left", friday_week)
+    press(process, "sw", "Sheet written")
+
+    // With 0.67 for Initech, she would invoice 6.01.
+    expect sheet_lines(process)[3..7] == [
+      "Acme 1.33 2.33 · · · 3.67 3.67 ·",
+      "Globex 1.67 · · · · 1.67 1.67 ·",
+      "Initech · 0.67 · · · 0.67 0.66 ·",
+      "Total 3.00 3.00 · · · 6.00 6.00 ·",
+    ]
+    expect written_rows() == [
+      "Acme,1.33,2.33,0.00,0.00,0.00,0.00,0.00,3.67,3.67,22",
+      "Globex,1.67,0.00,0.00,0.00,0.00,0.00,0.00,1.67,1.67,10",
+      "Initech,0.00,0.67,0.00,0.00,0.00,0.00,0.00,0.67,0.66,4",
+      "Total,3.00,3.00,0.00,0.00,0.00,0.00,0.00,6.00,6.00,36",
+    ]
+    quit(process)
+  })
+}

@@ -5,23 +5,28 @@ import ./app { App }
 import ./local_time { duration_text }
 import ./report { Row }
 import ./sheet { Sheet }
+import ./sheet_times { SheetTimes }
 import ./styles { asking, bold, muted }
 
 pub fn show(app: App) {
   billing = app.inputs.billing
+  times = app.inputs.sheet_times
   sheet = Sheet.of(app.stretches, billing)
   rows = report.rows(app.week, app.stretches, sheet)
   total = rows[rows.size - 1]
+  billed = report.billed_column(rows, times)
 
   // A weekend takes up room only if she worked on it.
   days = [0, 1, 2, 3, 4, 5, 6].filter(day => day < 5 or total.by_day[day] > 0)
   layout = layout_for(rows, days.size)
   heading = if sheet.open_questions > 0 { "Draft sheet" } else { "Sheet" }
-  ui.panel(heading, padding: (layout.padding, 0), () => {
+  form = if times is :decimal { " in decimal hours" } else { "" }
+  ui.panel("{heading}{form}", padding: (layout.padding, 0), () => {
     names = days.map(day => report.day_names[day])
     line("Project", names, ["Worked", "Billed", "Change"], layout, muted)
     ui.scroll_list("projects", rows.size, at => {
-      figures(rows[at], days, layout, if at == rows.size - 1 { bold } else { Style {} })
+      style = if at == rows.size - 1 { bold } else { Style {} }
+      figures(rows[at], billed[at], times, days, layout, style)
     })
 
     direction = if billing.direction is :down { "down to a whole" } else { "to the nearest" }
@@ -51,16 +56,16 @@ fn left_out(what: Str, minutes: Size) {
   }
 }
 
-fn figures(row: Row, days: [Int], layout: Layout, style: Style) {
+fn figures(row: Row, billed: Str, times: SheetTimes, days: [Int], layout: Layout, style: Style) {
   change = row.billed - row.worked
   sign = if change < 0 { "-" } else { "+" }
   line(
     row.title(),
-    days.map(day => if row.by_day[day] == 0 { "·" } else { duration_text(row.by_day[day]) }),
+    days.map(day => if row.by_day[day] == 0 { "·" } else { times.time_text(row.by_day[day]) }),
     [
-      duration_text(row.worked),
-      duration_text(row.billed),
-      if change == 0 { "·" } else { "{sign}{duration_text(change.abs())}" },
+      times.time_text(row.worked),
+      billed,
+      if change == 0 { "·" } else { "{sign}{times.time_text(change.abs())}" },
     ],
     layout,
     style,

@@ -8,6 +8,7 @@ import ./calendar/schedule { Problem }
 import ./inputs { EarlierWeek, Inputs }
 import ./names { Names }
 import ./preferences
+import ./sheet_times { SheetTimes }
 import ./timers
 
 const up = "\x1b[A"
@@ -39,6 +40,7 @@ fn app_with(settings_json: Str = settings, timers_csv: Str = timer_file) -> App 
     bare_week: chosen.week(place, monday, [], now),
     timers: timers.parse(timers_csv, chosen, place, now, edit known),
     billing: chosen.billing(),
+    sheet_times: chosen.sheet_times,
     names: known,
   })
 }
@@ -238,6 +240,27 @@ test "s shows the totals, and says what they leave out" {
   expect answers_after("s1bsb") == ["Mon 10:00-10:40 Break"]
 }
 
+const decimal_settings =
+  `{"hours": {"mon": ["09:00-12:00"], "tue": ["09:00-12:00"]}, "sheet_times": "decimal"}`
+
+test "only the sheet's table is in decimal hours" {
+  in_decimal = app_with(decimal_settings)
+  expect words_on(after_keys("s", in_decimal).1).contains(
+    each(
+      "3 questions (3:40)",
+      "Draft sheet in decimal hours",
+      "Project Mon Tue Wed Thu Fri Worked Billed Change",
+      "Globex 0.33 · · · · 0.33 0.25 -0.08",
+      "Open questions: 3:40, which isn't counted.",
+      "Still to come: 1:00, which isn't counted.",
+    )
+  )
+  expect not screen_after("s").contains("decimal")
+
+  keys = each("", "2", "d", "{left}e10:00\r", "rTue\r", "rTue\rb")
+  expect after_keys(keys, in_decimal).1 == screen_after(keys)
+}
+
 test "only the week's row is titled Total, on the screen and in the file" {
   (name, title) = each(
     ("Total", "Total (project)"),
@@ -258,7 +281,8 @@ test "only the week's row is titled Total, on the screen and in the file" {
     timer_lines.add("{other},2026-12-07 10:{at.zero_pad(2)},2026-12-07 10:{(at + 1).zero_pad(2)}\n")
   }
 
-  var app = app_with("\{\"hours\": \{{hours.join(", ")}}}", timer_lines)
+  form = "\"sheet_times\": \"{each(SheetTimes.all).name}\""
+  var app = app_with("\{\"hours\": \{{hours.join(", ")}}, {form}}", timer_lines)
   while app.stretches.find_where(stretch => stretch.status is :open(_) | :to_come) is some(at) {
     app.select(at)
     app.choose(:project(name))
