@@ -8,6 +8,7 @@ import ./entry { Entry, Kind }
 import ./preferences { Preferences }
 import ./rounding { Direction }
 import ./sheet { Billing, Sheet }
+import ./sheet_times { SheetTimes }
 import ./timeline { Week }
 
 // The week is short and has few projects, so that things often overlap.
@@ -156,7 +157,12 @@ fn Model.small_gaps(self) -> List<(Int, Target?)> {
 }
 
 // The answers go through the text of their file, as they do between two runs.
-fn app_for(model: Model, billing: Billing, given: Answers = Answers.new()) -> App {
+fn app_for(
+  model: Model,
+  billing: Billing,
+  given: Answers = Answers.new(),
+  times: SheetTimes = :clock,
+) -> App {
   var known = Names.new(Preferences {})
   for target in Target.all { _ = known.intern(target.choice.label()) }
   week = Week {
@@ -178,6 +184,7 @@ fn app_for(model: Model, billing: Billing, given: Answers = Answers.new()) -> Ap
     place: Zone.new_utc(),
     bare_week: week,
     billing,
+    sheet_times: times,
     names: known,
     answers: saved,
   })
@@ -250,7 +257,7 @@ fn apply(step: Step, edit app: App, edit model: Model) {
       }
 
       model.past = [model.said()]
-      app = app_for(model, app.inputs.billing, app.answers)
+      app = app_for(model, app.inputs.billing, app.answers, app.inputs.sheet_times)
     }
   }
 }
@@ -274,9 +281,10 @@ test "each minute and each total is as in the model" (
   now: At,
   unit: Length,
   direction: Direction,
+  times: SheetTimes,
 ) {
   var model = Model { entries, now }
-  var app = app_for(model, Billing { unit, direction })
+  var app = app_for(model, Billing { unit, direction }, times: times)
   for step in steps { apply(step, edit app, edit model) }
 
   verdicts = model.verdicts()
@@ -347,23 +355,42 @@ test "after any list is answered, a later entry raises just the questions that t
   }
 }
 
+fn model_time(minutes: Int, times: SheetTimes) -> Text {
+  match times {
+    :clock => "{minutes / 60}:{minutes % 60 / 10}{minutes % 10}"
+    :decimal => (F64(minutes) / 60.0).to_fixed(2)
+  }
+}
+
+// In decimal, hands out the total's hundredths one at a time, each to the first row that's owed the
+// most.
+fn model_billed(billed: [Int], times: SheetTimes) -> List<Text> {
+  if times is :clock { return billed.map(minutes => model_time(minutes, times)) }
+  var given = List.filled(billed.size, 0)
+  while (F64(given.sum()) / 100.0).to_fixed(2) != model_time(billed.sum(), times) {
+    rows = List.filled_by(billed.size, at => given[at] * 60 - billed[at] * 100)
+    given[rows.find_min_by(surplus => surplus) else panic("time is billed for no work")] += 1
+  }
+
+  given.map(hundredths => (F64(hundredths) / 100.0).to_fixed(2))
+}
+
 // The line of the file for the minutes that pass `is_counted`.
 fn line_for(
   title: Str,
   verdicts: [Verdict],
-  billed: Int,
-  unit: Int,
+  billed: Text,
+  units: Int,
+  times: SheetTimes,
   is_counted: fn(Verdict) -> Bool,
 ) -> List<Text> {
   days = [verdicts[..30].count(is_counted), verdicts[30..].count(is_counted), 0, 0, 0, 0, 0]
-  times = (days[..] + [days.sum(), billed]).map(
-    minutes => "{minutes / 60}:{minutes % 60 / 10}{minutes % 10}"
-  )
-  [copy title] + times + ["{billed / unit}"]
+  worked = (days[..] + [days.sum()]).map(minutes => model_time(minutes, times))
+  [copy title] + worked + [billed, "{units}"]
 }
 
 // Hands out the week's units one at a time, each to the project that's owed the most.
-fn model_file(verdicts: [Verdict], billing: Billing) -> List<List<Text>> {
+fn model_file(verdicts: [Verdict], billing: Billing, times: SheetTimes) -> List<List<Text>> {
   charged = verdicts.filter_map(verdict => if verdict is :settled(:project(name)) {
     some(copy name)
   } else {
@@ -380,26 +407,19 @@ fn model_file(verdicts: [Verdict], billing: Billing) -> List<List<Text>> {
     billed[neediest] += billing.unit
   }
 
-  billed.keys()
-      .sorted()
-      .map(
-        name => line_for(
-          name,
-          verdicts,
-          billed[name],
-          billing.unit,
-          verdict => verdict == :settled(:project(name)),
-        )
-      )
-    + [
-      line_for(
-        "Total",
-        verdicts,
-        units * billing.unit,
-        billing.unit,
-        verdict => verdict is :settled(:project(_)),
-      ),
-    ]
+  by_name = billed.keys().sorted()
+  figures = model_billed(by_name.map(name => billed[name]), times)
+  var lines = List<List<Text>>()
+  for at, name in by_name {
+    share = billed[name] / billing.unit
+    charge = Verdict.settled(:project(name))
+    lines.push(line_for(name, verdicts, figures[at], share, times, verdict => verdict == charge))
+  }
+
+  total = model_time(units * billing.unit, times)
+  lines + [
+    line_for("Total", verdicts, total, units, times, verdict => verdict is :settled(:project(_))),
+  ]
 }
 
 test "the finished file reads back as the model's sheet" (
@@ -411,7 +431,8 @@ test "the finished file reads back as the model's sheet" (
 ) {
   billing = Billing { unit, direction }
   var model = Model { entries, now }
-  var app = app_for(model, billing)
+  times = each(SheetTimes.all)
+  var app = app_for(model, billing, times: times)
   for step in steps { apply(step, edit app, edit model) }
 
   for turn in 0..app.questions().size {
@@ -420,7 +441,7 @@ test "the finished file reads back as the model's sheet" (
   }
 
   text = app.finished_sheet() else panic("she has answered every question")
-  expect csv.rows(text, ',')[1..] == model_file(model.verdicts(), billing)
+  expect csv.rows(text, ',')[1..] == model_file(model.verdicts(), billing, times)
 }
 
 test "a division stays on its stretch, or else ends" {
