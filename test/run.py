@@ -90,6 +90,25 @@ def check_ten_busy_years():
     assert (billed.count("0:15"), billed.count("0:30")) == (328, 172)
 
 
+def check_most_projects_in_decimal():
+    """Each minute of the week has a project of its own, and is billed. At 0.02 each, that's 201.60."""
+    os.mkdir("decimal")
+    days = ", ".join(f'"{day}": ["00:00-24:00"]' for day in "mon tue wed thu fri sat sun".split())
+    Path("decimal/settings.json").write_text(
+        f'{{"hours": {{{days}}}, "billing_unit_minutes": 1, "sheet_times": "decimal"}}'
+    )
+
+    starts = [MONDAY + timedelta(minutes=n) for n in range(7 * 24 * 60)]
+    lines = [
+        f"P{n},{start:%F %R},{start + timedelta(minutes=1):%F %R}\n" for n, start in enumerate(starts)
+    ]
+    Path("decimal/timers.csv").write_text("project,start,end\n" + "".join(lines))
+
+    sheet = sheet_after("decimal", b"")
+    assert sheet.pop("Total") == ("168.00", "168.00")
+    assert list(sheet.values()) == [("0.02", "0.02")] * 6720 + [("0.02", "0.01")] * 3360
+
+
 def check_longest_lists():
     """A timer starts in every minute of the week, under one meeting, after ten years of timers."""
     os.mkdir("lists")
@@ -216,6 +235,7 @@ def check_many_files():
 
 check_example()
 check_ten_busy_years()
+check_most_projects_in_decimal()
 check_longest_lists()
 check_most_gaps()
 check_twelve_exports()
