@@ -46,6 +46,12 @@ fn with_timers(bare_week: Week, all: [Timer]) -> Week {
   Week { ..bare_week, entries: bare_week.entries + timers.entries_in(bare_week.span, all) }
 }
 
+// Her questions are worked out from the week and her answers, and her units from those and her
+// billing. So the form of the sheet's times changes neither.
+pub proof fn sheet_times_change_no_week(hers: Inputs, times: SheetTimes, ends: Ends) {
+  claim Inputs { ..hers, sheet_times: times }.week(ends) == hers.week(ends)
+}
+
 // With her ends, the week is just what it would be if they were written in her file. Its questions
 // and its sheet are worked out from nothing else but her answers.
 pub proof fn ending_is_writing(hers: Inputs, ends: Ends, written: Inputs) {

@@ -277,7 +277,8 @@ fn cells(table: [Row], unit: Unit, times: SheetTimes) -> List<List<Text>> {
 
   claim result.size == 1 + table.size and result[0] == headings
   claim every i, row in table { reads_as(result[1 + i], row, unit, times) }
-  claim every i, billed in billed_column(table, times) { result[1 + i][9] == billed }
+  claim times.is_nearest(result[table.size][9], table[table.size - 1].billed)
+  claim times.adds_up(result[1..table.size].map(line => line[9]), result[table.size][9])
 
   billed = billed_column(table, times)
   var lines: List<List<Text>> = [headings]
