@@ -58,9 +58,12 @@ Each of the first three is optional, and is only read. example/ has one of each.
 | `hours` | Your shifts, as in `{"mon": ["09:00-12:00", "13:00-17:00"]}`. A day that's left out is free | 9 to 5, Monday to Friday |
 | `billing_unit_minutes` | The billing unit | 15 |
 | `round_week` | Whether the weekly total goes `"down"` or to the `"nearest"` unit | `"down"` |
+| `sheet_times` | Whether the sheet's table, on the screen and in its file, has 11:15 (`"clock"`) or 11.25 (`"decimal"`) | `"clock"` |
 | `projects` | Each one's `name` and `keywords`. An appointment belongs to a project if its title or categories mention one of those | none |
 | `breaks` | Keywords for appointments and timers that aren't work. You're asked about a timer whose name has other words too | none |
 | `email` | Your address, to tell which invitations you declined | none |
+
+Decimal hours are rounded to two places, so 6:50 reads 6.83. The Billed column always adds up, so if your billing unit isn't a multiple of 3 minutes, a project there may give or take a hundredth: three of 0:10 read 0.17, 0.17 and 0.16. Everything outside the table keeps hours and minutes. If you change `sheet_times`, a written sheet is out of date until you write it again.
 
 A timer that ran for more than 12 hours is taken as forgotten. You're asked about its time, as you are for one that's still running. If you end either with e, it counts as if you had stopped it then, and is shown as "You ended". timers.csv isn't changed, and if it later has an end within 12 hours of the start, that one wins.
 
@@ -86,6 +89,8 @@ The proofs are about calls that finish. None says that the program can't crash.
 - **There's a finished sheet exactly when no question is open,** and no other sheet is ever written.
 - **No sheet is written while a new claim contradicts an answer of yours,** even for time that's still to come.
 - **Its cells say what was charged.** Each project has one row. Each day's column and the time worked are the count of that project's minutes, and the time billed and the units are as rounded above. The last row has the totals, and no other is titled "Total". The proof stops at the cells: quoting them as CSV is only tested, as are sorting the rows by name and just which names get " (project)" after them.
+- **In decimal hours, no figure is a hundredth of an hour or more from its time.** The days, Worked and the total's Billed are the nearest hundredth, and the projects' Billed add up exactly to the total's. Which project gives or takes a hundredth, and that none does needlessly, are only tested. So is the screen's table, with its Change.
+- **`sheet_times` changes no project's units, and nothing in the week that your questions come from,** once your folder has been read. That your answers come out the same in both forms is only tested.
 
 **Your answers:**
 - **Assigning a stretch settles just that stretch,** or just its first part if you're dividing it. Clearing takes back your answer for just that stretch. Every other minute keeps its answer, with the claims that you had seen.
@@ -102,6 +107,6 @@ The proofs are about calls that finish. None says that the program can't crash.
 ## What's only tested
 Reading calendars, timers and settings, time zones, where a week and its days begin, the suggestions and the screen are only tested. So is telling which names are the same project. So are an event's version, projects and occurrences, telling which meetings are all-day, tentative, canceled or declined, applying and dropping moved occurrences, and the doubt that's raised by a canceled series or by an exception that matches no occurrence. So are the files' names, and saving itself, which is tried with a kill, a power cut, a full disk and a second run.
 
-Generated weeks, answers and lists are compared with a model that goes minute by minute. They're closed and opened again with entries added or removed, and their finished files are read back. Generated timers are ended, and compared with a folder whose timers.csv has those ends. Generated folders of overlapping exports are compared with a model too, and have to come out the same with their files renamed, duplicated or joined, or with older copies or an old export of a series added. That those change nothing at all (rules 8 and 9 in NOTES.md) is only tested. test/run.py types into the built program, with the example, with ten years of entries, with lists of thousands of stretches, with twelve exports of ten years each, with twelve joined exports that have an exception on each day, and with 3,000 files of one meeting each.
+Generated weeks, answers and lists are compared with a model that goes minute by minute. They're closed and opened again with entries added or removed, and their finished files are read back, in both forms. Generated timers are ended, and compared with a folder whose timers.csv has those ends. Generated folders of overlapping exports are compared with a model too, and have to come out the same with their files renamed, duplicated or joined, or with older copies or an old export of a series added. That those change nothing at all (rules 8 and 9 in NOTES.md) is only tested. test/run.py types into the built program, with the example, with ten years of entries, with lists of thousands of stretches, with a project for each minute in decimal hours, with twelve exports of ten years each, with twelve joined exports that have an exception on each day, and with 3,000 files of one meeting each.
 
 Some rules are checked at run time. A file with two answers for the same minute is refused, and so is one with two ends for a timer, or an end that isn't within the 12 hours after its start.
