@@ -34,6 +34,7 @@ fn shared_hundredths(shares: [Size]) -> List<Size> {
   claim every at in 0..shares.size { -60 < result[at] * 60 - shares[at] * 100 < 60 }
   claim -30 < result.sum() * 60 - shares.sum() * 100 <= 30
 
+  // The steps follow the sum through the rounding. Without them, the proof takes a long search.
   exact: List<Size> = shares.map(minutes => minutes * 100)
   prove exact.sum() == shares.sum() * 100
   rounded = rounding.share_out(exact, hundredth, :nearest)
