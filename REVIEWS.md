@@ -28,3 +28,29 @@ I saw each of these, and left it as it was. The owner has since decided that the
 5. **An appointment that vanished from the newer export is still charged,** as README.md warns. Many calendars delete a canceled meeting, so this may be the likeliest way to bill one.
 6. **An answer for time still to come drops out of the sheet if a new entry contradicts it.** It shows as "Still to come", with no question until that time has passed. She could be asked at once.
 7. **A project named Total gives the sheet two rows of that name.** The last is the week's.
+
+## 7 January 2027
+I read the code against the spec, and typed into the built program, above all with e, a, r, g and decimal hours. 600 drawn weeks, in four zones and across changes of the clocks, got random keys, clicks and restarts. Their sheets matched a model that I wrote in Python, and their saved answers were the same in both forms. 1,500 folders with a file cut short or its digits changed either opened or were refused, with no panic. I also tried saved invitations, odd names and CSV, links, a second run, files replaced or removed while in use, and five years of weekly exports, which opened in 3 seconds. I found no fault in the four keys, in rounding or in decimal hours.
+
+### Bugs, worst first
+None is fixed yet. The week is that of Monday 7 December 2026, in Berlin, with the hours 09:00-12:00 on Monday, the project Acme and the `email` ann@example.com. In the first two, her export has an "Acme call" that she organizes on Monday 09:00-10:00, stamped 1 December. Beside it is a message that she saved from her mail, with the same UID, stamped 2 December, whose only guest is Bob. Both follow from the rule in NOTES.md that the newest copy counts, but a guest's message changes nothing in her calendar.
+
+| Input | The right answer | What it did |
+|-|-|-|
+| Bob proposes 10:00-12:00 instead, with `METHOD:COUNTER`. She never agrees | 09:00-10:00 is Acme, or else she's asked. A proposal isn't a meeting | Billed 10:00-12:00 with no question, and left 09:00-10:00 unclaimed |
+| Her call has `X-MICROSOFT-CDO-BUSYSTATUS:TENTATIVE`. Bob declines, with `METHOD:REPLY` and the same times | It's a question, by rule 7, as it is without his reply | Billed 1:00 with no question. It also billed a day that her weekly series has as an EXDATE, when his reply had the RRULE alone |
+| Two exports are joined into one file, and the second begins with a byte-order mark. Each opens as a file of its own | It opens, since README.md says that she can join them | Refused to start: "it's cut short, or a BEGIN and an END don't match" |
+
+### For the owner to decide
+I saw each of these, and left it as it was. The first five can bill time that she didn't work, with no question.
+
+1. **Stopping a timer late overrules the end that she gave it,** as README.md says. She ends a 09:00 timer at 11:00 with e, and stops it in her timer program at 17:00. All 8:00 are billed, unless she had answered for the afternoon. That could be a question.
+2. **An `email` that matches no guest makes every invitation count as accepted.** With `"ann@example.com "` or `"Ann <ann@example.com>"`, a call that she declined is billed. Such a setting could be refused.
+3. **A saved cancellation of one occurrence is undone by a later export that still has the plain series.** That's the rule for old exports, but it also happens if she never applied the cancellation to her calendar.
+4. **A series whose UNTIL is before its start is billed for its first day.** Python's dateutil gives it no occurrence.
+5. **A timer named "Coffee break" is billed as a project,** unless "break" or "coffee" is in `breaks`. One named just "break" never is.
+6. **r includes lunch if a timer ran through it,** since that hour is "Claimed twice" and not a break. The list shows it, but not that it's lunch. `Mon` and then 1 billed 8:00 for a 09:00-17:00 day with an hour's lunch.
+7. **A sheet that's written with time still to come looks finished.** The screen says what isn't counted, but the file doesn't.
+8. **A file of answers that's replaced during a run is overwritten by the next answer,** with no warning. That could lose answers in a folder that's synced between two computers.
+9. **A settings.json that's a broken link counts as missing,** so the default hours and billing unit apply with no warning.
+10. **With work on a weekend, the sheet's screen cuts names to 11 columns, however wide the terminal is.** "Acme Website Phase 1" and "Acme Website Phase 2" both read "Acme Websi…". With a project named Total and all seven days, a Monday of 10 hours or more touches the name, as in "Total (project)11.00". The file is right in both cases.
