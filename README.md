@@ -74,11 +74,11 @@ Times are in your computer's time zone. When you travel, set `TZ` to keep your o
 ## What's proved
 The proofs are about calls that finish. None says that the program can't crash.
 
-**The week,** for any entries, hours and answers, once they've been read:
+**The week,** for any hours, answers and entries. An entry is the time that an appointment or a timer claims. Making entries from your timers, with their lengths and whether they're still running, is only tested.
 - **No minute is charged to two projects.** Each minute of the week is in exactly one stretch, and each project's total is just the stretches that are charged to it.
-- **No gap is filled without your approval.** A minute is charged only if you answered for it, or if it has passed, is within your hours, has a stopped timer or a firm appointment for that project, and has no entry that says anything else. Every other working minute that has passed is a question, unless it's a break.
+- **No gap is filled without your approval.** A minute is charged only if you answered for it, or if it leaves no doubt. That means that it has passed, is within your hours, is claimed for that project by a stopped timer or by an appointment that isn't tentative, and has no entry that says anything else. Every other working minute that has passed is a question, unless it's a break.
+- **A minute that leaves no doubt is always charged,** unless you answered for it.
 - **No minute is charged on the word of a forgotten timer alone.** A stopped timer counts above only if it ran for 12 hours at most. One that you ended counts as stopped at your end.
-- **A minute that leaves no doubt in that way is always charged,** unless you answered for it.
 - **Your answer stands,** even if its meeting is later moved or canceled, until another project or a break lays a new claim to the minute. Then it isn't charged, and is a question again at once, even if it's still to come.
 
 **Rounding:**
@@ -86,23 +86,24 @@ The proofs are about calls that finish. None says that the program can't crash.
 - **No project moves by a whole billing unit or more,** and none is rounded up while one with a larger remainder is rounded down. In a tie, the one that came first in the week goes up.
 
 **The sheet's file:**
-- **There's a finished sheet exactly when no question is open,** and no other sheet is ever written.
+- **There's a finished sheet exactly when no question is open,** and no other sheet is ever written. It leaves out time that's still to come, unless you assigned it.
 - **No sheet is written while a new claim contradicts an answer of yours,** even for time that's still to come.
 - **Its cells say what was charged.** Each project has one row. Each day's column and the time worked are the count of that project's minutes, and the time billed and the units are as rounded above. The last row has the totals, and no other is titled "Total". The proof stops at the cells: quoting them as CSV is only tested, as are sorting the rows by name and just which names get " (project)" after them.
 - **In decimal hours, no figure is a hundredth of an hour or more from its time.** The days, Worked and the total's Billed are the nearest hundredth, and the projects' Billed add up exactly to the total's. Which project gives or takes a hundredth, and that none does needlessly, are only tested. So is the screen's table, with its Change.
-- **`sheet_times` changes no project's units, and nothing in the week that your questions come from,** once your folder has been read. That your answers come out the same in both forms is only tested.
+- **`sheet_times` changes no project's units, and none of the hours and entries that your questions come from,** once your folder has been read. That your answers come out the same in both forms is only tested.
 
-**Your answers:**
+**Your answers.** Which key does what, and that the screen shows the stretch or the list that you're answering, are only tested.
 - **Assigning a stretch settles just that stretch,** or just its first part if you're dividing it. Clearing takes back your answer for just that stretch. Every other minute keeps its answer, with the claims that you had seen.
 - **An answer for a list changes exactly the minutes that were listed, and never an earlier answer of yours.** Each listed stretch gets an answer of its own, with just the claims that were on it, and no list has a minute that you've answered for. Which other stretches are listed, and which project each small gap gets, are only tested.
-- **Ending a timer gives the same week as writing that end in your timers file,** once the file has been read, and so the same questions and sheet. It changes no answer, and no end for another name or start. An end that's accepted is after the start, within 12 hours of it and within the timer's reach, and one that's refused changes nothing. Which timer e takes, what the time that you type means, that a good one is accepted, and the suggestions afterward are only tested.
-- **Undo brings back the answers and ends from before the last change,** and nothing else that you do changes them. The proof starts at these actions: which key calls which, and drawing the selected stretch, are only tested.
-- **Gathering saved answers loses none, and a save is given all of them,** or all of your ends. They count as saved only once it succeeds. Turning them into JSON, and loading that again, are only tested.
+- **Ending a timer gives the same questions and sheet as writing that end in your timers file,** once the file has been read. It changes no answer, and no other timer's end. Telling timers apart by their names and starts is only tested, as are which timer e takes and the suggestions afterward.
+- **An end is accepted only if it's within the 12 hours after the timer's start, and doesn't make the timer longer.** One that's refused changes nothing. What the time that you type means, and that a good one is accepted, are only tested.
+- **Undo brings back the answers and ends from before the last change.** Only answering, clearing, ending a timer and undoing ever change them.
+- **A save is given all of the week's answers, or all of your ends,** and they count as saved only once it succeeds. Once a file's answers have been read, putting them in order loses none. That each change is saved at once is only tested, as are writing and reading the JSON.
 
-**Your calendars,** once their events have been read, and given that calendars with different events have different SHA-256 digests. Each calendar in a file counts here as a file of its own:
-- **Each entry has the title, a project and a time of some event that isn't canceled or declined, and is firm only if that event is.**
-- **That event isn't an old copy:** no file has a copy that's newer than all of those in its own. For a moved occurrence the proof says less, and dropping one that only an old export has is only tested. The proof covers copies whose RECURRENCE-ID is written the same way, and any moved occurrence of that series in the event's own file may be the one that's as new.
-- **Among the copies of one appointment, the newest is always picked.** Where the newest tie, each occurrence counts once, and is firm exactly when it's firm in all of them. That what's picked then reaches your week is only tested.
+**Your calendars,** once their events have been read. Each calendar in a file counts here as a file of its own, and different calendars are assumed to have different SHA-256 digests.
+- **No appointment is made up.** Each calendar entry has the title, a project and a time of some event that isn't canceled or declined, and is tentative if that event is.
+- **No entry comes from an old copy of an appointment,** which is one whose file has nothing as new as another file's copy. For a moved occurrence, only part of this is proved: its file has some moved occurrence of that series that's as new as any copy with the same RECURRENCE-ID, written the same way. Dropping a move that only an old export has is only tested.
+- **The step that picks among copies never drops the newest.** Where the newest tie, the step that merges them keeps each occurrence once, and makes it tentative unless they all have it and none as tentative. That tied copies always go through that step, and that what's picked reaches your week, are only tested.
 
 ## What's only tested
 Reading calendars, timers and settings, time zones, where a week and its days begin, the suggestions and the screen are only tested. So is telling which names are the same project. So are an event's version, projects and occurrences, telling which meetings are all-day, tentative, canceled or declined, applying and dropping moved occurrences, and the doubt that's raised by a canceled series or by an exception that matches no occurrence. So are the files' names, and saving itself, which is tried with a kill, a power cut, a full disk and a second run.
