@@ -54,3 +54,31 @@ I saw each of these, and left it as it was. The first five can bill time that sh
 8. **A file of answers that's replaced during a run is overwritten by the next answer,** with no warning. That could lose answers in a folder that's synced between two computers.
 9. **A settings.json that's a broken link counts as missing,** so the default hours and billing unit apply with no warning.
 10. **With work on a weekend, the sheet's screen cuts names to 11 columns, however wide the terminal is.** "Acme Website Phase 1" and "Acme Website Phase 2" both read "Acme Websi…". With a project named Total and all seven days, a Monday of 10 hours or more touches the name, as in "Total (project)11.00". The file is right in both cases.
+
+## 7 January 2027, again
+I looked where the last review didn't: keywords, time zones, suggestions, the current week, the turn of the year, odd timers files and the terminal itself. A daily call was compared with Python's zoneinfo for 553 home zones, in a week when the clocks change if they have one, both in her own zone and in one that's defined as Outlook does it. Just one of those 1,106 sheets differed, which led to the second bug. 300 runs with random keys, pastes, scrolling and resizing down to one cell, each ended by a signal, gave no panic, and each folder opened again. I found no fault in cutting the week, in rounding or in saving.
+
+### Bugs, worst first
+None is fixed yet, and nor are the last review's three. The first five bill time with no question. The week is that of Monday 7 December 2026, in Berlin, with the hours 09:00-12:00 on Monday, the project Acme and "lunch" in `breaks`. "The series" is an "Acme call" on Mondays 09:00-10:00, weekly from 2 November.
+
+| Input | The right answer | What it did |
+|-|-|-|
+| Acme has the keyword "⚙️" (U+2699 U+FE0F), and "✈️ Flight to Rome" (U+2708 U+FE0F) is at 09:00-10:00 | It's the question "No project", since its title mentions no keyword | Billed Acme 1:00, and charged it for "❤️ Date with Sam" too. With "☕️" (U+2615 U+FE0F) in `breaks`, "☎️ Call with Sam" became a break. Yet the keyword "🚀" isn't found in "🚀 Launch" |
+| `TZ` is America/Vancouver, on a computer whose tz database is 2025b. An "Acme call" is at 10:00-11:00 with `TZID=America/Vancouver`, and an Acme timer has the same times | 1:00. Both say 10:00 in her own zone, so they're the same hour | Put the call at 09:00-10:00, and billed 2:00. The call was also an hour off in Edmonton, Winnipeg and Casablanca, but not in Toronto. Stet's own tz database is 2026f |
+| One calendar has the series, and its occurrence of 9 November moved to 11:00-12:00. That event has a RECURRENCE-ID, and also repeats the series' RRULE | 1:00, or else she's asked. A moved occurrence replaces just that occurrence | Billed 2:00 on 7 December, for both 09:00 and 11:00 |
+| An old export has the series, and 7 December moved to 11:00-12:00, with `SEQUENCE:1`. A new one has just the series, with `SEQUENCE:2` and an EXDATE for that day. Their DTSTAMPs are all the same, or all missing | Nothing is billed, as with the new export alone, by rule 8 and README.md. The finer rule in NOTES.md asks for a later DTSTAMP, and so falls short of rule 8 | Billed 11:00-12:00 |
+| "🍽️Lunch at Acme" (U+1F37D U+FE0F, and no space) is at 09:00-10:00 | It's claimed twice, as it is with a space, and as "🍕Lunch at Acme" is | Billed Acme 1:00. It also missed "Lunch" after an invisible U+200E, and charged "⚙️Globex call with Acme" to Acme alone, when Globex was a project |
+| Two exports are joined by `cat`, and the first has no newline after END:VCALENDAR. Each opens as a file of its own | It opens, since README.md says that she can join them | Refused to start: "it's cut short, or a BEGIN and an END don't match". This is like the last review's third bug, but with no byte-order mark |
+
+### For the owner to decide
+I saw each of these, and left it as it was. The first five can bill time that she didn't work, with no question.
+
+1. **`email` takes just one address.** If she also has an account at a client, a call that she declined from there is billed.
+2. **A second claim for the same project, or for a break, isn't a new claim.** She gives an hour of "Lunch" to Acme. A later export adds "Dentist" there, which is a break too, and the sheet still bills the hour. Likewise, a tentative Acme call that she called a break stays one when an Acme timer turns up for it. Rule 11 could be read as asking her again.
+3. **A moved occurrence is billed after its series has ended.** That happens if the series' UNTIL is before the occurrence, or if the series was canceled from an earlier date by THISANDFUTURE. When the whole series is canceled, it's a question.
+4. **Outlook's "Out of office" counts as a firm meeting.** "Off sick, Bob covers Acme", with `X-MICROSOFT-CDO-BUSYSTATUS:OOF`, is charged to Acme.
+5. **Different appointments with the same UID are taken as copies.** If two calendars each number their events from 1, "Bin day" in 2025 hides this week's Acme call, and a Globex timer under that call is billed.
+6. **A timer isn't matched to a project's keywords, or to its name with other spacing.** A timer "warehouse" gets a row of its own, though that's Acme's keyword. "Acme Labs" with one space and with two are two rows, which are rounded separately.
+7. **The list of appointments that couldn't be read has no dates or files.** One from 2015 is listed beside one of this week, and she can't tell which matters. The sheet can be written either way.
+8. **Two suggestions are weaker than NOTES.md says.** Five minutes of Globex in each of two earlier weeks count as having "filled" a gap of three hours. "What she last answered for the same title" is her answer that's latest in the week, and not the one that she gave last.
+9. **Exports that tie are slow to open, if there are years of them.** 260 weekly exports of three series, each with three moved occurrences a week, took 19 seconds when an unchanged event kept its DTSTAMP. With a new DTSTAMP in each export, they took 1 second.
