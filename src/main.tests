@@ -1,5 +1,6 @@
 // These tests run the real main on a simulated machine, whose clocks show UTC.
 import tasks
+import tzdata
 import extra/tui
 import server/scenarios {
   CommandResult, HostProcess, becomes_true, read_file, run_command, set_disk_fault, start_command,
@@ -834,5 +835,54 @@ test "what's billed in units of 10 minutes adds up, on the screen and in the fil
       "Total,3.00,3.00,0.00,0.00,0.00,0.00,0.00,6.00,6.00,36",
     ]
     quit(process)
+  })
+}
+
+// The file of a zone in Stet's tz database.
+fn rules_of(name: Str) -> List<u8> { tzdata.tzif(name) else panic("that's a zone") }
+
+// Monday 7 December 2026 has passed, and she has an Acme timer for 10:00-11:00 on it.
+fn on_computer(variables: [Str], zone_files: [(Str, [u8])], scene: fn()) {
+  scenarios.run(main, autostart: false, settings: variables, files: zone_files, () => {
+    write_file("work/settings.json", settings)
+    write_file("work/timers.csv", "project,start,end\nAcme,2026-12-07 10:00,2026-12-07 11:00\n")
+    later = Date { year: 2026, month: 12, day: 15 }.start_of_day()
+    scenarios.move_clock(later - Moment.from_ms(scenarios.checkpoint().at))
+    scene()
+  })
+}
+
+// It's at 10:00-11:00 on that Monday, in the zone with this name.
+fn write_call(title: Str, zone_name: Str) {
+  write_file(
+    "work/office.ics",
+    calendar.replace("Globex review", title).replace(":20201207", ";TZID={zone_name}:20261207"),
+  )
+}
+
+fn expect_rows(rows: [Str]) {
+  process = open("Stretches", friday_week)
+  shown = screen(process)
+  for row in rows { expect shown.contains("│{row} ") }
+  quit(process)
+}
+
+test "a call in her own zone matches its timer, though her computer's rules are old"
+    with scenarios {
+  // In the database 2025b, each has the same offset that day as the zone beside it has in Stet's.
+  (name, as_if) = each(
+    ("America/Vancouver", "America/Los_Angeles"),
+    ("America/Edmonton", "America/Denver"),
+    ("America/Winnipeg", "America/Chicago"),
+    ("Africa/Casablanca", "Africa/Lagos"),
+    ("America/Toronto", "America/Toronto"),
+  )
+  on_computer(["TZ={name}"], [("/usr/share/zoneinfo/{name}", rules_of(as_if))], () => {
+    write_call("Acme call", name)
+    expect_rows([
+      "Mon 09:00-10:00 ? Unclaimed",
+      "Mon 10:00-11:00   Acme",
+      "Mon 11:00-12:00 ? Unclaimed",
+    ])
   })
 }
