@@ -1,4 +1,5 @@
 // These tests run the real main on a simulated machine, whose clocks show UTC.
+import file_details
 import tasks
 import tzdata
 import extra/tui
@@ -884,5 +885,86 @@ test "a call in her own zone matches its timer, though her computer's rules are 
       "Mon 10:00-11:00   Acme",
       "Mon 11:00-12:00 ? Unclaimed",
     ])
+  })
+}
+
+// The ways in which her zone can be set. The last two are by /etc/localtime.
+type ZoneSetting = variable(Text) | link | copied
+
+// She's in Vancouver. Her computer has these rules under that name and these others.
+fn in_vancouver(setting: ZoneSetting, rules: [u8], other_names: [Str], scene: fn()) {
+  variables: List<Text> = if setting is :variable(value) { ["TZ={value}"] } else { [] }
+  on_computer(variables.map(variable => variable[..]), [], () => {
+    write_file("/usr/share/zoneinfo/America/Vancouver", rules)
+    for name in other_names { write_file("/usr/share/zoneinfo/{name}", rules) }
+    if setting is :copied { write_file("/etc/localtime", rules) }
+    if setting is :link {
+      io.make_folders("/etc")
+      file_details.make_symlink("/usr/share/zoneinfo/America/Vancouver", "/etc/localtime")
+    }
+
+    scene()
+  })
+}
+
+const call_meets_timer: List<Str> = [
+  "Mon 09:00-10:00 ? Unclaimed",
+  "Mon 10:00-11:00 ? Claimed twice",
+  "Mon 11:00-12:00 ? Unclaimed",
+]
+
+test "a time in her own zone is that of her timers, whatever its rules and however it's set"
+    with scenarios {
+  setting: ZoneSetting = each(
+    :variable("America/Vancouver"),
+    :variable(":/usr/share/zoneinfo/America/Vancouver"),
+    :variable("posix/America/Vancouver"),
+    :variable("Canada/Pacific"),
+    :link,
+    :copied,
+  )
+  rules = rules_of(each("America/Vancouver", "America/Los_Angeles", "Asia/Kathmandu"))
+  in_vancouver(setting, rules, ["Canada/Pacific", "posix/America/Vancouver"], () => {
+    write_call("Globex review", each("America/Vancouver", "Canada/Pacific"))
+    expect_rows(call_meets_timer)
+  })
+}
+
+test "an old name for her zone is hers too, even if her computer has dropped it" with scenarios {
+  setting: ZoneSetting = each(:variable("America/Vancouver"), :link)
+  in_vancouver(setting, rules_of("America/Los_Angeles"), [], () => {
+    write_call("Globex review", "Canada/Pacific")
+    expect_rows(call_meets_timer)
+  })
+}
+
+test "her timers go by her computer's rules, and another zone by Stet's" with scenarios {
+  in_vancouver(:variable("America/Vancouver"), rules_of("America/Los_Angeles"), [], () => {
+    write_file("/usr/share/zoneinfo/America/Phoenix", rules_of("Asia/Tokyo"))
+    write_file("work/timers.csv", "project,start,end\nAcme,2026-12-07 19:00Z,2026-12-07 20:00Z\n")
+    write_call("Globex review", "America/Phoenix")
+    expect_rows([
+      "Mon 09:00-10:00   Globex",
+      "Mon 10:00-11:00 ? Unclaimed",
+      "Mon 11:00-12:00   Acme",
+    ])
+  })
+}
+
+test "a short name is her zone only if hers is set by it" with scenarios {
+  // The file's EST is an hour ahead of the database's, which is the same as Panama.
+  defined = "BEGIN:VTIMEZONE TZID:EST BEGIN:STANDARD DTSTART:19700101T000000 TZOFFSETFROM:-0400 "
+    + "TZOFFSETTO:-0400 END:STANDARD END:VTIMEZONE END:VCALENDAR"
+  (name, row) =
+    each(("EST", "Mon 10:00-11:00 ? Claimed twice"), ("America/Panama", "Mon 09:00-10:00   Globex"))
+  on_computer(["TZ={name}"], [], () => {
+    for same in ["EST", "America/Panama"] {
+      write_file("/usr/share/zoneinfo/{same}", rules_of("America/Panama"))
+    }
+
+    write_call("Globex review", "EST")
+    file = read_file("work/office.ics") else panic("it was just written")
+    write_file("work/office.ics", file.replace("END:VCALENDAR", defined.replace(" ", "\n")))
+    expect_rows([row])
   })
 }
