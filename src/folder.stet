@@ -35,8 +35,14 @@ pub fn lock(folder: Path) -> io.Lock {
   }
 }
 
-// Reads the week that begins on `monday`.
-pub fn load(folder: Path, monday: Date, place: Zone, now: Minute) -> Inputs {
+// Reads the week that begins on `monday`. `zone_names` are what a calendar may call `place`.
+pub fn load(
+  folder: Path,
+  monday: Date,
+  place: Zone,
+  now: Minute,
+  zone_names: [Text] = [],
+) -> Inputs {
   settings = read_settings(folder)
   var known = Names.new(settings)
   window = Span {
@@ -44,7 +50,7 @@ pub fn load(folder: Path, monday: Date, place: Zone, now: Minute) -> Inputs {
     end: minute_at(place, weeks_before(monday, -1), 0),
   }
 
-  calendar = read_calendars(folder, settings, place, window)
+  calendar = read_calendars(folder, settings, Zones.new(place, zone_names, window), window)
   all_timers = read_timers(folder, settings, place, now, edit known)
 
   var earlier = List<EarlierWeek>()
@@ -136,8 +142,13 @@ fn read_timers(
   }
 }
 
-fn read_calendars(folder: Path, settings: Preferences, place: Zone, window: Span) -> Calendar {
-  var exports = List<Export>(), zones = Zones.new(place, window)
+fn read_calendars(
+  folder: Path,
+  settings: Preferences,
+  take zones: Zones,
+  window: Span,
+) -> Calendar {
+  var exports = List<Export>()
   for name in io.list_names(folder) {
     if name.starts_with(".") or not name.lower_ascii().ends_with(".ics") { continue }
     bytes = io.read("{folder}/{name}")

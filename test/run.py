@@ -15,7 +15,7 @@ from pathlib import Path
 MONDAY = datetime(2026, 12, 7)
 
 
-def sheet_after(folder, keys):
+def sheet_after(folder, keys, zone="CET-1CEST,M3.5.0,M10.5.0/3"):
     """Types the keys, writes the sheet and returns each row's worked and billed time."""
     keyboard, terminal = pty.openpty()
     fcntl.ioctl(terminal, termios.TIOCSWINSZ, struct.pack("4H", 24, 80, 0, 0))
@@ -24,7 +24,7 @@ def sheet_after(folder, keys):
         [os.environ["PROGRAM"], folder, "--week", f"{MONDAY:%F}"],
         stdin=terminal,
         stdout=terminal,
-        env={**os.environ, "TZ": "CET-1CEST,M3.5.0,M10.5.0/3"},
+        env={**os.environ, "TZ": zone},
     )
     os.close(terminal)
 
@@ -58,6 +58,26 @@ def check_example():
         "Initech": ("6:13", "6:15"),
         "Total": ("34:38", "34:30"),
     }, sheet
+
+
+def check_own_zones():
+    """A call and its timer are the same hour, however old this computer's tz database is."""
+    for zone in ["America/Vancouver", "America/Edmonton", "America/Winnipeg", "Africa/Casablanca"]:
+        folder = Path(zone).name
+        os.mkdir(folder)
+        Path(folder, "settings.json").write_text(
+            '{"hours": {"mon": ["09:00-12:00"]}, "projects": [{"name": "Acme"}]}'
+        )
+        Path(folder, "timers.csv").write_text(
+            f"project,start,end\nAcme,{MONDAY:%F} 10:00,{MONDAY:%F} 11:00\n"
+        )
+        Path(folder, "calendar.ics").write_text(
+            "BEGIN:VCALENDAR\nBEGIN:VEVENT\nSUMMARY:Acme call\nDURATION:PT1H\n"
+            f"DTSTART;TZID={zone}:{MONDAY:%Y%m%d}T100000\nEND:VEVENT\nEND:VCALENDAR\n"
+        )
+
+        sheet = sheet_after(folder, b"bb", zone)
+        assert sheet == {"Acme": ("1:00", "1:00"), "Total": ("1:00", "1:00")}, (zone, sheet)
 
 
 def check_ten_busy_years():
@@ -234,6 +254,7 @@ def check_many_files():
 
 
 check_example()
+check_own_zones()
 check_ten_busy_years()
 check_most_projects_in_decimal()
 check_longest_lists()

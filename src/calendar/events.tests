@@ -15,7 +15,7 @@ fn read_bytes(bytes: [u8]) -> Calendar {
   )
   start = local_time.minute_at(berlin(), Date { year: 2026, month: 10, day: 19 }, 0)
   window = Span { start, end: start + 14 * 1440 + 60 }
-  var known = Zones.new(berlin(), window)
+  var known = Zones.new(berlin(), [], window)
   copies.combine(parse(bytes, settings, edit known), settings, window)
 }
 

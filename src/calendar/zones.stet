@@ -18,6 +18,7 @@ type Definitions = Map<Text, List<Observance>>
 // `worked_out` is kept for them all.
 pub type Zones {
   home: Frozen<Zone>,
+  home_names: List<Text>,
   horizon: Date,
   in_file: Definitions = Map(),
   in_calendar: Definitions = Map(),
@@ -25,10 +26,11 @@ pub type Zones {
   worked_out: Map<(Text, List<Observance>), Frozen<Zone>?> = Map(),
 }
 
-// `home` is the user's own zone, which applies to a time that names none. The zones that files
-// define are worked out for `window`, and the year after it.
-pub fn Zones.new(home: Zone, window: Span) -> Zones {
-  Zones { home: Frozen.of(home), horizon: time.date(local_time.moment_of(window.end) + 24h * 366) }
+// `home` is the user's own zone, which applies to a time that names none, or one of `home_names`.
+// The zones that files define are worked out for `window`, and the year after it.
+pub fn Zones.new(home: Zone, home_names: [Text], window: Span) -> Zones {
+  horizon = time.date(local_time.moment_of(window.end) + 24h * 366)
+  Zones { home: Frozen.of(home), home_names, horizon }
 }
 
 pub fn Zones.begin_file(edit self, calendars: [Calendar]) {
@@ -66,6 +68,9 @@ pub fn Zones.definitions_used(self) -> Text { "{@found.map((name, _) => @definit
 
 pub fn Zones.find(edit self, name: Text?) -> Frozen<Zone>? {
   wanted = name else return @home
+
+  // Her timers go by her computer's rules, which may not be those of the file or of `tzdata`.
+  if @home_names.has(wanted) { return @home }
   if not @found.has(wanted) {
     parts = @definition(wanted)
     @found[wanted] = @worked_out.get_or_insert_by((wanted, copy parts), () => {
