@@ -409,6 +409,39 @@ test "a call that she was taken off isn't charged" {
   expect claimed([old_file([call(8, 10)]), notice]).is_empty()
 }
 
+const bob_declines = "ATTENDEE;PARTSTAT=DECLINED:mailto:bob@example.com"
+const she_declines = "ATTENDEE;PARTSTAT=DECLINED:mailto:ann@example.com"
+const she_organizes = "ORGANIZER:mailto:ann@example.com"
+
+// An Acme call on Mondays at 09:00, from 2 November.
+fn weekly(extra: Str = "") -> Text {
+  "{extra} UID:call SUMMARY:Acme-call DTSTART:20261102T090000 DURATION:PT1H RRULE:FREQ=WEEKLY"
+}
+
+const not_this_week = "EXDATE:20261207T090000"
+
+test "a guest's proposal isn't billed in place of her call" {
+  hers = old_file([call(7, 9, she_organizes)])
+  proposed = call(7, 10, "{she_organizes} DURATION:PT2H ATTENDEE:mailto:bob@example.com")
+  proposal = sent_as("COUNTER", new_file([proposed]))
+  expect claimed([hers, proposal], berlin) == ["Mon 09:00-10:00 Acme"]
+  expect claimed([proposal], berlin).is_empty()
+}
+
+test "a guest's reply doesn't get a tentative call billed, or a day that she deleted" {
+  tentative = old_file([call(7, 9, "{she_organizes} X-MICROSOFT-CDO-BUSYSTATUS:TENTATIVE")])
+  reply = sent_as("REPLY", new_file([call(7, 9, "{she_organizes} {bob_declines}")]))
+  expect claimed([tentative, reply], berlin) == ["Mon 09:00-10:00 ? Tentative"]
+
+  to_series = sent_as("REPLY", new_file([weekly(bob_declines)]))
+  expect claimed([old_file([weekly(not_this_week)]), to_series], berlin).is_empty()
+}
+
+test "a call isn't charged if she declined it in a reply" {
+  reply = sent_as("REPLY", new_file([call(7, 9, "{she_organizes} {she_declines}")]))
+  expect claimed([old_file([call(7, 9, she_organizes)]), reply], berlin).is_empty()
+}
+
 test "a series follows its newest copy" {
   expect claimed([old_file([series()]), new_file([series(not_tuesday), moved(9, 15)])])
     == ["Mon 10:00-11:00 Acme", "Wed 15:00-16:00 Acme"]
