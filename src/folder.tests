@@ -901,6 +901,35 @@ test "a cancellation calls off each of its own events, and no others" (seed: u64
   }
 }
 
+fn expect_same_week(files: [Text], others: [Text]) {
+  (one, other) = (load_files(files), load_files(others))
+  expect one.week(Ends {}).entries == other.week(Ends {}).entries and one.skipped == other.skipped
+}
+
+test "a reply or a proposal changes nothing, apart from what she declines in a reply" (seed: u64) {
+  var rng = random.new(seed)
+  guests = [bob_declines, bob_declines.replace("DECLINED", "ACCEPTED"), ""]
+    + ["ACCEPTED", "TENTATIVE"].map(reply => she_declines.replace("DECLINED", reply))
+  for files in draw_folders(edit rng) {
+    [first, second, third] = files else panic("a folder has three files")
+    method = pick(edit rng, ["COUNTER", "DECLINECOUNTER", "REFRESH", "REPLY", "REPLY"])
+    events = third.map(event => "{event.text()} {pick(edit rng, guests)}")
+    message = sent_as(pick(edit rng, [copy method, method.lower_ascii()]), file_of(events))
+    counted = events.filter(event => method == "REPLY" and event.contains(she_declines))
+    expect_same_week(
+      [drawn_file(first), drawn_file(second) + message],
+      [drawn_file(first), drawn_file(second), file_of(counted)],
+    )
+  }
+}
+
+test "a guest's message doesn't define a zone for the calendar that it's joined to" {
+  method = each("COUNTER", "DECLINECOUNTER", "REFRESH", "REPLY")
+  message = sent_as(method, with_own_zone(2, new_file([call(8, 10, "UID:his {bob_declines}")])))
+  hers = each("", with_own_zone(1, file_of([]))) + old_file([in_own_zone(call(7, 14))])
+  expect_same_week([each(hers + message, message + hers)], [hers])
+}
+
 // The rest is a model of the rules in NOTES.md, which asks about one event and one hour at a time.
 data Filed { file: Int, event: Drawn }
 
