@@ -19,6 +19,7 @@
 13. Ending a timer gives the same questions and sheet as writing that end in my timers file.
 14. No figure in decimal hours is a hundredth of an hour or more from the time that it stands for.
 15. `sheet_times` changes none of my questions or answers, and no project's units.
+16. Someone else's reply or proposal never changes my questions or my sheet.
 
 ## Other rules
 **Time**
@@ -56,6 +57,7 @@
 - All-day, canceled and declined events are ignored. One that's tentative, marked free or not yet accepted is a question unless a firm entry agrees with it. That includes one whose "Show as" in Outlook (X-MICROSOFT-CDO-BUSYSTATUS) is TENTATIVE or FREE, in any case.
 - Her reply is that of the first guest who has her `email`, as a mailto: address or in the parameter EMAIL. If no guest has, the event counts as accepted.
 - Each event in a notice of cancellation (METHOD:CANCEL) is canceled, whatever its STATUS.
+- A calendar whose METHOD is COUNTER, DECLINECOUNTER, REFRESH or REPLY, in any case, is ignored. Its events are neither meetings nor copies, they're never listed as unreadable, and it defines no zone for the rest of its file. The one exception is an event in a REPLY where her reply is DECLINED, whatever other guests it lists. That's a copy like any other.
 - A project that's listed twice in the settings, in any case, has its first spelling and all of its keywords.
 - An event is all-day if it has dates for times, or if Outlook marks it so. One that just runs from midnight to midnight isn't.
 - Appointments with the same times, title and projects count once, whatever their UIDs, unless just one is tentative.

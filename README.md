@@ -69,6 +69,8 @@ A timer that ran for more than 12 hours is taken as forgotten. You're asked abou
 
 You can leave an old export beside a new one, or join them into one file, since only the newest copy of each appointment counts. A newer series is taken to come with all of its exceptions, so an occurrence that only an older export moves or cancels goes back to the series' time. But an appointment that has just vanished from the newer export can't be told from one in a different calendar, so it still counts. In that case, delete the old export.
 
+An invitation or a cancellation that you saved from your mail counts as a copy too, and so does a reply in which you decline. Any other reply, and any proposal of a new time, is ignored.
+
 Times are in your computer's time zone. When you travel, set `TZ` to keep your own. Your computer's rules for that zone apply to your hours, your timers and each calendar time that has no zone or names yours, such as America/Vancouver. So those always agree. Other places go by the tz database that's built into the program, and a name such as Outlook's "Pacific Standard Time" goes by the calendar's own definition.
 
 Outdated rules can still shift whatever has to be converted. If your computer's are old, that's any time in UTC, with an offset or in another zone, including a series' exceptions and its end. If the program's or a calendar's are old, it's the times in those zones. Your saved answers and ends are instants, so they can shift too when your computer's rules are updated. Your zone has no name to match if `TZ` is a rule such as `JST-9`, or if /etc/localtime is a copy that's no longer the same as any file in /usr/share/zoneinfo. In that case, set `TZ` to its name.

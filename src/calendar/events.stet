@@ -34,9 +34,21 @@ pub Version is Ordered
 pub type Timing = timed(Schedule) | all_day | unreadable(Problem)
 
 pub fn parse(bytes: [u8], settings: Preferences, edit zones: Zones) -> List<Export> {
-  calendars = syntax.parse(bytes)
+  var calendars = syntax.parse(bytes)
+
+  // A message that's ignored mustn't define zones for the rest of its file either.
+  calendars.retain(calendar => calendar.components.any(part => counts(part, calendar, settings)))
   zones.begin_file(calendars)
   calendars.map(calendar => export_of(calendar, settings, edit zones))
+}
+
+// A reply or a proposal changes nothing in her calendar, unless it's her own refusal.
+fn counts(part: Component, calendar: syntax.Calendar, settings: Preferences) -> Bool {
+  match calendar.components[0].text("METHOD").upper_ascii() {
+    "COUNTER" | "DECLINECOUNTER" | "REFRESH" => false
+    "REPLY" => her_reply(part, settings) == "DECLINED"
+    else => true
+  }
 }
 
 fn export_of(calendar: syntax.Calendar, settings: Preferences, edit zones: Zones) -> Export {
@@ -44,7 +56,7 @@ fn export_of(calendar: syntax.Calendar, settings: Preferences, edit zones: Zones
   zones.begin_calendar(calendar)
   var events = List<Event>()
   for event in components {
-    if event.name != "VEVENT" { continue }
+    if event.name != "VEVENT" or not counts(event, calendar, settings) { continue }
     method = event.parent.map(parent => components[parent].text("METHOD")) else ""
     is_canceled = is_called_off(event, method)
     events.push(Event {
