@@ -464,6 +464,14 @@ test "a canceled occurrence replaces that of a series in another file" {
   expect claimed([old_file([series()]), new_file([moved(8, 10, canceled)])]) == monday_and_wednesday
 }
 
+test "a moved occurrence that repeats its series' RRULE isn't billed in later weeks" {
+  once = weekly("RECURRENCE-ID:20261109T090000").replace("20261102T09", "20261109T11")
+  files = [new_file([weekly(), once])]
+  expect claimed(files, berlin) == ["Mon 09:00-10:00 Acme"]
+  expect claimed_in(load_files(files, weeks_before(this_monday, 4), berlin))
+    == ["Mon 11:00-12:00 Acme"]
+}
+
 test "a moved occurrence of a canceled series is a question" {
   expect claimed([new_file([series(canceled), moved(8, 15)])], berlin)
     == ["Tue 15:00-16:00 ? Tentative"]
