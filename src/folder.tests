@@ -610,7 +610,8 @@ test "an occurrence is the same one however its RECURRENCE-ID is written" {
 
 test "a series is left out if another file changes it in a way that can't be followed" {
   id = each(";RANGE=THISANDFUTURE:20261208T100000", ";TZID=Mars:20261208T100000")
-  files = [old_file([series()]), new_file([call(8, 12, "RECURRENCE-ID{id}")])]
+  rule = each("", "RRULE:FREQ=DAILY")
+  files = [old_file([series()]), new_file([call(8, 12, "RECURRENCE-ID{id} {rule}")])]
   expect claimed(files) == ["Tue 12:00-13:00 Acme"] and load_files(files).skipped.size == 1
 }
 
@@ -936,6 +937,32 @@ test "a guest's message doesn't define a zone for the calendar that it's joined 
   message = sent_as(method, with_own_zone(2, new_file([call(8, 10, "UID:his {bob_declines}")])))
   hers = each("", with_own_zone(1, file_of([]))) + old_file([in_own_zone(call(7, 14))])
   expect_same_week([each(hers + message, message + hers)], [hers])
+}
+
+// Each would add to a drawn event's occurrences, take one away or make it unreadable.
+const repeat_lines: List<Text> = [
+  "RRULE:FREQ=DAILY",
+  "RRULE:FREQ=HOURLY",
+  "RDATE:20261209T100000",
+  "RDATE;VALUE=PERIOD:20261209T100000/PT1H",
+  "EXDATE:20261207,20261208",
+  "EXDATE;TZID=Mars:20261208T100000",
+  "EXRULE:FREQ=DAILY",
+]
+
+test "a moved occurrence is just that one, whatever it says about repeats" (seed: u64) {
+  var rng = random.new(seed)
+  for drawn in draw_folders(edit rng) {
+    files = Set.of(drawn).keys()  // Duplicates would stop being duplicates.
+    repeating = files.map(file => file_of(file.map(event => {
+      lines = repeat_lines.filter(_ => event.replaces() is not none and rng.below(3) == 0)
+      "{event.text()} {lines.join(" ")}"
+    })))
+
+    // These lines change a file's digest, and so may change the order and the titles of entries.
+    (one, other) = (load_files(repeating), load_drawn(files))
+    expect claimed_in(one) == claimed_in(other) and one.skipped.size == other.skipped.size
+  }
 }
 
 // The rest is a model of the rules in NOTES.md, which asks about one event and one hour at a time.
