@@ -64,6 +64,7 @@
 - A zone is her own, whatever its file defines, if it has the name that hers is set by, or names a place that's the same zone in her computer's tz database or in the program's.
 - Another zone that names a place, such as Europe/Berlin, is taken from the program's tz database if it's there. Any other, such as EST, is as its file defines it, or failing that as the database does. In a file with several calendars, its own calendar's definition comes first.
 - Daily, weekly, monthly and yearly repeats are followed, with their exceptions. An event with another kind (such as BYHOUR, BYWEEKNO or THISANDFUTURE), an unknown zone or bad times is left out, and listed on the screen.
+- An event with a RECURRENCE-ID is just one occurrence, at its own start and end, whatever RRULE, RDATE, EXDATE or EXRULE it carries. With THISANDFUTURE, it's the series that's left out and listed.
 - An EXDATE or a RECURRENCE-ID that matches no occurrence makes tentative any occurrence of its series that starts on the date written in it, by the series' own clock. The moved occurrence itself still counts, and so does another that was moved to that date. An exception in an old copy, or one that's dropped, does nothing.
 - An exception with no zone is in her own, and one that's just a date is for the series' usual time. It still matches an occurrence that another exception has taken away.
 

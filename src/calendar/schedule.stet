@@ -28,9 +28,9 @@ pub type Schedule {
   wall: LocalTime,
   place: Frozen<Zone>,
   length: Duration,
-  rules: List<Rule>,
-  added: List<When>,
-  excluded: List<When>,
+  rules: List<Rule> = [],
+  added: List<When> = [],
+  excluded: List<When> = [],
 }
 
 // Outlook may give an all-day event times, from midnight to midnight, and one of these properties.
@@ -42,6 +42,12 @@ const all_day_marks: List<Text> = [
 pub fn Schedule.parse(event: Component, edit zones: Zones) -> Schedule? {
   if all_day_marks.any(mark => event.text(mark).upper_ascii() == "TRUE") { return none }
   :timed(wall, place) = single_time(event, "DTSTART", edit zones) else return none
+
+  // A moved occurrence may carry its series' rules, but is just the one occurrence.
+  if event.find("RECURRENCE-ID") is not none {
+    return Schedule { wall, place, length: length_of(event, resolve(place, wall), edit zones) }
+  }
+
   if event.find("EXRULE") is not none { fail Problem.unsupported_repeat }
   Schedule {
     wall,
