@@ -460,6 +460,20 @@ test "a move or a cancellation that the newer export has undone is dropped" {
     == ["Mon 10:00-11:00 ? Tentative", "Tue 10:00-11:00 ? Tentative", "Wed 10:00-11:00 ? Tentative"]
 }
 
+test "an old export's move is dropped by a series with a higher SEQUENCE, whatever the DTSTAMPs" {
+  stamp = each(last_friday, "")
+  (old_sequence, exdate, expected): (Int, Text, List<Text>) = each(
+    (0, not_this_week, []),
+    (0, "", ["Mon 09:00-10:00 Acme"]),
+    (2, "", ["Mon 11:00-12:00 Acme"]),
+  )
+  old = file_of([
+    weekly("SEQUENCE:{old_sequence} {stamp}"),
+    call(7, 11, "SEQUENCE:1 {stamp} RECURRENCE-ID:20261207T090000"),
+  ])
+  expect claimed([old, file_of([weekly("SEQUENCE:2 {stamp} {exdate}")])], berlin) == expected
+}
+
 test "a canceled occurrence replaces that of a series in another file" {
   expect claimed([old_file([series()]), new_file([moved(8, 10, canceled)])]) == monday_and_wednesday
 }
