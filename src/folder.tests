@@ -731,6 +731,16 @@ test "a moved occurrence is tentative if only one of two tied series drops it" {
     == ["Mon 10:00-11:00 Acme", "Tue 15:00-16:00 ? Tentative", "Wed 10:00-11:00 Acme"]
 }
 
+test "an old export puts its move in doubt only if no other file has that move" {
+  (old, lacking) = (old_file([series(), moved(8, 15)]), old_file([series("SEQUENCE:2")]))
+  keeping = old_file([series("SEQUENCE:2"), moved(8, 15)])
+  expect claimed([old, keeping, lacking]) == claimed([keeping, lacking])
+
+  earlier_move = old_file([series("SEQUENCE:2"), moved(8, 12, "DTSTAMP:20261201")])
+  expect claimed([old, earlier_move, lacking])
+    == ["Mon 10:00-11:00 Acme", "Tue 15:00-16:00 ? Tentative", "Wed 10:00-11:00 Acme"]
+}
+
 test "tied series speak for the day if both drop its moved occurrence" {
   expect claimed([old_file([moved(8, 15)]), new_file([series()]), new_file([series(not_tuesday)])])
     == ["Mon 10:00-11:00 Acme", "Tue 10:00-11:00 ? Tentative", "Wed 10:00-11:00 Acme"]
@@ -909,6 +919,33 @@ test "an old export of a series changes nothing, whatever exceptions it had" (se
   }
 }
 
+test "an export with a lower SEQUENCE for its series changes nothing, whatever its DTSTAMPs" (
+  seed: u64,
+) {
+  var rng = random.new(seed)
+  for drawn in draw_folders(edit rng) {
+    whole = Drawn { ..draw_event(edit rng), uid: :shared, shape: :daily(none) }
+    files = drawn + [[Drawn { ..whole, sequence: :ten }]]
+    old_series = Drawn { ..whole, sequence: :two, stamped: pick(edit rng, Stamped.all) }
+
+    // An exception is old too, unless it's as new as any of the other files' copies of it.
+    exceptions = List
+      .filled_by(8, _ => Drawn { ..draw_event(edit rng), uid: :shared })
+      .filter(event => {
+        copies = files.flat_map(file => file.filter(other => {
+          other.uid is :shared and other.replaces() == event.replaces()
+        }))
+
+        event.replaces() is not none
+          and (copies.is_empty() or copies.any(other => other.version() > event.version()))
+      })
+
+    older = [old_series] + exceptions
+    expect outcome(files + [older]) == outcome(files)
+    expect load_drawn(files + [older]).skipped == load_drawn(files).skipped
+  }
+}
+
 test "a cancellation calls off each of its own events, and no others" (seed: u64) {
   var rng = random.new(seed)
   for files in draw_folders(edit rng) {
@@ -1023,7 +1060,21 @@ fn newest_series(all: [Filed], one: Filed) -> List<Filed> {
 fn verdicts(all: [Filed], one: Filed) -> List<Bool> {
   newest_series(all, one).map(newest => {
     relatives(all, one, one.event.replaces()).all(other => other.file != newest.file)
-      and newest.event.stamped.rank > one.event.stamped.rank
+      and (newest.event.stamped.rank > one.event.stamped.rank or is_behind(all, one, newest))
+  })
+}
+
+// Whether the occurrence's own file has its series, but only at a lower SEQUENCE than this copy's.
+fn is_behind(all: [Filed], one: Filed, newest: Filed) -> Bool {
+  own = relatives(all, one, none).filter(other => other.file == one.file)
+  not own.is_empty()
+    and own.all(other => other.event.sequence.number < newest.event.sequence.number)
+}
+
+// Whether some series would drop the occurrence, and each copy that ties with it too.
+fn is_disputed(all: [Filed], one: Filed) -> Bool {
+  verdicts(all, one).has(true) and relatives(all, one, one.event.replaces()).all(other => {
+    other.file == one.file or is_ignored(all, other) or verdicts(all, other).has(true)
   })
 }
 
@@ -1045,7 +1096,7 @@ fn is_missed(all: [Filed], one: Filed, day: Day) -> Bool {
 
 fn is_firm(all: [Filed], one: Filed, day: Day) -> Bool {
   one.event.standing is :firm
-    and not verdicts(all, one).has(true)
+    and not is_disputed(all, one)
     and not is_missed(all, one, day)
     and newest_series(all, one).all(newest => newest.event.standing is not :canceled)
 }
