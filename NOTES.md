@@ -2,6 +2,7 @@
 
 ## Open questions about the spec
 - **In decimal hours, may a project's Billed be a hundredth off its usual rounding, so that the column adds up?** Here it is, since rule 3 must always hold. Three projects that are each billed 0:10 read 0.17, 0.17 and 0.16, for a total of 0.50, where 0.17 each would invoice 0.51. It never happens if the billing unit is a multiple of 3 minutes, as 6 and 15 are.
+- **Should an old export's move give way if the new export has that occurrence too?** Here it does only if the new export's copy of the move is itself newer, since an export's lower SEQUENCE for the series drops just the moves that the new one lacks. So if both moves have the same SEQUENCE and DTSTAMP but different times, they tie, and she's asked about both. Rule 8 could be read as taking the new export's.
 
 ## Rules that must always hold
 1. No minute is charged to two projects.
@@ -76,7 +77,8 @@
 - Where the newest copies tie, an occurrence that they all have, at the same times and for the same projects, counts once. Any other is tentative, and so is one that's tentative in any of them.
 - If the newest copy can't be read, it's listed, and no older copy is charged in its place. An ignored copy isn't listed.
 - A moved or canceled occurrence replaces that occurrence of its series, whichever file has the series.
-- It's dropped itself if the series' newest copy is in another file, which lacks that occurrence and has a later DTSTAMP than the occurrence, whether or not it excludes that date. The series then speaks for that day. If the newest copies tie and only some would drop it, it's tentative, and still replaces the series' occurrence.
+- It's dropped itself if the series' newest copy is in another file, which lacks that occurrence and has a later DTSTAMP than the occurrence, whether or not it excludes that date. It's also dropped, whatever the DTSTAMPs, if that newest copy's file lacks it and its own file has the series, but only at a lower SEQUENCE. The series then speaks for that day.
+- If the series' newest copies tie and only some would drop it, it's tentative, and still replaces the series' occurrence. It stays firm if another file has a copy that ties with it, and that none would drop.
 - If any newest copy of a series is canceled, a moved occurrence that would otherwise count is tentative. Declining a series doesn't do this.
 
 **Answers**

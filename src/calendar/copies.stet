@@ -182,6 +182,7 @@ fn Findings.add_family(edit self, family: [Filed], settings: Preferences, window
   series = newest(family.filter(one => one.event.replaces is none))
   prove every one in series { is_among(one, family) and is_current(one, family) }
 
+  behind = files_behind(family)
   var replaced = List<Replaced>()
   for _, copies in by_occurrence(family, series) {
     // Each meeting that has been added comes from a copy that's current.
@@ -191,7 +192,7 @@ fn Findings.add_family(edit self, family: [Filed], settings: Preferences, window
       }
     }
 
-    kept = not_dropped(copies, series)
+    kept = not_dropped(copies, series, behind)
     prove every one in kept { is_among(one, family) and is_current(one, family) } by {
       newest_is_current(one, copies, family)
     }
@@ -283,20 +284,37 @@ fn of_last_version(copies: [Filed]) -> List<Filed> {
   copies.filter(one => one.event.version == best.event.version)
 }
 
+// Returns the files that have a family's series, but only at a lower SEQUENCE than another has.
+fn files_behind(family: [Filed]) -> Set<Size> {
+  series = family.filter(one => one.event.replaces is none)
+  highest = series.map(one => one.event.version.sequence).max()
+  var files = Set.of(series.map(one => one.file))
+  for one in series {
+    if highest == some(one.event.version.sequence) { _ = files.swap_remove(one.file) }
+  }
+
+  files
+}
+
 // Returns the newest copies of a moved or canceled occurrence, unless its series has dropped it.
 // A later series is taken to come with all of its exceptions.
-fn not_dropped(copies: [Filed], series: [Filed]) -> List<Filed> {
+fn not_dropped(copies: [Filed], series: [Filed], behind: Set<Size>) -> List<Filed> {
   claim every kept in result { is_among(kept, copies) and is_not_behind(kept.file, copies) }
 
   latest = of_last_version(series)
   is_canceled = latest.any(other => other.event.is_canceled)
   silent = latest.filter(other => copies.all(one => one.file != other.file))
-  newest(copies).filter_map(one => {
-    drops = silent.count(other => other.event.version.stamp > one.event.version.stamp)
+  current = newest(copies)
+
+  // An old export casts no doubt on a move that another file has too.
+  is_left_behind = not silent.is_empty() and current.all(one => behind.has(one.file))
+  current.filter_map(one => {
+    later = silent.count(other => other.event.version.stamp > one.event.version.stamp)
+    drops = if behind.has(one.file) { silent.size } else { later }
     if drops > 0 and drops == latest.size {
       none
     } else {
-      Filed { ..one, is_in_doubt: drops > 0 or is_canceled }
+      Filed { ..one, is_in_doubt: later > 0 or is_left_behind or is_canceled }
     }
   })
 }
