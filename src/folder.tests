@@ -161,6 +161,34 @@ test "her reply counts however her address is given, and nobody else's does" {
   expect claimed_in(load_files([file_of([call(7, 10, guests)])])) == expected
 }
 
+// Loads an hour's appointment for each title, one after another from 09:00 on Monday.
+fn load_titles(settings: Str, titles: [Text]) -> Inputs {
+  Fs.write_file("work/settings.json", settings)
+  for at, title in titles {
+    file = file_of([call(7, 9 + at, "UID:{at}")])
+    Fs.write_file("work/{at}.ics", file.replace("Acme-call", title))
+  }
+
+  utc = Zone.new_utc()
+  load("work", this_monday, utc, minute_at(utc, weeks_before(this_monday, -1), 0))
+}
+
+test "an emoji is a keyword for just that emoji" {
+  settings = """
+    \{"projects": [\{"name": "Acme", "keywords": ["⚙\u{fe0f}"]},
+    \{"name": "Globex", "keywords": ["🚀"]}], "breaks": ["lunch", "☕\u{fe0f}"]}
+    """
+  unrelated = each("✈\u{fe0f} Flight to Rome", "☎\u{fe0f} Call with Sam")
+  expect claimed_in(load_titles(settings, [unrelated, "⚙Standup", "🚀 Launch"]))
+    == ["Mon 09:00-10:00 ? No project", "Mon 10:00-11:00 Acme", "Mon 11:00-12:00 Globex"]
+}
+
+test "an emoji or an invisible character doesn't hide the word after it" {
+  settings = `{"projects": [{"name": "Acme"}, {"name": "Globex"}], "breaks": ["lunch"]}`
+  title = each("🍽\u{fe0f}Lunch at Acme", "\u{200e}Lunch at Acme", "⚙\u{fe0f}Globex call with Acme")
+  expect claimed_in(load_titles(settings, [title])) == ["Mon 09:00-10:00 ? Claimed twice"]
+}
+
 // Loads an hour's timer on Monday. Her words for breaks are "lunch" and "dentist".
 fn load_timer(project: Str) -> Inputs {
   Fs.write_file(
