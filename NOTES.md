@@ -55,6 +55,8 @@
 
 **Calendars**
 - Keywords match whole words, in any case. Their punctuation doesn't matter, except for +, #, @ and $, so "C++" isn't found in "room C". An appointment that mentions two projects, or a project and a break, is claimed twice. So is one that mentions none and lies under another entry.
+- An emoji or an invisible character beside a word doesn't hide it, and one between letters ends the word. But a soft hyphen, a zero-width joiner or non-joiner, or an invisible mark is part of the word that it's inside, as an accent is.
+- A keycap, such as 1️⃣, and ℹ️ are emoji, and not a digit or a letter. A keyword with neither emoji, letters, digits nor one of +, #, @ and $ is never found.
 - All-day, canceled and declined events are ignored. One that's tentative, marked free or not yet accepted is a question unless a firm entry agrees with it. That includes one whose "Show as" in Outlook (X-MICROSOFT-CDO-BUSYSTATUS) is TENTATIVE or FREE, in any case.
 - Her reply is that of the first guest who has her `email`, as a mailto: address or in the parameter EMAIL. If no guest has, the event counts as accepted.
 - Each event in a notice of cancellation (METHOD:CANCEL) is canceled, whatever its STATUS.

@@ -63,6 +63,8 @@ Each of the first three is optional, and is only read. example/ has one of each.
 | `breaks` | Keywords for appointments and timers that aren't work. You're asked about a timer whose name has other words too | none |
 | `email` | Your address, to tell which invitations you declined | none |
 
+A keyword or a project's name can be just an emoji. It's found wherever that emoji is, with or without U+FE0F or spaces around it. An emoji that's built of several has to match as a whole, so 👍 and 👍🏽 don't find each other, 👩 isn't found in 👩‍💻, and a flag finds only that flag. A keyword of several emoji needs them in that order, with no other emoji between. In a keyword that has letters or digits, emoji are just punctuation.
+
 Decimal hours are rounded to two places, so 6:50 reads 6.83. The Billed column always adds up, so if your billing unit isn't a multiple of 3 minutes, a project there may give or take a hundredth: three of 0:10 read 0.17, 0.17 and 0.16. Everything outside the table keeps hours and minutes. If you change `sheet_times`, a written sheet is out of date until you write it again.
 
 A timer that ran for more than 12 hours is taken as forgotten. You're asked about its time, as you are for one that's still running. If you end either with e, it counts as if you had stopped it then, and is shown as "You ended". timers.csv isn't changed, and if it later has an end within 12 hours of the start, that one wins.

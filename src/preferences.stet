@@ -3,6 +3,7 @@ import json { Json }
 import time { Date }
 import unicode
 import zone { Zone }
+import ./emoji
 import ./entry { Choice, Entry }
 import ./local_time { ClockTime, clock_text, minute_at, parse_clock }
 import ./rounding { Direction, Unit }
@@ -101,26 +102,52 @@ pub fn Preferences.project_named(self, name: Str) -> read Project? {
 const signs: List<Char> = ['+', '#', '@', '$']
 
 // A text that's searched for many phrases. `words` is for those that have no sign.
-type Title { text: Str, words: Text }
+type Title { parts: emoji.Parts, words: Text }
 
-fn Title.new(text: Str) -> Title { Title { text, words: spaced_words(text, []) } }
+fn Title.new(text: Str) -> Title {
+  parts = emoji.split(text)
+  words = spaced_words(parts.rest, [])
+  Title { parts, words }
+}
 
 // A sign is part of a word only if the phrase has it, so "#acme" still mentions Acme.
 fn Title.mentions(self, phrase: Str) -> Bool {
-  kept = signs.filter(sign => phrase.chars.any(c => c == sign))
-  wanted = spaced_words(phrase, kept)
-  if wanted.is_blank() { return false }
-  if kept.is_empty() { @words.contains(wanted) } else { spaced_words(@text, kept).contains(wanted) }
+  parts = emoji.split(phrase)
+  kept = signs.filter(sign => parts.rest.chars.any(c => c == sign))
+  wanted = spaced_words(parts.rest, kept)
+
+  // Emoji are punctuation, unless the phrase has no letters or digits.
+  needs_emoji = not parts.emoji.is_blank() and spaced_words(parts.rest, []).is_blank()
+  if needs_emoji and not @parts.emoji.contains(parts.emoji) { return false }
+  if wanted.is_blank() { return needs_emoji }
+  if kept.is_empty() {
+    @words.contains(wanted)
+  } else {
+    spaced_words(@parts.rest, kept).contains(wanted)
+  }
 }
 
 // Puts one space around each word, so that " art " isn't found in " party ".
 fn spaced_words(text: Str, kept: [Char]) -> Text {
   key = unicode.name_key(text)
-  words = unicode.split_where(key, c => {
-    c.is_space() or (unicode.is_punctuation_or_symbol(c) and not kept.has(c))
-  })
+  words = unicode
+    .split_where(key, c => {
+      c.is_space()
+        or (unicode.is_punctuation_or_symbol(c) and not kept.has(c))
+        or (is_invisible(c) and not joins_letters(c))
+    })
+    .map(word => unicode.trim_where(word, is_invisible))
 
   " {words.filter(word => not word.is_empty()).join(" ")} "
+}
+
+fn is_invisible(c: Char) -> Bool {
+  unicode.is_default_ignorable(c) or unicode.category(c) is :control
+}
+
+// A soft hyphen, the joiners of Persian and Indian scripts, and marks can be inside a word.
+fn joins_letters(c: Char) -> Bool {
+  c is '\u{ad}' | '\u{200c}' | '\u{200d}' or unicode.category(c) is :nonspacing_mark
 }
 
 // Returns the week that begins on `monday`, with her hours and the entries that reach into it.
