@@ -389,6 +389,15 @@ test "a call that was moved is charged once if both exports are in one file" {
   expect claimed([each(old + newer, newer + old)], berlin) == ["Mon 14:00-15:00 Acme"]
 }
 
+test "joined exports open without a newline between them, or with a byte-order mark" {
+  joined = file_of([call(7, 9)]).trim_end()
+    + each("", "\n")
+    + each("", "\u{feff}")
+    + file_of([call(7, 10, "UID:other SUMMARY:Globex-call")])
+  expect claimed([joined], berlin) == ["Mon 09:00-10:00 Acme", "Mon 10:00-11:00 Globex"]
+  expect load_files([joined.trim_suffix("END:VCALENDAR\n")]) fails Unusable { .. }
+}
+
 // The calendar with a zone named Own, which is this many hours ahead of UTC.
 fn with_own_zone(hours: Int, calendar: Str) -> Text {
   own = "BEGIN:VTIMEZONE TZID:Own BEGIN:STANDARD DTSTART:19700101T000000 TZOFFSETFROM:+0000 "
