@@ -23,6 +23,56 @@ test "a file that's damaged is refused" {
   expect parse("BEGIN:VCALENDAR\nBEGIN:VEVENT\nEND:VCALENDAR\n") fails :unbalanced
 }
 
+// What an export may have before its first line, and after its last.
+const openings: List<Text> = ["", "\u{feff}", "\n", " \r\n", "\u{feff}\r\n", "\u{feff}\n ", "\n\t"]
+
+const endings: List<Text> = [
+  "",
+  "\n",
+  "\r\n",
+  "\r",
+  " ",
+  "\n  ",
+  "\n\n  ",
+  "\n\r",
+  "\n\u{200b}",
+  "\nBEGIN:VEVENT\nEND:VEVENT",
+]
+
+// Its title looks like the place where two exports meet.
+const body = "BEGIN:VCALENDAR\nBEGIN:VEVENT\nSUMMARY:END:VCALENDAR\u{feff}BEGIN:VCALENDAR\n"
+  + "END:VEVENT\nEND:VCALENDAR"
+
+test "exports that each open are read just the same when they're joined" (
+  picks: List<(u8, u8, u8)>,
+) {
+  spellings = [
+    copy body,
+    body.lower_ascii(),
+    body.replace("\n", "\r\n"),
+    body.replace("VCAL", "VC\r\n AL"),
+  ]
+  exports = [copy body] + picks.map(((opening, spelling, ending)) => {
+    openings[opening % openings.size]
+      + spellings[spelling % spellings.size]
+      + endings[ending % endings.size]
+  })
+
+  expect parse(exports.join("")) == exports.flat_map(export => parse(export))
+  expect parse(body)[0].components[1].text("SUMMARY") == "END:VCALENDAR\u{feff}BEGIN:VCALENDAR"
+}
+
+test "joined exports are refused if the last is cut anywhere, or the first has lost its end" {
+  (ending, second) = (each("", "\n"), each("", "\u{feff}") + body)
+  for size in 1..second.size {
+    // On a line of its own, a byte-order mark is just a blank line.
+    if ending == "\n" and second.bytes[..size] == "\u{feff}".bytes { continue }
+    expect parse(concat([body, ending, second.bytes[..size]])) fails Damage(_)
+  }
+
+  expect parse(body.trim_suffix("\nEND:VCALENDAR") + ending + second) fails :unbalanced
+}
+
 test "a time is a day, a local time or a time in UTC" {
   expect parse_stamp("20261207") is some(:day(Date { year: 2026, month: 12, day: 7 }))
   expect parse_stamp("20261207T093000") is some(:local(wall)) and wall.time.minute == 30
