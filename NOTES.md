@@ -21,6 +21,7 @@
 14. No figure in decimal hours is a hundredth of an hour or more from the time that it stands for.
 15. `sheet_times` changes none of my questions or answers, and no project's units.
 16. Someone else's reply or proposal never changes my questions or my sheet.
+17. Exports that each open also open when they're joined.
 
 ## Other rules
 **Time**

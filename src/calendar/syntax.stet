@@ -49,15 +49,17 @@ pub fn Component.text(self, name: Str) -> Text {
 // The position of a calendar in its file, and of a component in that calendar.
 data Place { calendar: Size, component: Size }
 
+const first_line = "BEGIN:VCALENDAR"
+
 // Returns a file's calendars. A component that's outside them all goes with the one before it.
 pub fn parse(bytes: [u8]) -> List<Calendar> {
   text = unfold(bytes)
-  if not text.trim().first_bytes(15).equals_no_case_ascii("BEGIN:VCALENDAR") {
+  if not text.trim().first_bytes(first_line.size).equals_no_case_ascii(first_line) {
     fail Damage.not_a_calendar
   }
 
   var calendars = List<Calendar>(), open = List<Place>()
-  for line in text.lines() {
+  for line in lines_of(text) {
     if line.is_blank() { continue }
     property = parse_line(line) else fail Damage.bad_line
     if property.name == "BEGIN" {
@@ -97,6 +99,34 @@ fn unfold(bytes: [u8]) -> Text {
   joined = bytes.replace("\r\n", "\n").replace("\n ", "").replace("\n\t", "")
   joined.utf8_lossy().trim_prefix("\u{feff}")
 }
+
+// Where exports were joined, one's last line and the next one's byte-order mark and first line may
+// have run together. This parts them again.
+fn lines_of(text: Str) -> List<Str> {
+  var lines = List<Str>()
+  written = text.lines()
+  for at, line in written {
+    tail = line.trim_end().last_bytes(first_line.size)
+    head = line.trim_end().trim_suffix(tail)
+    if tail.equals_no_case_ascii(first_line) and (head.is_blank() or is_end(head)) {
+      lines.push(trim_joint(head))
+      lines.push(tail)
+    } else if is_end(line) {
+      // A mark with nothing after it is left, since that export was cut short.
+      lines.push(if at == written.size - 1 { line.trim_end() } else { trim_joint(line) })
+    } else {
+      lines.push(line)
+    }
+  }
+
+  lines
+}
+
+fn is_end(line: Str) -> Bool {
+  line.first_bytes(3).equals_no_case_ascii("END") and line.get(3) is some(':' | ';')
+}
+
+fn trim_joint(line: Str) -> Str { line.trim_end().trim_suffix("\u{feff}").trim_end() }
 
 // Reads NAME;KEY=VALUE;KEY="VALUE":VALUE.
 fn parse_line(line: Str) -> Property? {
