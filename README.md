@@ -114,8 +114,8 @@ The proofs are about calls that finish. None says that the program can't crash.
 - **The step that picks among copies never drops the newest.** Where the newest tie, the step that merges them keeps each occurrence once, and makes it tentative unless they all have it and none as tentative. That tied copies always go through that step, and that what's picked reaches your week, are only tested.
 
 ## What's only tested
-Reading calendars, timers and settings, time zones, where a week and its days begin, the suggestions and the screen are only tested. So is telling which names are the same project. So are an event's version, projects and occurrences, telling which meetings are all-day, tentative, canceled or declined, applying and dropping moved occurrences, and the doubt that's raised by a canceled series or by an exception that matches no occurrence. So are the files' names, and saving itself, which is tried with a kill, a power cut, a full disk and a second run.
+Reading calendars, timers and settings, time zones, where a week and its days begin, the suggestions and the screen are only tested. So are telling which names are the same project, finding keywords and emoji, telling which zone is yours, ignoring replies and proposals, and parting joined exports. So are an event's version, projects and occurrences, telling which meetings are all-day, tentative, canceled or declined, applying and dropping moved occurrences, and the doubt that's raised by a canceled series or by an exception that matches no occurrence. So are the files' names, and saving itself, which is tried with a kill, a power cut, a full disk and a second run.
 
-Generated weeks, answers and lists are compared with a model that goes minute by minute. They're closed and opened again with entries added or removed, and their finished files are read back, in both forms. Generated timers are ended, and compared with a folder whose timers.csv has those ends. Generated folders of overlapping exports are compared with a model too, and have to come out the same with their files renamed, duplicated or joined, or with older copies or an old export of a series added. That those change nothing at all (rules 8 and 9 in NOTES.md) is only tested. test/run.py types into the built program, with the example, with ten years of entries, with lists of thousands of stretches, with a project for each minute in decimal hours, with twelve exports of ten years each, with twelve joined exports that have an exception on each day, and with 3,000 files of one meeting each.
+Generated weeks, answers and lists are compared with a model that goes minute by minute. They're closed and opened again with entries added or removed, and their finished files are read back, in both forms. Generated timers are ended, and compared with a folder whose timers.csv has those ends. Generated folders of overlapping exports are compared with a model too, and have to come out the same with their files renamed, duplicated or joined, or with older copies, an old export of a series or other people's replies added. That those change nothing at all (rules 8, 9 and 16 in NOTES.md) is only tested. So is that joined exports open (rule 17). Each of Unicode's emoji and invisible characters is tried beside a word, and your zone is tried with rules that differ from the program's, set by `TZ` and by /etc/localtime. test/run.py types into the built program, with the example, with a call and its timer in four zones whose rules changed lately, with ten years of entries, with lists of thousands of stretches, with a project for each minute in decimal hours, with twelve exports of ten years each, with twelve joined exports that have an exception on each day, and with 3,000 files of one meeting each.
 
 Some rules are checked at run time. A file with two answers for the same minute is refused, and so is one with two ends for a timer, or an end that isn't within the 12 hours after its start.

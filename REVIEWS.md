@@ -33,7 +33,7 @@ I saw each of these, and left it as it was. The owner has since decided that the
 I read the code against the spec, and typed into the built program, above all with e, a, r, g and decimal hours. 600 drawn weeks, in four zones and across changes of the clocks, got random keys, clicks and restarts. Their sheets matched a model that I wrote in Python, and their saved answers were the same in both forms. 1,500 folders with a file cut short or its digits changed either opened or were refused, with no panic. I also tried saved invitations, odd names and CSV, links, a second run, files replaced or removed while in use, and five years of weekly exports, which opened in 3 seconds. I found no fault in the four keys, in rounding or in decimal hours.
 
 ### Bugs, worst first
-None is fixed yet. The week is that of Monday 7 December 2026, in Berlin, with the hours 09:00-12:00 on Monday, the project Acme and the `email` ann@example.com. In the first two, her export has an "Acme call" that she organizes on Monday 09:00-10:00, stamped 1 December. Beside it is a message that she saved from her mail, with the same UID, stamped 2 December, whose only guest is Bob. Both follow from the rule in NOTES.md that the newest copy counts, but a guest's message changes nothing in her calendar.
+All are fixed. The week is that of Monday 7 December 2026, in Berlin, with the hours 09:00-12:00 on Monday, the project Acme and the `email` ann@example.com. In the first two, her export has an "Acme call" that she organizes on Monday 09:00-10:00, stamped 1 December. Beside it is a message that she saved from her mail, with the same UID, stamped 2 December, whose only guest is Bob. Both follow from the rule in NOTES.md that the newest copy counts, but a guest's message changes nothing in her calendar.
 
 | Input | The right answer | What it did |
 |-|-|-|
@@ -59,7 +59,7 @@ I saw each of these, and left it as it was. The first five can bill time that sh
 I looked where the last review didn't: keywords, time zones, suggestions, the current week, the turn of the year, odd timers files and the terminal itself. A daily call was compared with Python's zoneinfo for 553 home zones, in a week when the clocks change if they have one, both in her own zone and in one that's defined as Outlook does it. Just one of those 1,106 sheets differed, which led to the second bug. 300 runs with random keys, pastes, scrolling and resizing down to one cell, each ended by a signal, gave no panic, and each folder opened again. I found no fault in cutting the week, in rounding or in saving.
 
 ### Bugs, worst first
-None is fixed yet, and nor are the last review's three. The first five bill time with no question. The week is that of Monday 7 December 2026, in Berlin, with the hours 09:00-12:00 on Monday, the project Acme and "lunch" in `breaks`. "The series" is an "Acme call" on Mondays 09:00-10:00, weekly from 2 November.
+All are fixed. The first five billed time with no question. The week is that of Monday 7 December 2026, in Berlin, with the hours 09:00-12:00 on Monday, the project Acme and "lunch" in `breaks`. "The series" is an "Acme call" on Mondays 09:00-10:00, weekly from 2 November.
 
 | Input | The right answer | What it did |
 |-|-|-|

@@ -112,7 +112,7 @@ fn lines_of(text: Str) -> List<Str> {
       lines.push(trim_joint(head))
       lines.push(tail)
     } else if is_end(line) {
-      // A mark with nothing after it is left, since that export was cut short.
+      // A byte-order mark at the very end stays, so that an export that's cut off there is refused.
       lines.push(if at == written.size - 1 { line.trim_end() } else { trim_joint(line) })
     } else {
       lines.push(line)
