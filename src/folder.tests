@@ -1,16 +1,14 @@
 // Loads folders of calendars, for the week of Monday 7 December 2026 with the default hours.
 import random
 import system { FakeDisk }
-import tzdata
 import ./app { App }
 import ./entry { Choice, Entry, Kind }
 import ./suggestions { Reason }
+import ./testing/places { berlin, monday_in, this_monday }
 import ./timeline { Stretch }
 import ./wording
 
 with Fs, Disk, FileInfo, FileControl = FakeDisk.new()
-
-const this_monday = Date { year: 2026, month: 12, day: 7 }
 
 // Each event's lines are separated by spaces. Of two lines with one name, the first is read.
 fn file_of(events: [Text]) -> Text {
@@ -26,18 +24,15 @@ fn call(day: Int, hour: Int, extra: Str = "") -> Text {
 fn december(day: Int, hour: Int) -> Text { "202612{day.zero_pad(2)}T{hour.zero_pad(2)}0000" }
 
 // The files are named in this order, and replace any earlier calendars. The week is over.
-fn load_files(files: [Text], monday: Date = this_monday, zone_name: Str = "UTC") -> Inputs {
+fn load_files(files: [Text], monday: Date = this_monday, place: Zone = Zone.new_utc()) -> Inputs {
   Fs.files.retain((name, _) => not name.ends_with(".ics"))
   Fs.write_file(
     "work/settings.json",
     `{"projects": [{"name": "Acme"}, {"name": "Globex"}], "email": "ann@example.com"}`,
   )
   for at, file in files { Fs.write_file("work/{at}.ics", file) }
-  place = tzdata.load(zone_name) else panic("that's a zone")
   load("work", monday, place, minute_at(place, weeks_before(monday, -1), 0))
 }
-
-const berlin = "Europe/Berlin"
 
 // Lists the stretches that aren't unclaimed, as in "Mon 10:00-11:00 Acme".
 fn claimed_in(inputs: Inputs) -> List<Text> {
@@ -170,7 +165,7 @@ fn load_titles(settings: Str, titles: [Text]) -> Inputs {
   }
 
   utc = Zone.new_utc()
-  load("work", this_monday, utc, minute_at(utc, weeks_before(this_monday, -1), 0))
+  load("work", this_monday, utc, minute_at(utc, monday_in(1), 0))
 }
 
 test "an emoji is a keyword for just that emoji" {
@@ -196,12 +191,7 @@ fn load_timer(project: Str) -> Inputs {
     `{"projects": [{"name": "Lunch Box Ltd"}], "breaks": ["lunch", "dentist"]}`,
   )
   Fs.write_file("work/timers.csv", "project,start,end\n{project},2026-12-07 12:00,2026-12-07 13:00")
-  load(
-    "work",
-    this_monday,
-    Zone.new_utc(),
-    minute_at(Zone.new_utc(), weeks_before(this_monday, -1), 0),
-  )
+  load("work", this_monday, Zone.new_utc(), minute_at(Zone.new_utc(), monday_in(1), 0))
 }
 
 test "a timer named \"Lunch break\" isn't billed without a question" {
@@ -243,7 +233,7 @@ fn first_suggestions(inputs: Inputs) -> List<Text> {
 
 test "a timer that was stopped days later is asked about, in both weeks" {
   write_timers(["Acme,2026-12-04 15:00,2026-12-08 09:05"])
-  inputs = load_files([file_of([call(7, 10)])], zone_name: berlin)
+  inputs = load_files([file_of([call(7, 10)])], place: berlin())
   expect claimed_in(inputs) == [
     "Mon 00:00-09:00 ? Timer left on",
     "Mon 09:00-10:00 ? Timer left on",
@@ -254,13 +244,12 @@ test "a timer that was stopped days later is asked about, in both weeks" {
     "Tue 09:00-09:05 ? Timer left on",
   ]
   expect first_suggestions(inputs) == ["Break", "Acme", "Acme", "Break", "Break", "Acme"]
-  expect claimed_in(load_files([], weeks_before(this_monday, 1), berlin))[0]
-    == "Fri 15:00-17:00 ? Timer left on"
+  expect claimed_in(load_files([], monday_in(-1), berlin()))[0] == "Fri 15:00-17:00 ? Timer left on"
 }
 
 test "a timer is believed for 12 hours, and not a minute more" {
   write_timers(["Acme,2026-12-07 09:00,2026-12-07 21:00", "Acme,2026-12-08 09:00,2026-12-08 21:01"])
-  expect claimed_in(load_files([], zone_name: berlin)) == [
+  expect claimed_in(load_files([], place: berlin())) == [
     "Mon 09:00-17:00 Acme",
     "Mon 17:00-21:00 ? After hours",
     "Tue 09:00-17:00 ? Timer left on",
@@ -283,7 +272,7 @@ test "a timer is treated as a running one exactly when more than 12 hours really
   // The first two run through a change of the clocks, and the last begins in the week before.
   (month, day) = each((3, 28), (10, 24), (12, 7), (12, 6))
   minutes = each(720, 721, 3000)
-  place = tzdata.load(berlin) else panic("that's a zone")
+  place = berlin()
   start = minute_at(place, Date { year: 2026, month, day }, 22 * 60)
   [from, to] = [start, start + minutes].map(minute => {
     place.format("%Y-%m-%d %H:%M", local_time.moment_of(minute))
@@ -293,7 +282,7 @@ test "a timer is treated as a running one exactly when more than 12 hours really
 
   monday = place.to_local(local_time.moment_of(start + 720)).date.monday()
   maybe = call(7, 23, "STATUS:TENTATIVE SUMMARY:Globex")
-  inputs = load_files([file_of([maybe, call(8, 9)])], monday, berlin)
+  inputs = load_files([file_of([maybe, call(8, 9)])], monday, berlin())
   running = inputs.week(inputs.ends).entries.map(found => if found.kind is :timer {
     Entry { ..found, kind: :running_timer }
   } else {
@@ -320,7 +309,7 @@ test "her end counts in the timer's week, in later weeks and in their suggestion
   var ends = Ends {}
   ends.set(timer, timer.start + 120)
   write_ends(ends)
-  expect claimed_in(load_files([], weeks_before(this_monday, 1))) == ["Fri 15:00-17:00 Acme"]
+  expect claimed_in(load_files([], monday_in(-1))) == ["Fri 15:00-17:00 Acme"]
   expect claimed_in(load_files([])).is_empty()
 
   var app = App.new(load_files([]))
@@ -366,9 +355,9 @@ const canceled = "STATUS:CANCELLED"
 const monday_and_wednesday: List<Text> = ["Mon 10:00-11:00 Acme", "Wed 10:00-11:00 Acme"]
 
 // The outcome has to be the same with the files' names swapped.
-fn claimed(files: [Text], zone_name: Str = "UTC") -> List<Text> {
-  found = claimed_in(load_files(files, this_monday, zone_name))
-  expect claimed_in(load_files(files.reversed(), this_monday, zone_name)) == found
+fn claimed(files: [Text], place: Zone = Zone.new_utc()) -> List<Text> {
+  found = claimed_in(load_files(files, this_monday, place))
+  expect claimed_in(load_files(files.reversed(), this_monday, place)) == found
   found
 }
 
@@ -386,7 +375,7 @@ test "a call that was moved is billed once" {
 
 test "a call that was moved is charged once if both exports are in one file" {
   (old, newer) = (old_file([call(7, 10)]), new_file([call(7, 14)]))
-  expect claimed([each(old + newer, newer + old)], berlin) == ["Mon 14:00-15:00 Acme"]
+  expect claimed([each(old + newer, newer + old)], berlin()) == ["Mon 14:00-15:00 Acme"]
 }
 
 test "joined exports open without a newline between them, or with a byte-order mark" {
@@ -394,7 +383,7 @@ test "joined exports open without a newline between them, or with a byte-order m
     + each("", "\n")
     + each("", "\u{feff}")
     + file_of([call(7, 10, "UID:other SUMMARY:Globex-call")])
-  expect claimed([joined], berlin) == ["Mon 09:00-10:00 Acme", "Mon 10:00-11:00 Globex"]
+  expect claimed([joined], berlin()) == ["Mon 09:00-10:00 Acme", "Mon 10:00-11:00 Globex"]
   expect load_files([joined.trim_suffix("END:VCALENDAR\n")]) fails Unusable { .. }
 }
 
@@ -461,22 +450,22 @@ test "a guest's proposal isn't billed in place of her call" {
   hers = old_file([call(7, 9, she_organizes)])
   proposed = call(7, 10, "{she_organizes} DURATION:PT2H ATTENDEE:mailto:bob@example.com")
   proposal = sent_as("COUNTER", new_file([proposed]))
-  expect claimed([hers, proposal], berlin) == ["Mon 09:00-10:00 Acme"]
-  expect claimed([proposal], berlin).is_empty()
+  expect claimed([hers, proposal], berlin()) == ["Mon 09:00-10:00 Acme"]
+  expect claimed([proposal], berlin()).is_empty()
 }
 
 test "a guest's reply doesn't get a tentative call billed, or a day that she deleted" {
   tentative = old_file([call(7, 9, "{she_organizes} X-MICROSOFT-CDO-BUSYSTATUS:TENTATIVE")])
   reply = sent_as("REPLY", new_file([call(7, 9, "{she_organizes} {bob_declines}")]))
-  expect claimed([tentative, reply], berlin) == ["Mon 09:00-10:00 ? Tentative"]
+  expect claimed([tentative, reply], berlin()) == ["Mon 09:00-10:00 ? Tentative"]
 
   to_series = sent_as("REPLY", new_file([weekly(bob_declines)]))
-  expect claimed([old_file([weekly(not_this_week)]), to_series], berlin).is_empty()
+  expect claimed([old_file([weekly(not_this_week)]), to_series], berlin()).is_empty()
 }
 
 test "a call isn't charged if she declined it in a reply" {
   reply = sent_as("REPLY", new_file([call(7, 9, "{she_organizes} {she_declines}")]))
-  expect claimed([old_file([call(7, 9, she_organizes)]), reply], berlin).is_empty()
+  expect claimed([old_file([call(7, 9, she_organizes)]), reply], berlin()).is_empty()
 }
 
 test "a series follows its newest copy" {
@@ -491,9 +480,9 @@ test "a moved occurrence is dropped when a newer series excludes its date" {
 
 test "a move or a cancellation that the newer export has undone is dropped" {
   old = old_file([series(), each(moved(8, 15), moved(8, 10, canceled))])
-  expect claimed([old, new_file([series()])], berlin)
+  expect claimed([old, new_file([series()])], berlin())
     == ["Mon 10:00-11:00 Acme", "Tue 10:00-11:00 Acme", "Wed 10:00-11:00 Acme"]
-  expect claimed([old, new_file([series("TRANSP:TRANSPARENT")])], berlin)
+  expect claimed([old, new_file([series("TRANSP:TRANSPARENT")])], berlin())
     == ["Mon 10:00-11:00 ? Tentative", "Tue 10:00-11:00 ? Tentative", "Wed 10:00-11:00 ? Tentative"]
 }
 
@@ -508,7 +497,7 @@ test "an old export's move is dropped by a series with a higher SEQUENCE, whatev
     weekly("SEQUENCE:{old_sequence} {stamp}"),
     call(7, 11, "SEQUENCE:1 {stamp} RECURRENCE-ID:20261207T090000"),
   ])
-  expect claimed([old, file_of([weekly("SEQUENCE:2 {stamp} {exdate}")])], berlin) == expected
+  expect claimed([old, file_of([weekly("SEQUENCE:2 {stamp} {exdate}")])], berlin()) == expected
 }
 
 test "a canceled occurrence replaces that of a series in another file" {
@@ -518,13 +507,12 @@ test "a canceled occurrence replaces that of a series in another file" {
 test "a moved occurrence that repeats its series' RRULE isn't billed in later weeks" {
   once = weekly("RECURRENCE-ID:20261109T090000").replace("20261102T09", "20261109T11")
   files = [new_file([weekly(), once])]
-  expect claimed(files, berlin) == ["Mon 09:00-10:00 Acme"]
-  expect claimed_in(load_files(files, weeks_before(this_monday, 4), berlin))
-    == ["Mon 11:00-12:00 Acme"]
+  expect claimed(files, berlin()) == ["Mon 09:00-10:00 Acme"]
+  expect claimed_in(load_files(files, monday_in(-4), berlin())) == ["Mon 11:00-12:00 Acme"]
 }
 
 test "a moved occurrence of a canceled series is a question" {
-  expect claimed([new_file([series(canceled), moved(8, 15)])], berlin)
+  expect claimed([new_file([series(canceled), moved(8, 15)])], berlin())
     == ["Tue 15:00-16:00 ? Tentative"]
 }
 
@@ -553,7 +541,7 @@ test "a moved occurrence is in doubt exactly when a newest copy of its series is
 
 test "an exception that matches no occurrence puts that day's in doubt" {
   file = new_file([series("EXDATE:20261208T090000"), call(9, 15, "RECURRENCE-ID:20261209T000000")])
-  expect claimed([file], berlin) == [
+  expect claimed([file], berlin()) == [
     "Mon 10:00-11:00 Acme",
     "Tue 10:00-11:00 ? Tentative",
     "Wed 10:00-11:00 ? Tentative",
@@ -621,7 +609,7 @@ test "an exception takes its occurrence away, or else doubts the date that's wri
           if hit is none and day == its_day { Kind.tentative } else { Kind.appointment },
         )
       )
-    entries = load_files(files, this_monday, berlin).week(Ends {}).entries
+    entries = load_files(files, this_monday, berlin()).week(Ends {}).entries
     expect entries.map(found => (Int(found.span.start), found.kind)) == expected
   }
 }
@@ -676,7 +664,7 @@ test "events within one calendar all count, as do those with no UID and those th
 
 // Returns the reason for each suggestion at this hour of next Monday.
 fn reasons_next_week(files: [Text], hour: Int) -> List<Reason> {
-  inputs = load_files(files, weeks_before(this_monday, -1))
+  inputs = load_files(files, monday_in(1))
   start = minute_at(inputs.place, inputs.monday, hour * 60)
   stretch = Stretch { span: Span { start, end: start + 60 }, status: :open(:gap) }
   suggestions.suggest(

@@ -7,6 +7,7 @@ import server/scenarios {
   CommandResult, HostProcess, becomes_true, read_file, run_command, set_disk_fault, start_command,
   write_file,
 }
+import ./testing/screens { squeezed }
 
 const this_week = "work --week 2020-12-09"
 
@@ -340,10 +341,7 @@ test "a project named Total is told from the week's total" with scenarios {
       "Total (project),8:00,0:00,0:00,0:00,0:00,0:00,0:00,8:00,8:00,32",
       "Total,8:00,0:00,0:00,0:00,0:00,0:00,0:00,8:00,8:00,32",
     ]
-    expect screen(process)
-      .words()
-      .list()
-      .join(" ")
+    expect squeezed(screen(process))
       .contains("Total (project) 8:00 · · · · 8:00 8:00 · │ │ Total 8:00 · · · · 8:00 8:00 ·")
     quit(process)
   })
@@ -515,7 +513,7 @@ fn listed(process: HostProcess) -> List<Text> {
   top = lines.find_where(line => line.get(10) == '╭') else panic("there's no list")
   var rows = List<Text>()
   for line in lines[top + 1..] {
-    row = line[11..68].map(c => "{c}").join("").words().list().join(" ")
+    row = squeezed(line[11..68].map(c => "{c}").join(""))
     if row.is_empty() { break }
     rows.push(row)
   }
@@ -576,10 +574,7 @@ test "r lists a day's hours, bills a Saturday, and says why it refuses a range" 
     expect screen(process).contains(all_open) and read_file("work/answers/2026-W50.json") is none
 
     press(process, "\x15Sat 10:00-12:00\rpAcme\rs", "Draft sheet")
-    expect screen(process)
-      .words()
-      .list()
-      .join(" ")
+    expect squeezed(screen(process))
       .contains("Fri Sat Worked Billed Change │ │ Acme 6:50 · 3:10 · · 2:00 12:00")
     press(process, "s", "Stretches")
     go_to(process, "Sat 10:00-12:00 ✓ Acme")
@@ -769,7 +764,7 @@ test "an unknown form for the sheet's times stops the program" with scenarios {
 
 // Returns the lines inside the sheet's border, with single spaces.
 fn sheet_lines(process: HostProcess) -> List<Text> {
-  screen(process).lines().map(line => line.replace("│", " ").words().list().join(" "))
+  screen(process).lines().map(line => squeezed(line.replace("│", " ")))
 }
 
 test "the screen has decimal hours, and a change keeps its sign or its dot" with scenarios {

@@ -1,8 +1,7 @@
-import tzdata
+import ./testing/places { berlin }
 
 fn berlin_week(settings: Str, monday: Str) -> Week {
-  berlin = tzdata.load("Europe/Berlin") else panic("that's a zone")
-  parse(settings).week(berlin, Date.read(monday) else panic("that's a date"), [], 0)
+  parse(settings).week(berlin(), Date.read(monday) else panic("that's a date"), [], 0)
 }
 
 test "with no settings, she works 9 to 5 on weekdays and bills quarters of an hour" {

@@ -1,13 +1,11 @@
 import time { Date }
-import tzdata
 import ./answers { Answer, Answers }
 import ./preferences { Preferences }
+import ./testing/places { berlin }
 
 const acme = Choice.project("Acme")
 const globex = Choice.project("Globex")
 const initech = Choice.project("Initech")
-
-fn berlin() -> Zone { tzdata.load("Europe/Berlin") else panic("that's a zone") }
 
 // The clocks went back on the 25th, between the first two of these Mondays and the last.
 fn october(day: Int) -> Date { Date { year: 2026, month: 10, day } }

@@ -1,8 +1,6 @@
-import tzdata
 import ./names { Names }
 import ./preferences { Preferences }
-
-fn berlin() -> Zone { tzdata.load("Europe/Berlin") else panic("that's a zone") }
+import ./testing/places { berlin }
 
 fn minute(text: Str) -> Minute {
   local_time.minute_of(local_time.resolve(berlin(), LocalTime.read(text) else panic("it's a time")))

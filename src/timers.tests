@@ -1,14 +1,13 @@
-import tzdata
+import ./testing/places { berlin }
 
 // Reads timers in Berlin, at 15:00 on Friday 11 December 2026.
 fn read_file(text: Str) -> List<Text> {
-  berlin = tzdata.load("Europe/Berlin") else panic("that's a zone")
-  (now, _) = readings("2026-12-11 15:00", berlin) else panic("that's a time")
+  (now, _) = readings("2026-12-11 15:00", berlin()) else panic("that's a time")
   var known = Names.new(Preferences {})
-  parse(text, Preferences {}, berlin, now, edit known)
+  parse(text, Preferences {}, berlin(), now, edit known)
     .flat_map(timer => timer.entries())
     .map(timer => {
-      start = berlin.format("%a %H:%M", local_time.moment_of(timer.span.start))
+      start = berlin().format("%a %H:%M", local_time.moment_of(timer.span.start))
       project = if timer.choice is some(choice) { choice.label() } else { "?" }
       "{timer.kind.label} {project} {start} +{timer.span.length()} {timer.title}".trim()
     })

@@ -1,7 +1,6 @@
 // A Session runs the view with no terminal.
 import csv
 import time { Date }
-import tzdata
 import ./answers { Answers }
 import ./calendar/copies { Skipped }
 import ./calendar/schedule { Problem }
@@ -9,6 +8,8 @@ import ./inputs { EarlierWeek, Inputs }
 import ./names { Names }
 import ./preferences
 import ./sheet_times { SheetTimes }
+import ./testing/places { berlin, monday_in, this_monday }
+import ./testing/screens { squeezed }
 import ./timers
 
 const up = "\x1b[A"
@@ -28,11 +29,11 @@ const timer_file = """
   """
 
 fn app_with(settings_json: Str = settings, timers_csv: Str = timer_file) -> App {
-  (place, monday) = (zone.Zone.new_utc(), Date { year: 2026, month: 12, day: 7 })
+  (place, monday) = (zone.Zone.new_utc(), this_monday)
   now = local_time.minute_at(place, monday, 0) + (24 + 11) * 60
   chosen = preferences.parse(settings_json)
   var known = Names.new(chosen)
-  last_week = chosen.week(place, Date { year: 2026, month: 11, day: 30 }, [], now)
+  last_week = chosen.week(place, monday_in(-1), [], now)
   App.new(Inputs {
     monday,
     place,
@@ -223,10 +224,8 @@ test "a long list scrolls" {
   expect after_keys("rTue\r{down.repeat(32)}", busy).1.contains("Tue 11:00-12:00   Still to come")
 }
 
-fn words_on(screen: Str) -> Text { screen.words().list().join(" ") }
-
 test "s shows the totals, and says what they leave out" {
-  expect words_on(screen_after("s")).contains(
+  expect squeezed(screen_after("s")).contains(
     each(
       "Draft sheet",
       "Acme 1:00 · · · · 1:00 1:00 ·",
@@ -235,7 +234,7 @@ test "s shows the totals, and says what they leave out" {
       "Still to come: 1:00, which isn't counted.",
     )
   )
-  expect words_on(screen_after("2b1s"))
+  expect squeezed(screen_after("2b1s"))
     .contains(each("Acme 1:40 2:00 · · · 3:40 3:45 +0:05", "Total 2:00 2:00 · · · 4:00 4:00 ·"))
   expect answers_after("s1bsb") == ["Mon 10:00-10:40 Break"]
 }
@@ -245,7 +244,7 @@ const decimal_settings =
 
 test "only the sheet's table is in decimal hours" {
   in_decimal = app_with(decimal_settings)
-  expect words_on(after_keys("s", in_decimal).1).contains(
+  expect squeezed(after_keys("s", in_decimal).1).contains(
     each(
       "3 questions (3:40)",
       "Draft sheet in decimal hours",
@@ -294,7 +293,7 @@ test "only the week's row is titled Total, on the screen and in the file" {
   expect lines.map(cells => cells[0]) == first + others + ["Total"]
 
   cells = lines.first_where(found => found[0] == title) else panic("it's one of them")
-  expect words_on(after_keys("s", app).1)
+  expect squeezed(after_keys("s", app).1)
     .contains((cells[..1 + days] + cells[8..10]).join(" ") + " ·")
   expect after_keys("", app).1.contains("✓ {name}  ")
 }
@@ -342,21 +341,20 @@ test "no keys or clicks crash it, and only a key that answers adds an answer" (c
 }
 
 test "the chart is drawn in the hour that the clocks repeat" (columns: u8) {
-  berlin = tzdata.load("Europe/Berlin") else panic("that's a zone")
   monday = Date { year: 2026, month: 10, day: 19 }
   chosen = preferences.parse(`{"hours": {}}`)
   var known = Names.new(chosen)
   entries = timers.parse(
     "project,start,end\nA,2026-10-25 02:50,2026-10-25 02:10",
     chosen,
-    berlin,
+    berlin(),
     0,
     edit known,
   )[0].entries()
-  week = chosen.week(berlin, monday, entries, entries[0].span.end)
+  week = chosen.week(berlin(), monday, entries, entries[0].span.end)
   var app = App.new(Inputs {
     monday,
-    place: berlin,
+    place: berlin(),
     bare_week: week,
     billing: chosen.billing(),
     names: known,

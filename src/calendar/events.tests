@@ -1,11 +1,8 @@
 import tasks
 import time { Date }
-import tzdata
-import zone { Zone }
 import ../local_time
+import ../testing/places { berlin }
 import ./copies { Calendar }
-
-fn berlin() -> Zone { tzdata.load("Europe/Berlin") else panic("that's a zone") }
 
 // Reads a calendar in Berlin, for the fortnight from Monday 19 October 2026. The clocks go back on
 // the 25th there, and on 1 November in New York.
