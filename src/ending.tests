@@ -1,18 +1,15 @@
 // Ends drawn timers in the app, and compares it with a folder whose timers.csv has those ends.
-import io
 import system { FakeDisk }
-import time { Date }
 import zone { Zone }
 import ./app { App }
 import ./entry { Choice }
-import ./folder
 import ./local_time { minute_at, moment_of }
 import ./suggestions { Suggestion }
+import ./testing/folders { load_folder, save_ends }
+import ./testing/places { this_monday }
 import ./timeline { Stretch }
 
 with Fs, Disk, FileInfo, FileControl = FakeDisk.new()
-
-const monday = Date { year: 2026, month: 12, day: 7 }
 
 // Times are whole hours since Monday began, and may be in the week before. It's noon on Wednesday.
 const now = 60
@@ -81,22 +78,20 @@ fn Model.end(edit self, selected: Int, typed: Hour?) -> Bool {
   true
 }
 
-fn minute(hour: Int) -> Int { minute_at(Zone.new_utc(), monday, 0) + hour * 60 }
+fn minute(hour: Int) -> Int { minute_at(Zone.new_utc(), this_monday, 0) + hour * 60 }
 
 fn written(hour: Int?) -> Text {
   zone.format("%Y-%m-%d %H:%M", moment_of(minute(hour else return "")))
 }
 
 // Opens a folder whose timers.csv has the model's ends written in.
-fn open(name: Str, model: Model) -> App {
+fn open(model: Model) -> App {
   lines = model.timers.map(timer => {
     end = model.her_end(timer) else timer.stop.hours.map(hours => timer.start.hour + hours)
-    "{timer.name.written},{written(timer.start.hour)},{written(end)}\n"
+    "{timer.name.written},{written(timer.start.hour)},{written(end)}"
   })
 
-  Fs.write_file("{name}/settings.json", `{"breaks": ["lunch"]}`)
-  Fs.write_file("{name}/timers.csv", "project,start,end\n{lines.join("")}")
-  App.new(folder.load("./{name}", monday, Zone.new_utc(), minute(now)))
+  App.new(load_folder(timers: lines, settings: `{"breaks": ["lunch"]}`, now: minute(now)))
 }
 
 fn outcome(app: App) -> (List<(Stretch, List<Suggestion>)>, Text?) {
@@ -117,7 +112,7 @@ test "ending timers is the same as writing those ends in the file" (
   steps: List<Step>,
 ) {
   first = Model { timers: timers.first_items(4) }
-  var app = open("hers", first), past: List<Model> = [first]
+  var app = open(first), past: List<Model> = [first]
   for step in steps.first_items(12) {
     (at, typed): (u8, Hour?) = match step {
       :end(at, hour) => (at, hour)
@@ -141,10 +136,9 @@ test "ending timers is the same as writing those ends in the file" (
     if is_accepted { past.push(model) }
   }
 
-  expected = outcome(open("written", past[past.size - 1]))
+  expected = outcome(open(past[past.size - 1]))
   expect outcome(app) == expected
 
-  io.make_folders("hers/answers")
-  folder.save_ends("hers", app.ends)
-  expect outcome(open("hers", first)) == expected
+  save_ends(app.ends)
+  expect outcome(open(first)) == expected
 }

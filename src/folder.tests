@@ -4,47 +4,16 @@ import system { FakeDisk }
 import ./app { App }
 import ./entry { Choice, Entry, Kind }
 import ./suggestions { Reason }
+import ./testing/folders { claimed, claimed_in, expect_same_week, load_folder }
+import ./testing/ics {
+  bob_declines, call, canceled, december, file_of, in_own_zone, last_friday, moved, new_file,
+  not_this_week, not_tuesday, old_file, sent_as, series, she_declines, she_organizes, weekly,
+  with_own_zone,
+}
 import ./testing/places { berlin, monday_in, this_monday }
 import ./timeline { Stretch }
-import ./wording
 
 with Fs, Disk, FileInfo, FileControl = FakeDisk.new()
-
-// Each event's lines are separated by spaces. Of two lines with one name, the first is read.
-fn file_of(events: [Text]) -> Text {
-  body = events.map(event => "BEGIN:VEVENT\n{event.replace(" ", "\n")}\nEND:VEVENT\n").join("")
-  "BEGIN:VCALENDAR\n{body}END:VCALENDAR\n"
-}
-
-// An hour's call, on this day of December.
-fn call(day: Int, hour: Int, extra: Str = "") -> Text {
-  "{extra} UID:call SUMMARY:Acme-call DTSTART:{december(day, hour)} DURATION:PT1H"
-}
-
-fn december(day: Int, hour: Int) -> Text { "202612{day.zero_pad(2)}T{hour.zero_pad(2)}0000" }
-
-// The files are named in this order, and replace any earlier calendars. The week is over.
-fn load_files(files: [Text], monday: Date = this_monday, place: Zone = Zone.new_utc()) -> Inputs {
-  Fs.files.retain((name, _) => not name.ends_with(".ics"))
-  Fs.write_file(
-    "work/settings.json",
-    `{"projects": [{"name": "Acme"}, {"name": "Globex"}], "email": "ann@example.com"}`,
-  )
-  for at, file in files { Fs.write_file("work/{at}.ics", file) }
-  load("work", monday, place, minute_at(place, weeks_before(monday, -1), 0))
-}
-
-// Lists the stretches that aren't unclaimed, as in "Mon 10:00-11:00 Acme".
-fn claimed_in(inputs: Inputs) -> List<Text> {
-  inputs.week(inputs.ends)
-    .cut(inputs.answers)
-    .filter(stretch => stretch.status is not :open(:gap) | :off)
-    .map(stretch => {
-      day = wording.day_name(inputs.place, stretch.span)
-      times = wording.times(inputs.place, stretch.span)
-      "{day} {times} {wording.status_text(stretch.status).trim()}"
-    })
-}
 
 test "what Outlook shows as tentative or free is a question" {
   shown_as = "STATUS:CONFIRMED TRANSP:OPAQUE X-MICROSOFT-CDO-BUSYSTATUS"
@@ -53,7 +22,7 @@ test "what Outlook shows as tentative or free is a question" {
     call(8, 10, "UID:b {shown_as}:FREE"),
     call(9, 10, "UID:c {shown_as}:BUSY"),
   ])
-  expect claimed_in(load_files([file]))
+  expect claimed_in(load_folder([file]))
     == ["Mon 10:00-11:00 ? Tentative", "Tue 10:00-11:00 ? Tentative", "Wed 10:00-11:00 Acme"]
 }
 
@@ -101,13 +70,13 @@ test "a meeting is charged only if none of its lines puts it in doubt, in any ca
   }
 
   for spelling in [text, text.lower_ascii()] {
-    expect claimed_in(load_files([file_of([call(7, 10, spelling)])])) == expected
+    expect claimed_in(load_folder([file_of([call(7, 10, spelling)])])) == expected
   }
 }
 
 test "an all-day event that Outlook writes from midnight to midnight isn't charged" {
   day = "DTSTART:20261207T000000 DTEND:20261208T000000 X-MICROSOFT-CDO-ALLDAYEVENT:TRUE"
-  expect claimed_in(load_files([file_of(["SUMMARY:Acme-invoice-due {day}"])])).is_empty()
+  expect claimed_in(load_folder([file_of(["SUMMARY:Acme-invoice-due {day}"])])).is_empty()
 }
 
 const ways_to_write_monday: List<Text> = [
@@ -122,7 +91,7 @@ test "an event is ignored exactly when one of its lines says that it's all-day" 
   times = each(ways_to_write_monday)
   marks = [each("", "TRUE", "true", "FALSE"), each("", "TRUE", "FALSE")]
   lines = "X-MICROSOFT-CDO-ALLDAYEVENT:{marks[0]} X-MICROSOFT-MSNCALENDAR-ALLDAYEVENT:{marks[1]}"
-  inputs = load_files([file_of(["SUMMARY:Acme {times} {lines} {each("", "RRULE:FREQ=DAILY")}"])])
+  inputs = load_folder([file_of(["SUMMARY:Acme {times} {lines} {each("", "RRULE:FREQ=DAILY")}"])])
 
   is_all_day = times.contains("VALUE=DATE") or marks.any(mark => mark.upper_ascii() == "TRUE")
   expect (inputs.week(inputs.ends).entries.is_empty() and inputs.skipped.is_empty()) == is_all_day
@@ -130,7 +99,7 @@ test "an event is ignored exactly when one of its lines says that it's all-day" 
 
 test "a call that she declined in iCloud isn't charged" {
   guest = "ATTENDEE;CN=Ann;EMAIL=ann@example.com;PARTSTAT=DECLINED:/aMTIz/principal/"
-  expect claimed_in(load_files([file_of([call(7, 10, guest)])])).is_empty()
+  expect claimed_in(load_folder([file_of([call(7, 10, guest)])])).is_empty()
 }
 
 // A guest's line, in each of the ways that it can give the address.
@@ -153,19 +122,14 @@ test "her reply counts however her address is given, and nobody else's does" {
   hers = each(guest_lines("ann@example.com", reply))
   others = guest_lines("joann@example.com", each(";PARTSTAT=ACCEPTED", ";PARTSTAT=DECLINED"))
   guests = (others + [hers] + others).join(" ")
-  expect claimed_in(load_files([file_of([call(7, 10, guests)])])) == expected
+  expect claimed_in(load_folder([file_of([call(7, 10, guests)])])) == expected
 }
 
-// Loads an hour's appointment for each title, one after another from 09:00 on Monday.
-fn load_titles(settings: Str, titles: [Text]) -> Inputs {
-  Fs.write_file("work/settings.json", settings)
-  for at, title in titles {
-    file = file_of([call(7, 9 + at, "UID:{at}")])
-    Fs.write_file("work/{at}.ics", file.replace("Acme-call", title))
-  }
-
-  utc = Zone.new_utc()
-  load("work", this_monday, utc, minute_at(utc, monday_in(1), 0))
+// An hour's appointment for each title, one after another from 09:00 on Monday.
+fn titled(titles: [Text]) -> List<Text> {
+  List.filled_by(titles.size, at => {
+    file_of([call(7, 9 + at, "UID:{at}")]).replace("Acme-call", titles[at])
+  })
 }
 
 test "an emoji is a keyword for just that emoji" {
@@ -174,28 +138,25 @@ test "an emoji is a keyword for just that emoji" {
     \{"name": "Globex", "keywords": ["🚀"]}], "breaks": ["lunch", "☕\u{fe0f}"]}
     """
   unrelated = each("✈\u{fe0f} Flight to Rome", "☎\u{fe0f} Call with Sam")
-  expect claimed_in(load_titles(settings, [unrelated, "⚙Standup", "🚀 Launch"]))
+  expect claimed_in(load_folder(titled([unrelated, "⚙Standup", "🚀 Launch"]), settings: settings))
     == ["Mon 09:00-10:00 ? No project", "Mon 10:00-11:00 Acme", "Mon 11:00-12:00 Globex"]
 }
 
 test "an emoji or an invisible character doesn't hide the word after it" {
   settings = `{"projects": [{"name": "Acme"}, {"name": "Globex"}], "breaks": ["lunch"]}`
   title = each("🍽\u{fe0f}Lunch at Acme", "\u{200e}Lunch at Acme", "⚙\u{fe0f}Globex call with Acme")
-  expect claimed_in(load_titles(settings, [title])) == ["Mon 09:00-10:00 ? Claimed twice"]
+  expect claimed_in(load_folder(titled([title]), settings: settings))
+    == ["Mon 09:00-10:00 ? Claimed twice"]
 }
 
-// Loads an hour's timer on Monday. Her words for breaks are "lunch" and "dentist".
-fn load_timer(project: Str) -> Inputs {
-  Fs.write_file(
-    "work/settings.json",
-    `{"projects": [{"name": "Lunch Box Ltd"}], "breaks": ["lunch", "dentist"]}`,
-  )
-  Fs.write_file("work/timers.csv", "project,start,end\n{project},2026-12-07 12:00,2026-12-07 13:00")
-  load("work", this_monday, Zone.new_utc(), minute_at(Zone.new_utc(), monday_in(1), 0))
+// Returns what an hour's timer on Monday claims. Her words for breaks are "lunch" and "dentist".
+fn claimed_by_timer(project: Str) -> List<Text> {
+  settings = `{"projects": [{"name": "Lunch Box Ltd"}], "breaks": ["lunch", "dentist"]}`
+  claimed_in(load_folder([], ["{project},2026-12-07 12:00,2026-12-07 13:00"], settings))
 }
 
 test "a timer named \"Lunch break\" isn't billed without a question" {
-  expect claimed_in(load_timer("Lunch break")) == ["Mon 12:00-13:00 ? Claimed twice"]
+  expect claimed_by_timer("Lunch break") == ["Mon 12:00-13:00 ? Claimed twice"]
 }
 
 test "a timer with a word for a break is charged unasked only if it's a project of hers" {
@@ -212,11 +173,7 @@ test "a timer with a word for a break is charged unasked only if it's a project 
     "? Claimed twice"
   }
 
-  expect claimed_in(load_timer(name)) == ["Mon 12:00-13:00 {status}"]
-}
-
-fn write_timers(lines: [Str]) {
-  Fs.write_file("work/timers.csv", "project,start,end\n{lines.join("\n")}")
+  expect claimed_by_timer(name) == ["Mon 12:00-13:00 {status}"]
 }
 
 // Returns the first suggestion for each question about a timer that was left on.
@@ -232,8 +189,8 @@ fn first_suggestions(inputs: Inputs) -> List<Text> {
 }
 
 test "a timer that was stopped days later is asked about, in both weeks" {
-  write_timers(["Acme,2026-12-04 15:00,2026-12-08 09:05"])
-  inputs = load_files([file_of([call(7, 10)])], place: berlin())
+  over_the_weekend: List<Text> = ["Acme,2026-12-04 15:00,2026-12-08 09:05"]
+  inputs = load_folder([file_of([call(7, 10)])], over_the_weekend, place: berlin())
   expect claimed_in(inputs) == [
     "Mon 00:00-09:00 ? Timer left on",
     "Mon 09:00-10:00 ? Timer left on",
@@ -244,12 +201,17 @@ test "a timer that was stopped days later is asked about, in both weeks" {
     "Tue 09:00-09:05 ? Timer left on",
   ]
   expect first_suggestions(inputs) == ["Break", "Acme", "Acme", "Break", "Break", "Acme"]
-  expect claimed_in(load_files([], monday_in(-1), berlin()))[0] == "Fri 15:00-17:00 ? Timer left on"
+  expect claimed_in(
+    load_folder(timers: over_the_weekend, monday: monday_in(-1), place: berlin())
+  )[0] == "Fri 15:00-17:00 ? Timer left on"
 }
 
 test "a timer is believed for 12 hours, and not a minute more" {
-  write_timers(["Acme,2026-12-07 09:00,2026-12-07 21:00", "Acme,2026-12-08 09:00,2026-12-08 21:01"])
-  expect claimed_in(load_files([], place: berlin())) == [
+  lines: List<Text> = [
+    "Acme,2026-12-07 09:00,2026-12-07 21:00",
+    "Acme,2026-12-08 09:00,2026-12-08 21:01",
+  ]
+  expect claimed_in(load_folder(timers: lines, place: berlin())) == [
     "Mon 09:00-17:00 Acme",
     "Mon 17:00-21:00 ? After hours",
     "Tue 09:00-17:00 ? Timer left on",
@@ -278,11 +240,10 @@ test "a timer is treated as a running one exactly when more than 12 hours really
     place.format("%Y-%m-%d %H:%M", local_time.moment_of(minute))
   }) else panic("there are two")
 
-  write_timers(["{each("Acme", "break", "")},{from},{to}"])
-
+  line = "{each("Acme", "break", "")},{from},{to}"
   monday = place.to_local(local_time.moment_of(start + 720)).date.monday()
   maybe = call(7, 23, "STATUS:TENTATIVE SUMMARY:Globex")
-  inputs = load_files([file_of([maybe, call(8, 9)])], monday, berlin())
+  inputs = load_folder([file_of([maybe, call(8, 9)])], [line], monday: monday, place: place)
   running = inputs.week(inputs.ends).entries.map(found => if found.kind is :timer {
     Entry { ..found, kind: :running_timer }
   } else {
@@ -299,20 +260,17 @@ test "a timer is treated as a running one exactly when more than 12 hours really
   expect is_alike == (minutes > 720)
 }
 
-fn write_ends(ends: Ends) {
-  Fs.write_file("work/answers/{ends_name}", ends_file.encode(ends))
-}
-
 test "her end counts in the timer's week, in later weeks and in their suggestions" {
-  write_timers(["Acme,2026-12-04 15:00,2026-12-08 09:05"])
-  timer = load_files([]).timers[0]
+  over_the_weekend: List<Text> = ["Acme,2026-12-04 15:00,2026-12-08 09:05"]
+  timer = load_folder(timers: over_the_weekend).timers[0]
   var ends = Ends {}
   ends.set(timer, timer.start + 120)
-  write_ends(ends)
-  expect claimed_in(load_files([], monday_in(-1))) == ["Fri 15:00-17:00 Acme"]
-  expect claimed_in(load_files([])).is_empty()
+  folders.save_ends(ends)
+  expect claimed_in(load_folder(timers: over_the_weekend, monday: monday_in(-1)))
+    == ["Fri 15:00-17:00 Acme"]
+  expect claimed_in(load_folder(timers: over_the_weekend)).is_empty()
 
-  var app = App.new(load_files([]))
+  var app = App.new(load_folder(timers: over_the_weekend))
   app.select(4)
   expect app.suggestions()[0].reason == :habit(1)
 }
@@ -332,40 +290,16 @@ test "each file's zone is its own, whatever other files mean by that name" {
     }
   }
 
-  expect claimed_in(load_files(files)) == expected
+  expect claimed_in(load_folder(files)) == expected
 }
 
-const last_friday = "DTSTAMP:20261204T160000Z"
-const this_friday = "DTSTAMP:20261211T160000Z"
-
-fn old_file(events: [Text]) -> Text { file_of(events.map(event => "{event} {last_friday}")) }
-
-fn new_file(events: [Text]) -> Text { file_of(events.map(event => "{event} {this_friday}")) }
-
-// Daily at 10:00, three times from Monday.
-fn series(extra: Str = "") -> Text { call(7, 10, "{extra} RRULE:FREQ=DAILY;COUNT=3") }
-
-// The series' occurrence on this day, at another hour.
-fn moved(day: Int, hour: Int, extra: Str = "") -> Text {
-  call(day, hour, "{extra} RECURRENCE-ID:{december(day, 10)}")
-}
-
-const not_tuesday = "EXDATE:20261208T100000"
-const canceled = "STATUS:CANCELLED"
 const monday_and_wednesday: List<Text> = ["Mon 10:00-11:00 Acme", "Wed 10:00-11:00 Acme"]
-
-// The outcome has to be the same with the files' names swapped.
-fn claimed(files: [Text], place: Zone = Zone.new_utc()) -> List<Text> {
-  found = claimed_in(load_files(files, this_monday, place))
-  expect claimed_in(load_files(files.reversed(), this_monday, place)) == found
-  found
-}
 
 test "a call that was moved is billed once" {
   files = [old_file([call(7, 10)]), new_file([call(7, 14, "SEQUENCE:1")])]
   expect claimed(files) == ["Mon 14:00-15:00 Acme"]
 
-  var app = App.new(load_files(files))
+  var app = App.new(load_folder(files))
   while not app.questions().is_empty() { app.choose(:on_break) }
   expect (app.finished_sheet() else "").replace("\"", "").lines()[1..] == [
     "Acme,1:00,0:00,0:00,0:00,0:00,0:00,0:00,1:00,1:00,4",
@@ -384,17 +318,8 @@ test "joined exports open without a newline between them, or with a byte-order m
     + each("", "\u{feff}")
     + file_of([call(7, 10, "UID:other SUMMARY:Globex-call")])
   expect claimed([joined], berlin()) == ["Mon 09:00-10:00 Acme", "Mon 10:00-11:00 Globex"]
-  expect load_files([joined.trim_suffix("END:VCALENDAR\n")]) fails Unusable { .. }
+  expect load_folder([joined.trim_suffix("END:VCALENDAR\n")]) fails Unusable { .. }
 }
-
-// The calendar with a zone named Own, which is this many hours ahead of UTC.
-fn with_own_zone(hours: Int, calendar: Str) -> Text {
-  own = "BEGIN:VTIMEZONE TZID:Own BEGIN:STANDARD DTSTART:19700101T000000 TZOFFSETFROM:+0000 "
-    + "TZOFFSETTO:+0{hours}00 END:STANDARD END:VTIMEZONE "
-  calendar.replace("END:VCALENDAR", "{own.replace(" ", "\n")}END:VCALENDAR")
-}
-
-fn in_own_zone(event: Str) -> Text { event.replace("DTSTART", "DTSTART;TZID=Own") }
 
 test "an old export's zone doesn't move the calls of a newer one in the same file" {
   old = with_own_zone(1, old_file([in_own_zone(call(7, 12))]))
@@ -425,26 +350,10 @@ test "a call that the newer export cancels isn't charged" {
   expect claimed([old_file([call(8, 10)]), new_file([call(8, 10, canceled)])]).is_empty()
 }
 
-// The file as a message with this METHOD, such as an invitation that she saved from her mail.
-fn sent_as(method: Str, file: Str) -> Text {
-  file.replace("BEGIN:VCALENDAR\n", "BEGIN:VCALENDAR\nMETHOD:{method}\n")
-}
-
 test "a call that she was taken off isn't charged" {
   notice = sent_as("CANCEL", new_file([call(8, 10, "SEQUENCE:1")]))
   expect claimed([old_file([call(8, 10)]), notice]).is_empty()
 }
-
-const bob_declines = "ATTENDEE;PARTSTAT=DECLINED:mailto:bob@example.com"
-const she_declines = "ATTENDEE;PARTSTAT=DECLINED:mailto:ann@example.com"
-const she_organizes = "ORGANIZER:mailto:ann@example.com"
-
-// An Acme call on Mondays at 09:00, from 2 November.
-fn weekly(extra: Str = "") -> Text {
-  "{extra} UID:call SUMMARY:Acme-call DTSTART:20261102T090000 DURATION:PT1H RRULE:FREQ=WEEKLY"
-}
-
-const not_this_week = "EXDATE:20261207T090000"
 
 test "a guest's proposal isn't billed in place of her call" {
   hers = old_file([call(7, 9, she_organizes)])
@@ -508,7 +417,8 @@ test "a moved occurrence that repeats its series' RRULE isn't billed in later we
   once = weekly("RECURRENCE-ID:20261109T090000").replace("20261102T09", "20261109T11")
   files = [new_file([weekly(), once])]
   expect claimed(files, berlin()) == ["Mon 09:00-10:00 Acme"]
-  expect claimed_in(load_files(files, monday_in(-4), berlin())) == ["Mon 11:00-12:00 Acme"]
+  expect claimed_in(load_folder(files, monday: monday_in(-4), place: berlin()))
+    == ["Mon 11:00-12:00 Acme"]
 }
 
 test "a moved occurrence of a canceled series is a question" {
@@ -517,13 +427,12 @@ test "a moved occurrence of a canceled series is a question" {
 }
 
 test "a moved occurrence is in doubt exactly when a newest copy of its series is canceled" {
-  declined = "ATTENDEE;PARTSTAT=DECLINED:mailto:ann@example.com"
   (method, lines) = each(
     ("PUBLISH", ""),
     ("PUBLISH", "STATUS:TENTATIVE"),
-    ("PUBLISH", declined),
+    ("PUBLISH", she_declines),
     ("PUBLISH", canceled),
-    ("PUBLISH", "{canceled} {declined}"),
+    ("PUBLISH", "{canceled} {she_declines}"),
     ("PUBLISH", "{canceled} DTEND:never"),
     ("CANCEL", ""),
   )
@@ -609,7 +518,7 @@ test "an exception takes its occurrence away, or else doubts the date that's wri
           if hit is none and day == its_day { Kind.tentative } else { Kind.appointment },
         )
       )
-    entries = load_files(files, this_monday, berlin()).week(Ends {}).entries
+    entries = load_folder(files, place: berlin()).week(Ends {}).entries
     expect entries.map(found => (Int(found.span.start), found.kind)) == expected
   }
 }
@@ -628,12 +537,11 @@ test "a higher SEQUENCE outranks a later DTSTAMP" {
 
 test "a newer copy counts even if it's declined, in another week or unreadable" {
   old = old_file([call(7, 10)])
-  declined = "ATTENDEE;PARTSTAT=DECLINED:mailto:ann@example.com"
-  expect claimed([old, new_file([each(call(7, 10, declined), call(21, 10))])]).is_empty()
+  expect claimed([old, new_file([each(call(7, 10, she_declines), call(21, 10))])]).is_empty()
 
   files = [old, new_file([call(7, 10, "RRULE:FREQ=HOURLY")])]
   expect claimed(files).is_empty()
-  expect load_files(files).skipped.map(event => event.problem) == [:unsupported_repeat]
+  expect load_folder(files).skipped.map(event => event.problem) == [:unsupported_repeat]
 }
 
 test "a DTSTAMP that isn't marked as UTC is read as UTC" {
@@ -651,7 +559,7 @@ test "a series is left out if another file changes it in a way that can't be fol
   id = each(";RANGE=THISANDFUTURE:20261208T100000", ";TZID=Mars:20261208T100000")
   rule = each("", "RRULE:FREQ=DAILY")
   files = [old_file([series()]), new_file([call(8, 12, "RECURRENCE-ID{id} {rule}")])]
-  expect claimed(files) == ["Tue 12:00-13:00 Acme"] and load_files(files).skipped.size == 1
+  expect claimed(files) == ["Tue 12:00-13:00 Acme"] and load_folder(files).skipped.size == 1
 }
 
 test "events within one calendar all count, as do those with no UID and those that just vanished" {
@@ -664,7 +572,7 @@ test "events within one calendar all count, as do those with no UID and those th
 
 // Returns the reason for each suggestion at this hour of next Monday.
 fn reasons_next_week(files: [Text], hour: Int) -> List<Reason> {
-  inputs = load_files(files, monday_in(1))
+  inputs = load_folder(files, monday: monday_in(1))
   start = minute_at(inputs.place, inputs.monday, hour * 60)
   stretch = Stretch { span: Span { start, end: start + 60 }, status: :open(:gap) }
   suggestions.suggest(
@@ -686,7 +594,7 @@ test "suggestions draw only on the meetings that took place" {
 
 test "her answer stands when a newer export moves the call" {
   old = old_file([call(7, 10)])
-  var app = App.new(load_files([old]))
+  var app = App.new(load_folder([old]))
   app.select(1)
   app.choose(:project("Globex"))
   io.make_folders("work/answers")
@@ -727,7 +635,7 @@ test "an occurrence that was moved here from far away follows its series too" {
 test "an old export in a zone that's unknown isn't listed, and doesn't hide the new one" {
   old = old_file([series(), moved(8, 15)]).replace(":20261208T1", ";TZID=Mars:20261208T1")
   files = [old, new_file([series(not_tuesday)])]
-  expect claimed(files) == monday_and_wednesday and load_files(files).skipped.is_empty()
+  expect claimed(files) == monday_and_wednesday and load_folder(files).skipped.is_empty()
 }
 
 test "tied copies count once whatever their titles, and are firm only if all are" {
@@ -745,7 +653,7 @@ test "tied copies have to agree on the end, and on every project" {
   expect claimed([firm, old_file([call(7, 10, "DTEND:20261207T103000")])])
     == ["Mon 10:00-10:30 ? Tentative", "Mon 10:30-11:00 ? Tentative"]
 
-  inputs = load_files([firm, old_file([call(7, 10, "CATEGORIES:Globex")])])
+  inputs = load_folder([firm, old_file([call(7, 10, "CATEGORIES:Globex")])])
   expect claimed_in(inputs) == ["Mon 10:00-11:00 ? Claimed twice"]
   expect inputs.week(inputs.ends).entries.all(found => found.kind is :tentative)
 }
@@ -874,7 +782,7 @@ fn Drawn.text(self) -> Text {
 
 fn drawn_file(events: [Drawn]) -> Text { file_of(events.map(event => event.text())) }
 
-fn load_drawn(files: [List<Drawn>]) -> Inputs { load_files(files.map(file => drawn_file(file))) }
+fn load_drawn(files: [List<Drawn>]) -> Inputs { load_folder(files.map(file => drawn_file(file))) }
 
 fn Drawn.version(self) -> (Int, Int) { (@sequence.number, @stamped.rank) }
 
@@ -908,7 +816,7 @@ test "joining calendars into files changes nothing, even if one is there twice" 
       joined[joined.size - 1] += drawn_file(calendar)
     }
 
-    (together, apart) = (load_files(joined), load_drawn(files))
+    (together, apart) = (load_folder(joined), load_drawn(files))
     expect together.week(Ends {}).entries == apart.week(Ends {}).entries
       and together.skipped == apart.skipped
   }
@@ -981,14 +889,9 @@ test "a cancellation calls off each of its own events, and no others" (seed: u64
     called_off = file_of(third.map(event => "{canceled} {event}"))
 
     // The notice may share its file with another calendar.
-    expect claimed_in(load_files([file_of(first), published + notice]))
-      == claimed_in(load_files([file_of(first), file_of(second) + called_off]))
+    expect claimed_in(load_folder([file_of(first), published + notice]))
+      == claimed_in(load_folder([file_of(first), file_of(second) + called_off]))
   }
-}
-
-fn expect_same_week(files: [Text], others: [Text]) {
-  (one, other) = (load_files(files), load_files(others))
-  expect one.week(Ends {}).entries == other.week(Ends {}).entries and one.skipped == other.skipped
 }
 
 test "a reply or a proposal changes nothing, apart from what she declines in a reply" (seed: u64) {
@@ -1036,7 +939,7 @@ test "a moved occurrence is just that one, whatever it says about repeats" (seed
     })))
 
     // These lines change a file's digest, and so may change the order and the titles of entries.
-    (one, other) = (load_files(repeating), load_drawn(files))
+    (one, other) = (load_folder(repeating), load_drawn(files))
     expect claimed_in(one) == claimed_in(other) and one.skipped.size == other.skipped.size
   }
 }

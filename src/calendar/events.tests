@@ -1,6 +1,7 @@
 import tasks
 import time { Date }
 import ../local_time
+import ../testing/ics { file_of, with_zone }
 import ../testing/places { berlin }
 import ./copies { Calendar }
 
@@ -16,19 +17,13 @@ fn read_bytes(bytes: [u8]) -> Calendar {
   copies.combine(parse(bytes, settings, edit known), settings, window)
 }
 
-// Each event's lines are separated by spaces.
-fn file_of(events: [Str]) -> Text {
-  body = events.map(event => "BEGIN:VEVENT\n{event.replace(" ", "\n")}\nEND:VEVENT\n").join("")
-  "BEGIN:VCALENDAR\n{body}END:VCALENDAR\n"
-}
-
 fn times_in(calendar: Calendar) -> List<Text> {
   calendar.entries.map(found => {
     "{berlin().format("%d %H:%M", local_time.moment_of(found.span.start))} +{found.span.length()}"
   })
 }
 
-fn times(events: [Str]) -> List<Text> { times_in(read_bytes(file_of(events))) }
+fn times(events: [Text]) -> List<Text> { times_in(read_bytes(file_of(events))) }
 
 const an_hour = "DTSTART:20261019T090000 DURATION:PT1H"
 
@@ -54,26 +49,13 @@ test "a series follows the clocks of its own zone" {
 }
 
 test "a zone with Outlook's name is read from the file" {
-  eastern = """
-    BEGIN:VTIMEZONE
-    TZID:Eastern Standard Time
-    BEGIN:STANDARD
-    DTSTART:16010101T020000
-    TZOFFSETFROM:-0400
-    TZOFFSETTO:-0500
-    RRULE:FREQ=YEARLY;INTERVAL=1;BYDAY=1SU;BYMONTH=11
-    END:STANDARD
-    BEGIN:DAYLIGHT
-    DTSTART:16010101T020000
-    TZOFFSETFROM:-0500
-    TZOFFSETTO:-0400
-    RRULE:FREQ=YEARLY;INTERVAL=1;BYDAY=2SU;BYMONTH=3
-    END:DAYLIGHT
-    END:VTIMEZONE
-    """
-  file = file_of(["DTSTART;TZID=ZONE:20200104T090000 DURATION:PT1H RRULE:FREQ=WEEKLY;BYDAY=SA,SU"])
-    .replace("ZONE", "Eastern Standard Time")
-    .replace("END:VCALENDAR", "{eastern}\nEND:VCALENDAR")
+  // Outlook dates its rules from 1601, and gives them an INTERVAL.
+  eastern = eastern_zone("Eastern Standard Time")
+    .replace("20071104", "16010101")
+    .replace("20070311", "16010101")
+    .replace("YEARLY;", "YEARLY;INTERVAL=1;")
+  weekends = "DTSTART;TZID=ZONE:20200104T090000 DURATION:PT1H RRULE:FREQ=WEEKLY;BYDAY=SA,SU"
+  file = with_zone(eastern, file_of([weekends]).replace("ZONE", "Eastern Standard Time"))
   expect times_in(read_bytes(file))
     == ["24 15:00 +60", "25 14:00 +60", "31 14:00 +60", "01 15:00 +60"]
   expect read_bytes(file.replace("TO:-0400", "TO:east")).skipped[0].problem == :unknown_zone
@@ -102,8 +84,8 @@ fn eastern_zone(name: Str) -> Text {
 
 // An hour at 09:00 in this zone, on Monday 19 October and on Sunday 1 November.
 fn file_in(name: Str, definition: Str) -> Text {
-  file_of(["DTSTART;TZID={name}:20261019T090000 DURATION:PT1H RRULE:FREQ=DAILY;INTERVAL=13"])
-    .replace("END:VCALENDAR", "{definition}\nEND:VCALENDAR")
+  event = "DTSTART;TZID={name}:20261019T090000 DURATION:PT1H RRULE:FREQ=DAILY;INTERVAL=13"
+  with_zone(definition, file_of([event]))
 }
 
 const eastern_times: List<Text> = ["19 15:00 +60", "01 15:00 +60"]
@@ -143,9 +125,8 @@ test "a zone east of Greenwich may list its changes, and its rules may have ende
     END:DAYLIGHT
     END:VTIMEZONE
     """
-  file = file_of([
-    "DTSTART;TZID=Own:20261020T120000 DURATION:PT1H RRULE:FREQ=DAILY;INTERVAL=2;COUNT=3",
-  ]).replace("END:VCALENDAR", "{eastward}\nEND:VCALENDAR")
+  event = "DTSTART;TZID=Own:20261020T120000 DURATION:PT1H RRULE:FREQ=DAILY;INTERVAL=2;COUNT=3"
+  file = with_zone(eastward, file_of([event]))
   expect times_in(read_bytes(file)) == ["20 07:30 +60", "22 08:30 +60", "24 08:30 +60"]
 }
 
