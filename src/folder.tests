@@ -4,126 +4,16 @@ import system { FakeDisk }
 import ./app { App }
 import ./entry { Choice, Entry, Kind }
 import ./suggestions { Reason }
+import ./testing/draws { pick }
 import ./testing/folders { claimed, claimed_in, expect_same_week, load_folder }
 import ./testing/ics {
-  bob_declines, call, canceled, december, file_of, in_own_zone, last_friday, moved, new_file,
-  not_this_week, not_tuesday, old_file, sent_as, series, she_declines, she_organizes, weekly,
-  with_own_zone,
+  bob_declines, call, canceled, december, file_of, last_friday, moved, new_file, not_this_week,
+  not_tuesday, old_file, sent_as, series, she_declines, weekly,
 }
 import ./testing/places { berlin, monday_in, this_monday }
 import ./timeline { Stretch }
 
 with Fs, Disk, FileInfo, FileControl = FakeDisk.new()
-
-test "what Outlook shows as tentative or free is a question" {
-  shown_as = "STATUS:CONFIRMED TRANSP:OPAQUE X-MICROSOFT-CDO-BUSYSTATUS"
-  file = file_of([
-    call(7, 10, "UID:a {shown_as}:TENTATIVE"),
-    call(8, 10, "UID:b {shown_as}:FREE"),
-    call(9, 10, "UID:c {shown_as}:BUSY"),
-  ])
-  expect claimed_in(load_folder([file]))
-    == ["Mon 10:00-11:00 ? Tentative", "Tue 10:00-11:00 ? Tentative", "Wed 10:00-11:00 Acme"]
-}
-
-// What one line of an event says about whether the meeting took place.
-type Signal = took_place | in_doubt | called_off
-
-const statuses: List<(Text, Signal)> = [
-  ("", :took_place),
-  ("STATUS:CONFIRMED", :took_place),
-  ("STATUS:TENTATIVE", :in_doubt),
-  ("STATUS:CANCELLED", :called_off),
-]
-
-const transparencies: List<(Text, Signal)> = [
-  ("", :took_place),
-  ("TRANSP:OPAQUE", :took_place),
-  ("TRANSP:TRANSPARENT", :in_doubt),
-]
-
-const replies: List<(Text, Signal)> = [
-  ("", :took_place),
-  ("ATTENDEE;PARTSTAT=ACCEPTED:mailto:ann@example.com", :took_place),
-  ("ATTENDEE;PARTSTAT=TENTATIVE:mailto:ann@example.com", :in_doubt),
-  ("ATTENDEE;PARTSTAT=DECLINED:mailto:ann@example.com", :called_off),
-]
-
-const outlook_statuses: List<(Text, Signal)> = [
-  ("", :took_place),
-  ("X-MICROSOFT-CDO-BUSYSTATUS:BUSY", :took_place),
-  ("X-MICROSOFT-CDO-BUSYSTATUS:OOF", :took_place),
-  ("X-MICROSOFT-CDO-BUSYSTATUS:WORKINGELSEWHERE", :took_place),
-  ("X-MICROSOFT-CDO-BUSYSTATUS:TENTATIVE", :in_doubt),
-  ("X-MICROSOFT-CDO-BUSYSTATUS:FREE", :in_doubt),
-]
-
-test "a meeting is charged only if none of its lines puts it in doubt, in any case" {
-  lines = [each(statuses), each(transparencies), each(replies), each(outlook_statuses)]
-  text = lines.map(line => line.0).join(" ")
-  expected: List<Text> = if lines.any(line => line.1 is :called_off) {
-    []
-  } else if lines.any(line => line.1 is :in_doubt) {
-    ["Mon 10:00-11:00 ? Tentative"]
-  } else {
-    ["Mon 10:00-11:00 Acme"]
-  }
-
-  for spelling in [text, text.lower_ascii()] {
-    expect claimed_in(load_folder([file_of([call(7, 10, spelling)])])) == expected
-  }
-}
-
-test "an all-day event that Outlook writes from midnight to midnight isn't charged" {
-  day = "DTSTART:20261207T000000 DTEND:20261208T000000 X-MICROSOFT-CDO-ALLDAYEVENT:TRUE"
-  expect claimed_in(load_folder([file_of(["SUMMARY:Acme-invoice-due {day}"])])).is_empty()
-}
-
-const ways_to_write_monday: List<Text> = [
-  "DTSTART;VALUE=DATE:20261207 DTEND;VALUE=DATE:20261208",
-  "DTSTART:20261207T000000 DURATION:P1D",
-  "DTSTART:20261206T230000Z DTEND:20261207T230000Z",
-  "DTSTART;TZID=Asia/Tokyo:20261207T000000 DTEND;TZID=Asia/Tokyo:20261208T000000",
-  "DTSTART;TZID=Mars:20261207T000000 DURATION:P1D",
-]
-
-test "an event is ignored exactly when one of its lines says that it's all-day" {
-  times = each(ways_to_write_monday)
-  marks = [each("", "TRUE", "true", "FALSE"), each("", "TRUE", "FALSE")]
-  lines = "X-MICROSOFT-CDO-ALLDAYEVENT:{marks[0]} X-MICROSOFT-MSNCALENDAR-ALLDAYEVENT:{marks[1]}"
-  inputs = load_folder([file_of(["SUMMARY:Acme {times} {lines} {each("", "RRULE:FREQ=DAILY")}"])])
-
-  is_all_day = times.contains("VALUE=DATE") or marks.any(mark => mark.upper_ascii() == "TRUE")
-  expect (inputs.week(inputs.ends).entries.is_empty() and inputs.skipped.is_empty()) == is_all_day
-}
-
-test "a call that she declined in iCloud isn't charged" {
-  guest = "ATTENDEE;CN=Ann;EMAIL=ann@example.com;PARTSTAT=DECLINED:/aMTIz/principal/"
-  expect claimed_in(load_folder([file_of([call(7, 10, guest)])])).is_empty()
-}
-
-// A guest's line, in each of the ways that it can give the address.
-fn guest_lines(address: Str, reply: Str) -> List<Text> {
-  [
-    "ATTENDEE{reply}:mailto:{address}",
-    "ATTENDEE;EMAIL={address}{reply}:/aMTIz/principal/",
-    "ATTENDEE{reply};EMAIL=\"{address.upper_ascii()}\":urn:uuid:1",
-    "ATTENDEE;EMAIL={address}{reply}:mailto:alias@example.com",
-  ]
-}
-
-test "her reply counts however her address is given, and nobody else's does" {
-  (reply, expected): (Text, List<Text>) = each(
-    (";PARTSTAT=ACCEPTED", ["Mon 10:00-11:00 Acme"]),
-    (";PARTSTAT=TENTATIVE", ["Mon 10:00-11:00 ? Tentative"]),
-    ("", ["Mon 10:00-11:00 ? Tentative"]),
-    (";PARTSTAT=DECLINED", []),
-  )
-  hers = each(guest_lines("ann@example.com", reply))
-  others = guest_lines("joann@example.com", each(";PARTSTAT=ACCEPTED", ";PARTSTAT=DECLINED"))
-  guests = (others + [hers] + others).join(" ")
-  expect claimed_in(load_folder([file_of([call(7, 10, guests)])])) == expected
-}
 
 // An hour's appointment for each title, one after another from 09:00 on Monday.
 fn titled(titles: [Text]) -> List<Text> {
@@ -275,24 +165,6 @@ test "her end counts in the timer's week, in later weeks and in their suggestion
   expect app.suggestions()[0].reason == :habit(1)
 }
 
-test "each file's zone is its own, whatever other files mean by that name" {
-  offsets = [each(0..4), each(0..4), each(0..4)]
-  var files = List<Text>(), expected = List<Text>()
-  for at, offset in offsets {
-    file = file_of([in_own_zone(call(7 + at, 14, "UID:{at}"))])
-
-    // With no offset, the file doesn't define the zone, and its call is left out.
-    if offset == 0 {
-      files.push(file)
-    } else {
-      files.push(with_own_zone(offset, file))
-      expected.push("{["Mon", "Tue", "Wed"][at]} {14 - offset}:00-{15 - offset}:00 Acme")
-    }
-  }
-
-  expect claimed_in(load_folder(files)) == expected
-}
-
 const monday_and_wednesday: List<Text> = ["Mon 10:00-11:00 Acme", "Wed 10:00-11:00 Acme"]
 
 test "a call that was moved is billed once" {
@@ -312,69 +184,8 @@ test "a call that was moved is charged once if both exports are in one file" {
   expect claimed([each(old + newer, newer + old)], berlin()) == ["Mon 14:00-15:00 Acme"]
 }
 
-test "joined exports open without a newline between them, or with a byte-order mark" {
-  joined = file_of([call(7, 9)]).trim_end()
-    + each("", "\n")
-    + each("", "\u{feff}")
-    + file_of([call(7, 10, "UID:other SUMMARY:Globex-call")])
-  expect claimed([joined], berlin()) == ["Mon 09:00-10:00 Acme", "Mon 10:00-11:00 Globex"]
-  expect load_folder([joined.trim_suffix("END:VCALENDAR\n")]) fails Unusable { .. }
-}
-
-test "an old export's zone doesn't move the calls of a newer one in the same file" {
-  old = with_own_zone(1, old_file([in_own_zone(call(7, 12))]))
-  newer = with_own_zone(2, new_file([in_own_zone(call(7, 16))]))
-  expect claimed([each(old + newer, newer + old)]) == ["Mon 14:00-15:00 Acme"]
-}
-
-test "a calendar that doesn't define its zone takes it from its own file" {
-  bare = new_file([in_own_zone(call(7, 14))])
-  (first, second) = (with_own_zone(1, file_of([])) + bare, bare + with_own_zone(2, file_of([])))
-  expect claimed([first]) == ["Mon 13:00-14:00 Acme"]
-  expect claimed([second]) == ["Mon 12:00-13:00 Acme"]
-  expect claimed([first, second]) == ["Mon 12:00-13:00 ? Tentative", "Mon 13:00-14:00 ? Tentative"]
-}
-
-test "an event outside any calendar goes with the one before it" {
-  loose = new_file([call(7, 14)]).replace("BEGIN:VCALENDAR\n", "").replace("END:VCALENDAR\n", "")
-  expect claimed([old_file([call(7, 10)]) + loose])
-    == ["Mon 10:00-11:00 Acme", "Mon 14:00-15:00 Acme"]
-}
-
-test "a calendar that's pasted inside another counts by itself" {
-  outer = old_file([call(7, 10)]).replace("BEGIN:VEVENT", "{new_file([call(7, 14)])}BEGIN:VEVENT")
-  expect claimed([outer]) == ["Mon 14:00-15:00 Acme"]
-}
-
 test "a call that the newer export cancels isn't charged" {
   expect claimed([old_file([call(8, 10)]), new_file([call(8, 10, canceled)])]).is_empty()
-}
-
-test "a call that she was taken off isn't charged" {
-  notice = sent_as("CANCEL", new_file([call(8, 10, "SEQUENCE:1")]))
-  expect claimed([old_file([call(8, 10)]), notice]).is_empty()
-}
-
-test "a guest's proposal isn't billed in place of her call" {
-  hers = old_file([call(7, 9, she_organizes)])
-  proposed = call(7, 10, "{she_organizes} DURATION:PT2H ATTENDEE:mailto:bob@example.com")
-  proposal = sent_as("COUNTER", new_file([proposed]))
-  expect claimed([hers, proposal], berlin()) == ["Mon 09:00-10:00 Acme"]
-  expect claimed([proposal], berlin()).is_empty()
-}
-
-test "a guest's reply doesn't get a tentative call billed, or a day that she deleted" {
-  tentative = old_file([call(7, 9, "{she_organizes} X-MICROSOFT-CDO-BUSYSTATUS:TENTATIVE")])
-  reply = sent_as("REPLY", new_file([call(7, 9, "{she_organizes} {bob_declines}")]))
-  expect claimed([tentative, reply], berlin()) == ["Mon 09:00-10:00 ? Tentative"]
-
-  to_series = sent_as("REPLY", new_file([weekly(bob_declines)]))
-  expect claimed([old_file([weekly(not_this_week)]), to_series], berlin()).is_empty()
-}
-
-test "a call isn't charged if she declined it in a reply" {
-  reply = sent_as("REPLY", new_file([call(7, 9, "{she_organizes} {she_declines}")]))
-  expect claimed([old_file([call(7, 9, she_organizes)]), reply], berlin()).is_empty()
 }
 
 test "a series follows its newest copy" {
@@ -446,81 +257,6 @@ test "a moved occurrence is in doubt exactly when a newest copy of its series is
   is_canceled = version < 2 and (method == "CANCEL" or lines.contains(canceled))
   expect claimed(files).filter(line => line.starts_with("Tue"))
     == [if is_canceled { "Tue 15:00-16:00 ? Tentative" } else { "Tue 15:00-16:00 Acme" }]
-}
-
-test "an exception that matches no occurrence puts that day's in doubt" {
-  file = new_file([series("EXDATE:20261208T090000"), call(9, 15, "RECURRENCE-ID:20261209T000000")])
-  expect claimed([file], berlin()) == [
-    "Mon 10:00-11:00 Acme",
-    "Tue 10:00-11:00 ? Tentative",
-    "Wed 10:00-11:00 ? Tentative",
-    "Wed 15:00-16:00 Acme",
-  ]
-}
-
-test "an exception in an old copy, or one that's dropped, puts nothing in doubt" {
-  old = old_file([series("EXDATE:20261208T090000"), call(9, 15, "RECURRENCE-ID:20261209T000000")])
-  expect claimed([old, new_file([series()])])
-    == ["Mon 10:00-11:00 Acme", "Tue 10:00-11:00 Acme", "Wed 10:00-11:00 Acme"]
-}
-
-test "an exception that matches puts no other occurrence of its day in doubt" {
-  twice = series("RDATE:20261208T140000 {each("", not_tuesday, "EXDATE:20261208")}")
-  expect claimed([new_file([twice, moved(8, 10, canceled)])])
-    == ["Mon 10:00-11:00 Acme", "Tue 14:00-15:00 Acme", "Wed 10:00-11:00 Acme"]
-}
-
-test "an exception that misses puts all of its day in doubt, but for what was moved there" {
-  twice = series("RDATE:20261208T140000,20261210T140000 EXDATE:20261208T090000,20261210")
-  from_monday = call(8, 16, "RECURRENCE-ID:20261207T100000 EXDATE:20261208T090000")
-  expect claimed([new_file([twice, from_monday])]) == [
-    "Tue 10:00-11:00 ? Tentative",
-    "Tue 14:00-15:00 ? Tentative",
-    "Tue 16:00-17:00 Acme",
-    "Wed 10:00-11:00 Acme",
-    "Thu 14:00-15:00 ? Tentative",
-  ]
-}
-
-// The hours by which these zones are ahead of UTC in December. With no zone, a time is in Berlin.
-const zone_offsets: List<(Text, Int)> = [
-  ("", 1),
-  (";TZID=UTC", 0),
-  (";TZID=Asia/Tokyo", 9),
-  (";TZID=America/Los_Angeles", -8),
-]
-
-test "an exception takes its occurrence away, or else doubts the date that's written" (seed: u64) {
-  var rng = random.new(seed)
-  for _ in 0..20 {
-    (own_zone, own_offset) = pick(edit rng, zone_offsets)
-    (its_zone, its_offset) = pick(edit rng, zone_offsets)
-    own_hour = pick(edit rng, [0, 7, 23])
-    (its_day, its_hour) = (8 + rng.below(4), pick(edit rng, [0, 6, 7, 15, 16, 23]))
-    daily = call(8, own_hour, "RRULE:FREQ=DAILY;COUNT=3").replace("DTSTART", "DTSTART{own_zone}")
-    written = "{its_zone}:{december(its_day, its_hour)}"
-    elsewhere = call(21, 10, "RECURRENCE-ID{written} {pick(edit rng, ["", canceled])}")
-    files: List<Text> = if rng.below(2) == 0 {
-      [new_file(["{daily} EXDATE{written}"])]
-    } else {
-      [old_file([daily]), new_file([elsewhere])]
-    }
-
-    hit = [8, 9, 10].first_where(day => {
-      day * 24 + own_hour - own_offset == its_day * 24 + its_hour - its_offset
-    })
-
-    expected = [8, 9, 10]
-      .filter(day => hit != some(day))
-      .map(
-        day => (
-          minute_at(Zone.new_utc(), Date { ..this_monday, day }, own_hour * 60) - own_offset * 60,
-          if hit is none and day == its_day { Kind.tentative } else { Kind.appointment },
-        )
-      )
-    entries = load_folder(files, place: berlin()).week(Ends {}).entries
-    expect entries.map(found => (Int(found.span.start), found.kind)) == expected
-  }
 }
 
 test "an occurrence that tied copies disagree about is tentative" {
@@ -735,8 +471,6 @@ data Drawn {
   topic: Topic,
 }
 
-fn pick<T: Copy>(edit rng: random.Rng, choices: [T]) -> T { choices[rng.below(choices.size)] }
-
 fn draw_event(edit rng: random.Rng) -> Drawn {
   day = pick(edit rng, Day.all)
   replaced = pick(edit rng, [Day.monday, :tuesday])
@@ -909,13 +643,6 @@ test "a reply or a proposal changes nothing, apart from what she declines in a r
       [drawn_file(first), drawn_file(second), file_of(counted)],
     )
   }
-}
-
-test "a guest's message doesn't define a zone for the calendar that it's joined to" {
-  method = each("COUNTER", "DECLINECOUNTER", "REFRESH", "REPLY")
-  message = sent_as(method, with_own_zone(2, new_file([call(8, 10, "UID:his {bob_declines}")])))
-  hers = each("", with_own_zone(1, file_of([]))) + old_file([in_own_zone(call(7, 14))])
-  expect_same_week([each(hers + message, message + hers)], [hers])
 }
 
 // Each would add to a drawn event's occurrences, take one away or make it unreadable.

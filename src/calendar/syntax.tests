@@ -1,3 +1,11 @@
+import system { FakeDisk }
+import ../folder { Unusable }
+import ../testing/folders { claimed, load_folder }
+import ../testing/ics { call, file_of, new_file, old_file }
+import ../testing/places { berlin }
+
+with Fs, Disk, FileInfo, FileControl = FakeDisk.new()
+
 test "folded lines, quoted parameters and escapes are read" {
   [calendar] = parse(concat([
     "\u{feff}BEGIN:VCALENDAR\r\nbegin:vevent\r\nSUMMARY:Caf",
@@ -84,4 +92,24 @@ test "durations are read" {
   expect parse_duration("PT1H30M") == 90m and parse_duration("P1DT5S") == 24h + 5s
   expect parse_duration("+P2W") == 336h
   expect parse_duration(each("", "1H", "P1M", "-PT5M", "PT5")) is none
+}
+
+test "joined exports open without a newline between them, or with a byte-order mark" {
+  joined = file_of([call(7, 9)]).trim_end()
+    + each("", "\n")
+    + each("", "\u{feff}")
+    + file_of([call(7, 10, "UID:other SUMMARY:Globex-call")])
+  expect claimed([joined], berlin()) == ["Mon 09:00-10:00 Acme", "Mon 10:00-11:00 Globex"]
+  expect load_folder([joined.trim_suffix("END:VCALENDAR\n")]) fails Unusable { .. }
+}
+
+test "an event outside any calendar goes with the one before it" {
+  loose = new_file([call(7, 14)]).replace("BEGIN:VCALENDAR\n", "").replace("END:VCALENDAR\n", "")
+  expect claimed([old_file([call(7, 10)]) + loose])
+    == ["Mon 10:00-11:00 Acme", "Mon 14:00-15:00 Acme"]
+}
+
+test "a calendar that's pasted inside another counts by itself" {
+  outer = old_file([call(7, 10)]).replace("BEGIN:VEVENT", "{new_file([call(7, 14)])}BEGIN:VEVENT")
+  expect claimed([outer]) == ["Mon 14:00-15:00 Acme"]
 }
