@@ -34,6 +34,9 @@ pub fn moved(day: Int, hour: Int, extra: Str = "") -> Text {
 
 pub const not_tuesday = "EXDATE:20261208T100000"
 
+// What the series claims without its Tuesday.
+pub const monday_and_wednesday: List<Text> = ["Mon 10:00-11:00 Acme", "Wed 10:00-11:00 Acme"]
+
 // An Acme call on Mondays at 09:00, from 2 November.
 pub fn weekly(extra: Str = "") -> Text {
   "{extra} UID:call SUMMARY:Acme-call DTSTART:20261102T090000 DURATION:PT1H RRULE:FREQ=WEEKLY"
