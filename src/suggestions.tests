@@ -1,7 +1,13 @@
+import system { FakeDisk }
 import time { Date }
 import ./answers { Answer, Answers }
+import ./local_time { minute_at }
 import ./preferences { Preferences }
-import ./testing/places { berlin }
+import ./testing/folders { load_folder }
+import ./testing/ics { call, new_file, old_file }
+import ./testing/places { berlin, monday_in }
+
+with Fs, Disk, FileInfo, FileControl = FakeDisk.new()
 
 const acme = Choice.project("Acme")
 const globex = Choice.project("Globex")
@@ -69,4 +75,26 @@ test "a title is offered what she last answered for it" {
   expect at_noon(syncs, [earlier]) == [(acme, :same_title)]
   expect at_noon(syncs, [earlier, Answer { span: hours(26, 12, 13), choice: globex }])
     == [(globex, :same_title)]
+}
+
+// Returns the reason for each suggestion at this hour of next Monday.
+fn reasons_next_week(files: [Text], hour: Int) -> List<Reason> {
+  inputs = load_folder(files, monday: monday_in(1))
+  start = minute_at(inputs.place, inputs.monday, hour * 60)
+  stretch = Stretch { span: Span { start, end: start + 60 }, status: :open(:gap) }
+  suggest(
+    inputs.week(inputs.ends),
+    [stretch],
+    stretch.span,
+    inputs.history(inputs.ends),
+    [],
+    inputs.place,
+  ).map(suggestion => suggestion.reason)
+}
+
+test "suggestions draw only on the meetings that took place" {
+  free = call(7, 12, "UID:free X-MICROSOFT-CDO-BUSYSTATUS:FREE")
+  files = [old_file([call(7, 10)]), new_file([call(7, 14), free])]
+  expect reasons_next_week(files, each(10, 12)).is_empty()
+  expect reasons_next_week(files, 14) == [:habit(1)]
 }

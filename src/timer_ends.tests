@@ -1,6 +1,11 @@
+import system { FakeDisk }
+import ./app { App }
 import ./names { Names }
 import ./preferences { Preferences }
-import ./testing/places { berlin }
+import ./testing/folders { claimed_in, load_folder, save_ends }
+import ./testing/places { berlin, monday_in }
+
+with Fs, Disk, FileInfo, FileControl = FakeDisk.new()
 
 fn minute(text: Str) -> Minute {
   local_time.minute_of(local_time.resolve(berlin(), LocalTime.read(text) else panic("it's a time")))
@@ -90,4 +95,19 @@ test "of several timers, she ends the last started, and then the first in the fi
 
   ends.set(all[1], none)
   expect ends == Ends {}
+}
+
+test "her end counts in the timer's week, in later weeks and in their suggestions" {
+  over_the_weekend: List<Text> = ["Acme,2026-12-04 15:00,2026-12-08 09:05"]
+  timer = load_folder(timers: over_the_weekend).timers[0]
+  var ends = Ends {}
+  ends.set(timer, timer.start + 120)
+  save_ends(ends)
+  expect claimed_in(load_folder(timers: over_the_weekend, monday: monday_in(-1)))
+    == ["Fri 15:00-17:00 Acme"]
+  expect claimed_in(load_folder(timers: over_the_weekend)).is_empty()
+
+  var app = App.new(load_folder(timers: over_the_weekend))
+  app.select(4)
+  expect app.suggestions()[0].reason == :habit(1)
 }

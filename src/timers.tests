@@ -1,4 +1,14 @@
-import ./testing/places { berlin }
+import system { FakeDisk }
+import time { Date }
+import ./app { App }
+import ./inputs { Inputs }
+import ./local_time { minute_at }
+import ./testing/folders { claimed_in, load_folder }
+import ./testing/ics { call, file_of }
+import ./testing/places { berlin, monday_in }
+import ./timeline { Stretch }
+
+with Fs, Disk, FileInfo, FileControl = FakeDisk.new()
 
 // Reads timers in Berlin, at 15:00 on Friday 11 December 2026.
 fn read_file(text: Str) -> List<Text> {
@@ -59,4 +69,115 @@ test "a mistake is reported with its line" {
     line: 2,
     problem: :backward,
   }
+}
+
+// Returns what an hour's timer on Monday claims. Her words for breaks are "lunch" and "dentist".
+fn claimed_by_timer(project: Str) -> List<Text> {
+  settings = `{"projects": [{"name": "Lunch Box Ltd"}], "breaks": ["lunch", "dentist"]}`
+  claimed_in(load_folder([], ["{project},2026-12-07 12:00,2026-12-07 13:00"], settings))
+}
+
+test "a timer named \"Lunch break\" isn't billed without a question" {
+  expect claimed_by_timer("Lunch break") == ["Mon 12:00-13:00 ? Claimed twice"]
+}
+
+test "a timer with a word for a break is charged unasked only if it's a project of hers" {
+  words: List<Text> = ["", "Lunch", "DENTIST", "Lunchtime", "Box Ltd", "(team)"]
+  written = [each(words), each(words)].filter(word => not word.is_empty())
+  name = written.join(" ")
+  status = if written.is_empty() {
+    "? No project"
+  } else if name == "Lunch Box Ltd" or not (written.has("Lunch") or written.has("DENTIST")) {
+    name
+  } else if written.size == 1 {
+    "Break"
+  } else {
+    "? Claimed twice"
+  }
+
+  expect claimed_by_timer(name) == ["Mon 12:00-13:00 {status}"]
+}
+
+// Returns the first suggestion for each question about a timer that was left on.
+fn first_suggestions(inputs: Inputs) -> List<Text> {
+  var app = App.new(inputs), firsts = List<Text>()
+  for at, stretch in copy app.stretches {
+    if stretch.status is not :open(:timer_left_on) { continue }
+    app.select(at)
+    firsts.push(app.suggestions()[0].choice.label())
+  }
+
+  firsts
+}
+
+test "a timer that was stopped days later is asked about, in both weeks" {
+  over_the_weekend: List<Text> = ["Acme,2026-12-04 15:00,2026-12-08 09:05"]
+  inputs = load_folder([file_of([call(7, 10)])], over_the_weekend, place: berlin())
+  expect claimed_in(inputs) == [
+    "Mon 00:00-09:00 ? Timer left on",
+    "Mon 09:00-10:00 ? Timer left on",
+    "Mon 10:00-11:00 Acme",
+    "Mon 11:00-17:00 ? Timer left on",
+    "Mon 17:00-24:00 ? Timer left on",
+    "Tue 00:00-09:00 ? Timer left on",
+    "Tue 09:00-09:05 ? Timer left on",
+  ]
+  expect first_suggestions(inputs) == ["Break", "Acme", "Acme", "Break", "Break", "Acme"]
+  expect claimed_in(
+    load_folder(timers: over_the_weekend, monday: monday_in(-1), place: berlin())
+  )[0] == "Fri 15:00-17:00 ? Timer left on"
+}
+
+test "a timer is believed for 12 hours, and not a minute more" {
+  lines: List<Text> = [
+    "Acme,2026-12-07 09:00,2026-12-07 21:00",
+    "Acme,2026-12-08 09:00,2026-12-08 21:01",
+  ]
+  expect claimed_in(load_folder(timers: lines, place: berlin())) == [
+    "Mon 09:00-17:00 Acme",
+    "Mon 17:00-21:00 ? After hours",
+    "Tue 09:00-17:00 ? Timer left on",
+    "Tue 17:00-21:01 ? Timer left on",
+  ]
+}
+
+// Each stretch of the week, with its suggestions in order.
+fn stretches_and_offers(take inputs: Inputs) -> List<(Stretch, List<Choice>)> {
+  var app = App.new(inputs), shown = List<(Stretch, List<Choice>)>()
+  for at, stretch in copy app.stretches {
+    app.select(at)
+    shown.push((stretch, app.suggestions().map(suggestion => suggestion.choice)))
+  }
+
+  shown
+}
+
+test "a timer is treated as a running one exactly when more than 12 hours really passed" {
+  // The first two run through a change of the clocks, and the last begins in the week before.
+  (month, day) = each((3, 28), (10, 24), (12, 7), (12, 6))
+  minutes = each(720, 721, 3000)
+  place = berlin()
+  start = minute_at(place, Date { year: 2026, month, day }, 22 * 60)
+  [from, to] = [start, start + minutes].map(minute => {
+    place.format("%Y-%m-%d %H:%M", local_time.moment_of(minute))
+  }) else panic("there are two")
+
+  line = "{each("Acme", "break", "")},{from},{to}"
+  monday = place.to_local(local_time.moment_of(start + 720)).date.monday()
+  maybe = call(7, 23, "STATUS:TENTATIVE SUMMARY:Globex")
+  inputs = load_folder([file_of([maybe, call(8, 9)])], [line], monday: monday, place: place)
+  running = inputs.week(inputs.ends).entries.map(found => if found.kind is :timer {
+    Entry { ..found, kind: :running_timer }
+  } else {
+    found
+  })
+
+  as_running = Inputs {
+    ..inputs,
+    bare_week: timeline.Week { ..inputs.bare_week, entries: running },
+    timers: [],
+  }
+
+  is_alike = stretches_and_offers(inputs) == stretches_and_offers(as_running)
+  expect is_alike == (minutes > 720)
 }
