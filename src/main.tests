@@ -1,66 +1,19 @@
-// These tests run the real main on a simulated machine, whose clocks show UTC.
+// These tests run the real main on a simulated machine.
 import file_details
-import tasks
 import tzdata
-import extra/tui
-import server/scenarios {
-  CommandResult, HostProcess, becomes_true, read_file, run_command, set_disk_fault, start_command,
-  write_file,
+import server/scenarios { HostProcess, read_file, set_disk_fault, write_file }
+import ./testing/ics { with_zone }
+import ./testing/machines {
+  all_open, calendar, ends_path, friday_week, in_ordinary_week, on_friday, ordinary_timers,
+  set_clock, settings, timers, with_folder, write_appointment, written_rows,
 }
 import ./testing/screens { squeezed }
+import ./testing/terminals { drawn_after, end_timer, go_to, open, press, quit, refusal, screen }
 
-const this_week = "work --week 2020-12-09"
-
-const settings =
-  `{"hours": {"mon": ["09:00-12:00"]}, "projects": [{"name": "Acme"}, {"name": "Globex"}]}`
-
-const timers = "project,start,end\nacme,2020-12-07 09:00,2020-12-07 10:40\n"
-const calendar = """
-  BEGIN:VCALENDAR
-  BEGIN:VEVENT
-  SUMMARY:Globex review
-  DTSTART:20201207T100000
-  DTEND:20201207T110000
-  END:VEVENT
-  END:VCALENDAR
-  """
-
-// Monday has an overlap from 10:00 to 10:40, and a gap from 11:00 to 12:00.
-fn with_folder(scene: fn()) {
-  scenarios.run(
-    main,
-    autostart: false,
-    files: [
-      ("work/settings.json", settings),
-      ("work/timers.csv", timers),
-      ("work/office.ics", calendar),
-    ],
-    scene,
-  )
-}
-
-fn screen(process: HostProcess) -> Text {
-  var pane = tui.Pane.new(80, 24, 0)
-  _ = pane.push(process.terminal_output().bytes)
-  pane.frame(0).text()
-}
-
-// Types the keys, and waits for the screen to show the text.
-fn press(process: HostProcess, keys: Str, expected: Str) {
-  process.type_text(keys)
-  _ = becomes_true(5s, () => screen(process).contains(expected))
-  expect screen(process).contains(expected)
-}
-
-fn open(expected: Str, arguments: Str = this_week) -> HostProcess {
-  process = start_command(arguments, has_terminal: true)
-  press(process, "", expected)
-  process
-}
-
-fn quit(process: HostProcess) {
-  process.type_text("q")
-  expect process.wait_for_exit(5s) == 0
+// Runs the scene on a machine that has these environment variables and files. It's here because no
+// other file can name `main`.
+pub fn on_machine(variables: [Str], files: [(Str, [u8])], scene: fn()) {
+  scenarios.run(main, autostart: false, settings: variables, files: files, scene)
 }
 
 test "the folder's week is cut into stretches" with scenarios {
@@ -103,12 +56,6 @@ test "Ctrl-C isn't a success" with scenarios {
     process.type_text("\x03")
     expect process.wait_for_exit(5s) == 130
   })
-}
-
-fn refusal(arguments: Str = this_week) -> Text {
-  result = run_command(arguments)
-  expect result.exit_code == 1 and result.stdout.is_empty()
-  result.stderr
 }
 
 test "what can't be read stops the program, and is named" with scenarios {
@@ -216,8 +163,6 @@ test "a damaged file of answers is left alone" with scenarios {
   })
 }
 
-const ends_path = "work/answers/timer-ends.json"
-
 test "a damaged file of timers' ends is left alone" with scenarios {
   with_folder(() => {
     write_file(ends_path, "shopping list")
@@ -279,29 +224,6 @@ test "an appointment that can't be read is pointed out" with scenarios {
   })
 }
 
-const friday_week = "work --week 2026-12-07"
-
-// She's in Berlin, with the default hours. It's this long after 15:00 on Friday 11 December 2026.
-fn on_friday(after: Duration, scene: fn()) {
-  scenarios.run(
-    main,
-    autostart: false,
-    settings: ["TZ=CET-1CEST,M3.5.0,M10.5.0/3"],
-    files: [("work/settings.json", `{"projects": [{"name": "Acme"}, {"name": "Globex"}]}`)],
-    () => {
-      friday = Date { year: 2026, month: 12, day: 11 }.start_of_day() + 14h
-      scenarios.move_clock(friday + after - Moment.from_ms(scenarios.checkpoint().at))
-      scene()
-    },
-  )
-}
-
-fn written_rows() -> List<Text> {
-  (read_file("work/sheets/2026-W50.csv") else "").replace("\"", "")
-    .lines()[1..]
-    .map(row => copy row)
-}
-
 test "a new claim on time that she assigned ahead holds up the sheet" with scenarios {
   on_friday(0s, () => {
     first = open("5 questions", friday_week)
@@ -345,73 +267,6 @@ test "a project named Total is told from the week's total" with scenarios {
       .contains("Total (project) 8:00 · · · · 8:00 8:00 · │ │ Total 8:00 · · · · 8:00 8:00 ·")
     quit(process)
   })
-}
-
-const ordinary_settings = """
-  \{"projects": [\{"name": "Acme"}, \{"name": "Globex"}, \{"name": "Initech"}], "breaks": ["lunch"]}
-  """
-
-const ordinary_timers = """
-  project,start,end
-  Acme,2026-12-07 09:02,2026-12-07 12:28
-  Acme,2026-12-07 13:18,2026-12-07 16:57
-  Acme,2026-12-09 09:05,2026-12-09 12:30
-  Globex,2026-12-08 09:03,2026-12-08 12:30
-  Globex,2026-12-08 13:15,2026-12-09 09:05
-  Initech,2026-12-11 09:00,2026-12-11 12:27
-  Initech,2026-12-11 13:20,
-  """
-
-// It's on this day of December 2026, and on as many days in a row.
-fn write_appointment(title: Str, day: Int, from: Str, to: Str, days: Int = 1) {
-  date = "202612{day.zero_pad(2)}"
-  write_file(
-    "work/{title}.ics",
-    "BEGIN:VCALENDAR\nBEGIN:VEVENT\nSUMMARY:{title}\nRRULE:FREQ=DAILY;COUNT={days}\n"
-      + "DTSTART:{date}T{from}00\nDTEND:{date}T{to}00\nEND:VEVENT\nEND:VCALENDAR\n",
-  )
-}
-
-const all_open = "30 questions (43:51)"
-
-// Opens a week that has passed, with the gym, small gaps and two timers that were left on.
-fn in_ordinary_week(scene: fn(HostProcess)) {
-  on_friday(72h, () => {
-    write_file("work/settings.json", ordinary_settings)
-    write_file("work/timers.csv", ordinary_timers)
-    write_appointment("Standup", 7, "0930", "0945", days: 5)
-    write_appointment("Lunch", 7, "1230", "1315", days: 5)
-    write_appointment("Gym", 7, "1800", "1900", days: 5)
-    write_appointment("Globex steering", 8, "1100", "1200")
-    write_appointment("Initech workshop", 9, "1400", "1600")
-    scene(open(all_open, friday_week))
-  })
-}
-
-// Returns just what's drawn in reply to the keys, which is quicker to search than the screen.
-fn drawn_after(process: HostProcess, keys: Str) -> Text {
-  before = process.terminal_output().size
-  process.type_text(keys)
-  _ = tasks.sleep(200ms)
-  process.terminal_output()[before..]
-}
-
-// Selects a stretch, which is given as it's listed, or by just its times.
-fn go_to(process: HostProcess, row: Str) {
-  title = "{row.first_bytes("Mon 09:00-17:00".size)} ("
-  var drawn = drawn_after(process, "\x1b[H")
-  for _ in 0..60 {
-    if drawn.contains(title) { break }
-    drawn = drawn_after(process, "\x1b[B")
-  }
-
-  shown = screen(process)
-  expect shown.contains("╭ {title}") and shown.contains("│{row}")
-}
-
-fn end_timer(process: HostProcess, stretch: Str, time: Str, expected: Str) {
-  go_to(process, stretch)
-  press(process, "e{time}\r", expected)
 }
 
 test "a forgotten timer is ended, and stays ended" with scenarios {
@@ -839,11 +694,10 @@ fn rules_of(name: Str) -> List<u8> { tzdata.tzif(name) else panic("that's a zone
 
 // Monday 7 December 2026 has passed, and she has an Acme timer for 10:00-11:00 on it.
 fn on_computer(variables: [Str], zone_files: [(Str, [u8])], scene: fn()) {
-  scenarios.run(main, autostart: false, settings: variables, files: zone_files, () => {
+  on_machine(variables, zone_files, () => {
     write_file("work/settings.json", settings)
     write_file("work/timers.csv", "project,start,end\nAcme,2026-12-07 10:00,2026-12-07 11:00\n")
-    later = Date { year: 2026, month: 12, day: 15 }.start_of_day()
-    scenarios.move_clock(later - Moment.from_ms(scenarios.checkpoint().at))
+    set_clock(Date { year: 2026, month: 12, day: 15 }.start_of_day())
     scene()
   })
 }
@@ -949,7 +803,7 @@ test "her timers go by her computer's rules, and another zone by Stet's" with sc
 test "a short name is her zone only if hers is set by it" with scenarios {
   // The file's EST is an hour ahead of the database's, which is the same as Panama.
   defined = "BEGIN:VTIMEZONE TZID:EST BEGIN:STANDARD DTSTART:19700101T000000 TZOFFSETFROM:-0400 "
-    + "TZOFFSETTO:-0400 END:STANDARD END:VTIMEZONE END:VCALENDAR"
+    + "TZOFFSETTO:-0400 END:STANDARD END:VTIMEZONE"
   (name, row) =
     each(("EST", "Mon 10:00-11:00 ? Claimed twice"), ("America/Panama", "Mon 09:00-10:00   Globex"))
   on_computer(["TZ={name}"], [], () => {
@@ -959,7 +813,7 @@ test "a short name is her zone only if hers is set by it" with scenarios {
 
     write_call("Globex review", "EST")
     file = read_file("work/office.ics") else panic("it was just written")
-    write_file("work/office.ics", file.replace("END:VCALENDAR", defined.replace(" ", "\n")))
+    write_file("work/office.ics", with_zone(defined.replace(" ", "\n"), file))
     expect_rows([row])
   })
 }
