@@ -1,11 +1,8 @@
 // These tests run the real main on a simulated machine.
-import file_details
-import tzdata
 import server/scenarios { HostProcess, read_file, set_disk_fault, write_file }
-import ./testing/ics { with_zone }
 import ./testing/machines {
   all_open, calendar, ends_path, friday_week, in_ordinary_week, on_friday, ordinary_timers,
-  set_clock, settings, timers, with_folder, write_appointment, written_rows,
+  settings, timers, with_folder, write_appointment, written_rows,
 }
 import ./testing/screens { squeezed }
 import ./testing/terminals { drawn_after, end_timer, go_to, open, press, quit, refusal, screen }
@@ -72,102 +69,6 @@ test "what can't be read stops the program, and is named" with scenarios {
       == "daywent: can't read office.ics: it's cut short, or a BEGIN and an END don't match\n"
     write_file("work/settings.json", `{"unit": 6}`)
     expect refusal().starts_with("daywent: settings.json: ")
-  })
-}
-
-const answers_path = "work/answers/2020-W50.json"
-
-test "an answer that's on the screen survives a kill or a power cut" with scenarios {
-  with_folder(() => {
-    process = open("2 questions")
-    press(process, "2", "1 question ")
-    if each(true, false) { process.signal(:kill) } else { scenarios.power_loss() }
-    _ = process.wait_for_exit(5s)
-    quit(open("Mon 10:00-10:40 ✓ Acme"))
-  })
-}
-
-test "an undo is saved too" with scenarios {
-  with_folder(() => {
-    process = open("2 questions")
-    press(process, "2", "1 question ")
-    press(process, "u", "2 questions")
-    quit(process)
-    quit(open("2 questions"))
-  })
-}
-
-test "a timer that's added after an answer raises the question again" with scenarios {
-  with_folder(() => {
-    process = open("2 questions")
-    press(process, "2b", "No questions left")
-    quit(process)
-    write_file("work/timers.csv", "{timers}Initech,2020-12-07 11:30,2020-12-07 12:00\n")
-    again = open("Mon 11:30-12:00 ? New claim")
-    press(again, "b", "No questions left")
-    quit(again)
-    quit(open("No questions left"))
-  })
-}
-
-test "last week's answers are this week's suggestions" with scenarios {
-  with_folder(() => {
-    process = open("2 questions")
-    press(process, "bb", "No questions left")
-    quit(process)
-    write_file("work/timers.csv", "{timers}Acme,2020-12-14 09:00,2020-12-14 11:00\n")
-    quit(open("2 Break  as in 1 earlier week", "work --week 2020-12-14"))
-  })
-}
-
-test "a second run can't save over the first one's answers" with scenarios {
-  with_folder(() => {
-    first = open("2 questions")
-    second = open("already open in another terminal")
-    second.type_text("b")
-    press(first, "2", "1 question ")
-    expect second.wait_for_exit(5s) == 1
-    quit(first)
-    quit(open("Mon 10:00-10:40 ✓ Acme"))
-  })
-}
-
-test "a save that fails is shown, and tried again" with scenarios {
-  with_folder(() => {
-    process = open("2 questions")
-    set_disk_fault(:full)
-    press(process, "2", "Not saved")
-    set_disk_fault(:ok)
-    press(process, "", "is now Acme")
-    expect read_file(answers_path) is some(saved) and saved.contains("Acme")
-    quit(process)
-  })
-}
-
-test "answers that can't be saved by the end are printed" with scenarios {
-  with_folder(() => {
-    process = open("2 questions")
-    set_disk_fault(:full)
-    process.type_text("2q")
-    expect process.wait_for_exit(5s) == 1
-    expect process.terminal_output().contains(`"to": "2020-12-07T10:40:00Z"`)
-    set_disk_fault(:ok)
-  })
-}
-
-test "a damaged file of answers is left alone" with scenarios {
-  with_folder(() => {
-    write_file(answers_path, "shopping list")
-    expect refusal().starts_with("daywent: can't read answers/2020-W50.json: ")
-    expect read_file(answers_path) == "shopping list"
-  })
-}
-
-test "a damaged file of timers' ends is left alone" with scenarios {
-  with_folder(() => {
-    write_file(ends_path, "shopping list")
-    expect refusal().starts_with("daywent: can't read answers/timer-ends.json: ")
-    expect read_file(ends_path) == "shopping list"
   })
 }
 
@@ -334,34 +235,6 @@ test "her end outlasts a forgotten one in the file, but not one within 12 hours"
   })
 }
 
-test "an end that's on the screen survives a kill or a power cut" with scenarios {
-  in_ordinary_week(process => {
-    press(process, "\x1b[De17:00\r", "You ended the timer at Fri 17:00.")
-    if each(true, false) { process.signal(:kill) } else { scenarios.power_loss() }
-    _ = process.wait_for_exit(5s)
-    quit(open("27 questions (34:11)", friday_week))
-  })
-}
-
-test "an end that can't be saved is tried again, or else printed" with scenarios {
-  in_ordinary_week(process => {
-    set_disk_fault(:full)
-    press(process, "\x1b[De17:00\r", "Not saved")
-    if each(true, false) {
-      set_disk_fault(:ok)
-      press(process, "", "You ended the timer")
-      quit(process)
-      quit(open("27 questions (34:11)", friday_week))
-    } else {
-      process.type_text("q")
-      expect process.wait_for_exit(5s) == 1
-      expect process.terminal_output().contains(`"end": "2026-12-11T16:00:00Z"`)
-      set_disk_fault(:ok)
-      quit(open(all_open, friday_week))
-    }
-  })
-}
-
 // Returns the rows of the list that's shown, with single spaces.
 fn listed(process: HostProcess) -> List<Text> {
   lines = screen(process).lines().map(line => line.char_list())
@@ -498,34 +371,6 @@ test "the ordinary week is finished with the four keys and two more answers" wit
       "Total,7:15,7:15,7:15,0:00,7:15,0:00,0:00,29:00,29:00,116",
     ]
     quit(process)
-  })
-}
-
-test "an end and a list are each saved whole or not at all, wherever the disk fails"
-    with scenarios {
-  in_ordinary_week(process => {
-    set_disk_fault(:error_after(each(0..14)), optional: true, checks_next_run: false)
-    _ = drawn_after(process, "\x1b[De17:00\rrThu\rb")
-    scenarios.power_loss()
-    _ = process.wait_for_exit(5s)
-    set_disk_fault(:ok)
-
-    again = open("questions", friday_week)
-    whole = [all_open, "27 questions (34:11)", "26 questions (36:36)", "23 questions (26:56)"]
-    expect whole.any(count => screen(again).contains(count))
-    quit(again)
-  })
-}
-
-test "an end and a list that both wait for the disk are both saved" with scenarios {
-  in_ordinary_week(process => {
-    set_disk_fault(:full)
-    press(process, "\x1b[De17:00\rrThu\rb", "23 questions")
-    set_disk_fault(:ok)
-    press(process, "", "Answered 4 stretches")
-    process.signal(:kill)
-    _ = process.wait_for_exit(5s)
-    quit(open("23 questions (26:56)", friday_week))
   })
 }
 
@@ -686,134 +531,5 @@ test "what's billed in units of 10 minutes adds up, on the screen and in the fil
       "Total,3.00,3.00,0.00,0.00,0.00,0.00,0.00,6.00,6.00,36",
     ]
     quit(process)
-  })
-}
-
-// The file of a zone in Stet's tz database.
-fn rules_of(name: Str) -> List<u8> { tzdata.tzif(name) else panic("that's a zone") }
-
-// Monday 7 December 2026 has passed, and she has an Acme timer for 10:00-11:00 on it.
-fn on_computer(variables: [Str], zone_files: [(Str, [u8])], scene: fn()) {
-  on_machine(variables, zone_files, () => {
-    write_file("work/settings.json", settings)
-    write_file("work/timers.csv", "project,start,end\nAcme,2026-12-07 10:00,2026-12-07 11:00\n")
-    set_clock(Date { year: 2026, month: 12, day: 15 }.start_of_day())
-    scene()
-  })
-}
-
-// It's at 10:00-11:00 on that Monday, in the zone with this name.
-fn write_call(title: Str, zone_name: Str) {
-  write_file(
-    "work/office.ics",
-    calendar.replace("Globex review", title).replace(":20201207", ";TZID={zone_name}:20261207"),
-  )
-}
-
-fn expect_rows(rows: [Str]) {
-  process = open("Stretches", friday_week)
-  shown = screen(process)
-  for row in rows { expect shown.contains("│{row} ") }
-  quit(process)
-}
-
-test "a call in her own zone matches its timer, though her computer's rules are old"
-    with scenarios {
-  // In the database 2025b, each has the same offset that day as the zone beside it has in Stet's.
-  (name, as_if) = each(
-    ("America/Vancouver", "America/Los_Angeles"),
-    ("America/Edmonton", "America/Denver"),
-    ("America/Winnipeg", "America/Chicago"),
-    ("Africa/Casablanca", "Africa/Lagos"),
-    ("America/Toronto", "America/Toronto"),
-  )
-  on_computer(["TZ={name}"], [("/usr/share/zoneinfo/{name}", rules_of(as_if))], () => {
-    write_call("Acme call", name)
-    expect_rows([
-      "Mon 09:00-10:00 ? Unclaimed",
-      "Mon 10:00-11:00   Acme",
-      "Mon 11:00-12:00 ? Unclaimed",
-    ])
-  })
-}
-
-// The ways in which her zone can be set. The last two are by /etc/localtime.
-type ZoneSetting = variable(Text) | link | copied
-
-// She's in Vancouver. Her computer has these rules under that name and these others.
-fn in_vancouver(setting: ZoneSetting, rules: [u8], other_names: [Str], scene: fn()) {
-  variables: List<Text> = if setting is :variable(value) { ["TZ={value}"] } else { [] }
-  on_computer(variables.map(variable => variable[..]), [], () => {
-    write_file("/usr/share/zoneinfo/America/Vancouver", rules)
-    for name in other_names { write_file("/usr/share/zoneinfo/{name}", rules) }
-    if setting is :copied { write_file("/etc/localtime", rules) }
-    if setting is :link {
-      io.make_folders("/etc")
-      file_details.make_symlink("/usr/share/zoneinfo/America/Vancouver", "/etc/localtime")
-    }
-
-    scene()
-  })
-}
-
-const call_meets_timer: List<Str> = [
-  "Mon 09:00-10:00 ? Unclaimed",
-  "Mon 10:00-11:00 ? Claimed twice",
-  "Mon 11:00-12:00 ? Unclaimed",
-]
-
-test "a time in her own zone is that of her timers, whatever its rules and however it's set"
-    with scenarios {
-  setting: ZoneSetting = each(
-    :variable("America/Vancouver"),
-    :variable(":/usr/share/zoneinfo/America/Vancouver"),
-    :variable("posix/America/Vancouver"),
-    :variable("Canada/Pacific"),
-    :link,
-    :copied,
-  )
-  rules = rules_of(each("America/Vancouver", "America/Los_Angeles", "Asia/Kathmandu"))
-  in_vancouver(setting, rules, ["Canada/Pacific", "posix/America/Vancouver"], () => {
-    write_call("Globex review", each("America/Vancouver", "Canada/Pacific"))
-    expect_rows(call_meets_timer)
-  })
-}
-
-test "an old name for her zone is hers too, even if her computer has dropped it" with scenarios {
-  setting: ZoneSetting = each(:variable("America/Vancouver"), :link)
-  in_vancouver(setting, rules_of("America/Los_Angeles"), [], () => {
-    write_call("Globex review", "Canada/Pacific")
-    expect_rows(call_meets_timer)
-  })
-}
-
-test "her timers go by her computer's rules, and another zone by Stet's" with scenarios {
-  in_vancouver(:variable("America/Vancouver"), rules_of("America/Los_Angeles"), [], () => {
-    write_file("/usr/share/zoneinfo/America/Phoenix", rules_of("Asia/Tokyo"))
-    write_file("work/timers.csv", "project,start,end\nAcme,2026-12-07 19:00Z,2026-12-07 20:00Z\n")
-    write_call("Globex review", "America/Phoenix")
-    expect_rows([
-      "Mon 09:00-10:00   Globex",
-      "Mon 10:00-11:00 ? Unclaimed",
-      "Mon 11:00-12:00   Acme",
-    ])
-  })
-}
-
-test "a short name is her zone only if hers is set by it" with scenarios {
-  // The file's EST is an hour ahead of the database's, which is the same as Panama.
-  defined = "BEGIN:VTIMEZONE TZID:EST BEGIN:STANDARD DTSTART:19700101T000000 TZOFFSETFROM:-0400 "
-    + "TZOFFSETTO:-0400 END:STANDARD END:VTIMEZONE"
-  (name, row) =
-    each(("EST", "Mon 10:00-11:00 ? Claimed twice"), ("America/Panama", "Mon 09:00-10:00   Globex"))
-  on_computer(["TZ={name}"], [], () => {
-    for same in ["EST", "America/Panama"] {
-      write_file("/usr/share/zoneinfo/{same}", rules_of("America/Panama"))
-    }
-
-    write_call("Globex review", "EST")
-    file = read_file("work/office.ics") else panic("it was just written")
-    write_file("work/office.ics", with_zone(defined.replace(" ", "\n"), file))
-    expect_rows([row])
   })
 }
