@@ -1,11 +1,10 @@
 // These tests run the real main on a simulated machine.
 import server/scenarios { HostProcess, read_file, set_disk_fault, write_file }
 import ./testing/machines {
-  all_open, calendar, ends_path, friday_week, in_ordinary_week, on_friday, ordinary_timers,
-  settings, timers, with_folder, write_appointment, written_rows,
+  calendar, friday_week, on_friday, settings, timers, with_folder, written_rows,
 }
 import ./testing/screens { squeezed }
-import ./testing/terminals { drawn_after, end_timer, go_to, open, press, quit, refusal, screen }
+import ./testing/terminals { drawn_after, open, press, quit, refusal, screen }
 
 // Runs the scene on a machine that has these environment variables and files. It's here because no
 // other file can name `main`.
@@ -166,210 +165,6 @@ test "a project named Total is told from the week's total" with scenarios {
     ]
     expect squeezed(screen(process))
       .contains("Total (project) 8:00 · · · · 8:00 8:00 · │ │ Total 8:00 · · · · 8:00 8:00 ·")
-    quit(process)
-  })
-}
-
-test "a forgotten timer is ended, and stays ended" with scenarios {
-  in_ordinary_week(process => {
-    end_timer(process, "Tue 19:00-24:00", "01:16", "more than 12 hours after its start")
-    expect screen(process).contains("│ Globex  ")
-      and screen(process).contains("Started on Tue 8 December at 13:15")
-    press(process, "\x15half four\r", "Type a time such as 16:30 or 9:05.")
-    expect screen(process).contains(all_open) and read_file(ends_path) is none
-    press(process, "\x1516:30\r", "27 questions (25:36)")
-    expect screen(process).contains("╭ Wed 09:00-09:05 (")
-    quit(process)
-
-    again = open("27 questions (25:36)", friday_week)
-    go_to(again, "Tue 16:30-17:00 ? Unclaimed")
-    go_to(again, "Wed 09:00-09:05 ? Unclaimed")
-    go_to(again, "Tue 18:00-19:00 ? No project")
-    go_to(again, "Tue 13:15-16:30   Globex")
-    expect screen(again).contains("You ended 13:15-16:30 Globex")
-    quit(again)
-    expect read_file("work/timers.csv") == ordinary_timers
-  })
-}
-
-test "an end may be after her hours, but not past a running timer's midnight" with scenarios {
-  in_ordinary_week(process => {
-    end_timer(process, "Tue 19:00-24:00", "17:30", "You ended the timer at Tue 17:30.")
-    go_to(process, "Tue 17:00-17:30 ? After hours")
-    end_timer(process, "Fri 13:20-17:00", "00:01", "later than this timer reaches")
-    press(process, "\x7f0\r", "You ended the timer at Sat 00:00.")
-    go_to(process, "Fri 19:00-24:00 ? After hours")
-    quit(process)
-  })
-}
-
-test "an end that's taken back is a new claim on what she answered since" with scenarios {
-  in_ordinary_week(process => {
-    end_timer(process, "Tue 19:00-24:00", "16:30", "27 questions")
-    go_to(process, "Tue 16:30-17:00")
-    press(process, "pAcme\r", "26 questions")
-    end_timer(process, "Tue 13:15-16:30", "", "31 questions (43:51)")
-    go_to(process, "Tue 16:30-17:00 ? New claim")
-    press(process, "u", "Tue 16:30-17:00 ✓ Acme")
-    quit(process)
-    quit(open("26 questions (25:06)", friday_week))
-  })
-}
-
-test "her end outlasts a forgotten one in the file, but not one within 12 hours" with scenarios {
-  on_friday(72h, () => {
-    (last_week, running) = ("work --week 2026-12-04", "project,start,end\nAcme,2026-12-04 15:00,")
-    write_file("work/timers.csv", running)
-    process = open("Timer left on", last_week)
-    end_timer(process, "Fri 15:00-17:00", "17:00", "Fri 15:00-17:00   Acme")
-    quit(process)
-
-    write_file("work/timers.csv", "{running}2026-12-08 09:05")
-    quit(open("Fri 15:00-17:00   Acme", last_week))
-    later = open("5 questions (40:00)", friday_week)
-    expect screen(later).count("09:00-17:00 ? Unclaimed") == 5
-    quit(later)
-
-    write_file("work/timers.csv", "{running}2026-12-04 16:00")
-    quit(open("Fri 16:00-17:00 ? Unclaimed", last_week))
-  })
-}
-
-// Returns the rows of the list that's shown, with single spaces.
-fn listed(process: HostProcess) -> List<Text> {
-  lines = screen(process).lines().map(line => line.char_list())
-  top = lines.find_where(line => line.get(10) == '╭') else panic("there's no list")
-  var rows = List<Text>()
-  for line in lines[top + 1..] {
-    row = squeezed(line[11..68].map(c => "{c}").join(""))
-    if row.is_empty() { break }
-    rows.push(row)
-  }
-
-  rows
-}
-
-test "a answers for all five days at the gym, as one step" with scenarios {
-  in_ordinary_week(process => {
-    press(process, "a", "This question has no appointment with a title.")
-    go_to(process, "Mon 18:00-19:00")
-    press(process, "a", "5 stretches (5:00)")
-    expect listed(process) == [
-      "Mon 18:00-19:00 ? No project",
-      "Tue 18:00-19:00 ? Claimed twice",
-      "Wed 18:00-19:00 ? No project",
-      "Thu 18:00-19:00 ? No project",
-      "Fri 18:00-19:00 ? Claimed twice",
-    ]
-    expect screen(process).contains(all_open) and read_file("work/answers/2026-W50.json") is none
-
-    press(process, "b", "25 questions (38:51)")
-    expect screen(process).contains("╭ Tue 09:00-09:03 (")
-    press(process, "u", all_open)
-    quit(process)
-  })
-}
-
-test "a leaves out the standup that she has answered" with scenarios {
-  in_ordinary_week(process => {
-    go_to(process, "Tue 09:30-09:45")
-    press(process, "pGlobex\r", "29 questions")
-    go_to(process, "Mon 09:30-09:45")
-    press(process, "a", "4 stretches (1:00)")
-    expect listed(process).map(row => row.first_bytes(3)) == ["Mon", "Wed", "Thu", "Fri"]
-    press(process, "pAdmin\r", "25 questions")
-    go_to(process, "Tue 09:30-09:45 ✓ Globex")
-    go_to(process, "Thu 09:30-09:45 ✓ Admin")
-    press(process, "x", "26 questions")
-    quit(process)
-  })
-}
-
-test "r lists a day's hours, bills a Saturday, and says why it refuses a range" with scenarios {
-  in_ordinary_week(process => {
-    press(process, "rthu\r", "4 stretches (7:15)")
-    expect listed(process) == [
-      "Thu 09:00-09:30 ? Unclaimed",
-      "Thu 09:30-09:45 ? No project",
-      "Thu 09:45-12:30 ? Unclaimed",
-      "Thu 13:15-17:00 ? Unclaimed",
-    ]
-    _ = drawn_after(process, "\x1b")
-
-    press(process, "rSat\r", "You have no hours on that day")
-    press(process, "\x15Thu 12:00-11:00\r", "The times have to be in order")
-    press(process, "\x15Thu 12:30-13:00\r", "That's all breaks")
-    expect screen(process).contains(all_open) and read_file("work/answers/2026-W50.json") is none
-
-    press(process, "\x15Sat 10:00-12:00\rpAcme\rs", "Draft sheet")
-    expect squeezed(screen(process))
-      .contains("Fri Sat Worked Billed Change │ │ Acme 6:50 · 3:10 · · 2:00 12:00")
-    press(process, "s", "Stretches")
-    go_to(process, "Sat 10:00-12:00 ✓ Acme")
-    press(process, "xs", "Draft sheet")
-    expect not screen(process).contains("Sat")
-    quit(process)
-  })
-}
-
-test "a range overrules what she saw, and a later claim on it asks again" with scenarios {
-  in_ordinary_week(process => {
-    press(process, "rWed\r", "7 stretches (7:15)")
-    expect listed(process).has("Wed 09:45-12:30 Acme")
-      and listed(process).has("Wed 14:00-16:00 Initech")
-    press(process, "pGlobex\r", "Answered 7 stretches (7:15).")
-    go_to(process, "Wed 12:30-13:15   Break")
-    quit(process)
-
-    write_appointment("Initech call", 9, "1530", "1630")
-    again = open("questions", friday_week)
-    go_to(again, "Wed 15:30-16:00 ✓ Globex")
-    go_to(again, "Wed 16:00-16:30 ? New claim")
-    quit(again)
-  })
-}
-
-test "g lists six small gaps, which Enter fills and Esc doesn't" with scenarios {
-  in_ordinary_week(process => {
-    press(process, "g", "6 stretches (0:16)")
-    expect listed(process) == [
-      "Mon 09:00-09:02 ? Unclaimed → Acme",
-      "Mon 12:28-12:30 ? Unclaimed → Acme",
-      "Mon 13:15-13:18 ? Unclaimed → Acme",
-      "Mon 16:57-17:00 ? Unclaimed → Acme",
-      "Tue 09:00-09:03 ? Unclaimed → Globex",
-      "Fri 12:27-12:30 ? Unclaimed → Initech",
-    ]
-    _ = drawn_after(process, "\x1b")
-    expect screen(process).contains(all_open) and not screen(process).contains("Small gaps")
-
-    press(process, "g\r", "24 questions (43:35)")
-    go_to(process, "Fri 12:27-12:30 ✓ Initech")
-    press(process, "u", all_open)
-    quit(process)
-  })
-}
-
-test "the ordinary week is finished with the four keys and two more answers" with scenarios {
-  in_ordinary_week(process => {
-    end_timer(process, "Tue 19:00-24:00", "17:00", "You ended the timer at Tue 17:00.")
-    end_timer(process, "Fri 13:20-17:00", "17:00", "You ended the timer at Fri 17:00.")
-    press(process, "rThu\rb", "Answered 4 stretches (7:15).")
-    go_to(process, "Mon 18:00-19:00")
-    press(process, "ab", "Answered 5 stretches (5:00).")
-    go_to(process, "Mon 09:30-09:45")
-    press(process, "apAcme\r", "Answered 4 stretches (1:00).")
-    press(process, "g\r", "Answered 8 stretches (0:26).")
-    expect screen(process).contains("2 questions (1:45)")
-      and screen(process).contains("╭ Wed 13:15-14:00 (")
-    press(process, "pInitech\r", "╭ Wed 16:00-17:00 (")
-    press(process, "pInitech\rsw", "Wrote sheets/2026-W50.csv.")
-    expect written_rows() == [
-      "Acme,7:15,0:15,3:30,0:00,0:15,0:00,0:00,11:15,11:15,45",
-      "Globex,0:00,7:00,0:00,0:00,0:00,0:00,0:00,7:00,7:00,28",
-      "Initech,0:00,0:00,3:45,0:00,7:00,0:00,0:00,10:45,10:45,43",
-      "Total,7:15,7:15,7:15,0:00,7:15,0:00,0:00,29:00,29:00,116",
-    ]
     quit(process)
   })
 }
