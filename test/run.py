@@ -2,6 +2,7 @@
 """Types into the built program, $PROGRAM, on a pseudo-terminal, and checks the sheets it writes."""
 import csv
 import fcntl
+import json
 import os
 import pty
 import shutil
@@ -13,6 +14,24 @@ from datetime import datetime, timedelta
 from pathlib import Path
 
 MONDAY = datetime(2026, 12, 7)
+WEEK_MINUTES = 7 * 24 * 60
+
+ALL_WEEK = {"hours": {day: ["00:00-24:00"] for day in "mon tue wed thu fri sat sun".split()}}
+ACME_ON_MONDAY = {"hours": {"mon": ["09:00-17:00"]}, "projects": [{"name": "Acme"}]}
+
+
+def make_folder(folder, settings):
+    os.mkdir(folder)
+    Path(folder, "settings.json").write_text(json.dumps(settings))
+
+
+def write_timers(folder, timers):
+    """Each timer is a project, a start and its minutes, which are None if it's still running."""
+    with open(f"{folder}/timers.csv", "w") as file:
+        file.write("project,start,end\n")
+        for project, start, minutes in timers:
+            end = "" if minutes is None else f"{start + timedelta(minutes=minutes):%F %R}"
+            file.write(f"{project},{start:%F %R},{end}\n")
 
 
 def sheet_after(folder, keys, zone="CET-1CEST,M3.5.0,M10.5.0/3"):
@@ -64,13 +83,8 @@ def check_own_zones():
     """A call and its timer are the same hour, however old this computer's tz database is."""
     for zone in ["America/Vancouver", "America/Edmonton", "America/Winnipeg", "Africa/Casablanca"]:
         folder = Path(zone).name
-        os.mkdir(folder)
-        Path(folder, "settings.json").write_text(
-            '{"hours": {"mon": ["09:00-12:00"]}, "projects": [{"name": "Acme"}]}'
-        )
-        Path(folder, "timers.csv").write_text(
-            f"project,start,end\nAcme,{MONDAY:%F} 10:00,{MONDAY:%F} 11:00\n"
-        )
+        make_folder(folder, {**ACME_ON_MONDAY, "hours": {"mon": ["09:00-12:00"]}})
+        write_timers(folder, [("Acme", MONDAY + timedelta(hours=10), 60)])
         Path(folder, "calendar.ics").write_text(
             "BEGIN:VCALENDAR\nBEGIN:VEVENT\nSUMMARY:Acme call\nDURATION:PT1H\n"
             f"DTSTART;TZID={zone}:{MONDAY:%Y%m%d}T100000\nEND:VEVENT\nEND:VCALENDAR\n"
@@ -82,17 +96,12 @@ def check_own_zones():
 
 def check_ten_busy_years():
     """Ten years of entries, and then a week with a new timer in every minute but the last five."""
-    os.mkdir("busy")
-    days = ", ".join(f'"{day}": ["00:00-24:00"]' for day in "mon tue wed thu fri sat sun".split())
-    Path("busy/settings.json").write_text(f'{{"hours": {{{days}}}}}')
+    make_folder("busy", ALL_WEEK)
 
     earlier = [MONDAY - timedelta(hours=3 * n) for n in range(1, 30_000)]
     timers = [(start, 90) for start in earlier]
-    timers += [(MONDAY + timedelta(minutes=n), 1) for n in range(7 * 24 * 60 - 5)]
-    with open("busy/timers.csv", "w") as file:
-        file.write("project,start,end\n")
-        for n, (start, minutes) in enumerate(timers):
-            file.write(f"P{n % 500},{start:%F %R},{start + timedelta(minutes=minutes):%F %R}\n")
+    timers += [(MONDAY + timedelta(minutes=n), 1) for n in range(WEEK_MINUTES - 5)]
+    write_timers("busy", [(f"P{n % 500}", *timer) for n, timer in enumerate(timers)])
 
     with open("busy/calendar.ics", "w") as file:
         file.write("BEGIN:VCALENDAR\n")
@@ -112,17 +121,10 @@ def check_ten_busy_years():
 
 def check_most_projects_in_decimal():
     """Each minute of the week has a project of its own, and is billed. At 0.02 each, that's 201.60."""
-    os.mkdir("decimal")
-    days = ", ".join(f'"{day}": ["00:00-24:00"]' for day in "mon tue wed thu fri sat sun".split())
-    Path("decimal/settings.json").write_text(
-        f'{{"hours": {{{days}}}, "billing_unit_minutes": 1, "sheet_times": "decimal"}}'
-    )
+    make_folder("decimal", {**ALL_WEEK, "billing_unit_minutes": 1, "sheet_times": "decimal"})
 
-    starts = [MONDAY + timedelta(minutes=n) for n in range(7 * 24 * 60)]
-    lines = [
-        f"P{n},{start:%F %R},{start + timedelta(minutes=1):%F %R}\n" for n, start in enumerate(starts)
-    ]
-    Path("decimal/timers.csv").write_text("project,start,end\n" + "".join(lines))
+    starts = [MONDAY + timedelta(minutes=n) for n in range(WEEK_MINUTES)]
+    write_timers("decimal", [(f"P{n}", start, 1) for n, start in enumerate(starts)])
 
     sheet = sheet_after("decimal", b"")
     assert sheet.pop("Total") == ("168.00", "168.00")
@@ -131,8 +133,7 @@ def check_most_projects_in_decimal():
 
 def check_longest_lists():
     """A timer starts in every minute of the week, under one meeting, after ten years of timers."""
-    os.mkdir("lists")
-    Path("lists/settings.json").write_text('{"hours": {}}')
+    make_folder("lists", {"hours": {}})
     Path("lists/calendar.ics").write_text(
         "BEGIN:VCALENDAR\nBEGIN:VEVENT\nSUMMARY:Retreat\n"
         f"DTSTART:{MONDAY:%Y%m%d}T000000\nDURATION:P7D\nEND:VEVENT\nEND:VCALENDAR\n"
@@ -140,9 +141,8 @@ def check_longest_lists():
 
     # None of the timers was stopped.
     starts = [MONDAY - timedelta(hours=3 * n) for n in range(1, 30_000)]
-    starts += [MONDAY + timedelta(minutes=n) for n in range(7 * 24 * 60)]
-    lines = [f"P{n % 500},{start:%F %R},\n" for n, start in enumerate(starts)]
-    Path("lists/timers.csv").write_text("project,start,end\n" + "".join(lines))
+    starts += [MONDAY + timedelta(minutes=n) for n in range(WEEK_MINUTES)]
+    write_timers("lists", [(f"P{n % 500}", start, None) for n, start in enumerate(starts)])
 
     sheet = sheet_after("lists", b"e0:01\r" + b"rSun 00:00-24:00\rb" + b"apAcme\r")
     assert sheet == {"Acme": ("144:00", "144:00"), "Total": ("144:00", "144:00")}, sheet
@@ -151,16 +151,10 @@ def check_longest_lists():
 
 def check_most_gaps():
     """Every other minute of the week is a gap."""
-    os.mkdir("gaps")
-    days = ", ".join(f'"{day}": ["00:00-24:00"]' for day in "mon tue wed thu fri sat sun".split())
-    Path("gaps/settings.json").write_text(f'{{"hours": {{{days}}}}}')
+    make_folder("gaps", ALL_WEEK)
 
-    starts = [MONDAY + timedelta(minutes=n) for n in range(0, 7 * 24 * 60, 2)]
-    lines = [
-        f"P{n % 2},{start:%F %R},{start + timedelta(minutes=1):%F %R}\n"
-        for n, start in enumerate(starts)
-    ]
-    Path("gaps/timers.csv").write_text("project,start,end\n" + "".join(lines))
+    starts = [MONDAY + timedelta(minutes=n) for n in range(0, WEEK_MINUTES, 2)]
+    write_timers("gaps", [(f"P{n % 2}", start, 1) for n, start in enumerate(starts)])
 
     sheet = sheet_after("gaps", b"g\r")
     assert sheet == {"P0": ("84:00",) * 2, "P1": ("84:00",) * 2, "Total": ("168:00",) * 2}, sheet
@@ -168,10 +162,7 @@ def check_most_gaps():
 
 def check_twelve_exports():
     """Each export of ten years has every call at a new time. The last two tie, but for a title."""
-    os.mkdir("exports")
-    Path("exports/settings.json").write_text(
-        '{"hours": {"mon": ["09:00-17:00"]}, "projects": [{"name": "Acme"}]}'
-    )
+    make_folder("exports", ACME_ON_MONDAY)
 
     for number in range(12):
         version = min(number, 10)
@@ -193,10 +184,7 @@ def check_twelve_exports():
 
 def check_joined_exports():
     """Twelve exports in one file have a daily call of ten years, with an exception on each day."""
-    os.mkdir("joined")
-    Path("joined/settings.json").write_text(
-        '{"hours": {"mon": ["09:00-17:00"]}, "projects": [{"name": "Acme"}]}'
-    )
+    make_folder("joined", ACME_ON_MONDAY)
 
     days = [MONDAY - timedelta(days=n) for n in range(3_650)]
     with open("joined/all.ics", "w") as file:
@@ -222,10 +210,7 @@ def check_joined_exports():
 
 def seconds_for_invitations(folder, zone):
     """Each of 3,000 calls is in a file of its own, which defines its zone as Outlook does."""
-    os.mkdir(folder)
-    Path(folder, "settings.json").write_text(
-        '{"hours": {"mon": ["09:00-17:00"]}, "projects": [{"name": "Acme"}]}'
-    )
+    make_folder(folder, ACME_ON_MONDAY)
 
     rules = "".join(
         f"BEGIN:{part}\nDTSTART:16010101T0{hour}0000\nTZOFFSETFROM:+0{hour - 1}00\n"
