@@ -1,6 +1,6 @@
 // Which projects a title mentions.
 import system { FakeDisk }
-import ./testing/folders { claimed_in, load_folder }
+import ./testing/folders { claimed_in, load_folder, load_morning, morning_settings }
 import ./testing/ics { call, file_of }
 
 with Fs, Disk, FileInfo, FileControl = FakeDisk.new()
@@ -27,4 +27,10 @@ test "an emoji or an invisible character doesn't hide the word after it" {
   title = each("🍽\u{fe0f}Lunch at Acme", "\u{200e}Lunch at Acme", "⚙\u{fe0f}Globex call with Acme")
   expect claimed_in(load_folder(titled([title]), settings: settings))
     == ["Mon 09:00-10:00 ? Claimed twice"]
+}
+
+test "an emoji is found among the categories" {
+  settings = morning_settings.replace(`"Globex"`, `"Globex", "keywords": ["🚀"]`)
+  file = file_of([call(7, 9, "SUMMARY:Planning CATEGORIES:Work,🚀")])
+  expect claimed_in(load_morning([file], settings: settings)) == ["Mon 09:00-10:00 Globex"]
 }

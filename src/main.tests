@@ -1,6 +1,6 @@
 // Starts the real main on a simulated machine. The files in scenes/ go on from there, by subject.
-import server/scenarios { write_file }
-import ./testing/machines { calendar, settings, timers, with_folder }
+import server/scenarios { read_file, write_file }
+import ./testing/machines { after_morning, calendar, friday_week, settings, timers, with_folder }
 import ./testing/terminals { open, press, quit, refusal, screen }
 
 // Runs the scene on a machine that has these environment variables and files. It's here because no
@@ -43,6 +43,16 @@ test "a project that's listed twice, in different cases, is one project" with sc
   })
 }
 
+test "the files of a week at the turn of the year have its ISO year" with scenarios {
+  after_morning(() => {
+    process = open("Week of 28 December 2026", "work --week 2027-01-01")
+    press(process, "1sw", "Wrote sheets/2026-W53.csv.")
+    quit(process)
+    expect read_file("work/answers/2026-W53.json") is not none
+      and read_file("work/sheets/2026-W53.csv") is not none
+  })
+}
+
 test "Ctrl-C isn't a success" with scenarios {
   with_folder(() => {
     process = open("2 questions")
@@ -75,5 +85,16 @@ test "an appointment that can't be read is pointed out" with scenarios {
     press(process, "!", "Globex review: it repeats in a way that isn't supported")
     press(process, "\x1b", "Mon 10:40-12:00 ? Unclaimed")
     quit(process)
+  })
+}
+
+test "a timers.csv in Latin-1 stops the program" with scenarios {
+  after_morning(() => {
+    write_file("work/timers.csv", concat([
+      "project,start,end\nM",
+      [0xfc],
+      "ller,2026-12-07 09:00,2026-12-07 10:00\n",
+    ]))
+    expect refusal(friday_week) == "daywent: timers.csv: it isn't UTF-8\n"
   })
 }

@@ -3,7 +3,7 @@ import time { Date }
 import ./app { App }
 import ./inputs { Inputs }
 import ./local_time { minute_at }
-import ./testing/folders { claimed_in, load_folder }
+import ./testing/folders { claimed_in, load_folder, load_morning, morning_settings }
 import ./testing/ics { call, file_of }
 import ./testing/places { berlin, monday_in }
 import ./timeline { Stretch }
@@ -96,6 +96,16 @@ test "a timer with a word for a break is charged unasked only if it's a project 
   }
 
   expect claimed_by_timer(name) == ["Mon 12:00-13:00 {status}"]
+}
+
+test "a timer isn't matched to a project's keywords, and \"Coffee break\" is a project" {
+  settings = morning_settings.replace(`"Acme"`, `"Acme", "keywords": ["warehouse"]`)
+  lines: List<Text> = [
+    "warehouse,2026-12-07 09:00,2026-12-07 11:00",
+    "Coffee break,2026-12-07 11:00,2026-12-07 12:00",
+  ]
+  expect claimed_in(load_morning([], lines, settings))
+    == ["Mon 09:00-11:00 warehouse", "Mon 11:00-12:00 Coffee break"]
 }
 
 // Returns the first suggestion for each question about a timer that was left on.

@@ -1,5 +1,6 @@
 // A Session runs the view with no terminal.
 import csv
+import system { FakeDisk }
 import time { Date }
 import ./answers { Answers }
 import ./calendar/copies { Skipped }
@@ -8,9 +9,12 @@ import ./inputs { EarlierWeek, Inputs }
 import ./names { Names }
 import ./preferences
 import ./sheet_times { SheetTimes }
+import ./testing/folders { load_morning }
 import ./testing/places { berlin, monday_in, this_monday }
 import ./testing/screens { squeezed }
 import ./timers
+
+with Fs, Disk, FileInfo, FileControl = FakeDisk.new()
 
 const up = "\x1b[A"
 const down = "\x1b[B"
@@ -121,6 +125,16 @@ test "a division stays inside its stretch, and can be canceled" {
   expect answers_after("d{left}{left}{left}{up}b") == ["Mon 10:00-10:01 Break"]
   expect screen_after("d{right}{right}{right}bd").contains("A single minute can't be divided.")
   expect answers_after("d{escape}b") == ["Mon 10:00-10:40 Break"]
+}
+
+test "Esc closes the search over a division, and leaves the division open" {
+  (empty, keys) = (App.new(load_morning()), "dpGlo{escape}")
+  (_, screen) = after_keys(keys, empty)
+  expect screen.contains("Divide Mon 09:00-12:00") and not screen.contains("Which project?")
+  expect after_keys("{keys}b", empty).1
+    .contains(each("Mon 09:00-10:30 ✓ Break", "Mon 10:30-12:00 ? Unclaimed"))
+  expect after_keys("{keys}bu", empty).1
+    .contains(each("1 question (3:00)", "Mon 09:00-12:00 ? Unclaimed"))
 }
 
 test "p finds a project by part of its name, or makes a new one" {

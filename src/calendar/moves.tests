@@ -1,6 +1,6 @@
 // When a moved or canceled occurrence stands, when it's in doubt and when its series drops it.
 import system { FakeDisk }
-import ../testing/folders { claimed, claimed_in, load_folder }
+import ../testing/folders { claimed, claimed_in, load_folder, load_morning }
 import ../testing/ics {
   call, canceled, file_of, last_friday, monday_and_wednesday, moved, new_file, not_this_week,
   not_tuesday, old_file, sent_as, series, she_declines, weekly,
@@ -109,6 +109,17 @@ test "an old export puts its move in doubt only if no other file has that move" 
   earlier_move = old_file([series("SEQUENCE:2"), moved(8, 12, "DTSTAMP:20261201")])
   expect claimed([old, earlier_move, lacking])
     == ["Mon 10:00-11:00 Acme", "Tue 15:00-16:00 ? Tentative", "Wed 10:00-11:00 Acme"]
+}
+
+test "two moves that tie are both asked about, even if one is in an old export" {
+  (new_sequence, expected): (Int, List<Text>) = each(
+    (1, ["Mon 10:00-11:00 ? Tentative", "Mon 11:00-12:00 ? Tentative"]),
+    (2, ["Mon 10:00-11:00 Acme"]),
+  )
+  id = "RECURRENCE-ID:20261207T090000"
+  old = old_file([weekly("SEQUENCE:0"), call(7, 11, "SEQUENCE:1 {id}")])
+  newer = old_file([weekly("SEQUENCE:2"), call(7, 10, "SEQUENCE:{new_sequence} {id}")])
+  expect claimed_in(load_morning(each([old, newer], [newer, old]))) == expected
 }
 
 test "a moved occurrence of a canceled series is a question" {

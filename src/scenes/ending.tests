@@ -1,7 +1,8 @@
 // Ending a timer with e.
 import server/scenarios { read_file, write_file }
 import ../testing/machines {
-  all_open, ends_path, friday_week, in_ordinary_week, on_friday, ordinary_timers, timers,
+  after_morning, all_open, ends_path, friday_week, in_ordinary_week, on_friday, ordinary_timers,
+  timers,
 }
 import ../testing/terminals { end_timer, go_to, open, press, quit, screen }
 
@@ -67,5 +68,23 @@ test "her end outlasts a forgotten one in the file, but not one within 12 hours"
 
     write_file("work/timers.csv", "{running}2026-12-04 16:00")
     quit(open("Fri 16:00-17:00 ? Unclaimed", last_week))
+  })
+}
+
+test "a timer that she ended is listed first, when another turns up inside it" with scenarios {
+  after_morning(() => {
+    running = "project,start,end\nAcme,2026-12-07 09:00,\n"
+    write_file("work/timers.csv", running)
+    first = open("Timer left on", friday_week)
+    press(first, "e11:00\r", "You ended the timer at Mon 11:00.")
+    quit(first)
+
+    write_file("work/timers.csv", "{running}Globex,2026-12-07 10:00,2026-12-07 10:30\n")
+    again = open("Mon 10:00-10:30 ? Claimed twice", friday_week)
+    shown = screen(again)
+    expect shown.contains("Mon 09:00-10:00   Acme") and shown.contains("Mon 10:30-11:00   Acme")
+    expect shown.cut_text("You ended 09:00-11:00 Acme") is (_, some(below))
+      and below.contains("Timer 10:00-10:30 Globex")
+    quit(again)
   })
 }

@@ -1,8 +1,9 @@
 // When the sheet is written, and what its screen and its file say.
 import server/scenarios { HostProcess, read_file, set_disk_fault, write_file }
 import ../report
+import ../testing/folders { morning_settings }
 import ../testing/machines {
-  calendar, friday_week, on_friday, settings, timers, with_folder, written_rows,
+  after_morning, calendar, friday_week, on_friday, settings, timers, with_folder, written_rows,
 }
 import ../testing/screens { squeezed }
 import ../testing/terminals { drawn_after, open, press, quit, refusal, screen }
@@ -91,6 +92,31 @@ test "a project named Total is told from the week's total" with scenarios {
     ]
     expect squeezed(screen(process))
       .contains("Total (project) 8:00 · · · · 8:00 8:00 · │ │ Total 8:00 · · · · 8:00 8:00 ·")
+    quit(process)
+  })
+}
+
+test "the week is rounded down or to the nearest unit, and the screen says which" with scenarios {
+  (direction, words, acme, total) = each(
+    ("nearest", "to the nearest", "1:45,7", "3:00,12"),
+    ("down", "down to a whole", "1:30,6", "2:45,11"),
+  )
+  after_morning(() => {
+    rounding = "\"round_week\": \"{direction}\", \"breaks\""
+    write_file("work/settings.json", morning_settings.replace(`"breaks"`, rounding))
+    write_file(
+      "work/timers.csv",
+      "project,start,end\nAcme,2026-12-07 09:00,2026-12-07 10:40\n"
+        + "Globex,2026-12-07 10:40,2026-12-07 11:53\n",
+    )
+    process = open("1 question (0:07)", friday_week)
+    press(process, "bsw", "Sheet written")
+    expect screen(process).contains("The week is rounded {words} unit of 15 min.")
+    expect written_rows() == [
+      "Acme,1:40,0:00,0:00,0:00,0:00,0:00,0:00,1:40,{acme}",
+      "Globex,1:13,0:00,0:00,0:00,0:00,0:00,0:00,1:13,1:15,5",
+      "Total,2:53,0:00,0:00,0:00,0:00,0:00,0:00,2:53,{total}",
+    ]
     quit(process)
   })
 }

@@ -10,13 +10,17 @@ import ../local_time { minute_at }
 import ../span { Minute }
 import ../timer_ends { Ends }
 import ../wording
-import ./places { this_monday }
+import ./places { berlin, this_monday }
 
 with Fs, Disk, FileInfo, FileControl = FakeDisk.new()
 
 // Her hours are the default ones, 9 to 5 on weekdays.
 pub const usual_settings =
   `{"projects": [{"name": "Acme"}, {"name": "Globex"}], "email": "ann@example.com"}`
+
+// Her hours are just 09:00-12:00 on Monday.
+pub const morning_settings = `{"hours": {"mon": ["09:00-12:00"]}, "breaks": ["lunch"], `
+  + `"projects": [{"name": "Acme"}, {"name": "Globex"}]}`
 
 // Writes these files to the folder "work", in place of any earlier ones, and loads it. What has
 // been saved in answers/ stays. The calendars are named in this order, and each timer is a line of
@@ -38,6 +42,15 @@ pub fn load_folder(
 
   next_monday = monday.plus_days(7) else panic("that's a date")
   folder.load("work", monday, place, now else minute_at(place, next_monday, 0))
+}
+
+// Loads a folder in Berlin, where she works just on Monday morning.
+pub fn load_morning(
+  calendars: [Text] = [],
+  timers: [Text] = [],
+  settings: Str = morning_settings,
+) -> Inputs {
+  load_folder(calendars, timers, settings, place: berlin())
 }
 
 pub fn save_ends(ends: Ends) {

@@ -2,6 +2,7 @@
 import time { Date }
 import server/scenarios { HostProcess, read_file, write_file }
 import ../main { on_machine }
+import ./folders { morning_settings }
 import ./terminals { open }
 
 pub const settings =
@@ -39,6 +40,14 @@ pub fn on_friday(after: Duration, scene: fn()) {
   on_machine(["TZ=CET-1CEST,M3.5.0,M10.5.0/3"], [], () => {
     write_file("work/settings.json", `{"projects": [{"name": "Acme"}, {"name": "Globex"}]}`)
     set_clock(Date { year: 2026, month: 12, day: 11 }.start_of_day() + 14h + after)
+    scene()
+  })
+}
+
+// That week and the next three have passed, and she works just on Monday mornings.
+pub fn after_morning(scene: fn()) {
+  on_friday(24h * 25, () => {
+    write_file("work/settings.json", morning_settings)
     scene()
   })
 }
