@@ -6,8 +6,8 @@ import time { Date }
 import zone { Zone }
 import ./answer_file
 import ./answers { Answers }
-import ./calendar/copies { Calendar }
-import ./calendar/events { Export }
+import ./calendar/copies { Appointments }
+import ./calendar/events { Calendar }
 import ./calendar/zones { Zones }
 import ./ends_file
 import ./inputs { EarlierWeek, Inputs }
@@ -50,14 +50,14 @@ pub fn load(
     end: minute_at(place, weeks_before(monday, -1), 0),
   }
 
-  calendar = read_calendars(folder, settings, Zones.new(place, zone_names, window), window)
+  appointments = read_calendars(folder, settings, Zones.new(place, zone_names, window), window)
   all_timers = read_timers(folder, settings, place, now, edit known)
 
   var earlier = List<EarlierWeek>()
   for back in reverse 1..history_weeks + 1 {
     its_monday = weeks_before(monday, back)
     earlier.push(EarlierWeek {
-      bare_week: settings.week(place, its_monday, calendar.entries, now),
+      bare_week: settings.week(place, its_monday, appointments.entries, now),
       answers: read_answers(folder, its_monday, edit known),
     })
   }
@@ -66,7 +66,7 @@ pub fn load(
   Inputs {
     monday,
     place,
-    bare_week: settings.week(place, monday, calendar.entries, now),
+    bare_week: settings.week(place, monday, appointments.entries, now),
     timers: all_timers,
     billing: settings.billing(),
     sheet_times: settings.sheet_times,
@@ -75,7 +75,7 @@ pub fn load(
     ends: read_ends(folder),
     written_sheet: read_if_there("{folder}/sheets/{sheet_name(monday)}"),
     earlier,
-    skipped: calendar.skipped,
+    skipped: appointments.skipped,
   }
 }
 
@@ -147,15 +147,15 @@ fn read_calendars(
   settings: Preferences,
   take zones: Zones,
   window: Span,
-) -> Calendar {
-  var exports = List<Export>()
+) -> Appointments {
+  var calendars = List<Calendar>()
   for name in io.list_names(folder) {
     if name.starts_with(".") or not name.lower_ascii().ends_with(".ics") { continue }
     bytes = io.read("{folder}/{name}")
-    exports += events.parse(bytes, settings, edit zones) catch e {
+    calendars += events.parse(bytes, settings, edit zones) catch e {
       fail Unusable { message: "can't read {name}: {e}" }
     }
   }
 
-  copies.combine(exports, settings, window)
+  copies.combine(calendars, settings, window)
 }

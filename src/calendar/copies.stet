@@ -1,11 +1,11 @@
-// Turns her calendar files into entries. An old export may lie beside a new one, so several files
-// can have a copy of one event. Here, each calendar in a file counts as a file of its own.
+// Turns her calendars into entries. An old export may lie beside a new one, so several calendars
+// can have a copy of one event. Which file a calendar came from plays no part.
 import time { Date }
 import ../entry { Choice, Entry, Kind }
 import ../local_time { resolve }
 import ../preferences { Preferences }
 import ../span { Span }
-import ./events { Event, Export, Replaced }
+import ./events { Event, Calendar, Replaced }
 import ./schedule { Problem }
 
 part proofs/copies
@@ -13,15 +13,17 @@ part proofs/copies
 // One odd event in years of appointments mustn't stop the sheet, so it's left out and reported.
 pub data Skipped { title: Text, problem: Problem }
 
-pub data Calendar { entries: List<Entry> = [], skipped: List<Skipped> = [] }
+// What all of her calendars come to.
+pub data Appointments { entries: List<Entry> = [], skipped: List<Skipped> = [] }
 
-// An event, with its file's number and its position among the events of all the files. A moved
-// occurrence is in doubt if one of its series' newest copies is canceled, or only some drop it.
-data Filed { file: Size, position: Size, event: read Event, is_in_doubt: Bool = false }
+// An event, with its calendar's number and its position among the events of all the calendars. A
+// moved occurrence is in doubt if one of its series' newest copies is canceled, or only some drop
+// it.
+data Sourced { calendar: Size, position: Size, event: read Event, is_in_doubt: Bool = false }
 
 // One occurrence of an event.
 data Meeting {
-  file: Size,
+  calendar: Size,
   position: Size,
   span: Span,
   kind: Kind,
@@ -33,32 +35,36 @@ data Meeting {
 type Findings { meetings: List<Meeting> = [], skipped: List<(Size, Skipped)> = [] }
 
 // Returns the entries that reach into `window`.
-pub fn combine(take exports: List<Export>, settings: Preferences, window: Span) -> Calendar {
+pub fn combine(
+  take calendars: List<Calendar>,
+  settings: Preferences,
+  window: Span,
+) -> Appointments {
   // Each entry comes from an event that isn't canceled, declined or ignored, and it's firm only if
   // that event is.
-  claim if have_true_digests(old exports) {
+  claim if have_true_digests(old calendars) {
     every entry in result.entries {
-      any export in old exports {
-        any event in export.events {
-          is_entry_of(entry, event, settings, window) and not is_ignored(event, export, old exports)
+      any calendar in old calendars {
+        any event in calendar.events {
+          is_entry_of(entry, event, settings, window)
+            and not is_ignored(event, calendar, old calendars)
         }
       }
     }
   }
 
-  // From here on, neither a file's name nor a duplicate of it can make any difference.
-  files = distinct(exports)
-  findings = findings_in(files, settings, window)
-  Calendar {
+  // From here on, neither the calendars' order nor a duplicate of one can make any difference.
+  findings = findings_in(distinct(calendars), settings, window)
+  Appointments {
     entries: entries_of(findings.meetings),
     skipped: findings.skipped.sorted_by(one => one.0).map(one => one.1),
   }
 }
 
-// Whether files with the same digest have the same events.
-spec fn have_true_digests(exports: [Export]) -> Bool {
-  every a in exports {
-    every b in exports { a.digest != b.digest or identical(a, b) }
+// Whether calendars with the same digest have the same events.
+spec fn have_true_digests(calendars: [Calendar]) -> Bool {
+  every a in calendars {
+    every b in calendars { a.digest != b.digest or identical(a, b) }
   }
 }
 
@@ -84,10 +90,10 @@ spec fn takes_place(event: Event, window: Span, span: Span) -> Bool {
   }
 }
 
-// Whether some file has a copy of the event that's newer than any in the event's own file.
-spec fn is_ignored(event: Event, home: Export, exports: [Export]) -> Bool {
-  not event.uid.is_empty() and any export in exports {
-    any other in export.events {
+// Whether some calendar has a copy of the event that's newer than any in the event's own calendar.
+spec fn is_ignored(event: Event, home: Calendar, calendars: [Calendar]) -> Bool {
+  not event.uid.is_empty() and any calendar in calendars {
+    any other in calendar.events {
       other.uid == event.uid
         and identical(other.replaces, event.replaces)
         and not any own in home.events { own.uid == event.uid and keeps_up(own, other) }
@@ -99,31 +105,32 @@ spec fn keeps_up(own: Event, other: Event) -> Bool {
   (own.replaces is none) == (other.replaces is none) and own.version >= other.version
 }
 
-fn distinct(take exports: List<Export>) -> List<Export> {
+fn distinct(take calendars: List<Calendar>) -> List<Calendar> {
   claim every kept in result {
-    any given in old exports { identical(kept, given) }
+    any given in old calendars { identical(kept, given) }
   }
 
-  claim every given in old exports {
+  claim every given in old calendars {
     any kept in result { kept.digest == given.digest }
   }
 
-  exports.sort_by(export => export.digest)
-  exports.dedup_by(export => export.digest)
-  exports
+  calendars.sort_by(calendar => calendar.digest)
+  calendars.dedup_by(calendar => calendar.digest)
+  calendars
 }
 
-fn findings_in(exports: [Export], settings: Preferences, window: Span) -> Findings {
-  claim every meeting in result.meetings { has_source(meeting, exports, settings, window) }
+fn findings_in(calendars: [Calendar], settings: Preferences, window: Span) -> Findings {
+  claim every meeting in result.meetings { has_source(meeting, calendars, settings, window) }
 
   var findings = Findings {}
-  for _, family in families(exports) {
+  for _, family in families(calendars) {
     findings.add_family(family, settings, window)
     prove every one in family {
-      one.file < exports.size
-        and (not is_current(one, family) or not is_ignored(one.event, exports[one.file], exports))
+      one.calendar < calendars.size
+        and (not is_current(one, family)
+          or not is_ignored(one.event, calendars[one.calendar], calendars))
     } by {
-      current_is_not_ignored(one, family, exports)
+      current_is_not_ignored(one, family, calendars)
     }
   }
 
@@ -150,20 +157,21 @@ fn entries_of(meetings: [Meeting]) -> List<Entry> {
   entries.keys()
 }
 
-// Groups the events by UID. Those that have none are only related within their own file.
-fn families(exports: [Export]) -> Map<(Text, Size?), List<Filed>> {
-  claim every _, family in result { is_family(family, exports) }
+// Groups the events by UID. Those that have none are only related within their own calendar.
+fn families(calendars: [Calendar]) -> Map<(Text, Size?), List<Sourced>> {
+  claim every _, family in result { is_family(family, calendars) }
 
-  var by_uid = Map<(Text, Size?), List<Filed>>(), position = 0
-  for file, export in exports {
-    invariant are_filed(by_uid, exports)
+  var by_uid = Map<(Text, Size?), List<Sourced>>(), position = 0
+  for number, calendar in calendars {
+    invariant are_grouped(by_uid, calendars)
 
-    for at, event in export.events {
-      invariant every done in 0..file { has_all(by_uid, done, exports[done].events) }
-      invariant has_all(by_uid, file, export.events[..at])
+    for at, event in calendar.events {
+      invariant every done in 0..number { has_all(by_uid, done, calendars[done].events) }
+      invariant has_all(by_uid, number, calendar.events[..at])
 
-      scope: Size? = if event.uid.is_empty() { file } else { none }
-      by_uid.get_or_insert((event.uid, scope), []).push(Filed { file, position, event })
+      scope: Size? = if event.uid.is_empty() { number } else { none }
+      by_uid.get_or_insert((event.uid, scope), [])
+        .push(Sourced { calendar: number, position, event })
       position += 1
     }
   }
@@ -172,7 +180,7 @@ fn families(exports: [Export]) -> Map<(Text, Size?), List<Filed>> {
 }
 
 // A family has the copies of a series or a single event, and of its moved or canceled occurrences.
-fn Findings.add_family(edit self, family: [Filed], settings: Preferences, window: Span) {
+fn Findings.add_family(edit self, family: [Sourced], settings: Preferences, window: Span) {
   claim every meeting in @meetings {
     (old @meetings).has(meeting) or any one in family {
       is_of(meeting, one.event, settings, window) and is_current(one, family)
@@ -205,10 +213,10 @@ fn Findings.add_family(edit self, family: [Filed], settings: Preferences, window
 }
 
 // Groups a family's moved and canceled occurrences by the one that they replace.
-fn by_occurrence(family: [Filed], series: [Filed]) -> Map<List<Occurrence>, List<Filed>> {
+fn by_occurrence(family: [Sourced], series: [Sourced]) -> Map<List<Occurrence>, List<Sourced>> {
   claim every _, copies in result { are_copies(copies, family) }
 
-  var groups = Map<List<Occurrence>, List<Filed>>()
+  var groups = Map<List<Occurrence>, List<Sourced>>()
   for at, one in family {
     invariant every key, copies in groups {
       every member in copies {
@@ -231,10 +239,10 @@ fn by_occurrence(family: [Filed], series: [Filed]) -> Map<List<Occurrence>, List
   groups
 }
 
-// Two files may write one occurrence's RECURRENCE-ID in different zones, or as just a date.
+// Two calendars may write one occurrence's RECURRENCE-ID in different zones, or as just a date.
 type Occurrence = at(Moment) | on(Date) | unreadable(Text)
 
-fn occurrences_of(id: Replaced, series: [Filed]) -> List<Occurrence> {
+fn occurrences_of(id: Replaced, series: [Sourced]) -> List<Occurrence> {
   if id.times.is_empty() { return [:unreadable(id.text)] }
   id.times.map(when => match when {
     :timed(wall, place) => :at(resolve(place, wall))
@@ -248,80 +256,88 @@ fn occurrences_of(id: Replaced, series: [Filed]) -> List<Occurrence> {
   })
 }
 
-// Returns the copies that aren't ignored. They're all in one file, unless the newest tie.
-fn newest(copies: [Filed]) -> List<Filed> {
-  // Nothing is kept from a file if another is ahead of it, and no newest copy is lost.
-  claim every kept in result { is_among(kept, copies) and is_not_behind(kept.file, copies) }
+// Returns the copies that aren't ignored. They're all in one calendar, unless the newest tie.
+fn newest(copies: [Sourced]) -> List<Sourced> {
+  // Nothing is kept from a calendar if another is ahead of it, and no newest copy is lost.
+  claim every kept in result {
+    is_among(kept, copies) and has_a_newest(kept.calendar, copies)
+  }
+
   claim every one in copies {
     if every other in copies { other.event.version <= one.event.version } {
       any kept in result { identical(kept, one) }
     }
   }
 
-  // An older copy never counts beside a newer one from another file.
+  // An older copy never counts beside a newer one from another calendar.
   claim every a in result {
-    every b in result { a.file == b.file or a.event.version == b.event.version }
+    every b in result {
+      a.calendar == b.calendar or a.event.version == b.event.version
+    }
   }
 
   latest = of_last_version(copies)
   best = latest.first() else return []
-  if latest.any(one => one.file != best.file) { return latest }
+  if latest.any(one => one.calendar != best.calendar) { return latest }
 
-  // Events within one file aren't copies of each other.
-  copies.filter(one => one.file == best.file)
+  // Events within one calendar aren't copies of each other.
+  copies.filter(one => one.calendar == best.calendar)
 }
 
-spec fn is_not_behind(file: Size, copies: [Filed]) -> Bool {
+// Whether this calendar has a copy that's as new as any.
+spec fn has_a_newest(calendar: Size, copies: [Sourced]) -> Bool {
   every other in copies {
     any own in copies {
-      own.file == file and own.event.version >= other.event.version
+      own.calendar == calendar and own.event.version >= other.event.version
     }
   }
 }
 
-fn of_last_version(copies: [Filed]) -> List<Filed> {
+fn of_last_version(copies: [Sourced]) -> List<Sourced> {
   best = copies.max_by(one => one.event.version) else return []
   copies.filter(one => one.event.version == best.event.version)
 }
 
-// Returns the files that have a family's series, but only at a lower SEQUENCE than another has.
-fn files_behind(family: [Filed]) -> Set<Size> {
+// Returns the calendars that have a family's series, but only at a lower SEQUENCE than another has.
+fn files_behind(family: [Sourced]) -> Set<Size> {
   series = family.filter(one => one.event.replaces is none)
   highest = series.map(one => one.event.version.sequence).max()
-  var files = Set.of(series.map(one => one.file))
+  var calendars = Set.of(series.map(one => one.calendar))
   for one in series {
-    if highest == some(one.event.version.sequence) { _ = files.swap_remove(one.file) }
+    if highest == some(one.event.version.sequence) { _ = calendars.swap_remove(one.calendar) }
   }
 
-  files
+  calendars
 }
 
 // Returns the newest copies of a moved or canceled occurrence, unless its series has dropped it.
 // A later series is taken to come with all of its exceptions.
-fn not_dropped(copies: [Filed], series: [Filed], behind: Set<Size>) -> List<Filed> {
-  claim every kept in result { is_among(kept, copies) and is_not_behind(kept.file, copies) }
+fn not_dropped(copies: [Sourced], series: [Sourced], behind: Set<Size>) -> List<Sourced> {
+  claim every kept in result {
+    is_among(kept, copies) and has_a_newest(kept.calendar, copies)
+  }
 
   latest = of_last_version(series)
   is_canceled = latest.any(other => other.event.is_canceled)
-  silent = latest.filter(other => copies.all(one => one.file != other.file))
+  silent = latest.filter(other => copies.all(one => one.calendar != other.calendar))
   current = newest(copies)
 
-  // An old export casts no doubt on a move that another file has too.
-  is_left_behind = not silent.is_empty() and current.all(one => behind.has(one.file))
+  // An old calendar casts no doubt on a move that another calendar has too.
+  is_left_behind = not silent.is_empty() and current.all(one => behind.has(one.calendar))
   current.filter_map(one => {
     later = silent.count(other => other.event.version.stamp > one.event.version.stamp)
-    drops = if behind.has(one.file) { silent.size } else { later }
+    drops = if behind.has(one.calendar) { silent.size } else { later }
     if drops > 0 and drops == latest.size {
       none
     } else {
-      Filed { ..one, is_in_doubt: later > 0 or is_left_behind or is_canceled }
+      Sourced { ..one, is_in_doubt: later > 0 or is_left_behind or is_canceled }
     }
   })
 }
 
 fn Findings.add_copies(
   edit self,
-  copies: [Filed],
+  copies: [Sourced],
   replaced: [Replaced],
   settings: Preferences,
   window: Span,
@@ -332,7 +348,7 @@ fn Findings.add_copies(
   }
 
   var meetings = List<Meeting>()
-  for Filed { file, position, event, is_in_doubt } in copies {
+  for Sourced { calendar, position, event, is_in_doubt } in copies {
     invariant every meeting in meetings {
       any one in copies { is_of(meeting, one.event, settings, window) }
     }
@@ -346,7 +362,7 @@ fn Findings.add_copies(
     if spans.is_empty() { continue }
     choices = event.choices(settings)
     meetings += spans.map(span => Meeting {
-      file,
+      calendar,
       position,
       span,
       kind: if is_in_doubt or has_stray_exception(event, span, replaced, copies) {
@@ -359,13 +375,13 @@ fn Findings.add_copies(
     })
   }
 
-  files = Set.of(copies.map(one => one.file)).keys()
-  @meetings += if files.size > 1 { reconcile(meetings, files) } else { meetings }
+  calendars = Set.of(copies.map(one => one.calendar)).keys()
+  @meetings += if calendars.size > 1 { reconcile(meetings, calendars) } else { meetings }
 }
 
 // Whether an EXDATE or a RECURRENCE-ID is written with the date of this occurrence of a series, but
 // matches no occurrence. It may have been meant for this one.
-fn has_stray_exception(event: Event, span: Span, replaced: [Replaced], series: [Filed]) -> Bool {
+fn has_stray_exception(event: Event, span: Span, replaced: [Replaced], series: [Sourced]) -> Bool {
   if event.replaces is not none { return false }
   :timed(times) = event.timing else return false
   date = times.date_of(span)
@@ -374,11 +390,11 @@ fn has_stray_exception(event: Event, span: Span, replaced: [Replaced], series: [
   })
 }
 
-// Merges the meetings of copies that tie, which are in these files.
-fn reconcile(meetings: [Meeting], files: [Size]) -> List<Meeting> {
-  // A meeting is firm exactly when each of the files has it, and none has it in doubt.
+// Merges the meetings of copies that tie, which are in these calendars.
+fn reconcile(meetings: [Meeting], calendars: [Size]) -> List<Meeting> {
+  // A meeting is firm exactly when each of the calendars has it, and none has it in doubt.
   claim every merged in result {
-    (merged.kind is :appointment) == is_undoubted(merged, meetings, files)
+    (merged.kind is :appointment) == is_undoubted(merged, meetings, calendars)
   }
 
   claim every merged in result { merged.kind is :appointment | :tentative }
@@ -398,18 +414,18 @@ fn reconcile(meetings: [Meeting], files: [Size]) -> List<Meeting> {
 
   meetings
     .group_by(one => (one.span, one.choices))
-    .map((_, alike) => Meeting { ..alike[0], kind: agreed_kind(alike, files) })
+    .map((_, alike) => Meeting { ..alike[0], kind: agreed_kind(alike, calendars) })
 }
 
 spec fn is_alike(a: Meeting, b: Meeting) -> Bool { a.span == b.span and a.choices == b.choices }
 
-spec fn is_undoubted(merged: Meeting, meetings: [Meeting], files: [Size]) -> Bool {
-  (every file in files {
-    any one in meetings { one.file == file and is_alike(one, merged) }
+spec fn is_undoubted(merged: Meeting, meetings: [Meeting], calendars: [Size]) -> Bool {
+  (every calendar in calendars {
+    any one in meetings { one.calendar == calendar and is_alike(one, merged) }
   }) and every one in meetings { not is_alike(one, merged) or one.kind is :appointment }
 }
 
-fn agreed_kind(alike: [Meeting], files: [Size]) -> Kind {
-  is_in_all = files.all(file => alike.any(one => one.file == file))
+fn agreed_kind(alike: [Meeting], calendars: [Size]) -> Kind {
+  is_in_all = calendars.all(calendar => alike.any(one => one.calendar == calendar))
   if is_in_all and alike.all(one => one.kind is :appointment) { :appointment } else { :tentative }
 }

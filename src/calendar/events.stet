@@ -4,12 +4,12 @@ import ../entry { Choice, Kind }
 import ../preferences { Preferences }
 import ../span { Span }
 import ./schedule { Problem, Schedule, When }
-import ./syntax { Component, Property }
+import ./syntax { Component, Property, Vcalendar }
 import ./zones { Zones }
 
-// One calendar. Its digest covers all that its events were read from, and so stands for it,
-// whichever file it's in.
-pub data Export { digest: [u8; 32], events: List<Event> }
+// The events of one export or saved message. A file may have several. The digest covers all that
+// the events were read from, and so stands for the calendar, whichever file it's in.
+pub data Calendar { digest: [u8; 32], events: List<Event> }
 
 // An occurrence that was moved or canceled is an event of its own, with its series' UID.
 pub data Event {
@@ -33,17 +33,17 @@ pub Version is Ordered
 
 pub type Timing = timed(Schedule) | all_day | unreadable(Problem)
 
-pub fn parse(bytes: [u8], settings: Preferences, edit zones: Zones) -> List<Export> {
+pub fn parse(bytes: [u8], settings: Preferences, edit zones: Zones) -> List<Calendar> {
   var calendars = syntax.parse(bytes)
 
   // A message that's ignored mustn't define zones for the rest of its file either.
   calendars.retain(calendar => calendar.components.any(part => counts(part, calendar, settings)))
   zones.begin_file(calendars)
-  calendars.map(calendar => export_of(calendar, settings, edit zones))
+  calendars.map(calendar => read_calendar(calendar, settings, edit zones))
 }
 
 // A reply or a proposal changes nothing in her calendar, unless it's her own refusal.
-fn counts(part: Component, calendar: syntax.Calendar, settings: Preferences) -> Bool {
+fn counts(part: Component, calendar: Vcalendar, settings: Preferences) -> Bool {
   match calendar.components[0].text("METHOD").upper_ascii() {
     "COUNTER" | "DECLINECOUNTER" | "REFRESH" => false
     "REPLY" => her_reply(part, settings) == "DECLINED"
@@ -51,7 +51,7 @@ fn counts(part: Component, calendar: syntax.Calendar, settings: Preferences) -> 
   }
 }
 
-fn export_of(calendar: syntax.Calendar, settings: Preferences, edit zones: Zones) -> Export {
+fn read_calendar(calendar: Vcalendar, settings: Preferences, edit zones: Zones) -> Calendar {
   components = calendar.components
   zones.begin_calendar(calendar)
   var events = List<Event>()
@@ -71,7 +71,7 @@ fn export_of(calendar: syntax.Calendar, settings: Preferences, edit zones: Zones
     })
   }
 
-  Export { digest: sha256.sha256(calendar.lines + zones.definitions_used()), events }
+  Calendar { digest: sha256.sha256(calendar.lines + zones.definitions_used()), events }
 }
 
 fn replaced_by(event: Component, edit zones: Zones) -> Replaced? {

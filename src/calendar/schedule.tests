@@ -11,7 +11,7 @@ import ../testing/ics {
 }
 import ../testing/places { berlin, this_monday }
 import ../timer_ends { Ends }
-import ./copies { Calendar }
+import ./copies { Appointments }
 
 with Fs, Disk, FileInfo, FileControl = FakeDisk.new()
 
@@ -20,7 +20,7 @@ test "all-day events, reminders and other weeks claim nothing" {
     "DTSTART;VALUE=DATE:20261019 DTEND;VALUE=DATE:20261020",
     "DTSTART:20261019T090000",
     "DTSTART:20261018T230000 DTEND:20261019T000000",
-  ])) == Calendar {}
+  ])) == Appointments {}
 }
 
 test "an all-day event that Outlook writes from midnight to midnight isn't charged" {

@@ -8,9 +8,9 @@ pub data Property { name: Text, parameters: Map<Text, Text>, value: Text }
 // `parent` is the position of the component that this one is inside.
 pub data Component { name: Text, parent: Size?, properties: List<Property> = [] }
 
-// One VCALENDAR, with its components in the order in which they begin. `lines` is its text,
-// unfolded and with no blank lines.
-pub data Calendar { components: List<Component> = [], lines: Text = "" }
+// One calendar as it's written, with its components in the order in which they begin. `lines` is
+// its text, unfolded and with no blank lines.
+pub data Vcalendar { components: List<Component> = [], lines: Text = "" }
 
 pub table Damage | message: LogLine {
   not_a_calendar | "it isn't an iCalendar file"
@@ -52,13 +52,13 @@ data Place { calendar: Size, component: Size }
 const first_line = "BEGIN:VCALENDAR"
 
 // Returns a file's calendars. A component that's outside them all goes with the one before it.
-pub fn parse(bytes: [u8]) -> List<Calendar> {
+pub fn parse(bytes: [u8]) -> List<Vcalendar> {
   text = unfold(bytes)
   if not text.trim().first_bytes(first_line.size).equals_no_case_ascii(first_line) {
     fail Damage.not_a_calendar
   }
 
-  var calendars = List<Calendar>(), open = List<Place>()
+  var calendars = List<Vcalendar>(), open = List<Place>()
   for line in lines_of(text) {
     if line.is_blank() { continue }
     property = parse_line(line) else fail Damage.bad_line
@@ -84,9 +84,9 @@ pub fn parse(bytes: [u8]) -> List<Calendar> {
 }
 
 // Adds a component that begins inside `outer`, and returns its place.
-fn begin(name: Str, outer: Place?, edit calendars: List<Calendar>) -> Place {
+fn begin(name: Str, outer: Place?, edit calendars: List<Vcalendar>) -> Place {
   is_calendar = name == "VCALENDAR" or calendars.is_empty()
-  if is_calendar { calendars.push(Calendar {}) }
+  if is_calendar { calendars.push(Vcalendar {}) }
   parent = if is_calendar { none } else { outer }
   calendar = parent?.calendar else calendars.size - 1
   edit components = calendars[calendar].components

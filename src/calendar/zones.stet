@@ -5,7 +5,7 @@ import zone { LocalTime, Offset, Zone }
 import ../local_time
 import ../span { Span }
 import ./recurrence { Rule }
-import ./syntax { Calendar }
+import ./syntax { Vcalendar }
 
 // A STANDARD or DAYLIGHT part of a VTIMEZONE, as it's written.
 data Observance { first: Text, before: Text, after: Text, rules: List<Text>, dates: List<Text> }
@@ -33,19 +33,19 @@ pub fn Zones.new(home: Zone, home_names: [Text], window: Span) -> Zones {
   Zones { home: Frozen.of(home), home_names, horizon }
 }
 
-pub fn Zones.begin_file(edit self, calendars: [Calendar]) {
+pub fn Zones.begin_file(edit self, calendars: [Vcalendar]) {
   @in_file.clear()
   for calendar in calendars { add_definitions(calendar, edit @in_file) }
 }
 
 // From here on, a name means what it does in this calendar, or else in the rest of its file.
-pub fn Zones.begin_calendar(edit self, calendar: Calendar) {
+pub fn Zones.begin_calendar(edit self, calendar: Vcalendar) {
   @in_calendar.clear()
   @found.clear()
   add_definitions(calendar, edit @in_calendar)
 }
 
-fn add_definitions(calendar: Calendar, edit defined: Definitions) {
+fn add_definitions(calendar: Vcalendar, edit defined: Definitions) {
   for part in calendar.components {
     parent = calendar.components[part.parent else continue]
     if parent.name != "VTIMEZONE" { continue }

@@ -1,6 +1,6 @@
 // Reads one calendar file with no folder, in a fortnight when the clocks change.
 import time { Date }
-import ../calendar/copies { Calendar }
+import ../calendar/copies { Appointments }
 import ../calendar/events
 import ../calendar/zones { Zones }
 import ../local_time
@@ -12,7 +12,7 @@ import ./places { berlin }
 
 // Reads a calendar in Berlin, for the fortnight from Monday 19 October 2026. The clocks go back on
 // the 25th there, and on 1 November in New York.
-pub fn read_bytes(bytes: [u8]) -> Calendar {
+pub fn read_bytes(bytes: [u8]) -> Appointments {
   settings = preferences.parse(usual_settings)
   start = local_time.minute_at(berlin(), Date { year: 2026, month: 10, day: 19 }, 0)
   window = Span { start, end: start + 14 * 1440 + 60 }
@@ -20,7 +20,7 @@ pub fn read_bytes(bytes: [u8]) -> Calendar {
   copies.combine(events.parse(bytes, settings, edit known), settings, window)
 }
 
-pub fn times_in(calendar: Calendar) -> List<Text> {
+pub fn times_in(calendar: Appointments) -> List<Text> {
   calendar.entries.map(found => {
     "{berlin().format("%d %H:%M", local_time.moment_of(found.span.start))} +{found.span.length()}"
   })

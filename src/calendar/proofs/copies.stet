@@ -3,13 +3,13 @@ part of copies
 
 spec fn has_source(
   meeting: Meeting,
-  exports: [Export],
+  calendars: [Calendar],
   settings: Preferences,
   window: Span,
 ) -> Bool {
-  any export in exports {
-    any event in export.events {
-      is_of(meeting, event, settings, window) and not is_ignored(event, export, exports)
+  any calendar in calendars {
+    any event in calendar.events {
+      is_of(meeting, event, settings, window) and not is_ignored(event, calendar, calendars)
     }
   }
 }
@@ -21,25 +21,28 @@ spec fn is_of(meeting: Meeting, event: Event, settings: Preferences, window: Spa
 }
 
 // Whether these events have one UID, and no other event has it.
-spec fn is_family(family: [Filed], exports: [Export]) -> Bool {
+spec fn is_family(family: [Sourced], calendars: [Calendar]) -> Bool {
   every one in family {
-    is_in_its_file(one, exports)
+    is_in_its_calendar(one, calendars)
       and (every other in family { other.event.uid == one.event.uid })
-      and (one.event.uid.is_empty() or every file, export in exports {
-        every event in export.events { event.uid != one.event.uid or holds(family, file, event) }
+      and (one.event.uid.is_empty() or every number, calendar in calendars {
+        every event in calendar.events {
+          event.uid != one.event.uid or holds(family, number, event)
+        }
       })
   }
 }
 
-spec fn is_in_its_file(one: Filed, exports: [Export]) -> Bool {
-  one.file < exports.size and any event in exports[one.file].events { identical(event, one.event) }
+spec fn is_in_its_calendar(one: Sourced, calendars: [Calendar]) -> Bool {
+  one.calendar < calendars.size
+    and any event in calendars[one.calendar].events { identical(event, one.event) }
 }
 
 // Whether each event so far is under its own UID.
-spec fn are_filed(by_uid: Map<(Text, Size?), List<Filed>>, exports: [Export]) -> Bool {
+spec fn are_grouped(by_uid: Map<(Text, Size?), List<Sourced>>, calendars: [Calendar]) -> Bool {
   every key, family in by_uid {
     every one in family {
-      is_in_its_file(one, exports)
+      is_in_its_calendar(one, calendars)
         and one.event.uid == key.0
         and (key.0.is_empty() or key.1 is none)
     }
@@ -47,30 +50,32 @@ spec fn are_filed(by_uid: Map<(Text, Size?), List<Filed>>, exports: [Export]) ->
 }
 
 // Whether each of these events that has a UID is in its family.
-spec fn has_all(by_uid: Map<(Text, Size?), List<Filed>>, file: Int, events: [Event]) -> Bool {
+spec fn has_all(by_uid: Map<(Text, Size?), List<Sourced>>, calendar: Int, events: [Event]) -> Bool {
   every event in events {
     event.uid.is_empty()
-      or (by_uid.get((event.uid, none)) is some(family) and holds(family, file, event))
+      or (by_uid.get((event.uid, none)) is some(family) and holds(family, calendar, event))
   }
 }
 
-spec fn is_among(one: Filed, list: [Filed]) -> Bool { holds(list, one.file, one.event) }
+spec fn is_among(one: Sourced, list: [Sourced]) -> Bool { holds(list, one.calendar, one.event) }
 
-spec fn holds(family: [Filed], file: Int, event: Event) -> Bool {
-  any one in family { one.file == file and identical(one.event, event) }
+spec fn holds(family: [Sourced], calendar: Int, event: Event) -> Bool {
+  any one in family { one.calendar == calendar and identical(one.event, event) }
 }
 
-// Whether this one's file is as far on as every copy of it in the family.
-spec fn is_current(one: Filed, family: [Filed]) -> Bool {
+// Whether this one's calendar is as far on as every copy of it in the family.
+spec fn is_current(one: Sourced, family: [Sourced]) -> Bool {
   every other in family {
     if identical(other.event.replaces, one.event.replaces) {
-      any own in family { own.file == one.file and keeps_up(own.event, other.event) }
+      any own in family {
+        own.calendar == one.calendar and keeps_up(own.event, other.event)
+      }
     }
   }
 }
 
 // Whether these are occurrences of the family, and none of their copies is left out.
-spec fn are_copies(copies: [Filed], family: [Filed]) -> Bool {
+spec fn are_copies(copies: [Sourced], family: [Sourced]) -> Bool {
   every one in copies {
     is_among(one, family) and one.event.replaces is not none and every other in family {
       not identical(other.event.replaces, one.event.replaces) or is_among(other, copies)
@@ -78,15 +83,18 @@ spec fn are_copies(copies: [Filed], family: [Filed]) -> Bool {
   }
 }
 
-proof fn current_is_not_ignored(one: Filed, family: [Filed], exports: [Export]) {
-  require is_family(family, exports) and is_among(one, family)
+proof fn current_is_not_ignored(one: Sourced, family: [Sourced], calendars: [Calendar]) {
+  require is_family(family, calendars) and is_among(one, family)
 
-  claim one.file < exports.size
-    and (not is_current(one, family) or not is_ignored(one.event, exports[one.file], exports))
+  claim one.calendar < calendars.size
+    and (not is_current(one, family)
+      or not is_ignored(one.event, calendars[one.calendar], calendars))
 }
 
-proof fn newest_is_current(one: Filed, copies: [Filed], family: [Filed]) {
-  require are_copies(copies, family) and is_among(one, copies) and is_not_behind(one.file, copies)
+proof fn newest_is_current(one: Sourced, copies: [Sourced], family: [Sourced]) {
+  require are_copies(copies, family)
+    and is_among(one, copies)
+    and has_a_newest(one.calendar, copies)
 
   claim is_among(one, family) and is_current(one, family)
 }
