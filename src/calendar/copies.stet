@@ -5,10 +5,10 @@ import ../entry { Choice, Entry, Kind }
 import ../local_time { resolve }
 import ../preferences { Preferences }
 import ../span { Span }
-import ./events { Event, Calendar, Replaced }
+import ./events { Calendar, Event, Replaced, Version }
 import ./schedule { Problem }
 
-part proofs/copies
+part moves, proofs/copies
 
 // One odd event in years of appointments mustn't stop the sheet, so it's left out and reported.
 pub data Skipped { title: Text, problem: Problem }
@@ -16,9 +16,8 @@ pub data Skipped { title: Text, problem: Problem }
 // What all of her calendars come to.
 pub data Appointments { entries: List<Entry> = [], skipped: List<Skipped> = [] }
 
-// An event, with its calendar's number and its position among the events of all the calendars. A
-// moved occurrence is in doubt if one of its series' newest copies is canceled, or only some drop
-// it.
+// An event, with its calendar's number and its position among the events of all the calendars. Only
+// a moved occurrence can be in doubt, and `fate` says when.
 data Sourced { calendar: Size, position: Size, event: read Event, is_in_doubt: Bool = false }
 
 // One occurrence of an event.
@@ -187,10 +186,11 @@ fn Findings.add_family(edit self, family: [Sourced], settings: Preferences, wind
     }
   }
 
-  series = newest(family.filter(one => one.event.replaces is none))
+  series_copies = family.filter(one => one.event.replaces is none)
+  series = newest(series_copies)
   prove every one in series { is_among(one, family) and is_current(one, family) }
 
-  behind = files_behind(family)
+  latest = LatestSeries.of(series_copies)
   var replaced = List<Replaced>()
   for _, copies in by_occurrence(family, series) {
     // Each meeting that has been added comes from a copy that's current.
@@ -200,7 +200,7 @@ fn Findings.add_family(edit self, family: [Sourced], settings: Preferences, wind
       }
     }
 
-    kept = not_dropped(copies, series, behind)
+    kept = not_dropped(copies, latest)
     prove every one in kept { is_among(one, family) and is_current(one, family) } by {
       newest_is_current(one, copies, family)
     }
@@ -210,50 +210,6 @@ fn Findings.add_family(edit self, family: [Sourced], settings: Preferences, wind
   }
 
   @add_copies(series, replaced, settings, window)
-}
-
-// Groups a family's moved and canceled occurrences by the one that they replace.
-fn by_occurrence(family: [Sourced], series: [Sourced]) -> Map<List<Occurrence>, List<Sourced>> {
-  claim every _, copies in result { are_copies(copies, family) }
-
-  var groups = Map<List<Occurrence>, List<Sourced>>()
-  for at, one in family {
-    invariant every key, copies in groups {
-      every member in copies {
-        is_among(member, family)
-          and member.event.replaces is some(id)
-          and occurrences_of(id, series) == key
-      }
-    }
-
-    invariant every i in 0..at {
-      if family[i].event.replaces is some(id) {
-        groups.get(occurrences_of(id, series)) is some(copies) and is_among(family[i], copies)
-      }
-    }
-
-    id = one.event.replaces else continue
-    groups.get_or_insert(occurrences_of(id, series), []).push(one)
-  }
-
-  groups
-}
-
-// Two calendars may write one occurrence's RECURRENCE-ID in different zones, or as just a date.
-type Occurrence = at(Moment) | on(Date) | unreadable(Text)
-
-fn occurrences_of(id: Replaced, series: [Sourced]) -> List<Occurrence> {
-  if id.times.is_empty() { return [:unreadable(id.text)] }
-  id.times.map(when => match when {
-    :timed(wall, place) => :at(resolve(place, wall))
-    :day(date) => {
-      for one in series {
-        if one.event.timing is :timed(times) { return :at(times.start_at(when)) }
-      }
-
-      :on(date)
-    }
-  })
 }
 
 // Returns the copies that aren't ignored. They're all in one calendar, unless the newest tie.
@@ -296,43 +252,6 @@ spec fn has_a_newest(calendar: Size, copies: [Sourced]) -> Bool {
 fn of_last_version(copies: [Sourced]) -> List<Sourced> {
   best = copies.max_by(one => one.event.version) else return []
   copies.filter(one => one.event.version == best.event.version)
-}
-
-// Returns the calendars that have a family's series, but only at a lower SEQUENCE than another has.
-fn files_behind(family: [Sourced]) -> Set<Size> {
-  series = family.filter(one => one.event.replaces is none)
-  highest = series.map(one => one.event.version.sequence).max()
-  var calendars = Set.of(series.map(one => one.calendar))
-  for one in series {
-    if highest == some(one.event.version.sequence) { _ = calendars.swap_remove(one.calendar) }
-  }
-
-  calendars
-}
-
-// Returns the newest copies of a moved or canceled occurrence, unless its series has dropped it.
-// A later series is taken to come with all of its exceptions.
-fn not_dropped(copies: [Sourced], series: [Sourced], behind: Set<Size>) -> List<Sourced> {
-  claim every kept in result {
-    is_among(kept, copies) and has_a_newest(kept.calendar, copies)
-  }
-
-  latest = of_last_version(series)
-  is_canceled = latest.any(other => other.event.is_canceled)
-  silent = latest.filter(other => copies.all(one => one.calendar != other.calendar))
-  current = newest(copies)
-
-  // An old calendar casts no doubt on a move that another calendar has too.
-  is_left_behind = not silent.is_empty() and current.all(one => behind.has(one.calendar))
-  current.filter_map(one => {
-    later = silent.count(other => other.event.version.stamp > one.event.version.stamp)
-    drops = if behind.has(one.calendar) { silent.size } else { later }
-    if drops > 0 and drops == latest.size {
-      none
-    } else {
-      Sourced { ..one, is_in_doubt: later > 0 or is_left_behind or is_canceled }
-    }
-  })
 }
 
 fn Findings.add_copies(
