@@ -1,4 +1,5 @@
 // The state of the interface, and what the user can do to it. It knows nothing about the screen.
+// Its dialogs are in dialogs.stet.
 import ./answering { adds_just, is_answered, with_answer, with_answers }
 import ./answers { Answers, differ_only_in }
 import ./batch { Batch, Range, can_be_listed }
@@ -13,17 +14,10 @@ import ./timer_ends { Ends }
 import ./timers { Timer }
 import ./wording
 
-// A division starts on a quarter of an hour, and moves by one, wherever the stretch allows.
-const quarter = 15
+part dialogs
 
 // What undo goes back to: how things stood before a change, and where that change was made.
 data Earlier { answers: Answers, ends: Ends, names: Names, minute: Minute }
-
-// While she types a project's name. `selected` is a position among the matches.
-pub data Search { typed: Text = "", selected: Size = 0 }
-
-// While she types a time or a range. `refusal` says what was wrong with the last that she entered.
-pub data Prompt { typed: Text = "", refusal: Text = "" }
 
 pub type Page = review | sheet | skipped_events
 
@@ -38,17 +32,13 @@ pub type App {
   pub readonly answers: Answers,
   pub readonly stretches: List<Stretch>,
   pub readonly selected: Size = 0,
-  pub readonly first_part: Span? = none,      // of the selected stretch, while she's dividing it
-  pub readonly batch: Frozen<Batch>? = none,  // while she's looking at a list
+  pub readonly mode: Mode = no_dialog,
   pub readonly sheet_file: SheetFile = :missing,
   written_sheet: List<u8>?,
   pub page: Page = :review,
   pub notice: Text = "",
   pub save_failure: Text? = none,
   pub readonly names: Names,
-  pub search: Search? = none,
-  pub end_prompt: Prompt? = none,
-  pub range_prompt: Prompt? = none,
   past: List<Frozen<Earlier>> = [],
 }
   // The screen is never behind her answers or her ends.
@@ -59,14 +49,14 @@ pub type App {
   }
 
   // What she's dividing is the stretch that's selected.
-  claim if @first_part is some(part) {
+  claim if @mode.subject() is :first_part(part) {
     @stretches.get(@selected) is some(whole)
       and part.start == whole.span.start
       and part.end < whole.span.end
   }
 
   // A list that she can answer has no minute that she has answered for.
-  claim if @batch is some(listed) { can_be_listed(listed.stretches, @week, @answers) }
+  claim if @mode.subject() is :list(listed) { can_be_listed(listed.stretches, @week, @answers) }
 
   claim every method { identical(@inputs, old @inputs) }
 
@@ -131,7 +121,7 @@ pub fn App.suggestions_for(self, span: Span) -> List<Suggestion> {
 }
 
 pub fn App.select(edit self, at: Size) {
-  if @first_part is none { @selected = at }
+  if @mode.subject() is not :first_part(_) { @selected = at }
 }
 
 // Goes on to the next question, or round to the first.
@@ -149,16 +139,15 @@ pub fn App.previous_question(edit self) {
   @select(earlier else @stretches.find_last_where(is_open) else @selected)
 }
 
-// Answers for the selected stretch, and goes on to the next question if that settles one. If she's
-// dividing it, this answers for the first part, and goes on to the rest. If she's looking at a
-// list, this answers for all of that instead.
+// Answers for whatever she's choosing for. After a first part, she goes on to the rest of its
+// stretch, and after a question or a list, to the next question.
 pub fn App.choose(edit self, choice: Choice) {
-  claim if old @batch is some(listed) {
+  claim if (old @mode).subject() is :list(listed) {
     adds_just(listed.stretches, @week, old @answers, @answers)
       and (every stretch in listed.stretches { is_answered(@week, @answers, stretch.span, choice) })
       and can_undo_to(@past, old @past, old @answers, old @ends)
   } else if (old self).current() is some(stretch) {
-    span = old @first_part else stretch.span
+    span = if (old @mode).subject() is :first_part(part) { part } else { stretch.span }
     differ_only_in(span, old @answers, @answers)
       and is_answered(@week, @answers, span, choice)
       and can_undo_to(@past, old @past, old @answers, old @ends)
@@ -166,57 +155,24 @@ pub fn App.choose(edit self, choice: Choice) {
     @answers.list == old @answers.list
   }
 
-  @search = none
-  if @batch is some(listed) {
-    return @record_batch(listed.stretches, List.filled(listed.stretches.size, choice))
+  match replace(edit @mode, no_dialog).subject() {
+    :stretch => {
+      stretch = @current() else return
+      @record(stretch.span, choice)
+      if is_open(stretch) { @next_question() }
+    }
+    :first_part(part) => {
+      @record(part, choice)
+      @selected += 1
+    }
+    :list(listed) => @record_batch(listed.stretches, List.filled(listed.stretches.size, choice))
   }
-
-  stretch = @current() else return
-  if @first_part.take() is some(part) {
-    @record(part, choice)
-    @selected += 1
-  } else {
-    @record(stretch.span, choice)
-    if is_open(stretch) { @next_question() }
-  }
 }
-
-pub fn App.start_dividing(edit self) {
-  span = (@current() else return).span
-  if span.length() == 1 {
-    @notice = "A single minute can't be divided."
-    return
-  }
-
-  middle = span.start + span.length() / 2
-  rounded = (middle + quarter / 2).floor_div(quarter) * quarter
-  @divide_at(if span.start < rounded < span.end { rounded } else { middle })
-}
-
-pub type Nudge = minute_earlier | minute_later | quarter_earlier | quarter_later
-
-pub fn App.move_division(edit self, nudge: Nudge) {
-  end = (@first_part else return).end
-  @divide_at(match nudge {
-    :minute_earlier => end - 1
-    :minute_later => end + 1
-    :quarter_earlier => (end - 1).floor_div(quarter) * quarter
-    :quarter_later => (end + 1).round_up(quarter)
-  })
-}
-
-// Each part keeps at least a minute.
-fn App.divide_at(edit self, minute: Int) {
-  span = @stretches[@selected].span
-  @first_part = Span { start: span.start, end: minute.clamp(span.start + 1, span.end - 1) }
-}
-
-pub fn App.stop_dividing(edit self) { @first_part = none }
 
 fn App.record(edit self, span: Span, choice: Choice) {
   proved require has_same_entries(@week, span.start, span.end)
 
-  claim identical(@inputs, old @inputs) and @first_part is none
+  claim identical(@inputs, old @inputs) and @mode.subject() is :stretch
   claim is_answered(@week, @answers, span, choice)
   claim differ_only_in(span, old @answers, @answers)
   claim can_undo_to(@past, old @past, old @answers, old @ends)
@@ -227,32 +183,18 @@ fn App.record(edit self, span: Span, choice: Choice) {
   @notice = "{@describe(span)} is now {choice.label()}."
 }
 
-pub fn App.list_alike(edit self) {
-  chosen = @current() else fail batch.Refusal.not_a_question
-  @batch = Frozen.of(batch.alike(@week, @answers, chosen))
-}
-
-pub fn App.list_range(edit self, range: Range) {
-  @batch = Frozen.of(batch.in_range(range, @week, @answers))
-  @range_prompt = none
-}
-
-pub fn App.list_gaps(edit self) { @batch = Frozen.of(batch.small_gaps(@week, @answers)) }
-
-pub fn App.cancel_batch(edit self) { @batch = none }
-
 pub fn App.project_for(self, gap: Span) -> Choice {
   batch.project_beside(@week, @answers, gap) else panic("a gap is listed only if it has a project")
 }
 
 // Gives each of the listed gaps its project.
 pub fn App.fill_gaps(edit self) {
-  claim old @batch is some(listed)
+  claim (old @mode).subject() is :list(listed)
     and adds_just(listed.stretches, @week, old @answers, @answers)
     and can_undo_to(@past, old @past, old @answers, old @ends)
 
-  gaps = (@batch else panic("she's looking at the gaps")).stretches
-  @record_batch(gaps, gaps.map(gap => @project_for(gap.span)))
+  :list(gaps) = @mode.subject() else panic("she's looking at the gaps")
+  @record_batch(gaps.stretches, gaps.stretches.map(gap => @project_for(gap.span)))
 }
 
 // Gives each stretch its choice, as one step for undo, and goes on to the next question.
@@ -299,14 +241,6 @@ pub fn App.timer_to_end(self) -> Timer? {
   @ends.timer_at(@inputs.timers, (try @current()).span.start)
 }
 
-pub fn App.ask_for_end(edit self) {
-  if @timer_to_end() is none {
-    @notice = "No timer here is running, forgotten or ended by you."
-  } else {
-    @end_prompt = Prompt {}
-  }
-}
-
 // Ends the selected stretch's timer at the time that she typed. With no time, takes her end back.
 pub fn App.end_timer(edit self, typed: Str) {
   claim @answers.list == old @answers.list
@@ -340,7 +274,6 @@ pub fn App.end_timer(edit self, typed: Str) {
   ends.set(timer, end)
   @set_ends(ends, minute)
   @select_question_after(minute)
-  @end_prompt = none
   @notice = if end is some(at) {
     "You ended the timer at {wording.day_and_time(@inputs.place, at)}."
   } else {
@@ -390,16 +323,14 @@ fn App.set_ends(edit self, take ends: Ends, minute: Minute) {
   @ends = ends
   @stretches = shown_stretches(week, @answers)
   @week = Frozen.of(week)
-  @first_part = none
-  @batch = none
+  @mode = no_dialog
   @show_change_at(minute)
 }
 
 fn App.set_answers(edit self, take given: Answers, minute: Minute) {
   @answers = given
   @stretches = shown_stretches(@week, @answers)
-  @first_part = none
-  @batch = none
+  @mode = no_dialog
   @show_change_at(minute)
 }
 

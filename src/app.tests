@@ -192,7 +192,7 @@ fn app_for(
 
 // Checks the list that she's shown against the model's minutes, and answers it.
 fn answer_list(edit app: App, edit model: Model, expected: [(Int, Target?)], target: Target?) {
-  listed = if app.batch is some(shown) { copy shown.stretches } else { [] }
+  listed = if app.mode.subject() is :list(shown) { copy shown.stretches } else { [] }
   expect listed.flat_map(one => List.filled_by(one.span.length(), at => one.span.start + at))
     == expected.map(one => one.0)
   if listed.is_empty() { return }
@@ -216,7 +216,7 @@ fn apply(step: Step, edit app: App, edit model: Model) {
     :divide(nudge, target) => {
       app.start_dividing()
       app.move_division(nudge)
-      part = app.first_part else return
+      :first_part(part) = app.mode.subject() else return
       expect part.start == selected.start and part.end < selected.end
       app.choose(target.choice)
       model.say(part, target)
@@ -453,5 +453,5 @@ test "a division stays on its stretch, or else ends" {
   app.choose(:on_break)
   app.start_dividing()
   app.undo()
-  expect app.first_part is none and app.answers.list.is_empty()
+  expect app.mode is :choosing(:stretch) and app.answers.list.is_empty()
 }

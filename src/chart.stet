@@ -73,7 +73,10 @@ fn marks_of(app: App, day: Int, scale: Scale) -> List<Mark> {
   var layers = app.stretches
     .sorted_by(stretch => stretch.status is :open(_))
     .map(stretch => (stretch.span, mark_of(stretch.status)))
-  if app.current() is some(stretch) { layers.push((app.first_part else stretch.span, :selected)) }
+  if app.current() is some(stretch) {
+    span = if app.mode.subject() is :first_part(part) { part } else { stretch.span }
+    layers.push((span, :selected))
+  }
 
   var marks = List.filled(scale.cells, Mark.empty)
   for (span, mark) in layers {

@@ -40,11 +40,20 @@ pub fn show(edit app: App, write_sheet: fn(edit App)) {
 
   if not app.inputs.skipped.is_empty() and ui.is_pressed(:char('!')) { app.page = :skipped_events }
   if ui.is_pressed(:char('q')) { ui.quit() }
-  if app.first_part is some(part) { division_dialog(edit app, part) }
-  if app.end_prompt is some(prompt) { end_dialog(edit app, prompt) }
-  if app.range_prompt is some(prompt) { range_dialog(edit app, prompt) }
-  if app.batch is some(listed) { batch_dialog(edit app, listed) }
-  if app.search is some(search) { search_dialog(edit app, search) }
+  dialogs(edit app)
+}
+
+// The last that's drawn is on top.
+fn dialogs(edit app: App) {
+  if app.mode is :typing_end(prompt) { end_dialog(edit app, prompt) }
+  if app.mode is :typing_range(prompt) { range_dialog(edit app, prompt) }
+  match app.mode.subject() {
+    :stretch => {}
+    :first_part(part) => division_dialog(edit app, part)
+    :list(listed) => batch_dialog(edit app, listed)
+  }
+
+  if app.mode is :searching(_, search) { search_dialog(edit app, search) }
 }
 
 fn heading(app: App) {
@@ -80,7 +89,7 @@ fn review(edit app: App) {
     app.list_alike() catch e { app.notice = e.message }
   }
 
-  if ui.is_pressed(:char('r')) { app.range_prompt = Prompt {} }
+  if ui.is_pressed(:char('r')) { app.ask_for_range() }
   if ui.is_pressed(:char('g')) {
     app.list_gaps() catch e { app.notice = e.message }
   }
@@ -210,7 +219,7 @@ fn offer_choices(edit app: App, suggestions: [Suggestion]) {
   }
 
   if ui.is_pressed(:char('b')) { app.choose(:on_break) }
-  if ui.is_pressed(:char('p')) { app.search = Search {} }
+  if ui.is_pressed(:char('p')) { app.show_search() }
 }
 
 fn division_dialog(edit app: App, part: Span) {
@@ -239,7 +248,7 @@ fn division_dialog(edit app: App, part: Span) {
     if ui.is_pressed(:right) { app.move_division(:quarter_later) }
     if ui.is_pressed(:up) { app.move_division(:minute_earlier) }
     if ui.is_pressed(:down) { app.move_division(:minute_later) }
-    if ui.is_pressed(:escape) { app.stop_dividing() }
+    if ui.is_pressed(:escape) { app.close_dialog() }
   })
 }
 
@@ -264,14 +273,14 @@ fn end_dialog(edit app: App, take prompt: Prompt) {
 
     key_line([("enter", action), ("esc", "cancel")])
 
-    app.end_prompt = prompt
+    app.update_prompt(prompt)
     if is_entered {
       app.end_timer(prompt.typed) catch e {
-        app.end_prompt = Prompt { ..prompt, refusal: e.message }
+        app.update_prompt(Prompt { ..prompt, refusal: e.message })
       }
     }
 
-    if ui.is_pressed(:escape) { app.end_prompt = none }
+    if ui.is_pressed(:escape) { app.close_dialog() }
   })
 }
 
@@ -281,16 +290,16 @@ fn range_dialog(edit app: App, take prompt: Prompt) {
     ui.label(prompt.refusal, style: bad)
     key_line([("enter", "list it"), ("esc", "cancel")])
 
-    app.range_prompt = prompt
+    app.update_prompt(prompt)
     if is_entered {
       app.list_range(
         batch.read_range(prompt.typed, app.week, app.inputs.monday, app.inputs.place)
       ) catch e {
-        app.range_prompt = Prompt { ..prompt, refusal: e.message }
+        app.update_prompt(Prompt { ..prompt, refusal: e.message })
       }
     }
 
-    if ui.is_pressed(:escape) { app.range_prompt = none }
+    if ui.is_pressed(:escape) { app.close_dialog() }
   })
 }
 
@@ -317,7 +326,7 @@ fn batch_dialog(edit app: App, listed: Frozen<Batch>) {
       key_line([("↑↓", "scroll"), ("p", "project"), ("b", "break"), ("esc", "cancel")])
     }
 
-    if ui.is_pressed(:escape) { app.cancel_batch() }
+    if ui.is_pressed(:escape) { app.close_dialog() }
   })
 }
 
@@ -346,8 +355,8 @@ fn search_dialog(edit app: App, take search: Search) {
     )
     key_line([("↑↓", "select"), ("enter", "assign"), ("esc", "cancel")])
 
-    app.search = search
+    app.show_search(search)
     if is_entered and matches.get(search.selected) is some(choice) { app.choose(choice) }
-    if ui.is_pressed(:escape) { app.search = none }
+    if ui.is_pressed(:escape) { app.close_dialog() }
   })
 }
