@@ -1,28 +1,17 @@
-// Tells the emoji in a text from the rest of it.
+// Tells which characters are emoji.
 import unicode
 
-// `rest` has a space in place of each emoji. `emoji` has a space around each, and spells it the
-// same way with or without U+FE0F.
-pub data Parts { rest: Text = "", emoji: Text = " " }
-
-// An emoji that's built of several characters, such as a flag or one with a skin tone, is one.
-pub fn split(text: Str) -> Parts {
-  if text.is_ascii() { return Parts { rest: text } }
-  var parts = Parts {}
-  for grapheme in unicode.graphemes(text) {
-    if is_emoji(grapheme) {
-      parts.rest.push(' ')
-      for c in grapheme.chars {
-        if has_emoji_property(c) or c == keycap or is_flag_tag(c) { parts.emoji.push_char(c) }
-      }
-
-      parts.emoji.push(' ')
-    } else {
-      parts.rest.add(grapheme)
-    }
+// Returns one spelling for an emoji, with or without U+FE0F, or none if the grapheme isn't an
+// emoji. One that's built of several characters, such as a flag or one with a skin tone, is one
+// grapheme.
+pub fn spelling(grapheme: Str) -> Text? {
+  if not is_emoji(grapheme) { return none }
+  var spelled = ""
+  for c in grapheme.chars {
+    if has_emoji_property(c) or c == keycap or is_flag_tag(c) { spelled.push_char(c) }
   }
 
-  parts
+  spelled
 }
 
 const keycap: Char = '\u{20e3}'

@@ -6,11 +6,12 @@ import time { Date }
 import zone { Zone }
 import ./answer_file
 import ./answers { Answers }
-import ./calendar/copies { Appointments }
+import ./calendar/copies
 import ./calendar/events { Calendar }
 import ./calendar/zones { Zones }
 import ./ends_file
 import ./inputs { EarlierWeek, Inputs }
+import ./keywords { Keywords }
 import ./local_time { minute_at }
 import ./names { Names }
 import ./preferences { Preferences }
@@ -44,14 +45,16 @@ pub fn load(
   zone_names: [Text] = [],
 ) -> Inputs {
   settings = read_settings(folder)
+  keywords = Keywords.new(settings)
   var known = Names.new(settings)
   window = Span {
     start: minute_at(place, weeks_before(monday, history_weeks), 0),
     end: minute_at(place, weeks_before(monday, -1), 0),
   }
 
-  appointments = read_calendars(folder, settings, Zones.new(place, zone_names, window), window)
-  all_timers = read_timers(folder, settings, place, now, edit known)
+  calendars = read_calendars(folder, settings, Zones.new(place, zone_names, window))
+  appointments = copies.combine(calendars, keywords, window)
+  all_timers = read_timers(folder, keywords, place, now, edit known)
 
   var earlier = List<EarlierWeek>()
   for back in reverse 1..history_weeks + 1 {
@@ -130,24 +133,19 @@ fn read_ends(folder: Path) -> Ends {
 
 fn read_timers(
   folder: Path,
-  settings: Preferences,
+  keywords: Keywords,
   place: Zone,
   now: Minute,
   edit known: Names,
 ) -> List<Timer> {
   bytes = read_if_there("{folder}/timers.csv") else return []
   text = bytes.utf8() else fail Unusable { message: "timers.csv: it isn't UTF-8" }
-  timers.parse(text, settings, place, now, edit known) catch e {
+  timers.parse(text, keywords, place, now, edit known) catch e {
     fail Unusable { message: "timers.csv: {e}" }
   }
 }
 
-fn read_calendars(
-  folder: Path,
-  settings: Preferences,
-  take zones: Zones,
-  window: Span,
-) -> Appointments {
+fn read_calendars(folder: Path, settings: Preferences, take zones: Zones) -> List<Calendar> {
   var calendars = List<Calendar>()
   for name in io.list_names(folder) {
     if name.starts_with(".") or not name.lower_ascii().ends_with(".ics") { continue }
@@ -157,5 +155,5 @@ fn read_calendars(
     }
   }
 
-  copies.combine(calendars, settings, window)
+  calendars
 }

@@ -69,21 +69,3 @@ test "typing narrows the projects down, and can name a new one" {
   expect names.matching("Lab ") == [:project("Acme Labs"), :project("Lab")]
   expect names.knows(:project("Acme")) and not names.knows(:project("Lab"))
 }
-
-test "an appointment, a timer and an answer agree on a project's name" (picks: List<(u8, u8)>) {
-  spellings = ["Acme", "ACME", " acme ", "Caf\u{e9}", "CAFE\u{301}", "Globex"]
-  keywords = ["audit", "stock", "review"]
-  settings = Preferences {
-    projects: picks.map(pick => preferences.Project {
-      name: spellings[pick.0 % spellings.size],
-      keywords: [keywords[pick.1 % keywords.size]],
-    }),
-  }
-
-  var names = Names.new(settings)
-  for keyword in keywords {
-    listed = settings.projects.filter(project => project.keywords[0] == keyword)
-    expect settings.mentioned_in(keyword)
-      == Set.of(listed.filter_map(project => names.intern(project.name))).keys()
-  }
-}

@@ -1,5 +1,6 @@
 import system { FakeDisk }
 import ./app { App }
+import ./keywords { Keywords }
 import ./names { Names }
 import ./preferences { Preferences }
 import ./testing/folders { claimed_in, load_folder, save_ends }
@@ -15,7 +16,13 @@ fn minute(text: Str) -> Minute {
 fn read_lines(lines: [Str]) -> List<Timer> {
   var known = Names.new(Preferences {})
   text = "project,start,end,note\n{lines.join("\n")}"
-  timers.parse(text, Preferences {}, berlin(), minute("2026-12-11T15:00:00"), edit known)
+  timers.parse(
+    text,
+    Keywords.new(Preferences {}),
+    berlin(),
+    minute("2026-12-11T15:00:00"),
+    edit known,
+  )
 }
 
 // Returns how many minutes the first timer lasts if she types this.

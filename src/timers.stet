@@ -2,9 +2,9 @@
 import csv
 import zone { Zone }
 import ./entry { Choice, Entry, max_timer_minutes }
+import ./keywords { Keywords }
 import ./local_time { minute_of }
 import ./names { Names }
-import ./preferences { Preferences }
 import ./span { Minute, Span }
 
 pub data BadTimer { line: Size, problem: Problem }
@@ -54,7 +54,7 @@ pub fn entries_in(window: Span, timers: [Timer]) -> List<Entry> {
 
 pub fn parse(
   text: Str,
-  settings: Preferences,
+  keywords: Keywords,
   place: Zone,
   now: Minute,
   edit names: Names,
@@ -64,7 +64,7 @@ pub fn parse(
   rows.map(row => Timer {
     name: row.project,
     note: row.note,
-    choices: choices_for(row.project, settings, edit names),
+    choices: choices_for(row.project, keywords, edit names),
     start: row.start,
     reach: row.end else latest_end(row.start, starts, place, now),
     is_running: row.end is none,
@@ -73,11 +73,10 @@ pub fn parse(
 
 // A name such as "Lunch break" or "Dentist Smith" may be a break or a client, so it claims both,
 // unless it's a project in her settings.
-fn choices_for(name: Str, settings: Preferences, edit names: Names) -> List<Choice?> {
+fn choices_for(name: Str, keywords: Keywords, edit names: Names) -> List<Choice?> {
   choice = names.intern(name)
-  is_in_doubt = choice is some(:project(_))
-    and settings.mentions_break(name)
-    and settings.project_named(name) is none
+  is_in_doubt =
+    choice is some(:project(_)) and keywords.mentions_break(name) and not keywords.has_project(name)
   if is_in_doubt { [choice, Choice.on_break] } else { [choice] }
 }
 

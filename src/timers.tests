@@ -3,6 +3,7 @@ import time { Date }
 import ./app { App }
 import ./inputs { Inputs }
 import ./local_time { minute_at }
+import ./preferences { Preferences }
 import ./testing/folders { claimed_in, load_folder, load_morning, morning_settings }
 import ./testing/ics { call, file_of }
 import ./testing/places { berlin, monday_in }
@@ -14,7 +15,7 @@ with Fs, Disk, FileInfo, FileControl = FakeDisk.new()
 fn read_file(text: Str) -> List<Text> {
   (now, _) = readings("2026-12-11 15:00", berlin()) else panic("that's a time")
   var known = Names.new(Preferences {})
-  parse(text, Preferences {}, berlin(), now, edit known)
+  parse(text, Keywords.new(Preferences {}), berlin(), now, edit known)
     .flat_map(timer => timer.entries())
     .map(timer => {
       start = berlin().format("%a %H:%M", local_time.moment_of(timer.span.start))

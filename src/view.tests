@@ -6,6 +6,7 @@ import ./answers { Answers }
 import ./calendar/copies { Skipped }
 import ./calendar/schedule { Problem }
 import ./inputs { EarlierWeek, Inputs }
+import ./keywords { Keywords }
 import ./names { Names }
 import ./preferences
 import ./sheet_times { SheetTimes }
@@ -43,7 +44,7 @@ fn app_with(settings_json: Str = settings, timers_csv: Str = timer_file) -> App 
     place,
     earlier: [EarlierWeek { bare_week: last_week, answers: Answers.new() }],
     bare_week: chosen.week(place, monday, [], now),
-    timers: timers.parse(timers_csv, chosen, place, now, edit known),
+    timers: timers.parse(timers_csv, Keywords.new(chosen), place, now, edit known),
     billing: chosen.billing(),
     sheet_times: chosen.sheet_times,
     names: known,
@@ -360,7 +361,7 @@ test "the chart is drawn in the hour that the clocks repeat" (columns: u8) {
   var known = Names.new(chosen)
   entries = timers.parse(
     "project,start,end\nA,2026-10-25 02:50,2026-10-25 02:10",
-    chosen,
+    Keywords.new(chosen),
     berlin(),
     0,
     edit known,

@@ -2,8 +2,8 @@
 // can have a copy of one event. Which file a calendar came from plays no part.
 import time { Date }
 import ../entry { Choice, Entry, Kind }
+import ../keywords { Keywords }
 import ../local_time { resolve }
-import ../preferences { Preferences }
 import ../span { Span }
 import ./events { Calendar, Event, Replaced, Version }
 import ./schedule { Problem }
@@ -34,18 +34,14 @@ data Meeting {
 type Findings { meetings: List<Meeting> = [], skipped: List<(Size, Skipped)> = [] }
 
 // Returns the entries that reach into `window`.
-pub fn combine(
-  take calendars: List<Calendar>,
-  settings: Preferences,
-  window: Span,
-) -> Appointments {
+pub fn combine(take calendars: List<Calendar>, keywords: Keywords, window: Span) -> Appointments {
   // Each entry comes from an event that isn't canceled, declined or ignored, and it's firm only if
   // that event is.
   claim if have_true_digests(old calendars) {
     every entry in result.entries {
       any calendar in old calendars {
         any event in calendar.events {
-          is_entry_of(entry, event, settings, window)
+          is_entry_of(entry, event, keywords, window)
             and not is_ignored(event, calendar, old calendars)
         }
       }
@@ -53,7 +49,7 @@ pub fn combine(
   }
 
   // From here on, neither the calendars' order nor a duplicate of one can make any difference.
-  findings = findings_in(distinct(calendars), settings, window)
+  findings = findings_in(distinct(calendars), keywords, window)
   Appointments {
     entries: entries_of(findings.meetings),
     skipped: findings.skipped.sorted_by(one => one.0).map(one => one.1),
@@ -67,10 +63,10 @@ spec fn have_true_digests(calendars: [Calendar]) -> Bool {
   }
 }
 
-spec fn is_entry_of(entry: Entry, event: Event, settings: Preferences, window: Span) -> Bool {
+spec fn is_entry_of(entry: Entry, event: Event, keywords: Keywords, window: Span) -> Bool {
   shows(event, window, entry.span, entry.kind, entry.title)
-    and event.choices(settings) returns _
-    and event.choices(settings).has(entry.choice)
+    and event.choices(keywords) returns _
+    and event.choices(keywords).has(entry.choice)
 }
 
 // Whether the event takes place at this time, with this title, and is at least as firm.
@@ -118,12 +114,12 @@ fn distinct(take calendars: List<Calendar>) -> List<Calendar> {
   calendars
 }
 
-fn findings_in(calendars: [Calendar], settings: Preferences, window: Span) -> Findings {
-  claim every meeting in result.meetings { has_source(meeting, calendars, settings, window) }
+fn findings_in(calendars: [Calendar], keywords: Keywords, window: Span) -> Findings {
+  claim every meeting in result.meetings { has_source(meeting, calendars, keywords, window) }
 
   var findings = Findings {}
   for _, family in families(calendars) {
-    findings.add_family(family, settings, window)
+    findings.add_family(family, keywords, window)
     prove every one in family {
       one.calendar < calendars.size
         and (not is_current(one, family)
@@ -179,10 +175,10 @@ fn families(calendars: [Calendar]) -> Map<(Text, Size?), List<Sourced>> {
 }
 
 // A family has the copies of a series or a single event, and of its moved or canceled occurrences.
-fn Findings.add_family(edit self, family: [Sourced], settings: Preferences, window: Span) {
+fn Findings.add_family(edit self, family: [Sourced], keywords: Keywords, window: Span) {
   claim every meeting in @meetings {
     (old @meetings).has(meeting) or any one in family {
-      is_of(meeting, one.event, settings, window) and is_current(one, family)
+      is_of(meeting, one.event, keywords, window) and is_current(one, family)
     }
   }
 
@@ -196,7 +192,7 @@ fn Findings.add_family(edit self, family: [Sourced], settings: Preferences, wind
     // Each meeting that has been added comes from a copy that's current.
     invariant every meeting in @meetings {
       (old @meetings).has(meeting) or any one in family {
-        is_of(meeting, one.event, settings, window) and is_current(one, family)
+        is_of(meeting, one.event, keywords, window) and is_current(one, family)
       }
     }
 
@@ -206,10 +202,10 @@ fn Findings.add_family(edit self, family: [Sourced], settings: Preferences, wind
     }
 
     replaced += kept.filter_map(one => one.event.replaces)
-    @add_copies(kept, [], settings, window)
+    @add_copies(kept, [], keywords, window)
   }
 
-  @add_copies(series, replaced, settings, window)
+  @add_copies(series, replaced, keywords, window)
 }
 
 // Returns the copies that aren't ignored. They're all in one calendar, unless the newest tie.
@@ -258,18 +254,18 @@ fn Findings.add_copies(
   edit self,
   copies: [Sourced],
   replaced: [Replaced],
-  settings: Preferences,
+  keywords: Keywords,
   window: Span,
 ) {
   claim every meeting in @meetings {
     (old @meetings).has(meeting)
-      or any one in copies { is_of(meeting, one.event, settings, window) }
+      or any one in copies { is_of(meeting, one.event, keywords, window) }
   }
 
   var meetings = List<Meeting>()
   for Sourced { calendar, position, event, is_in_doubt } in copies {
     invariant every meeting in meetings {
-      any one in copies { is_of(meeting, one.event, settings, window) }
+      any one in copies { is_of(meeting, one.event, keywords, window) }
     }
 
     stated = event.kind else continue
@@ -279,7 +275,7 @@ fn Findings.add_copies(
     }
 
     if spans.is_empty() { continue }
-    choices = event.choices(settings)
+    choices = event.choices(keywords)
     meetings += spans.map(span => Meeting {
       calendar,
       position,

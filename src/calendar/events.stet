@@ -1,6 +1,7 @@
 // Reads the events of an iCalendar file.
 import sha256
 import ../entry { Choice, Kind }
+import ../keywords { Keywords }
 import ../preferences { Preferences }
 import ../span { Span }
 import ./schedule { Problem, Schedule, When }
@@ -138,8 +139,8 @@ fn has_address(guest: Property, address: Str) -> Bool {
 }
 
 // An appointment that mentions two projects makes two entries, and so it's claimed twice.
-pub fn Event.choices(self, settings: Preferences) -> List<Choice?> {
-  mentioned = settings.mentioned_in("{@title} {@categories}")
+pub fn Event.choices(self, keywords: Keywords) -> List<Choice?> {
+  mentioned = keywords.mentioned_in("{@title} {@categories}")
   if mentioned.is_empty() { [none] } else { mentioned.map(choice => some(choice)) }
 }
 

@@ -3,6 +3,7 @@ import time { Date }
 import ../calendar/copies { Appointments }
 import ../calendar/events
 import ../calendar/zones { Zones }
+import ../keywords { Keywords }
 import ../local_time
 import ../preferences
 import ../span { Span }
@@ -17,7 +18,7 @@ pub fn read_bytes(bytes: [u8]) -> Appointments {
   start = local_time.minute_at(berlin(), Date { year: 2026, month: 10, day: 19 }, 0)
   window = Span { start, end: start + 14 * 1440 + 60 }
   var known = Zones.new(berlin(), [], window)
-  copies.combine(events.parse(bytes, settings, edit known), settings, window)
+  copies.combine(events.parse(bytes, settings, edit known), Keywords.new(settings), window)
 }
 
 pub fn times_in(calendar: Appointments) -> List<Text> {

@@ -4,20 +4,20 @@ part of copies
 spec fn has_source(
   meeting: Meeting,
   calendars: [Calendar],
-  settings: Preferences,
+  keywords: Keywords,
   window: Span,
 ) -> Bool {
   any calendar in calendars {
     any event in calendar.events {
-      is_of(meeting, event, settings, window) and not is_ignored(event, calendar, calendars)
+      is_of(meeting, event, keywords, window) and not is_ignored(event, calendar, calendars)
     }
   }
 }
 
-spec fn is_of(meeting: Meeting, event: Event, settings: Preferences, window: Span) -> Bool {
+spec fn is_of(meeting: Meeting, event: Event, keywords: Keywords, window: Span) -> Bool {
   shows(event, window, meeting.span, meeting.kind, meeting.title)
-    and event.choices(settings) returns _
-    and event.choices(settings) == meeting.choices
+    and event.choices(keywords) returns _
+    and event.choices(keywords) == meeting.choices
 }
 
 // Whether these events have one UID, and no other event has it.
