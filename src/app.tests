@@ -3,13 +3,13 @@
 import csv
 import time { Date }
 import zone { Zone }
+import ./agenda { Agenda }
 import ./answer_file
 import ./entry { Entry, Kind }
 import ./preferences { Preferences }
 import ./rounding { Direction }
 import ./sheet { Billing, Sheet }
 import ./sheet_times { SheetTimes }
-import ./timeline { Week }
 
 // The week is short and has few projects, so that things often overlap.
 const week_length = 60
@@ -165,11 +165,13 @@ fn app_for(
 ) -> App {
   var known = Names.new(Preferences {})
   for target in Target.all { _ = known.intern(target.choice.label()) }
-  week = Week {
+
+  // The drawn timers go in as entries too, since none of them is ended here.
+  agenda = Agenda {
     span: Span { start: 0, end: week_length },
     midnights: [0, 30],
     hours: [Span { start: 10, end: 50 }],
-    entries: model.entries.map(drawn => Entry {
+    appointments: model.entries.map(drawn => Entry {
       span: drawn.span(),
       kind: drawn.kind,
       title: drawn.title.written,
@@ -182,7 +184,7 @@ fn app_for(
   App.new(Inputs {
     monday: Date { year: 1969, month: 12, day: 29 },
     place: Zone.new_utc(),
-    bare_week: week,
+    agenda,
     billing,
     sheet_times: times,
     names: known,

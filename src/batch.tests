@@ -1,3 +1,4 @@
+import ./agenda { Agenda }
 import ./answers { Answer }
 import ./entry { Entry }
 import ./testing/places { berlin }
@@ -100,7 +101,7 @@ test "a range lists all but breaks and answers, and cuts what's partly inside" {
 // Lists a range in an empty week in Berlin, on whose Sunday the clocks change.
 fn typed_range(typed: Str, monday: Date = Date { year: 2026, month: 10, day: 19 }) -> List<Text> {
   settings = preferences.parse(`{"hours": {"thu": ["13:00-17:00", "09:00-12:00", "11:00-12:30"]}}`)
-  week = settings.week(berlin(), monday, [], 0)
+  week = Agenda.new(settings.hours, berlin(), monday, [], 0).with_timers([])
   in_range(read_range(typed, week, monday, berlin()), week, Answers.new()).stretches
     .map(stretch => {
       "{wording.day_and_time(berlin(), stretch.span.start)} +{stretch.span.length()}"

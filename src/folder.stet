@@ -4,6 +4,7 @@
 import io
 import time { Date }
 import zone { Zone }
+import ./agenda { Agenda }
 import ./answer_file
 import ./answers { Answers }
 import ./calendar/copies
@@ -60,7 +61,7 @@ pub fn load(
   for back in reverse 1..history_weeks + 1 {
     its_monday = weeks_before(monday, back)
     earlier.push(EarlierWeek {
-      bare_week: settings.week(place, its_monday, appointments.entries, now),
+      agenda: Agenda.new(settings.hours, place, its_monday, appointments.entries, now),
       answers: read_answers(folder, its_monday, edit known),
     })
   }
@@ -69,7 +70,7 @@ pub fn load(
   Inputs {
     monday,
     place,
-    bare_week: settings.week(place, monday, appointments.entries, now),
+    agenda: Agenda.new(settings.hours, place, monday, appointments.entries, now),
     timers: all_timers,
     billing: settings.billing(),
     sheet_times: settings.sheet_times,

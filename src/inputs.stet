@@ -1,6 +1,7 @@
 // All that's known about a week when the program starts.
 import time { Date }
 import zone { Zone }
+import ./agenda { Agenda }
 import ./answers { Answers }
 import ./calendar/copies { Skipped }
 import ./names { Names }
@@ -12,12 +13,12 @@ import ./timer_ends { Ends, TimerId }
 import ./timers { Timer }
 
 // One of the weeks that suggestions draw on.
-pub data EarlierWeek { bare_week: Week, answers: Answers }
+pub data EarlierWeek { agenda: Agenda, answers: Answers }
 
 pub data Inputs {
   monday: Date,
   place: Zone,
-  bare_week: Week,  // has her hours and appointments, and not yet her timers
+  agenda: Agenda,
   timers: List<Timer> = [],
   billing: Billing,
   sheet_times: SheetTimes = :clock,
@@ -29,21 +30,17 @@ pub data Inputs {
   skipped: List<Skipped> = [],
 }
 
-pub fn Inputs.week(self, ends: Ends) -> Week { with_timers(@bare_week, ends.applied_to(@timers)) }
+pub fn Inputs.week(self, ends: Ends) -> Week { @agenda.with_timers(ends.applied_to(@timers)) }
 
 pub fn Inputs.history(self, ends: Ends) -> History {
   ended = ends.applied_to(@timers)
   var history = History.new()
   for earlier in @earlier {
-    week = with_timers(earlier.bare_week, ended)
+    week = earlier.agenda.with_timers(ended)
     history.add(week, week.cut(earlier.answers), @place)
   }
 
   history
-}
-
-fn with_timers(bare_week: Week, all: [Timer]) -> Week {
-  Week { ..bare_week, entries: bare_week.entries + timers.entries_in(bare_week.span, all) }
 }
 
 // Her questions are worked out from the week and her answers, and her units from those and her
@@ -55,7 +52,7 @@ pub proof fn sheet_times_change_no_week(hers: Inputs, times: SheetTimes, ends: E
 // With her ends, the week is just what it would be if they were written in her file. Its questions
 // and its sheet are worked out from nothing else but her answers.
 pub proof fn ending_is_writing(hers: Inputs, ends: Ends, written: Inputs) {
-  require written.bare_week == hers.bare_week and written.timers.size == hers.timers.size
+  require written.agenda == hers.agenda and written.timers.size == hers.timers.size
   require every at in 0..hers.timers.size {
     is_written_in(hers.timers[at], ends, written.timers[at])
   }

@@ -1,15 +1,10 @@
 // The user's settings.json: her hours, her billing unit and her projects.
 import json { Json }
-import time { Date }
 import unicode
-import zone { Zone }
-import ./entry { Entry }
-import ./local_time { ClockTime, clock_text, minute_at, parse_clock }
+import ./local_time { ClockTime, clock_text, parse_clock }
 import ./rounding { Direction, Unit }
 import ./sheet { Billing }
 import ./sheet_times { SheetTimes }
-import ./span { Minute, Span }
-import ./timeline { Week }
 
 // A run of working hours within one day.
 pub data Shift { from: ClockTime, to: ClockTime } where from < to
@@ -69,23 +64,4 @@ pub fn parse(bytes: [u8]) -> Preferences { json.decode_strict<Preferences>(bytes
 
 pub fn Preferences.billing(self) -> Billing {
   Billing { unit: @billing_unit_minutes, direction: @round_week }
-}
-
-// Returns the week that begins on `monday`, with her hours and the entries that reach into it.
-pub fn Preferences.week(self, place: Zone, monday: Date, entries: [Entry], now: Minute) -> Week {
-  var midnights = List<Minute>(), hours = List<Span>()
-  days = [@hours.mon, @hours.tue, @hours.wed, @hours.thu, @hours.fri, @hours.sat, @hours.sun]
-  for day, shifts in days {
-    date = monday.plus_days(day) else panic("a week ends before the year 10000")
-    midnights.push(minute_at(place, date, 0))
-
-    // A shift that lies in an hour which the clocks skip has no minutes.
-    hours += shifts.filter_map(
-      shift => Span.between(minute_at(place, date, shift.from), minute_at(place, date, shift.to))
-    )
-  }
-
-  sunday = monday.plus_days(6) else panic("a week ends before the year 10000")
-  span = Span { start: midnights[0], end: minute_at(place, sunday, 1440) }
-  Week { span, midnights, hours, entries: entries.filter(entry => entry.span.overlaps(span)), now }
 }

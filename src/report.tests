@@ -1,5 +1,6 @@
 import time { Date }
 import zone { Zone }
+import ./agenda { Agenda }
 import ./answers { Answer }
 import ./entry { Choice, Entry }
 import ./preferences
@@ -15,7 +16,9 @@ test "the sheet is finished once the last minute is answered" {
     choice: :project("b, Inc."),
   }
 
-  week = settings.week(Zone.new_utc(), Date { year: 1970, month: 1, day: 5 }, [timer], 99_999)
+  monday = Date { year: 1970, month: 1, day: 5 }
+  bare = Agenda.new(settings.hours, Zone.new_utc(), monday, [], 99_999).with_timers([])
+  week = Week { ..bare, entries: [timer] }
   var given = Answers.new()
   given.record(Answer { span: Span { start: 15_780, end: 15_815 }, choice: :project("=A1") })
   given.record(Answer { span: Span { start: 15_815, end: 15_840 }, choice: :project("b, Inc.") })

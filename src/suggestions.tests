@@ -1,5 +1,6 @@
 import system { FakeDisk }
 import time { Date }
+import ./agenda { Agenda }
 import ./answers { Answer, Answers }
 import ./local_time { minute_at }
 import ./preferences { Preferences }
@@ -27,17 +28,22 @@ fn meeting(span: Span, choice: Choice?, title: Str = "") -> Entry {
   Entry { span, kind: :appointment, title, choice }
 }
 
+// The week from this Monday, with the default hours. It's now the 31st.
+fn week_from(monday: Int, entries: [Entry]) -> Week {
+  now = hours(31, 0, 1).start
+  Agenda.new(Preferences {}.hours, berlin(), october(monday), entries, now).with_timers([])
+}
+
 // Returns the suggestions for noon on Tuesday the 27th.
 fn at_noon(entries: [Entry], given: [Answer] = [], known: [Choice] = []) -> List<(Choice, Reason)> {
   var said = Answers.new(), history = History.new()
   for answer in given { said.record(answer) }
-  now = hours(31, 0, 1).start
   for monday in [12, 19] {
-    earlier = Preferences {}.week(berlin(), october(monday), entries, now)
+    earlier = week_from(monday, entries)
     history.add(earlier, earlier.cut(said), berlin())
   }
 
-  week = Preferences {}.week(berlin(), october(26), entries, now)
+  week = week_from(26, entries)
   stretches = week.cut(said)
   noon = stretches.first_where(stretch => stretch.span.has(hours(27, 12, 13).start))
     else panic("it's in the week")

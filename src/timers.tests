@@ -1,5 +1,6 @@
 import system { FakeDisk }
 import time { Date }
+import ./agenda { Agenda }
 import ./app { App }
 import ./inputs { Inputs }
 import ./local_time { minute_at }
@@ -185,7 +186,7 @@ test "a timer is treated as a running one exactly when more than 12 hours really
 
   as_running = Inputs {
     ..inputs,
-    bare_week: timeline.Week { ..inputs.bare_week, entries: running },
+    agenda: Agenda { ..inputs.agenda, appointments: running },
     timers: [],
   }
 

@@ -2,6 +2,7 @@
 import csv
 import system { FakeDisk }
 import time { Date }
+import ./agenda { Agenda }
 import ./answers { Answers }
 import ./calendar/copies { Skipped }
 import ./calendar/schedule { Problem }
@@ -38,12 +39,12 @@ fn app_with(settings_json: Str = settings, timers_csv: Str = timer_file) -> App 
   now = local_time.minute_at(place, monday, 0) + (24 + 11) * 60
   chosen = preferences.parse(settings_json)
   var known = Names.new(chosen)
-  last_week = chosen.week(place, monday_in(-1), [], now)
+  last_week = Agenda.new(chosen.hours, place, monday_in(-1), [], now)
   App.new(Inputs {
     monday,
     place,
-    earlier: [EarlierWeek { bare_week: last_week, answers: Answers.new() }],
-    bare_week: chosen.week(place, monday, [], now),
+    earlier: [EarlierWeek { agenda: last_week, answers: Answers.new() }],
+    agenda: Agenda.new(chosen.hours, place, monday, [], now),
     timers: timers.parse(timers_csv, Keywords.new(chosen), place, now, edit known),
     billing: chosen.billing(),
     sheet_times: chosen.sheet_times,
@@ -359,18 +360,18 @@ test "the chart is drawn in the hour that the clocks repeat" (columns: u8) {
   monday = Date { year: 2026, month: 10, day: 19 }
   chosen = preferences.parse(`{"hours": {}}`)
   var known = Names.new(chosen)
-  entries = timers.parse(
+  all = timers.parse(
     "project,start,end\nA,2026-10-25 02:50,2026-10-25 02:10",
     Keywords.new(chosen),
     berlin(),
     0,
     edit known,
-  )[0].entries()
-  week = chosen.week(berlin(), monday, entries, entries[0].span.end)
+  )
   var app = App.new(Inputs {
     monday,
     place: berlin(),
-    bare_week: week,
+    agenda: Agenda.new(chosen.hours, berlin(), monday, [], all[0].reach),
+    timers: all,
     billing: chosen.billing(),
     names: known,
   })
