@@ -3,8 +3,8 @@
 import ./answering { adds_just, is_answered, with_answer, with_answers }
 import ./answers { Answers, differ_only_in }
 import ./batch { Batch, Range, can_be_listed }
-import ./entry { Choice }
-import ./inputs { Inputs }
+import ./entry { Choice, Entry }
+import ./inputs { Inputs, LaidOut }
 import ./names { Names }
 import ./report
 import ./span { Minute, Span }
@@ -29,6 +29,7 @@ pub type App {
   pub readonly ends: Ends,
   pub readonly week: Frozen<Week>,
   history: Frozen<History>,
+  ended: Frozen<Set<Entry>>,
   pub readonly answers: Answers,
   pub readonly stretches: List<Stretch>,
   pub readonly selected: Size = 0,
@@ -84,13 +85,14 @@ pub fn App.new(take inputs: Inputs) -> App {
   claim result.answers.list == old inputs.answers.list and result.ends == old inputs.ends
   claim result.week.value == (old inputs).week(old inputs.ends)
 
-  week = inputs.week(inputs.ends)
+  LaidOut { week, history, ended } = inputs.lay_out(inputs.ends)
   var app = App {
     answers: inputs.answers,
     ends: inputs.ends,
     stretches: shown_stretches(week, inputs.answers),
     week: Frozen.of(week),
-    history: Frozen.of(inputs.history(inputs.ends)),
+    history: Frozen.of(history),
+    ended: Frozen.of(ended),
     names: inputs.names,
     written_sheet: inputs.written_sheet,
     inputs: Frozen.of(inputs),
@@ -237,6 +239,8 @@ pub fn App.clear(edit self) {
   @notice = "Your answer for {@describe(stretch.span)} is cleared."
 }
 
+pub fn App.is_ended_by_her(self, found: Entry) -> Bool { @ended.has(found) }
+
 pub fn App.timer_to_end(self) -> Timer? {
   @ends.timer_at(@inputs.timers, (try @current()).span.start)
 }
@@ -316,10 +320,10 @@ fn App.remember(edit self, minute: Minute) {
   @past.push(Frozen.of(Earlier { answers: @answers, ends: @ends, names: @names, minute }))
 }
 
-// Lays out this week and the earlier ones again, since a timer may run through several.
 fn App.set_ends(edit self, take ends: Ends, minute: Minute) {
-  week = @inputs.week(ends)
-  @history = Frozen.of(@inputs.history(ends))
+  LaidOut { week, history, ended } = @inputs.lay_out(ends)
+  @history = Frozen.of(history)
+  @ended = Frozen.of(ended)
   @ends = ends
   @stretches = shown_stretches(week, @answers)
   @week = Frozen.of(week)

@@ -26,10 +26,13 @@ pub data Entry { span: Span, kind: Kind, title: Text, choice: Choice? }
 
 pub const max_timer_minutes = 12 * 60
 
-// Whether it's a timer that's still running, or that ran for too long before it was stopped.
-pub fn Entry.is_left_on(self) -> Bool {
-  @kind is :running_timer or (@kind is :timer and @span.length() > max_timer_minutes)
+// Whether something of this kind and length is a timer that's still running, or that's forgotten
+// because it ran for too long before it was stopped.
+pub fn Kind.is_left_on(self, minutes: Int) -> Bool {
+  self is :running_timer or (self is :timer and minutes > max_timer_minutes)
 }
+
+pub fn Entry.is_left_on(self) -> Bool { @kind.is_left_on(@span.length()) }
 
 // An entry that isn't certain may not have happened, so it's never charged without a question.
 pub fn Entry.is_certain(self) -> Bool { @kind is :appointment | :timer and not @is_left_on() }

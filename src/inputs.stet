@@ -4,6 +4,7 @@ import zone { Zone }
 import ./agenda { Agenda }
 import ./answers { Answers }
 import ./calendar/copies { Skipped }
+import ./entry { Entry }
 import ./names { Names }
 import ./sheet { Billing }
 import ./sheet_times { SheetTimes }
@@ -30,17 +31,26 @@ pub data Inputs {
   skipped: List<Skipped> = [],
 }
 
+// The week as it is with these ends. The claims and the tests speak of it by this name.
 pub fn Inputs.week(self, ends: Ends) -> Week { @agenda.with_timers(ends.applied_to(@timers)) }
 
-pub fn Inputs.history(self, ends: Ends) -> History {
-  ended = ends.applied_to(@timers)
+// All that depends on her ends. The week itself has no trace of which ends are hers, so that it's
+// just as if they were in her file. For the screen, `ended` has the entries that came from them.
+pub data LaidOut { week: Week, history: History, ended: Set<Entry> }
+
+// Lays her timers over this week and the earlier ones, since a timer may run through several.
+pub fn Inputs.lay_out(self, ends: Ends) -> LaidOut {
+  claim result.week == @week(ends)
+
+  all = ends.applied_to(@timers)
   var history = History.new()
   for earlier in @earlier {
-    week = earlier.agenda.with_timers(ended)
+    week = earlier.agenda.with_timers(all)
     history.add(week, week.cut(earlier.answers), @place)
   }
 
-  history
+  ended = timers.entries_in(@agenda.span, all.filter(timer => timer.state is :ended_by_her))
+  LaidOut { week: @agenda.with_timers(all), history, ended: Set.of(ended) }
 }
 
 // Her questions are worked out from the week and her answers, and her units from those and her
@@ -62,9 +72,9 @@ pub proof fn ending_is_writing(hers: Inputs, ends: Ends, written: Inputs) {
 
 // Her end is written in just if the file has that timer as running, or as longer than 12 hours.
 spec fn is_written_in(timer: Timer, ends: Ends, written: Timer) -> Bool {
-  is_open_to_her = timer.is_running or timer.reach - timer.start > 12 * 60
+  is_open_to_her = timer.state is :running or timer.reach - timer.start > 12 * 60
   if is_open_to_her and ends.by_timer.get(TimerId.new(timer.name, timer.start)) is some(end) {
-    written == Timer { ..timer, reach: end, is_running: false }
+    written == Timer { ..timer, reach: end, state: :stopped }
   } else {
     written == timer
   }

@@ -92,7 +92,7 @@ fn reasons_next_week(files: [Text], hour: Int) -> List<Reason> {
     inputs.week(inputs.ends),
     [stretch],
     stretch.span,
-    inputs.history(inputs.ends),
+    inputs.lay_out(inputs.ends).history,
     [],
     inputs.place,
   ).map(suggestion => suggestion.reason)

@@ -2,7 +2,7 @@
 import time { Date }
 import unicode
 import zone { LocalTime, Zone }
-import ./entry { Entry, max_timer_minutes }
+import ./entry { max_timer_minutes }
 import ./local_time { ClockTime, minute_of, moment_of }
 import ./span { Minute }
 import ./timers { Timer }
@@ -28,11 +28,11 @@ pub fn Ends.set(edit self, timer: Timer, end: Minute?) {
   if end is some(minute) { @by_timer[id] = minute } else { _ = @by_timer.swap_remove(id) }
 }
 
-// Returns the timers as they would be if she had stopped them at her ends.
+// Returns the timers with her ends in place of the file's.
 pub fn Ends.applied_to(self, all: [Timer]) -> List<Timer> {
   all.map(timer => {
     end = @end_of(timer) else return timer
-    Timer { ..timer, reach: end, is_running: false }
+    Timer { ..timer, reach: end, state: :ended_by_her }
   })
 }
 
@@ -43,15 +43,6 @@ pub fn Ends.timer_at(self, all: [Timer], minute: Minute) -> Timer? {
       timer.is_left_on() and timer.start <= minute < (@end_of(timer) else timer.reach)
     })
     .max_by(timer => timer.start)
-}
-
-// Returns the entries on this minute whose ends are hers.
-pub fn Ends.entries_at(self, all: [Timer], minute: Minute) -> List<Entry> {
-  ended = all.filter(timer => {
-    0 <= minute - timer.start < max_timer_minutes and @end_of(timer) is some(end) and minute < end
-  })
-
-  @applied_to(ended).flat_map(timer => timer.entries())
 }
 
 // A start before this can't be written in the file of ends.

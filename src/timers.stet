@@ -1,7 +1,7 @@
 // Reads timers.csv, which has the columns project, start and end, and may have a note.
 import csv
 import zone { Zone }
-import ./entry { Choice, Entry, max_timer_minutes }
+import ./entry { Choice, Entry, Kind }
 import ./keywords { Keywords }
 import ./local_time { minute_of }
 import ./names { Names }
@@ -22,34 +22,37 @@ BadTimer is Shown {
 // A line of the file. `end` is none if the timer is still running.
 data Row { project: Text, note: Text, start: Minute, end: Minute? }
 
-// `reach` is the end that the file gives it, or how far it reaches if it's still running.
+// An end of hers makes the same entries as one in the file, so that it can't change how the week is
+// judged.
+pub table State | kind: Kind {
+  running       | :running_timer
+  stopped       | :timer
+  ended_by_her  | :timer
+}
+
+// `reach` is its end, or how far it reaches if it's still running.
 pub data Timer {
   name: Text,
   note: Text,
   choices: List<Choice?>,
   start: Minute,
   reach: Minute,
-  is_running: Bool,
+  state: State,
 }
 
-// Whether it's still running, or forgotten.
-pub fn Timer.is_left_on(self) -> Bool { @is_running or @reach - @start > max_timer_minutes }
+pub fn Timer.is_left_on(self) -> Bool { @state.kind.is_left_on(@reach - @start) }
 
 // Returns an entry for each choice, or none if it ran for less than a minute.
 pub fn Timer.entries(self) -> List<Entry> {
   span = Span.between(@start, @reach) else return []
-  kind = if @is_running { entry.Kind.running_timer } else { entry.Kind.timer }
-  @choices.map(choice => Entry { span, kind, title: @note, choice })
+  @choices.map(choice => Entry { span, kind: @state.kind, title: @note, choice })
 }
 
 // Returns the entries that reach into `window`, in the order of the file.
 pub fn entries_in(window: Span, timers: [Timer]) -> List<Entry> {
-  var entries = List<Entry>()
-  for timer in timers {
-    if timer.start < window.end and window.start < timer.reach { entries += timer.entries() }
-  }
-
-  entries
+  timers.flat_map(timer => {
+    if timer.start < window.end and window.start < timer.reach { timer.entries() } else { [] }
+  })
 }
 
 pub fn parse(
@@ -67,7 +70,7 @@ pub fn parse(
     choices: choices_for(row.project, keywords, edit names),
     start: row.start,
     reach: row.end else latest_end(row.start, starts, place, now),
-    is_running: row.end is none,
+    state: if row.end is none { :running } else { :stopped },
   })
 }
 

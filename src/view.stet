@@ -184,11 +184,10 @@ fn details(edit app: App, stretch: Stretch) {
 
 // A timer that she ended comes first, so that it's shown however many entries there are.
 fn entry_list(app: App, minute: Minute) {
-  ended = app.ends.entries_at(app.inputs.timers, minute)
-  entries = app.week.entries_at(minute).sorted_by(found => not ended.has(found))
+  entries = app.week.entries_at(minute).sorted_by(found => not app.is_ended_by_her(found))
   shown = entries.first_items(if entries.size > entry_rows { entry_rows - 1 } else { entry_rows })
   for found in shown {
-    label = if ended.has(found) { "You ended" } else { found.kind.label }
+    label = if app.is_ended_by_her(found) { "You ended" } else { found.kind.label }
     ui.styled_text(
       [
         Run { text: "{label} {wording.times(app.inputs.place, found.span)} ", style: muted },

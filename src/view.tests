@@ -182,6 +182,13 @@ test "an end is shown as hers, goes on to the next question, and is one step for
     .contains("Tue 09:00-11:00 ? Timer left on")
 }
 
+test "a stopped timer is shown as hers only if it's just like the one that she ended" {
+  (note, count) = each(("", 2), ("Audit", 1))
+  lines = "Acme,2026-12-07 09:00,2026-12-07 10:00,{note}\nAcme,2026-12-07 09:00,,"
+  twins = app_with(settings, "project,start,end,note\n{lines}")
+  expect after_keys("e10:00\r{up}{up}", twins).1.count("You ended 09:00-10:00 Acme") == count
+}
+
 test "ending last week's timer changes the suggestions at once, and skips no question" {
   forgetful = app_with(settings, "project,start,end\nAcme,2026-12-01 09:00,2026-12-07 09:00")
   expect after_keys("e12:00\r", forgetful).1.contains("Mon 09:00-12:00 (3:00)")
