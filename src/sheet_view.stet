@@ -40,14 +40,31 @@ pub fn show(app: App) {
   })
 }
 
-// These are columns of the screen, which may have just 80, with a scroll bar in one of them.
-data Layout { padding: Size = 1, title: Size, monday: Size = 6 }
+// Widths are columns of the screen. The table is laid out for 80, however many there are.
+const screen_width = 80
+const border_and_scroll_bar = 3
+const usual_padding = 1  // on each side
+const day_width = 6      // a space and "24.00"
+const totals_width = 7   // a space and "168.00", for each of Worked, Billed and Change
 
-// A long name may be cut short, but "Total (project)" has to be shown whole.
+// A long name may be cut short. But this one would then be taken for the week's total.
+const marked_title = "Total (project)"
+
+data Layout { title: Size, padding: Size = usual_padding, first_day: Size = day_width }
+
 fn layout_for(rows: [Row], days: Size) -> Layout {
-  if days == 5 { return Layout { title: 23 } }
-  if not rows.any(row => row.is_named_total()) { return Layout { title: 11 } }
-  if days == 6 { Layout { title: 15 } } else { Layout { padding: 0, title: 15, monday: 5 } }
+  // If either day of the weekend is shown, room is kept for both. One column is left spare.
+  usual = room_for_titles(if days == 5 { 5 } else { 7 }) - 1
+  title = if rows.any(row => row.is_named_total()) { max(usual, marked_title.size) } else { usual }
+  missing = title - room_for_titles(days)
+  if missing <= 0 { return Layout { title } }
+
+  // The titles take the padding, and then the space before the first day's figure.
+  Layout { title, padding: 0, first_day: day_width - (missing - 2 * usual_padding) }
+}
+
+fn room_for_titles(days: Size) -> Int {
+  screen_width - border_and_scroll_bar - 2 * usual_padding - days * day_width - 3 * totals_width
 }
 
 fn left_out(what: Str, minutes: Size) {
@@ -80,12 +97,12 @@ fn line(title: Str, days: [Text], totals: [Text], layout: Layout, style: Style) 
         cell,
         style: style,
         align: :right,
-        width: :fixed(if at == 0 { layout.monday } else { 6 }),
+        width: :fixed(if at == 0 { layout.first_day } else { day_width }),
       )
     }
 
     for cell in totals {
-      ui.label(cell, style: style, align: :right, width: :fixed(7))
+      ui.label(cell, style: style, align: :right, width: :fixed(totals_width))
     }
   })
 }
