@@ -38,28 +38,56 @@ pub fn parse(bytes: [u8], settings: Preferences, edit zones: Zones) -> List<Cale
   var calendars = syntax.parse(bytes)
 
   // A message that's ignored mustn't define zones for the rest of its file either.
-  calendars.retain(calendar => calendar.components.any(part => counts(part, calendar, settings)))
+  calendars.retain(
+    calendar => calendar.components.any(part => effect_on(part, calendar, settings) is not :ignored)
+  )
   zones.begin_file(calendars)
   calendars.map(calendar => read_calendar(calendar, settings, edit zones))
 }
 
-// A reply or a proposal changes nothing in her calendar, unless it's her own refusal.
-fn counts(part: Component, calendar: Vcalendar, settings: Preferences) -> Bool {
-  match calendar.components[0].text("METHOD").upper_ascii() {
-    "COUNTER" | "DECLINECOUNTER" | "REFRESH" => false
-    "REPLY" => her_reply(part, settings) == "DECLINED"
-    else => true
+// What a saved message is for. An export, or an invitation, is `plain`.
+type Method = plain | cancellation | reply | proposal
+
+fn method_of(holder: Component) -> Method {
+  match holder.text("METHOD").upper_ascii() {
+    "CANCEL" => :cancellation
+    "REPLY" => :reply
+    "COUNTER" | "DECLINECOUNTER" | "REFRESH" => :proposal
+    else => :plain
   }
 }
 
+type Effect = as_written | canceled | ignored
+
+// Returns what a calendar's METHOD does to one of its parts.
+fn effect_on(part: Component, calendar: Vcalendar, settings: Preferences) -> Effect {
+  // A reply or a proposal changes nothing in her calendar, unless it's her own refusal. That covers
+  // all that goes with it, even an event after its end.
+  is_ignored = match method_of(calendar.components[0]) {
+    :proposal => true
+    :reply => her_reply(part, settings) != "DECLINED"
+    :plain | :cancellation => false
+  }
+
+  if is_ignored { return :ignored }
+
+  // A notice that takes her off a meeting may have no STATUS. It cancels only what's directly in
+  // it.
+  holder = calendar.components[part.parent else return :as_written]
+  if method_of(holder) is :cancellation { :canceled } else { :as_written }
+}
+
 fn read_calendar(calendar: Vcalendar, settings: Preferences, edit zones: Zones) -> Calendar {
-  components = calendar.components
   zones.begin_calendar(calendar)
   var events = List<Event>()
-  for event in components {
-    if event.name != "VEVENT" or not counts(event, calendar, settings) { continue }
-    method = event.parent.map(parent => components[parent].text("METHOD")) else ""
-    is_canceled = is_called_off(event, method)
+  for event in calendar.components {
+    if event.name != "VEVENT" { continue }
+    is_canceled = match effect_on(event, calendar, settings) {
+      :ignored => continue
+      :canceled => true
+      :as_written => event.text("STATUS").upper_ascii() == "CANCELLED"
+    }
+
     events.push(Event {
       uid: event.text("UID"),
       replaces: replaced_by(event, edit zones),
@@ -104,12 +132,6 @@ fn version_of(event: Component) -> Version {
 fn timing_of(event: Component, edit zones: Zones) -> Timing {
   parsed = Schedule.parse(event, edit zones) catch problem { return :unreadable(problem) }
   :timed(parsed else return :all_day)
-}
-
-// `method` is that of the event's calendar, which is all that says so in a notice that takes her
-// off a meeting.
-fn is_called_off(event: Component, method: Str) -> Bool {
-  event.text("STATUS").upper_ascii() == "CANCELLED" or method.upper_ascii() == "CANCEL"
 }
 
 // Returns none for an appointment that she declined.

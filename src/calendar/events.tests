@@ -119,6 +119,13 @@ test "a call that she was taken off isn't charged" {
   expect claimed([old_file([call(8, 10)]), notice]).is_empty()
 }
 
+test "an event after a message's end is ignored with it, but isn't canceled by it" {
+  (method, expected): (Text, List<Text>) =
+    each(("COUNTER", []), ("REPLY", []), ("CANCEL", ["Mon 14:00-15:00 Acme"]))
+  loose = file_of([call(7, 14)]).replace("BEGIN:VCALENDAR\n", "").replace("END:VCALENDAR\n", "")
+  expect claimed([sent_as(method, file_of([call(7, 10)])) + loose]) == expected
+}
+
 test "a guest's proposal isn't billed in place of her call" {
   hers = old_file([call(7, 9, she_organizes)])
   proposed = call(7, 10, "{she_organizes} DURATION:PT2H ATTENDEE:mailto:bob@example.com")
