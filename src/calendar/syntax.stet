@@ -100,33 +100,46 @@ fn unfold(bytes: [u8]) -> Text {
   joined.utf8_lossy().trim_prefix("\u{feff}")
 }
 
-// Where exports were joined, one's last line and the next one's byte-order mark and first line may
-// have run together. This parts them again.
+// Returns the lines of exports that may have been joined, as they would be in files of their own.
 fn lines_of(text: Str) -> List<Str> {
   var lines = List<Str>()
   written = text.lines()
   for at, line in written {
-    tail = line.trim_end().last_bytes(first_line.size)
-    head = line.trim_end().trim_suffix(tail)
-    if tail.equals_no_case_ascii(first_line) and (head.is_blank() or is_end(head)) {
-      lines.push(trim_joint(head))
-      lines.push(tail)
-    } else if is_end(line) {
-      // A byte-order mark at the very end stays, so that an export that's cut off there is refused.
-      lines.push(if at == written.size - 1 { line.trim_end() } else { trim_joint(line) })
-    } else {
+    if cut_at_joint(line) is some((last, first)) {
+      lines.push(without_next_opening(last))
+      lines.push(first)
+    } else if not is_end(line) {
       lines.push(line)
+    } else if at < written.size - 1 {
+      lines.push(without_next_opening(line))
+    } else {
+      // No export follows. A byte-order mark here is one that was cut off, so it stays, to be
+      // refused.
+      lines.push(line.trim_end())
     }
   }
 
   lines
 }
 
+// Cuts a line before an export's BEGIN:VCALENDAR. What's before that is an END, if the export
+// before had no newline after it, or else just blanks or a byte-order mark. After anything else,
+// such as "SUMMARY:", it's only part of a value.
+fn cut_at_joint(line: Str) -> (Str, Str)? {
+  trimmed = line.trim_end()
+  first = trimmed.last_bytes(first_line.size)
+  if not first.equals_no_case_ascii(first_line) { return none }
+  last = trimmed.trim_suffix(first)
+  if last.is_blank() or is_end(last) { (last, first) } else { none }
+}
+
+// An END with no newline runs into whatever the next export has before its first line. That may be
+// a byte-order mark, with blanks of the one export before it and of the other after it.
+fn without_next_opening(line: Str) -> Str { line.trim_end().trim_suffix("\u{feff}").trim_end() }
+
 fn is_end(line: Str) -> Bool {
   line.first_bytes(3).equals_no_case_ascii("END") and line.get(3) is some(':' | ';')
 }
-
-fn trim_joint(line: Str) -> Str { line.trim_end().trim_suffix("\u{feff}").trim_end() }
 
 // Reads NAME;KEY=VALUE;KEY="VALUE":VALUE.
 fn parse_line(line: Str) -> Property? {

@@ -31,6 +31,15 @@ test "a file that's damaged is refused" {
   expect parse("BEGIN:VCALENDAR\nBEGIN:VEVENT\nEND:VCALENDAR\n") fails :unbalanced
 }
 
+test "each kind of joint is parted, and nothing else is" {
+  (end, start, mark) = ("END:VCALENDAR", "BEGIN:VCALENDAR", "\u{feff}")
+  expect lines_of("{end}{each("", mark, " {mark} ")}{start}") == [end, start]
+  expect lines_of("{end}{each("", " ", mark)}\n{start}") == [end, "", start]
+  expect lines_of("{end}\n{mark}{start}") == [end, "", start]
+  expect lines_of("{end}{mark} ") == ["{end}{mark}"]
+  expect lines_of("SUMMARY:{start}") == ["SUMMARY:{start}"]
+}
+
 // What an export may have before its first line, and after its last.
 const openings: List<Text> = ["", "\u{feff}", "\n", " \r\n", "\u{feff}\r\n", "\u{feff}\n ", "\n\t"]
 
