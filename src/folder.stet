@@ -38,13 +38,7 @@ pub fn lock(folder: Path) -> io.Lock {
 }
 
 // Reads the week that begins on `monday`. `zone_names` are what a calendar may call `place`.
-pub fn load(
-  folder: Path,
-  monday: Date,
-  place: Zone,
-  now: Minute,
-  zone_names: [Text] = [],
-) -> Inputs {
+pub fn load(folder: Path, monday: Date, place: Zone, zone_names: [Text], now: Minute) -> Inputs {
   settings = read_settings(folder)
   keywords = Keywords.new(settings)
   var known = Names.new(settings)

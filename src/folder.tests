@@ -23,7 +23,7 @@ test "a calendar file whose name begins with a dot isn't read" {
   Fs.write_file("work/work.ics", file_of([call(7, 9)]))
   Fs.write_file("work/._work.ics", "not a calendar")
   Fs.write_file("work/settings.json", morning_settings)
-  inputs = load("work", this_monday, berlin(), minute_at(berlin(), monday_in(1), 0))
+  inputs = load("work", this_monday, berlin(), [], minute_at(berlin(), monday_in(1), 0))
   expect claimed_in(inputs) == ["Mon 09:00-10:00 Acme"]
 }
 

@@ -7,12 +7,12 @@ import screen_io { ScreenIo }
 import system
 import terminal
 import time { Date }
-import tzdata
 import zone
 import extra/term_ui as ui
 import ./answer_file
 import ./answers { Answers }
 import ./app { App }
+import ./calendar/zones
 import ./ends_file
 import ./folder
 import ./local_time
@@ -73,7 +73,7 @@ fn run(options: Options) -> ui.Ending {
 
   path = options.folder.path()
   _lock = folder.lock(path)
-  inputs = folder.load(path, day.monday(), place, local_time.minute_of(now), own_zone_names())
+  inputs = folder.load(path, day.monday(), place, zones.own_names(), local_time.minute_of(now))
   var state = State { saved: inputs.answers, saved_ends: inputs.ends, app: App.new(inputs) }
   ending = run_on_screen(path, edit state) catch e {
     fail Failure { message: "can't use the terminal: {e}" }
@@ -86,21 +86,6 @@ fn run(options: Options) -> ui.Ending {
   }
 
   ending
-}
-
-// Returns the name that her zone is set by, and each place that's the same zone in either tz
-// database. Comparing the files also finds the name of one that was copied to /etc/localtime.
-fn own_zone_names() -> List<Text> {
-  on_computer = system.time_zone()
-  given = system.time_zone_name()
-  built_in = tzdata.tzif(given else "")
-  var names = tzdata.names().filter(name => {
-    name.contains("/")
-      and (system.time_zone_named(name) == on_computer or tzdata.tzif(name) == built_in)
-  })
-
-  if given is some(name) { names.push_unique(name) }
-  names
 }
 
 fn run_on_screen(path: Path, edit state: State) -> ui.Ending {

@@ -1,4 +1,5 @@
 // Finds the time zone that a calendar's time is in.
+import system
 import time { Date }
 import tzdata
 import zone { LocalTime, Offset, Zone }
@@ -31,6 +32,21 @@ pub type Zones {
 pub fn Zones.new(home: Zone, home_names: [Text], window: Span) -> Zones {
   horizon = time.date(local_time.moment_of(window.end) + 24h * 366)
   Zones { home: Frozen.of(home), home_names, horizon }
+}
+
+// Returns the name that her zone is set by, and each place that's the same zone in either tz
+// database. Comparing the files also finds the name of one that was copied to /etc/localtime.
+pub fn own_names() -> List<Text> {
+  on_computer = system.time_zone()
+  given = system.time_zone_name()
+  built_in = tzdata.tzif(given else "")
+  var names = tzdata.names().filter(name => {
+    name.contains("/")
+      and (system.time_zone_named(name) == on_computer or tzdata.tzif(name) == built_in)
+  })
+
+  if given is some(name) { names.push_unique(name) }
+  names
 }
 
 pub fn Zones.begin_file(edit self, calendars: [Vcalendar]) {

@@ -1,4 +1,4 @@
-// Which zone a calendar's time is in, when it isn't her own.
+// Which zone a calendar's time is in. Telling which is her own is tested in scenes/own_zone.tests.
 import system { FakeDisk }
 import ../testing/folders { claimed, claimed_in, load_folder }
 import ../testing/fortnight { an_hour, read_bytes, times, times_in }

@@ -41,7 +41,7 @@ pub fn load_folder(
   }
 
   next_monday = monday.plus_days(7) else panic("that's a date")
-  folder.load("work", monday, place, now else minute_at(place, next_monday, 0))
+  folder.load("work", monday, place, [], now else minute_at(place, next_monday, 0))
 }
 
 // Loads a folder in Berlin, where she works just on Monday morning.
