@@ -4,9 +4,8 @@ import unicode
 import zone { Zone }
 import ./answers { Answers }
 import ./entry { Choice }
-import ./local_time { minute_at }
+import ./local_time { day_names, minute_at }
 import ./preferences { Shift }
-import ./report { day_names }
 import ./span { Span }
 import ./timeline { Stretch, Week, has_same_entries }
 

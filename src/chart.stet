@@ -4,8 +4,7 @@ import extra/term_ui as ui
 import extra/tui { Color, Frame, Style }
 import ./app { App }
 import ./entry { Choice }
-import ./local_time { ClockTime, clock_time }
-import ./report
+import ./local_time { ClockTime, clock_time, day_names }
 import ./span { Span }
 import ./styles { asking, bad, bold, muted }
 import ./timeline { Status }
@@ -30,7 +29,7 @@ pub fn show(app: App) {
     scale = scale_for(app, frame.columns - label_width - 1)
     draw_hours(edit frame, scale)
     for at, day in days {
-      frame.put(1, at + 1, report.day_names[day], Style {})
+      frame.put(1, at + 1, day_names[day], Style {})
       draw_bar(edit frame, at + 1, marks_of(app, day, scale), app.names.projects())
     }
   })

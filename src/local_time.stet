@@ -3,6 +3,8 @@ import time { Date, TimeOfDay }
 import zone { LocalTime, Zone }
 import ./span { Minute }
 
+pub const day_names: List<Text> = ["Mon", "Tue", "Wed", "Thu", "Fri", "Sat", "Sun"]
+
 // Minutes after midnight on the clock. The day's end is 24:00.
 pub type ClockTime = Int where 0 <= it <= 1440
 

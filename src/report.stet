@@ -2,13 +2,13 @@
 import csv
 import unicode
 import ./answers { Answers }
+import ./local_time { day_names }
 import ./rounding { Unit }
 import ./sheet { Billing, Line, Sheet, charged_minutes, has_each_project_once, minutes_for }
 import ./sheet_times { SheetTimes }
 import ./span { Minute }
 import ./timeline { Status, Stretch, Week, tiles }
 
-pub const day_names: List<Text> = ["Mon", "Tue", "Wed", "Thu", "Fri", "Sat", "Sun"]
 const headings: List<Text> = ["Project"] + day_names + ["Worked", "Billed", "Units"]
 
 // `project` is none for the whole week. The figures are minutes. Only the week's total is rounded,

@@ -2,7 +2,7 @@
 import extra/term_ui as ui
 import extra/tui { Style }
 import ./app { App }
-import ./local_time { duration_text }
+import ./local_time { day_names, duration_text }
 import ./report { Row }
 import ./sheet { Sheet }
 import ./sheet_times { SheetTimes }
@@ -22,7 +22,7 @@ pub fn show(app: App) {
   heading = if sheet.open_questions > 0 { "Draft sheet" } else { "Sheet" }
   form = if times is :decimal { " in decimal hours" } else { "" }
   ui.panel("{heading}{form}", padding: (layout.padding, 0), () => {
-    names = days.map(day => report.day_names[day])
+    names = days.map(day => day_names[day])
     line("Project", names, ["Worked", "Billed", "Change"], layout, muted)
     ui.scroll_list("projects", rows.size, at => {
       style = if at == rows.size - 1 { bold } else { Style {} }

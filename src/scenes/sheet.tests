@@ -1,6 +1,6 @@
 // When the sheet is written, and what its screen and its file say.
 import server/scenarios { HostProcess, read_file, set_disk_fault, write_file }
-import ../report
+import ../local_time { day_names }
 import ../testing/folders { morning_settings }
 import ../testing/machines {
   after_morning, calendar, friday_week, on_friday, settings, timers, with_folder, written_rows,
@@ -247,7 +247,7 @@ test "a draft in decimal hours has its questions in hours and minutes" with scen
 test "a week of 168 hours fits the screen, with space between its figures" with scenarios {
   in_short_week([in_decimal], () => {
     process = open("No questions left", friday_week)
-    for day in report.day_names { _ = drawn_after(process, "r{day} 00:00-24:00\rpAcme\r") }
+    for day in day_names { _ = drawn_after(process, "r{day} 00:00-24:00\rpAcme\r") }
     press(process, "s", "Sheet in decimal hours")
     expect sheet_lines(process)[2..5] == [
       "Project Mon Tue Wed Thu Fri Sat Sun Worked Billed Change",
