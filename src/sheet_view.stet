@@ -47,7 +47,7 @@ const usual_padding = 1  // on each side
 const day_width = 6      // a space and "24.00"
 const totals_width = 7   // a space and "168.00", for each of Worked, Billed and Change
 
-// A long name may be cut short. But this one would then be taken for the week's total.
+// A long name may be cut short. But this one's end is what tells it from the week's total.
 const marked_title = "Total (project)"
 
 data Layout { title: Size, padding: Size = usual_padding, first_day: Size = day_width }
