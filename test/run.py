@@ -9,10 +9,12 @@ import shutil
 import struct
 import subprocess
 import termios
+import textwrap
 import time
 from datetime import datetime, timedelta
 from pathlib import Path
 
+PROJECT = Path(__file__).resolve().parent.parent
 MONDAY = datetime(2026, 12, 7)
 WEEK_MINUTES = 7 * 24 * 60
 
@@ -65,8 +67,17 @@ def sheet_after(folder, keys, zone="CET-1CEST,M3.5.0,M10.5.0/3"):
         return {row["Project"]: (row["Worked"], row["Billed"]) for row in csv.DictReader(file)}
 
 
+def check_readme():
+    """The keys in README.md write the sheet that it shows."""
+    shutil.copytree(PROJECT / "example", "readme")
+    sheet_after("readme", b"1" + b"d12" + b"e17:00\r" + b"11b1")
+
+    written = Path("readme/sheets/2026-W50.csv").read_text(encoding="utf-8-sig")
+    assert textwrap.indent(written, "    ") in (PROJECT / "README.md").read_text("utf-8"), written
+
+
 def check_example():
-    shutil.copytree(Path(__file__).resolve().parent.parent / "example", "example")
+    shutil.copytree(PROJECT / "example", "example")
     sheet = sheet_after("example", b"1" + b"d11" + b"1" * 6)
 
     # The remainders are 12, 0, 13 and 13 minutes, and the week has two units to share out.
@@ -238,6 +249,7 @@ def check_many_files():
     assert defined < 5 * known + 3, (defined, known)
 
 
+check_readme()
 check_example()
 check_own_zones()
 check_ten_busy_years()

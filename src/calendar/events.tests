@@ -1,6 +1,6 @@
 // Which events count, and how firmly: their statuses, her replies and their calendar's METHOD.
 import system { FakeDisk }
-import ../testing/folders { claimed, claimed_in, expect_same_week, load_folder }
+import ../testing/folders { claimed, claimed_in, expect_same_week, load_folder, usual_settings }
 import ../testing/fortnight { an_hour, read_bytes }
 import ../testing/ics {
   bob_declines, call, file_of, in_own_zone, new_file, not_this_week, old_file, sent_as,
@@ -112,6 +112,13 @@ test "her reply counts however her address is given, and nobody else's does" {
   others = guest_lines("joann@example.com", each(";PARTSTAT=ACCEPTED", ";PARTSTAT=DECLINED"))
   guests = (others + [hers] + others).join(" ")
   expect claimed_in(load_folder([file_of([call(7, 10, guests)])])) == expected
+}
+
+test "an email that isn't exactly her address matches no guest" {
+  email = each("ann@example.com ", "Ann <ann@example.com>")
+  settings = usual_settings.replace("ann@example.com", email)
+  expect claimed_in(load_folder([file_of([call(7, 10, she_declines)])], settings: settings))
+    == ["Mon 10:00-11:00 Acme"]
 }
 
 test "a call that she was taken off isn't charged" {

@@ -60,6 +60,13 @@ test "UNTIL includes its own time" {
   expect times(["{an_hour} RRULE:FREQ=DAILY;UNTIL={until}"]) == ["19 09:00 +60", "20 09:00 +60"]
 }
 
+test "a series' first day and its moved occurrences count, whatever its UNTIL" {
+  expect times([
+    "UID:a {an_hour} RRULE:FREQ=DAILY;UNTIL=20261001",
+    "UID:a RECURRENCE-ID:20261021T090000 DTSTART:20261021T110000 DURATION:PT1H",
+  ]) == ["19 09:00 +60", "21 11:00 +60"]
+}
+
 test "an occurrence can be dropped, added, moved or canceled" {
   expect times([
     "UID:a {an_hour} RRULE:FREQ=DAILY;COUNT=5 EXDATE:20261019T070000Z,20261023 RDATE:20261030T120000",
