@@ -2,7 +2,6 @@
 import server/scenarios { read_file, write_file }
 import ../testing/machines {
   after_morning, all_open, ends_path, friday_week, in_ordinary_week, on_friday, ordinary_timers,
-  timers,
 }
 import ../testing/terminals { end_timer, go_to, open, press, quit, screen }
 

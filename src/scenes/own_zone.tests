@@ -6,7 +6,7 @@ import tzdata
 import server/scenarios { read_file, write_file }
 import ../main { on_machine }
 import ../testing/ics { with_zone }
-import ../testing/machines { calendar, friday_week, set_clock, settings, timers }
+import ../testing/machines { calendar, friday_week, set_clock, settings }
 import ../testing/terminals { open, quit, screen }
 
 // The file of a zone in Stet's tz database.

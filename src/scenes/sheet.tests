@@ -3,7 +3,7 @@ import server/scenarios { HostProcess, read_file, set_disk_fault, write_file }
 import ../local_time { day_names }
 import ../testing/folders { morning_settings }
 import ../testing/machines {
-  after_morning, calendar, friday_week, on_friday, settings, timers, with_folder, written_rows,
+  after_morning, calendar, friday_week, on_friday, timers, with_folder, written_rows,
 }
 import ../testing/screens { squeezed }
 import ../testing/terminals { drawn_after, open, press, quit, refusal, screen }
