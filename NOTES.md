@@ -18,6 +18,7 @@ These are the ones that neither SPEC.md nor README.md gives.
 - A week runs from Monday to Sunday, and its files have its ISO year and number. Minutes are those that really passed, whatever the clocks did.
 - Seconds are dropped from starts and ends alike.
 - "Now" is when the program started, and the folder is read only then.
+- Work outside her hours is always a question, even on a stopped timer.
 - Two entries for one project count once, with no question, as when a timer for Acme runs through an Acme meeting.
 
 **The folder**
